@@ -1,0 +1,49 @@
+# Notes
+
+## Open questions
+- **Does keeping marks need the librarian's consent?** The brief says that orchestras "can ask".
+  A date in a request is agreed when the librarian books it. A later change is granted at once,
+  unless the set is already booked for someone else. So an orchestra could renew for ever.
+- **How far ahead may marks be kept?** The brief sets no limit. No date may be more than five years
+  ahead, so that a slip of the keyboard can't lock a set away for a century.
+- **May an orchestra see when a set is wanted by others?** It's never told who. It is told the day
+  on which its own marks are due to be erased, and why its own set isn't free, with the date.
+- **What if protected marks are lost all the same?** The librarian can record an accident, or that
+  the marks were entered by mistake, since otherwise erased marks would be shown as available. That
+  frees the set, and the orchestra is told.
+
+## Rules that always hold
+1. A set is never lent to another orchestra while its marks are protected.
+2. A set is never with two orchestras at once, or booked twice for the same day.
+3. Erased marks are never shown as available.
+4. An orchestra can't see who else has rented or marked a set.
+5. The app proposes an orchestra's own marked set first, then a clean one, and then the one whose
+   protection ended longest ago.
+6. Nobody is booked in between an orchestra's marks and its next loan of that set.
+7. Only an orchestra's own people can shorten the protection of its marks.
+8. Marks never vanish without a record that their orchestra can read.
+
+Who may see and do what:
+- **A visitor** can only join or sign in.
+- **A newcomer** sees nothing until a librarian has linked them to an orchestra.
+- **An orchestra's people** see the catalog, and their orchestra's loans and marks. They request
+  works, cancel loans that haven't been sent, and say how long to keep their marks.
+- **A librarian** sees everything. Only librarians keep the catalog, the sets and the orchestras,
+  link people to orchestras, and book, send and take back sets.
+- **A head librarian** is a librarian who also gives out roles.
+
+## Other rules that a user would notice
+- Days are Prague's. A loan includes its first and last days, and marks are protected through the
+  whole of their last day.
+- A request holds no set. A booking does, from its first day until its keep date.
+- A set is judged by the marks that it will carry when the loan starts, after any earlier bookings.
+- Marks that never had a keep date count as unprotected since the day that they came back.
+- Of an orchestra's own sets, the one that it marked last is proposed. Other ties go to the set
+  that was recorded first. The librarian may choose any other free set.
+- Marks are erased when the set is sent to another orchestra, and not when that's booked.
+- Borrowing a set again never shortens the protection that its marks already have.
+- A set can be sent early if it's free, and the loan then starts that day. Its bookings are sent in
+  order, so one that was never collected has to be canceled first.
+- An overdue set can't be booked until it's back, or its loan is extended.
+- A request whose first day has passed is booked from today.
+- Only a set with no marks and no bookings can be withdrawn.
