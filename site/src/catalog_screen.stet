@@ -1,0 +1,79 @@
+// The catalog, to search and to add to.
+import editing { Draft }
+import router
+import extra/data_table { DataTable }
+import widgets/dialog
+import ../../src/account
+import ../../src/catalog { WorkDetails }
+import ./layout { Field, FormButtons, Shell }
+
+view Home() at "/" in Shell { <h1>"Welcome"</h1> }
+
+view CatalogScreen() at "/catalog" in Shell {
+  live is_librarian = await Server.account.is_staff()
+  live works = await Server.catalog.list()
+  live columns = [
+    data_table.column("details.title", "Work", cell_class: "wrap"),
+    data_table.column("details.composer", "Composer", filter: true),
+    data_table.column("details.edition", "Edition", cell_class: "wrap"),
+  ]
+  live table = data_table.table(
+    @works,
+    work => work.id,
+    @columns,
+    default_sort: "details.composer,details.title",
+  )
+  var is_adding = false
+
+  <title>"Catalog"</title>
+  <header>
+    <h1>"Catalog"</h1>
+    if @is_librarian {
+      <button class="primary" on.click={@is_adding = true}>"Add a work"</button>
+    }
+  </header>
+  <DataTable table={@table} label="Works" empty="The catalog is empty.">
+    view cell(work, field) {
+      match field {
+        "details.title" => <a class="row-link" href="/works/{work.id}">{work.details.title}</a>
+        else => "{@table.cell_text(work, field)}"
+      }
+    }
+  </DataTable>
+  if @is_adding { <NewWorkDialog on.close={@is_adding = false}/> }
+}
+
+view NewWorkDialog(on.close) {
+  var draft = Draft<WorkDetails>.blank()
+
+  <dialog.Dialog aria-label="New work" on.close={on.close()}>
+    <h2>"New work"</h2>
+    <form
+      edits={edit @draft}
+      key={1}
+      on.submit={
+        id = await Server.catalog.add(form)
+        router.push("/works/{id}")
+      }
+    >
+      <WorkFields work={edit @draft}/>
+      <FormButtons on.cancel={on.close()}/>
+    </form>
+  </dialog.Dialog>
+}
+
+pub view WorkFields(edit work: Draft<WorkDetails>) {
+  <Field
+    label="Composer"
+    hint="Surname first, as in Dvořák, Antonín"
+    value={edit @work.composer}
+    required
+  />
+  <Field label="Title" value={edit @work.title} required/>
+  <Field label="Edition" value={edit @work.edition}/>
+  <Field
+    label="Scoring"
+    hint="As in 2.2.2.2 - 4.2.3.1 - timp - strings"
+    value={edit @work.scoring}
+  />
+}

@@ -1,0 +1,47 @@
+// The works that the library hires out.
+import calls { Edit }
+import fields
+import server/backend { Staff, Tx, User }
+import ./access
+import ./state { Name, Note, State }
+
+// This is what a form sends. It's kept apart from the saved type.
+pub data WorkDetails { composer: Name, title: Name, edition: Note = "", scoring: Note = "" }
+
+fn WorkDetails.new(work: state.Work) -> WorkDetails {
+  state.Work { composer, title, edition, scoring } = work
+  WorkDetails { composer, title, edition, scoring }
+}
+
+fn WorkDetails.to_save(self) -> state.Work {
+  state.Work { composer: @composer, title: @title, edition: @edition, scoring: @scoring }
+}
+
+pub data ListedWork { key id: Text, details: WorkDetails }
+pub ListedWork is fields.Fields
+
+export query list(_user: User, db: State) -> List<ListedWork> {
+  db.works.all().map(row => ListedWork { id: row.key(), details: WorkDetails(row.value()) })
+}
+
+export query one(user: User, db: State, id: Text) -> WorkDetails {
+  WorkDetails(access.work(db, user, id))
+}
+
+export mutation add(_: Staff, edit db: State, edit tx: Tx, details: WorkDetails) -> Text {
+  id = tx.new_id()
+  db.works.insert(id, details.to_save())
+  id
+}
+
+export mutation update(
+  _: Staff,
+  edit db: State,
+  id: Text,
+  change: Edit<WorkDetails>,
+) -> WorkDetails {
+  saved = db.works.get(id) else fail calls.not_found()
+  details = change.over(WorkDetails(saved))
+  db.works.put(id, details.to_save())
+  details
+}
