@@ -1,9 +1,52 @@
 // Who may see and do what. Queries and mutations get their rows from these functions, and don't
 // test the user themselves.
 import calls
-import server/backend { User }
-import ./state { State, Work }
+import server/backend { Staff, User }
+import server/private_rows { Private }
+import ./roles { Role }
+import ./state { Orchestra, State, Work }
 
-pub fn work(db: State, _user: User, id: Str) -> Work {
+// Someone who has been let in. Only this module can make one, so no export can skip the check.
+pub check Viewer { pub readonly is_librarian: Bool, pub readonly orchestra: Text? }
+
+pub type Standing = librarian | member(orchestra: Text) | newcomer
+
+pub fn standing(db: State, user_id: Str, rank: Int) -> Standing {
+  if rank >= Role.staff.rank() { return :librarian }
+  if db.memberships.get(user_id) is some(id) { :member(id) } else { :newcomer }
+}
+
+pub fn viewer(db: State, user: User) -> Viewer {
+  claim if succeeds {
+    result.is_librarian == (user.role >= Role.staff.rank())
+      and (result.is_librarian or result.orchestra == db.memberships.row(user.id))
+  }
+
+  match standing(db, user.id, user.role) {
+    :librarian => Viewer { is_librarian: true, orchestra: none }
+    :member(id) => Viewer { is_librarian: false, orchestra: id }
+    :newcomer => fail calls.forbidden("A librarian has to link you to your orchestra first.")
+  }
+}
+
+pub fn librarian(_: Staff) -> Viewer { Viewer { is_librarian: true, orchestra: none } }
+
+// A private row's owner is an orchestra's id. Returns none if the row is another orchestra's.
+pub fn open<T>(viewer: Viewer, stored: Private<T>) -> read T? {
+  from stored
+
+  claim (result is not none) == (viewer.is_librarian or viewer.orchestra == stored.owner)
+
+  if not viewer.is_librarian and viewer.orchestra != stored.owner { return none }
+  stored.read(private_rows.read_as(stored.owner))
+}
+
+pub fn work(db: State, _viewer: Viewer, id: Str) -> Work {
   db.works.get(id) else fail calls.not_found("That work isn't in the catalog.")
+}
+
+// Another orchestra is refused in just the same way as one that doesn't exist.
+pub fn orchestra(db: State, viewer: Viewer, id: Str) -> Orchestra {
+  if db.orchestras.get(id) is some(stored) and open(viewer, stored) is some(found) { return found }
+  fail calls.not_found("That orchestra wasn't found.")
 }

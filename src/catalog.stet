@@ -20,12 +20,15 @@ fn WorkDetails.to_save(self) -> state.Work {
 pub data ListedWork { key id: Text, details: WorkDetails }
 pub ListedWork is fields.Fields
 
-export query list(_user: User, db: State) -> List<ListedWork> {
-  db.works.all().map(row => ListedWork { id: row.key(), details: WorkDetails(row.value()) })
+export query list(user: User, db: State) -> List<ListedWork> {
+  viewer = access.viewer(db, user)
+  db.works.all()
+    .keys()
+    .map(id => ListedWork { id, details: WorkDetails(access.work(db, viewer, id)) })
 }
 
 export query one(user: User, db: State, id: Text) -> WorkDetails {
-  WorkDetails(access.work(db, user, id))
+  WorkDetails(access.work(db, access.viewer(db, user), id))
 }
 
 export mutation add(_: Staff, edit db: State, edit tx: Tx, details: WorkDetails) -> Text {
@@ -35,13 +38,12 @@ export mutation add(_: Staff, edit db: State, edit tx: Tx, details: WorkDetails)
 }
 
 export mutation update(
-  _: Staff,
+  staff: Staff,
   edit db: State,
   id: Text,
   change: Edit<WorkDetails>,
 ) -> WorkDetails {
-  saved = db.works.get(id) else fail calls.not_found()
-  details = change.over(WorkDetails(saved))
+  details = change.over(WorkDetails(access.work(db, access.librarian(staff), id)))
   db.works.put(id, details.to_save())
   details
 }

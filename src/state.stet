@@ -1,6 +1,7 @@
 // What the server saves, and the rules that it follows. Rows are held in memory, and each change is
 // synced to a log on disk before the reply is sent.
 import server/members
+import server/private_rows { Private }
 import server/saved_state
 import server/store
 import ./roles { Role }
@@ -17,8 +18,13 @@ pub type Note = Text where it.char_count() <= 500, "Keep this to 500 characters.
 // `scoring` lists the instruments, as in "2.2.2.2 - 4.2.3.1 - timp - strings".
 pub data Work { composer: Name, title: Name, edition: Note = "", scoring: Note = "" }
 
+pub data Orchestra { name: Name, address: Note = "" }
+
+// A private row's owner is the orchestra that it's about. access.stet says who can look inside.
 pub type State {
-  pub names: store.Table<Text, UserName> = store.Table(),  // by user id
+  pub names: store.Table<Text, UserName> = store.Table(),    // by user id
+  pub memberships: store.Table<Text, Text> = store.Table(),  // an orchestra's id, by user id
+  pub orchestras: store.Table<Text, Private<Orchestra>> = store.Table(),
   pub works: store.Table<Text, Work> = store.Table(),
 }
 
@@ -45,13 +51,15 @@ pub State is saved_state.Stored {
   // This runs after every change, whichever mutation, job or sign-up made it. If a rule is broken,
   // nothing is saved.
   fn rules(before: State, after: State, edit tx: saved_state.Tx) {
-    State { names, works } = after
+    State { names, memberships, orchestras, works } = after
     is_librarian = tx.role >= Role.staff.rank()
 
     only_own_name = names.all_changes(before.names, (member_id, _, _) => member_id == tx.user_id)
     tx.guard_rule("only librarians can set someone else's name", only_own_name or is_librarian)
 
-    is_catalog_unchanged = works.all_changes(before.works, (_, _, _) => false)
-    tx.guard_rule("only librarians keep the catalog", is_catalog_unchanged or is_librarian)
+    are_records_unchanged = memberships.all_changes(before.memberships, (_, _, _) => false)
+      and orchestras.all_changes(before.orchestras, (_, _, _) => false)
+      and works.all_changes(before.works, (_, _, _) => false)
+    tx.guard_rule("only librarians keep the records", are_records_unchanged or is_librarian)
   }
 }

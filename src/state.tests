@@ -19,9 +19,12 @@ test "only librarians can set someone else's name" {
     == "only librarians can set someone else's name"
 }
 
-test "only librarians keep the catalog" {
-  work = Work { composer: "Suk", title: "Asrael" }
+test "only librarians keep the records" {
+  (work, rule) = (Work { composer: "Suk", title: "Asrael" }, "only librarians keep the records")
   expect broken_rule(librarian, db => db.works.put("asrael", work)) is none
-  expect broken_rule("ann", db => db.works.put("asrael", work))
-    == "only librarians keep the catalog"
+  expect broken_rule("ann", db => db.works.put("asrael", work)) == rule
+  expect broken_rule("ann", db => db.memberships.put("ann", "zlin")) == rule
+
+  orchestra = Private("zlin", Orchestra { name: "Zlín" })
+  expect broken_rule("ann", db => db.orchestras.put("zlin", orchestra)) == rule
 }

@@ -39,6 +39,9 @@ pub view Shell(children: view()) in Layout {
           <Icon name={icons.library}/>"Catalog"
         </NavLink>
         if @is_librarian {
+          <NavLink href="/orchestras" sections={["orchestras"]}>
+            <Icon name={icons.music}/>"Orchestras"
+          </NavLink>
           <NavLink href="/people" sections={["people"]}><Icon name={icons.users}/>"People"</NavLink>
         }
       </nav>

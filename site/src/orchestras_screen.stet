@@ -1,0 +1,85 @@
+// The librarians' list of orchestras.
+import editing { Draft }
+import extra/data_table { DataTable }
+import widgets/dialog
+import ../../src/orchestras { ListedOrchestra, OrchestraDetails }
+import ./layout { Field, FormButtons, Shell }
+
+view OrchestrasScreen() at "/orchestras" in Shell {
+  live customers = await Server.orchestras.list()
+  live columns = [
+    data_table.column("details.name", "Orchestra", cell_class: "wrap"),
+    data_table.column("details.address", "Delivery address", cell_class: "wrap"),
+    data_table.actions_column("Edit", width: 80),
+  ]
+  live table = data_table.table(@customers, orchestra => orchestra.id, @columns)
+  var is_adding = false
+  var edited_id: Text? = none
+
+  <title>"Orchestras"</title>
+  <header>
+    <h1>"Orchestras"</h1>
+    <button class="primary" on.click={@is_adding = true}>"Add an orchestra"</button>
+  </header>
+  <DataTable table={@table} label="Orchestras" empty="No orchestras have been added.">
+    view cell(orchestra, field) {
+      match field {
+        "actions" => <button
+          class="ghost small"
+          aria-label="Edit {orchestra.details.name}"
+          on.click={@edited_id = orchestra.id}
+        >
+          "Edit"
+        </button>
+        else => "{@table.cell_text(orchestra, field)}"
+      }
+    }
+  </DataTable>
+  if @is_adding { <NewOrchestraDialog on.close={@is_adding = false}/> }
+  if @customers.first_where(it => it.id == @edited_id) is some(orchestra) {
+    <OrchestraEditor orchestra={orchestra} on.close={@edited_id = none}/>
+  }
+}
+
+view NewOrchestraDialog(on.close) {
+  var draft = Draft<OrchestraDetails>.blank()
+
+  <dialog.Dialog aria-label="New orchestra" on.close={on.close()}>
+    <h2>"New orchestra"</h2>
+    <form
+      edits={edit @draft}
+      key={1}
+      on.submit={
+        _ = await Server.orchestras.add(form)
+        on.close()
+      }
+    >
+      <OrchestraFields orchestra={edit @draft}/>
+      <FormButtons on.cancel={on.close()}/>
+    </form>
+  </dialog.Dialog>
+}
+
+view OrchestraEditor(orchestra: ListedOrchestra, on.close) {
+  var draft = Draft.of(orchestra.details)
+
+  <dialog.Dialog aria-label="Edit the orchestra" on.close={on.close()}>
+    <h2>"Edit the orchestra"</h2>
+    <form
+      edits={edit @draft}
+      key={orchestra.id}
+      on.submit={
+        await Server.orchestras.update(orchestra.id, form)
+        on.close()
+      }
+    >
+      <OrchestraFields orchestra={edit @draft}/>
+      <FormButtons on.cancel={on.close()}/>
+    </form>
+  </dialog.Dialog>
+}
+
+view OrchestraFields(edit orchestra: Draft<OrchestraDetails>) {
+  <Field label="Name" value={edit @orchestra.name} required/>
+  <Field label="Delivery address" value={edit @orchestra.address}/>
+}
