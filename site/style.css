@@ -15,6 +15,8 @@
 .whoami > a { display: flex; align-items: center; gap: 0.5rem; min-width: 0; color: inherit; text-decoration: none }
 .eyebrow { color: var(--primary-text); font-size: 0.8rem; font-weight: 600; letter-spacing: 0.06em; text-transform: uppercase }
 .field { display: grid; gap: 0.25rem; align-content: start }
+.two-lines { display: grid }
+.two-lines small { color: var(--muted-foreground) }
 .short-form { max-width: 28rem }
 
 /* Signing in */
@@ -29,4 +31,4 @@
 .sign-in-again[open] { display: grid; gap: 1rem }
 .sign-in-again > .row { order: -1 }
 .sign-in-again::backdrop { background: var(--background) }
-fieldset[name=code] { display: contents }
+fieldset[name=code], fieldset.bare { display: contents }

@@ -9,11 +9,10 @@ import ./state { Orchestra, State, Work }
 // Someone who has been let in. Only this module can make one, so no export can skip the check.
 pub check Viewer { pub readonly is_librarian: Bool, pub readonly orchestra: Text? }
 
-pub type Standing = librarian | member(orchestra: Text) | newcomer
+pub fn is_librarian(user: User) -> Bool { user.role >= Role.staff.rank() }
 
-pub fn standing(db: State, user_id: Str, rank: Int) -> Standing {
-  if rank >= Role.staff.rank() { return :librarian }
-  if db.memberships.get(user_id) is some(id) { :member(id) } else { :newcomer }
+pub fn is_newcomer(db: State, user: User) -> Bool {
+  not is_librarian(user) and not db.memberships.has(user.id)
 }
 
 pub fn viewer(db: State, user: User) -> Viewer {
@@ -22,11 +21,11 @@ pub fn viewer(db: State, user: User) -> Viewer {
       and (result.is_librarian or result.orchestra == db.memberships.row(user.id))
   }
 
-  match standing(db, user.id, user.role) {
-    :librarian => Viewer { is_librarian: true, orchestra: none }
-    :member(id) => Viewer { is_librarian: false, orchestra: id }
-    :newcomer => fail calls.forbidden("A librarian has to link you to your orchestra first.")
-  }
+  if is_librarian(user) { return Viewer { is_librarian: true, orchestra: none } }
+  id = db.memberships.get(user.id)
+    else fail calls.forbidden("A librarian has to link you to your orchestra first.")
+
+  Viewer { is_librarian: false, orchestra: id }
 }
 
 pub fn librarian(_: Staff) -> Viewer { Viewer { is_librarian: true, orchestra: none } }

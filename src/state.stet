@@ -22,8 +22,9 @@ pub data Orchestra { name: Name, address: Note = "" }
 
 // A private row's owner is the orchestra that it's about. access.stet says who can look inside.
 pub type State {
-  pub names: store.Table<Text, UserName> = store.Table(),    // by user id
-  pub memberships: store.Table<Text, Text> = store.Table(),  // an orchestra's id, by user id
+  pub names: store.Table<Text, UserName> = store.Table(),      // by user id
+  pub memberships: store.Table<Text, Text> = store.Table(),    // an orchestra's id, by user id
+  pub introductions: store.Table<Text, Name> = store.Table(),  // what newcomers say, by user id
   pub orchestras: store.Table<Text, Private<Orchestra>> = store.Table(),
   pub works: store.Table<Text, Work> = store.Table(),
 }
@@ -51,10 +52,11 @@ pub State is saved_state.Stored {
   // This runs after every change, whichever mutation, job or sign-up made it. If a rule is broken,
   // nothing is saved.
   fn rules(before: State, after: State, edit tx: saved_state.Tx) {
-    State { names, memberships, orchestras, works } = after
+    State { names, memberships, introductions, orchestras, works } = after
     is_librarian = tx.role >= Role.staff.rank()
 
     only_own_name = names.all_changes(before.names, (member_id, _, _) => member_id == tx.user_id)
+      and introductions.all_changes(before.introductions, (id, _, _) => id == tx.user_id)
     tx.guard_rule("only librarians can set someone else's name", only_own_name or is_librarian)
 
     are_records_unchanged = memberships.all_changes(before.memberships, (_, _, _) => false)

@@ -17,6 +17,8 @@ test "only librarians can set someone else's name" {
   expect broken_rule(each("ann", librarian), db => db.names.put("ann", "Ann")) is none
   expect broken_rule("bo", db => db.names.put("ann", "Ann"))
     == "only librarians can set someone else's name"
+  expect broken_rule("bo", db => db.introductions.put("ann", "Zlín"))
+    == "only librarians can set someone else's name"
 }
 
 test "only librarians keep the records" {

@@ -7,8 +7,6 @@ import ../../src/account
 import ../../src/catalog { WorkDetails }
 import ./layout { Field, FormButtons, Shell }
 
-view Home() at "/" in Shell { <h1>"Welcome"</h1> }
-
 view CatalogScreen() at "/catalog" in Shell {
   live is_librarian = await Server.account.is_staff()
   live works = await Server.catalog.list()

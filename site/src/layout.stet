@@ -26,8 +26,7 @@ pub view Narrow(children: view()) in Layout { <main class="flow narrow">children
 
 // Goes around the screens that need an account.
 pub view Shell(children: view()) in Layout {
-  live name = await Server.account.my_name()
-  live is_librarian = await Server.account.is_staff()
+  live me = await Server.account.me()
 
   task live { await Server.follow_changes() }
 
@@ -35,20 +34,18 @@ pub view Shell(children: view()) in Layout {
     <header>
       <a class="brand" href="/"><Icon name={icons.pencil_line}/>"Keep Our Pencil Marks"</a>
       <nav>
-        <NavLink href="/catalog" sections={["catalog", "works"]}>
-          <Icon name={icons.library}/>"Catalog"
-        </NavLink>
-        if @is_librarian {
-          <NavLink href="/orchestras" sections={["orchestras"]}>
-            <Icon name={icons.music}/>"Orchestras"
+        match @me.standing {
+          :librarian => <LibrarianLinks/>
+          :member(_) => <OrchestraLinks/>
+          :newcomer(_) => <NavLink href="/" sections={[""]}>
+            <Icon name={icons.house}/>"Welcome"
           </NavLink>
-          <NavLink href="/people" sections={["people"]}><Icon name={icons.users}/>"People"</NavLink>
         }
       </nav>
       <div class="row whoami">
         <a href="/account" aria-label="Your account">
-          <Avatar name={@name}/>
-          <span class="wide-only">{@name}</span>
+          <Avatar name={@me.name}/>
+          <span class="wide-only">{@me.name}</span>
         </a>
         <button class="ghost icon" aria-label="Sign out" on.click={Server.sign_out("/")}>
           <Icon name={icons.log_out}/>
@@ -57,6 +54,24 @@ pub view Shell(children: view()) in Layout {
     </header>
     <main class="flow">children()</main>
   </div>
+}
+
+view LibrarianLinks() {
+  <NavLink href="/" sections={[""]}><Icon name={icons.inbox}/>"Desk"</NavLink>
+  <NavLink href="/catalog" sections={["catalog", "works", "sets"]}>
+    <Icon name={icons.library}/>"Catalog"
+  </NavLink>
+  <NavLink href="/orchestras" sections={["orchestras"]}>
+    <Icon name={icons.music}/>"Orchestras"
+  </NavLink>
+  <NavLink href="/people" sections={["people"]}><Icon name={icons.users}/>"People"</NavLink>
+}
+
+view OrchestraLinks() {
+  <NavLink href="/" sections={[""]}><Icon name={icons.house}/>"Overview"</NavLink>
+  <NavLink href="/catalog" sections={["catalog", "works"]}>
+    <Icon name={icons.library}/>"Catalog"
+  </NavLink>
 }
 
 // The link is current on any screen whose path starts with one of `sections`.
