@@ -1,0 +1,179 @@
+// A set's diary says whose marks it carries, who has it now, and who has booked it. Everything here
+// is a pure function, and each change gives a new Diary or fails with the Obstacle that stops it.
+import time { Date }
+
+// The days of a loan, and the last day on which the marks that are made during it are protected.
+pub data Terms { from: Date, until: Date, keep_until: Date? = none }
+  where from <= until, "The last day can't be before the first.",
+    until <= (keep_until else until), "The keep date can't be before the loan's last day."
+
+// No other orchestra may have the set until after this day.
+pub fn Terms.held_until(self) -> Date { @keep_until else @until }
+
+pub data Booking { orchestra: Text, terms: Terms }
+
+// `made_on` is the day that the set came back with these marks, or is due to.
+pub data Marks { orchestra: Text, made_on: Date, kept_until: Date? = none }
+
+pub fn Marks.is_protected(self, day: Date) -> Bool {
+  claim result == (@kept_until is some(last_day) and day <= last_day)
+
+  if @kept_until is some(last_day) { not (last_day < day) } else { false }
+}
+
+// Bookings are kept by their loans' ids until they're returned or canceled. `out` is the one that
+// has the set now, and from the day that it's sent, any marks in the set are that orchestra's.
+pub data Diary {
+  marks: Marks? = none,
+  bookings: Map<Text, Booking> = Map(),
+  out: Text? = none,
+  is_withdrawn: Bool = false,
+}
+  where bookings.all((i, a) => bookings.all((j, b) => i == j or can_share(a, b))),
+    bookings.all((_, booking) => respects(booking, marks)),
+    out is not some(id)
+      or (bookings.get(id) is some(booking) and booking.orchestra == marks?.orchestra),
+    not is_withdrawn or (marks is none and bookings.is_empty())
+
+// An orchestra can borrow a set again while its own marks are being kept. Another has to wait.
+fn can_share(a: Booking, b: Booking) -> Bool {
+  if a.orchestra == b.orchestra {
+    a.terms.until < b.terms.from or b.terms.until < a.terms.from
+  } else {
+    a.terms.held_until() < b.terms.from or b.terms.held_until() < a.terms.from
+  }
+}
+
+fn respects(booking: Booking, marks: Marks?) -> Bool {
+  present = marks else return true
+  present.orchestra == booking.orchestra or not present.is_protected(booking.terms.from)
+}
+
+// These two say what the `where` lines mean for an orchestra, on any day at all.
+pub proof fn never_booked_twice(diary: Diary, day: Date) {
+  claim every i, a in diary.bookings {
+    every j, b in diary.bookings {
+      if a.terms.from <= day <= a.terms.until and b.terms.from <= day <= b.terms.until { i == j }
+    }
+  }
+}
+
+pub proof fn never_booked_over_kept_marks(diary: Diary, day: Date) {
+  claim every _, booking in diary.bookings {
+    if booking.terms.from <= day <= booking.terms.until {
+      (if diary.marks is some(marks) and marks.kept_until is some(last_day) and day <= last_day {
+        marks.orchestra == booking.orchestra
+      })
+        and every _, other in diary.bookings {
+          if other.terms.keep_until is some(keep_until) and other.terms.from <= day <= keep_until {
+            other.orchestra == booking.orchestra
+          }
+        }
+    }
+  }
+}
+
+// Why a set can't be had. Orchestras are shown these too, so none of them names anyone.
+pub type Obstacle =
+  | withdrawn
+  | overdue
+  | booked(until: Date)
+  | protected(until: Date)
+  | wanted(from: Date)   // The loan would fit, but its keep date runs into another's.
+  | awaited(from: Date)  // The orchestra whose marks it would erase is coming back for them.
+
+// ## What the set will carry
+
+pub fn Diary.holder(self) -> Booking? { @bookings.get(try @out) }
+
+pub fn Diary.is_overdue(self, today: Date) -> Bool {
+  @holder() is some(booking) and booking.terms.until < today
+}
+
+// The marks that this loan leaves in a set that carried `earlier`.
+fn Booking.leaves(self, earlier: Marks?) -> Marks {
+  own_date = if earlier?.orchestra == @orchestra { earlier?.kept_until } else { none }
+  Marks {
+    orchestra: @orchestra,
+    made_on: @terms.until,
+    kept_until: later(own_date, @terms.keep_until),
+  }
+}
+
+fn later(a: Date?, b: Date?) -> Date? {
+  first = a else return b
+  if b is some(second) and first < second { second } else { first }
+}
+
+// The marks that a loan starting on `day` will find, if every booking before it goes ahead.
+pub fn Diary.marks_on(self, day: Date) -> Marks? {
+  earlier = @bookings.values().filter(booking => booking.terms.from < day)
+  var marks = copy @marks
+  for booking in earlier.sorted_by(booking => booking.terms.from) { marks = booking.leaves(marks) }
+  marks
+}
+
+fn Diary.finds_own_marks(self, booking: Booking) -> Bool {
+  @marks_on(booking.terms.from)?.orchestra == booking.orchestra
+}
+
+// ## Booking
+
+// Adds a booking, or changes its terms.
+pub fn Diary.book(self, id: Str, booking: Booking, today: Date) -> Diary fails Obstacle {
+  require @out != id or @holder()?.orchestra == booking.orchestra
+
+  claim never panics
+  claim if succeeds {
+    result.bookings.get(id) == booking and result.marks == @marks and result.out == @out
+  }
+
+  if @is_overdue(today) { fail Obstacle.overdue }
+  booked = @with_booking(id, booking)
+  for _, other in @bookings {
+    is_spoiled = @finds_own_marks(other) and not booked.finds_own_marks(other)
+    if is_spoiled and other.orchestra != booking.orchestra {
+      fail Obstacle.awaited(other.terms.from)
+    }
+  }
+
+  booked
+}
+
+fn Diary.with_booking(self, id: Str, booking: Booking) -> Diary fails Obstacle {
+  require @out != id or @holder()?.orchestra == booking.orchestra
+
+  // Refusing everything would keep the `where` lines too, so this claims just when it succeeds.
+  claim succeeds
+    == (not @is_withdrawn
+      and respects(booking, @marks)
+      and every other_id, other in @bookings { other_id == id or can_share(booking, other) })
+
+  if @is_withdrawn { fail Obstacle.withdrawn }
+  if not respects(booking, @marks) { fail Obstacle.protected(@marks?.kept_until else never) }
+
+  var bookings = copy @bookings
+  _ = bookings.swap_remove(id)
+  clashes = bookings.values().filter(other => not can_share(booking, other))
+  if clashes.min_by(other => other.terms.from) is some(first) {
+    fail clash(booking.terms, first.terms)
+  }
+
+  bookings[id] = booking
+  Diary { ..self, bookings }
+}
+
+fn clash(wanted: Terms, other: Terms) -> Obstacle {
+  if wanted.until < other.from { return :wanted(other.from) }
+  if other.until < wanted.from { :protected(other.held_until()) } else { :booked(other.until) }
+}
+
+pub fn Diary.cancel(self, id: Str) -> Diary {
+  require @out != id
+
+  claim never panics
+
+  var bookings = copy @bookings
+  _ = bookings.swap_remove(id)
+  Diary { ..self, bookings }
+}

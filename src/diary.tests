@@ -1,0 +1,72 @@
+// Dates are written as "03-15" for 15 March 2027.
+pub fn on(day: Str) -> Date { Date.parse("2027-{day}") else panic("not a date") }
+
+pub fn terms(from: Str, until: Str, keep: Str? = none) -> Terms {
+  Terms { from: on(from), until: on(until), keep_until: keep.map(day => on(day)) }
+}
+
+pub fn marked(orchestra: Str, keep: Str? = none, made: Str = "01-10") -> Diary {
+  Diary { marks: Marks { orchestra, made_on: on(made), kept_until: keep.map(day => on(day)) } }
+}
+
+// The loan's id is its first day.
+pub fn booked(diary: Diary, orchestra: Str, from: Str, until: Str, keep: Str? = none) -> Diary {
+  diary.book(from, Booking { orchestra, terms: terms(from, until, keep) }, on("03-01"))
+}
+
+test "a set is booked for one loan at a time, counting the first and last days" {
+  diary = booked(Diary {}, "brno", "04-10", "04-20")
+  who = each("brno", "zlin")
+  expect booked(diary, who, "04-20", "04-25") fails e and e == :booked(on("04-20"))
+  expect booked(diary, who, "04-01", "04-10") fails e and e == :booked(on("04-20"))
+  expect booked(diary, who, "04-01", "04-30") fails e and e == :booked(on("04-20"))
+  expect booked(booked(diary, who, "04-21", "04-25"), who, "04-01", "04-09").bookings.size == 3
+}
+
+test "marks are protected through their last day, but not from their own orchestra" {
+  diary = marked("brno", keep: "06-30")
+  expect booked(diary, "zlin", "06-30", "07-10") fails e and e == :protected(on("06-30"))
+  expect booked(diary, "zlin", "07-01", "07-10").bookings.size == 1
+  expect booked(diary, "brno", "04-01", "04-10").bookings.size == 1
+}
+
+test "marks that haven't been made yet are protected too, whichever loan is booked first" {
+  brno_first = booked(Diary {}, "brno", "04-01", "04-10", keep: "06-30")
+  expect booked(brno_first, "zlin", "06-30", "07-10") fails e and e == :protected(on("06-30"))
+
+  zlin_first = booked(Diary {}, "zlin", "06-30", "07-10")
+  expect booked(zlin_first, "brno", "04-01", "04-10", keep: "06-30") fails e
+    and e == :wanted(on("06-30"))
+  expect booked(zlin_first, "brno", "04-01", "04-10", keep: "06-29").bookings.size == 2
+}
+
+test "nobody is booked in between an orchestra's marks and its next loan" {
+  diary = booked(
+    each(marked("brno"), booked(Diary {}, "brno", "03-05", "03-10")),
+    "brno",
+    "06-01",
+    "06-10",
+  )
+  expect booked(diary, "zlin", "04-01", "04-10") fails e and e == :awaited(on("06-01"))
+  expect booked(diary.cancel("06-01"), "zlin", "04-01", "04-10").bookings.has("04-01")
+  expect booked(diary, "zlin", "06-11", "06-20").bookings.has("06-11")
+}
+
+test "a booking that was there first can still be moved" {
+  diary = booked(booked(marked("brno"), "zlin", "04-01", "04-10"), "brno", "06-01", "06-10")
+  moved = Booking { orchestra: "zlin", terms: terms("04-05", "04-15") }
+  expect diary.book("04-01", moved, on("03-01")).bookings.get("04-01") == moved
+}
+
+test "a loan finds the marks of the one before it, whatever order they were booked in" {
+  diary = booked(
+    booked(marked("brno"), "plzen", "06-01", "06-10", keep: "06-20"),
+    "zlin",
+    "04-01",
+    "04-10",
+  )
+  expect diary.marks_on(on("04-01"))?.orchestra == "brno"
+  expect diary.marks_on(on("05-01")) == Marks { orchestra: "zlin", made_on: on("04-10") }
+  expect diary.marks_on(on("07-01"))?.kept_until == on("06-20")
+  expect diary.marks_on(on("07-01"))?.orchestra == "plzen"
+}
