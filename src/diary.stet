@@ -1,5 +1,7 @@
 // A set's diary says whose marks it carries, who has it now, and who has booked it. Everything here
 // is a pure function, and each change gives a new Diary or fails with the Obstacle that stops it.
+part custody
+
 import time { Date }
 
 // The days of a loan, and the last day on which the marks that are made during it are protected.
@@ -81,6 +83,9 @@ pub type Obstacle =
   | protected(until: Date)
   | wanted(from: Date)   // The loan would fit, but its keep date runs into another's.
   | awaited(from: Date)  // The orchestra whose marks it would erase is coming back for them.
+  | not_back
+  | not_next  // An earlier booking hasn't been sent.
+  | lapsed    // The loan's last day has passed.
 
 // ## What the set will carry
 
@@ -128,7 +133,7 @@ pub fn Diary.book(self, id: Str, booking: Booking, today: Date) -> Diary fails O
     result.bookings.get(id) == booking and result.marks == @marks and result.out == @out
   }
 
-  if @is_overdue(today) { fail Obstacle.overdue }
+  if @is_overdue(today) and not @bookings.has(id) { fail Obstacle.overdue }
   booked = @with_booking(id, booking)
   for _, other in @bookings {
     is_spoiled = @finds_own_marks(other) and not booked.finds_own_marks(other)

@@ -70,3 +70,59 @@ test "a loan finds the marks of the one before it, whatever order they were book
   expect diary.marks_on(on("07-01"))?.kept_until == on("06-20")
   expect diary.marks_on(on("07-01"))?.orchestra == "plzen"
 }
+
+// ## Sending and taking back
+
+test "sending a set erases another orchestra's marks, and protects the new ones" {
+  diary = booked(marked("brno", keep: "03-31"), "zlin", "04-01", "04-10", keep: "09-30")
+  sent = diary.send("04-01", on("04-01"))
+  expect sent.marks == Marks { orchestra: "zlin", made_on: on("04-10"), kept_until: on("09-30") }
+  expect sent.take_back(is_marked: true, on("04-08"))
+    == marked("zlin", keep: "09-30", made: "04-08")
+  expect sent.take_back(is_marked: false, on("04-08")) == Diary {}
+}
+
+test "a set is only sent early if its marks are no longer protected" {
+  diary = booked(marked("brno", keep: "03-20"), "zlin", "04-01", "04-10")
+  expect diary.send("04-01", on("03-20")) fails e and e == :protected(on("03-20"))
+  expect diary.send("04-01", on("03-21")).holder()?.terms == terms("03-21", "04-10")
+}
+
+test "borrowing a set again never shortens its protection" {
+  diary = booked(marked("brno", keep: "09-30"), "brno", "04-01", "04-10", keep: each(none, "05-01"))
+  expect diary.send("04-01", on("04-01")).marks?.kept_until == on("09-30")
+}
+
+test "bookings are sent in order, once the set is back, and not after their last day" {
+  diary = booked(booked(Diary {}, "brno", "04-01", "04-10"), "zlin", "04-11", "04-20")
+  expect diary.send("04-11", on("04-11")) fails e and e == :not_next
+  expect diary.send("04-01", on("04-11")) fails e and e == :lapsed
+  expect diary.send("04-01", on("04-10")).send("04-11", on("04-11")) fails e and e == :not_back
+}
+
+test "an overdue set can't be booked until its loan is extended" {
+  sent = booked(Diary {}, "brno", "04-01", "04-10").send("04-01", on("04-01"))
+  in_june = Booking { orchestra: "zlin", terms: terms("06-01", "06-10") }
+  expect sent.book("june", in_june, on("04-10")).bookings.size == 2
+  expect sent.book("june", in_june, on("04-11")) fails e and e == :overdue
+
+  longer = Booking { orchestra: "brno", terms: terms("04-01", "04-20") }
+  expect sent.book("04-01", longer, on("04-11")).book("june", in_june, on("04-11")).bookings.size
+    == 2
+}
+
+test "marks can be kept up to the day before another orchestra's booking" {
+  diary = booked(marked("brno"), "zlin", "06-01", "06-10")
+  kept = Marks { orchestra: "brno", made_on: on("01-10"), kept_until: on("05-31") }
+  expect diary.with_marks(kept).marks == kept
+  expect diary.with_marks(Marks { ..kept, kept_until: on("06-01") }) fails e
+    and e == :wanted(on("06-01"))
+}
+
+test "the library can't rub out marks that are protected, or that an orchestra is coming back for" {
+  diary = marked("brno", keep: "03-20")
+  expect diary.cleaned(on("03-20")) fails e and e == :protected(on("03-20"))
+  expect diary.cleaned(on("03-21")) == Diary {}
+  expect booked(diary, "brno", "06-01", "06-10").cleaned(on("03-21")) fails e
+    and e == :awaited(on("06-01"))
+}

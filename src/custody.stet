@@ -1,0 +1,95 @@
+// Sending a set, taking it back, and changing the marks that it carries.
+part of diary
+
+// The loan starts today if the set is sent early. Any other orchestra's marks are erased.
+pub fn Diary.send(self, id: Str, today: Date) -> Diary fails Obstacle {
+  require @bookings.has(id)
+
+  claim never panics
+  claim if succeeds { @out is none and result.out == id }
+
+  // Protected marks are only ever sent to their own orchestra, and they stay protected.
+  claim if succeeds and @marks is some(marks) and marks.is_protected(today) {
+    @bookings.get(id)?.orchestra == marks.orchestra and still_keeps(result.marks, marks)
+  }
+
+  booking = @bookings.get(id) else never
+  if @out is not none { fail Obstacle.not_back }
+  if booking.terms.until < today { fail Obstacle.lapsed }
+  if @bookings.any((_, other) => other.terms.from < booking.terms.from) { fail Obstacle.not_next }
+
+  from = if today < booking.terms.from { today } else { booking.terms.from }
+  if not respects(Booking { ..booking, terms: Terms { ..booking.terms, from } }, @marks) {
+    fail Obstacle.protected(@marks?.kept_until else never)
+  }
+
+  // The keep date passes from the booking to the marks, so that there's only one to change.
+  var bookings = copy @bookings
+  bookings[id] = Booking { ..booking, terms: Terms { from, until: booking.terms.until } }
+  Diary { ..self, marks: booking.leaves(@marks), bookings, out: id }
+}
+
+// Whether `marks` are the same orchestra's as `earlier`, and are protected for at least as long.
+pub fn still_keeps(marks: Marks?, earlier: Marks) -> Bool {
+  now = marks else return false
+  now.orchestra == earlier.orchestra
+    and (earlier.kept_until is not some(last_day) or now.is_protected(last_day))
+}
+
+pub fn Diary.take_back(self, is_marked: Bool, today: Date) -> Diary {
+  require @out is not none
+
+  claim never panics
+  claim result.out is none and (result.marks is not none) == is_marked
+
+  var bookings = copy @bookings
+  _ = bookings.swap_remove(@out else never)
+  marks = if is_marked { @marks.map(marks => Marks { ..marks, made_on: today }) } else { none }
+  Diary { ..self, marks, bookings, out: none }
+}
+
+// Records marks, or changes how long they're kept. That can't take away anyone's booking.
+pub fn Diary.with_marks(self, marks: Marks) -> Diary fails Obstacle {
+  require @marks is none or @marks?.orchestra == marks.orchestra
+
+  claim never panics
+  claim succeeds
+    == (not @is_withdrawn and every _, booking in @bookings { respects(booking, marks) })
+
+  if @is_withdrawn { fail Obstacle.withdrawn }
+  in_the_way = @bookings.values().filter(booking => not respects(booking, marks))
+  if in_the_way.min_by(booking => booking.terms.from) is some(first) {
+    fail Obstacle.wanted(first.terms.from)
+  }
+
+  Diary { ..self, marks }
+}
+
+// For marks that have gone, whether or not they should have.
+pub fn Diary.without_marks(self) -> Diary fails Obstacle {
+  claim never panics
+
+  if @out is not none { fail Obstacle.not_back }
+  Diary { ..self, marks: none }
+}
+
+// For marks that the library chooses to rub out.
+pub fn Diary.cleaned(self, today: Date) -> Diary fails Obstacle {
+  claim if succeeds and @marks is some(marks) { not marks.is_protected(today) }
+
+  if @marks is some(marks) and marks.is_protected(today) {
+    fail Obstacle.protected(marks.kept_until else never)
+  }
+
+  if @next_booking() is some(next) and next.orchestra == @marks?.orchestra {
+    fail Obstacle.awaited(next.terms.from)
+  }
+
+  @without_marks()
+}
+
+// The first booking that hasn't been sent.
+pub fn Diary.next_booking(self) -> Booking? {
+  waiting = @bookings.keys().filter(id => id != @out).filter_map(id => @bookings.get(id))
+  waiting.min_by(booking => booking.terms.from)
+}
