@@ -1,0 +1,83 @@
+// What each set would mean for a request, and which of them the app proposes.
+import time { Date }
+import ./diary { Booking, Diary, Marks, Obstacle }
+
+pub type Offer =
+  | own(Marks)
+  | own_to_come(Marks)  // The orchestra has the set for an earlier loan, and will mark it then.
+  | clean
+  | erases(Marks)
+  | unavailable(Obstacle)
+
+// What the set would carry when this booking starts. `id` is its loan's.
+pub fn offer(set: Diary, id: Str, booking: Booking, today: Date) -> Offer {
+  require set.out != id
+
+  // Marks are only promised if they're in the set now, and nobody else will have it first.
+  claim if result is :own(_) {
+    set.marks?.orchestra == booking.orchestra and every other_id, other in set.bookings {
+      other_id == id
+        or other.orchestra == booking.orchestra
+        or booking.terms.from < other.terms.from
+    }
+  }
+
+  booked = set.book(id, booking, today) catch obstacle { return :unavailable(obstacle) }
+  marks = booked.marks_on(booking.terms.from) else return :clean
+  if marks.orchestra != booking.orchestra { return :erases(marks) }
+
+  is_lent_first = booked.bookings.any((_, other) => {
+    other.orchestra != booking.orchestra and other.terms.from < booking.terms.from
+  })
+
+  is_there_now = set.marks?.orchestra == booking.orchestra
+  if is_there_now and not is_lent_first { :own(marks) } else { :own_to_come(marks) }
+}
+
+// Marks are safe while their set is on loan, so protection never ends before they come back.
+pub fn protection_end(marks: Marks) -> Date {
+  claim marks.made_on <= result and (marks.kept_until else result) <= result
+  claim result == marks.made_on or result == marks.kept_until
+
+  if marks.kept_until is some(last_day) and marks.made_on < last_day {
+    last_day
+  } else {
+    marks.made_on
+  }
+}
+
+// The lowest is the best.
+pub fn rank(offer: Offer) -> (Int, Int) {
+  match offer {
+    :own(marks) => (0, -marks.made_on.day_number())
+    :own_to_come(marks) => (1, -marks.made_on.day_number())
+    :clean => (2, 0)
+    :erases(marks) => (3, protection_end(marks).day_number())
+    :unavailable(_) => (4, 0)
+  }
+}
+
+// Returns the position of the offer to propose.
+pub fn proposed(offers: [Offer]) -> Size? {
+  claim (result is none) == (every offer in offers { offer is :unavailable(_) })
+  claim if result is some(best) {
+    best < offers.size
+      and offers[best] is not :unavailable(_)
+      and every other in offers { is_at_least_as_good(offers[best], other) }
+  }
+
+  best = try offers.min_by(offer => rank(offer))
+  if best is :unavailable(_) { none } else { offers.find(best) }
+}
+
+// The brief's order, which is written out apart from `rank` so that each checks the other.
+spec fn is_at_least_as_good(chosen: Offer, other: Offer) -> Bool {
+  match other {
+    :own(_) => chosen is :own(_)
+    :own_to_come(_) => chosen is :own(_) | :own_to_come(_)
+    :clean => chosen is not :erases(_)
+    :erases(theirs) => chosen is not :erases(ours)
+      or protection_end(ours).day_number() <= protection_end(theirs).day_number()
+    :unavailable(_) => true
+  }
+}
