@@ -3,8 +3,9 @@
 import calls
 import server/backend { Staff, User }
 import server/private_rows { Private }
+import ./diary { Diary }
 import ./roles { Role }
-import ./state { Orchestra, State, Work }
+import ./state { Orchestra, PartSet, State, Work }
 
 // Someone who has been let in. Only this module can make one, so no export can skip the check.
 pub check Viewer { pub readonly is_librarian: Bool, pub readonly orchestra: Text? }
@@ -48,4 +49,14 @@ pub fn work(db: State, _viewer: Viewer, id: Str) -> Work {
 pub fn orchestra(db: State, viewer: Viewer, id: Str) -> Orchestra {
   if db.orchestras.get(id) is some(stored) and open(viewer, stored) is some(found) { return found }
   fail calls.not_found("That orchestra wasn't found.")
+}
+
+pub fn set(db: State, _viewer: Viewer, id: Str) -> PartSet {
+  db.sets.get(id) else fail calls.not_found("That set wasn't found.")
+}
+
+// A diary names everyone who has booked or marked its set, so only a librarian can open one.
+pub fn diary(db: State, viewer: Viewer, set_id: Str) -> Diary {
+  if db.diaries.get(set_id) is some(stored) and open(viewer, stored) is some(found) { return found }
+  fail calls.not_found("That set wasn't found.")
 }

@@ -1,9 +1,14 @@
-// What the server saves, and the rules that it follows. Rows are held in memory, and each change is
-// synced to a log on disk before the reply is sent.
+// What the server saves. Rows are held in memory, and each change is synced to a log on disk before
+// the reply is sent.
+part rules
+
+import time { Date }
 import server/members
 import server/private_rows { Private }
 import server/saved_state
 import server/store
+import ./calendar
+import ./diary { Diary }
 import ./roles { Role }
 
 // A form shows the message that follows each `where`.
@@ -13,12 +18,31 @@ pub type UserName = Text
 pub type Name = Text
   where not it.is_blank() and it.char_count() <= 120, "Fill this in, in up to 120 characters."
 
+pub type Label = Text
+  where not it.is_blank() and it.char_count() <= 20, "Enter a label of up to 20 characters."
+
 pub type Note = Text where it.char_count() <= 500, "Keep this to 500 characters."
 
 // `scoring` lists the instruments, as in "2.2.2.2 - 4.2.3.1 - timp - strings".
 pub data Work { composer: Name, title: Name, edition: Note = "", scoring: Note = "" }
 
 pub data Orchestra { name: Name, address: Note = "" }
+
+// One box of printed parts. What happens to it is in its Diary, which has the same id.
+pub data PartSet { work: Text, label: Label, contents: Note = "" }
+
+pub data SetIndexes { work: store.Index<Text> }
+
+pub SetIndexes is store.Indexes<Text, PartSet> {
+  fn add_keys(edit self, _id: Text, set: PartSet) { @work.add(set.work) }
+}
+
+// An orchestra reads the cause, so it's one of a few cases, and not a text that could name another.
+pub type Cause = lent_on | returned_clean | cleaned | accident | mistake
+pub data Erasure { set: Text, made_on: Date, erased_on: Date, cause: Cause }
+
+// The owner of the rows that are about several orchestras.
+pub const the_library = ""
 
 // A private row's owner is the orchestra that it's about. access.stet says who can look inside.
 pub type State {
@@ -27,9 +51,17 @@ pub type State {
   pub introductions: store.Table<Text, Name> = store.Table(),  // what newcomers say, by user id
   pub orchestras: store.Table<Text, Private<Orchestra>> = store.Table(),
   pub works: store.Table<Text, Work> = store.Table(),
+  pub sets: store.Table<Text, PartSet, store.InMemory, SetIndexes> = store.Table(),
+  pub diaries: store.Table<Text, Private<Diary>> = store.Table(),             // by set id
+  pub erasures: store.Table<(Text, Text), Private<Erasure>> = store.Table(),  // by orchestra and id
 }
 
 pub State is store.Tables
+
+// The ids of a work's sets, in the order that they were recorded.
+pub fn State.sets_of(self, work_id: Str) -> List<Text> {
+  @sets.all_with_key(it => it.work, work_id).keys()
+}
 
 pub const database = saved_state.Database<State>.new()
 
@@ -42,26 +74,4 @@ pub const store_options: saved_state.Options = saved_state.Options {
     // the rest, so say that in your README.
     top_role: Role.admin.rank(),
   },
-}
-
-pub State is saved_state.Stored {
-  keeps_members = true
-  keeps_jobs = true
-  staff_role = Role.staff.rank()  // The lowest rank for an export that takes `Staff`.
-
-  // This runs after every change, whichever mutation, job or sign-up made it. If a rule is broken,
-  // nothing is saved.
-  fn rules(before: State, after: State, edit tx: saved_state.Tx) {
-    State { names, memberships, introductions, orchestras, works } = after
-    is_librarian = tx.role >= Role.staff.rank()
-
-    only_own_name = names.all_changes(before.names, (member_id, _, _) => member_id == tx.user_id)
-      and introductions.all_changes(before.introductions, (id, _, _) => id == tx.user_id)
-    tx.guard_rule("only librarians can set someone else's name", only_own_name or is_librarian)
-
-    are_records_unchanged = memberships.all_changes(before.memberships, (_, _, _) => false)
-      and orchestras.all_changes(before.orchestras, (_, _, _) => false)
-      and works.all_changes(before.works, (_, _, _) => false)
-    tx.guard_rule("only librarians keep the records", are_records_unchanged or is_librarian)
-  }
 }

@@ -1,16 +1,36 @@
 // These tests break each rule in `State.rules` on purpose. The mutations never do, so nothing else
 // would notice if a rule were weakened or removed.
 
+import ./diary { booked, marked, on }
+
 const librarian = "lena"
 
-// Returns the name of the rule that stops `user_id` from making this edit.
-fn broken_rule(user_id: Str, make_edit: fn(edit State)) -> Text? {
-  before = State {}
-  role = if user_id == librarian { Role.staff } else { Role.member }
-  var after = copy before, tx = saved_state.fake_tx(user_id, Moment.epoch(), role.rank())
+// Returns the name of the rule that stops `user_id` from making this edit on 1 April. Ann works for
+// Brno and Bo for Zlín, and there's one set, whose diary starts as `start`.
+fn broken_rule(user_id: Str, start: Diary = Diary {}, make_edit: fn(edit State)) -> Text? {
+  var before = State {}
+  before.memberships.put("ann", "brno")
+  before.memberships.put("bo", "zlin")
+  write_diary(edit before, start)
+
+  rank = if user_id == librarian { Role.staff.rank() } else { Role.member.rank() }
+  var after = copy before, tx = saved_state.fake_tx(user_id, on("04-01").start_of_day(), rank)
   make_edit(edit after)
   saved_state.run_rules(before, after, edit tx)
   tx.broken_rule.map(broken => "{broken.text()}")
+}
+
+fn write_diary(edit db: State, written: Diary) {
+  db.diaries.put("a", Private(the_library, written))
+}
+
+fn write_erasure(edit db: State, orchestra: Str) {
+  erasure = Erasure { set: "a", made_on: on("01-10"), erased_on: on("04-01"), cause: :lent_on }
+  db.erasures.put((orchestra, "1"), Private(orchestra, erasure))
+}
+
+fn sent_to(orchestra: Str) -> Diary {
+  booked(Diary {}, orchestra, "04-01", "04-10").send("04-01", on("04-01"))
 }
 
 test "only librarians can set someone else's name" {
@@ -29,4 +49,41 @@ test "only librarians keep the records" {
 
   orchestra = Private("zlin", Orchestra { name: "Zlín" })
   expect broken_rule("ann", db => db.orchestras.put("zlin", orchestra)) == rule
+}
+
+test "protected marks aren't lent to another orchestra" {
+  (keep, rule) =
+    each(("03-31", none), ("04-01", some("protected marks aren't lent to another orchestra")))
+  broken = broken_rule(librarian, marked("brno", keep: keep), db => {
+    write_diary(edit db, sent_to("zlin"))
+    write_erasure(edit db, "brno")
+  })
+
+  expect broken == rule
+}
+
+test "a set comes back before it's sent again" {
+  expect broken_rule(librarian, sent_to("brno"), db => write_diary(edit db, sent_to("zlin")))
+    == "a set comes back before it's sent again"
+}
+
+test "only an orchestra shortens its own protection" {
+  (start, shorter) = (marked("brno", keep: "06-30"), marked("brno", keep: each(none, "06-29")))
+  expect broken_rule("ann", start, db => write_diary(edit db, shorter)) is none
+  expect broken_rule(each("bo", librarian), start, db => write_diary(edit db, shorter))
+    == "only an orchestra shortens its own protection"
+}
+
+test "marks never vanish without a record" {
+  rule = "marks never vanish without a record"
+  expect broken_rule(
+    librarian,
+    marked("brno"),
+    db => write_diary(edit db, each(Diary {}, marked("zlin"))),
+  ) == rule
+  expect broken_rule(librarian, marked("brno"), db => db.diaries.remove("a")) == rule
+  expect broken_rule(librarian, marked("brno"), db => {
+    write_diary(edit db, Diary {})
+    write_erasure(edit db, "zlin")
+  }) == rule
 }

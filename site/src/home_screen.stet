@@ -15,6 +15,8 @@ view HomeScreen() at "/" in Shell {
 view WaitingRoom(introduction: Text?) {
   <title>"Welcome"</title>
   <h1>"Welcome to the library"</h1>
+
+  // allow(unchecked-edit): Only this person writes the text, and their latest is the one to keep.
   <form class="card short-form" on.submit={await Server.account.introduce(form)}>
     <p>
       "An orchestra's loans and marks are private, so a librarian has to link you to yours. This page will change when they have."

@@ -1,0 +1,37 @@
+// Saving a set's diary, and saying why a change to one was refused.
+import calls { CallError }
+import server/backend { Tx }
+import server/private_rows { Private }
+import ../share/dates
+import ./calendar
+import ./diary { Diary, Marks, Obstacle }
+import ./state { Cause, Erasure, State }
+
+pub fn save_diary(edit db: State, set_id: Str, diary: Diary) {
+  db.diaries.put(set_id, Private(state.the_library, diary))
+}
+
+pub fn record_erasure(edit db: State, edit tx: Tx, set_id: Str, marks: Marks, cause: Cause) {
+  erasure = Erasure {
+    set: set_id,
+    made_on: marks.made_on,
+    erased_on: calendar.day_at(tx.now),
+    cause,
+  }
+
+  db.erasures.insert((marks.orchestra, tx.new_id()), Private(marks.orchestra, erasure))
+}
+
+pub table explain(obstacle: Obstacle) -> Text {
+  :withdrawn        => "The set has been withdrawn."
+  :overdue          => "The set is overdue from its last loan."
+  :booked(until)    => "The set is booked until {dates.day(until)}."
+  :protected(until) => "The marks in the set are protected until {dates.day(until)}."
+  :wanted(from)     => "The set is booked from {dates.day(from)}, so marks can't be kept that long."
+  :awaited(from)    => "The marks in the set are being kept for a loan on {dates.day(from)}."
+  :not_back         => "The set hasn't come back yet."
+  :not_next         => "An earlier booking of the set has to be sent or canceled first."
+  :lapsed           => "The loan's last day has passed. Change its dates, or cancel it."
+}
+
+pub fn refusal(obstacle: Obstacle) -> CallError { calls.invalid(explain(obstacle)) }

@@ -1,0 +1,88 @@
+// The rules that every change has to follow, whichever mutation, job or sign-up made it. If one is
+// broken, nothing is saved. What a diary may hold at any one time is in its type, in diary.stet.
+part of state
+
+pub State is saved_state.Stored {
+  keeps_members = true
+  keeps_jobs = true
+  staff_role = Role.staff.rank()  // The lowest rank for an export that takes `Staff`.
+
+  fn rules(before: State, after: State, edit tx: saved_state.Tx) {
+    State { names, memberships, introductions, orchestras, works, sets, diaries: _, erasures } =
+      after
+    is_librarian = tx.role >= Role.staff.rank()
+    own_orchestra = before.memberships.get(tx.user_id)
+    today = calendar.day_at(tx.now)
+
+    only_own_name = names.all_changes(before.names, (member_id, _, _) => member_id == tx.user_id)
+      and introductions.all_changes(before.introductions, (id, _, _) => id == tx.user_id)
+    tx.guard_rule("only librarians can set someone else's name", only_own_name or is_librarian)
+
+    are_records_unchanged = memberships.all_changes(before.memberships, (_, _, _) => false)
+      and orchestras.all_changes(before.orchestras, (_, _, _) => false)
+      and works.all_changes(before.works, (_, _, _) => false)
+      and sets.all_changes(before.sets, (_, _, _) => false)
+      and erasures.all_changes(before.erasures, (_, _, _) => false)
+    kept_records =
+      tx.keeps_rule("only librarians keep the records", are_records_unchanged or is_librarian)
+    proved require kept_records
+
+    spares_marks =
+      every_diary_change(before, after, (was, now) => spares_protected_marks(was, now, today))
+    kept_marks = tx.keeps_rule("protected marks aren't lent to another orchestra", spares_marks)
+    proved require kept_marks
+
+    comes_back = every_diary_change(before, after, comes_back_first)
+    kept_one_holder = tx.keeps_rule("a set comes back before it's sent again", comes_back)
+    proved require kept_one_holder
+
+    keeps_dates = every_diary_change(before, after, (was, now) => {
+      keeps_protection(was, now, today) or was.marks?.orchestra == own_orchestra
+    })
+
+    kept_dates = tx.keeps_rule("only an orchestra shortens its own protection", keeps_dates)
+    proved require kept_dates
+
+    is_recorded = every_diary_change(before, after, (was, now) => {
+      owner = was.marks?.orchestra else return true
+      now.marks?.orchestra == owner
+        or erasures.count_under(owner) > before.erasures.count_under(owner)
+    })
+
+    kept_history = tx.keeps_rule(
+      "marks never vanish without a record",
+      is_recorded and erasures.all_old_rows(before.erasures, _ => false),
+    )
+    proved require kept_history
+  }
+}
+
+// A diary that has yet to be added, or has been removed, counts as an empty one.
+fn every_diary_change(before: State, after: State, rule: fn(Diary, Diary) -> Bool) -> Bool {
+  after.diaries.all_changes(before.diaries, (_, was, now) => {
+    rule(inside(was) else Diary {}, inside(now) else Diary {})
+  })
+}
+
+fn inside<T: Copy>(row: Private<T>?) -> T? {
+  stored = try row
+  stored.read(private_rows.read_as(stored.owner))
+}
+
+fn spares_protected_marks(was: Diary, now: Diary, today: Date) -> Bool {
+  marks = was.marks else return true
+  holder = now.holder() else return true
+  holder.orchestra == marks.orchestra or not marks.is_protected(today)
+}
+
+fn comes_back_first(was: Diary, now: Diary) -> Bool {
+  was.out is none
+    or now.out is none
+    or (now.out == was.out and now.holder()?.orchestra == was.holder()?.orchestra)
+}
+
+// Marks that have been lost have no protection left to keep. Another rule sees that it's recorded.
+fn keeps_protection(was: Diary, now: Diary, today: Date) -> Bool {
+  marks = was.marks else return true
+  not marks.is_protected(today) or now.marks is none or diary.still_keeps(now.marks, marks)
+}
