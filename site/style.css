@@ -19,6 +19,16 @@
 .two-lines small { color: var(--muted-foreground) }
 .short-form { max-width: 28rem }
 
+/* Sets, and the marks in them */
+.cards { display: grid; grid-template-columns: repeat(auto-fill, minmax(min(19rem, 100%), 1fr)); gap: 1rem }
+.set { display: grid; gap: 0.75rem; align-content: start }
+.marks-line { display: flex; gap: 0.6rem; align-items: center; padding: 0.6rem 0.75rem; border-radius: var(--radius); background: var(--muted) }
+.marks-line > svg { flex: none; width: 1.25rem; height: 1.25rem }
+.marks-line.protected { background: color-mix(in oklab, var(--primary) 12%, var(--card)); color: var(--primary-text) }
+.marks-line.clean { background: none; border: 1px dashed var(--border) }
+.bookings { display: grid; gap: 0.35rem; margin: 0; padding: 0; list-style: none }
+.bookings li { display: flex; flex-wrap: wrap; gap: 0 0.75rem; justify-content: space-between; align-items: baseline }
+
 /* Signing in */
 .welcome { display: grid; grid-template-columns: repeat(auto-fit, minmax(min(20rem, 100%), 1fr)); gap: 2rem 4rem; place-content: center; align-items: center; max-width: 62rem; min-height: 100dvh; margin-inline: auto; padding: 2rem 1.25rem }
 .welcome h1 { font-size: clamp(2.2rem, 5vw, 3.2rem); line-height: 1.05 }

@@ -1,3 +1,4 @@
+import test_tabs { css }
 import server/scenarios
 import ./diary { on }
 import ./fixture { Library, open_library }
@@ -55,5 +56,51 @@ test "marks can't be recorded for a day to come, or for an orchestra that doesn'
       Server.sets.record_marks(id, library.brno, on("03-02"), none)
     ) fails e and e.message == "That day hasn't come yet."
     expect library.marked_set("B", "nobody") fails e and e.kind is :not_found
+  })
+}
+
+// ## Through the page
+
+test "a librarian adds a set, records its marks, and later that they're gone" with test_tabs {
+  play(() => {
+    library = open_library()
+    tab = library.librarian.open_tab("/works/{library.work}")
+    expect tab.is_visible("No sets of this work have been recorded.")
+    tab.click("Add a set")
+    tab.type("Label", "A")
+    tab.click("Save")
+    expect tab.texts(css(".marks-line")) == ["Clean parts"]
+
+    tab.click("Change set A")
+    tab.click("Record marks")
+    tab.type("Orchestra", "Zlín Sinfonia")
+    tab.type("Came back on", "2026-11-20")
+    tab.type("Protected until", "2027-06-30")
+    tab.click("Save")
+    expect tab.texts(css(".marks-line strong, .marks-line small"))
+      == ["Zlín Sinfonia", "Protected until 30 Jun 2027"]
+
+    tab.click("Change set A")
+    tab.click("The marks are gone")
+    expect tab.is_disabled("We rubbed them out, as they weren't protected")
+    tab.click("They were lost by accident")
+    tab.click("Record as erased")
+    expect tab.texts(css(".marks-line")) == ["Clean parts"]
+
+    tab.click("Change set A")
+    tab.click("Withdraw")
+    expect tab.texts(css(".set .badge")) == ["Withdrawn"]
+  })
+}
+
+test "each set says whether its marks are still protected" with test_tabs {
+  play(() => {
+    library = open_library()
+    _ = library.marked_set("A", library.brno, keep: "03-01")
+    _ = library.marked_set("B", library.zlin, keep: "02-28")
+    _ = library.marked_set("C", library.zlin)
+    tab = library.librarian.open_tab("/works/{library.work}")
+    expect tab.texts(css(".marks-line small"))
+      == ["Protected until 1 Mar 2027", "Protection ended 28 Feb 2027", "Not protected"]
   })
 }

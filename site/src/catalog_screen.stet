@@ -2,10 +2,9 @@
 import editing { Draft }
 import router
 import extra/data_table { DataTable }
-import widgets/dialog
 import ../../src/account
 import ../../src/catalog { WorkDetails }
-import ./layout { Field, FormButtons, Shell }
+import ./layout { Field, FormButtons, Modal, Shell }
 
 view CatalogScreen() at "/catalog" in Shell {
   live is_librarian = await Server.account.is_staff()
@@ -44,8 +43,7 @@ view CatalogScreen() at "/catalog" in Shell {
 view NewWorkDialog(on.close) {
   var draft = Draft<WorkDetails>.blank()
 
-  <dialog.Dialog aria-label="New work" on.close={on.close()}>
-    <h2>"New work"</h2>
+  <Modal title="New work" on.close={on.close()}>
     <form
       edits={edit @draft}
       key={1}
@@ -57,7 +55,7 @@ view NewWorkDialog(on.close) {
       <WorkFields work={edit @draft}/>
       <FormButtons on.cancel={on.close()}/>
     </form>
-  </dialog.Dialog>
+  </Modal>
 }
 
 pub view WorkFields(edit work: Draft<WorkDetails>) {

@@ -99,3 +99,10 @@ pub view FormButtons(accept: Str = "Save", on.cancel) {
     <button class="primary">{accept}</button>
   </footer>
 }
+
+pub view Modal(title: Str, on.close, children: view()) {
+  <dialog.Dialog aria-label={title} on.close={on.close()}>
+    <h2>{title}</h2>
+    children()
+  </dialog.Dialog>
+}

@@ -1,9 +1,8 @@
 // The librarians' list of orchestras.
 import editing { Draft }
 import extra/data_table { DataTable }
-import widgets/dialog
 import ../../src/orchestras { ListedOrchestra, OrchestraDetails }
-import ./layout { Field, FormButtons, Shell }
+import ./layout { Field, FormButtons, Modal, Shell }
 
 view OrchestrasScreen() at "/orchestras" in Shell {
   live customers = await Server.orchestras.list()
@@ -44,8 +43,7 @@ view OrchestrasScreen() at "/orchestras" in Shell {
 view NewOrchestraDialog(on.close) {
   var draft = Draft<OrchestraDetails>.blank()
 
-  <dialog.Dialog aria-label="New orchestra" on.close={on.close()}>
-    <h2>"New orchestra"</h2>
+  <Modal title="New orchestra" on.close={on.close()}>
     <form
       edits={edit @draft}
       key={1}
@@ -57,14 +55,13 @@ view NewOrchestraDialog(on.close) {
       <OrchestraFields orchestra={edit @draft}/>
       <FormButtons on.cancel={on.close()}/>
     </form>
-  </dialog.Dialog>
+  </Modal>
 }
 
 view OrchestraEditor(orchestra: ListedOrchestra, on.close) {
   var draft = Draft.of(orchestra.details)
 
-  <dialog.Dialog aria-label="Edit the orchestra" on.close={on.close()}>
-    <h2>"Edit the orchestra"</h2>
+  <Modal title="Edit the orchestra" on.close={on.close()}>
     <form
       edits={edit @draft}
       key={orchestra.id}
@@ -76,7 +73,7 @@ view OrchestraEditor(orchestra: ListedOrchestra, on.close) {
       <OrchestraFields orchestra={edit @draft}/>
       <FormButtons on.cancel={on.close()}/>
     </form>
-  </dialog.Dialog>
+  </Modal>
 }
 
 view OrchestraFields(edit orchestra: Draft<OrchestraDetails>) {

@@ -1,12 +1,11 @@
 // Inviting someone, and changing what they may do.
 import calls
-import widgets/dialog
 import widgets/toasts
 import ../../src/account
 import ../../src/orchestras
 import ../../src/people { Person }
 import ../../src/roles { Role }
-import ./layout { Field, FormButtons }
+import ./layout { Field, FormButtons, Modal }
 import ./people_screen { role_title }
 
 // A form's field for an orchestra's id.
@@ -30,8 +29,7 @@ pub view InviteDialog(on.close) {
   live is_admin = Server.account.is_admin()
   var role = Role.member
 
-  <dialog.Dialog aria-label="Invitation" on.close={on.close()}>
-    <h2>"Invite someone"</h2>
+  <Modal title="Invite someone" on.close={on.close()}>
     <form
       on.submit={
         await Server.people.invite(form)
@@ -57,18 +55,18 @@ pub view InviteDialog(on.close) {
       }
       <FormButtons accept="Invite" on.cancel={on.close()}/>
     </form>
-  </dialog.Dialog>
+  </Modal>
 }
 
 pub view PersonDialog(person: Person, on.close) {
-  <dialog.Dialog aria-label="Manage this person" on.close={on.close()}>
+  <Modal title={person.name} on.close={on.close()}>
     <div class="stack">
-      <hgroup><h2>{person.name}</h2><p>{person.email}</p></hgroup>
+      <p class="muted">{person.email}</p>
       if person.role is :member { <LinkForm person={person} on.done={on.close()}/> }
       <AccountButtons person={person}/>
       <button on.click={on.close()}>"Close"</button>
     </div>
-  </dialog.Dialog>
+  </Modal>
 }
 
 view LinkForm(person: Person, on.done) {

@@ -1,10 +1,11 @@
 // One work in the catalog.
 import editing { Draft }
-import widgets/dialog
 import ../../src/account
 import ../../src/catalog { WorkDetails }
+import ../../src/sets
 import ./catalog_screen { WorkFields }
-import ./layout { FormButtons, Shell }
+import ./layout { FormButtons, Modal, Shell }
+import ./set_cards { SetCards }
 
 view WorkScreen(id: Text) at "/works/{id}" in Shell {
   live is_librarian = await Server.account.is_staff()
@@ -23,16 +24,22 @@ view WorkScreen(id: Text) at "/works/{id}" in Shell {
       <button class="ghost" on.click={@is_editing = true}>"Edit work"</button>
     }
   </header>
+  if @is_librarian { <Stock work_id={id}/> }
   if @is_editing {
     <WorkEditor id={id} work={@work} on.close={@is_editing = false}/>
   }
 }
 
+view Stock(work_id: Text) {
+  live work_sets = Server.sets.of_work(work_id)
+
+  if @work_sets is some(work_sets) { <SetCards work_id={work_id} work_sets={work_sets}/> }
+}
+
 view WorkEditor(id: Text, work: WorkDetails, on.close) {
   var draft = Draft.of(work)
 
-  <dialog.Dialog aria-label="Edit the work" on.close={on.close()}>
-    <h2>"Edit the work"</h2>
+  <Modal title="Edit the work" on.close={on.close()}>
     <form
       edits={edit @draft}
       key={id}
@@ -44,5 +51,5 @@ view WorkEditor(id: Text, work: WorkDetails, on.close) {
       <WorkFields work={edit @draft}/>
       <FormButtons on.cancel={on.close()}/>
     </form>
-  </dialog.Dialog>
+  </Modal>
 }
