@@ -18,6 +18,17 @@
 .two-lines { display: grid }
 .two-lines small { color: var(--muted-foreground) }
 .short-form { max-width: 28rem }
+.pair { display: grid; grid-template-columns: repeat(auto-fit, minmax(9rem, 1fr)); gap: 1rem }
+.halves { display: grid; grid-template-columns: repeat(auto-fit, minmax(min(22rem, 100%), 1fr)); gap: 2rem; align-items: start }
+h1 a { color: inherit; text-decoration: none }
+h1 a:hover { text-decoration: underline }
+
+/* Loans */
+.facts { display: flex; flex-wrap: wrap; gap: 1rem 3rem; padding-block: 1rem; border-block: 1px solid var(--border) }
+.facts dt { color: var(--muted-foreground); font-size: 0.85rem; font-weight: 400 }
+.facts dd { margin: 0; font-weight: 600 }
+.facts .long { flex-basis: 100% }
+.facts .long dd { font-weight: 400; white-space: pre-wrap; overflow-wrap: anywhere }
 
 /* Sets, and the marks in them */
 .cards { display: grid; grid-template-columns: repeat(auto-fill, minmax(min(19rem, 100%), 1fr)); gap: 1rem }

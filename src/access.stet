@@ -1,11 +1,11 @@
 // Who may see and do what. Queries and mutations get their rows from these functions, and don't
 // test the user themselves.
 import calls
-import server/backend { Staff, User }
+import server/backend { Staff, Tx, User }
 import server/private_rows { Private }
 import ./diary { Diary }
 import ./roles { Role }
-import ./state { Orchestra, PartSet, State, Work }
+import ./state { Loan, Orchestra, PartSet, State, Work }
 
 // Someone who has been let in. Only this module can make one, so no export can skip the check.
 pub check Viewer { pub readonly is_librarian: Bool, pub readonly orchestra: Text? }
@@ -16,14 +16,19 @@ pub fn is_newcomer(db: State, user: User) -> Bool {
   not is_librarian(user) and not db.memberships.has(user.id)
 }
 
-pub fn viewer(db: State, user: User) -> Viewer {
+pub fn viewer(db: State, user: User) -> Viewer { viewer_for(db, user.id, user.role) }
+
+// The same in a mutation, where `State.rules` knows the caller by the Tx.
+pub fn writer(db: State, tx: Tx) -> Viewer { viewer_for(db, tx.user_id, tx.role) }
+
+fn viewer_for(db: State, user_id: Str, rank: Int) -> Viewer {
   claim if succeeds {
-    result.is_librarian == (user.role >= Role.staff.rank())
-      and (result.is_librarian or result.orchestra == db.memberships.row(user.id))
+    result.is_librarian == (rank >= Role.staff.rank())
+      and (result.is_librarian or result.orchestra == db.memberships.row(user_id))
   }
 
-  if is_librarian(user) { return Viewer { is_librarian: true, orchestra: none } }
-  id = db.memberships.get(user.id)
+  if rank >= Role.staff.rank() { return Viewer { is_librarian: true, orchestra: none } }
+  id = db.memberships.get(user_id)
     else fail calls.forbidden("A librarian has to link you to your orchestra first.")
 
   Viewer { is_librarian: false, orchestra: id }
@@ -51,6 +56,19 @@ pub fn orchestra(db: State, viewer: Viewer, id: Str) -> Orchestra {
   fail calls.not_found("That orchestra wasn't found.")
 }
 
+// The orchestra that a call is about, which is the viewer's own unless they name one.
+pub fn acting_for(db: State, viewer: Viewer, named: Text?) -> Text {
+  claim if succeeds { viewer.is_librarian or viewer.orchestra == result }
+
+  id = named else viewer.orchestra else fail calls.invalid("Choose an orchestra.")
+  if not viewer.is_librarian and viewer.orchestra != id {
+    fail calls.not_found("That orchestra wasn't found.")
+  }
+
+  _ = orchestra(db, viewer, id)
+  id
+}
+
 pub fn set(db: State, _viewer: Viewer, id: Str) -> PartSet {
   db.sets.get(id) else fail calls.not_found("That set wasn't found.")
 }
@@ -59,4 +77,20 @@ pub fn set(db: State, _viewer: Viewer, id: Str) -> PartSet {
 pub fn diary(db: State, viewer: Viewer, set_id: Str) -> Diary {
   if db.diaries.get(set_id) is some(stored) and open(viewer, stored) is some(found) { return found }
   fail calls.not_found("That set wasn't found.")
+}
+
+pub fn loan(db: State, viewer: Viewer, id: Str) -> Loan {
+  claim if succeeds { viewer.is_librarian or viewer.orchestra == result.orchestra }
+
+  if db.loans.get(id) is some(stored) and open(viewer, stored) is some(found) {
+    if found.orchestra != stored.owner { panic("a loan is sealed for its own orchestra") }
+    return found
+  }
+
+  fail calls.not_found("That loan wasn't found.")
+}
+
+pub fn loan_ids(db: State, viewer: Viewer) -> List<Text> {
+  own = viewer.orchestra else return db.loans.all().keys()
+  db.loans.all_with_key(it => it.orchestra, own).keys()
 }

@@ -17,6 +17,7 @@ test "each route keeps users apart" with scenarios {
     :shared("/_calls/reset/*"),
     :shared("/_calls/catalog/list"),
     :shared("/_calls/catalog/one"),
+    :shared_input("POST /_calls/requests/add", "work_id"),  // The catalog is everyone's.
   ])
 }
 

@@ -6,8 +6,7 @@ import time { Date }
 
 // The days of a loan, and the last day on which the marks that are made during it are protected.
 pub data Terms { from: Date, until: Date, keep_until: Date? = none }
-  where from <= until, "The last day can't be before the first.",
-    until <= (keep_until else until), "The keep date can't be before the loan's last day."
+  where from <= until <= (keep_until else until)
 
 // No other orchestra may have the set until after this day.
 pub fn Terms.held_until(self) -> Date { @keep_until else @until }

@@ -1,15 +1,17 @@
-// Saving a set's diary, and saying why a change to one was refused.
+// Saving private rows, and saying why a change to a diary was refused.
 import calls { CallError }
 import server/backend { Tx }
 import server/private_rows { Private }
 import ../share/dates
 import ./calendar
 import ./diary { Diary, Marks, Obstacle }
-import ./state { Cause, Erasure, State }
+import ./state { Cause, Erasure, Loan, State }
 
 pub fn save_diary(edit db: State, set_id: Str, diary: Diary) {
   db.diaries.put(set_id, Private(state.the_library, diary))
 }
+
+pub fn save_loan(edit db: State, id: Str, loan: Loan) { db.loans.put(id, loan.sealed()) }
 
 pub fn record_erasure(edit db: State, edit tx: Tx, set_id: Str, marks: Marks, cause: Cause) {
   erasure = Erasure {

@@ -5,8 +5,10 @@ import ./account
 import ./account_mail
 import ./calendar
 import ./catalog
+import ./loans
 import ./orchestras
 import ./people
+import ./requests
 import ./reset
 import ./sets
 import ./state { database }
@@ -23,8 +25,10 @@ pub fn add(edit router: backend.Router) {
   account.add_routes(edit router)
   calendar.add_routes(edit router)
   catalog.add_routes(edit router)
+  loans.add_routes(edit router)
   orchestras.add_routes(edit router)
   people.add_routes(edit router)
+  requests.add_routes(edit router)
   reset.add_routes(edit router)
   sets.add_routes(edit router)
   backend.add_sign_out(edit router, database)

@@ -8,8 +8,18 @@ pub State is saved_state.Stored {
   staff_role = Role.staff.rank()  // The lowest rank for an export that takes `Staff`.
 
   fn rules(before: State, after: State, edit tx: saved_state.Tx) {
-    State { names, memberships, introductions, orchestras, works, sets, diaries: _, erasures } =
-      after
+    State {
+      names,
+      memberships,
+      introductions,
+      orchestras,
+      works,
+      sets,
+      diaries: _,
+      loans,
+      erasures,
+    } = after
+
     is_librarian = tx.role >= Role.staff.rank()
     own_orchestra = before.memberships.get(tx.user_id)
     today = calendar.day_at(tx.now)
@@ -26,6 +36,16 @@ pub State is saved_state.Stored {
     kept_records =
       tx.keeps_rule("only librarians keep the records", are_records_unchanged or is_librarian)
     proved require kept_records
+
+    only_own_loans = loans.all_changes(before.loans, (_, was, now) => {
+      (was is none or was?.owner == own_orchestra)
+        and now is some(row)
+        and row.owner == own_orchestra
+    })
+
+    kept_loans =
+      tx.keeps_rule("an orchestra only changes its own loans", only_own_loans or is_librarian)
+    proved require kept_loans
 
     spares_marks =
       every_diary_change(before, after, (was, now) => spares_protected_marks(was, now, today))

@@ -8,7 +8,7 @@ import server/private_rows { Private }
 import server/saved_state
 import server/store
 import ./calendar
-import ./diary { Diary }
+import ./diary { Diary, Terms }
 import ./roles { Role }
 
 // A form shows the message that follows each `where`.
@@ -37,6 +37,32 @@ pub SetIndexes is store.Indexes<Text, PartSet> {
   fn add_keys(edit self, _id: Text, set: PartSet) { @work.add(set.work) }
 }
 
+pub type Stage = requested | booked | out | returned | declined | canceled
+
+// While a loan is booked or out, its set's Diary has a booking with the same terms.
+pub data Loan {
+  orchestra: Text,
+  work: Text,
+  terms: Terms,
+  note: Note,
+  requested_on: Date,
+  stage: Stage = :requested,
+  set: Text? = none,
+  reply: Note = "",  // why it was declined
+} where (set is not none) == (stage is :booked | :out | :returned)
+
+pub fn Loan.sealed(self) -> Private<Loan> { Private(@orchestra, self) }
+
+// Any query can read an index, so neither of these says which work or set a loan is of.
+pub data LoanIndexes { orchestra: store.Index<Text>, open: store.Index<Text> }
+
+pub LoanIndexes is store.Indexes<Text, Private<Loan>> {
+  fn add_keys(edit self, _id: Text, stored: Private<Loan>) {
+    @orchestra.add(stored.owner)
+    if stored.read_for_index(@open).stage is :requested | :booked | :out { @open.add(stored.owner) }
+  }
+}
+
 // An orchestra reads the cause, so it's one of a few cases, and not a text that could name another.
 pub type Cause = lent_on | returned_clean | cleaned | accident | mistake
 pub data Erasure { set: Text, made_on: Date, erased_on: Date, cause: Cause }
@@ -52,7 +78,8 @@ pub type State {
   pub orchestras: store.Table<Text, Private<Orchestra>> = store.Table(),
   pub works: store.Table<Text, Work> = store.Table(),
   pub sets: store.Table<Text, PartSet, store.InMemory, SetIndexes> = store.Table(),
-  pub diaries: store.Table<Text, Private<Diary>> = store.Table(),             // by set id
+  pub diaries: store.Table<Text, Private<Diary>> = store.Table(),  // by set id
+  pub loans: store.Table<Text, Private<Loan>, store.InMemory, LoanIndexes> = store.Table(),
   pub erasures: store.Table<(Text, Text), Private<Erasure>> = store.Table(),  // by orchestra and id
 }
 

@@ -1,7 +1,7 @@
 // These tests break each rule in `State.rules` on purpose. The mutations never do, so nothing else
 // would notice if a rule were weakened or removed.
 
-import ./diary { booked, marked, on }
+import ./diary { booked, marked, on, terms }
 
 const librarian = "lena"
 
@@ -86,4 +86,25 @@ test "marks never vanish without a record" {
     write_diary(edit db, Diary {})
     write_erasure(edit db, "zlin")
   }) == rule
+}
+
+fn write_loan(edit db: State, orchestra: Str, stage: Stage = :requested) {
+  set = if stage is :booked | :out | :returned { some("a") } else { none }
+  loan = Loan {
+    orchestra,
+    work: "asrael",
+    terms: terms("04-01", "04-10"),
+    note: "",
+    requested_on: on("03-01"),
+    stage,
+    set,
+  }
+
+  db.loans.put("04-01", loan.sealed())
+}
+
+test "an orchestra only changes its own loans" {
+  expect broken_rule(each("ann", librarian), db => write_loan(edit db, "brno")) is none
+  expect broken_rule(each("bo", "newcomer"), db => write_loan(edit db, "brno"))
+    == "an orchestra only changes its own loans"
 }

@@ -6,6 +6,8 @@ import ./layout { Layout }
 import ./account_screen
 import ./catalog_screen
 import ./home_screen
+import ./loan_screen
+import ./loans_screen
 import ./orchestras_screen
 import ./people_screen
 import ./reset_screens

@@ -58,6 +58,7 @@ pub view Shell(children: view()) in Layout {
 
 view LibrarianLinks() {
   <NavLink href="/" sections={[""]}><Icon name={icons.inbox}/>"Desk"</NavLink>
+  <NavLink href="/loans" sections={["loans"]}><Icon name={icons.package}/>"Loans"</NavLink>
   <NavLink href="/catalog" sections={["catalog", "works", "sets"]}>
     <Icon name={icons.library}/>"Catalog"
   </NavLink>
@@ -69,6 +70,7 @@ view LibrarianLinks() {
 
 view OrchestraLinks() {
   <NavLink href="/" sections={[""]}><Icon name={icons.house}/>"Overview"</NavLink>
+  <NavLink href="/loans" sections={["loans"]}><Icon name={icons.package}/>"Loans"</NavLink>
   <NavLink href="/catalog" sections={["catalog", "works"]}>
     <Icon name={icons.library}/>"Catalog"
   </NavLink>

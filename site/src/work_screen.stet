@@ -5,6 +5,7 @@ import ../../src/catalog { WorkDetails }
 import ../../src/sets
 import ./catalog_screen { WorkFields }
 import ./layout { FormButtons, Modal, Shell }
+import ./request_form { RequestForm }
 import ./set_cards { SetCards }
 
 view WorkScreen(id: Text) at "/works/{id}" in Shell {
@@ -12,6 +13,7 @@ view WorkScreen(id: Text) at "/works/{id}" in Shell {
   live work = await Server.catalog.one(id)
   live small_print = [@work.edition, @work.scoring].filter(text => not text.is_blank())
   var is_editing = false
+  var is_lending = false
 
   <title>{@work.title}</title>
   <header>
@@ -21,13 +23,34 @@ view WorkScreen(id: Text) at "/works/{id}" in Shell {
       <p>{@small_print.join(" · ")}</p>
     </hgroup>
     if @is_librarian {
-      <button class="ghost" on.click={@is_editing = true}>"Edit work"</button>
+      <div class="row">
+        <button class="ghost" on.click={@is_editing = true}>"Edit work"</button>
+        <button class="primary" on.click={@is_lending = true}>"Record a loan"</button>
+      </div>
     }
   </header>
-  if @is_librarian { <Stock work_id={id}/> }
+  if @is_librarian { <Stock work_id={id}/> } else { <Borrowing work_id={id}/> }
+  if @is_lending {
+    <Modal title="New loan of {@work.title}" on.close={@is_lending = false}>
+      <RequestForm work_id={id} is_librarian={true}>
+        <FormButtons accept="Find a set" on.cancel={@is_lending = false}/>
+      </RequestForm>
+    </Modal>
+  }
   if @is_editing {
     <WorkEditor id={id} work={@work} on.close={@is_editing = false}/>
   }
+}
+
+view Borrowing(work_id: Text) {
+  <div class="halves">
+    <div class="card stack">
+      <h2>"Request this work"</h2>
+      <RequestForm work_id={work_id} is_librarian={false}>
+        <button class="primary">"Send the request"</button>
+      </RequestForm>
+    </div>
+  </div>
 }
 
 view Stock(work_id: Text) {

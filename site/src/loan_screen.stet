@@ -1,0 +1,62 @@
+// One loan, and what can be done about it.
+import calls
+import widgets/dialog
+import ../../share/dates
+import ../../src/loans { ShownLoan }
+import ../../src/requests
+import ./layout { Shell }
+import ./loans_screen { StageBadge }
+
+view LoanScreen(id: Text) at "/loans/{id}" in Shell {
+  live loan = await Server.loans.one(id)
+  live stage = @loan.status.stage
+
+  <title>"{@loan.title}, for {@loan.orchestra_name}"</title>
+  <header>
+    <hgroup>
+      <p class="eyebrow">{@loan.composer}</p>
+      <h1><a href="/works/{@loan.work}">{@loan.title}</a></h1>
+      <p class="row"><StageBadge loan={@loan}/> {@loan.orchestra_name}</p>
+    </hgroup>
+    if @stage is :requested { <CancelButton loan={@loan}/> }
+  </header>
+  <LoanFacts loan={@loan}/>
+}
+
+view LoanFacts(loan: ShownLoan) {
+  live wanted = loan.status.dates
+
+  <dl class="facts">
+    <div><dt>"Dates"</dt><dd>{dates.span(@wanted.from, @wanted.until)}</dd></div>
+    if loan.status.stage is :requested | :booked {
+      <div>
+        <dt>"Keep marks until"</dt>
+        <dd>{@wanted.keep_until.map(day => dates.day(day)) else "Not asked"}</dd>
+      </div>
+    }
+    if loan.set_label is some(label) { <div><dt>"Set"</dt><dd>{label}</dd></div> }
+    <div><dt>"Requested"</dt><dd>{dates.day(loan.requested_on)}</dd></div>
+    if not loan.note.is_blank() {
+      <div class="long"><dt>"Note"</dt><dd>{loan.note}</dd></div>
+    }
+  </dl>
+}
+
+view CancelButton(loan: ShownLoan) {
+  live decision = calls.deciding_on(loan.status)
+
+  <button
+    class="ghost"
+    on.click={
+      is_sure = await dialog.confirm(
+        "Cancel the loan of {loan.title}?",
+        accept: "Yes, cancel it",
+        decline: "Keep it",
+        is_destructive: true,
+      )
+      if is_sure { await Server.requests.cancel(@decision.seen) }
+    }
+  >
+    "Cancel loan"
+  </button>
+}

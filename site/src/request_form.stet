@@ -1,0 +1,61 @@
+// Asking for a work. A librarian uses the same form to record a loan for an orchestra.
+import editing { Draft }
+import router
+import ../../src/loans { Dates }
+import ../../src/orchestras
+import ../../src/requests { Request }
+import ./layout { Field }
+
+pub view RequestForm(work_id: Text, is_librarian: Bool, children: view()) {
+  var draft = Draft<Request>.blank()
+
+  <form
+    edits={edit @draft}
+    key={work_id}
+    on.submit={
+      id = await Server.requests.add(work_id, form)
+      router.push("/loans/{id}")
+    }
+  >
+    if is_librarian { <BorrowerField orchestra={edit @draft.orchestra}/> }
+    <DayFields dates={edit @draft.dates}/>
+    <KeepField dates={edit @draft.dates}/>
+    <label>
+      "Note for the library"
+      <textarea value={edit @draft.note} placeholder="Concert, conductor, string desks"></textarea>
+    </label>
+    children()
+  </form>
+}
+
+view BorrowerField(edit orchestra: Draft<Text?>) {
+  live customers = Server.orchestras.list()
+
+  <div>
+    <label>
+      "Orchestra"
+      <select value={edit @orchestra} required>
+        <option value="">"Choose one"</option>
+        for customer in @customers else [] {
+          <option value={customer.id}>{customer.details.name}</option>
+        }
+      </select>
+    </label>
+  </div>
+}
+
+pub view DayFields(edit dates: Draft<Dates>) {
+  <div class="pair">
+    <Field label="First day" type="date" value={edit @dates.from} required/>
+    <Field label="Last day" type="date" value={edit @dates.until} required/>
+  </div>
+}
+
+pub view KeepField(edit dates: Draft<Dates>) {
+  <Field
+    label="Keep the marks until"
+    hint="Until then, nobody else is lent the set. Leave it empty if the marks needn't be kept."
+    type="date"
+    value={edit @dates.keep_until}
+  />
+}

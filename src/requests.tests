@@ -1,0 +1,114 @@
+import test_tabs { css }
+import server/scenarios { TestClient }
+import ./diary { on, terms }
+import ./fixture { Library, open_library }
+import ./main { play }
+
+with scenarios
+
+// Returns the new loan's id.
+pub fn request(
+  library: Library,
+  who: TestClient,
+  from: Str,
+  until: Str,
+  keep: Str? = none,
+) -> Text {
+  who.send(Server.requests.add(library.work, Request { dates: Dates(terms(from, until, keep)) }))
+}
+
+pub fn status(who: TestClient, id: Str) -> Status { who.send(Server.loans.one(id)).status }
+
+test "dates that make no sense are refused, each in its own words" {
+  play(() => {
+    library = open_library()
+    far_off = Date.of(2207, 6, 1) else never
+    for (dates, message) in [
+      (Dates { from: on("02-28"), until: on("03-05") }, "The first day has already passed."),
+      (Dates { from: on("04-02"), until: on("04-01") }, "The last day can't be before the first."),
+      (
+        Dates { from: on("04-01"), until: far_off },
+        "The last day can't be more than 5 years ahead.",
+      ),
+      (
+        Dates { from: on("04-01"), until: on("04-09"), keep_until: on("04-08") },
+        "The keep date can't be before the last day.",
+      ),
+      (
+        Dates { from: on("04-01"), until: on("04-09"), keep_until: far_off },
+        "The keep date can't be more than 5 years ahead.",
+      ),
+    ] {
+      expect library.ann.send(Server.requests.add(library.work, Request { dates })) fails e
+        and e.message == message
+    }
+  })
+}
+
+test "an orchestra can't see, cancel or make another's request" {
+  play(() => {
+    library = open_library()
+    id = request(library, library.ann, "04-01", "04-10")
+    expect library.bo.send(Server.loans.list()).is_empty()
+    expect status(library.bo, id) fails e and e.kind is :not_found
+    canceling = Server.requests.cancel(Seen.of(status(library.ann, id)))
+    expect library.bo.send(canceling) fails e and e.kind is :not_found
+
+    for_brno = Request { dates: Dates(terms("04-01", "04-10")), orchestra: library.brno }
+    expect library.bo.send(Server.requests.add(library.work, for_brno)) fails e
+      and e.kind is :not_found
+  })
+}
+
+// ## Through the page
+
+test "an orchestra requests a work, finds it among its loans, and cancels it" with test_tabs {
+  play(() => {
+    tab = open_library().ann.open_tab("/loans")
+    expect tab.is_visible("There are no loans yet.")
+    tab.click("Request a work")
+    tab.click("Asrael")
+    tab.type("First day", "2027-04-01")
+    tab.type("Last day", "2027-03-10")
+    tab.type("Keep the marks until", "2027-12-31")
+    tab.type("Note for the library", "Easter concert")
+    tab.click("Send the request")
+    expect tab.is_visible("The last day can't be before the first.")
+    tab.type("Last day", "2027-04-10")
+    tab.click("Send the request")
+    expect tab.texts(css(".facts dd"))
+      == ["1–10 Apr 2027", "31 Dec 2027", "1 Mar 2027", "Easter concert"]
+
+    tab.click("Cancel loan")
+    tab.click("Yes, cancel it")
+    tab.click("Loans")
+    expect tab.is_visible("1–10 Apr 2027") and tab.texts(css("td .badge")) == ["Canceled"]
+  })
+}
+
+test "a librarian records a loan for an orchestra, which sees it too" with test_tabs {
+  play(() => {
+    library = open_library()
+    tab = library.librarian.open_tab("/works/{library.work}")
+    tab.click("Record a loan")
+    tab.type("Orchestra", "Zlín Sinfonia")
+    tab.type("First day", "2027-04-01")
+    tab.type("Last day", "2027-04-10")
+    tab.click("Find a set")
+    expect library.bo.send(Server.loans.list()).size == 1
+    expect library.ann.send(Server.loans.list()).is_empty()
+  })
+}
+
+test "a request is made once, whatever the network does" with test_tabs {
+  play(() => {
+    library = open_library()
+    tab = library.ann.open_tab("/works/{library.work}")
+    tab.type("First day", "2027-04-01")
+    tab.type("Last day", "2027-04-10")
+    tab.set_network(each(:lost_request(1), :lost_reply(1), :repeat(5s)))
+    tab.click("Send the request")
+    scenarios.wait(45s)
+    expect library.ann.send(Server.loans.list()).size == 1 and tab.is_visible("Cancel loan")
+  })
+}
