@@ -6,6 +6,8 @@
 :root {
   --font-heading: "Iowan Old Style", "Palatino Linotype", Palatino, "Noto Serif", Georgia, serif;
   --background: light-dark(#fbf8f1, #171512);
+  --safe: light-dark(#1d6b3f, #7ccf9c);
+  --at-risk: light-dark(#9a4a00, #f0b061);
   --radius: 0.5rem;
 }
 
@@ -16,7 +18,7 @@
 .eyebrow { color: var(--primary-text); font-size: 0.8rem; font-weight: 600; letter-spacing: 0.06em; text-transform: uppercase }
 .field { display: grid; gap: 0.25rem; align-content: start }
 .two-lines { display: grid }
-.two-lines small { color: var(--muted-foreground) }
+.two-lines small:not(.danger) { color: var(--muted-foreground) }
 .short-form { max-width: 28rem }
 .pair { display: grid; grid-template-columns: repeat(auto-fit, minmax(9rem, 1fr)); gap: 1rem }
 .halves { display: grid; grid-template-columns: repeat(auto-fit, minmax(min(22rem, 100%), 1fr)); gap: 2rem; align-items: start }
@@ -29,6 +31,16 @@ h1 a:hover { text-decoration: underline }
 .facts dd { margin: 0; font-weight: 600 }
 .facts .long { flex-basis: 100% }
 .facts .long dd { font-weight: 400; white-space: pre-wrap; overflow-wrap: anywhere }
+.choices { display: grid; gap: 0.5rem; margin: 0; padding: 0; list-style: none }
+.choices li { display: flex; flex-wrap: wrap; gap: 0.75rem 1.25rem; align-items: center; padding: 0.75rem 1rem; border: 1px solid var(--border); border-radius: var(--radius); background: var(--card) }
+.choices li.chosen { border-color: var(--primary); box-shadow: 0 0 0 1px var(--primary) }
+.choices li.muted { background: none; border-style: dashed }
+.choices h3 { min-width: 4rem }
+.effect { display: flex; flex: 1 1 16rem; gap: 0.75rem; align-items: center }
+.effect > svg { flex: none; box-sizing: content-box; width: 1.15rem; height: 1.15rem; padding: 0.55rem; border-radius: 50%; color: var(--tone, var(--muted-foreground)); background: color-mix(in oklab, currentColor 13%, transparent) }
+.effect.own, .effect.own_to_come { --tone: var(--primary-text) }
+.effect.clean { --tone: var(--safe) }
+.effect.erases { --tone: var(--at-risk) }
 
 /* Sets, and the marks in them */
 .cards { display: grid; grid-template-columns: repeat(auto-fill, minmax(min(19rem, 100%), 1fr)); gap: 1rem }

@@ -47,7 +47,7 @@ pub fn protection_end(marks: Marks) -> Date {
 }
 
 // The lowest is the best.
-pub fn rank(offer: Offer) -> (Int, Int) {
+fn rank(offer: Offer) -> (Int, Int) {
   match offer {
     :own(marks) => (0, -marks.made_on.day_number())
     :own_to_come(marks) => (1, -marks.made_on.day_number())
@@ -57,17 +57,14 @@ pub fn rank(offer: Offer) -> (Int, Int) {
   }
 }
 
-// Returns the position of the offer to propose.
-pub fn proposed(offers: [Offer]) -> Size? {
-  claim (result is none) == (every offer in offers { offer is :unavailable(_) })
-  claim if result is some(best) {
-    best < offers.size
-      and offers[best] is not :unavailable(_)
-      and every other in offers { is_at_least_as_good(offers[best], other) }
+// Returns the offers' positions. The first is the one to propose, unless even that's unavailable.
+pub fn best_first(offers: [Offer]) -> List<Int> {
+  claim is_permutation(result, range_list(0, offers.size))
+  claim every i in 0..result.size {
+    every j in i..result.size { is_at_least_as_good(offers[result[i]], offers[result[j]]) }
   }
 
-  best = try offers.min_by(offer => rank(offer))
-  if best is :unavailable(_) { none } else { offers.find(best) }
+  List.filled_by(offers.size, i => Int(i)).sorted_by(i => rank(offers[i]))
 }
 
 // The brief's order, which is written out apart from `rank` so that each checks the other.
@@ -75,9 +72,11 @@ spec fn is_at_least_as_good(chosen: Offer, other: Offer) -> Bool {
   match other {
     :own(_) => chosen is :own(_)
     :own_to_come(_) => chosen is :own(_) | :own_to_come(_)
-    :clean => chosen is not :erases(_)
-    :erases(theirs) => chosen is not :erases(ours)
-      or protection_end(ours).day_number() <= protection_end(theirs).day_number()
+    :clean => chosen is :own(_) | :own_to_come(_) | :clean
+    :erases(theirs) => match chosen {
+      :erases(ours) => protection_end(ours).day_number() <= protection_end(theirs).day_number()
+      else => chosen is not :unavailable(_)
+    }
     :unavailable(_) => true
   }
 }

@@ -5,7 +5,10 @@ fn offer_of(set: Diary) -> Offer {
   offer(set, "new", Booking { orchestra: "brno", terms: terms("05-01", "05-10") }, on("03-01"))
 }
 
-fn best_of(sets: [Diary]) -> Size? { proposed(sets.map(set => offer_of(set))) }
+fn best_of(sets: [Diary]) -> Int? {
+  offered = sets.map(set => offer_of(set))
+  best_first(offered).first_where(i => offered[i] is not :unavailable(_))
+}
 
 test "own marks come first, then a clean set, then the one that has been unprotected longest" {
   (recent, oldest) = (marked("zlin", keep: "04-30"), marked("plzen", keep: "02-01"))

@@ -5,6 +5,7 @@ import ./account
 import ./account_mail
 import ./calendar
 import ./catalog
+import ./lending
 import ./loans
 import ./orchestras
 import ./people
@@ -25,6 +26,7 @@ pub fn add(edit router: backend.Router) {
   account.add_routes(edit router)
   calendar.add_routes(edit router)
   catalog.add_routes(edit router)
+  lending.add_routes(edit router)
   loans.add_routes(edit router)
   orchestras.add_routes(edit router)
   people.add_routes(edit router)

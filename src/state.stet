@@ -8,7 +8,7 @@ import server/private_rows { Private }
 import server/saved_state
 import server/store
 import ./calendar
-import ./diary { Diary, Terms }
+import ./diary { Booking, Diary, Terms }
 import ./roles { Role }
 
 // A form shows the message that follows each `where`.
@@ -50,6 +50,13 @@ pub data Loan {
   set: Text? = none,
   reply: Note = "",  // why it was declined
 } where (set is not none) == (stage is :booked | :out | :returned)
+
+// The booking that this loan needs. It can't start in the past, so it's none after its last day.
+pub fn Loan.booking_on(self, today: Date) -> Booking? {
+  if @terms.until < today { return none }
+  from = if @terms.from < today { today } else { @terms.from }
+  Booking { orchestra: @orchestra, terms: Terms { ..@terms, from } }
+}
 
 pub fn Loan.sealed(self) -> Private<Loan> { Private(@orchestra, self) }
 

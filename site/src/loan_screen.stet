@@ -2,12 +2,15 @@
 import calls
 import widgets/dialog
 import ../../share/dates
+import ../../src/account
 import ../../src/loans { ShownLoan }
 import ../../src/requests
+import ./choices { Choices, DeclineButton }
 import ./layout { Shell }
 import ./loans_screen { StageBadge }
 
 view LoanScreen(id: Text) at "/loans/{id}" in Shell {
+  live is_librarian = await Server.account.is_staff()
   live loan = await Server.loans.one(id)
   live stage = @loan.status.stage
 
@@ -18,9 +21,13 @@ view LoanScreen(id: Text) at "/loans/{id}" in Shell {
       <h1><a href="/works/{@loan.work}">{@loan.title}</a></h1>
       <p class="row"><StageBadge loan={@loan}/> {@loan.orchestra_name}</p>
     </hgroup>
-    if @stage is :requested { <CancelButton loan={@loan}/> }
+    <div class="row">
+      if @stage is :requested and @is_librarian { <DeclineButton loan={@loan}/> }
+      if @stage is :requested { <CancelButton loan={@loan}/> }
+    </div>
   </header>
   <LoanFacts loan={@loan}/>
+  if @stage is :requested | :booked and @is_librarian { <Choices loan={@loan}/> }
 }
 
 view LoanFacts(loan: ShownLoan) {
@@ -38,6 +45,9 @@ view LoanFacts(loan: ShownLoan) {
     <div><dt>"Requested"</dt><dd>{dates.day(loan.requested_on)}</dd></div>
     if not loan.note.is_blank() {
       <div class="long"><dt>"Note"</dt><dd>{loan.note}</dd></div>
+    }
+    if not loan.reply.is_blank() {
+      <div class="long"><dt>"The library's reply"</dt><dd>{loan.reply}</dd></div>
     }
   </dl>
 }
