@@ -31,6 +31,7 @@ h1 a:hover { text-decoration: underline }
 .facts dd { margin: 0; font-weight: 600 }
 .facts .long { flex-basis: 100% }
 .facts .long dd { font-weight: 400; white-space: pre-wrap; overflow-wrap: anywhere }
+.next-step { display: flex; flex-wrap: wrap; gap: 1rem; align-items: center; justify-content: space-between }
 .choices { display: grid; gap: 0.5rem; margin: 0; padding: 0; list-style: none }
 .choices li { display: flex; flex-wrap: wrap; gap: 0.75rem 1.25rem; align-items: center; padding: 0.75rem 1rem; border: 1px solid var(--border); border-radius: var(--radius); background: var(--card) }
 .choices li.chosen { border-color: var(--primary); box-shadow: 0 0 0 1px var(--primary) }

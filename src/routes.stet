@@ -5,6 +5,7 @@ import ./account
 import ./account_mail
 import ./calendar
 import ./catalog
+import ./dispatch
 import ./lending
 import ./loans
 import ./orchestras
@@ -26,6 +27,7 @@ pub fn add(edit router: backend.Router) {
   account.add_routes(edit router)
   calendar.add_routes(edit router)
   catalog.add_routes(edit router)
+  dispatch.add_routes(edit router)
   lending.add_routes(edit router)
   loans.add_routes(edit router)
   orchestras.add_routes(edit router)

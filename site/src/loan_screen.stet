@@ -6,6 +6,7 @@ import ../../src/account
 import ../../src/loans { ShownLoan }
 import ../../src/requests
 import ./choices { Choices, DeclineButton }
+import ./dispatch_panels { ReturnPanel, SendPanel }
 import ./layout { Shell }
 import ./loans_screen { StageBadge }
 
@@ -27,7 +28,11 @@ view LoanScreen(id: Text) at "/loans/{id}" in Shell {
     </div>
   </header>
   <LoanFacts loan={@loan}/>
-  if @stage is :requested | :booked and @is_librarian { <Choices loan={@loan}/> }
+  if @is_librarian {
+    if @stage is :booked { <SendPanel loan={@loan}/> }
+    if @stage is :out { <ReturnPanel loan={@loan}/> }
+    if @stage is :requested | :booked { <Choices loan={@loan}/> }
+  }
 }
 
 view LoanFacts(loan: ShownLoan) {

@@ -1,0 +1,106 @@
+// Sending a set and taking it back.
+import calls
+import widgets/dialog
+import widgets/toasts
+import ../../share/dates
+import ../../src/dispatch { Parcel }
+import ../../src/loans { ShownLoan }
+import ./layout { FormButtons, Modal }
+
+pub view SendPanel(loan: ShownLoan) {
+  live found = Server.dispatch.parcel(loan.status.id)
+
+  if @found is some(some(parcel)) {
+    <div class="card next-step">
+      <div class="two-lines">
+        <h2>"Send set {loan.set_label else ""} by {dates.day(loan.status.dates.from)}"</h2>
+        if not loan.address.is_blank() { <small>"To {loan.address}"</small> }
+        <ParcelNote parcel={parcel}/>
+      </div>
+      <SendButton loan={loan} parcel={parcel} class="primary"/>
+    </div>
+  }
+}
+
+pub view ParcelNote(parcel: Parcel) {
+  if parcel.problem is some(problem) {
+    <p class="parcel-note danger">"Not yet. {problem}"</p>
+  } else if parcel.erases is some(erased) {
+    <p class="parcel-note warning">"Rub out the marks of {erased.orchestra_name} first."</p>
+  } else {
+    <p class="parcel-note">"Send it as it is. Don't rub anything out."</p>
+  }
+}
+
+pub view SendButton(loan: ShownLoan, parcel: Parcel, ...button) {
+  live decision = calls.deciding_on(parcel)
+
+  <button
+    disabled={parcel.problem is not none}
+    on.click={
+      is_sure = await dialog.confirm(
+        "Send {loan.title} to {loan.orchestra_name}?",
+        detail: consequence(parcel),
+        accept: if parcel.erases is none { "Send it" } else { "Erase and send" },
+        is_destructive: parcel.erases is not none,
+      )
+      if is_sure {
+        await Server.dispatch.send(@decision.seen)
+        toasts.show("The set is on loan.", kind: :success)
+      }
+    }
+    ...
+  >
+    "Send"
+  </button>
+}
+
+fn consequence(parcel: Parcel) -> Text {
+  erased = parcel.erases else return "Nobody's marks are erased."
+  "This erases the marks of {erased.orchestra_name}, who will be told. It can't be undone."
+}
+
+pub view ReturnPanel(loan: ShownLoan) {
+  <div class="card next-step">
+    <h2 class.danger={loan.is_overdue}>
+      if loan.is_overdue { "Was due back " } else { "Due back " }
+      "{dates.day(loan.status.dates.until)}"
+    </h2>
+    <ReturnButton loan={loan} class="primary"/>
+  </div>
+}
+
+pub view ReturnButton(loan: ShownLoan, ...button) {
+  live decision = calls.deciding_on(loan.status)
+  var is_open = false
+  var is_marked = true
+
+  <button on.click={@is_open = true} ...>"Take back"</button>
+  if @is_open {
+    <Modal title="What's in the parts?" on.close={@is_open = false}>
+      <form
+        on.submit={
+          await Server.dispatch.take_back(@decision.seen, @is_marked)
+          toasts.show("The set is back on the shelf.", kind: :success)
+        }
+      >
+        <fieldset aria-label="What you found">
+          <label>
+            <input type="radio" name="finding" checked={@is_marked} on.change={@is_marked = true}/>
+            "The marks of {loan.orchestra_name}"
+          </label>
+          <label>
+            <input
+              type="radio"
+              name="finding"
+              checked={not @is_marked}
+              on.change={@is_marked = false}
+            />
+            "No marks, so any protection ends"
+          </label>
+        </fieldset>
+        <FormButtons accept="Record the return" on.cancel={@is_open = false}/>
+      </form>
+    </Modal>
+  }
+}

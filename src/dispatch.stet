@@ -1,0 +1,85 @@
+// Sending a booked set to its orchestra, and taking it back.
+import calls { Seen }
+import time { Date }
+import server/backend { Now, Staff, Tx }
+import ./access { Viewer }
+import ./calendar
+import ./diary { Diary, Marks }
+import ./ledger
+import ./loans { Status }
+import ./sets { NamedMarks }
+import ./state { Loan, State }
+
+// What sending a loan today would do. `problem` says why it can't go yet.
+pub data Parcel { loan: Status, erases: NamedMarks?, problem: Text? }
+
+pub fn parcel_for(db: State, librarian: Viewer, id: Str, today: Date) -> Parcel? {
+  loan = access.loan(db, librarian, id)
+  if loan.stage is not :booked { return none }
+
+  diary = access.diary(db, librarian, try loan.set)
+  Parcel {
+    loan: Status(id, loan),
+    erases: marks_of_others(diary, loan.orchestra).map(marks => sets.named(db, librarian, marks)),
+    problem: problem_sending(diary, id, today),
+  }
+}
+
+fn marks_of_others(diary: Diary, orchestra: Str) -> Marks? {
+  if diary.marks?.orchestra == orchestra { none } else { diary.marks }
+}
+
+fn problem_sending(diary: Diary, id: Str, today: Date) -> Text? {
+  _ = diary.send(id, today) catch obstacle { return ledger.explain(obstacle) }
+  none
+}
+
+export query parcel(staff: Staff, db: State, now: Now, id: Text) -> Parcel? {
+  parcel_for(db, access.librarian(staff), id, calendar.day_at(now))
+}
+
+// This is the moment at which another orchestra's marks are erased.
+export mutation send(staff: Staff, edit db: State, edit tx: Tx, seen: Seen<Parcel>) {
+  (librarian, today, id) = (access.librarian(staff), calendar.day_at(tx.now), seen.value.loan.id)
+  loan = access.loan(db, librarian, id)
+  (:booked, some(set)) =
+    (loan.stage, loan.set) else fail calls.invalid("This loan isn't waiting to be sent.")
+
+  diary = access.diary(db, librarian, set)
+  sent = diary.send(id, today) catch obstacle { fail ledger.refusal(obstacle) }
+  seen.check_unchanged(parcel_for(db, librarian, id, today) else never)
+
+  if marks_of_others(diary, loan.orchestra) is some(erased) {
+    ledger.record_erasure(edit db, edit tx, set, erased, :lent_on)
+  }
+
+  ledger.save_diary(edit db, set, sent)
+  ledger.save_loan(edit db, id, Loan {
+    ..loan,
+    stage: :out,
+    terms: sent.holder()?.terms else never,
+  })
+}
+
+// `is_marked` is false if the librarian finds no marks in the parts.
+export mutation take_back(
+  staff: Staff,
+  edit db: State,
+  edit tx: Tx,
+  seen: Seen<Status>,
+  is_marked: Bool,
+) {
+  (librarian, id) = (access.librarian(staff), seen.value.id)
+  loan = access.loan(db, librarian, id)
+  (:out, some(set)) = (loan.stage, loan.set) else fail calls.invalid("This set isn't out on loan.")
+  seen.check_unchanged(Status(id, loan))
+
+  diary = access.diary(db, librarian, set)
+  returned = diary.take_back(is_marked, calendar.day_at(tx.now))
+  if not is_marked and diary.marks is some(erased) {
+    ledger.record_erasure(edit db, edit tx, set, erased, :returned_clean)
+  }
+
+  ledger.save_diary(edit db, set, returned)
+  ledger.save_loan(edit db, id, Loan { ..loan, stage: :returned })
+}

@@ -1,0 +1,127 @@
+import test_tabs { css }
+import server/scenarios { kill, start, wait }
+import ./diary { on }
+import ./fixture { Library, open_library }
+import ./lending { book_set }
+import ./main { play }
+import ./requests { request, status }
+
+with scenarios
+
+fn sending(library: Library, id: Str) -> calls.ExportCall<()> {
+  parcel = library.librarian.send(Server.dispatch.parcel(id)) else panic("it isn't booked")
+  Server.dispatch.send(Seen.of(parcel))
+}
+
+pub fn send_loan(library: Library, id: Str) { library.librarian.send(sending(library, id)) }
+
+pub fn return_loan(library: Library, id: Str, is_marked: Bool = true) {
+  seen = Seen.of(status(library.librarian, id))
+  library.librarian.send(Server.dispatch.take_back(seen, is_marked))
+}
+
+test "a set isn't sent until another orchestra's protection has ended" {
+  play(() => {
+    library = open_library()
+    (set, id) = (
+      library.marked_set("A", library.brno, keep: "03-02"),
+      request(library, library.bo, "03-03", "03-10"),
+    )
+    book_set(library, id, set)
+    wait(24h)
+    expect send_loan(library, id) fails e
+      and e.message == "The marks in the set are protected until 2 Mar 2027."
+    wait(24h)
+    send_loan(library, id)
+    expect library.set(set).marks?.orchestra_name == "Zlín Sinfonia"
+  })
+}
+
+test "a set that's late isn't sent to the next orchestra, even after a restart" {
+  play(() => {
+    library = open_library()
+    set = library.clean_set("A")
+    (first, second) = (
+      request(library, library.ann, "03-01", "03-02"),
+      request(library, library.bo, "03-03", "03-10"),
+    )
+    book_set(library, first, set)
+    book_set(library, second, set)
+    send_loan(library, first)
+    wait(72h)
+    kill()
+    start([])
+    expect send_loan(library, second) fails e and e.message == "The set hasn't come back yet."
+    return_loan(library, first)
+    expect library.set(set).marks?.marks.made_on == on("03-04")
+    send_loan(library, second)
+  })
+}
+
+test "a set is sent and taken back once each, and only by a librarian" {
+  play(() => {
+    library = open_library()
+    id = request(library, library.ann, "03-01", "03-10")
+    book_set(library, id, library.clean_set("A"))
+    call = sending(library, id)
+    expect library.ann.send(call) fails e and e.kind is :forbidden
+    library.librarian.send(call)
+    expect library.librarian.send(call) fails e
+      and e.message == "This loan isn't waiting to be sent."
+
+    taking_back = Server.dispatch.take_back(Seen.of(status(library.ann, id)), true)
+    expect library.ann.send(taking_back) fails e and e.kind is :forbidden
+    library.librarian.send(taking_back)
+    expect library.librarian.send(taking_back) fails e
+      and e.message == "This set isn't out on loan."
+  })
+}
+
+test "marks that were recorded since the librarian looked aren't erased unseen" {
+  play(() => {
+    library = open_library()
+    (set, id) = (library.clean_set("A"), request(library, library.ann, "03-01", "03-10"))
+    book_set(library, id, set)
+    as_clean = sending(library, id)
+    library.librarian.send(Server.sets.record_marks(set, library.zlin, on("01-10"), none))
+    expect library.librarian.send(as_clean) fails e and e.code == "changed_elsewhere"
+  })
+}
+
+// ## Through the page
+
+test "a librarian is told whose marks to rub out, sends the set early, and takes it back"
+    with test_tabs {
+  play(() => {
+    library = open_library()
+    (set, id) = (
+      library.marked_set("A", library.zlin),
+      request(library, library.ann, "04-01", "04-10", keep: "12-31"),
+    )
+    tab = library.librarian.open_tab("/loans/{id}")
+    tab.click("Book set A")
+    expect tab.texts(css(".parcel-note")) == ["Rub out the marks of Zlín Sinfonia first."]
+    tab.click("Send")
+    tab.click("Erase and send")
+    expect tab.is_visible("1 Mar – 10 Apr 2027") and tab.is_visible("Due back 10 Apr 2027")
+
+    (finding, kept_until) = each(
+      ("The marks of Brno Philharmonic", some(on("12-31"))),
+      ("No marks, so any protection ends", none),
+    )
+    tab.click("Take back")
+    tab.click(finding)
+    tab.click("Record the return")
+    expect tab.is_visible("Returned") and library.set(set).marks?.marks.kept_until == kept_until
+  })
+}
+
+test "a returning orchestra's set is sent untouched" with test_tabs {
+  play(() => {
+    library = open_library()
+    id = request(library, library.ann, "04-01", "04-10")
+    book_set(library, id, library.marked_set("A", library.brno, keep: "12-31"))
+    tab = library.librarian.open_tab("/loans/{id}")
+    expect tab.texts(css(".parcel-note")) == ["Send it as it is. Don't rub anything out."]
+  })
+}
