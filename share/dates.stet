@@ -18,3 +18,6 @@ pub fn span(from: Date, until: Date) -> Text {
 }
 
 pub fn days_between(from: Date, until: Date) -> Int { until.day_number() - from.day_number() }
+
+// How long before their protection ends an orchestra is warned about its marks.
+pub const days_of_notice = 30

@@ -50,6 +50,13 @@ h1 a:hover { text-decoration: underline }
 .marks-line > svg { flex: none; width: 1.25rem; height: 1.25rem }
 .marks-line.protected { background: color-mix(in oklab, var(--primary) 12%, var(--card)); color: var(--primary-text) }
 .marks-line.clean { background: none; border: 1px dashed var(--border) }
+.own-marks { display: grid; grid-template-rows: auto 1fr auto; gap: 0.75rem; border-top: 3px solid var(--edge) }
+.own-marks h3 a { color: inherit; text-decoration: none }
+.own-marks h3 a:hover { text-decoration: underline }
+.primary-edge { --edge: var(--primary) }
+.success-edge { --edge: var(--safe) }
+.warning-edge { --edge: var(--at-risk) }
+.danger-edge { --edge: var(--destructive) }
 .bookings { display: grid; gap: 0.35rem; margin: 0; padding: 0; list-style: none }
 .bookings li { display: flex; flex-wrap: wrap; gap: 0 0.75rem; justify-content: space-between; align-items: baseline }
 

@@ -94,3 +94,9 @@ pub fn loan_ids(db: State, viewer: Viewer) -> List<Text> {
   own = viewer.orchestra else return db.loans.all().keys()
   db.loans.all_with_key(it => it.orchestra, own).keys()
 }
+
+pub fn check_may_shorten(viewer: Viewer) {
+  if viewer.is_librarian {
+    fail calls.forbidden("Only the orchestra itself can shorten the protection of its marks.")
+  }
+}

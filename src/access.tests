@@ -1,11 +1,14 @@
 import server/access_test { Customer }
-import server/scenarios { anonymous }
+import server/scenarios { TestClient, anonymous }
 import server/two_worlds
 import ./account { joined, signed_in }
 import ./main { play }
 import ./orchestras { add_orchestra }
 import ./people { invited }
-import ./catalog { WorkDetails }
+import ./catalog { add_work }
+import ./diary { on }
+import ./marks { change_keep }
+import ./sets { SetDetails }
 
 // This fails if a user can see or change what's another's, or use what's only for staff. It finds
 // each export by itself, so keep it when you replace the example. If the app is meant to share
@@ -47,12 +50,11 @@ const only_for_admins = """
 // prints a line to add here, and a release waits for that.
 fn set_up_users(name: Str) -> Customer {
   (newcomer, signed_out, admin) = (joined("new-{name}"), joined("old-{name}"), signed_in("admin"))
-  (user, _) = invited(name, orchestra: add_orchestra(admin, "{name} Philharmonic"))
+  user = borrower(admin, name)
   newcomer.send(Server.account.introduce("{name} Sinfonia"))
   expect signed_out.post("/_calls/sign_out", "").status() == 204
   ((clerk, _), (leaver, leaver_id)) =
     (invited("clerk-{name}", :staff), invited("left-{name}", :staff))
-  _ = admin.send(Server.catalog.add(WorkDetails { composer: "Suk", title: "Asrael" }))
   Customer {
     people: [user, newcomer],
     staff: [copy admin, copy clerk],  // They may see every user's data.
@@ -63,4 +65,14 @@ fn set_up_users(name: Str) -> Customer {
     refused: [(signed_out, "/_calls/account/me"), (clerk, only_for_admins)],
     leavers: [(leaver, admin.new_call(Server.people.set_disabled(leaver_id, true)))],
   }
+}
+
+// Someone whose orchestra has marks in a set.
+fn borrower(admin: TestClient, name: Str) -> TestClient {
+  orchestra = add_orchestra(admin, "{name} Philharmonic")
+  (user, _) = invited(name, orchestra: orchestra)
+  set = admin.send(Server.sets.add(add_work(admin, "Suk", "Asrael"), SetDetails { label: "A" }))
+  admin.send(Server.sets.record_marks(set, orchestra, on("01-10"), none))
+  change_keep(user, set, orchestra, none, "06-30")
+  user
 }

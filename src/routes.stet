@@ -8,6 +8,7 @@ import ./catalog
 import ./dispatch
 import ./lending
 import ./loans
+import ./marks
 import ./orchestras
 import ./people
 import ./requests
@@ -30,6 +31,7 @@ pub fn add(edit router: backend.Router) {
   dispatch.add_routes(edit router)
   lending.add_routes(edit router)
   loans.add_routes(edit router)
+  marks.add_routes(edit router)
   orchestras.add_routes(edit router)
   people.add_routes(edit router)
   requests.add_routes(edit router)

@@ -8,6 +8,7 @@ import ./catalog_screen
 import ./home_screen
 import ./loan_screen
 import ./loans_screen
+import ./marks_screen
 import ./orchestras_screen
 import ./people_screen
 import ./reset_screens

@@ -70,6 +70,7 @@ view LibrarianLinks() {
 
 view OrchestraLinks() {
   <NavLink href="/" sections={[""]}><Icon name={icons.house}/>"Overview"</NavLink>
+  <NavLink href="/marks" sections={["marks"]}><Icon name={icons.pencil_line}/>"Our marks"</NavLink>
   <NavLink href="/loans" sections={["loans"]}><Icon name={icons.package}/>"Loans"</NavLink>
   <NavLink href="/catalog" sections={["catalog", "works"]}>
     <Icon name={icons.library}/>"Catalog"

@@ -1,0 +1,96 @@
+// Whether an orchestra's marks survive, and how long they're kept.
+import calls { Edit }
+import fields
+import time { Date }
+import extra/text_order
+import server/backend { Now, Tx, User }
+import ./access { Viewer }
+import ./calendar
+import ./masked { Survival }
+import ./state { Cause, State }
+
+pub data SetName { work: Text, composer: Text, title: Text, label: Text }
+
+pub fn SetName.new(db: State, viewer: Viewer, set_id: Str) -> SetName {
+  set = access.set(db, viewer, set_id)
+  work = access.work(db, viewer, set.work)
+  SetName { work: set.work, composer: work.composer, title: work.title, label: set.label }
+}
+
+pub data OwnMarks { key set: Text, name: SetName, survival: Survival }
+pub data ErasedMarks { key id: Text, name: SetName, made_on: Date, erased_on: Date, cause: Cause }
+pub ErasedMarks is fields.Fields
+
+pub data MarksReport {
+  orchestra: Text,
+  today: Date,
+  surviving: List<OwnMarks>,
+  erased: List<ErasedMarks>,
+}
+
+// The surviving marks are read from the diaries each time, so there's no copy to go stale.
+export query report(user: User, db: State, now: Now, orchestra: Text? = none) -> MarksReport {
+  viewer = access.viewer(db, user)
+  id = access.acting_for(db, viewer, orchestra)
+  MarksReport {
+    orchestra: id,
+    today: calendar.day_at(now),
+    surviving: surviving(db, viewer, id),
+    erased: erased(db, viewer, id),
+  }
+}
+
+fn surviving(db: State, viewer: Viewer, orchestra: Str) -> List<OwnMarks> {
+  var found = List<OwnMarks>()
+  for set in db.sets.all().keys() {
+    survival = masked.open(db, viewer, orchestra, set).own_marks() else continue
+    found.push(OwnMarks { set, name: SetName(db, viewer, set), survival })
+  }
+
+  text_order.sort_by(edit found, own => "{own.name.composer} {own.name.title}")
+  found
+}
+
+fn erased(db: State, viewer: Viewer, orchestra: Str) -> List<ErasedMarks> {
+  var found = List<ErasedMarks>()
+  for row in db.erasures.all().under(orchestra).reversed() {
+    stored = row.value()
+    state.Erasure { set, made_on, erased_on, cause } = access.open(viewer, stored) else continue
+    found.push(ErasedMarks {
+      id: row.key().1,
+      name: SetName(db, viewer, set),
+      made_on,
+      erased_on,
+      cause,
+    })
+  }
+
+  found
+}
+
+pub data Keep { until: Date? }
+
+// Only a librarian needs to say whose marks they are.
+export mutation keep(
+  edit db: State,
+  edit tx: Tx,
+  set: Text,
+  orchestra: Text?,
+  change: Edit<Keep>,
+) -> Keep {
+  (viewer, today) = (access.writer(db, tx), calendar.day_at(tx.now))
+  diary = masked.open(db, viewer, access.acting_for(db, viewer, orchestra), set)
+  own = diary.own_marks() else fail calls.not_found("Those marks are no longer in the set.")
+  wanted = change.over(Keep { until: own.kept_until })
+  if wanted.until == own.kept_until { return wanted }
+
+  if wanted.until is some(last_day) { calendar.check_upcoming(last_day, today, "The keep date") }
+  if own.kept_until is some(promised)
+      and today <= promised
+      and (wanted.until is not some(day) or day < promised) {
+    access.check_may_shorten(viewer)
+  }
+
+  diary.keep_marks(edit db, wanted.until)
+  wanted
+}

@@ -1,0 +1,125 @@
+import test_tabs { BrowserTab, css }
+import server/scenarios { TestClient, becomes_true, wait }
+import ./diary { on }
+import ./dispatch { return_loan, send_loan }
+import ./fixture { open_library }
+import ./lending { book_set }
+import ./main { play }
+import ./requests { request }
+
+with scenarios
+
+pub fn change_keep(who: TestClient, set: Str, orchestra: Str, from: Str?, to: Str?) {
+  change = Edit.of(Keep { until: from.map(day => on(day)) }, Keep { until: to.map(day => on(day)) })
+  _ = who.send(Server.marks.keep(set, orchestra, change))
+}
+
+test "a librarian can lengthen a protection, but only the orchestra can shorten it" {
+  play(() => {
+    library = open_library()
+    set = library.marked_set("A", library.brno, keep: "06-01")
+    change_keep(library.librarian, set, library.brno, "06-01", "06-30")
+    shorter = each(none, some("06-29"))
+    expect change_keep(library.librarian, set, library.brno, "06-30", shorter) fails e
+      and e.message == "Only the orchestra itself can shorten the protection of its marks."
+    expect change_keep(library.bo, set, each(library.brno, library.zlin), "06-30", shorter) fails e
+      and e.kind is :not_found
+    change_keep(library.ann, set, library.brno, "06-30", shorter)
+  })
+}
+
+test "a keep date can't have passed, or take away another orchestra's booking" {
+  play(() => {
+    library = open_library()
+    set = library.marked_set("A", library.brno)
+    book_set(library, request(library, library.bo, "06-01", "06-10"), set)
+    expect change_keep(library.ann, set, library.brno, none, "02-28") fails e
+      and e.message == "The keep date has already passed."
+    expect change_keep(library.ann, set, library.brno, none, "06-01") fails e
+      and e.message == "The set is booked from 1 Jun 2027, so marks can't be kept that long."
+    change_keep(library.ann, set, library.brno, none, "05-31")
+  })
+}
+
+// ## Through the page
+
+fn badges(tab: BrowserTab) -> List<Text> { tab.texts(css(".own-marks .badge")) }
+
+test "an orchestra sees how safe each of its marked sets is, and no other set" with test_tabs {
+  play(() => {
+    library = open_library()
+    _ = library.marked_set("A", library.brno, keep: "04-01")
+    _ = library.marked_set("B", library.brno, keep: "03-31")
+    _ = library.marked_set("C", library.brno, keep: "02-28")
+    book_set(
+      library,
+      request(library, library.bo, "06-01", "06-10"),
+      library.marked_set("D", library.brno),
+    )
+    book_set(
+      library,
+      request(library, library.ann, "07-01", "07-10"),
+      library.marked_set("E", library.brno),
+    )
+    _ = library.marked_set("F", library.zlin)
+
+    tab = library.ann.open_tab("/marks")
+    expect badges(tab) == ["Protected", "Ending soon", "Not protected", "Due to be erased", "Held"]
+    expect tab.texts(css(".forecast")) == [
+      "Kept until 1 Apr 2027.",
+      "Kept until 31 Mar 2027.",
+      "Protection ended on 28 Feb 2027.",
+      "No keep date is set. The set is booked for another orchestra from 1 Jun 2027, and will be erased when it's sent.",
+      "No keep date is set. Held for the loan on 1 Jul 2027.",
+    ]
+    expect not tab.screen().contains("Zlín")
+  })
+}
+
+test "marks move to the erased list as their set is sent to someone else" with test_tabs {
+  play(() => {
+    library = open_library()
+    id = request(library, library.bo, "03-01", "03-10")
+    book_set(library, id, library.marked_set("A", library.brno))
+    tab = library.ann.open_tab("/marks")
+    send_loan(library, id)
+    expect becomes_true(15s, () => tab.is_visible("There are no marked sets in the library."))
+    expect tab.is_visible("1 Mar 2027") and tab.is_visible("Lent again while unprotected")
+
+    theirs = library.bo.open_tab("/marks")
+    expect badges(theirs) == ["On loan"] and not theirs.is_visible("Erased marks")
+    return_loan(library, id, is_marked: false)
+    expect becomes_true(15s, () => theirs.is_visible("Came back with no marks"))
+    expect badges(theirs).is_empty()
+  })
+}
+
+test "an orchestra renews a protection that had ended" with test_tabs {
+  play(() => {
+    library = open_library()
+    _ = library.marked_set("A", library.brno, keep: "02-01")
+    tab = library.ann.open_tab("/marks")
+    tab.click("Keep date for Asrael, set A")
+    tab.type("Keep until", "2028-06-30")
+    tab.click("Save")
+    expect badges(tab) == ["Protected"] and tab.is_visible("Kept until 30 Jun 2028.")
+  })
+}
+
+test "marks that are erased while their keep date is being sent aren't brought back"
+    with test_tabs {
+  play(() => {
+    library = open_library()
+    (set, id) =
+      (library.marked_set("A", library.brno), request(library, library.bo, "04-01", "04-10"))
+    book_set(library, id, set)
+    tab = library.ann.open_tab("/marks")
+    tab.click("Keep date for Asrael, set A")
+    tab.type("Keep until", "2027-03-20")
+    tab.set_network(:late_request(2s))
+    tab.click("Save")
+    send_loan(library, id)
+    expect becomes_true(15s, () => tab.is_visible("Those marks are no longer in the set."))
+    expect library.set(set).marks?.orchestra_name == "Zlín Sinfonia"
+  })
+}

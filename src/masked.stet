@@ -1,0 +1,70 @@
+// An orchestra can't open a diary, which names everyone who has had the set. It gets this instead,
+// which only answers questions about its own marks and bookings.
+import calls
+import time { Date }
+import server/private_rows
+import ./access { Viewer }
+import ./diary { Diary, Marks }
+import ./ledger
+import ./state { State }
+
+pub check MaskedDiary { set: Text, pub readonly orchestra: Text, diary: Diary }
+
+pub fn open(db: State, viewer: Viewer, orchestra: Str, set: Str) -> MaskedDiary {
+  claim if succeeds { viewer.is_librarian or viewer.orchestra == result.orchestra }
+
+  if viewer.is_librarian or viewer.orchestra == orchestra {
+    if db.diaries.get(set) is some(stored)
+        and stored.read(private_rows.read_as(stored.owner)) is some(diary) {
+      return MaskedDiary { set, orchestra, diary }
+    }
+  }
+
+  fail calls.not_found("That set wasn't found.")
+}
+
+// An orchestra's marks in one set, and what's going to happen to them.
+pub data Survival {
+  made_on: Date,
+  kept_until: Date?,
+  is_with_them: Bool,
+  held_for: Date?,   // Their own loan is the next.
+  erased_on: Date?,  // The first day of the next loan to anyone else.
+}
+
+pub fn MaskedDiary.own_marks(self) -> Survival? {
+  claim (result is not none) == (@diary.marks?.orchestra == @orchestra)
+  claim if result is some(shown) { shown.kept_until == @diary.marks?.kept_until }
+
+  // They're warned of every booking that would erase the marks, on or before its first day.
+  claim if result is some(shown) {
+    every _, booking in @diary.bookings {
+      booking.orchestra == @orchestra
+        or (shown.erased_on is some(day) and day <= booking.terms.from)
+    }
+  }
+
+  marks = try @diary.marks
+  if marks.orchestra != @orchestra { return none }
+
+  next = @diary.next_booking()
+  others = @diary.bookings.values().filter(booking => booking.orchestra != @orchestra)
+  Survival {
+    made_on: marks.made_on,
+    kept_until: marks.kept_until,
+    is_with_them: @diary.out is not none,
+    held_for: if next?.orchestra == @orchestra { next?.terms.from } else { none },
+    erased_on: others.min_by(booking => booking.terms.from)?.terms.from,
+  }
+}
+
+pub fn MaskedDiary.keep_marks(self, edit db: State, kept_until: Date?) {
+  marks = @diary.marks else never
+  if marks.orchestra != @orchestra { panic("the caller has checked whose marks they are") }
+
+  kept = @diary.with_marks(Marks { ..marks, kept_until }) catch obstacle {
+    fail ledger.refusal(obstacle)
+  }
+
+  ledger.save_diary(edit db, @set, kept)
+}
