@@ -41,7 +41,8 @@ h1 a:hover { text-decoration: underline }
 .effect > svg { flex: none; box-sizing: content-box; width: 1.15rem; height: 1.15rem; padding: 0.55rem; border-radius: 50%; color: var(--tone, var(--muted-foreground)); background: color-mix(in oklab, currentColor 13%, transparent) }
 .effect.own, .effect.own_to_come { --tone: var(--primary-text) }
 .effect.clean { --tone: var(--safe) }
-.effect.erases { --tone: var(--at-risk) }
+.effect.erases, .effect.used { --tone: var(--at-risk) }
+.outlook { flex: none; padding: 0.75rem 1rem; border-radius: var(--radius); background: color-mix(in oklab, var(--tone, var(--muted-foreground)) 9%, var(--card)) }
 
 /* Sets, and the marks in them */
 .cards { display: grid; grid-template-columns: repeat(auto-fill, minmax(min(19rem, 100%), 1fr)); gap: 1rem }

@@ -7,8 +7,11 @@ import ./orchestras { add_orchestra }
 import ./people { invited }
 import ./catalog { add_work }
 import ./diary { on }
+import ./loans { Dates }
 import ./marks { change_keep }
+import ./requests { Request }
 import ./sets { SetDetails }
+import ./outlook
 
 // This fails if a user can see or change what's another's, or use what's only for staff. It finds
 // each export by itself, so keep it when you replace the example. If the app is meant to share
@@ -21,6 +24,7 @@ test "each route keeps users apart" with scenarios {
     :shared("/_calls/catalog/list"),
     :shared("/_calls/catalog/one"),
     :shared_input("POST /_calls/requests/add", "work_id"),  // The catalog is everyone's.
+    :shared_input("POST /_calls/outlook/preview", "work_id"),
   ])
 }
 
@@ -50,11 +54,11 @@ const only_for_admins = """
 // prints a line to add here, and a release waits for that.
 fn set_up_users(name: Str) -> Customer {
   (newcomer, signed_out, admin) = (joined("new-{name}"), joined("old-{name}"), signed_in("admin"))
-  user = borrower(admin, name)
   newcomer.send(Server.account.introduce("{name} Sinfonia"))
   expect signed_out.post("/_calls/sign_out", "").status() == 204
   ((clerk, _), (leaver, leaver_id)) =
     (invited("clerk-{name}", :staff), invited("left-{name}", :staff))
+  user = borrower(admin, name)
   Customer {
     people: [user, newcomer],
     staff: [copy admin, copy clerk],  // They may see every user's data.
@@ -67,12 +71,17 @@ fn set_up_users(name: Str) -> Customer {
   }
 }
 
-// Someone whose orchestra has marks in a set.
+// Someone whose orchestra has marks in a set, and has asked for it again.
 fn borrower(admin: TestClient, name: Str) -> TestClient {
-  orchestra = add_orchestra(admin, "{name} Philharmonic")
+  (orchestra, work) =
+    (add_orchestra(admin, "{name} Philharmonic"), add_work(admin, "Suk", "Asrael"))
   (user, _) = invited(name, orchestra: orchestra)
-  set = admin.send(Server.sets.add(add_work(admin, "Suk", "Asrael"), SetDetails { label: "A" }))
+  set = admin.send(Server.sets.add(work, SetDetails { label: "{name}'s" }))
   admin.send(Server.sets.record_marks(set, orchestra, on("01-10"), none))
+
+  dates = Dates { from: on("04-01"), until: on("04-10") }
+  _ = user.send(Server.outlook.preview(work, dates))
+  _ = user.send(Server.requests.add(work, Request { dates, note: "For {name}" }))
   change_keep(user, set, orchestra, none, "06-30")
   user
 }

@@ -4,8 +4,9 @@ import calls
 import time { Date }
 import server/private_rows
 import ./access { Viewer }
-import ./diary { Diary, Marks }
+import ./diary { Booking, Diary, Marks, Terms }
 import ./ledger
+import ./offers { Offer }
 import ./state { State }
 
 pub check MaskedDiary { set: Text, pub readonly orchestra: Text, diary: Diary }
@@ -56,6 +57,18 @@ pub fn MaskedDiary.own_marks(self) -> Survival? {
     held_for: if next?.orchestra == @orchestra { next?.terms.from } else { none },
     erased_on: others.min_by(booking => booking.terms.from)?.terms.from,
   }
+}
+
+// As `offers.offer`, but without saying whose marks the loan would erase.
+pub fn MaskedDiary.offer(self, id: Str, terms: Terms, today: Date) -> Offer {
+  claim match result {
+    :own(marks) | :own_to_come(marks) => marks.orchestra == @orchestra
+    :erases(marks) => marks.orchestra == ""
+    :clean | :unavailable(_) => true
+  }
+
+  offer = offers.offer(@diary, id, Booking { orchestra: @orchestra, terms }, today)
+  if offer is :erases(marks) { :erases(Marks { ..marks, orchestra: "" }) } else { offer }
 }
 
 pub fn MaskedDiary.keep_marks(self, edit db: State, kept_until: Date?) {

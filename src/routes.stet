@@ -10,6 +10,7 @@ import ./lending
 import ./loans
 import ./marks
 import ./orchestras
+import ./outlook
 import ./people
 import ./requests
 import ./reset
@@ -33,6 +34,7 @@ pub fn add(edit router: backend.Router) {
   loans.add_routes(edit router)
   marks.add_routes(edit router)
   orchestras.add_routes(edit router)
+  outlook.add_routes(edit router)
   people.add_routes(edit router)
   requests.add_routes(edit router)
   reset.add_routes(edit router)

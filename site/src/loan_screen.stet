@@ -4,11 +4,14 @@ import widgets/dialog
 import ../../share/dates
 import ../../src/account
 import ../../src/loans { ShownLoan }
+import ../../src/outlook
 import ../../src/requests
 import ./choices { Choices, DeclineButton }
 import ./dispatch_panels { ReturnPanel, SendPanel }
 import ./layout { Shell }
 import ./loans_screen { StageBadge }
+import ./marks_cards { MarksInWork }
+import ./outlook_panel { OutlookPanel }
 
 view LoanScreen(id: Text) at "/loans/{id}" in Shell {
   live is_librarian = await Server.account.is_staff()
@@ -32,7 +35,16 @@ view LoanScreen(id: Text) at "/loans/{id}" in Shell {
     if @stage is :booked { <SendPanel loan={@loan}/> }
     if @stage is :out { <ReturnPanel loan={@loan}/> }
     if @stage is :requested | :booked { <Choices loan={@loan}/> }
+  } else {
+    <LoanOutlook id={id} is_booked={@stage is :booked}/>
+    <MarksInWork work_id={@loan.work}/>
   }
+}
+
+view LoanOutlook(id: Text, is_booked: Bool) {
+  live found = Server.outlook.of_loan(id)
+
+  if @found is some(some(shown)) { <OutlookPanel shown={shown} is_booked={is_booked}/> }
 }
 
 view LoanFacts(loan: ShownLoan) {

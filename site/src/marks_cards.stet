@@ -49,6 +49,23 @@ fn forecast(survival: Survival, today: Date) -> List<Text> {
   lines
 }
 
+// The signed-in orchestra's marks in one work.
+pub view MarksInWork(work_id: Text) {
+  live found = Server.marks.report()
+
+  if @found is some(report) {
+    shown = report.surviving.filter(own => own.name.work == work_id)
+    <div class="stack">
+      <h2>"Your marks in this work"</h2>
+      if shown.is_empty() {
+        <p class="empty">"None of our sets of this work has your marks in it."</p>
+      } else {
+        <MarksCards report={report} shown={shown}/>
+      }
+    </div>
+  }
+}
+
 pub view MarksCards(report: MarksReport, shown: List<OwnMarks>) {
   <div class="cards">
     for own in shown {

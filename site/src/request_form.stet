@@ -3,8 +3,10 @@ import editing { Draft }
 import router
 import ../../src/loans { Dates }
 import ../../src/orchestras
+import ../../src/outlook
 import ../../src/requests { Request }
 import ./layout { Field }
+import ./outlook_panel { OutlookPanel }
 
 pub view RequestForm(work_id: Text, is_librarian: Bool, children: view()) {
   var draft = Draft<Request>.blank()
@@ -20,12 +22,21 @@ pub view RequestForm(work_id: Text, is_librarian: Bool, children: view()) {
     if is_librarian { <BorrowerField orchestra={edit @draft.orchestra}/> }
     <DayFields dates={edit @draft.dates}/>
     <KeepField dates={edit @draft.dates}/>
+    if not is_librarian {
+      <Preview work_id={work_id} typed={@draft.dates.value()}/>
+    }
     <label>
       "Note for the library"
       <textarea value={edit @draft.note} placeholder="Concert, conductor, string desks"></textarea>
     </label>
     children()
   </form>
+}
+
+view Preview(work_id: Text, typed: Dates?) {
+  live found = Server.outlook.preview(work_id, typed)
+
+  if @found is some(some(shown)) { <OutlookPanel shown={shown}/> }
 }
 
 view BorrowerField(edit orchestra: Draft<Text?>) {

@@ -5,6 +5,7 @@ import ../../src/catalog { WorkDetails }
 import ../../src/sets
 import ./catalog_screen { WorkFields }
 import ./layout { FormButtons, Modal, Shell }
+import ./marks_cards { MarksInWork }
 import ./request_form { RequestForm }
 import ./set_cards { SetCards }
 
@@ -50,6 +51,7 @@ view Borrowing(work_id: Text) {
         <button class="primary">"Send the request"</button>
       </RequestForm>
     </div>
+    <MarksInWork work_id={work_id}/>
   </div>
 }
 

@@ -1,0 +1,36 @@
+// Which set an orchestra can expect.
+import icons { Icon }
+import ../../src/outlook { Outlook, Prospect }
+
+pub view OutlookPanel(shown: Outlook, is_booked: Bool = false) {
+  live prospect = shown.prospect
+
+  <div class="outlook effect {@prospect.name}" role="status">
+    <Icon
+      name={match @prospect {
+        :own(_) | :own_to_come(_) => icons.pencil_line
+        :clean => icons.sparkles
+        :used => icons.eraser
+        :none_free => icons.lock
+      }}
+    />
+    <div class="two-lines">
+      <strong>{headline(@prospect, is_booked)}</strong>
+      for note in shown.notes { <p>{note}</p> }
+      if not is_booked and @prospect is not :none_free {
+        <small>"Nothing is held until the library has booked it."</small>
+      }
+    </div>
+  </div>
+}
+
+fn headline(prospect: Prospect, is_booked: Bool) -> Text {
+  opening = if is_booked { "You'll get" } else { "We'd propose" }
+  match prospect {
+    :own(label) => "{opening} set {label}, with your own marks."
+    :own_to_come(label) => "{opening} set {label}, as you leave it after your earlier loan."
+    :clean => "{opening} a clean set."
+    :used => "{opening} a used set, with its old marks rubbed out."
+    :none_free => "No set is free for these dates."
+  }
+}

@@ -1,0 +1,86 @@
+// What an orchestra is told about the set that it would get. Nothing here names another orchestra.
+import time { Date }
+import server/backend { Now, User }
+import ./access { Viewer }
+import ./calendar
+import ./diary { Booking }
+import ./ledger
+import ./loans { Dates }
+import ./masked
+import ./offers { Offer }
+import ./requests
+import ./state { State }
+
+pub type Prospect = own(label: Text) | own_to_come(label: Text) | clean | used | none_free
+
+// `notes` say why they can't have something better.
+pub data Outlook { prospect: Prospect, notes: List<Text> = [] }
+
+// What one set offers. `has_own_marks` is about today, and not about the loan's first day.
+data Candidate { label: Text, offer: Offer, has_own_marks: Bool }
+
+// For a request that's still being typed. It's none until the dates make sense.
+export query preview(user: User, db: State, now: Now, work_id: Text, dates: Dates?) -> Outlook? {
+  (viewer, today) = (access.viewer(db, user), calendar.day_at(now))
+  terms = requests.checked_terms(try dates, today) catch _ { return none }
+  booking = Booking { orchestra: access.acting_for(db, viewer, none), terms }
+  best_of(db, viewer, db.sets_of(work_id), "", booking, today)
+}
+
+// It's none once the loan has been sent or closed, or its last day has passed.
+export query of_loan(user: User, db: State, now: Now, id: Text) -> Outlook? {
+  (viewer, today) = (access.viewer(db, user), calendar.day_at(now))
+  loan = access.loan(db, viewer, id)
+  if loan.stage is not :requested | :booked { return none }
+
+  set_ids: List<Text> = if loan.set is some(set) { [set] } else { db.sets_of(loan.work) }
+  best_of(db, viewer, set_ids, id, try loan.booking_on(today), today)
+}
+
+fn best_of(
+  db: State,
+  viewer: Viewer,
+  set_ids: [Text],
+  id: Str,
+  booking: Booking,
+  today: Date,
+) -> Outlook {
+  candidates = set_ids.map(set => {
+    diary = masked.open(db, viewer, booking.orchestra, set)
+    Candidate {
+      label: access.set(db, viewer, set).label,
+      offer: diary.offer(id, booking.terms, today),
+      has_own_marks: diary.own_marks() is not none,
+    }
+  })
+
+  best = offers.best_first(candidates.map(candidate => candidate.offer)).first()
+    else return Outlook { prospect: :none_free }
+
+  prospect = prospect_of(candidates[best])
+  if prospect is :own(_) { return Outlook { prospect } }
+  Outlook { prospect, notes: candidates.filter_map(candidate => why_not(candidate, prospect)) }
+}
+
+fn prospect_of(best: Candidate) -> Prospect {
+  match best.offer {
+    :own(_) => :own(best.label)
+    :own_to_come(_) => :own_to_come(best.label)
+    :clean => :clean
+    :erases(_) => :used
+    :unavailable(_) => :none_free
+  }
+}
+
+fn why_not(candidate: Candidate, prospect: Prospect) -> Text? {
+  Candidate { label, offer, has_own_marks } = candidate
+  match offer {
+    :unavailable(obstacle) if has_own_marks =>
+      "Your marks are in set {label}. {ledger.explain(obstacle)}"
+    :unavailable(:wanted(_)) if prospect is :none_free =>
+      "Set {label} is free with an earlier keep date, or none."
+    :erases(_) | :own_to_come(_) if has_own_marks =>
+      "Your marks in set {label} are due to be erased before then."
+    else => none
+  }
+}

@@ -1,0 +1,81 @@
+import test_tabs { BrowserTab, css }
+import server/scenarios { becomes_true }
+import ./diary { terms }
+import ./fixture { Library, open_library }
+import ./lending { book_set }
+import ./main { play }
+import ./requests { request }
+
+with scenarios
+
+// What Brno is told about 1 to 10 May.
+fn for_may(library: Library, keep: Str? = none) -> Outlook? {
+  library.ann.send(Server.outlook.preview(library.work, Dates(terms("05-01", "05-10", keep))))
+}
+
+test "the preview follows the brief's order as sets are added" {
+  play(() => {
+    library = open_library()
+    expect for_may(library) == Outlook { prospect: :none_free }
+    _ = library.marked_set("A", library.zlin, keep: "05-01")
+    expect for_may(library) == Outlook { prospect: :none_free }
+    _ = library.marked_set("B", library.zlin, keep: "04-30")
+    expect for_may(library) == Outlook { prospect: :used }
+    _ = library.clean_set("C")
+    expect for_may(library) == Outlook { prospect: :clean }
+    _ = library.marked_set("D", library.brno)
+    expect for_may(library) == Outlook { prospect: :own("D") }
+  })
+}
+
+test "an orchestra is told why it can't have its own marks" {
+  play(() => {
+    library = open_library()
+    (from, until, prospect, note) = each(
+      ("04-01", "04-10", Prospect.used, "Your marks in set A are due to be erased before then."),
+      (
+        "05-05",
+        "05-20",
+        Prospect.none_free,
+        "Your marks are in set A. The set is booked until 20 May 2027.",
+      ),
+    )
+    book_set(
+      library,
+      request(library, library.bo, from, until),
+      library.marked_set("A", library.brno),
+    )
+    expect for_may(library) == Outlook { prospect, notes: [note] }
+  })
+}
+
+test "an orchestra is told when only its keep date is in the way" {
+  play(() => {
+    library = open_library()
+    book_set(library, request(library, library.bo, "06-01", "06-10"), library.clean_set("A"))
+    expect for_may(library, keep: "06-01")?.notes
+      == ["Set A is free with an earlier keep date, or none."]
+    expect for_may(library, keep: "05-31") == Outlook { prospect: :clean }
+  })
+}
+
+// ## Through the page
+
+fn headline(tab: BrowserTab) -> List<Text> { tab.texts(css(".outlook strong")) }
+
+test "the outlook shows as the dates are typed, and then for the set that's booked" with test_tabs {
+  play(() => {
+    library = open_library()
+    (_, clean) = (library.marked_set("A", library.brno), library.clean_set("B"))
+    tab = library.ann.open_tab("/works/{library.work}")
+    expect headline(tab).is_empty() and tab.count(css(".own-marks")) == 1
+    tab.type("First day", "2027-05-01")
+    tab.type("Last day", "2027-05-10")
+    expect headline(tab) == ["We'd propose set A, with your own marks."]
+    tab.click("Send the request")
+    expect headline(tab) == ["We'd propose set A, with your own marks."]
+
+    book_set(library, library.ann.send(Server.loans.list())[0].status.id, clean)
+    expect becomes_true(15s, () => headline(tab) == ["You'll get a clean set."])
+  })
+}
