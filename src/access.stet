@@ -100,3 +100,10 @@ pub fn check_may_shorten(viewer: Viewer) {
     fail calls.forbidden("Only the orchestra itself can shorten the protection of its marks.")
   }
 }
+
+// An orchestra chooses its own days until they've been booked.
+pub fn check_may_move(viewer: Viewer, moved: Loan) {
+  if moved.stage is not :requested and not viewer.is_librarian {
+    fail calls.forbidden("The set has been booked, so ask the library to change the days.")
+  }
+}

@@ -19,7 +19,12 @@ import ./routes
 import ./state { database }
 
 // These are the only ways to look inside a private row. This doesn't cover a copy of one.
-claim never uses private_rows.read_as except [access.open, masked.open, state.State.rules]
+claim never uses private_rows.read_as except [
+  access.open,
+  masked.open,
+  state.State.rules,
+  state.State.invariants,
+]
 
 fn main() {
   system.private_file_modes()  // so that this machine's other users can't read what it saves

@@ -81,3 +81,23 @@ pub fn MaskedDiary.keep_marks(self, edit db: State, kept_until: Date?) {
 
   ledger.save_diary(edit db, @set, kept)
 }
+
+pub fn MaskedDiary.cancel(self, edit db: State, id: Str) {
+  @check_booked(id)
+  ledger.save_diary(edit db, @set, @diary.cancel(id))
+}
+
+pub fn MaskedDiary.rebook(self, edit db: State, id: Str, terms: Terms, today: Date) {
+  @check_booked(id)
+  booked = @diary.book(id, Booking { orchestra: @orchestra, terms }, today) catch obstacle {
+    fail ledger.refusal(obstacle)
+  }
+
+  ledger.save_diary(edit db, @set, booked)
+}
+
+fn MaskedDiary.check_booked(self, id: Str) {
+  if @diary.bookings.get(id)?.orchestra != @orchestra {
+    panic("a booked loan is in its set's diary")
+  }
+}

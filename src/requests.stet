@@ -1,5 +1,5 @@
 // What an orchestra can do about its loans. A librarian can do each of these on its behalf.
-import calls { Seen }
+import calls { Edit, Seen }
 import time { Date }
 import server/backend { Tx }
 import ./access
@@ -7,6 +7,7 @@ import ./calendar
 import ./diary { Terms }
 import ./ledger
 import ./loans { Dates, Status }
+import ./masked
 import ./state { Loan, Note, State }
 
 // Only a librarian needs to say which orchestra it's for.
@@ -56,6 +57,46 @@ export mutation cancel(edit db: State, edit tx: Tx, seen: Seen<Status>) {
   (viewer, id) = (access.writer(db, tx), seen.value.id)
   loan = access.loan(db, viewer, id)
   seen.check_unchanged(Status(id, loan))
-  if loan.stage is not :requested { fail calls.invalid("It's too late to cancel this loan.") }
-  ledger.save_loan(edit db, id, Loan { ..loan, stage: :canceled })
+  if loan.stage is not :requested | :booked {
+    fail calls.invalid("It's too late to cancel this loan.")
+  }
+
+  if loan.set is some(set) {
+    masked.open(db, viewer, loan.orchestra, set).cancel(edit db, id)
+  }
+
+  ledger.save_loan(edit db, id, Loan { ..loan, stage: :canceled, set: none })
+}
+
+export mutation change_dates(edit db: State, edit tx: Tx, id: Text, change: Edit<Dates>) -> Dates {
+  (viewer, today) = (access.writer(db, tx), calendar.day_at(tx.now))
+  loan = access.loan(db, viewer, id)
+  dates = change.over(Dates(loan.terms))
+  if dates == Dates(loan.terms) { return dates }
+
+  check_open_to_change(loan, dates)
+  if dates.from != loan.terms.from or dates.until != loan.terms.until {
+    access.check_may_move(viewer, loan)
+  }
+
+  terms = if dates.from == loan.terms.from {
+    checked_ending(dates, today)
+  } else {
+    checked_terms(dates, today)
+  }
+
+  if loan.set is some(set) {
+    masked.open(db, viewer, loan.orchestra, set).rebook(edit db, id, terms, today)
+  }
+
+  ledger.save_loan(edit db, id, Loan { ..loan, terms })
+  dates
+}
+
+// Once a set has been sent, its keep date belongs to the marks, and marks.keep changes it.
+fn check_open_to_change(loan: Loan, dates: Dates) {
+  if loan.stage is :returned | :declined | :canceled { fail calls.invalid("This loan is closed.") }
+  if loan.stage is :out and (dates.from != loan.terms.from or dates.keep_until is not none) {
+    fail calls.invalid("The set has been sent, so only the last day can change here.")
+  }
 }

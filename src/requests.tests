@@ -1,7 +1,9 @@
 import test_tabs { css }
 import server/scenarios { TestClient }
 import ./diary { on, terms }
+import ./dispatch { return_loan, send_loan }
 import ./fixture { Library, open_library }
+import ./lending { book_set }
 import ./main { play }
 
 with scenarios
@@ -60,7 +62,78 @@ test "an orchestra can't see, cancel or make another's request" {
   })
 }
 
+fn redate(who: TestClient, id: Str, from: Str, until: Str, keep: Str? = none) {
+  change = Edit.of(status(who, id).dates, Dates(terms(from, until, keep)))
+  _ = who.send(Server.requests.change_dates(id, change))
+}
+
+test "once a set is booked, an orchestra can change only its keep date, and only if that fits" {
+  play(() => {
+    library = open_library()
+    (set, id) = (library.clean_set("A"), request(library, library.ann, "04-01", "04-10"))
+    redate(library.ann, id, "04-02", "04-12")
+    book_set(library, id, set)
+    book_set(library, request(library, library.bo, "06-01", "06-10"), set)
+
+    expect redate(library.ann, id, "04-02", "04-13") fails e and e.kind is :forbidden
+    expect redate(library.ann, id, "04-02", "04-12", keep: "06-01") fails e
+      and e.message.contains("booked from 1 Jun 2027")
+    redate(library.ann, id, "04-02", "04-12", keep: "05-31")
+    expect library.set(set).bookings[0].terms == terms("04-02", "04-12", keep: "05-31")
+  })
+}
+
+test "a loan that's out can be extended up to the next booking, but not canceled or moved" {
+  play(() => {
+    library = open_library()
+    (set, id) = (library.clean_set("A"), request(library, library.ann, "03-01", "03-10"))
+    book_set(library, id, set)
+    book_set(library, request(library, library.bo, "04-01", "04-10"), set)
+    send_loan(library, id)
+
+    expect library.ann.send(Server.requests.cancel(Seen.of(status(library.ann, id)))) fails e
+      and e.message == "It's too late to cancel this loan."
+    expect redate(library.ann, id, "03-01", "03-20") fails e and e.kind is :forbidden
+    expect redate(library.librarian, id, "03-02", "03-10") fails e
+      and e.message.contains("has been sent")
+    expect redate(library.librarian, id, "03-01", "04-01") fails e
+      and e.message == "The set is booked until 10 Apr 2027."
+    redate(library.librarian, id, "03-01", "03-31")
+    return_loan(library, id)
+    expect redate(library.librarian, id, "03-01", "03-20") fails e
+      and e.message == "This loan is closed."
+  })
+}
+
+test "canceling a booking frees its set, but not from a page that still shows a request" {
+  play(() => {
+    library = open_library()
+    (set, id) =
+      (library.clean_set("A"), request(library, library.ann, "04-01", "04-10", keep: "12-31"))
+    as_a_request = status(library.ann, id)
+    book_set(library, id, set)
+    expect library.ann.send(Server.requests.cancel(Seen.of(as_a_request))) fails e
+      and e.code == "changed_elsewhere"
+    library.ann.send(Server.requests.cancel(Seen.of(status(library.ann, id))))
+    book_set(library, request(library, library.bo, "04-01", "04-10"), set)
+  })
+}
+
 // ## Through the page
+
+test "a librarian moves a request's dates past a protection, and can then book it" with test_tabs {
+  play(() => {
+    library = open_library()
+    _ = library.marked_set("A", library.zlin, keep: "04-02")
+    tab = library.librarian.open_tab("/loans/{request(library, library.ann, "04-01", "04-10")}")
+    expect tab.is_visible("No set is free. Change the dates, or decline the request.")
+    tab.click("Change the dates")
+    tab.type("First day", "2027-04-03")
+    tab.click("Save")
+    tab.click("Book set A")
+    expect tab.is_visible("Send set A by 3 Apr 2027")
+  })
+}
 
 test "an orchestra requests a work, finds it among its loans, and cancels it" with test_tabs {
   play(() => {

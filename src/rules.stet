@@ -47,6 +47,14 @@ pub State is saved_state.Stored {
       tx.keeps_rule("an orchestra only changes its own loans", only_own_loans or is_librarian)
     proved require kept_loans
 
+    only_own_bookings =
+      every_diary_change(before, after, (was, now) => only_touches(own_orchestra, was, now))
+    kept_bookings = tx.keeps_rule(
+      "an orchestra can't lend a set, or change another's booking or marks",
+      only_own_bookings or is_librarian,
+    )
+    proved require kept_bookings
+
     spares_marks =
       every_diary_change(before, after, (was, now) => spares_protected_marks(was, now, today))
     kept_marks = tx.keeps_rule("protected marks aren't lent to another orchestra", spares_marks)
@@ -75,6 +83,26 @@ pub State is saved_state.Stored {
     )
     proved require kept_history
   }
+
+  // The rules above are about diaries. This ties the loans that people are shown to those.
+  fn invariants(before: State, after: State, edit checks: saved_state.Checks) {
+    loans_agree = after.loans.all_changes(before.loans, (id, was, now) => {
+      [inside(was)?.set, inside(now)?.set].all(
+        set => set is not some(set_id) or after.agrees(id, set_id)
+      )
+    })
+
+    diaries_agree = after.diaries.all_changes(before.diaries, (set_id, was, now) => {
+      [inside(was), inside(now)].all(found => {
+        found is not some(held) or held.bookings.all((id, _) => after.agrees(id, set_id))
+      })
+    })
+
+    checks.guard_rule(
+      "a set's diary has just its booked and sent loans",
+      loans_agree and diaries_agree,
+    )
+  }
 }
 
 // A diary that has yet to be added, or has been removed, counts as an empty one.
@@ -87,6 +115,30 @@ fn every_diary_change(before: State, after: State, rule: fn(Diary, Diary) -> Boo
 fn inside<T: Copy>(row: Private<T>?) -> T? {
   stored = try row
   stored.read(private_rows.read_as(stored.owner))
+}
+
+fn State.agrees(self, loan_id: Str, set_id: Str) -> Bool {
+  held = inside(@diaries.get(set_id)) else Diary {}
+  booking = held.bookings.get(loan_id)
+  if inside(@loans.get(loan_id)) is some(loan)
+      and loan.set == set_id
+      and loan.stage is :booked | :out {
+    booking == Booking { orchestra: loan.orchestra, terms: loan.terms }
+      and (held.out == loan_id) == (loan.stage is :out)
+  } else {
+    booking is none
+  }
+}
+
+fn only_touches(orchestra: Text?, was: Diary, now: Diary) -> Bool {
+  now.out == was.out
+    and now.is_withdrawn == was.is_withdrawn
+    and now.marks?.orchestra == was.marks?.orchestra
+    and (now.marks == was.marks or was.marks?.orchestra == orchestra)
+    and now.bookings.all((id, booking) => was.bookings.get(id)?.orchestra == booking.orchestra)
+    and was.bookings.all(
+      (id, booking) => booking.orchestra == orchestra or now.bookings.get(id) == booking
+    )
 }
 
 fn spares_protected_marks(was: Diary, now: Diary, today: Date) -> Bool {

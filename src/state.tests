@@ -56,6 +56,7 @@ test "protected marks aren't lent to another orchestra" {
     each(("03-31", none), ("04-01", some("protected marks aren't lent to another orchestra")))
   broken = broken_rule(librarian, marked("brno", keep: keep), db => {
     write_diary(edit db, sent_to("zlin"))
+    write_loan(edit db, "zlin", :out)
     write_erasure(edit db, "brno")
   })
 
@@ -70,7 +71,8 @@ test "a set comes back before it's sent again" {
 test "only an orchestra shortens its own protection" {
   (start, shorter) = (marked("brno", keep: "06-30"), marked("brno", keep: each(none, "06-29")))
   expect broken_rule("ann", start, db => write_diary(edit db, shorter)) is none
-  expect broken_rule(each("bo", librarian), start, db => write_diary(edit db, shorter))
+  expect broken_rule("bo", start, db => write_diary(edit db, shorter)) is not none
+  expect broken_rule(librarian, start, db => write_diary(edit db, shorter))
     == "only an orchestra shortens its own protection"
 }
 
@@ -107,4 +109,36 @@ test "an orchestra only changes its own loans" {
   expect broken_rule(each("ann", librarian), db => write_loan(edit db, "brno")) is none
   expect broken_rule(each("bo", "newcomer"), db => write_loan(edit db, "brno"))
     == "an orchestra only changes its own loans"
+}
+
+test "an orchestra can't lend a set, or change another's booking or marks" {
+  for_brno = booked(Diary {}, "brno", "04-01", "04-10")
+  (who, start, changed) = each(
+    ("ann", Diary {}, for_brno),
+    ("ann", for_brno, sent_to("brno")),
+    ("ann", Diary {}, marked("brno")),
+    ("bo", for_brno, Diary {}),
+    ("bo", marked("brno"), marked("brno", keep: "06-30")),
+  )
+
+  expect broken_rule(who, start, db => write_diary(edit db, changed))
+    == "an orchestra can't lend a set, or change another's booking or marks"
+}
+
+test "a set's diary has just its booked and sent loans" {
+  (for_brno, rule) =
+    (booked(Diary {}, "brno", "04-01", "04-10"), "a set's diary has just its booked and sent loans")
+  (orchestra, stage, broken) = each<(Str, Stage, Str?)>(
+    ("brno", Stage.booked, none),
+    ("zlin", Stage.booked, some(rule)),
+    ("brno", Stage.out, some(rule)),
+    ("brno", Stage.canceled, some(rule)),
+  )
+
+  expect broken_rule(librarian, db => {
+    write_diary(edit db, for_brno)
+    write_loan(edit db, orchestra, stage)
+  }) == broken
+
+  expect broken_rule(librarian, db => write_loan(edit db, "brno", :booked)) == rule
 }

@@ -7,6 +7,7 @@ import ../../src/loans { ShownLoan }
 import ../../src/outlook
 import ../../src/requests
 import ./choices { Choices, DeclineButton }
+import ./dates_dialog { DatesButton }
 import ./dispatch_panels { ReturnPanel, SendPanel }
 import ./layout { Shell }
 import ./loans_screen { StageBadge }
@@ -26,8 +27,11 @@ view LoanScreen(id: Text) at "/loans/{id}" in Shell {
       <p class="row"><StageBadge loan={@loan}/> {@loan.orchestra_name}</p>
     </hgroup>
     <div class="row">
+      if @stage is :requested | :booked or (@stage is :out and @is_librarian) {
+        <DatesButton status={@loan.status} is_librarian={@is_librarian}/>
+      }
       if @stage is :requested and @is_librarian { <DeclineButton loan={@loan}/> }
-      if @stage is :requested { <CancelButton loan={@loan}/> }
+      if @stage is :requested | :booked { <CancelButton loan={@loan}/> }
     </div>
   </header>
   <LoanFacts loan={@loan}/>
