@@ -75,6 +75,8 @@ pub fn set(db: State, _viewer: Viewer, id: Str) -> PartSet {
 
 // A diary names everyone who has booked or marked its set, so only a librarian can open one.
 pub fn diary(db: State, viewer: Viewer, set_id: Str) -> Diary {
+  claim if succeeds { identical(result, db.diary_at(set_id)) }
+
   if db.diaries.get(set_id) is some(stored) and open(viewer, stored) is some(found) { return found }
   fail calls.not_found("That set wasn't found.")
 }

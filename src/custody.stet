@@ -6,7 +6,11 @@ pub fn Diary.send(self, id: Str, today: Date) -> Diary fails Obstacle {
   require @bookings.has(id)
 
   claim never panics
-  claim if succeeds { @out is none and result.out == id }
+  claim if succeeds {
+    @out is none and result.out == id and keeps_promises(self, result, today)
+  }
+
+  claim if succeeds { result.marks?.orchestra == @bookings.get(id)?.orchestra }
 
   // Protected marks are only ever sent to their own orchestra, and they stay protected.
   claim if succeeds and @marks is some(marks) and marks.is_protected(today) {
@@ -41,6 +45,8 @@ pub fn Diary.take_back(self, is_marked: Bool, today: Date) -> Diary {
 
   claim never panics
   claim result.out is none and (result.marks is not none) == is_marked
+  claim keeps_promises(self, result, today)
+  claim if is_marked { result.marks?.orchestra == @marks?.orchestra }
 
   var bookings = copy @bookings
   _ = bookings.swap_remove(@out else never)
@@ -55,6 +61,9 @@ pub fn Diary.with_marks(self, marks: Marks) -> Diary fails Obstacle {
   claim never panics
   claim succeeds
     == (not @is_withdrawn and every _, booking in @bookings { respects(booking, marks) })
+  claim if succeeds {
+    result.marks == marks and result.bookings == @bookings and result.out == @out
+  }
 
   if @is_withdrawn { fail Obstacle.withdrawn }
   in_the_way = @bookings.values().filter(booking => not respects(booking, marks))

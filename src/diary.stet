@@ -1,6 +1,6 @@
 // A set's diary says whose marks it carries, who has it now, and who has booked it. Everything here
 // is a pure function, and each change gives a new Diary or fails with the Obstacle that stops it.
-part custody
+part custody, promises
 
 import time { Date }
 
@@ -129,7 +129,12 @@ pub fn Diary.book(self, id: Str, booking: Booking, today: Date) -> Diary fails O
 
   claim never panics
   claim if succeeds {
-    result.bookings.get(id) == booking and result.marks == @marks and result.out == @out
+    result.bookings.get(id) == booking and result.differs_only_at(self, id)
+  }
+
+  claim if succeeds { keeps_promises(self, result, today) }
+  claim if succeeds and @bookings.get(id)?.orchestra == booking.orchestra {
+    only_touches(booking.orchestra, self, result)
   }
 
   if @is_overdue(today) and not @bookings.has(id) { fail Obstacle.overdue }
@@ -176,8 +181,19 @@ pub fn Diary.cancel(self, id: Str) -> Diary {
   require @out != id
 
   claim never panics
+  claim every today: Date { keeps_promises(self, result, today) }
+  claim not result.bookings.has(id) and result.differs_only_at(self, id)
 
   var bookings = copy @bookings
   _ = bookings.swap_remove(id)
   Diary { ..self, bookings }
+}
+
+pub spec fn Diary.differs_only_at(self, earlier: Diary, id: Str) -> Bool {
+  @marks == earlier.marks
+    and @out == earlier.out
+    and @is_withdrawn == earlier.is_withdrawn
+    and every other: Text {
+      other == id or @bookings.get(other) == earlier.bookings.get(other)
+    }
 }

@@ -49,16 +49,13 @@ export mutation send(staff: Staff, edit db: State, edit tx: Tx, seen: Seen<Parce
   sent = diary.send(id, today) catch obstacle { fail ledger.refusal(obstacle) }
   seen.check_unchanged(parcel_for(db, librarian, id, today) else never)
 
-  if marks_of_others(diary, loan.orchestra) is some(erased) {
+  holder = sent.holder() else never
+  if marks_of_others(diary, holder.orchestra) is some(erased) {
     ledger.record_erasure(edit db, edit tx, set, erased, :lent_on)
   }
 
   ledger.save_diary(edit db, set, sent)
-  ledger.save_loan(edit db, id, Loan {
-    ..loan,
-    stage: :out,
-    terms: sent.holder()?.terms else never,
-  })
+  ledger.save_loan(edit db, id, Loan { ..loan, stage: :out, terms: holder.terms })
 }
 
 // `is_marked` is false if the librarian finds no marks in the parts.

@@ -8,6 +8,8 @@ import ./diary { Diary, Marks, Obstacle }
 import ./state { Cause, Erasure, Loan, State }
 
 pub fn save_diary(edit db: State, set_id: Str, diary: Diary) {
+  claim identical(db.diary_at(set_id), diary)
+
   db.diaries.put(set_id, Private(state.the_library, diary))
 }
 

@@ -13,6 +13,7 @@ pub check MaskedDiary { set: Text, pub readonly orchestra: Text, diary: Diary }
 
 pub fn open(db: State, viewer: Viewer, orchestra: Str, set: Str) -> MaskedDiary {
   claim if succeeds { viewer.is_librarian or viewer.orchestra == result.orchestra }
+  claim if succeeds { identical(result.diary, db.diary_at(result.set)) }
 
   if viewer.is_librarian or viewer.orchestra == orchestra {
     if db.diaries.get(set) is some(stored)

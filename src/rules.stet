@@ -48,7 +48,7 @@ pub State is saved_state.Stored {
     proved require kept_loans
 
     only_own_bookings =
-      every_diary_change(before, after, (was, now) => only_touches(own_orchestra, was, now))
+      every_diary_change(before, after, (was, now) => diary.only_touches(own_orchestra, was, now))
     kept_bookings = tx.keeps_rule(
       "an orchestra can't lend a set, or change another's booking or marks",
       only_own_bookings or is_librarian,
@@ -56,16 +56,16 @@ pub State is saved_state.Stored {
     proved require kept_bookings
 
     spares_marks =
-      every_diary_change(before, after, (was, now) => spares_protected_marks(was, now, today))
+      every_diary_change(before, after, (was, now) => diary.spares_protected_marks(was, now, today))
     kept_marks = tx.keeps_rule("protected marks aren't lent to another orchestra", spares_marks)
     proved require kept_marks
 
-    comes_back = every_diary_change(before, after, comes_back_first)
+    comes_back = every_diary_change(before, after, diary.comes_back_first)
     kept_one_holder = tx.keeps_rule("a set comes back before it's sent again", comes_back)
     proved require kept_one_holder
 
     keeps_dates = every_diary_change(before, after, (was, now) => {
-      keeps_protection(was, now, today) or was.marks?.orchestra == own_orchestra
+      diary.keeps_protection(was, now, today) or was.marks?.orchestra == own_orchestra
     })
 
     kept_dates = tx.keeps_rule("only an orchestra shortens its own protection", keeps_dates)
@@ -105,12 +105,14 @@ pub State is saved_state.Stored {
   }
 }
 
-// A diary that has yet to be added, or has been removed, counts as an empty one.
 fn every_diary_change(before: State, after: State, rule: fn(Diary, Diary) -> Bool) -> Bool {
-  after.diaries.all_changes(before.diaries, (_, was, now) => {
-    rule(inside(was) else Diary {}, inside(now) else Diary {})
-  })
+  after.diaries.all_changes(before.diaries, (_, was, now) => rule(unsealed(was), unsealed(now)))
 }
+
+// A diary that has yet to be added, or has been removed, counts as an empty one.
+fn unsealed(row: Private<Diary>?) -> Diary { inside(row) else Diary {} }
+
+pub spec fn State.diary_at(self, set_id: Str) -> Diary { unsealed(@diaries.row(set_id)) }
 
 fn inside<T: Copy>(row: Private<T>?) -> T? {
   stored = try row
@@ -128,33 +130,4 @@ fn State.agrees(self, loan_id: Str, set_id: Str) -> Bool {
   } else {
     booking is none
   }
-}
-
-fn only_touches(orchestra: Text?, was: Diary, now: Diary) -> Bool {
-  now.out == was.out
-    and now.is_withdrawn == was.is_withdrawn
-    and now.marks?.orchestra == was.marks?.orchestra
-    and (now.marks == was.marks or was.marks?.orchestra == orchestra)
-    and now.bookings.all((id, booking) => was.bookings.get(id)?.orchestra == booking.orchestra)
-    and was.bookings.all(
-      (id, booking) => booking.orchestra == orchestra or now.bookings.get(id) == booking
-    )
-}
-
-fn spares_protected_marks(was: Diary, now: Diary, today: Date) -> Bool {
-  marks = was.marks else return true
-  holder = now.holder() else return true
-  holder.orchestra == marks.orchestra or not marks.is_protected(today)
-}
-
-fn comes_back_first(was: Diary, now: Diary) -> Bool {
-  was.out is none
-    or now.out is none
-    or (now.out == was.out and now.holder()?.orchestra == was.holder()?.orchestra)
-}
-
-// Marks that have been lost have no protection left to keep. Another rule sees that it's recorded.
-fn keeps_protection(was: Diary, now: Diary, today: Date) -> Bool {
-  marks = was.marks else return true
-  not marks.is_protected(today) or now.marks is none or diary.still_keeps(now.marks, marks)
 }
