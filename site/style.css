@@ -32,6 +32,16 @@ h1 a:hover { text-decoration: underline }
 .facts .long { flex-basis: 100% }
 .facts .long dd { font-weight: 400; white-space: pre-wrap; overflow-wrap: anywhere }
 .next-step { display: flex; flex-wrap: wrap; gap: 1rem; align-items: center; justify-content: space-between }
+.tray { display: grid; grid-template-columns: 1fr 1fr auto; margin: 0; padding: 0; list-style: none; border: 1px solid var(--border); border-radius: var(--radius); background: var(--card) }
+.tray > li { display: grid; grid-column: 1 / -1; grid-template-columns: subgrid; gap: 0.6rem 1.5rem; align-items: center; padding: 0.75rem 1rem }
+.tray > li + li { border-top: 1px solid var(--border) }
+.tray .parcel-note, .tray .due { font-size: 0.875rem }
+.loan-heading a { justify-self: start; color: inherit; font-family: var(--font-heading); font-size: 1.1rem; font-weight: 600; text-decoration: none }
+.loan-heading a:hover { text-decoration: underline }
+@media (width < 48rem) {
+  .tray { grid-template-columns: 1fr auto }
+  .tray .loan-heading { grid-column: 1 / -1 }
+}
 .choices { display: grid; gap: 0.5rem; margin: 0; padding: 0; list-style: none }
 .choices li { display: flex; flex-wrap: wrap; gap: 0.75rem 1.25rem; align-items: center; padding: 0.75rem 1rem; border: 1px solid var(--border); border-radius: var(--radius); background: var(--card) }
 .choices li.chosen { border-color: var(--primary); box-shadow: 0 0 0 1px var(--primary) }

@@ -5,6 +5,7 @@ import ./account
 import ./account_mail
 import ./calendar
 import ./catalog
+import ./desk
 import ./dispatch
 import ./lending
 import ./loans
@@ -29,6 +30,7 @@ pub fn add(edit router: backend.Router) {
   account.add_routes(edit router)
   calendar.add_routes(edit router)
   catalog.add_routes(edit router)
+  desk.add_routes(edit router)
   dispatch.add_routes(edit router)
   lending.add_routes(edit router)
   loans.add_routes(edit router)

@@ -1,5 +1,6 @@
 // The first screen, which depends on who has signed in.
 import ../../src/account
+import ./desk_screen { DeskScreen }
 import ./layout { Field, Shell }
 
 view HomeScreen() at "/" in Shell {
@@ -8,7 +9,7 @@ view HomeScreen() at "/" in Shell {
   match @me.standing {
     :newcomer(introduction) => <WaitingRoom introduction={introduction}/>
     :member(orchestra) => <h1>{orchestra}</h1>
-    :librarian => <h1>"Desk"</h1>
+    :librarian => <DeskScreen/>
   }
 }
 

@@ -1,0 +1,42 @@
+// All that's waiting for a librarian, with the most urgent first.
+import server/backend { Now, Staff }
+import ./access
+import ./calendar
+import ./dispatch { Parcel }
+import ./lending { Choice }
+import ./loans { ShownLoan }
+import ./state { State }
+
+// `proposal` is none if no set is free.
+pub data WaitingRequest { loan: ShownLoan, proposal: Choice? }
+pub data BookedLoan { loan: ShownLoan, parcel: Parcel }
+
+pub data Desk {
+  requests: List<WaitingRequest> = [],
+  booked: List<BookedLoan> = [],
+  out: List<ShownLoan> = [],
+  newcomer_count: Int,
+}
+
+export query overview(staff: Staff, db: State, now: Now) -> Desk {
+  (librarian, today) = (access.librarian(staff), calendar.day_at(now))
+  open = db.loans.all_by(it => it.open).keys().map(id => loans.shown(db, librarian, id, today))
+  var desk = Desk { newcomer_count: db.introductions.size() }
+
+  // Of two that start on the same day, the older request comes first.
+  for loan in open.sorted_by(loan => (loan.status.dates.from, loan.status.id[..])) {
+    id = loan.status.id
+    if dispatch.parcel_for(db, librarian, id, today) is some(parcel) {
+      desk.booked.push(BookedLoan { loan, parcel })
+    } else if loan.status.stage is :out {
+      desk.out.push(loan)
+    } else {
+      choices = lending.choices_for(db, librarian, id, today)
+      proposal = choices.first_where(choice => choice.effect is not :unavailable(_))
+      desk.requests.push(WaitingRequest { loan, proposal })
+    }
+  }
+
+  desk.out.sort_by(loan => loan.status.dates.until)
+  desk
+}
