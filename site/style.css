@@ -49,10 +49,10 @@ h1 a:hover { text-decoration: underline }
 .choices h3 { min-width: 4rem }
 .effect { display: flex; flex: 1 1 16rem; gap: 0.75rem; align-items: center }
 .effect > svg { flex: none; box-sizing: content-box; width: 1.15rem; height: 1.15rem; padding: 0.55rem; border-radius: 50%; color: var(--tone, var(--muted-foreground)); background: color-mix(in oklab, currentColor 13%, transparent) }
-.effect.own, .effect.own_to_come { --tone: var(--primary-text) }
-.effect.clean { --tone: var(--safe) }
-.effect.erases, .effect.used { --tone: var(--at-risk) }
-.outlook { flex: none; padding: 0.75rem 1rem; border-radius: var(--radius); background: color-mix(in oklab, var(--tone, var(--muted-foreground)) 9%, var(--card)) }
+:is(.effect, .outlook):is(.own, .own_to_come) { --tone: var(--primary-text) }
+:is(.effect, .outlook).clean { --tone: var(--safe) }
+:is(.effect, .outlook):is(.erases, .used) { --tone: var(--at-risk) }
+.outlook { padding: 0.75rem 1rem; border-radius: var(--radius); background: color-mix(in oklab, var(--tone, var(--muted-foreground)) 9%, var(--card)) }
 
 /* Sets, and the marks in them */
 .cards { display: grid; grid-template-columns: repeat(auto-fill, minmax(min(19rem, 100%), 1fr)); gap: 1rem }

@@ -92,9 +92,9 @@ pub fn loan(db: State, viewer: Viewer, id: Str) -> Loan {
   fail calls.not_found("That loan wasn't found.")
 }
 
-pub fn loan_ids(db: State, viewer: Viewer) -> List<Text> {
-  own = viewer.orchestra else return db.loans.all().keys()
-  db.loans.all_with_key(it => it.orchestra, own).keys()
+pub fn loan_ids(db: State, viewer: Viewer, named: Text?) -> List<Text> {
+  if viewer.is_librarian and named is none { return db.loans.all().keys() }
+  db.loans.all_with_key(it => it.orchestra, acting_for(db, viewer, named)).keys()
 }
 
 pub fn check_may_shorten(viewer: Viewer) {

@@ -58,9 +58,10 @@ pub fn shown(db: State, viewer: Viewer, id: Str, today: Date) -> ShownLoan {
   }
 }
 
-export query list(user: User, db: State, now: Now) -> List<ShownLoan> {
+// A librarian gets every orchestra's, unless they name one.
+export query list(user: User, db: State, now: Now, orchestra: Text? = none) -> List<ShownLoan> {
   (viewer, today) = (access.viewer(db, user), calendar.day_at(now))
-  access.loan_ids(db, viewer).map(id => shown(db, viewer, id, today))
+  access.loan_ids(db, viewer, orchestra).map(id => shown(db, viewer, id, today))
 }
 
 export query one(user: User, db: State, now: Now, id: Text) -> ShownLoan {

@@ -123,3 +123,39 @@ test "marks that are erased while their keep date is being sent aren't brought b
     expect library.set(set).marks?.orchestra_name == "Zlín Sinfonia"
   })
 }
+
+test "an orchestra's overview has its open loans, and just the marks that are at risk"
+    with test_tabs {
+  play(() => {
+    library = open_library()
+    safe = library.marked_set("A", library.brno, keep: "12-31")
+    (_, _) = (library.marked_set("B", library.brno), library.marked_set("C", library.zlin))
+    _ = request(library, library.bo, "08-01", "08-10")
+    _ = request(library, library.ann, "06-01", "06-10")
+    book_set(library, request(library, library.ann, "04-01", "04-10"), library.clean_set("D"))
+    past = request(library, library.ann, "03-01", "03-02")
+    book_set(library, past, safe)
+    send_loan(library, past)
+    return_loan(library, past)
+
+    tab = library.ann.open_tab("/")
+    expect tab.texts(css(".stats dd")) == ["2", "2", "1"]
+    expect tab.texts(css(".tray .badge")) == ["Booked", "Requested"]
+    expect tab.texts(css(".tray strong"))
+      == ["You'll get a clean set.", "We'd propose set A, with your own marks."]
+    expect tab.texts(css(".own-marks hgroup p")) == ["Suk · Set B · Marked Jan 2027"]
+  })
+}
+
+test "a librarian looks up one orchestra's marks and loans" with test_tabs {
+  play(() => {
+    library = open_library()
+    (_, _) =
+      (library.marked_set("A", library.brno), library.marked_set("B", library.zlin, keep: "12-31"))
+    _ = request(library, library.ann, "04-01", "04-10")
+    _ = request(library, library.bo, "05-01", "05-10")
+    tab = library.librarian.open_tab("/orchestras/{library.zlin}")
+    expect tab.texts(css(".forecast")) == ["Kept until 31 Dec 2027."]
+    expect tab.is_visible("1–10 May 2027") and not tab.is_visible("1–10 Apr 2027")
+  })
+}

@@ -18,13 +18,16 @@ pub data ListedOrchestra { key id: Text, details: OrchestraDetails }
 pub ListedOrchestra is fields.Fields
 
 export query list(staff: Staff, db: State) -> List<ListedOrchestra> {
-  var listed = db.orchestras.all().keys().map(id => ListedOrchestra {
-    id,
-    details: OrchestraDetails(access.orchestra(db, access.librarian(staff), id)),
-  })
-
+  var listed = db.orchestras.all().keys().map(id => one(staff, db, id))
   text_order.sort_by(edit listed, orchestra => orchestra.details.name)
   listed
+}
+
+export query one(staff: Staff, db: State, id: Text) -> ListedOrchestra {
+  ListedOrchestra {
+    id,
+    details: OrchestraDetails(access.orchestra(db, access.librarian(staff), id)),
+  }
 }
 
 export mutation add(staff: Staff, edit db: State, edit tx: Tx, details: OrchestraDetails) -> Text {

@@ -20,9 +20,11 @@ test "a librarian adds orchestras and corrects them, but can't enter one twice"
     tab.type("Name", "Brno Philharmonic")
     tab.click("Save")
 
-    tab.click("Edit Brno Philharmonic")
+    tab.click("Brno Philharmonic")
+    tab.click("Edit orchestra")
     tab.type("Delivery address", "Besední dům")
     tab.click("Save")
+    tab.click("Orchestras")
     expect tab.texts(css("tbody td:first-child")) == ["Brno Philharmonic", "Zlín Philharmonic"]
     expect tab.is_visible("Besední dům")
   })

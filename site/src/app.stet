@@ -9,6 +9,7 @@ import ./home_screen
 import ./loan_screen
 import ./loans_screen
 import ./marks_screen
+import ./orchestra_screen
 import ./orchestras_screen
 import ./people_screen
 import ./reset_screens

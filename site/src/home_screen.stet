@@ -2,13 +2,14 @@
 import ../../src/account
 import ./desk_screen { DeskScreen }
 import ./layout { Field, Shell }
+import ./overview_screen { OverviewScreen }
 
 view HomeScreen() at "/" in Shell {
   live me = await Server.account.me()
 
   match @me.standing {
     :newcomer(introduction) => <WaitingRoom introduction={introduction}/>
-    :member(orchestra) => <h1>{orchestra}</h1>
+    :member(orchestra) => <OverviewScreen orchestra={orchestra}/>
     :librarian => <DeskScreen/>
   }
 }

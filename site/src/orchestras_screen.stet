@@ -9,11 +9,9 @@ view OrchestrasScreen() at "/orchestras" in Shell {
   live columns = [
     data_table.column("details.name", "Orchestra", cell_class: "wrap"),
     data_table.column("details.address", "Delivery address", cell_class: "wrap"),
-    data_table.actions_column("Edit", width: 80),
   ]
   live table = data_table.table(@customers, orchestra => orchestra.id, @columns)
   var is_adding = false
-  var edited_id: Text? = none
 
   <title>"Orchestras"</title>
   <header>
@@ -23,21 +21,14 @@ view OrchestrasScreen() at "/orchestras" in Shell {
   <DataTable table={@table} label="Orchestras" empty="No orchestras have been added.">
     view cell(orchestra, field) {
       match field {
-        "actions" => <button
-          class="ghost small"
-          aria-label="Edit {orchestra.details.name}"
-          on.click={@edited_id = orchestra.id}
-        >
-          "Edit"
-        </button>
+        "details.name" => <a class="row-link" href="/orchestras/{orchestra.id}">
+          {orchestra.details.name}
+        </a>
         else => "{@table.cell_text(orchestra, field)}"
       }
     }
   </DataTable>
   if @is_adding { <NewOrchestraDialog on.close={@is_adding = false}/> }
-  if @customers.first_where(it => it.id == @edited_id) is some(orchestra) {
-    <OrchestraEditor orchestra={orchestra} on.close={@edited_id = none}/>
-  }
 }
 
 view NewOrchestraDialog(on.close) {
@@ -58,7 +49,7 @@ view NewOrchestraDialog(on.close) {
   </Modal>
 }
 
-view OrchestraEditor(orchestra: ListedOrchestra, on.close) {
+pub view OrchestraEditor(orchestra: ListedOrchestra, on.close) {
   var draft = Draft.of(orchestra.details)
 
   <Modal title="Edit the orchestra" on.close={on.close()}>

@@ -3,23 +3,29 @@ import icons { Icon }
 import ../../src/outlook { Outlook, Prospect }
 
 pub view OutlookPanel(shown: Outlook, is_booked: Bool = false) {
-  live prospect = shown.prospect
-
-  <div class="outlook effect {@prospect.name}" role="status">
-    <Icon
-      name={match @prospect {
-        :own(_) | :own_to_come(_) => icons.pencil_line
-        :clean => icons.sparkles
-        :used => icons.eraser
-        :none_free => icons.lock
-      }}
-    />
-    <div class="two-lines">
-      <strong>{headline(@prospect, is_booked)}</strong>
+  <div class="outlook {shown.prospect.name}" role="status">
+    <OutlookLine prospect={shown.prospect} is_booked={is_booked}>
       for note in shown.notes { <p>{note}</p> }
-      if not is_booked and @prospect is not :none_free {
+      if not is_booked and shown.prospect is not :none_free {
         <small>"Nothing is held until the library has booked it."</small>
       }
+    </OutlookLine>
+  </div>
+}
+
+pub view OutlookLine(prospect: Prospect, is_booked: Bool, children: view()) {
+  live icon = match prospect {
+    :own(_) | :own_to_come(_) => icons.pencil_line
+    :clean => icons.sparkles
+    :used => icons.eraser
+    :none_free => icons.lock
+  }
+
+  <div class="effect {prospect.name}">
+    <Icon name={@icon}/>
+    <div class="two-lines">
+      <strong>{headline(prospect, is_booked)}</strong>
+      children()
     </div>
   </div>
 }
