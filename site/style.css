@@ -19,6 +19,7 @@
 .field { display: grid; gap: 0.25rem; align-content: start }
 .two-lines { display: grid }
 .two-lines small:not(.danger) { color: var(--muted-foreground) }
+.error-page { justify-items: center; padding: 4rem 1rem; text-align: center }
 .short-form { max-width: 28rem }
 .pair { display: grid; grid-template-columns: repeat(auto-fit, minmax(9rem, 1fr)); gap: 1rem }
 .halves { display: grid; grid-template-columns: repeat(auto-fit, minmax(min(22rem, 100%), 1fr)); gap: 2rem; align-items: start }

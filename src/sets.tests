@@ -2,7 +2,9 @@ import test_tabs { css }
 import server/scenarios
 import ./diary { on }
 import ./fixture { Library, open_library }
+import ./lending { book_set }
 import ./main { play }
+import ./requests { request }
 
 with scenarios
 
@@ -102,5 +104,27 @@ test "each set says whether its marks are still protected" with test_tabs {
     tab = library.librarian.open_tab("/works/{library.work}")
     expect tab.texts(css(".marks-line small"))
       == ["Protected until 1 Mar 2027", "Protection ended 28 Feb 2027", "Not protected"]
+  })
+}
+
+test "the calendar draws each loan and protection over its own days" with test_tabs {
+  play(() => {
+    library = open_library()
+    set = library.marked_set("A", library.brno, keep: "04-30")
+    book_set(library, request(library, library.bo, "07-01", "08-30", keep: "10-29"), set)
+    tab = library.librarian.open_tab("/works/{library.work}")
+
+    // The year from 1 March 2027 has 366 days, and each of these is 61 days long.
+    for (title, left) in [
+      ("Marks protected: Brno Philharmonic, 1 Mar – 30 Apr 2027", "0"),
+      ("Loan: Zlín Sinfonia, 1 Jul – 30 Aug 2027", "33.33"),
+      ("Marks protected: Zlín Sinfonia, 30 Aug – 29 Oct 2027", "49.73"),
+    ] {
+      style = tab.attribute(css(`.bar[title="` + title + `"]`), "style") else ""
+      expect style.contains("left: {left}%") and style.contains("width: 16.67%")
+    }
+
+    tab.click("Later")
+    expect tab.texts(css(".months small")).first() == "Sep 2027" and tab.count(css(".bar")) == 1
   })
 }

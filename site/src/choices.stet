@@ -5,10 +5,13 @@ import widgets/toasts
 import ../../share/dates
 import ../../src/lending { Choice, Effect }
 import ../../src/loans { ShownLoan }
+import ../../src/sets
 import ./layout { FormButtons, Modal }
+import ./timeline { Timeline }
 
 pub view Choices(loan: ShownLoan) {
   live choices = Server.lending.choices(loan.status.id)
+  live work_sets = Server.sets.of_work(loan.work)
 
   <section>
     <h2>
@@ -25,6 +28,7 @@ pub view Choices(loan: ShownLoan) {
       </ul>
     }
   </section>
+  <Timeline work_sets={@work_sets else []} wanted={loan.status.dates}/>
 }
 
 view ChoiceRow(choice: Choice, is_best: Bool) {

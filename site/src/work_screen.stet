@@ -8,6 +8,7 @@ import ./layout { FormButtons, Modal, Shell }
 import ./marks_cards { MarksInWork }
 import ./request_form { RequestForm }
 import ./set_cards { SetCards }
+import ./timeline { Timeline }
 
 view WorkScreen(id: Text) at "/works/{id}" in Shell {
   live is_librarian = await Server.account.is_staff()
@@ -58,7 +59,10 @@ view Borrowing(work_id: Text) {
 view Stock(work_id: Text) {
   live work_sets = Server.sets.of_work(work_id)
 
-  if @work_sets is some(work_sets) { <SetCards work_id={work_id} work_sets={work_sets}/> }
+  if @work_sets is some(work_sets) {
+    <SetCards work_id={work_id} work_sets={work_sets}/>
+    <Timeline work_sets={work_sets}/>
+  }
 }
 
 view WorkEditor(id: Text, work: WorkDetails, on.close) {
