@@ -37,8 +37,10 @@ test "an admin invites someone as staff, demotes them, and disables them"
     ann = signed_in("ann")
     expect ann.send(Server.people.list()).size == 2
     office.click("Manage ann@example.com")
-    office.click("Role: Orchestra")
+    office.click("Change role to Orchestra")
+    office.click("Change the role")
     expect ann.send(Server.people.list()) fails e and e.kind is :forbidden
+    office.click("Manage ann@example.com")
     office.click("Disable")
     expect ann.send(Server.people.list()) fails e and e.kind is :signed_out
   })
@@ -76,13 +78,17 @@ test "a newcomer sees nothing until a librarian links them, or after they're unl
 
     expect becomes_true(15s, () => office.is_visible("The one in Brno"))
     office.click("Manage ann@example.com")
-    office.type("Orchestra", "Brno Philharmonic")
+    office.click("Link to an orchestra")
+    office.type("Orchestra", "brno")
+    office.press("down")
+    office.press("enter")
     office.click("Save")
     expect becomes_true(15s, () => tab.texts(css("h1")) == ["Brno Philharmonic"])
 
     office.click("Manage ann@example.com")
-    expect office.value("Orchestra") != ""
-    office.type("Orchestra", "None")
+    office.click("Link to an orchestra")
+    expect office.value("Orchestra") == "Brno Philharmonic"
+    office.type("Orchestra", "")
     office.click("Save")
     expect ann.send(Server.catalog.list()) fails e and e.kind is :forbidden
   })

@@ -1,29 +1,13 @@
-// Inviting someone, and changing what they may do.
+// Inviting someone, and linking them to an orchestra.
 import calls
+import widgets/combobox { Option }
 import widgets/toasts
 import ../../src/account
-import ../../src/orchestras
 import ../../src/people { Person }
 import ../../src/roles { Role }
 import ./layout { Field, FormButtons, Modal }
+import ./orchestra_fields { OrchestraSelect }
 import ./people_screen { role_title }
-
-// A form's field for an orchestra's id.
-pub view OrchestraSelect(blank: Str, ...select) {
-  live customers = Server.orchestras.list()
-
-  <div>
-    <label>
-      "Orchestra"
-      <select name="orchestra" ...>
-        <option value="">{blank}</option>
-        for orchestra in @customers else [] {
-          <option value={orchestra.id}>{orchestra.details.name}</option>
-        }
-      </select>
-    </label>
-  </div>
-}
 
 pub view InviteDialog(on.close) {
   live is_admin = Server.account.is_admin()
@@ -48,7 +32,7 @@ pub view InviteDialog(on.close) {
         </select>
       </label>
       <fieldset name="orchestra" class="bare">
-        if @role is :member { <OrchestraSelect blank="Decide later"/> }
+        if @role is :member { <OrchestraSelect/> }
       </fieldset>
       if @role is :admin {
         <p class="muted">"A head librarian can demote or disable any other, including you."</p>
@@ -58,54 +42,27 @@ pub view InviteDialog(on.close) {
   </Modal>
 }
 
-pub view PersonDialog(person: Person, on.close) {
-  <Modal title={person.name} on.close={on.close()}>
-    <div class="stack">
-      <p class="muted">{person.email}</p>
-      if person.role is :member { <LinkForm person={person} on.done={on.close()}/> }
-      <AccountButtons person={person}/>
-      <button on.click={on.close()}>"Close"</button>
-    </div>
-  </Modal>
-}
-
-view LinkForm(person: Person, on.done) {
+pub view LinkDialog(person: Person, on.close) {
   live decision = calls.deciding_on(person.orchestra_id)
+  live current =
+    person.orchestra_id.map(id => Option { value: id, label: person.orchestra_name else "" })
 
-  <form
-    on.submit={
-      await Server.people.link(person.id, @decision.seen, form)
-      on.done()
-    }
-  >
-    if person.introduction is some(said) { <p>"They say: " <q>{said}</q></p> }
-    <OrchestraSelect blank="None" value={person.orchestra_id else ""}/>
-    <small class="muted">
-      "They'll see that orchestra's loans and can give up its marks, so check who they are."
-    </small>
-    <button class="primary">"Save"</button>
-  </form>
-}
-
-view AccountButtons(person: Person) {
-  live is_admin = Server.account.is_admin()
-
-  <div class="row">
-    for role in Role.all.filter(it => @is_admin == true and it != person.role) key role {
-      <button class="small" on.click={await Server.people.set_role(person.id, role)}>
-        "Role: {role_title(role)}"
-      </button>
-    }
-    <button
-      class="small"
-      on.click={await Server.people.set_disabled(person.id, not person.is_disabled)}
+  <Modal title="Who does {person.name} work for?" on.close={on.close()}>
+    <form
+      on.submit={
+        await Server.people.link(person.id, @decision.seen, form)
+        on.close()
+      }
     >
-      if person.is_disabled { "Enable" } else { "Disable" }
-    </button>
-    if person.is_invited {
-      <button class="small" on.click={await Server.people.withdraw(person.id)}>
-        "Withdraw the invitation"
-      </button>
-    }
-  </div>
+      <p>
+        "Their address is {person.email}."
+        if person.introduction is some(said) { " They say: " <q>{said}</q> }
+      </p>
+      <OrchestraSelect initial={@current}/>
+      <small class="muted">
+        "They'll see that orchestra's loans and can give up its marks, so check who they are. To unlink them, leave this empty."
+      </small>
+      <FormButtons on.cancel={on.close()}/>
+    </form>
+  </Modal>
 }

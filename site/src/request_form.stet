@@ -2,10 +2,10 @@
 import editing { Draft }
 import router
 import ../../src/loans { Dates }
-import ../../src/orchestras
 import ../../src/outlook
 import ../../src/requests { Request }
 import ./layout { Field }
+import ./orchestra_fields { OrchestraField }
 import ./outlook_panel { OutlookPanel }
 
 pub view RequestForm(work_id: Text, is_librarian: Bool, children: view()) {
@@ -19,7 +19,7 @@ pub view RequestForm(work_id: Text, is_librarian: Bool, children: view()) {
       router.push("/loans/{id}")
     }
   >
-    if is_librarian { <BorrowerField orchestra={edit @draft.orchestra}/> }
+    if is_librarian { <OrchestraField orchestra={edit @draft.orchestra}/> }
     <DayFields dates={edit @draft.dates}/>
     <KeepField dates={edit @draft.dates}/>
     if not is_librarian {
@@ -37,22 +37,6 @@ view Preview(work_id: Text, typed: Dates?) {
   live found = Server.outlook.preview(work_id, typed)
 
   if @found is some(some(shown)) { <OutlookPanel shown={shown}/> }
-}
-
-view BorrowerField(edit orchestra: Draft<Text?>) {
-  live customers = Server.orchestras.list()
-
-  <div>
-    <label>
-      "Orchestra"
-      <select value={edit @orchestra} required>
-        <option value="">"Choose one"</option>
-        for customer in @customers else [] {
-          <option value={customer.id}>{customer.details.name}</option>
-        }
-      </select>
-    </label>
-  </div>
 }
 
 pub view DayFields(edit dates: Draft<Dates>) {

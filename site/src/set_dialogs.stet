@@ -3,7 +3,7 @@ import calls
 import editing { Draft }
 import ../../src/sets { NamedMarks, SetDetails, ShownSet }
 import ./layout { Field, FormButtons, Modal }
-import ./person_dialogs { OrchestraSelect }
+import ./orchestra_fields { OrchestraSelect }
 
 pub view NewSetDialog(work_id: Text, on.close) {
   var draft = Draft<SetDetails>.blank()
@@ -54,7 +54,7 @@ pub view RecordMarksDialog(set: ShownSet, on.close) {
         on.close()
       }
     >
-      <OrchestraSelect blank="Choose one" required/>
+      <OrchestraSelect is_required={true}/>
       <Field label="Came back on" name="made_on" type="date" required/>
       <Field
         label="Protected until"
