@@ -2,6 +2,7 @@
 import calls { Seen }
 import time { Date }
 import server/backend { Now, Staff, Tx }
+import ../share/dates
 import ./access { Viewer }
 import ./calendar
 import ./diary { Diary, Marks }
@@ -11,7 +12,7 @@ import ./sets { NamedMarks }
 import ./state { Loan, State }
 
 // What sending a loan today would do. `problem` says why it can't go yet.
-pub data Parcel { loan: Status, erases: NamedMarks?, problem: Text? }
+pub data Parcel { loan: Status, erases: NamedMarks?, days_early: Int, problem: Text? }
 
 pub fn parcel_for(db: State, librarian: Viewer, id: Str, today: Date) -> Parcel? {
   loan = access.loan(db, librarian, id)
@@ -21,6 +22,7 @@ pub fn parcel_for(db: State, librarian: Viewer, id: Str, today: Date) -> Parcel?
   Parcel {
     loan: Status(id, loan),
     erases: marks_of_others(diary, loan.orchestra).map(marks => sets.named(db, librarian, marks)),
+    days_early: dates.days_between(today, loan.terms.from),
     problem: problem_sending(diary, id, today),
   }
 }

@@ -100,8 +100,9 @@ test "a librarian is told whose marks to rub out, sends the set early, and takes
     )
     tab = library.librarian.open_tab("/loans/{id}")
     tab.click("Book set A")
-    expect tab.texts(css(".parcel-note")) == ["Rub out the marks of Zlín Sinfonia first."]
+    expect tab.texts(css(".parcel-note")) == ["Sending it erases the marks of Zlín Sinfonia."]
     tab.click("Send")
+    expect tab.has_text(css("dialog"), "The loan will start today, 31 days early.")
     tab.click("Erase and send")
     expect tab.is_visible("1 Mar – 10 Apr 2027") and tab.is_visible("Due back 10 Apr 2027")
 

@@ -17,7 +17,7 @@ pub view DeskScreen() {
   if @found is some(work) {
     <Figures work={work}/>
     if work.newcomer_count > 0 {
-      <p class="alert">
+      <p class="alert primary">
         <a href="/people">
           "{work.newcomer_count.with_noun("newcomer is", "newcomers are")} waiting to be linked to an orchestra."
         </a>

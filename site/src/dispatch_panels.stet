@@ -26,7 +26,7 @@ pub view ParcelNote(parcel: Parcel) {
   if parcel.problem is some(problem) {
     <p class="parcel-note danger">"Not yet. {problem}"</p>
   } else if parcel.erases is some(erased) {
-    <p class="parcel-note warning">"Rub out the marks of {erased.orchestra_name} first."</p>
+    <p class="parcel-note warning">"Sending it erases the marks of {erased.orchestra_name}."</p>
   } else {
     <p class="parcel-note">"Send it as it is. Don't rub anything out."</p>
   }
@@ -55,9 +55,16 @@ pub view SendButton(loan: ShownLoan, parcel: Parcel, ...button) {
   </button>
 }
 
+// The parts are rubbed out only after this is recorded, since until then their protection can still
+// be renewed.
 fn consequence(parcel: Parcel) -> Text {
-  erased = parcel.erases else return "Nobody's marks are erased."
-  "This erases the marks of {erased.orchestra_name}, who will be told. It can't be undone."
+  erasing = match parcel.erases {
+    some(erased) => "Once you've confirmed, rub out the marks of {erased.orchestra_name}, who will be told. This can't be undone."
+    none => "Nobody's marks are erased."
+  }
+
+  if parcel.days_early <= 0 { return erasing }
+  "{erasing} The loan will start today, {parcel.days_early.with_noun("day", "days")} early."
 }
 
 pub view ReturnPanel(loan: ShownLoan) {

@@ -55,7 +55,7 @@ pub view MarksInWork(work_id: Text) {
 
   if @found is some(report) {
     shown = report.surviving.filter(own => own.name.work == work_id)
-    <div class="stack">
+    <div class="stack work-marks">
       <h2>"Your marks in this work"</h2>
       if shown.is_empty() {
         <p class="empty">"None of our sets of this work has your marks in it."</p>

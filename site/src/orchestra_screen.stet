@@ -18,7 +18,6 @@ view OrchestraScreen(id: Text) at "/orchestras/{id}" in Shell {
     <hgroup><h1>{@orchestra.details.name}</h1><p>{@orchestra.details.address}</p></hgroup>
     <button class="ghost" on.click={@is_editing = true}>"Edit orchestra"</button>
   </header>
-  <h2>"Their marks"</h2>
   <AllMarks report={@report}/>
   <section>
     <h2>"Their loans"</h2>

@@ -1,4 +1,4 @@
-.timeline { display: grid; grid-template-columns: auto minmax(40rem, 1fr); gap: 0.4rem 1rem; align-items: center; overflow-x: auto }
+.timeline { display: grid; grid-template-columns: auto minmax(50rem, 1fr); gap: 0.4rem 1rem; align-items: center; padding-bottom: 0.5rem; overflow-x: auto }
 .timeline > strong { white-space: nowrap }
 .months { position: relative; grid-column: 2; height: 1.4rem; color: var(--muted-foreground) }
 .months small { position: absolute; padding-left: 0.3rem; border-left: 1px solid var(--border); white-space: nowrap }
