@@ -2,7 +2,8 @@
 import calls { Edit }
 import fields
 import server/backend { Staff, Tx, User }
-import ./access
+import ./access { Viewer }
+import ./masked
 import ./state { Name, Note, State }
 
 // This is what a form sends. It's kept apart from the saved type.
@@ -17,14 +18,22 @@ fn WorkDetails.to_save(self) -> state.Work {
   state.Work { composer: @composer, title: @title, edition: @edition, scoring: @scoring }
 }
 
-pub data ListedWork { key id: Text, details: WorkDetails }
+pub data ListedWork { key id: Text, details: WorkDetails, set_count: Int, has_own_marks: Bool }
 pub ListedWork is fields.Fields
 
 export query list(user: User, db: State) -> List<ListedWork> {
   viewer = access.viewer(db, user)
-  db.works.all()
-    .keys()
-    .map(id => ListedWork { id, details: WorkDetails(access.work(db, viewer, id)) })
+  db.works.all().keys().map(id => listed(db, viewer, id))
+}
+
+fn listed(db: State, viewer: Viewer, id: Str) -> ListedWork {
+  diaries = db.sets_of(id).map(set => masked.open(db, viewer, viewer.orchestra else "", set))
+  ListedWork {
+    id,
+    details: WorkDetails(access.work(db, viewer, id)),
+    set_count: diaries.count(diary => diary.is_in_stock()),
+    has_own_marks: diaries.any(diary => diary.own_marks() is not none),
+  }
 }
 
 export query one(user: User, db: State, id: Text) -> WorkDetails {

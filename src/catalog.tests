@@ -1,7 +1,9 @@
 import test_tabs { css }
 import server/scenarios { TestClient, anonymous }
 import ./account { joined, signed_in }
+import ./fixture { open_library }
 import ./main { play }
+import ./sets { erase }
 
 pub fn add_work(librarian: TestClient, composer: Str, title: Str) -> Text {
   librarian.send(Server.catalog.add(WorkDetails { composer, title }))
@@ -46,5 +48,20 @@ test "only librarians change the catalog, and visitors can't read it" with scena
   play(() => {
     expect add_work(joined("ann"), "Suk", "Asrael") fails e and e.kind is :forbidden
     expect anonymous().send(Server.catalog.list()) fails e and e.kind is :signed_out
+  })
+}
+
+test "the catalog counts the sets in stock, and flags a work while it has your marks"
+    with scenarios, test_tabs {
+  play(() => {
+    library = open_library()
+    marked = library.marked_set("A", library.brno)
+    _ = library.clean_set("B")
+    library.librarian.send(Server.sets.set_withdrawn(library.clean_set("C"), true))
+    tab = library.ann.open_tab("/catalog")
+    expect tab.texts(css("tbody td:last-child")) == ["2"] and tab.is_visible("Your marks")
+    expect not library.bo.open_tab("/catalog").is_visible("Your marks")
+    erase(library, marked, :cleaned)
+    expect scenarios.becomes_true(15s, () => not tab.is_visible("Your marks"))
   })
 }

@@ -25,6 +25,8 @@ pub fn open(db: State, viewer: Viewer, orchestra: Str, set: Str) -> MaskedDiary 
   fail calls.not_found("That set wasn't found.")
 }
 
+pub fn MaskedDiary.is_in_stock(self) -> Bool { not @diary.is_withdrawn }
+
 // An orchestra's marks in one set, and what's going to happen to them.
 pub data Survival {
   made_on: Date,

@@ -1,5 +1,6 @@
 // The catalog, to search and to add to.
 import editing { Draft }
+import icons { Icon }
 import router
 import extra/data_table { DataTable }
 import ../../src/account
@@ -13,6 +14,7 @@ view CatalogScreen() at "/catalog" in Shell {
     data_table.column("details.title", "Work", cell_class: "wrap"),
     data_table.column("details.composer", "Composer", filter: true),
     data_table.column("details.edition", "Edition", cell_class: "wrap"),
+    data_table.column("set_count", "Sets"),
   ]
   live table = data_table.table(
     @works,
@@ -32,7 +34,12 @@ view CatalogScreen() at "/catalog" in Shell {
   <DataTable table={@table} label="Works" empty="The catalog is empty.">
     view cell(work, field) {
       match field {
-        "details.title" => <a class="row-link" href="/works/{work.id}">{work.details.title}</a>
+        "details.title" => <div class="row">
+          <a class="row-link" href="/works/{work.id}">{work.details.title}</a>
+          if work.has_own_marks {
+            <span class="badge primary"><Icon name={icons.pencil_line}/>"Your marks"</span>
+          }
+        </div>
         else => "{@table.cell_text(work, field)}"
       }
     }
