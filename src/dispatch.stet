@@ -57,7 +57,11 @@ export mutation send(staff: Staff, edit db: State, edit tx: Tx, seen: Seen<Parce
   }
 
   ledger.save_diary(edit db, set, sent)
-  ledger.save_loan(edit db, id, Loan { ..loan, stage: :out, terms: holder.terms })
+  ledger.save_loan(edit db, edit tx, librarian, id, Loan {
+    ..loan,
+    stage: :out,
+    terms: holder.terms,
+  })
 }
 
 // `is_marked` is false if the librarian finds no marks in the parts.
@@ -80,5 +84,5 @@ export mutation take_back(
   }
 
   ledger.save_diary(edit db, set, returned)
-  ledger.save_loan(edit db, id, Loan { ..loan, stage: :returned })
+  ledger.save_loan(edit db, edit tx, librarian, id, Loan { ..loan, stage: :returned })
 }

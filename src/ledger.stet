@@ -3,8 +3,10 @@ import calls { CallError }
 import server/backend { Tx }
 import server/private_rows { Private }
 import ../share/dates
+import ./access { Viewer }
 import ./calendar
 import ./diary { Diary, Marks, Obstacle }
+import ./news
 import ./state { Cause, Erasure, Loan, State }
 
 pub fn save_diary(edit db: State, set_id: Str, diary: Diary) {
@@ -13,7 +15,11 @@ pub fn save_diary(edit db: State, set_id: Str, diary: Diary) {
   db.diaries.put(set_id, Private(state.the_library, diary))
 }
 
-pub fn save_loan(edit db: State, id: Str, loan: Loan) { db.loans.put(id, loan.sealed()) }
+// An orchestra is told of whatever a librarian does to its loan.
+pub fn save_loan(edit db: State, edit tx: Tx, viewer: Viewer, id: Str, loan: Loan) {
+  db.loans.put(id, loan.sealed())
+  if viewer.is_librarian { news.loan_changed(db, edit tx, id, loan) }
+}
 
 pub fn record_erasure(edit db: State, edit tx: Tx, set_id: Str, marks: Marks, cause: Cause) {
   erasure = Erasure {
@@ -24,6 +30,7 @@ pub fn record_erasure(edit db: State, edit tx: Tx, set_id: Str, marks: Marks, ca
   }
 
   db.erasures.insert((marks.orchestra, tx.new_id()), Private(marks.orchestra, erasure))
+  news.marks_erased(db, edit tx, marks.orchestra, set_id, cause)
 }
 
 pub table explain(obstacle: Obstacle) -> Text {

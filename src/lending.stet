@@ -7,6 +7,7 @@ import ./calendar
 import ./diary { Marks }
 import ./ledger
 import ./loans { Status }
+import ./news
 import ./offers { Offer }
 import ./state { Loan, Note, State }
 
@@ -94,23 +95,38 @@ export mutation book(staff: Staff, edit db: State, edit tx: Tx, seen: Seen<Choic
   booking = loan.booking_on(today) else fail ledger.refusal(:lapsed)
   diary = access.diary(db, librarian, set)
   booked = diary.book(id, booking, today) catch obstacle { fail ledger.refusal(obstacle) }
-  seen.check_unchanged(choice(db, librarian, id, set, offer_of(db, librarian, id, set, today)))
+  offer = offer_of(db, librarian, id, set, today)
+  seen.check_unchanged(choice(db, librarian, id, set, offer))
+  if offer is :erases(marks) {
+    news.marks_threatened(db, edit tx, marks.orchestra, set, booking.terms.from)
+  }
 
   if loan.set is some(old_set) {
     ledger.save_diary(edit db, old_set, access.diary(db, librarian, old_set).cancel(id))
   }
 
   ledger.save_diary(edit db, set, booked)
-  ledger.save_loan(edit db, id, Loan { ..loan, stage: :booked, set, terms: booking.terms })
+  ledger.save_loan(edit db, edit tx, librarian, id, Loan {
+    ..loan,
+    stage: :booked,
+    set,
+    terms: booking.terms,
+  })
 }
 
-export mutation decline(staff: Staff, edit db: State, seen: Seen<Status>, reply: Note) {
-  id = seen.value.id
-  loan = access.loan(db, access.librarian(staff), id)
+export mutation decline(
+  staff: Staff,
+  edit db: State,
+  edit tx: Tx,
+  seen: Seen<Status>,
+  reply: Note,
+) {
+  (librarian, id) = (access.librarian(staff), seen.value.id)
+  loan = access.loan(db, librarian, id)
   seen.check_unchanged(Status(id, loan))
   if loan.stage is not :requested {
     fail calls.invalid("Only a waiting request can be declined.")
   }
 
-  ledger.save_loan(edit db, id, Loan { ..loan, stage: :declined, reply })
+  ledger.save_loan(edit db, edit tx, librarian, id, Loan { ..loan, stage: :declined, reply })
 }

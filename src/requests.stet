@@ -65,7 +65,7 @@ export mutation cancel(edit db: State, edit tx: Tx, seen: Seen<Status>) {
     masked.open(db, viewer, loan.orchestra, set).cancel(edit db, id)
   }
 
-  ledger.save_loan(edit db, id, Loan { ..loan, stage: :canceled, set: none })
+  ledger.save_loan(edit db, edit tx, viewer, id, Loan { ..loan, stage: :canceled, set: none })
 }
 
 export mutation change_dates(edit db: State, edit tx: Tx, id: Text, change: Edit<Dates>) -> Dates {
@@ -89,7 +89,7 @@ export mutation change_dates(edit db: State, edit tx: Tx, id: Text, change: Edit
     masked.open(db, viewer, loan.orchestra, set).rebook(edit db, id, terms, today)
   }
 
-  ledger.save_loan(edit db, id, Loan { ..loan, terms })
+  ledger.save_loan(edit db, edit tx, viewer, id, Loan { ..loan, terms })
   dates
 }
 

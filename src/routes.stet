@@ -10,6 +10,7 @@ import ./dispatch
 import ./lending
 import ./loans
 import ./marks
+import ./notices
 import ./orchestras
 import ./outlook
 import ./people
@@ -44,6 +45,7 @@ pub fn add(edit router: backend.Router) {
   backend.add_sign_out(edit router, database)
   router.background(() => account_mail.send_codes(database))
   router.background(() => account_mail.send_links(database))
+  router.background(() => notices.deliver_all())
 }
 
 // Says who sent each request.

@@ -1,0 +1,63 @@
+// What orchestras are told by mail. None of these is given another orchestra's name or id.
+import time { Date }
+import server/backend { Tx }
+import ../share/dates
+import ./notices { Notice }
+import ./state { Cause, Loan, State }
+
+fn title_of(db: State, work_id: Str) -> Text { db.works.get(work_id)?.title else "" }
+
+fn set_name(db: State, set_id: Str) -> Text {
+  set = db.sets.get(set_id) else return ""
+  "set {set.label} of {title_of(db, set.work)}"
+}
+
+// Says where a loan stands after a librarian has changed it.
+pub fn loan_changed(db: State, edit tx: Tx, id: Str, loan: Loan) {
+  (title, days) = (title_of(db, loan.work), dates.span(loan.terms.from, loan.terms.until))
+  set = set_name(db, loan.set else "")
+  keeping = if loan.terms.keep_until is some(day) {
+    " Your marks are to be kept until {dates.day(day)}."
+  } else {
+    ""
+  }
+
+  text = match loan.stage {
+    :requested => "Your request for {title} is now for {days}.{keeping}"
+    :booked => "We've booked {set} for you, for {days}.{keeping}"
+    :out => "We've sent you {set}. It's due back on {dates.day(loan.terms.until)}."
+    :returned => "We have {set} back. Thank you."
+    :declined => "We're sorry that we can't lend you {title} for {days}. {loan.reply}"
+    :canceled => "We've canceled your loan of {title} for {days}."
+  }
+
+  notices.tell(db, edit tx, loan.orchestra, Notice {
+    subject: "Your loan of {title}",
+    text,
+    loan: id,
+  })
+}
+
+pub fn marks_threatened(db: State, edit tx: Tx, orchestra: Str, set_id: Str, from: Date) {
+  set = set_name(db, set_id)
+  notices.tell(db, edit tx, orchestra, Notice {
+    subject: "Your marks in {set} are due to be erased",
+    text: "We've booked {set} for another orchestra from {dates.day(from)}, when your marks won't be protected. They'll be erased when it's sent.",
+  })
+}
+
+pub fn marks_erased(db: State, edit tx: Tx, orchestra: Str, set_id: Str, cause: Cause) {
+  set = set_name(db, set_id)
+  notices.tell(db, edit tx, orchestra, Notice {
+    subject: "Your marks in {set} are gone",
+    text: "There are no marks of yours in {set} any more. {reason_for(cause)}",
+  })
+}
+
+table reason_for(cause: Cause) -> Str {
+  :lent_on        => "They weren't protected, and the set has been lent again."
+  :returned_clean => "We found none when it came back."
+  :cleaned        => "They weren't protected, and the set has been cleaned."
+  :accident       => "We're very sorry: they were lost by accident."
+  :mistake        => "We had recorded them by mistake."
+}

@@ -1,0 +1,46 @@
+import calls { Seen }
+import server/scenarios { Checkpoint, checkpoint, wait }
+import ./dispatch { send_loan }
+import ./fixture { open_library }
+import ./lending { book_set }
+import ./main { play }
+import ./requests { request, status }
+
+with scenarios
+
+// The first line of each mail that they've been sent.
+pub fn mail_to(name: Str, since: Checkpoint) -> List<Text> {
+  wait(1m)
+  since.outgoing_calls("MAIL {name}@example.com").map(call => Text(call.body.lines()[0]))
+}
+
+test "the borrower hears of each step, and the owner of the marks is warned and then told" {
+  play(() => {
+    library = open_library()
+    (set, since) = (library.marked_set("A", library.brno), checkpoint())
+    id = request(library, library.bo, "04-01", "04-10", keep: "12-31")
+    book_set(library, id, set)
+    wait(1m)
+    send_loan(library, id)
+    expect mail_to("bo", since) == [
+      "We've booked set A of Asrael for you, for 1–10 Apr 2027. Your marks are to be kept until 31 Dec 2027.",
+      "We've sent you set A of Asrael. It's due back on 10 Apr 2027.",
+    ]
+    expect mail_to("ann", since) == [
+      "We've booked set A of Asrael for another orchestra from 1 Apr 2027, when your marks won't be protected. They'll be erased when it's sent.",
+      "There are no marks of yours in set A of Asrael any more. They weren't protected, and the set has been lent again.",
+    ]
+  })
+}
+
+test "an orchestra is told when the library cancels, but not when it does so itself" {
+  play(() => {
+    (library, since) = (open_library(), checkpoint())
+    for who in [library.ann, library.librarian] {
+      id = request(library, library.ann, "04-01", "04-10")
+      who.send(Server.requests.cancel(Seen.of(status(who, id))))
+    }
+
+    expect mail_to("ann", since) == ["We've canceled your loan of Asrael for 1–10 Apr 2027."]
+  })
+}
