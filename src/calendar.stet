@@ -4,7 +4,7 @@ import time { Date }
 import tzdata
 import server/backend { Now, User }
 
-const prague = tzdata.load("Europe/Prague") else panic("tzdata has Prague")
+pub const prague = tzdata.load("Europe/Prague") else panic("tzdata has Prague")
 const years_ahead = 5
 
 pub fn day_at(now: Moment) -> Date { prague.to_local(now).date }

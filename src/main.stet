@@ -15,6 +15,7 @@ import server/saved_state
 import ./access
 import ./masked
 import ./people
+import ./reminders
 import ./routes
 import ./state { database }
 
@@ -22,6 +23,7 @@ import ./state { database }
 claim never uses private_rows.read_as except [
   access.open,
   masked.open,
+  reminders.remind,
   state.State.rules,
   state.State.invariants,
 ]

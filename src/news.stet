@@ -38,6 +38,14 @@ pub fn loan_changed(db: State, edit tx: Tx, id: Str, loan: Loan) {
   })
 }
 
+pub fn protection_ending(db: State, edit tx: Tx, orchestra: Str, set_id: Str, last_day: Date) {
+  set = set_name(db, set_id)
+  notices.tell(db, edit tx, orchestra, Notice {
+    subject: "The protection of your marks in {set} ends soon",
+    text: "Your marks in {set} are protected until {dates.day(last_day)}. If you'll play it again, you can ask us to keep them longer.",
+  })
+}
+
 pub fn marks_threatened(db: State, edit tx: Tx, orchestra: Str, set_id: Str, from: Date) {
   set = set_name(db, set_id)
   notices.tell(db, edit tx, orchestra, Notice {

@@ -14,6 +14,7 @@ import ./notices
 import ./orchestras
 import ./outlook
 import ./people
+import ./reminders
 import ./requests
 import ./reset
 import ./sets
@@ -46,6 +47,7 @@ pub fn add(edit router: backend.Router) {
   router.background(() => account_mail.send_codes(database))
   router.background(() => account_mail.send_links(database))
   router.background(() => notices.deliver_all())
+  router.background(() => reminders.run())
 }
 
 // Says who sent each request.

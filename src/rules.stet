@@ -18,6 +18,7 @@ pub State is saved_state.Stored {
       diaries: _,
       loans,
       erasures,
+      reminded_on: _,
     } = after
 
     is_librarian = tx.role >= Role.staff.rank()

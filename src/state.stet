@@ -88,6 +88,7 @@ pub type State {
   pub diaries: store.Table<Text, Private<Diary>> = store.Table(),  // by set id
   pub loans: store.Table<Text, Private<Loan>, store.InMemory, LoanIndexes> = store.Table(),
   pub erasures: store.Table<(Text, Text), Private<Erasure>> = store.Table(),  // by orchestra and id
+  pub reminded_on: Date? = none,
 }
 
 pub State is store.Tables

@@ -1,0 +1,30 @@
+import server/scenarios { checkpoint, kill, start, wait }
+import ./diary { on }
+import ./fixture { open_library }
+import ./main { play }
+import ./news { mail_to }
+
+test "a reminder is due 30 days ahead, or as soon after that as it can be sent" {
+  expect is_due(on("03-31"), on("02-28"), on("03-01"))
+  expect is_due(on("03-31"), each(none, some(on("02-20"))), on("03-10"))
+  expect not is_due(on("04-01"), on("02-28"), on("03-01"))
+  expect not is_due(on("03-31"), on("03-01"), on("03-02"))
+  expect not is_due(on("02-28"), none, on("03-01"))
+}
+
+test "an orchestra is reminded once, even if the server was down on the day" with scenarios {
+  play(() => {
+    (library, since) = (open_library(), checkpoint())
+    _ = library.marked_set("A", library.brno, keep: "04-03")
+    wait(48h)
+    expect mail_to("ann", since).is_empty()
+    kill()
+    wait(72h)
+    start([])
+    wait(72h)
+    expect mail_to("ann", since) == [
+      "Your marks in set A of Asrael are protected until 3 Apr 2027. If you'll play it again, you can ask us to keep them longer.",
+    ]
+    expect mail_to("bo", since).is_empty()
+  })
+}
