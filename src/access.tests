@@ -1,3 +1,4 @@
+import calls { Edit, Seen }
 import server/access_test { Customer }
 import server/scenarios { TestClient, anonymous }
 import server/two_worlds
@@ -6,16 +7,18 @@ import ./main { play }
 import ./orchestras { add_orchestra }
 import ./people { invited }
 import ./catalog { add_work }
-import ./diary { on }
+import ./diary { Marks, on, terms }
+import ./dispatch { send_loan }
+import ./fixture { Library, open_library }
+import ./lending { Choice, book_set }
 import ./loans { Dates }
-import ./marks { change_keep }
-import ./requests { Request }
+import ./marks { Keep, change_keep }
+import ./requests { Request, request, status }
 import ./sets { SetDetails }
 import ./outlook
 
-// This fails if a user can see or change what's another's, or use what's only for staff. It finds
-// each export by itself, so keep it when you replace the example. If the app is meant to share
-// something, list that here.
+// This fails if an orchestra can see or change what's another's, or use what's only for librarians.
+// It finds each export by itself. The list has what's meant to be shared.
 test "each route keeps users apart" with scenarios {
   set_time_limit(5m)
   access_test.run(play, set_up_users, [
@@ -29,8 +32,7 @@ test "each route keeps users apart" with scenarios {
 }
 
 // The test above lets a `:shared` route send anything. This one plays a scene twice, changing only
-// a secret, and fails if any route then sends an outsider something different. Copy it for each
-// thing that your app hides, such as a private title or a bid.
+// a secret, and fails if any route then sends an outsider something different. So do the next two.
 test "only staff can tell what a member's email address is" with scenarios {
   set_time_limit(5m)
   two_worlds.run(play, worlds => {
@@ -42,6 +44,69 @@ test "only staff can tell what a member's email address is" with scenarios {
       () => admin.post_call(Server.people.invite("Ann", "amy@example.com", :member)),
     )
   })
+}
+
+test "an orchestra can't tell who else has marked a set" with scenarios {
+  set_time_limit(5m)
+  keep = each(on("03-15"), on("12-31"))
+  two_worlds.run(play, worlds => {
+    library = open_library()
+    (admin, plzen) = (library.librarian, add_orchestra(library.librarian, "Plzeň Opera"))
+    set = library.clean_set("A")
+    _ = worlds.secretly_either(
+      owner: admin,
+      outsiders: [library.ann, anonymous()],
+      () => admin.post_call(Server.sets.record_marks(set, library.zlin, on("01-10"), keep)),
+      () => admin.post_call(Server.sets.record_marks(set, plzen, on("01-10"), keep)),
+    )
+
+    ask_about(library, set)
+  })
+}
+
+test "an orchestra can't tell who else has rented a set, even one that erased its marks"
+    with scenarios {
+  set_time_limit(5m)
+  is_sent = each(false, true)
+  two_worlds.run(play, worlds => {
+    library = open_library()
+    (admin, plzen) = (library.librarian, add_orchestra(library.librarian, "Plzeň Opera"))
+    (set, dates) = (library.marked_set("A", library.brno), Dates(terms("03-05", "03-20")))
+    _ = worlds.secretly_either(
+      owner: admin,
+      outsiders: [library.ann, anonymous()],
+      () => admin.post_call(Server.requests.add(library.work, Request {
+        dates,
+        orchestra: library.zlin,
+      })),
+      () => admin.post_call(Server.requests.add(library.work, Request { dates, orchestra: plzen })),
+    )
+
+    theirs = admin.send(Server.loans.list())[0].status.id
+    book_set(library, theirs, set)
+    if is_sent { send_loan(library, theirs) }
+    ask_about(library, set)
+  })
+}
+
+// Ann makes the calls whose arguments the test couldn't guess, including those that she's refused.
+fn ask_about(library: Library, set: Str) {
+  ann = library.ann
+  for from in ["03-10", "04-01"] {
+    _ = ann.send(Server.outlook.preview(library.work, Dates(terms(from, "04-10"))))
+  }
+
+  loan = status(ann, request(library, ann, "04-01", "04-10"))
+  _ = ann.send(Server.outlook.of_loan(loan.id))
+  _ = ann.post_call(Server.account.introduce("Zlín Sinfonia"))
+  _ = ann.post_call(Server.lending.book(Seen.of(Choice { loan, set, label: "A", effect: :clean })))
+  _ = ann.post_call(Server.lending.decline(Seen.of(loan), ""))
+  _ = ann.post_call(Server.dispatch.take_back(Seen.of(loan), true))
+
+  guess = Marks { orchestra: library.zlin, made_on: on("01-10") }
+  _ = ann.post_call(Server.sets.erase_marks(set, Seen.of(guess), :mistake))
+  renewal = Edit.of(Keep { until: none }, Keep { until: on("06-30") })
+  _ = ann.post_call(Server.marks.keep(set, none, renewal))
 }
 
 // List what a lower role may use after `except`, so that a route that's added later is refused too.

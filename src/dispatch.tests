@@ -1,9 +1,11 @@
+import tasks
 import test_tabs { css }
 import server/scenarios { kill, start, wait }
 import ./diary { on }
 import ./fixture { Library, open_library }
 import ./lending { book_set }
 import ./main { play }
+import ./marks { Keep }
 import ./requests { request, status }
 
 with scenarios
@@ -85,6 +87,50 @@ test "marks that were recorded since the librarian looked aren't erased unseen" 
     as_clean = sending(library, id)
     library.librarian.send(Server.sets.record_marks(set, library.zlin, on("01-10"), none))
     expect library.librarian.send(as_clean) fails e and e.code == "changed_elsewhere"
+  })
+}
+
+test "a set is sent, and its marks erased, just once, even if the server crashes or its disk fails" {
+  set_time_limit(3m)
+  play(() => {
+    library = open_library()
+    id = request(library, library.bo, "03-01", "03-10")
+    book_set(library, id, library.marked_set("A", library.brno))
+    (call, same_key) =
+      (sending(library, id), library.librarian.with_header("idempotency-key", "k1"))
+    _ = simulate(() => same_key.post_call(call))
+
+    report = library.ann.send(Server.marks.report())
+    is_sent = status(library.bo, id).stage is :out
+    expect (report.surviving.size, report.erased.size) == if is_sent { (0, 1) } else { (1, 0) }
+    same_key.send(call)
+    expect library.ann.send(Server.marks.report()).erased.size == 1
+  })
+}
+
+test "of a renewal and a sending that race, just one succeeds" {
+  play(() => {
+    simulate(only: [], () => {
+      library = open_library()
+      (set, id) =
+        (library.marked_set("A", library.brno), request(library, library.bo, "04-01", "04-10"))
+      book_set(library, id, set)
+      renewal = Server.marks.keep(
+        set,
+        none,
+        calls.Edit.of(Keep { until: none }, Keep { until: on("03-20") }),
+      )
+      call = sending(library, id)
+      replies = tasks.map_index(2, i => if i == 0 {
+        library.ann.post_call(renewal)
+      } else {
+        library.librarian.post_call(call)
+      })
+
+      expect replies.count(reply => reply.status() == 200) == 1
+      expect library.set(set).marks?.marks.orchestra
+        == if replies[0].status() == 200 { library.brno } else { library.zlin }
+    })
   })
 }
 
