@@ -24,7 +24,10 @@ view LoanScreen(id: Text) at "/loans/{id}" in Shell {
     <hgroup>
       <p class="eyebrow">{@loan.composer}</p>
       <h1><a href="/works/{@loan.work}">{@loan.title}</a></h1>
-      <p class="row"><StageBadge loan={@loan}/> {@loan.orchestra_name}</p>
+      <p class="row">
+        <StageBadge loan={@loan}/>
+        if @is_librarian { <a href="/orchestras/{@loan.orchestra}">{@loan.orchestra_name}</a> }
+      </p>
     </hgroup>
     <div class="row">
       if @stage is :requested | :booked or (@stage is :out and @is_librarian) {
