@@ -1,10 +1,12 @@
 import tasks
 import test_tabs { css }
 import server/scenarios { becomes_true }
+import ./catalog { add_work }
 import ./fixture { Library, open_library }
 import ./main { play }
 import ./orchestras { add_orchestra }
 import ./requests { request, status }
+import ./sets
 
 with scenarios
 
@@ -76,6 +78,37 @@ test "a request whose first day has passed is booked from today, but not after i
     expect book_set(library, short, set) fails e and e.message.contains("last day has passed")
     book_set(library, long, set)
     expect "{status(library.ann, long).dates.from}" == "2027-03-03"
+  })
+}
+
+test "a set that's withdrawn, or of another work, is neither offered nor booked" {
+  play(() => {
+    library = open_library()
+    withdrawn = library.clean_set("A")
+    library.librarian.send(Server.sets.set_withdrawn(withdrawn, true))
+    other =
+      Library { ..library, work: add_work(library.librarian, "Suk", "Ripening") }.clean_set("A")
+    id = request(library, library.ann, "04-01", "04-10")
+    expect library.librarian.send(Server.lending.choices(id)).is_empty()
+
+    for (set, message) in [
+      (withdrawn, "The set has been withdrawn."),
+      (other, "That set is of another work."),
+    ] {
+      forged = Choice { loan: status(library.ann, id), set, label: "A", effect: :clean }
+      expect library.librarian.send(Server.lending.book(Seen.of(forged))) fails e
+        and e.message == message
+    }
+  })
+}
+
+test "an orchestra whose own request has been booked isn't said to be waiting" {
+  play(() => {
+    library = open_library()
+    marked = library.marked_set("A", library.zlin)
+    book_set(library, request(library, library.bo, "09-01", "09-10"), library.clean_set("B"))
+    effect = choice_of(library, request(library, library.ann, "04-01", "04-10"), marked).effect
+    expect effect is :erases(theirs) and not theirs.is_asking_too
   })
 }
 

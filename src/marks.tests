@@ -1,5 +1,6 @@
 import test_tabs { BrowserTab, css }
 import server/scenarios { TestClient, becomes_true, wait }
+import ./catalog { add_work }
 import ./diary { on }
 import ./dispatch { return_loan, send_loan }
 import ./fixture { open_library }
@@ -157,5 +158,28 @@ test "a librarian looks up one orchestra's marks and loans" with test_tabs {
     tab = library.librarian.open_tab("/orchestras/{library.zlin}")
     expect tab.texts(css(".forecast")) == ["Kept until 31 Dec 2027."]
     expect tab.is_visible("1–10 May 2027") and not tab.is_visible("1–10 Apr 2027")
+  })
+}
+
+test "marks are still protected on their last day, and at risk once they're booked over"
+    with test_tabs {
+  play(() => {
+    library = open_library()
+    _ = library.marked_set("A", library.brno, keep: "03-01")
+    book_set(
+      library,
+      request(library, library.bo, "06-01", "06-10"),
+      library.marked_set("B", library.brno),
+    )
+    expect badges(library.ann.open_tab("/")) == ["Ending soon", "Due to be erased"]
+  })
+}
+
+test "a work's page has only the marks in that work" with test_tabs {
+  play(() => {
+    library = open_library()
+    _ = library.marked_set("A", library.brno)
+    tab = library.ann.open_tab("/works/{add_work(library.librarian, "Suk", "Ripening")}")
+    expect tab.is_visible("None of our sets of this work has your marks in it.")
   })
 }

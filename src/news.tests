@@ -4,6 +4,7 @@ import ./dispatch { send_loan }
 import ./fixture { open_library }
 import ./lending { book_set }
 import ./main { play }
+import ./people { invited }
 import ./requests { request, status }
 
 with scenarios
@@ -42,5 +43,21 @@ test "an orchestra is told when the library cancels, but not when it does so its
     }
 
     expect mail_to("ann", since) == ["We've canceled your loan of Asrael for 1–10 Apr 2027."]
+  })
+}
+
+test "mail that's waiting isn't sent to someone who has since been unlinked" {
+  play(() => {
+    library = open_library()
+    (_, cy) = invited("cy", orchestra: library.brno)
+    (set, id) = (library.clean_set("A"), request(library, library.ann, "04-01", "04-10"))
+    scenarios.set_peer("smtp", :down)
+    book_set(library, id, set)
+    wait(1s)
+    library.librarian.send(Server.people.link(cy, Seen.of(some(library.brno)), none))
+    since = checkpoint()
+    scenarios.set_peer("smtp", :ok)
+    wait(15m)
+    expect mail_to("ann", since).size == 1 and mail_to("cy", since).is_empty()
   })
 }

@@ -4,6 +4,7 @@ import calls { Edit, Seen }
 import random
 import time { Date }
 import server/scenarios { TestClient, wait }
+import ./account { signed_in }
 import ./diary { on }
 import ./dispatch { return_loan, send_loan }
 import ./fixture { Library, open_library }
@@ -31,10 +32,22 @@ fn World.client(self, orchestra: Str) -> TestClient {
 
 fn World.in_days(self, days: Int) -> Date { @today.plus_days(days) else never }
 
+// A run can outlast a session, so everyone signs in each morning.
+fn World.next_day(edit self) {
+  wait(24h)
+  @today = @in_days(1)
+  @library = Library {
+    ..@library,
+    librarian: signed_in("admin"),
+    ann: signed_in("ann"),
+    bo: signed_in("bo"),
+  }
+}
+
 fn World.request(self, orchestra: Str, edit rng: random.Rng) {
-  start = rng.below(5)
-  end = start + rng.below(3)
-  keep_until = if rng.below(2) == 0 { some(@in_days(end + rng.below(4))) } else { none }
+  start = rng.below(8)
+  end = start + rng.below(2)
+  keep_until = if rng.below(3) == 0 { some(@in_days(end + rng.below(4))) } else { none }
   dates = Dates { from: @in_days(start), until: @in_days(end), keep_until }
   _ = @client(orchestra).send(Server.requests.add(@library.work, Request { dates }))
 }
@@ -83,11 +96,12 @@ fn World.keep(edit self, orchestra: Str, set: Str, until: Date?) {
 }
 
 fn World.move_along(edit self, loan: ShownLoan, set: Str, edit rng: random.Rng) {
-  is_given_up = loan.status.dates.until < @today or rng.below(10) == 0
+  is_given_up = loan.status.dates.until < @today or rng.below(20) == 0
   match loan.status.stage {
     :out => @take_back(loan, is_marked: rng.below(6) > 0)
     _ if is_given_up => @client(loan.orchestra).send(Server.requests.cancel(Seen.of(loan.status)))
-    :booked if rng.below(5) > 0 => @send(loan)
+    :booked if loan.status.dates.from <= @today or rng.below(6) == 0 => @send(loan)
+    :booked if rng.below(6) > 0 => {}
     else => @book(loan, set)
   }
 }
@@ -98,10 +112,7 @@ fn World.step(edit self, edit rng: random.Rng) {
   all_loans = @library.librarian.send(Server.loans.list())
   open = all_loans.filter(loan => loan.status.stage is :requested | :booked | :out)
   match rng.below(12) {
-    0 => {
-      wait(24h)
-      @today = @in_days(1)
-    }
+    0 => @next_day()
     1 => @keep(orchestra, set, if rng.below(3) == 0 { none } else { some(@in_days(rng.below(4))) })
     _ if open.size < 5 => @request(orchestra, edit rng)
     else => @move_along(open[rng.below(open.size)], set, edit rng)
@@ -126,7 +137,7 @@ test "whatever people do, no promise about a set is broken" with scenarios {
     library = open_library()
     shelves = Map.of(["A", "B"], label => (library.clean_set(label), Parts {}))
     var world = World { library, shelves }
-    for _ in 0..200 {
+    for _ in 0..300 {
       world.step(edit rng) catch refusal { expect refusal.kind is :invalid | :not_found }
       world.check_reports()
     }

@@ -1,8 +1,10 @@
 import server/scenarios { checkpoint, kill, start, wait }
 import ./diary { on }
 import ./fixture { open_library }
+import ./lending { book_set }
 import ./main { play }
 import ./news { mail_to }
+import ./requests { request }
 
 test "a reminder is due 30 days ahead, or as soon after that as it can be sent" {
   expect is_due(on("03-31"), on("02-28"), on("03-01"))
@@ -26,5 +28,18 @@ test "an orchestra is reminded once, even if the server was down on the day" wit
       "Your marks in set A of Asrael are protected until 3 Apr 2027. If you'll play it again, you can ask us to keep them longer.",
     ]
     expect mail_to("bo", since).is_empty()
+  })
+}
+
+test "there's no reminder about marks that are held for their orchestra's next loan"
+    with scenarios {
+  play(() => {
+    library = open_library()
+    set = library.marked_set("A", library.brno, keep: "04-01")
+    book_set(library, request(library, library.ann, "06-01", "06-10"), set)
+    wait(1m)
+    since = checkpoint()
+    wait(72h)
+    expect mail_to("ann", since).is_empty()
   })
 }

@@ -1,6 +1,7 @@
 import test_tabs { css }
 import server/scenarios
 import ./diary { on }
+import ./dispatch { send_loan }
 import ./fixture { Library, open_library }
 import ./lending { book_set }
 import ./main { play }
@@ -126,5 +127,18 @@ test "the calendar draws each loan and protection over its own days" with test_t
 
     tab.click("Later")
     expect tab.texts(css(".months small")).first() == "Sep 2027" and tab.count(css(".bar")) == 1
+  })
+}
+
+test "an overdue set is flagged, and drawn as away until today" with test_tabs {
+  play(() => {
+    library = open_library()
+    id = request(library, library.ann, "03-01", "03-02")
+    book_set(library, id, library.clean_set("A"))
+    send_loan(library, id)
+    scenarios.wait(72h)
+    tab = library.librarian.open_tab("/works/{library.work}")
+    expect tab.texts(css(".set .badge")) == ["Overdue"]
+    expect tab.attribute(css(".bar"), "title") == "Overdue: Brno Philharmonic, 1–4 Mar 2027"
   })
 }

@@ -20,7 +20,8 @@ pub view Choices(loan: ShownLoan) {
     if @choices is some(choices) {
       if choices.is_empty() {
         <p class="empty">"The library has no sets of this work."</p>
-      } else if loan.status.set is none and choices.all(choice => choice.effect is :unavailable(_)) {
+      } else if loan.status.set is none
+          and choices.all(choice => choice.effect is :unavailable(_)) {
         <p class="alert warning">"No set is free. Change the dates, or decline the request."</p>
       }
       <ul class="choices">

@@ -26,7 +26,9 @@ view LoanScreen(id: Text) at "/loans/{id}" in Shell {
       <h1><a href="/works/{@loan.work}">{@loan.title}</a></h1>
       <p class="row">
         <StageBadge loan={@loan}/>
-        if @is_librarian { <a href="/orchestras/{@loan.orchestra}">{@loan.orchestra_name}</a> }
+        if @is_librarian {
+          <a href="/orchestras/{@loan.orchestra}">{@loan.orchestra_name}</a>
+        }
       </p>
     </hgroup>
     <div class="row">
