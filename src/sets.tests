@@ -121,7 +121,7 @@ test "the calendar draws each loan and protection over its own days" with test_t
       ("Loan: Zlín Sinfonia, 1 Jul – 30 Aug 2027", "33.33"),
       ("Marks protected: Zlín Sinfonia, 30 Aug – 29 Oct 2027", "49.73"),
     ] {
-      style = tab.attribute(css(`.bar[title="` + title + `"]`), "style") else ""
+      style = tab.attribute(css(`.bar[aria-label="` + title + `"]`), "style") else ""
       expect style.contains("left: {left}%") and style.contains("width: 16.67%")
     }
 
@@ -139,6 +139,6 @@ test "an overdue set is flagged, and drawn as away until today" with test_tabs {
     scenarios.wait(72h)
     tab = library.librarian.open_tab("/works/{library.work}")
     expect tab.texts(css(".set .badge")) == ["Overdue"]
-    expect tab.attribute(css(".bar"), "title") == "Overdue: Brno Philharmonic, 1–4 Mar 2027"
+    expect tab.attribute(css(".bar"), "aria-label") == "Overdue: Brno Philharmonic, 1–4 Mar 2027"
   })
 }

@@ -18,7 +18,8 @@ data Bar { kind: Kind, who: Text, from: Date, until: Date }
 fn bars_of(set: ShownSet, today: Date) -> List<Bar> {
   var bars = List<Bar>()
   if set.is_protected and set.marks is some(named) and named.marks.kept_until is some(until) {
-    from = if named.marks.made_on < today { today } else { named.marks.made_on }
+    due_back = set.bookings.first_where(booking => booking.is_out)?.terms.until else today
+    from = if due_back < today { today } else { due_back }
     if from <= until {
       bars.push(Bar { kind: :kept, who: named.orchestra_name, from, until })
     }
@@ -115,7 +116,9 @@ view Lane(set: ShownSet, year: Year, today: Date, wanted: Dates?) {
         until={bar.until}
         class="bar {bar.kind.name}"
         role="img"
-        title={label}
+        tabindex="0"
+        aria-label={label}
+        data-tip={label}
       >
         if bar.kind is :kept { {bar.who} }
       </Stretch>
