@@ -20,6 +20,7 @@
 .whoami > a { display: flex; align-items: center; gap: 0.5rem; min-width: 0; color: inherit; text-decoration: none }
 .eyebrow { color: var(--primary-text); font-size: 0.8rem; font-weight: 600; letter-spacing: 0.06em; text-transform: uppercase }
 .field { display: grid; gap: 0.25rem; align-content: start }
+input[role=combobox] { width: 100% }
 .two-lines { display: grid }
 .two-lines small:not(.danger) { color: var(--muted-foreground) }
 .error-page { justify-items: center; padding: 4rem 1rem; text-align: center }
@@ -39,7 +40,7 @@ h1 a:hover { text-decoration: underline }
 .next-step { display: flex; flex-wrap: wrap; gap: 1rem; align-items: center; justify-content: space-between }
 .tray { display: grid; grid-template-columns: 1fr 1fr minmax(7rem, auto); margin: 0; padding: 0; list-style: none; border: 1px solid var(--border); border-radius: var(--radius); background: var(--card) }
 .tray > li { display: grid; grid-column: 1 / -1; grid-template-columns: subgrid; gap: 0.6rem 1.5rem; align-items: center; padding: 0.75rem 1rem }
-.tray > li > :last-child { justify-self: end }
+.tray > li > :nth-child(3) { justify-self: end }
 .tray > li + li { border-top: 1px solid var(--border) }
 .tray .parcel-note, .tray .due { font-size: 0.875rem }
 .loan-heading a { justify-self: start; color: inherit; font-family: var(--font-heading); font-size: 1.1rem; font-weight: 600; text-decoration: none }
@@ -63,7 +64,7 @@ h1 a:hover { text-decoration: underline }
 
 /* Sets, and the marks in them */
 .cards { display: grid; grid-template-columns: repeat(auto-fill, minmax(min(19rem, 100%), 1fr)); gap: 1rem }
-.set > *, .own-marks > *, .set h3, .choices h3 { margin: 0 }
+:is(.set, .own-marks) > :not(dialog), .set h3, .choices h3 { margin: 0 }
 .set { display: grid; gap: 0.75rem; align-content: start }
 .marks-line { display: flex; gap: 0.6rem; align-items: center; padding: 0.6rem 0.75rem; border-radius: var(--radius); background: var(--muted) }
 .marks-line > svg { flex: none; width: 1.25rem; height: 1.25rem }
