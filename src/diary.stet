@@ -19,7 +19,7 @@ pub data Marks { orchestra: Text, made_on: Date, kept_until: Date? = none }
 pub fn Marks.is_protected(self, day: Date) -> Bool {
   claim result == (@kept_until is some(last_day) and day <= last_day)
 
-  if @kept_until is some(last_day) { not (last_day < day) } else { false }
+  if @kept_until is some(last_day) { day <= last_day } else { false }
 }
 
 // Bookings are kept by their loans' ids until they're returned or canceled. `out` is the one that

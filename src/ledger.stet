@@ -24,7 +24,6 @@ pub fn save_loan(edit db: State, edit tx: Tx, viewer: Viewer, id: Str, loan: Loa
 pub fn record_erasure(edit db: State, edit tx: Tx, set_id: Str, marks: Marks, cause: Cause) {
   erasure = Erasure {
     set: set_id,
-    made_on: marks.made_on,
     erased_on: calendar.day_at(tx.now),
     cause,
   }

@@ -18,7 +18,7 @@ pub fn SetName.new(db: State, viewer: Viewer, set_id: Str) -> SetName {
 }
 
 pub data OwnMarks { key set: Text, name: SetName, survival: Survival }
-pub data ErasedMarks { key id: Text, name: SetName, made_on: Date, erased_on: Date, cause: Cause }
+pub data ErasedMarks { key id: Text, name: SetName, erased_on: Date, cause: Cause }
 pub ErasedMarks is fields.Fields
 
 pub data MarksReport {
@@ -55,14 +55,8 @@ fn erased(db: State, viewer: Viewer, orchestra: Str) -> List<ErasedMarks> {
   var found = List<ErasedMarks>()
   for row in db.erasures.all().under(orchestra).reversed() {
     stored = row.value()
-    state.Erasure { set, made_on, erased_on, cause } = access.open(viewer, stored) else continue
-    found.push(ErasedMarks {
-      id: row.key().1,
-      name: SetName(db, viewer, set),
-      made_on,
-      erased_on,
-      cause,
-    })
+    state.Erasure { set, erased_on, cause } = access.open(viewer, stored) else continue
+    found.push(ErasedMarks { id: row.key().1, name: SetName(db, viewer, set), erased_on, cause })
   }
 
   found

@@ -72,7 +72,7 @@ pub LoanIndexes is store.Indexes<Text, Private<Loan>> {
 
 // An orchestra reads the cause, so it's one of a few cases, and not a text that could name another.
 pub type Cause = lent_on | returned_clean | cleaned | accident | mistake
-pub data Erasure { set: Text, made_on: Date, erased_on: Date, cause: Cause }
+pub data Erasure { set: Text, erased_on: Date, cause: Cause }
 
 // The owner of the rows that are about several orchestras.
 pub const the_library = ""

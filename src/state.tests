@@ -25,7 +25,7 @@ fn write_diary(edit db: State, written: Diary) {
 }
 
 fn write_erasure(edit db: State, orchestra: Str) {
-  erasure = Erasure { set: "a", made_on: on("01-10"), erased_on: on("04-01"), cause: :lent_on }
+  erasure = Erasure { set: "a", erased_on: on("04-01"), cause: :lent_on }
   db.erasures.put((orchestra, "1"), Private(orchestra, erasure))
 }
 
