@@ -19,8 +19,8 @@
 4. An orchestra can't see who else has rented or marked a set.
 5. The app proposes an orchestra's own marked set first, then a clean one, and then the one whose
    protection ended longest ago.
-6. Nobody is booked in between an orchestra's marks and its next loan of that set.
-7. Only an orchestra's own people can shorten the protection of its marks.
+6. Once an orchestra is booked to get its own marks back, nobody else is booked in before it.
+7. Only an orchestra's own people can shorten the protection of marks that are in a set.
 8. Marks never vanish without a record that their orchestra can read.
 
 Who may see and do what:
@@ -37,13 +37,22 @@ Who may see and do what:
   whole of their last day.
 - A request holds no set. A booking does, from its first day until its keep date.
 - A set is judged by the marks that it will carry when the loan starts, after any earlier bookings.
-- Marks that never had a keep date count as unprotected since the day that they came back.
+- Protection counts as ending on the keep date or the day that the set came back, whichever is later.
 - Of an orchestra's own sets, the one that it marked last is proposed. Other ties go to the set
   that was recorded first. The librarian may choose any other free set.
 - Marks are erased when the set is sent to another orchestra, and not when that's booked.
+- From the day that a set is sent, it counts as carrying its borrower's marks. If it comes back with
+  none, their protection ends.
+- Once a loan is booked, its orchestra can change only its keep date. A librarian can change any of
+  its dates until it's sent, and after that only its last day.
 - Borrowing a set again never shortens the protection that its marks already have.
 - A set can be sent early if it's free, and the loan then starts that day. Its bookings are sent in
   order, so one that was never collected has to be canceled first.
 - An overdue set can't be booked until it's back, or its loan is extended.
 - A request whose first day has passed is booked from today.
 - Only a set with no marks and no bookings can be withdrawn.
+- An orchestra's people are mailed when a librarian changes one of its loans, when a booking is made
+  that will erase its marks, and when they're gone.
+- They're also reminded 30 days before a protection ends, unless their own loan is the set's next. A
+  keep date that's set with less notice than that gets no reminder.
+- No two orchestras have the same name, and no two sets of a work have the same label.
