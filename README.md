@@ -21,7 +21,7 @@ Start reading at src/diary.stet, which is one set's marks and bookings, and src/
 
 | Rule | Proved | Only tested |
 |-|-|-|
-| A set isn't lent to another orchestra while its marks are protected | No mutation sends a set to another orchestra while the marks that it's recorded as carrying are protected. No booking falls on a day when another's marks are to be kept | Working out the day in Prague, and that a booking's keep date passes to its marks when it's sent |
+| A set isn't lent to another orchestra while its marks are protected | No mutation sends a set to another orchestra while the marks that it's recorded as carrying are protected. No booking falls on a day when another's marks are to be kept. A booking's keep date protects its marks once it's sent | Working out the day in Prague |
 | A set isn't with two orchestras at once | No mutation sends a set that hasn't come back. No two of its bookings share a day | That the loans which people see match those bookings, which is also checked on every change |
 | Erased marks aren't shown as available | A set that's sent is recorded as carrying its borrower's marks, and no others. A set counts as having an orchestra's marks just when its record says so, and is only offered as theirs if no other orchestra is booked first. Marks that go leave a record | Getting those answers onto the screens and into mail |
 | The order of proposals | Sets are ranked own, clean, and then by when their protection ended, with those that aren't free last | Which of those a set will be on the loan's first day |

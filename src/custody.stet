@@ -11,6 +11,9 @@ pub fn Diary.send(self, id: Str, today: Date) -> Diary fails Obstacle {
   }
 
   claim if succeeds { result.marks?.orchestra == @bookings.get(id)?.orchestra }
+  claim if succeeds and @bookings.get(id)?.terms.keep_until is some(last_day) {
+    result.marks is some(marks) and marks.is_protected(last_day)
+  }
 
   // Protected marks are only ever sent to their own orchestra, and they stay protected.
   claim if succeeds and @marks is some(marks) and marks.is_protected(today) {

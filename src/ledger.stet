@@ -22,11 +22,7 @@ pub fn save_loan(edit db: State, edit tx: Tx, viewer: Viewer, id: Str, loan: Loa
 }
 
 pub fn record_erasure(edit db: State, edit tx: Tx, set_id: Str, marks: Marks, cause: Cause) {
-  erasure = Erasure {
-    set: set_id,
-    erased_on: calendar.day_at(tx.now),
-    cause,
-  }
+  erasure = Erasure { set: set_id, erased_on: calendar.day_at(tx.now), cause }
 
   db.erasures.insert((marks.orchestra, tx.new_id()), Private(marks.orchestra, erasure))
   news.marks_erased(db, edit tx, marks.orchestra, set_id, cause)
