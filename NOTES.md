@@ -11,6 +11,9 @@
 - **What if protected marks are lost all the same?** The librarian can record an accident, or that
   the marks were entered by mistake, since otherwise erased marks would be shown as available. That
   frees the set, and the orchestra is told.
+- **May a librarian postpone a loan past another orchestra's, if it was to get its own marks?** The
+  marks would be erased first with nobody having been shown that, so the change of dates is refused.
+  The librarian can move the loan to another set, or cancel it and book it again.
 
 ## Rules that always hold
 1. A set is never lent to another orchestra while its marks are protected.
@@ -19,7 +22,8 @@
 4. An orchestra can't see who else has rented or marked a set.
 5. The app proposes an orchestra's own marked set first, then a clean one, and then the one whose
    protection ended longest ago.
-6. Once an orchestra is booked to get its own marks back, nobody else is booked in before it.
+6. Once an orchestra is booked to get its own marks back, nobody else is booked in before it. No
+   change of dates puts anyone in between either, and that goes for marks it has yet to make too.
 7. Only an orchestra's own people can shorten the protection of marks that are in a set.
 8. Marks never vanish without a record that their orchestra can read.
 

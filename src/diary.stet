@@ -82,6 +82,7 @@ pub type Obstacle =
   | protected(until: Date)
   | wanted(from: Date)   // The loan would fit, but its keep date runs into another's.
   | awaited(from: Date)  // The orchestra whose marks it would erase is coming back for them.
+  | passed(from: Date)   // New dates would put another's loan between it and its orchestra's marks.
   | not_back
   | not_next  // An earlier booking hasn't been sent.
   | lapsed    // The loan's last day has passed.
@@ -146,8 +147,29 @@ pub fn Diary.book(self, id: Str, booking: Booking, today: Date) -> Diary fails O
     }
   }
 
+  if @bookings.get(id) is some(loan) and @cutting_in(loan, booking.terms.from) is some(other) {
+    fail Obstacle.passed(other.terms.from)
+  }
+
   booked
 }
+
+// The booking that would part `loan` from the marks that it's to get, or from the loan that's to
+// get its marks, if it were moved to `new_day`.
+fn Diary.cutting_in(self, loan: Booking, new_day: Date) -> Booking? {
+  old_day = loan.terms.from
+  others = @bookings.values().filter(other => other.orchestra != loan.orchestra)
+  if old_day < new_day {
+    if not @finds_own_marks(loan) { return none }
+    return earliest(others.filter(other => old_day < other.terms.from < new_day))
+  }
+
+  next = try earliest(@bookings.values().filter(other => old_day < other.terms.from))
+  if next.orchestra != loan.orchestra { return none }
+  earliest(others.filter(other => new_day < other.terms.from < old_day))
+}
+
+fn earliest(bookings: [Booking]) -> Booking? { bookings.min_by(booking => booking.terms.from) }
 
 fn Diary.with_booking(self, id: Str, booking: Booking) -> Diary fails Obstacle {
   require @out != id or @holder()?.orchestra == booking.orchestra

@@ -14,6 +14,11 @@ pub fn booked(diary: Diary, orchestra: Str, from: Str, until: Str, keep: Str? = 
   diary.book(from, Booking { orchestra, terms: terms(from, until, keep) }, on("03-01"))
 }
 
+fn moved(diary: Diary, id: Str, from: Str, until: Str) -> Diary {
+  loan = diary.bookings.get(id) else panic("no such booking")
+  diary.book(id, Booking { ..loan, terms: terms(from, until) }, on("03-01"))
+}
+
 test "a set is booked for one loan at a time, counting the first and last days" {
   diary = booked(Diary {}, "brno", "04-10", "04-20")
   who = each("brno", "zlin")
@@ -52,10 +57,27 @@ test "nobody is booked in between an orchestra's marks and its next loan" {
   expect booked(diary, "zlin", "06-11", "06-20").bookings.has("06-11")
 }
 
+test "a loan isn't moved so that another orchestra comes between it and its own marks" {
+  start = each(marked("brno"), booked(Diary {}, "brno", "03-05", "03-10"))
+  diary = booked(booked(start, "brno", "04-01", "04-10"), "zlin", "05-01", "05-10")
+  expect moved(diary, "04-01", "06-01", "06-10") fails e and e == :passed(on("05-01"))
+  expect moved(diary, "04-01", "04-21", "04-30").bookings.size == diary.bookings.size
+}
+
+test "nor is a loan moved away from the one that's to get its marks" {
+  after_zlin = booked(booked(Diary {}, "zlin", "04-01", "04-10"), "brno", "05-01", "05-10")
+  expect moved(after_zlin, "05-01", "03-05", "03-10").bookings.size == 2
+
+  twice = booked(after_zlin, "brno", "06-01", "06-10")
+  expect moved(twice, "05-01", "03-05", "03-10") fails e and e == :passed(on("04-01"))
+  expect moved(twice, "06-01", "03-05", "03-10").bookings.size == 3
+  expect moved(twice, "05-01", "07-01", "07-10").bookings.size == 3
+}
+
 test "a booking that was there first can still be moved" {
   diary = booked(booked(marked("brno"), "zlin", "04-01", "04-10"), "brno", "06-01", "06-10")
-  moved = Booking { orchestra: "zlin", terms: terms("04-05", "04-15") }
-  expect diary.book("04-01", moved, on("03-01")).bookings.get("04-01") == moved
+  expect moved(diary, "04-01", "04-05", "04-15").bookings.get("04-01")
+    == Booking { orchestra: "zlin", terms: terms("04-05", "04-15") }
 }
 
 test "a loan finds the marks of the one before it, whatever order they were booked in" {

@@ -105,6 +105,20 @@ test "a loan that's out can be extended up to the next booking, but not canceled
   })
 }
 
+test "a loan that's to get its own marks isn't postponed past another orchestra's" {
+  play(() => {
+    library = open_library()
+    (set, id) =
+      (library.marked_set("A", library.brno), request(library, library.ann, "04-01", "04-10"))
+    book_set(library, id, set)
+    book_set(library, request(library, library.bo, "05-01", "05-10"), set)
+
+    expect redate(library.librarian, id, "06-01", "06-10") fails e
+      and e.message.starts_with("The loan from 1 May 2027 would then come between")
+    redate(library.librarian, id, "04-21", "04-30")
+  })
+}
+
 test "canceling a booking frees its set, but not from a page that still shows a request" {
   play(() => {
     library = open_library()
