@@ -20,6 +20,9 @@ pub fn Diary.send(self, id: Str, today: Date) -> Diary fails Obstacle {
     @bookings.get(id)?.orchestra == marks.orchestra and still_keeps(result.marks, marks)
   }
 
+  // The forecast comes true: the loan finds the marks that it was to.
+  claim if succeeds and @bookings.get(id) is some(loan) { @will_carry(@marks, loan.terms.from) }
+
   booking = @bookings.get(id) else never
   if @out is not none { fail Obstacle.not_back }
   if booking.terms.until < today { fail Obstacle.lapsed }

@@ -1,6 +1,6 @@
 // A set's diary says whose marks it carries, who has it now, and who has booked it. Everything here
 // is a pure function, and each change gives a new Diary or fails with the Obstacle that stops it.
-part custody, promises
+part custody, forecast, promises, proofs/diary
 
 import time { Date }
 
@@ -112,9 +112,34 @@ fn later(a: Date?, b: Date?) -> Date? {
 
 // The marks that a loan starting on `day` will find, if every booking before it goes ahead.
 pub fn Diary.marks_on(self, day: Date) -> Marks? {
+  claim @will_carry(result, day)
+
   earlier = @bookings.values().filter(booking => booking.terms.from < day)
+  prove every i in 0..earlier.size {
+    every j in 0..i { earlier[j].terms.from != earlier[i].terms.from }
+  }
+
+  in_order = earlier.sorted_by(booking => booking.terms.from)
+  prove every _, booking in @bookings {
+    if booking.terms.from < day { in_order.has(booking) }
+  }
+
+  prove every booking in in_order {
+    booking.terms.from < day and any _, other in @bookings { other == booking }
+  }
+
+  prove every i in 0..in_order.size {
+    every j in 0..i { in_order[j].terms.from < in_order[i].terms.from }
+  }
+
   var marks = copy @marks
-  for booking in earlier.sorted_by(booking => booking.terms.from) { marks = booking.leaves(marks) }
+  for at, booking in in_order {
+    invariant @will_carry(marks, start_of(in_order, at, day))
+
+    proof carries_on(self, marks, booking, start_of(in_order, at + 1, day))
+    marks = booking.leaves(marks)
+  }
+
   marks
 }
 

@@ -36,3 +36,12 @@ spec fn keeps_promises(was: Diary, now: Diary, today: Date) -> Bool {
     and comes_back_first(was, now)
     and keeps_protection(was, now, today)
 }
+
+// Whether a loan to anyone else starts between the two days, or with no `after`, before the second.
+pub fn Diary.goes_elsewhere(self, orchestra: Str, after: Date?, before: Date) -> Bool {
+  @bookings.any((_, other) => {
+    other.orchestra != orchestra
+      and other.terms.from < before
+      and (after is not some(day) or day < other.terms.from)
+  })
+}

@@ -1,0 +1,66 @@
+// What a set will carry on a later day, said without working it out. Only claims use these.
+part of diary
+
+// Whether `marks` are what a loan that starts on `day` finds, if every earlier booking goes ahead.
+pub spec fn Diary.will_carry(self, marks: Marks?, day: Date) -> Bool {
+  @are_last_made(marks, day) and (marks is not some(found) or @has_promised_date(found, day))
+}
+
+// They're the last borrower's, and if there's none they're the marks that are there now.
+pub spec fn Diary.are_last_made(self, marks: Marks?, day: Date) -> Bool {
+  if every _, booking in @bookings { day <= booking.terms.from } {
+    marks == @marks
+  } else {
+    any _, last in @bookings {
+      last.terms.from < day
+        and (every _, other in @bookings { not (last.terms.from < other.terms.from < day) })
+        and marks?.orchestra == last.orchestra
+        and marks?.made_on == last.terms.until
+    }
+  }
+}
+
+// They're kept until the latest day that their orchestra has been promised, and no longer.
+pub spec fn Diary.has_promised_date(self, marks: Marks, day: Date) -> Bool {
+  (marks.kept_until is not some(last_day) or @is_promised(marks.orchestra, last_day, day))
+    and every promised: Date {
+      if @is_promised(marks.orchestra, promised, day) { marks.is_protected(promised) }
+    }
+}
+
+// Whether the orchestra has `keep_date` for marks that it makes before `day`, and that last till
+// then.
+pub spec fn Diary.is_promised(self, orchestra: Str, keep_date: Date, day: Date) -> Bool {
+  (@marks?.orchestra == orchestra
+      and @marks?.kept_until == keep_date
+      and not @goes_elsewhere(orchestra, none, day))
+    or any _, loan in @bookings { @promises(loan, orchestra, keep_date, day) }
+}
+
+pub spec fn Diary.promises(
+  self,
+  loan: Booking,
+  orchestra: Str,
+  keep_date: Date,
+  day: Date,
+) -> Bool {
+  loan.orchestra == orchestra
+    and loan.terms.keep_until == keep_date
+    and loan.terms.from < day
+    and not @goes_elsewhere(orchestra, loan.terms.from, day)
+}
+
+// The above leaves no choice: just one answer fits it.
+pub proof fn has_one_forecast(diary: Diary, day: Date, first: Marks?, second: Marks?) {
+  claim if diary.will_carry(first, day) and diary.will_carry(second, day) { first == second }
+}
+
+// Sending one loan doesn't change what any later one is to find.
+pub proof fn sending_keeps_forecast(diary: Diary, id: Str, today: Date, marks: Marks?, day: Date) {
+  require diary.bookings.get(id) is some(first) and first.terms.from < day
+  require diary.will_carry(marks, day)
+
+  claim if diary.send(id, today) returns sent { sent.will_carry(marks, day) }
+
+  if diary.send(id, today) returns sent { same_forecast_once_sent(diary, sent, id, marks, day) }
+}
