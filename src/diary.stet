@@ -1,6 +1,6 @@
 // A set's diary says whose marks it carries, who has it now, and who has booked it. Everything here
 // is a pure function, and each change gives a new Diary or fails with the Obstacle that stops it.
-part custody, forecast, promises, proofs/diary
+part custody, forecast, promises, proofs/diary, proofs/turns
 
 import time { Date }
 
@@ -144,6 +144,8 @@ pub fn Diary.marks_on(self, day: Date) -> Marks? {
 }
 
 fn Diary.finds_own_marks(self, booking: Booking) -> Bool {
+  claim result == @follows_own_marks(booking.orchestra, booking.terms.from)
+
   @marks_on(booking.terms.from)?.orchestra == booking.orchestra
 }
 
@@ -151,7 +153,7 @@ fn Diary.finds_own_marks(self, booking: Booking) -> Bool {
 
 // Adds a booking, or changes its terms.
 pub fn Diary.book(self, id: Str, booking: Booking, today: Date) -> Diary fails Obstacle {
-  require @out != id or @holder()?.orchestra == booking.orchestra
+  require @bookings.get(id) is not some(loan) or loan.orchestra == booking.orchestra
 
   claim never panics
   claim if succeeds {
@@ -163,9 +165,19 @@ pub fn Diary.book(self, id: Str, booking: Booking, today: Date) -> Diary fails O
     only_touches(booking.orchestra, self, result)
   }
 
+  // Nothing else is refused.
+  claim if @bookings.has(id) and @with_booking(id, booking) returns moved {
+    succeeds == nobody_cuts_in(self, moved)
+  }
+
   if @is_overdue(today) and not @bookings.has(id) { fail Obstacle.overdue }
   booked = @with_booking(id, booking)
+  proof ways_to_cut_in(self, booked, id, booking)
   for _, other in @bookings {
+    invariant every done_id, done in @bookings {
+      _rest.has(done_id) or not is_cut_off(self, booked, done, booking)
+    }
+
     is_spoiled = @finds_own_marks(other) and not booked.finds_own_marks(other)
     if is_spoiled and other.orchestra != booking.orchestra {
       fail Obstacle.awaited(other.terms.from)
@@ -182,6 +194,8 @@ pub fn Diary.book(self, id: Str, booking: Booking, today: Date) -> Diary fails O
 // The booking that would part `loan` from the marks that it's to get, or from the loan that's to
 // get its marks, if it were moved to `new_day`.
 fn Diary.cutting_in(self, loan: Booking, new_day: Date) -> Booking? {
+  claim (result is not none) == @is_parted_by_move(loan, new_day)
+
   old_day = loan.terms.from
   others = @bookings.values().filter(other => other.orchestra != loan.orchestra)
   if old_day < new_day {
@@ -191,6 +205,8 @@ fn Diary.cutting_in(self, loan: Booking, new_day: Date) -> Booking? {
 
   next = try earliest(@bookings.values().filter(other => old_day < other.terms.from))
   if next.orchestra != loan.orchestra { return none }
+  prove any _, other in @bookings { other == next }
+  prove old_day < next.terms.from and not @goes_elsewhere(loan.orchestra, old_day, next.terms.from)
   earliest(others.filter(other => new_day < other.terms.from < old_day))
 }
 

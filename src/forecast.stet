@@ -50,7 +50,18 @@ pub spec fn Diary.promises(
     and not @goes_elsewhere(orchestra, loan.terms.from, day)
 }
 
-// The above leaves no choice: just one answer fits it.
+// Whether the set is the orchestra's own on `day`: it has marked it, or will, and nobody has it
+// since.
+pub spec fn Diary.follows_own_marks(self, orchestra: Str, day: Date) -> Bool {
+  (@marks?.orchestra == orchestra and not @goes_elsewhere(orchestra, none, day))
+    or any _, loan in @bookings {
+      loan.orchestra == orchestra
+        and loan.terms.from < day
+        and not @goes_elsewhere(orchestra, loan.terms.from, day)
+    }
+}
+
+// `will_carry` leaves no choice: just one answer fits it.
 pub proof fn has_one_forecast(diary: Diary, day: Date, first: Marks?, second: Marks?) {
   claim if diary.will_carry(first, day) and diary.will_carry(second, day) { first == second }
 }

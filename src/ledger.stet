@@ -35,7 +35,7 @@ pub table explain(obstacle: Obstacle) -> Text {
   :protected(until) => "The marks in the set are protected until {dates.day(until)}."
   :wanted(from)     => "The set is booked from {dates.day(from)}, so marks can't be kept that long."
   :awaited(from)    => "The marks in the set are being kept for a loan on {dates.day(from)}."
-  :passed(from) => "The loan from {dates.day(from)} would then come between this orchestra and its marks. Move it to another set first, or cancel it and book it again."
+  :passed(from)     => "The loan from {dates.day(from)} would then come between this orchestra and its marks. Move it to another set first, or cancel it and book it again."
   :not_back         => "The set hasn't come back yet."
   :not_next         => "An earlier booking of the set has to be sent or canceled first."
   :lapsed           => "The loan's last day has passed. Change its dates, or cancel it."

@@ -12,6 +12,7 @@ pub type Offer =
 // What the set would carry when this booking starts. `id` is its loan's.
 pub fn offer(set: Diary, id: Str, booking: Booking, today: Date) -> Offer {
   require set.out != id
+  require set.bookings.get(id) is not some(loan) or loan.orchestra == booking.orchestra
 
   // Marks are only promised if they're in the set now, and nobody else will have it first.
   claim if result is :own(_) {

@@ -30,11 +30,40 @@ pub fn keeps_protection(was: Diary, now: Diary, today: Date) -> Bool {
   not marks.is_protected(today) or now.marks is none or still_keeps(now.marks, marks)
 }
 
+// A loan that's to get its orchestra's marks has nobody else put between it and them. They may be
+// in the set now, or be made during an earlier loan. Either loan can still be canceled.
+pub fn nobody_cuts_in(was: Diary, now: Diary) -> Bool {
+  was.bookings.all((id, _) => {
+    stays_with_marks(was, now, id)
+      and was.bookings.all((earlier_id, _) => stay_together(was, now, earlier_id, id))
+  })
+}
+
+fn stays_with_marks(was: Diary, now: Diary, id: Str) -> Bool {
+  loan = was.bookings.get(id) else return true
+  before = now.bookings.get(id)?.terms.from else return true
+  was.marks?.orchestra != loan.orchestra
+    or was.goes_elsewhere(loan.orchestra, none, loan.terms.from)
+    or not now.goes_elsewhere(loan.orchestra, none, before)
+}
+
+fn stay_together(was: Diary, now: Diary, earlier_id: Str, id: Str) -> Bool {
+  earlier = was.bookings.get(earlier_id) else return true
+  loan = was.bookings.get(id) else return true
+  if earlier.orchestra != loan.orchestra or loan.terms.from <= earlier.terms.from { return true }
+
+  after = now.bookings.get(earlier_id)?.terms.from else return true
+  before = now.bookings.get(id)?.terms.from else return true
+  was.goes_elsewhere(loan.orchestra, earlier.terms.from, loan.terms.from)
+    or not now.goes_elsewhere(loan.orchestra, after, before)
+}
+
 // What every change keeps to, unless it's an orchestra's own change to its keep date.
 spec fn keeps_promises(was: Diary, now: Diary, today: Date) -> Bool {
   spares_protected_marks(was, now, today)
     and comes_back_first(was, now)
     and keeps_protection(was, now, today)
+    and nobody_cuts_in(was, now)
 }
 
 // Whether a loan to anyone else starts between the two days, or with no `after`, before the second.

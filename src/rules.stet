@@ -65,6 +65,11 @@ pub State is saved_state.Stored {
     kept_one_holder = tx.keeps_rule("a set comes back before it's sent again", comes_back)
     proved require kept_one_holder
 
+    keeps_turns = every_diary_change(before, after, diary.nobody_cuts_in)
+    kept_turns =
+      tx.keeps_rule("nobody comes between an orchestra's marks and its next loan", keeps_turns)
+    proved require kept_turns
+
     keeps_dates = every_diary_change(before, after, (was, now) => {
       diary.keeps_protection(was, now, today) or was.marks?.orchestra == own_orchestra
     })

@@ -76,6 +76,24 @@ test "only an orchestra shortens its own protection" {
     == "only an orchestra shortens its own protection"
 }
 
+test "nobody comes between an orchestra's marks and its next loan" {
+  brno_first = each(marked("brno"), booked(Diary {}, "brno", "03-05", "03-10"))
+  with_zlin = booked(brno_first, "zlin", "04-01", "04-10")
+  cut_in = booked(with_zlin, "brno", "06-01", "06-10")
+  (in_march, in_july) = (terms("03-20", "03-25"), terms("07-01", "07-10"))
+
+  // Zlín's loan is new, or it's brought forward, or Brno's is postponed.
+  start = each(
+    cut_in.cancel("04-01"),
+    cut_in.book("04-01", Booking { orchestra: "zlin", terms: in_july }, on("03-01")),
+    cut_in.book("06-01", Booking { orchestra: "brno", terms: in_march }, on("03-01")),
+  )
+
+  expect broken_rule(librarian, start, db => write_diary(edit db, cut_in))
+    == "nobody comes between an orchestra's marks and its next loan"
+  expect diary.nobody_cuts_in(cut_in, start)
+}
+
 test "marks never vanish without a record" {
   rule = "marks never vanish without a record"
   expect broken_rule(
