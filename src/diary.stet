@@ -166,13 +166,16 @@ pub fn Diary.book(self, id: Str, booking: Booking, today: Date) -> Diary fails O
   }
 
   // Nothing else is refused.
+  claim if not @bookings.has(id) { succeeds == @is_free_for(booking, today) }
   claim if @bookings.has(id) and @with_booking(id, booking) returns moved {
     succeeds == nobody_cuts_in(self, moved)
   }
 
+  proof free_means_room(self, booking, today)
   if @is_overdue(today) and not @bookings.has(id) { fail Obstacle.overdue }
   booked = @with_booking(id, booking)
   proof ways_to_cut_in(self, booked, id, booking)
+  proof awaited_means_cut_off(self, booked, id, booking)
   for _, other in @bookings {
     invariant every done_id, done in @bookings {
       _rest.has(done_id) or not is_cut_off(self, booked, done, booking)

@@ -1,4 +1,5 @@
-// What a set will carry on a later day, said without working it out. Only claims use these.
+// What a set will carry on a later day and whether it's free then, said without working either out.
+// Only claims use these.
 part of diary
 
 // Whether `marks` are what a loan that starts on `day` finds, if every earlier booking goes ahead.
@@ -59,6 +60,45 @@ pub spec fn Diary.follows_own_marks(self, orchestra: Str, day: Date) -> Bool {
         and loan.terms.from < day
         and not @goes_elsewhere(orchestra, loan.terms.from, day)
     }
+}
+
+// Whether a new loan may have the set. This goes day by day, and shares nothing with `Diary.book`.
+pub spec fn Diary.is_free_for(self, wanted: Booking, today: Date) -> Bool {
+  not @is_withdrawn
+    and (every id, loan in @bookings {
+      if @out == id { today <= loan.terms.until }
+    })
+    and (if @marks is some(marks)
+        and marks.orchestra != wanted.orchestra
+        and marks.kept_until is some(last_day) {
+          last_day < wanted.terms.from
+        })
+    and (every _, loan in @bookings { never_meet(wanted, loan) })
+    and not @is_awaited(wanted)
+}
+
+pub spec fn never_meet(a: Booking, b: Booking) -> Bool {
+  every day: Date {
+    not (a.keeps_from(b.orchestra, day) and b.keeps_from(a.orchestra, day))
+  }
+}
+
+// Whether this loan keeps the set from `orchestra` that day, by having it or by having marks kept.
+pub spec fn Booking.keeps_from(self, orchestra: Str, day: Date) -> Bool {
+  @terms.from <= day <= @terms.until
+    or (@orchestra != orchestra
+      and @terms.keep_until is some(last_day)
+      and @terms.from <= day <= last_day)
+}
+
+// Whether the set is then another orchestra's own, and that one is the next to have it.
+pub spec fn Diary.is_awaited(self, wanted: Booking) -> Bool {
+  any _, next in @bookings {
+    next.orchestra != wanted.orchestra
+      and wanted.terms.from < next.terms.from
+      and @follows_own_marks(next.orchestra, wanted.terms.from)
+      and not @goes_elsewhere(next.orchestra, wanted.terms.from, next.terms.from)
+  }
 }
 
 // `will_carry` leaves no choice: just one answer fits it.

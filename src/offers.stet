@@ -14,6 +14,11 @@ pub fn offer(set: Diary, id: Str, booking: Booking, today: Date) -> Offer {
   require set.out != id
   require set.bookings.get(id) is not some(loan) or loan.orchestra == booking.orchestra
 
+  claim is_right(result, set, id, booking, today)
+
+  // No loan is offered marks to erase that will still be protected when it starts.
+  claim if result is :erases(theirs) { not theirs.is_protected(booking.terms.from) }
+
   // Marks are only promised if they're in the set now, and nobody else will have it first.
   claim if result is :own(_) {
     set.marks?.orchestra == booking.orchestra and every other_id, other in set.bookings {
@@ -24,7 +29,9 @@ pub fn offer(set: Diary, id: Str, booking: Booking, today: Date) -> Offer {
   }
 
   booked = set.book(id, booking, today) catch obstacle { return :unavailable(obstacle) }
-  marks = booked.marks_on(booking.terms.from) else return :clean
+  found = booked.marks_on(booking.terms.from)
+  proof diary.loan_finds_what_others_leave(set.cancel(id), booked, id, booking, found)
+  marks = found else return :clean
   if marks.orchestra != booking.orchestra { return :erases(marks) }
 
   is_lent_first = booked.bookings.any((_, other) => {
@@ -33,6 +40,24 @@ pub fn offer(set: Diary, id: Str, booking: Booking, today: Date) -> Offer {
 
   is_there_now = set.marks?.orchestra == booking.orchestra
   if is_there_now and not is_lent_first { :own(marks) } else { :own_to_come(marks) }
+}
+
+// A set is offered just when it's free, with the marks that its other bookings will leave in it.
+pub spec fn is_right(offered: Offer, set: Diary, id: Str, booking: Booking, today: Date) -> Bool {
+  require set.out != id
+
+  (rest, orchestra, day) = (set.cancel(id), booking.orchestra, booking.terms.from)
+  is_untouched =
+    rest.marks?.orchestra == orchestra and not rest.goes_elsewhere(orchestra, none, day)
+  (set.bookings.has(id) or (offered is not :unavailable(_)) == set.is_free_for(booking, today))
+    and match offered {
+      :own(marks) => rest.will_carry(marks, day) and marks.orchestra == orchestra and is_untouched
+      :own_to_come(marks) =>
+        rest.will_carry(marks, day) and marks.orchestra == orchestra and not is_untouched
+      :clean => rest.will_carry(none, day)
+      :erases(marks) => rest.will_carry(marks, day) and marks.orchestra != orchestra
+      :unavailable(_) => true
+    }
 }
 
 // Marks are safe while their set is on loan, so protection never ends before they come back.

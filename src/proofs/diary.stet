@@ -109,3 +109,56 @@ proof fn same_forecast_once_sent(was: Diary, now: Diary, id: Str, marks: Marks?,
     }
   }
 }
+
+proof fn free_means_room(diary: Diary, wanted: Booking, today: Date) {
+  claim diary.is_free_for(wanted, today)
+    == (not diary.is_withdrawn
+      and not diary.is_overdue(today)
+      and respects(wanted, diary.marks)
+      and (every _, loan in diary.bookings { can_share(wanted, loan) })
+      and not diary.is_awaited(wanted))
+
+  prove every _, loan in diary.bookings { never_meet(wanted, loan) == can_share(wanted, loan) } by {
+    sharing_means_never_meeting(wanted, loan)
+  }
+}
+
+// Two loans that meet at all do so on the first day of one of them.
+proof fn sharing_means_never_meeting(a: Booking, b: Booking) {
+  claim never_meet(a, b) == can_share(a, b)
+
+  day = if a.terms.from < b.terms.from { b.terms.from } else { a.terms.from }
+  prove can_share(a, b) or (a.keeps_from(b.orchestra, day) and b.keeps_from(a.orchestra, day))
+}
+
+// A loan makes no difference to what it finds itself, and doesn't find another's protected marks.
+pub proof fn loan_finds_what_others_leave(
+  rest: Diary,
+  booked: Diary,
+  id: Str,
+  loan: Booking,
+  found: Marks?,
+) {
+  require booked.bookings.get(id) == loan
+    and not rest.bookings.has(id)
+    and booked.differs_only_at(rest, id)
+  require booked.will_carry(found, loan.terms.from)
+
+  claim rest.will_carry(found, loan.terms.from)
+  claim if found is some(marks) and marks.is_protected(loan.terms.from) {
+    marks.orchestra == loan.orchestra
+  }
+
+  day = loan.terms.from
+  prove rest.are_last_made(found, day)
+  if found is some(marks) {
+    prove every after: Date? {
+      rest.goes_elsewhere(marks.orchestra, after, day)
+        == booked.goes_elsewhere(marks.orchestra, after, day)
+    }
+
+    prove every kept: Date {
+      rest.is_promised(marks.orchestra, kept, day) == booked.is_promised(marks.orchestra, kept, day)
+    }
+  }
+}

@@ -152,3 +152,39 @@ proof fn stays_out(was: Diary, now: Diary, id: Str, booking: Booking, after: Dat
     }
   }
 }
+
+proof fn awaited_means_cut_off(was: Diary, now: Diary, id: Str, booking: Booking) {
+  require is_booked_as(was, now, id, booking)
+
+  claim if not was.bookings.has(id) {
+    was.is_awaited(booking) == any _, loan in was.bookings { is_cut_off(was, now, loan, booking) }
+  }
+
+  if was.bookings.has(id) { return }
+  day = booking.terms.from
+  prove every other_id, other in was.bookings {
+    now.bookings.get(other_id) == other and other.terms.from != day
+  }
+
+  if every _, loan in was.bookings { not is_cut_off(was, now, loan, booking) } {
+    ways_to_cut_in(was, now, id, booking)
+    prove every next_id, next in was.bookings {
+      if next.orchestra != booking.orchestra
+          and day < next.terms.from
+          and not was.goes_elsewhere(next.orchestra, day, next.terms.from) {
+        not was.follows_own_marks(next.orchestra, day)
+      }
+    } by {
+      prove stays_with_marks(was, now, next_id)
+      prove every earlier_id, _ in was.bookings { stay_together(was, now, earlier_id, next_id) }
+    }
+  } else {
+    prove every _, loan in was.bookings {
+      if is_cut_off(was, now, loan, booking) {
+        day < loan.terms.from
+          and was.follows_own_marks(loan.orchestra, day)
+          and not was.goes_elsewhere(loan.orchestra, day, loan.terms.from)
+      }
+    }
+  }
+}
