@@ -52,6 +52,8 @@ pub fn work(db: State, _viewer: Viewer, id: Str) -> Work {
 
 // Another orchestra is refused in just the same way as one that doesn't exist.
 pub fn orchestra(db: State, viewer: Viewer, id: Str) -> Orchestra {
+  claim if succeeds { db.orchestra_at(id) == result }
+
   if db.orchestras.get(id) is some(stored) and open(viewer, stored) is some(found) { return found }
   fail calls.not_found("That orchestra wasn't found.")
 }
@@ -83,6 +85,7 @@ pub fn diary(db: State, viewer: Viewer, set_id: Str) -> Diary {
 
 pub fn loan(db: State, viewer: Viewer, id: Str) -> Loan {
   claim if succeeds { viewer.is_librarian or viewer.orchestra == result.orchestra }
+  claim if succeeds { db.loan_at(id) == result }
 
   if db.loans.get(id) is some(stored) and open(viewer, stored) is some(found) {
     if found.orchestra != stored.owner { panic("a loan is sealed for its own orchestra") }

@@ -31,8 +31,7 @@ export query overview(staff: Staff, db: State, now: Now) -> Desk {
     } else if loan.status.stage is :out {
       desk.out.push(loan)
     } else {
-      choices = lending.choices_for(db, librarian, id, today)
-      proposal = choices.first_where(choice => choice.effect is not :unavailable(_))
+      proposal = lending.proposal_for(db, librarian, id, today)
       desk.requests.push(WaitingRequest { loan, proposal })
     }
   }

@@ -94,7 +94,7 @@ pub fn best_first(offers: [Offer]) -> List<Int> {
 }
 
 // The brief's order, which is written out apart from `rank` so that each checks the other.
-spec fn is_at_least_as_good(chosen: Offer, other: Offer) -> Bool {
+pub spec fn is_at_least_as_good(chosen: Offer, other: Offer) -> Bool {
   match other {
     :own(_) => chosen is :own(_)
     :own_to_come(_) => chosen is :own(_) | :own_to_come(_)

@@ -120,6 +120,10 @@ fn unsealed(row: Private<Diary>?) -> Diary { inside(row) else Diary {} }
 
 pub spec fn State.diary_at(self, set_id: Str) -> Diary { unsealed(@diaries.row(set_id)) }
 
+pub spec fn State.loan_at(self, id: Str) -> Loan? { inside(@loans.row(id)) }
+
+pub spec fn State.orchestra_at(self, id: Str) -> Orchestra? { inside(@orchestras.row(id)) }
+
 fn inside<T: Copy>(row: Private<T>?) -> T? {
   stored = try row
   stored.read(private_rows.read_as(stored.owner))

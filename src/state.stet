@@ -53,6 +53,16 @@ pub data Loan {
 
 // The booking that this loan needs. It can't start in the past, so it's none after its last day.
 pub fn Loan.booking_on(self, today: Date) -> Booking? {
+  claim (result is none) == (@terms.until < today)
+  claim if result is some(booking) {
+    booking.orchestra == @orchestra
+      and booking.terms.keep_until == @terms.keep_until
+      and every day: Date {
+        (booking.terms.from <= day <= booking.terms.until)
+          == (@terms.from <= day <= @terms.until and today <= day)
+      }
+  }
+
   if @terms.until < today { return none }
   from = if @terms.from < today { today } else { @terms.from }
   Booking { orchestra: @orchestra, terms: Terms { ..@terms, from } }
@@ -95,6 +105,8 @@ pub State is store.Tables
 
 // The ids of a work's sets, in the order that they were recorded.
 pub fn State.sets_of(self, work_id: Str) -> List<Text> {
+  claim every id: Text { result.has(id) == (@sets.row(id)?.work == work_id) }
+
   @sets.all_with_key(it => it.work, work_id).keys()
 }
 
