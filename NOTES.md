@@ -55,8 +55,11 @@ Who may see and do what:
 - An overdue set can't be booked until it's back, or its loan is extended.
 - A request whose first day has passed is booked from today.
 - Only a set with no marks and no bookings can be withdrawn.
-- An orchestra's people are mailed when a librarian changes one of its loans, when a booking is made
-  that will erase its marks, and when they're gone.
+- An orchestra's people are mailed when a librarian changes one of its loans, and when its marks
+  are gone.
+- They're warned as soon as a booked loan is due to erase their marks, even ones that they have yet
+  to make, and again if that loan's first day changes. There's no warning before unprotected marks
+  are cleaned out, or that a set is going early, and no mail when a danger passes.
 - They're also reminded 30 days before a protection ends, unless their own loan is the set's next. A
   keep date that's set with less notice than that gets no reminder.
 - No two orchestras have the same name, and no two sets of a work have the same label.

@@ -2,7 +2,7 @@
 
 The portal of a music hire library in Prague. Orchestras pencil their bowings into the parts that they rent, so it tries to send each one the copies that it marked before, and shows the librarian whose marks a loan would erase.
 
-- **An orchestra** requests a work, says how long to keep its marks, and sees as it types whether it would get its own set. It sees which of its marks survive, and is mailed before and after any are erased.
+- **An orchestra** requests a work, says how long to keep its marks, and sees as it types whether it would get its own set. It sees which of its marks survive, and is mailed when a booked loan is due to erase some, and whenever any are gone.
 - **A librarian** records sets and their marks, and takes each loan from request to return. For each request the app proposes the orchestra's own set, then a clean one, then the one whose protection ended longest ago.
 
 NOTES.md has the rules and the open questions.

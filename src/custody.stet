@@ -22,6 +22,9 @@ pub fn Diary.send(self, id: Str, today: Date) -> Diary fails Obstacle {
 
   // The forecast comes true: the loan finds the marks that it was to.
   claim if succeeds and @bookings.get(id) is some(loan) { @will_carry(@marks, loan.terms.from) }
+  claim if succeeds and @bookings.get(id) is some(loan) and @marks is some(marks) {
+    marks.orchestra == loan.orchestra or @will_erase(marks.orchestra, loan.terms.from)
+  }
 
   booking = @bookings.get(id) else never
   if @out is not none { fail Obstacle.not_back }

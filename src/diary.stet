@@ -149,6 +149,31 @@ fn Diary.finds_own_marks(self, booking: Booking) -> Bool {
   @marks_on(booking.terms.from)?.orchestra == booking.orchestra
 }
 
+// The orchestra's marks, which it may have yet to make, are due to be erased by a loan from that
+// day.
+pub data Threat { orchestra: Text, from: Date }
+
+pub fn Diary.threats(self) -> List<Threat> {
+  claim every threat: Threat {
+    result.has(threat) == @will_erase(threat.orchestra, threat.from)
+  }
+
+  @bookings.values().filter_map(loan => @threat_of(loan))
+}
+
+fn Diary.threat_of(self, loan: Booking) -> Threat? {
+  claim every threat: Threat {
+    (result == threat)
+      == (threat.from == loan.terms.from
+        and threat.orchestra != loan.orchestra
+        and @follows_own_marks(threat.orchestra, threat.from))
+  }
+
+  marks = try @marks_on(loan.terms.from)
+  if marks.orchestra == loan.orchestra { return none }
+  Threat { orchestra: marks.orchestra, from: loan.terms.from }
+}
+
 // ## Booking
 
 // Adds a booking, or changes its terms.

@@ -56,7 +56,7 @@ export mutation send(staff: Staff, edit db: State, edit tx: Tx, seen: Seen<Parce
     ledger.record_erasure(edit db, edit tx, set, erased, :lent_on)
   }
 
-  ledger.save_diary(edit db, set, sent)
+  ledger.save_diary(edit db, edit tx, set, diary, sent)
   ledger.save_loan(edit db, edit tx, librarian, id, Loan {
     ..loan,
     stage: :out,
@@ -83,6 +83,6 @@ export mutation take_back(
     ledger.record_erasure(edit db, edit tx, set, erased, :returned_clean)
   }
 
-  ledger.save_diary(edit db, set, returned)
+  ledger.save_diary(edit db, edit tx, set, diary, returned)
   ledger.save_loan(edit db, edit tx, librarian, id, Loan { ..loan, stage: :returned })
 }

@@ -62,6 +62,11 @@ pub spec fn Diary.follows_own_marks(self, orchestra: Str, day: Date) -> Bool {
     }
 }
 
+pub spec fn Diary.will_erase(self, orchestra: Str, day: Date) -> Bool {
+  @follows_own_marks(orchestra, day)
+    and any _, loan in @bookings { loan.orchestra != orchestra and loan.terms.from == day }
+}
+
 // Whether a new loan may have the set. This goes day by day, and shares nothing with `Diary.book`.
 pub spec fn Diary.is_free_for(self, wanted: Booking, today: Date) -> Bool {
   not @is_withdrawn

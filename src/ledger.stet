@@ -5,14 +5,30 @@ import server/private_rows { Private }
 import ../share/dates
 import ./access { Viewer }
 import ./calendar
-import ./diary { Diary, Marks, Obstacle }
+import ./diary { Diary, Marks, Obstacle, Threat }
 import ./news
 import ./state { Cause, Erasure, Loan, State }
 
-pub fn save_diary(edit db: State, set_id: Str, diary: Diary) {
-  claim identical(db.diary_at(set_id), diary)
+// Every change to a diary is saved here, so an orchestra is warned whichever one dooms its marks.
+pub fn save_diary(edit db: State, edit tx: Tx, set_id: Str, was: Diary, now: Diary) {
+  proved require identical(was, db.diary_at(set_id))
 
-  db.diaries.put(set_id, Private(state.the_library, diary))
+  claim identical(db.diary_at(set_id), now)
+
+  db.diaries.put(set_id, Private(state.the_library, now))
+  warn_of_erasures(db, edit tx, set_id, was.threats(), now.threats())
+}
+
+fn warn_of_erasures(db: State, edit tx: Tx, set: Str, known: [Threat], threats: [Threat]) {
+  claim every threat in threats {
+    known.has(threat) or news.marks_threatened(_, _, threat.orchestra, set, threat.from) called
+  }
+
+  for threat in threats {
+    if not known.has(threat) {
+      news.marks_threatened(db, edit tx, threat.orchestra, set, threat.from)
+    }
+  }
 }
 
 // An orchestra is told of whatever a librarian does to its loan.

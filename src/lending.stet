@@ -166,23 +166,20 @@ export mutation book(staff: Staff, edit db: State, edit tx: Tx, seen: Seen<Choic
   booking = loan.booking_on(today) else fail ledger.refusal(:lapsed)
   diary = access.diary(db, librarian, set)
   booked = diary.book(id, booking, today) catch obstacle { fail ledger.refusal(obstacle) }
-  offer = offer_of(db, librarian, id, set, today)
-  seen.check_unchanged(choice(db, librarian, id, set, offer))
-  if offer is :erases(marks) {
-    news.marks_threatened(db, edit tx, marks.orchestra, set, booking.terms.from)
-  }
+  seen.check_unchanged(choice(db, librarian, id, set, offer_of(db, librarian, id, set, today)))
 
-  if loan.set is some(old_set) {
-    ledger.save_diary(edit db, old_set, access.diary(db, librarian, old_set).cancel(id))
-  }
-
-  ledger.save_diary(edit db, set, booked)
   ledger.save_loan(edit db, edit tx, librarian, id, Loan {
     ..loan,
     stage: :booked,
     set,
     terms: booking.terms,
   })
+
+  ledger.save_diary(edit db, edit tx, set, diary, booked)
+  if loan.set is some(old_set) {
+    left = access.diary(db, librarian, old_set)
+    ledger.save_diary(edit db, edit tx, old_set, left, left.cancel(id))
+  }
 }
 
 export mutation decline(

@@ -85,6 +85,6 @@ export mutation keep(
     access.check_may_shorten(viewer)
   }
 
-  diary.keep_marks(edit db, wanted.until)
+  diary.keep_marks(edit db, edit tx, wanted.until)
   wanted
 }

@@ -2,6 +2,7 @@
 // which only answers questions about its own marks and bookings.
 import calls
 import time { Date }
+import server/backend { Tx }
 import server/private_rows
 import ./access { Viewer }
 import ./diary { Booking, Diary, Marks, Terms }
@@ -74,7 +75,9 @@ pub fn MaskedDiary.offer(self, id: Str, terms: Terms, today: Date) -> Offer {
   if offer is :erases(marks) { :erases(Marks { ..marks, orchestra: "" }) } else { offer }
 }
 
-pub fn MaskedDiary.keep_marks(self, edit db: State, kept_until: Date?) {
+pub fn MaskedDiary.keep_marks(self, edit db: State, edit tx: Tx, kept_until: Date?) {
+  proved require identical(@diary, db.diary_at(@set))
+
   marks = @diary.marks else never
   if marks.orchestra != @orchestra { panic("the caller has checked whose marks they are") }
 
@@ -82,21 +85,25 @@ pub fn MaskedDiary.keep_marks(self, edit db: State, kept_until: Date?) {
     fail ledger.refusal(obstacle)
   }
 
-  ledger.save_diary(edit db, @set, kept)
+  ledger.save_diary(edit db, edit tx, @set, @diary, kept)
 }
 
-pub fn MaskedDiary.cancel(self, edit db: State, id: Str) {
+pub fn MaskedDiary.cancel(self, edit db: State, edit tx: Tx, id: Str) {
+  proved require identical(@diary, db.diary_at(@set))
+
   @check_booked(id)
-  ledger.save_diary(edit db, @set, @diary.cancel(id))
+  ledger.save_diary(edit db, edit tx, @set, @diary, @diary.cancel(id))
 }
 
-pub fn MaskedDiary.rebook(self, edit db: State, id: Str, terms: Terms, today: Date) {
+pub fn MaskedDiary.rebook(self, edit db: State, edit tx: Tx, id: Str, terms: Terms, today: Date) {
+  proved require identical(@diary, db.diary_at(@set))
+
   @check_booked(id)
   booked = @diary.book(id, Booking { orchestra: @orchestra, terms }, today) catch obstacle {
     fail ledger.refusal(obstacle)
   }
 
-  ledger.save_diary(edit db, @set, booked)
+  ledger.save_diary(edit db, edit tx, @set, @diary, booked)
 }
 
 fn MaskedDiary.check_booked(self, id: Str) {

@@ -1,11 +1,13 @@
 import calls { Seen }
 import server/scenarios { Checkpoint, checkpoint, wait }
-import ./dispatch { send_loan }
+import ./diary { on }
+import ./dispatch { return_loan, send_loan }
 import ./fixture { open_library }
 import ./lending { book_set }
 import ./main { play }
 import ./people { invited }
-import ./requests { request, status }
+import ./requests { redate, request, status }
+import ./sets
 
 with scenarios
 
@@ -31,6 +33,64 @@ test "the borrower hears of each step, and the owner of the marks is warned and 
       "We've booked set A of Asrael for another orchestra from 1 Apr 2027, when your marks won't be protected. They'll be erased when it's sent.",
       "There are no marks of yours in set A of Asrael any more. They weren't protected, and the set has been lent again.",
     ]
+  })
+}
+
+fn warning(day: Str) -> Text {
+  "We've booked set A of Asrael for another orchestra from {day} 2027, when your marks won't be protected. They'll be erased when it's sent."
+}
+
+test "an orchestra is warned about marks that it has yet to make, if a later loan was booked first" {
+  play(() => {
+    library = open_library()
+    (set, since) = (library.clean_set("A"), checkpoint())
+    (first, second) = (
+      request(library, library.ann, "04-01", "04-10"),
+      request(library, library.bo, "06-01", "06-10"),
+    )
+    book_set(library, second, set)
+    book_set(library, first, set)
+
+    // One change's letters are sent side by side, so they come in either order.
+    expect mail_to("ann", since).sorted()
+      == [warning("1 Jun"), "We've booked set A of Asrael for you, for 1–10 Apr 2027."]
+
+    send_loan(library, first)
+    return_loan(library, first)
+    send_loan(library, second)
+    expect mail_to("ann", since).filter(line => line.contains("marks")) == [
+      warning("1 Jun"),
+      "There are no marks of yours in set A of Asrael any more. They weren't protected, and the set has been lent again.",
+    ]
+  })
+}
+
+test "an orchestra is warned if its marks are recorded in a set that's already booked" {
+  play(() => {
+    library = open_library()
+    (set, since) = (library.clean_set("A"), checkpoint())
+    book_set(library, request(library, library.bo, "06-01", "06-10"), set)
+    library.librarian.send(Server.sets.record_marks(set, library.brno, on("01-10"), none))
+    expect mail_to("ann", since) == [warning("1 Jun")]
+  })
+}
+
+test "an orchestra is warned again just when the day changes" {
+  play(() => {
+    library = open_library()
+    (set, since) = (library.marked_set("A", library.brno), checkpoint())
+    (first, second) = (
+      request(library, library.bo, "05-01", "05-10"),
+      request(library, library.bo, "06-01", "06-10"),
+    )
+    book_set(library, first, set)
+    book_set(library, second, set)
+    redate(library.librarian, first, "05-01", "05-20")
+    expect mail_to("ann", since) == [warning("1 May")]
+    redate(library.librarian, first, "04-01", "04-10")
+    wait(1m)
+    library.bo.send(Server.requests.cancel(Seen.of(status(library.bo, first))))
+    expect mail_to("ann", since) == [warning("1 May"), warning("1 Apr"), warning("1 Jun")]
   })
 }
 

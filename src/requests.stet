@@ -62,7 +62,7 @@ export mutation cancel(edit db: State, edit tx: Tx, seen: Seen<Status>) {
   }
 
   if loan.set is some(set) {
-    masked.open(db, viewer, loan.orchestra, set).cancel(edit db, id)
+    masked.open(db, viewer, loan.orchestra, set).cancel(edit db, edit tx, id)
   }
 
   ledger.save_loan(edit db, edit tx, viewer, id, Loan { ..loan, stage: :canceled, set: none })
@@ -86,7 +86,7 @@ export mutation change_dates(edit db: State, edit tx: Tx, id: Text, change: Edit
   }
 
   if loan.set is some(set) {
-    masked.open(db, viewer, loan.orchestra, set).rebook(edit db, id, terms, today)
+    masked.open(db, viewer, loan.orchestra, set).rebook(edit db, edit tx, id, terms, today)
   }
 
   ledger.save_loan(edit db, edit tx, viewer, id, Loan { ..loan, terms })

@@ -62,7 +62,7 @@ test "an orchestra can't see, cancel or make another's request" {
   })
 }
 
-fn redate(who: TestClient, id: Str, from: Str, until: Str, keep: Str? = none) {
+pub fn redate(who: TestClient, id: Str, from: Str, until: Str, keep: Str? = none) {
   change = Edit.of(status(who, id).dates, Dates(terms(from, until, keep)))
   _ = who.send(Server.requests.change_dates(id, change))
 }

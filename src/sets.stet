@@ -62,7 +62,7 @@ export mutation add(
   id = tx.new_id()
   if db.diaries.has(id) { panic("a new id isn't in use") }
   save_details(edit db, id, work_id, details)
-  ledger.save_diary(edit db, id, Diary {})
+  ledger.save_diary(edit db, edit tx, id, Diary {}, Diary {})
   id
 }
 
@@ -92,7 +92,13 @@ fn save_details(edit db: State, id: Str, work_id: Str, details: SetDetails) {
   db.sets.put(id, PartSet { work: work_id, label: details.label, contents: details.contents })
 }
 
-export mutation set_withdrawn(staff: Staff, edit db: State, id: Text, is_withdrawn: Bool) {
+export mutation set_withdrawn(
+  staff: Staff,
+  edit db: State,
+  edit tx: Tx,
+  id: Text,
+  is_withdrawn: Bool,
+) {
   diary = access.diary(db, access.librarian(staff), id)
   if not diary.bookings.is_empty() {
     fail calls.invalid("The set is booked, so it can't be withdrawn.")
@@ -102,7 +108,7 @@ export mutation set_withdrawn(staff: Staff, edit db: State, id: Text, is_withdra
     fail calls.invalid("Record that the set's marks are gone first.")
   }
 
-  ledger.save_diary(edit db, id, Diary { is_withdrawn })
+  ledger.save_diary(edit db, edit tx, id, diary, Diary { is_withdrawn })
 }
 
 // For marks that were made before the library used this app.
@@ -131,7 +137,7 @@ export mutation record_marks(
     fail ledger.refusal(obstacle)
   }
 
-  ledger.save_diary(edit db, id, marked)
+  ledger.save_diary(edit db, edit tx, id, diary, marked)
 }
 
 pub type Reason = cleaned | accident | mistake
@@ -156,7 +162,7 @@ export mutation erase_marks(
     fail ledger.refusal(obstacle)
   }
 
-  ledger.save_diary(edit db, id, erased)
+  ledger.save_diary(edit db, edit tx, id, diary, erased)
   ledger.record_erasure(edit db, edit tx, id, marks, cause_of(reason))
 }
 
