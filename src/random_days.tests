@@ -1,147 +1,309 @@
-// People do things at random, and whatever the server accepts is played out on a model of the real
-// shelves. The model shares no code with the diaries, and only knows what would harm an orchestra.
+// People do things at random, both on the server and in the model of shelves.tests. The server has
+// to accept just what the model does, and refuse the rest in the same way.
 import calls { Edit, Seen }
-import random
+import random { Rng }
 import time { Date }
-import server/scenarios { TestClient, wait }
+import server/scenarios { Reply, TestClient, wait }
 import ./account { signed_in }
-import ./diary { on }
-import ./dispatch { return_loan, send_loan }
-import ./fixture { Library, open_library }
-import ./lending { book_set }
-import ./loans { Dates, ShownLoan }
+import ./diary { Marks, on }
+import ./dispatch { Parcel }
+import ./fixture { open_library }
+import ./lending { Choice }
+import ./loans { Dates, Status }
 import ./main { play }
 import ./marks { Keep }
+import ./orchestras { add_orchestra }
+import ./people { invited }
 import ./requests { Request }
+import ./sets { Reason }
+import ./shelves { Caller, Hire, Parts, Refusal, Shelves }
+import ./state { Cause }
 import ./outlook
 
-// A box of parts. `promised` is the last day that the pencil marks were promised to be kept.
-data Parts { is_out: Bool = false, pencil: Text? = none, promised: Date? = none }
+data Customer { id: Text, name: Text, person: Text, client: TestClient }
 
 data World {
-  library: Library,
-  shelves: Map<Text, Parts>,
-  today: Date = on("03-01"),
+  librarian: TestClient,
+  customers: List<Customer>,
+  work: Text,
+  model: Shelves,
   told_own: Set<Text> = Set(),  // the booked loans that were told they'd get their own marks
-  sent_count: Int = 0,
+  done: List<Text> = [],        // the kind of each action that was accepted
 }
 
-fn World.client(self, orchestra: Str) -> TestClient {
-  if orchestra == @library.brno { @library.ann } else { @library.bo }
+type Action =
+  | request(Caller, orchestra: Text, Dates)
+  | book(Hire, set: Text)
+  | decline(Hire)
+  | cancel(Caller, Hire)
+  | redate(Caller, Hire, Dates)
+  | send(Hire)
+  | take_back(Hire, is_marked: Bool)
+  | keep(Caller, orchestra: Text, set: Text, until: Date?)
+  | record(set: Text, Marks)
+  | erase(set: Text, Reason)
+  | withdraw(set: Text, is_withdrawn: Bool)
+
+fn open_world() -> World {
+  library = open_library()
+  plzen = add_orchestra(library.librarian, "Plzeň Opera")
+  World {
+    librarian: library.librarian,
+    customers: [
+      Customer { id: library.brno, name: "Brno Philharmonic", person: "ann", client: library.ann },
+      Customer { id: library.zlin, name: "Zlín Sinfonia", person: "bo", client: library.bo },
+      Customer {
+        id: plzen,
+        name: "Plzeň Opera",
+        person: "cy",
+        client: invited("cy", orchestra: plzen).0,
+      },
+    ],
+    work: library.work,
+    model: Shelves {
+      today: on("03-01"),
+      sets: Map.of(["A", "B", "C"], label => (library.clean_set(label), Parts { label })),
+    },
+  }
 }
 
-fn World.in_days(self, days: Int) -> Date { @today.plus_days(days) else never }
+fn World.customer(self, id: Str) -> Customer {
+  @customers.first_where(it => it.id == id) else panic("no such orchestra")
+}
+
+fn World.client(self, caller: Caller) -> TestClient {
+  if caller is :orchestra(id) { @customer(id).client } else { @librarian }
+}
 
 // A run can outlast a session, so everyone signs in each morning.
 fn World.next_day(edit self) {
   wait(24h)
-  @today = @in_days(1)
-  @library = Library {
-    ..@library,
-    librarian: signed_in("admin"),
-    ann: signed_in("ann"),
-    bo: signed_in("bo"),
+  @model.today = @in_days(1)
+  @librarian = signed_in("admin")
+  for edit customer in @customers { customer.client = signed_in(customer.person) }
+}
+
+// ## Choosing what happens
+
+fn one_in(count: Int, edit rng: Rng) -> Bool { rng.below(count) == 0 }
+fn one_of<T: Copy>(items: [T], edit rng: Rng) -> T { items[rng.below(items.size)] }
+fn after(day: Date, days: Int) -> Date { day.plus_days(days) else never }
+
+fn World.in_days(self, days: Int) -> Date { after(@model.today, days) }
+
+fn World.open_hires(self) -> List<Hire> {
+  @model.hires.values().filter(hire => hire.stage is :requested | :booked | :out)
+}
+
+// Usually the orchestra itself or a librarian, but it may be anyone.
+fn World.acting_for(self, orchestra: Str, edit rng: Rng) -> Caller {
+  match rng.below(7) {
+    0 => :orchestra(one_of(@customers, edit rng).id)
+    1..=3 => :orchestra(orchestra)
+    else => :librarian
   }
 }
 
-fn World.request(self, orchestra: Str, edit rng: random.Rng) {
-  start = rng.below(8)
-  end = start + rng.below(2)
-  keep_until = if rng.below(3) == 0 { some(@in_days(end + rng.below(4))) } else { none }
-  dates = Dates { from: @in_days(start), until: @in_days(end), keep_until }
-  _ = @client(orchestra).send(Server.requests.add(@library.work, Request { dates }))
-}
-
-fn World.book(edit self, loan: ShownLoan, set: Str) {
-  id = loan.status.id
-  book_set(@library, id, set)
-  _ = @told_own.swap_remove(id)
-  if @client(loan.orchestra).send(Server.outlook.of_loan(id))?.prospect is some(:own(_)) {
-    _ = @told_own.add(id)
+// A few of these start yesterday.
+fn World.any_dates(self, edit rng: Rng) -> Dates {
+  from = @in_days(rng.below(13) - 1)
+  until = after(from, rng.below(2))
+  Dates {
+    from,
+    until,
+    keep_until: if one_in(3, edit rng) { after(until, rng.below(4)) } else { none },
   }
 }
 
-fn World.send(edit self, loan: ShownLoan) {
-  send_loan(@library, loan.status.id)
-  set = loan.status.set else never
-  parts = @shelves.get(set) else never
-  expect not parts.is_out
-
-  var promised = loan.status.dates.keep_until
-  if parts.pencil == loan.orchestra {
-    promised = [promised, parts.promised].filter_map(day => day).max()
-  } else {
-    expect parts.promised is not some(day) or day < @today
-    expect not @told_own.has(loan.status.id)
-  }
-
-  @shelves[set] = Parts { is_out: true, pencil: loan.orchestra, promised }
-  @sent_count += 1
-}
-
-fn World.take_back(edit self, loan: ShownLoan, is_marked: Bool) {
-  return_loan(@library, loan.status.id, is_marked)
-  set = loan.status.set else never
-  parts = @shelves.get(set) else never
-  @shelves[set] = if is_marked { Parts { ..parts, is_out: false } } else { Parts {} }
-  if not is_marked { @told_own.clear() }
-}
-
-fn World.keep(edit self, orchestra: Str, set: Str, until: Date?) {
-  parts = @shelves.get(set) else never
-  change = Edit.of(Keep { until: parts.promised }, Keep { until })
-  _ = @client(orchestra).send(Server.marks.keep(set, none, change))
-  expect parts.pencil == orchestra
-  @shelves[set] = Parts { ..parts, promised: until }
-}
-
-fn World.move_along(edit self, loan: ShownLoan, set: Str, edit rng: random.Rng) {
-  is_given_up = loan.status.dates.until < @today or rng.below(20) == 0
-  match loan.status.stage {
-    :out => @take_back(loan, is_marked: rng.below(6) > 0)
-    _ if is_given_up => @client(loan.orchestra).send(Server.requests.cancel(Seen.of(loan.status)))
-    :booked if loan.status.dates.from <= @today or rng.below(6) == 0 => @send(loan)
-    :booked if rng.below(6) > 0 => {}
-    else => @book(loan, set)
+fn World.change_of_dates(self, hire: Hire, edit rng: Rng) -> Action {
+  (caller, later) =
+    (@acting_for(hire.orchestra, edit rng), after(hire.dates.until, rng.below(6) - 1))
+  match rng.below(5) {
+    0 => :redate(caller, hire, Dates { ..hire.dates, until: later })
+    1 => :redate(caller, hire, Dates { ..hire.dates, keep_until: later })
+    2 => :redate(caller, hire, @any_dates(edit rng))
+    else => :redate(:librarian, hire, @any_dates(edit rng))
   }
 }
 
-fn World.step(edit self, edit rng: random.Rng) {
-  orchestra = if rng.below(2) == 0 { copy @library.brno } else { copy @library.zlin }
-  set = copy @shelves.keys()[rng.below(@shelves.size)]
-  all_loans = @library.librarian.send(Server.loans.list())
-  open = all_loans.filter(loan => loan.status.stage is :requested | :booked | :out)
-  match rng.below(12) {
-    0 => @next_day()
-    1 => @keep(orchestra, set, if rng.below(3) == 0 { none } else { some(@in_days(rng.below(4))) })
-    _ if open.size < 5 => @request(orchestra, edit rng)
-    else => @move_along(open[rng.below(open.size)], set, edit rng)
+fn World.about_loan(self, hire: Hire, edit rng: Rng) -> Action {
+  (set, has_lapsed) = (one_of(@model.sets.keys(), edit rng), hire.dates.until < @model.today)
+  match (hire.stage, rng.below(24)) {
+    (_, 0) => :cancel(@acting_for(hire.orchestra, edit rng), hire)
+    (_, 1) => :decline(hire)
+    (_, 2..=6) => @change_of_dates(hire, edit rng)
+    (_, 7..=8) => :book(hire, set)
+    (_, 9..=11) => :send(hire)
+    (_, 12) | (:out, _) => :take_back(hire, is_marked: not one_in(6, edit rng))
+    _ if has_lapsed => :cancel(@acting_for(hire.orchestra, edit rng), hire)
+    (:booked, _) if hire.dates.from <= @model.today => :send(hire)
+    (:booked, _) => @change_of_dates(hire, edit rng)
+    else => :book(hire, set)
+  }
+}
+
+fn World.about_set(self, set: Str, edit rng: Rng) -> Action {
+  (parts, anyone) = (@model.parts(set), one_of(@customers, edit rng).id)
+  until = if one_in(3, edit rng) { none } else { some(@in_days(rng.below(6) - 1)) }
+  owner = copy parts.pencil?.orchestra else anyone
+  match (parts.pencil, rng.below(10)) {
+    (_, 0) => :keep(@acting_for(anyone, edit rng), anyone, set, until)
+    (_, 1) | (none, 4..=6) => :withdraw(set, not parts.is_withdrawn)
+    (_, 2) | (none, 7..=9) => :record(set, Marks {
+      orchestra: anyone,
+      made_on: @in_days(1 - rng.below(9)),
+      kept_until: until,
+    })
+    (_, 3..=5) => :erase(set, one_of([Reason.cleaned, :cleaned, :accident, :mistake], edit rng))
+    else => :keep(@acting_for(owner, edit rng), owner, set, until)
+  }
+}
+
+fn World.any_action(self, edit rng: Rng) -> Action {
+  if one_in(4, edit rng) {
+    return @about_set(one_of(@model.sets.keys(), edit rng), edit rng)
+  }
+
+  if @open_hires().size < 8 {
+    orchestra = one_of(@customers, edit rng).id
+    return :request(@acting_for(orchestra, edit rng), orchestra, @any_dates(edit rng))
+  }
+
+  hires = if one_in(20, edit rng) { @model.hires.values() } else { @open_hires() }
+  @about_loan(one_of(hires, edit rng), edit rng)
+}
+
+// ## Doing it
+
+fn status_of(hire: Hire) -> Status {
+  Status { id: hire.id, stage: hire.stage, set: hire.set, dates: hire.dates }
+}
+
+// Where the page would have no button, this makes up what the librarian saw.
+fn World.on_server(self, action: Action) -> Reply {
+  match action {
+    :request(caller, orchestra, dates) =>
+      @client(caller).post_call(Server.requests.add(@work, Request { dates, orchestra }))
+    :book(hire, set) => {
+      choice = @librarian.send(Server.lending.choices(hire.id)).first_where(it => it.set == set)
+        else Choice { loan: status_of(hire), set, label: "", effect: :clean }
+      @librarian.post_call(Server.lending.book(Seen.of(choice)))
+    }
+    :decline(hire) => @librarian.post_call(Server.lending.decline(Seen.of(status_of(hire)), ""))
+    :cancel(caller, hire) =>
+      @client(caller).post_call(Server.requests.cancel(Seen.of(status_of(hire))))
+    :redate(caller, hire, dates) =>
+      @client(caller).post_call(Server.requests.change_dates(hire.id, Edit.of(hire.dates, dates)))
+    :send(hire) => {
+      parcel = @librarian.send(Server.dispatch.parcel(hire.id))
+        else Parcel { loan: status_of(hire), erases: none, days_early: 0, problem: none }
+      @librarian.post_call(Server.dispatch.send(Seen.of(parcel)))
+    }
+    :take_back(hire, is_marked) =>
+      @librarian.post_call(Server.dispatch.take_back(Seen.of(status_of(hire)), is_marked))
+    :keep(caller, orchestra, set, until) => {
+      change = Edit.of(Keep { until: @model.parts(set).pencil?.kept_until }, Keep { until })
+      @client(caller).post_call(Server.marks.keep(set, orchestra, change))
+    }
+    :record(set, marks) => @librarian.post_call(
+      Server.sets.record_marks(set, marks.orchestra, marks.made_on, marks.kept_until)
+    )
+    :erase(set, reason) => {
+      marks = @model.parts(set).pencil else Marks { orchestra: "", made_on: @model.today }
+      @librarian.post_call(Server.sets.erase_marks(set, Seen.of(marks), reason))
+    }
+    :withdraw(set, is_withdrawn) =>
+      @librarian.post_call(Server.sets.set_withdrawn(set, is_withdrawn))
+  }
+}
+
+fn in_model(take model: Shelves, action: Action, new_id: Str) -> Shelves fails Refusal {
+  match action {
+    :request(caller, orchestra, dates) =>
+      model.request(caller, Hire { id: new_id, orchestra, dates })
+    :book(hire, set) => model.book(hire.id, set)
+    :decline(hire) => model.decline(hire.id)
+    :cancel(caller, hire) => model.cancel(caller, hire.id)
+    :redate(caller, hire, dates) => model.redate(caller, hire.id, dates)
+    :send(hire) => model.send(hire.id)
+    :take_back(hire, is_marked) => model.take_back(hire.id, is_marked)
+    :keep(caller, orchestra, set, until) => model.keep(caller, orchestra, set, until)
+    :record(set, marks) => model.record(set, marks)
+    :erase(set, reason) => model.erase(set, Cause.from_name(reason.name) else never)
+    :withdraw(set, is_withdrawn) => model.withdraw(set, is_withdrawn)
+  }
+
+  model
+}
+
+table status_for(refusal: Refusal) -> Int {
+  :invalid   => 400
+  :forbidden => 403
+  :not_found => 404
+}
+
+// Returns whether it was accepted.
+fn World.attempt(edit self, action: Action) -> Bool {
+  reply = @on_server(action)
+  @model = in_model(@model, action, reply.body.replace(`"`, "")) catch refusal {
+    expect reply.status() == status_for(refusal)
+    return false
+  }
+
+  expect reply.status() == 200
+  @done.push(action.name)
+  @check_promises(action)
+  true
+}
+
+// Whatever the rules are, an orchestra that's told that it will get its own marks does get them,
+// unless they're lost by mishap or it sends the set back clean.
+fn World.check_promises(edit self, action: Action) {
+  match action {
+    :book(hire, _) => _ = @told_own.swap_remove(hire.id)
+    :take_back(hire, false) => @told_own.retain(id => @model.hire(id).set != hire.set)
+    :erase(set, :accident | :mistake) => @told_own.retain(id => @model.hire(id).set != set)
+    else => {}
+  }
+
+  for hire in @open_hires().filter(hire => hire.stage is :booked) {
+    outlook = @customer(hire.orchestra).client.send(Server.outlook.of_loan(hire.id))
+    if outlook?.prospect is some(:own(_)) { _ = @told_own.add(hire.id) }
+    if @told_own.has(hire.id) {
+      expect @model.parts(hire.set else never).pencil?.orchestra == hire.orchestra
+    }
   }
 }
 
 // Each orchestra is shown just the marks that are really there, with the dates that it was
 // promised.
 fn World.check_reports(self) {
-  for orchestra in [@library.brno, @library.zlin] {
-    shown = @client(orchestra).send(Server.marks.report()).surviving
-    real = @shelves.map((set, parts) => (set, parts)).filter(entry => entry.1.pencil == orchestra)
+  for customer in @customers {
+    shown = customer.client.send(Server.marks.report()).surviving
+    real = @model.sets.keys().filter(set => @model.parts(set).pencil?.orchestra == customer.id)
     expect shown.map(own => (own.set, own.survival.kept_until))
-      == real.map(entry => (entry.0, entry.1.promised))
+      == real.map(set => (set, @model.parts(set).pencil?.kept_until))
   }
 }
 
-test "whatever people do, no promise about a set is broken" with scenarios {
-  set_time_limit(3m)
+test "whatever people do, the server agrees with a plain model of the shelves" with scenarios {
+  set_time_limit(5m)
   var rng = random.new(each(0..8))
   play(() => {
-    library = open_library()
-    shelves = Map.of(["A", "B"], label => (library.clean_set(label), Parts {}))
-    var world = World { library, shelves }
-    for _ in 0..300 {
-      world.step(edit rng) catch refusal { expect refusal.kind is :invalid | :not_found }
+    var world = open_world()
+    for _ in 0..400 {
+      if one_in(14, edit rng) {
+        world.next_day()
+      } else {
+        _ = world.attempt(world.any_action(edit rng))
+      }
+
       world.check_reports()
     }
 
-    expect world.sent_count >= 5
+    expect world.done.count(kind => kind == "send") >= 5
+    for kind in ["redate", "cancel", "take_back", "keep", "record", "erase"] {
+      expect world.done.has(kind)
+    }
   })
 }
