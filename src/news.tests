@@ -36,8 +36,8 @@ test "the borrower hears of each step, and the owner of the marks is warned and 
   })
 }
 
-fn warning(day: Str) -> Text {
-  "We've booked set A of Asrael for another orchestra from {day} 2027, when your marks won't be protected. They'll be erased when it's sent."
+pub fn warning(label: Str, day: Date) -> Text {
+  "We've booked set {label} of Asrael for another orchestra from {dates.day(day)}, when your marks won't be protected. They'll be erased when it's sent."
 }
 
 test "an orchestra is warned about marks that it has yet to make, if a later loan was booked first" {
@@ -53,13 +53,13 @@ test "an orchestra is warned about marks that it has yet to make, if a later loa
 
     // One change's letters are sent side by side, so they come in either order.
     expect mail_to("ann", since).sorted()
-      == [warning("1 Jun"), "We've booked set A of Asrael for you, for 1–10 Apr 2027."]
+      == [warning("A", on("06-01")), "We've booked set A of Asrael for you, for 1–10 Apr 2027."]
 
     send_loan(library, first)
     return_loan(library, first)
     send_loan(library, second)
     expect mail_to("ann", since).filter(line => line.contains("marks")) == [
-      warning("1 Jun"),
+      warning("A", on("06-01")),
       "There are no marks of yours in set A of Asrael any more. They weren't protected, and the set has been lent again.",
     ]
   })
@@ -71,7 +71,7 @@ test "an orchestra is warned if its marks are recorded in a set that's already b
     (set, since) = (library.clean_set("A"), checkpoint())
     book_set(library, request(library, library.bo, "06-01", "06-10"), set)
     library.librarian.send(Server.sets.record_marks(set, library.brno, on("01-10"), none))
-    expect mail_to("ann", since) == [warning("1 Jun")]
+    expect mail_to("ann", since) == [warning("A", on("06-01"))]
   })
 }
 
@@ -86,11 +86,12 @@ test "an orchestra is warned again just when the day changes" {
     book_set(library, first, set)
     book_set(library, second, set)
     redate(library.librarian, first, "05-01", "05-20")
-    expect mail_to("ann", since) == [warning("1 May")]
+    expect mail_to("ann", since) == [warning("A", on("05-01"))]
     redate(library.librarian, first, "04-01", "04-10")
     wait(1m)
     library.bo.send(Server.requests.cancel(Seen.of(status(library.bo, first))))
-    expect mail_to("ann", since) == [warning("1 May"), warning("1 Apr"), warning("1 Jun")]
+    expect mail_to("ann", since)
+      == [warning("A", on("05-01")), warning("A", on("04-01")), warning("A", on("06-01"))]
   })
 }
 

@@ -1,24 +1,29 @@
 // People do things at random, both on the server and in the model of shelves.tests. The server has
-// to accept just what the model does, and refuse the rest in the same way.
+// to accept just what the model does, refuse the rest in the same way, and show and mail each
+// person what the model says.
 import calls { Edit, Seen }
 import random { Rng }
 import time { Date }
-import server/scenarios { Reply, TestClient, wait }
+import server/scenarios { Checkpoint, Reply, TestClient, checkpoint, wait }
 import ./account { signed_in }
 import ./diary { Marks, on }
 import ./dispatch { Parcel }
 import ./fixture { open_library }
-import ./lending { Choice }
+import ./lending { Choice, Effect, Victim }
 import ./loans { Dates, Status }
 import ./main { play }
 import ./marks { Keep }
+import ./masked { Survival }
+import ./news { warning }
 import ./orchestras { add_orchestra }
 import ./people { invited }
 import ./requests { Request }
 import ./sets { Reason }
-import ./shelves { Caller, Hire, Parts, Refusal, Shelves }
-import ./state { Cause }
-import ./outlook
+import ./shelves { Caller, Hire, Parts, Refusal, Shelves, Turn, Warning }
+import ./state { Cause, Stage }
+import ./catalog
+import ./desk
+import ./outlook { Prospect }
 
 data Customer { id: Text, name: Text, person: Text, client: TestClient }
 
@@ -27,8 +32,10 @@ data World {
   customers: List<Customer>,
   work: Text,
   model: Shelves,
-  told_own: Set<Text> = Set(),  // the booked loans that were told they'd get their own marks
-  done: List<Text> = [],        // the kind of each action that was accepted
+  opening: Checkpoint,
+  warnings: List<Warning> = [],  // all that should have been mailed since the opening
+  told_own: Set<Text> = Set(),   // the booked loans that were told they'd get their own marks
+  done: List<Text> = [],         // the kind of each action that was accepted
 }
 
 type Action =
@@ -64,6 +71,7 @@ fn open_world() -> World {
       today: on("03-01"),
       sets: Map.of(["A", "B", "C"], label => (library.clean_set(label), Parts { label })),
     },
+    opening: checkpoint(),
   }
 }
 
@@ -81,6 +89,7 @@ fn World.next_day(edit self) {
   @model.today = @in_days(1)
   @librarian = signed_in("admin")
   for edit customer in @customers { customer.client = signed_in(customer.person) }
+  @check_screens()
 }
 
 // ## Choosing what happens
@@ -242,18 +251,18 @@ table status_for(refusal: Refusal) -> Int {
   :not_found => 404
 }
 
-// Returns whether it was accepted.
-fn World.attempt(edit self, action: Action) -> Bool {
-  reply = @on_server(action)
+fn World.attempt(edit self, action: Action) {
+  (reply, known) = (@on_server(action), @model.dangers())
   @model = in_model(@model, action, reply.body.replace(`"`, "")) catch refusal {
     expect reply.status() == status_for(refusal)
-    return false
+    return
   }
 
   expect reply.status() == 200
   @done.push(action.name)
+  @warnings.append(@model.dangers().filter(danger => not known.has(danger)))
   @check_promises(action)
-  true
+  @check_screens()
 }
 
 // Whatever the rules are, an orchestra that's told that it will get its own marks does get them,
@@ -275,14 +284,126 @@ fn World.check_promises(edit self, action: Action) {
   }
 }
 
+// ## What people are shown
+
+fn World.check_screens(self) {
+  wait(2s)  // for the mail
+  @check_desk()
+  for hire in @open_hires().filter(hire => hire.stage is not :out) { @check_choices(hire) }
+  for customer in @customers {
+    own = @model.hires.values().filter(hire => hire.orchestra == customer.id)
+    expect customer.client.send(Server.loans.list()).map(loan => loan.status) == own.map(status_of)
+    expect customer.client.send(Server.catalog.list())[0].has_own_marks
+      == @model.sets.any((_, parts) => parts.pencil?.orchestra == customer.id)
+    @check_mail(customer)
+  }
+}
+
+fn World.choice_for(self, turn: Turn) -> Choice {
+  set = turn.hire.set else never
+  effect: Effect = match turn.finds {
+    none => :clean
+    some(marks) if turn.erases() is none => if turn.made_by.has("") {
+      :own(marks.made_on)
+    } else {
+      :own_to_come(marks.made_on)
+    }
+    some(marks) => :erases(Victim {
+      orchestra_name: @customer(marks.orchestra).name,
+      marks,
+      unprotected_after: shelves.unprotected_after(marks),
+      is_asking_too: @open_hires()
+        .any(it => it.orchestra == marks.orchestra and it.stage is :requested),
+    })
+  }
+
+  Choice { loan: status_of(@model.hire(turn.hire.id)), set, label: @model.parts(set).label, effect }
+}
+
+// The librarian is offered each free set, and the orchestra is told about the best or the booked
+// one.
+fn World.check_choices(self, hire: Hire) {
+  free = @model.free_sets(hire.id).map(turn => @choice_for(turn))
+  listed = @librarian.send(Server.lending.choices(hire.id))
+  expect listed.size == @model.sets.count((_, parts) => not parts.is_withdrawn)
+  expect listed[..free.size] == free
+  expect listed[free.size..].all(choice => choice.effect is :unavailable(_))
+
+  outlook = @customer(hire.orchestra).client.send(Server.outlook.of_loan(hire.id))
+  theirs = free.first_where(choice => hire.set is none or choice.set == hire.set)
+  expect outlook?.prospect
+    == if hire.dates.until < @model.today { none } else { some(prospect_of(theirs)) }
+}
+
+fn prospect_of(best: Choice?) -> Prospect {
+  choice = best else return :none_free
+  match choice.effect {
+    :own(_) => :own(choice.label)
+    :own_to_come(_) => :own_to_come(choice.label)
+    :clean => :clean
+    else => :used
+  }
+}
+
+fn World.check_desk(self) {
+  shown = @librarian.send(Server.desk.overview())
+  expect [shown.requests.size, shown.booked.size, shown.out.size]
+    == [Stage.requested, :booked, :out].map(stage => @open_hires().count(it => it.stage == stage))
+  for waiting in shown.requests {
+    best = copy @model.free_sets(waiting.loan.status.id).first()
+    expect waiting.proposal == best.map(turn => @choice_for(turn))
+  }
+
+  for booked in shown.booked { @check_parcel(booked.parcel) }
+}
+
+fn World.check_parcel(self, parcel: Parcel) {
+  sent = in_model(@model, :send(@model.hire(parcel.loan.id)), "") catch _ {
+    expect parcel.problem is not none
+    return
+  }
+
+  loser = sent.losses.get(@model.losses.size).map(loss => @customer(loss.orchestra).name)
+  expect parcel.problem is none and parcel.erases?.orchestra_name == loser
+}
+
 // Each orchestra is shown just the marks that are really there, with the dates that it was
-// promised.
+// promised, and a record of all that have gone.
 fn World.check_reports(self) {
   for customer in @customers {
-    shown = customer.client.send(Server.marks.report()).surviving
+    report = customer.client.send(Server.marks.report())
     real = @model.sets.keys().filter(set => @model.parts(set).pencil?.orchestra == customer.id)
-    expect shown.map(own => (own.set, own.survival.kept_until))
-      == real.map(set => (set, @model.parts(set).pencil?.kept_until))
+    expect report.surviving.map(own => (own.set, own.survival))
+      == real.map(set => (set, @survival(set)))
+
+    lost = @model.losses.filter(loss => loss.orchestra == customer.id).reversed()
+    expect report.erased.map(gone => (gone.name.label, gone.erased_on, gone.cause))
+      == lost.map(loss => (loss.label, loss.day, loss.cause))
+  }
+}
+
+fn World.survival(self, set: Str) -> Survival {
+  (marks, line) = (@model.parts(set).pencil else never, @model.turns(set).map(turn => turn.hire))
+  next = line.first_where(hire => hire.stage is :booked)
+  Survival {
+    made_on: marks.made_on,
+    kept_until: marks.kept_until,
+    is_with_them: line.any(hire => hire.stage is :out),
+    held_for: if next?.orchestra == marks.orchestra { next?.dates.from } else { none },
+    erased_on: line.first_where(hire => hire.orchestra != marks.orchestra)?.dates.from,
+  }
+}
+
+// This runs after each change, so a warning has to come at once, and before any sending.
+fn World.check_mail(self, customer: Customer) {
+  letters = @opening.outgoing_calls("MAIL {customer.person}@example.com")
+  mail = letters.map(letter => Text(letter.body.lines()[0]))
+  due = @warnings.filter(it => it.orchestra == customer.id).map(it => warning(it.label, it.day))
+  expect mail.filter(line => line.contains("another orchestra")).sorted() == due.sorted()
+  expect mail.count(line => line.starts_with("There are no marks of yours"))
+    == @model.losses.count(loss => loss.orchestra == customer.id)
+  for other in @customers.filter(other => other.id != customer.id) {
+    expect not letters.any(letter => letter.contains(other.name) or letter.contains(other.id))
   }
 }
 
@@ -295,7 +416,7 @@ test "whatever people do, the server agrees with a plain model of the shelves" w
       if one_in(14, edit rng) {
         world.next_day()
       } else {
-        _ = world.attempt(world.any_action(edit rng))
+        world.attempt(world.any_action(edit rng))
       }
 
       world.check_reports()
