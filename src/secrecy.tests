@@ -1,0 +1,132 @@
+// A whole season in two worlds, in which Zlín and Plzeň change places. Brno shares three sets with
+// them, and mustn't be able to tell the worlds apart by any reply, refusal or mail.
+import calls { Edit, Seen }
+import server/scenarios { Checkpoint, anonymous, checkpoint, wait }
+import server/two_worlds
+import ./diary { on, terms }
+import ./dispatch { return_loan, send_loan }
+import ./fixture { Library, open_library }
+import ./lending { book_set }
+import ./loans { Dates }
+import ./main { play }
+import ./marks { change_keep }
+import ./orchestras { add_orchestra }
+import ./requests { Request, redate, request, status }
+import ./account
+import ./catalog
+import ./outlook
+import ./sets
+
+fn asking(library: Library, orchestra: Str, dates: Dates) -> calls.ExportCall<Text> {
+  Server.requests.add(library.work, Request { dates, orchestra })
+}
+
+fn lend(library: Library, orchestra: Str, set: Str, from: Str, until: Str) -> Text {
+  id = library.librarian.send(asking(library, orchestra, Dates(terms(from, until))))
+  book_set(library, id, set)
+  id
+}
+
+// Only the end of a scene is searched, so Ann also looks around after each step.
+fn look_around(library: Library) {
+  ann = library.ann
+  (_, _) = (ann.send(Server.marks.report()), ann.send(Server.catalog.list()))
+  for loan in ann.send(Server.loans.list()) { _ = ann.send(Server.outlook.of_loan(loan.status.id)) }
+  for day in ["03-04", "03-15", "04-05", "05-05", "06-05", "07-05"] {
+    for keep in [none, some("12-31")] {
+      _ = ann.send(Server.outlook.preview(library.work, Dates(terms(day, day, keep))))
+    }
+  }
+}
+
+// Only replies are compared, so Ann pastes her mail into requests, and reads those back.
+fn read_out_mail(library: Library, since: Checkpoint) -> List<Text> {
+  wait(1m)
+  letters = since.outgoing_calls("MAIL ann@example.com")
+    .map(letter => "{letter.header("subject")}\n{letter.body}")
+  for note in letters {
+    id = library.ann.send(Server.requests.add(library.work, Request {
+      dates: Dates(terms("12-01", "12-01")),
+      note,
+    }))
+
+    expect library.ann.send(Server.loans.one(id)).note == note
+  }
+
+  letters
+}
+
+// `first` erases Brno's marks in A, brings it back late, and books it again.
+fn lose_marks(library: Library, set: Str, first: Str, their_loan: Str) {
+  book_set(library, their_loan, set)
+  look_around(library)
+  send_loan(library, their_loan)
+  look_around(library)
+  wait(48h)
+  look_around(library)
+  return_loan(library, their_loan)
+  look_around(library)
+  _ = lend(library, first, set, "06-01", "06-10")
+  look_around(library)
+}
+
+// Brno has its own set B until `second` does, and is refused more time.
+fn be_refused(library: Library, set: Str, second: Str) {
+  own_loan = request(library, library.ann, "03-10", "03-20")
+  book_set(library, own_loan, set)
+  their_loan = lend(library, second, set, "05-01", "05-10")
+  refusal = "The set is booked from 1 May 2027, so marks can't be kept that long."
+  expect redate(library.ann, own_loan, "03-10", "03-20", keep: "05-01") fails e
+    and e.message.starts_with(refusal)
+  expect change_keep(library.ann, set, library.brno, "04-01", "05-01") fails e
+    and e.message.starts_with(refusal)
+  expect redate(library.ann, own_loan, "03-10", "05-05") fails e and e.kind is :forbidden
+
+  guess = Edit.of(Dates(terms("05-01", "05-10")), Dates(terms("07-01", "07-10")))
+  expect library.ann.send(Server.requests.change_dates(their_loan, guess)) fails e
+    and e.kind is :not_found
+  redate(library.librarian, their_loan, "05-02", "05-10")
+  look_around(library)
+}
+
+// Brno erases the marks of `second` in C, which is already booked for `first`.
+fn erase_theirs(library: Library, first: Str, second: Str) {
+  set = library.marked_set("C", second)
+  their_loan = lend(library, first, set, "04-01", "04-10")
+  _ = lend(library, second, set, "07-01", "07-10")
+  own_loan = lend(library, library.brno, set, "03-03", "03-05")
+  look_around(library)
+  send_loan(library, own_loan)
+  return_loan(library, own_loan)
+  library.librarian.send(Server.requests.cancel(Seen.of(status(library.librarian, their_loan))))
+  look_around(library)
+}
+
+test "through a season, an orchestra can't tell two others apart" with scenarios {
+  set_time_limit(10m)
+  two_worlds.run(play, worlds => {
+    library = open_library()
+    (admin, plzen) = (library.librarian, add_orchestra(library.librarian, "Plzeň Opera"))
+    (a, b) =
+      (library.marked_set("A", library.brno), library.marked_set("B", library.brno, keep: "04-01"))
+    (dates, since) = (Dates(terms("03-01", "03-02", keep: "03-31")), checkpoint())
+    _ = worlds.secretly_either(
+      owner: admin,
+      outsiders: [library.ann, anonymous()],
+      () => admin.post_call(asking(library, library.zlin, dates)),
+      () => admin.post_call(asking(library, plzen, dates)),
+    )
+
+    theirs = copy admin.send(Server.loans.list())[0]
+    (first, second) =
+      (theirs.orchestra, if theirs.orchestra == plzen { library.zlin } else { plzen })
+    lose_marks(library, a, first, theirs.status.id)
+    be_refused(library, b, second)
+    erase_theirs(library, first, second)
+
+    letters = read_out_mail(library, since)
+    for subject in ["Your loan of", "are due to be erased", "are gone", "ends soon"] {
+      expect letters.any(letter => letter.lines()[0].contains(subject))
+    }
+  })
+}
