@@ -75,12 +75,15 @@ pub fn Diary.with_marks(self, marks: Marks) -> Diary fails Obstacle {
   }
 
   if @is_withdrawn { fail Obstacle.withdrawn }
-  in_the_way = @bookings.values().filter(booking => not respects(booking, marks))
-  if in_the_way.min_by(booking => booking.terms.from) is some(first) {
-    fail Obstacle.wanted(first.terms.from)
-  }
-
+  if @first_to_erase(marks) is some(first) { fail Obstacle.wanted(first.terms.from) }
   Diary { ..self, marks }
+}
+
+// The first booking that would erase these marks while they're protected.
+fn Diary.first_to_erase(self, marks: Marks) -> Booking? {
+  claim @is_first(result, booking => not respects(booking, marks))
+
+  earliest(@bookings.values().filter(booking => not respects(booking, marks)))
 }
 
 // For marks that have gone, whether or not they should have.
@@ -108,6 +111,14 @@ pub fn Diary.cleaned(self, today: Date) -> Diary fails Obstacle {
 
 // The first booking that hasn't been sent.
 pub fn Diary.next_booking(self) -> Booking? {
+  claim if result is some(next) {
+    any id, loan in @bookings { id != @out and loan == next }
+  }
+
+  claim every id, loan in @bookings {
+    id == @out or (result is some(next) and next.terms.from <= loan.terms.from)
+  }
+
   waiting = @bookings.keys().filter(id => id != @out).filter_map(id => @bookings.get(id))
   waiting.min_by(booking => booking.terms.from)
 }

@@ -1,6 +1,6 @@
 // A set's diary says whose marks it carries, who has it now, and who has booked it. Everything here
 // is a pure function, and each change gives a new Diary or fails with the Obstacle that stops it.
-part custody, forecast, promises, proofs/diary, proofs/turns
+part custody, forecast, promises, proofs/diary, proofs/swaps, proofs/turns
 
 import time { Date }
 
@@ -201,17 +201,7 @@ pub fn Diary.book(self, id: Str, booking: Booking, today: Date) -> Diary fails O
   booked = @with_booking(id, booking)
   proof ways_to_cut_in(self, booked, id, booking)
   proof awaited_means_cut_off(self, booked, id, booking)
-  for _, other in @bookings {
-    invariant every done_id, done in @bookings {
-      _rest.has(done_id) or not is_cut_off(self, booked, done, booking)
-    }
-
-    is_spoiled = @finds_own_marks(other) and not booked.finds_own_marks(other)
-    if is_spoiled and other.orchestra != booking.orchestra {
-      fail Obstacle.awaited(other.terms.from)
-    }
-  }
-
+  if @spoiled_by(booking, booked) is some(other) { fail Obstacle.awaited(other.terms.from) }
   if @bookings.get(id) is some(loan) and @cutting_in(loan, booking.terms.from) is some(other) {
     fail Obstacle.passed(other.terms.from)
   }
@@ -219,10 +209,22 @@ pub fn Diary.book(self, id: Str, booking: Booking, today: Date) -> Diary fails O
   booked
 }
 
+// Another orchestra's loan that was to get its own marks, and won't once the set is `booked`.
+fn Diary.spoiled_by(self, booking: Booking, booked: Diary) -> Booking? {
+  claim @is_first(result, other => is_cut_off(self, booked, other, booking))
+
+  earliest(@bookings.values().filter(other => {
+    other.orchestra != booking.orchestra
+      and @finds_own_marks(other)
+      and not booked.finds_own_marks(other)
+  }))
+}
+
 // The booking that would part `loan` from the marks that it's to get, or from the loan that's to
 // get its marks, if it were moved to `new_day`.
 fn Diary.cutting_in(self, loan: Booking, new_day: Date) -> Booking? {
   claim (result is not none) == @is_parted_by_move(loan, new_day)
+  claim result is none or @is_first(result, other => is_passed(other, loan, new_day))
 
   old_day = loan.terms.from
   others = @bookings.values().filter(other => other.orchestra != loan.orchestra)
@@ -251,16 +253,19 @@ fn Diary.with_booking(self, id: Str, booking: Booking) -> Diary fails Obstacle {
 
   if @is_withdrawn { fail Obstacle.withdrawn }
   if not respects(booking, @marks) { fail Obstacle.protected(@marks?.kept_until else never) }
+  if @first_clash(id, booking) is some(first) { fail clash(booking.terms, first.terms) }
 
   var bookings = copy @bookings
-  _ = bookings.swap_remove(id)
-  clashes = bookings.values().filter(other => not can_share(booking, other))
-  if clashes.min_by(other => other.terms.from) is some(first) {
-    fail clash(booking.terms, first.terms)
-  }
-
   bookings[id] = booking
   Diary { ..self, bookings }
+}
+
+fn Diary.first_clash(self, id: Str, booking: Booking) -> Booking? {
+  claim @is_first(result, other => @bookings.get(id) != other and not can_share(booking, other))
+
+  earliest(
+    @bookings.values().filter(other => @bookings.get(id) != other and not can_share(booking, other))
+  )
 }
 
 fn clash(wanted: Terms, other: Terms) -> Obstacle {

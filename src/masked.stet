@@ -1,11 +1,13 @@
 // An orchestra can't open a diary, which names everyone who has had the set. It gets this instead,
 // which only answers questions about its own marks and bookings.
-import calls
+part mask_secrecy
+
+import calls { CallError }
 import time { Date }
 import server/backend { Tx }
 import server/private_rows
 import ./access { Viewer }
-import ./diary { Booking, Diary, Marks, Terms }
+import ./diary { Booking, Diary, Marks, Swap, Terms }
 import ./ledger
 import ./offers { Offer }
 import ./state { State }
@@ -49,6 +51,12 @@ pub fn MaskedDiary.own_marks(self) -> Survival? {
     }
   }
 
+  claim if result?.erased_on is some(day) {
+    any _, booking in @diary.bookings {
+      booking.orchestra != @orchestra and booking.terms.from == day
+    }
+  }
+
   marks = try @diary.marks
   if marks.orchestra != @orchestra { return none }
 
@@ -65,6 +73,9 @@ pub fn MaskedDiary.own_marks(self) -> Survival? {
 
 // As `offers.offer`, but without saying whose marks the loan would erase.
 pub fn MaskedDiary.offer(self, id: Str, terms: Terms, today: Date) -> Offer {
+  require @diary.out != id
+  require @diary.bookings.get(id) is not some(loan) or loan.orchestra == @orchestra
+
   claim match result {
     :own(marks) | :own_to_come(marks) => marks.orchestra == @orchestra
     :erases(marks) => marks.orchestra == ""
@@ -78,14 +89,14 @@ pub fn MaskedDiary.offer(self, id: Str, terms: Terms, today: Date) -> Offer {
 pub fn MaskedDiary.keep_marks(self, edit db: State, edit tx: Tx, kept_until: Date?) {
   proved require identical(@diary, db.diary_at(@set))
 
+  ledger.save_diary(edit db, edit tx, @set, @diary, @with_keep_date(kept_until))
+}
+
+fn MaskedDiary.with_keep_date(self, kept_until: Date?) -> Diary {
   marks = @diary.marks else never
   if marks.orchestra != @orchestra { panic("the caller has checked whose marks they are") }
 
-  kept = @diary.with_marks(Marks { ..marks, kept_until }) catch obstacle {
-    fail ledger.refusal(obstacle)
-  }
-
-  ledger.save_diary(edit db, edit tx, @set, @diary, kept)
+  @diary.with_marks(Marks { ..marks, kept_until }) catch obstacle { fail ledger.refusal(obstacle) }
 }
 
 pub fn MaskedDiary.cancel(self, edit db: State, edit tx: Tx, id: Str) {
@@ -99,11 +110,15 @@ pub fn MaskedDiary.rebook(self, edit db: State, edit tx: Tx, id: Str, terms: Ter
   proved require identical(@diary, db.diary_at(@set))
 
   @check_booked(id)
-  booked = @diary.book(id, Booking { orchestra: @orchestra, terms }, today) catch obstacle {
+  ledger.save_diary(edit db, edit tx, @set, @diary, @with_terms(id, terms, today))
+}
+
+fn MaskedDiary.with_terms(self, id: Str, terms: Terms, today: Date) -> Diary {
+  require @diary.bookings.get(id)?.orchestra == @orchestra
+
+  @diary.book(id, Booking { orchestra: @orchestra, terms }, today) catch obstacle {
     fail ledger.refusal(obstacle)
   }
-
-  ledger.save_diary(edit db, edit tx, @set, @diary, booked)
 }
 
 fn MaskedDiary.check_booked(self, id: Str) {

@@ -12,10 +12,8 @@ import ./main { play }
 import ./marks { change_keep }
 import ./orchestras { add_orchestra }
 import ./requests { Request, redate, request, status }
-import ./account
 import ./catalog
 import ./outlook
-import ./sets
 
 fn asking(library: Library, orchestra: Str, dates: Dates) -> calls.ExportCall<Text> {
   Server.requests.add(library.work, Request { dates, orchestra })

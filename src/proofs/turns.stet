@@ -20,6 +20,12 @@ spec fn Diary.is_parted_by_move(self, loan: Booking, new_day: Date) -> Bool {
   }
 }
 
+spec fn is_passed(other: Booking, loan: Booking, new_day: Date) -> Bool {
+  other.orchestra != loan.orchestra
+    and (loan.terms.from < other.terms.from < new_day
+      or new_day < other.terms.from < loan.terms.from)
+}
+
 spec fn is_booked_as(was: Diary, now: Diary, id: Str, booking: Booking) -> Bool {
   now.bookings.get(id) == booking
     and now.differs_only_at(was, id)

@@ -1,0 +1,99 @@
+// Proves that a mask doesn't give away who else has rented or marked a set: if any two other
+// orchestras change places in the diary, each answer and refusal is the same. Nothing calls this.
+// Add a lemma here for each new question that a mask answers.
+part of masked
+
+pub spec fn are_twins(a: MaskedDiary, b: MaskedDiary, swap: Swap) -> Bool {
+  a.set == b.set
+    and a.orchestra == b.orchestra
+    and swap.spares(a.orchestra)
+    and swap.relates(a.diary, b.diary)
+}
+
+pub proof fn marks_name_nobody(a: MaskedDiary, b: MaskedDiary, swap: Swap) {
+  require are_twins(a, b, swap)
+
+  claim a.own_marks() == b.own_marks() and a.is_in_stock() == b.is_in_stock()
+
+  diary.same_next_booking(swap, a.diary, b.diary)
+  prove a.own_marks()?.erased_on == b.own_marks()?.erased_on
+}
+
+pub proof fn offers_name_nobody(
+  a: MaskedDiary,
+  b: MaskedDiary,
+  swap: Swap,
+  id: Str,
+  terms: Terms,
+  today: Date,
+) {
+  require are_twins(a, b, swap) and a.diary.out != id
+  require a.diary.bookings.get(id) is not some(loan) or loan.orchestra == a.orchestra
+
+  claim a.offer(id, terms, today) == b.offer(id, terms, today)
+
+  booking = Booking { orchestra: a.orchestra, terms }
+  diary.same_obstacle(swap, a.diary, b.diary, id, booking, today)
+  if a.diary.book(id, booking, today) returns new_a
+      and b.diary.book(id, booking, today) returns new_b {
+    diary.same_marks(
+      swap,
+      new_a,
+      new_b,
+      new_a.marks_on(terms.from),
+      new_b.marks_on(terms.from),
+      terms.from,
+    )
+    diary.same_gaps(swap, a.diary.cancel(id), b.diary.cancel(id), a.orchestra, a.orchestra)
+  }
+}
+
+fn MaskedDiary.refusal_of_terms(self, id: Str, terms: Terms, today: Date) -> CallError? {
+  require @diary.bookings.get(id)?.orchestra == @orchestra
+
+  _ = @with_terms(id, terms, today) catch refusal { return refusal }
+  none
+}
+
+pub proof fn refused_dates_name_nobody(
+  a: MaskedDiary,
+  b: MaskedDiary,
+  swap: Swap,
+  id: Str,
+  terms: Terms,
+  today: Date,
+) {
+  require are_twins(a, b, swap) and a.diary.bookings.get(id)?.orchestra == a.orchestra
+
+  claim identical(a.refusal_of_terms(id, terms, today), b.refusal_of_terms(id, terms, today))
+
+  diary.same_obstacle(swap, a.diary, b.diary, id, Booking { orchestra: a.orchestra, terms }, today)
+}
+
+fn MaskedDiary.refusal_of_keep_date(self, kept_until: Date?) -> CallError? {
+  _ = @with_keep_date(kept_until) catch refusal { return refusal }
+  none
+}
+
+pub proof fn refused_keep_dates_name_nobody(
+  a: MaskedDiary,
+  b: MaskedDiary,
+  swap: Swap,
+  kept_until: Date?,
+) {
+  require are_twins(a, b, swap) and a.diary.marks?.orchestra == a.orchestra
+
+  claim identical(a.refusal_of_keep_date(kept_until), b.refusal_of_keep_date(kept_until))
+
+  if a.diary.marks is some(marks) {
+    diary.same_obstacle_to_keeping(swap, a.diary, b.diary, Marks { ..marks, kept_until })
+  }
+}
+
+pub proof fn warnings_name_nobody(a: MaskedDiary, b: MaskedDiary, swap: Swap, day: Date) {
+  require are_twins(a, b, swap)
+
+  claim a.diary.will_erase(a.orchestra, day) == b.diary.will_erase(a.orchestra, day)
+
+  diary.same_gaps(swap, a.diary, b.diary, a.orchestra, a.orchestra)
+}
