@@ -20,6 +20,17 @@ pub fn Diary.send(self, id: Str, today: Date) -> Diary fails Obstacle {
     @bookings.get(id)?.orchestra == marks.orchestra and still_keeps(result.marks, marks)
   }
 
+  // A loan whose turn it is can be sent, once the set is back and no other's marks are protected.
+  claim if @bookings.get(id) is some(loan) {
+    succeeds
+      == (@out is none
+        and today <= loan.terms.until
+        and (@marks is not some(marks)
+          or marks.orchestra == loan.orchestra
+          or not marks.is_protected(today))
+        and every _, other in @bookings { loan.terms.from <= other.terms.from })
+  }
+
   // The forecast comes true: the loan finds the marks that it was to.
   claim if succeeds and @bookings.get(id) is some(loan) { @will_carry(@marks, loan.terms.from) }
   claim if succeeds and @bookings.get(id) is some(loan) and @marks is some(marks) {
@@ -56,6 +67,13 @@ pub fn Diary.take_back(self, is_marked: Bool, today: Date) -> Diary {
   claim result.out is none and (result.marks is not none) == is_marked
   claim keeps_promises(self, result, today)
   claim if is_marked { result.marks?.orchestra == @marks?.orchestra }
+  claim if is_marked {
+    result.marks?.kept_until == @marks?.kept_until and result.marks?.made_on == today
+  }
+
+  claim every id: Text {
+    result.bookings.get(id) == if @out == id { none } else { @bookings.get(id) }
+  }
 
   var bookings = copy @bookings
   _ = bookings.swap_remove(@out else never)
@@ -97,6 +115,13 @@ pub fn Diary.without_marks(self) -> Diary fails Obstacle {
 // For marks that the library chooses to rub out.
 pub fn Diary.cleaned(self, today: Date) -> Diary fails Obstacle {
   claim if succeeds and @marks is some(marks) { not marks.is_protected(today) }
+
+  // Nor are they rubbed out if their orchestra is booked to get them back.
+  claim if succeeds {
+    every _, loan in @bookings {
+      loan.orchestra != @marks?.orchestra or @goes_elsewhere(loan.orchestra, none, loan.terms.from)
+    }
+  }
 
   if @marks is some(marks) and marks.is_protected(today) {
     fail Obstacle.protected(marks.kept_until else never)

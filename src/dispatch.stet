@@ -15,6 +15,19 @@ import ./state { Loan, State }
 pub data Parcel { loan: Status, erases: NamedMarks?, days_early: Int, problem: Text? }
 
 pub fn parcel_for(db: State, librarian: Viewer, id: Str, today: Date) -> Parcel? {
+  // It names the marks in the loan's set, unless there are none or they're the borrower's own.
+  claim if succeeds
+      and result is some(shown)
+      and db.loan_at(id) is some(loan)
+      and loan.set is some(set) {
+    if db.diary_at(set).marks is some(marks) and marks.orchestra != loan.orchestra {
+      shown.erases?.marks == marks
+        and shown.erases?.orchestra_name == db.orchestra_at(marks.orchestra)?.name
+    } else {
+      shown.erases is none
+    }
+  }
+
   loan = access.loan(db, librarian, id)
   if loan.stage is not :booked { return none }
 

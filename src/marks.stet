@@ -30,6 +30,10 @@ pub data MarksReport {
 
 // The surviving marks are read from the diaries each time, so there's no copy to go stale.
 export query report(user: User, db: State, now: Now, orchestra: Text? = none) -> MarksReport {
+  claim if succeeds {
+    every own in result.surviving { db.diary_at(own.set).marks?.orchestra == result.orchestra }
+  }
+
   viewer = access.viewer(db, user)
   id = access.acting_for(db, viewer, orchestra)
   MarksReport {
@@ -41,6 +45,10 @@ export query report(user: User, db: State, now: Now, orchestra: Text? = none) ->
 }
 
 fn surviving(db: State, viewer: Viewer, orchestra: Str) -> List<OwnMarks> {
+  claim if succeeds {
+    every own in result { db.diary_at(own.set).marks?.orchestra == orchestra }
+  }
+
   var found = List<OwnMarks>()
   for set in db.sets.all().keys() {
     survival = masked.open(db, viewer, orchestra, set).own_marks() else continue

@@ -16,6 +16,7 @@ pub check MaskedDiary { set: Text, pub readonly orchestra: Text, diary: Diary }
 
 pub fn open(db: State, viewer: Viewer, orchestra: Str, set: Str) -> MaskedDiary {
   claim if succeeds { viewer.is_librarian or viewer.orchestra == result.orchestra }
+  claim if succeeds { result.orchestra == orchestra and result.set == set }
   claim if succeeds { identical(result.diary, db.diary_at(result.set)) }
 
   if viewer.is_librarian or viewer.orchestra == orchestra {
@@ -54,6 +55,13 @@ pub fn MaskedDiary.own_marks(self) -> Survival? {
   claim if result?.erased_on is some(day) {
     any _, booking in @diary.bookings {
       booking.orchestra != @orchestra and booking.terms.from == day
+    }
+  }
+
+  // Marks are only said to be held for a loan of theirs that nobody else comes before.
+  claim if result?.held_for is some(day) {
+    not @diary.goes_elsewhere(@orchestra, none, day) and any _, booking in @diary.bookings {
+      booking.orchestra == @orchestra and booking.terms.from == day
     }
   }
 

@@ -24,6 +24,10 @@ pub data ShownSet {
 }
 
 pub fn named(db: State, librarian: Viewer, marks: Marks) -> NamedMarks {
+  claim if succeeds {
+    result.marks == marks and db.orchestra_at(marks.orchestra)?.name == result.orchestra_name
+  }
+
   NamedMarks { orchestra_name: access.orchestra(db, librarian, marks.orchestra).name, marks }
 }
 
