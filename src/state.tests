@@ -6,12 +6,13 @@ import ./diary { booked, marked, on, terms }
 const librarian = "lena"
 
 // Returns the name of the rule that stops `user_id` from making this edit on 1 April. Ann works for
-// Brno and Bo for Zlín, and there's one set, whose diary starts as `start`.
+// Brno and Bo for Zlín, and there's one set, whose diary starts as `start`. Plzeň once lost marks.
 fn broken_rule(user_id: Str, start: Diary = Diary {}, make_edit: fn(edit State)) -> Text? {
   var before = State {}
   before.memberships.put("ann", "brno")
   before.memberships.put("bo", "zlin")
   write_diary(edit before, start)
+  write_erasure(edit before, "plzen")
 
   rank = if user_id == librarian { Role.staff.rank() } else { Role.member.rank() }
   var after = copy before, tx = saved_state.fake_tx(user_id, on("04-01").start_of_day(), rank)
@@ -49,6 +50,8 @@ test "only librarians keep the records" {
 
   orchestra = Private("zlin", Orchestra { name: "Zlín" })
   expect broken_rule("ann", db => db.orchestras.put("zlin", orchestra)) == rule
+  expect broken_rule("ann", db => db.sets.put("a", PartSet { work: "asrael", label: "A" })) == rule
+  expect broken_rule("ann", db => write_erasure(edit db, "brno")) == rule
 }
 
 test "protected marks aren't lent to another orchestra" {
@@ -102,6 +105,7 @@ test "marks never vanish without a record" {
     db => write_diary(edit db, each(Diary {}, marked("zlin"))),
   ) == rule
   expect broken_rule(librarian, marked("brno"), db => db.diaries.remove("a")) == rule
+  expect broken_rule(librarian, db => db.erasures.remove(("plzen", "1"))) == rule
   expect broken_rule(librarian, marked("brno"), db => {
     write_diary(edit db, Diary {})
     write_erasure(edit db, "zlin")
