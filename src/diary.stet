@@ -114,24 +114,7 @@ fn later(a: Date?, b: Date?) -> Date? {
 pub fn Diary.marks_on(self, day: Date) -> Marks? {
   claim @will_carry(result, day)
 
-  earlier = @bookings.values().filter(booking => booking.terms.from < day)
-  prove every i in 0..earlier.size {
-    every j in 0..i { earlier[j].terms.from != earlier[i].terms.from }
-  }
-
-  in_order = earlier.sorted_by(booking => booking.terms.from)
-  prove every _, booking in @bookings {
-    if booking.terms.from < day { in_order.has(booking) }
-  }
-
-  prove every booking in in_order {
-    booking.terms.from < day and any _, other in @bookings { other == booking }
-  }
-
-  prove every i in 0..in_order.size {
-    every j in 0..i { in_order[j].terms.from < in_order[i].terms.from }
-  }
-
+  in_order = @bookings_before(day)
   var marks = copy @marks
   for at, booking in in_order {
     invariant @will_carry(marks, start_of(in_order, at, day))
@@ -141,6 +124,26 @@ pub fn Diary.marks_on(self, day: Date) -> Marks? {
   }
 
   marks
+}
+
+fn Diary.bookings_before(self, day: Date) -> List<Booking> {
+  claim every _, booking in @bookings { day <= booking.terms.from or result.has(booking) }
+  claim every booking in result {
+    booking.terms.from < day and any _, other in @bookings { other == booking }
+  }
+
+  claim every i in 0..result.size {
+    every j in 0..i { result[j].terms.from < result[i].terms.from }
+  }
+
+  earlier = @bookings.values().filter(booking => booking.terms.from < day)
+
+  // No two start on the same day, so the order is strict.
+  prove every i in 0..earlier.size {
+    every j in 0..i { earlier[j].terms.from != earlier[i].terms.from }
+  }
+
+  earlier.sorted_by(booking => booking.terms.from)
 }
 
 fn Diary.finds_own_marks(self, booking: Booking) -> Bool {
@@ -190,7 +193,7 @@ pub fn Diary.book(self, id: Str, booking: Booking, today: Date) -> Diary fails O
     only_touches(booking.orchestra, self, result)
   }
 
-  // Nothing else is refused.
+  // A set that's free is never refused, and nor are new dates that fit and cut nobody off.
   claim if not @bookings.has(id) { succeeds == @is_free_for(booking, today) }
   claim if @bookings.has(id) and @with_booking(id, booking) returns moved {
     succeeds == nobody_cuts_in(self, moved)

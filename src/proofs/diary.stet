@@ -30,6 +30,7 @@ proof fn carries_on(diary: Diary, found: Marks?, loan: Booking, day: Date) {
   }
 }
 
+// Sending moves a keep date from the first booking to the marks, where it counts for just as much.
 proof fn same_forecast_once_sent(was: Diary, now: Diary, id: Str, marks: Marks?, day: Date) {
   require was.bookings.get(id) is some(waiting)
     and now.bookings.get(id) is some(holder)
@@ -110,6 +111,7 @@ proof fn same_forecast_once_sent(was: Diary, now: Diary, id: Str, marks: Marks?,
   }
 }
 
+// Going day by day comes to the same as the tests that `Diary.book` makes.
 proof fn free_means_room(diary: Diary, wanted: Booking, today: Date) {
   claim diary.is_free_for(wanted, today)
     == (not diary.is_withdrawn
@@ -117,18 +119,6 @@ proof fn free_means_room(diary: Diary, wanted: Booking, today: Date) {
       and respects(wanted, diary.marks)
       and (every _, loan in diary.bookings { can_share(wanted, loan) })
       and not diary.is_awaited(wanted))
-
-  prove every _, loan in diary.bookings { never_meet(wanted, loan) == can_share(wanted, loan) } by {
-    sharing_means_never_meeting(wanted, loan)
-  }
-}
-
-// Two loans that meet at all do so on the first day of one of them.
-proof fn sharing_means_never_meeting(a: Booking, b: Booking) {
-  claim never_meet(a, b) == can_share(a, b)
-
-  day = if a.terms.from < b.terms.from { b.terms.from } else { a.terms.from }
-  prove can_share(a, b) or (a.keeps_from(b.orchestra, day) and b.keeps_from(a.orchestra, day))
 }
 
 // A loan makes no difference to what it finds itself, and doesn't find another's protected marks.

@@ -159,6 +159,7 @@ proof fn stays_out(was: Diary, now: Diary, id: Str, booking: Booking, after: Dat
   }
 }
 
+// A new booking cuts a loan off just when the set is waiting for that loan's orchestra.
 proof fn awaited_means_cut_off(was: Diary, now: Diary, id: Str, booking: Booking) {
   require is_booked_as(was, now, id, booking)
 
