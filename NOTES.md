@@ -7,7 +7,11 @@
 - **How far ahead may marks be kept?** The brief sets no limit. No date may be more than five years
   ahead, so that a slip of the keyboard can't lock a set away for a century.
 - **May an orchestra see when a set is wanted by others?** It's never told who. It is told the day
-  on which its own marks are due to be erased, and why its own set isn't free, with the date.
+  on which its own marks are due to be erased, and why its own set isn't free, with the date. By
+  trying dates it could also tell that a set is being held for a returning orchestra.
+- **Does a booking that was never collected still count?** It does until it's canceled, since its
+  dates can still be changed. So a later loan is shown as erasing that orchestra's marks, and the
+  marks that are really there are named again before the set is sent.
 - **What if protected marks are lost all the same?** The librarian can record an accident, or that
   the marks were entered by mistake, since otherwise erased marks would be shown as available. That
   frees the set, and the orchestra is told.
@@ -48,7 +52,7 @@ Who may see and do what:
 - From the day that a set is sent, it counts as carrying its borrower's marks. If it comes back with
   none, their protection ends.
 - Once a loan is booked, its orchestra can change only its keep date. A librarian can change any of
-  its dates until it's sent, and after that only its last day.
+  its dates until it's sent, within rule 6, and after that only its last day.
 - Borrowing a set again never shortens the protection that its marks already have.
 - A set can be sent early if it's free, and the loan then starts that day. Its bookings are sent in
   order, so one that was never collected has to be canceled first.

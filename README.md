@@ -15,7 +15,7 @@ NOTES.md has the rules and the open questions.
 
 It needs Node 22.15 or later, and prints the mail that it would send. Sign in as the head librarian, add an orchestra, a work and a set, and invite someone at People. Anyone can also join by themselves, and then waits to be linked to an orchestra. Any head librarian can demote or disable another.
 
-Start reading at src/diary.stet, which is one set's marks and bookings, and src/offers.stet, which ranks the sets. src/rules.stet holds every change to the rules, and src/access.stet and src/masked.stet say who sees what. The screens are in site/src/.
+Start reading at src/diary.stet, which is one set's marks and bookings, and src/offers.stet, which ranks the sets. src/forecast.stet says what "free" and "will carry" mean in their claims, and src/proofs/ has only lemmas. src/rules.stet holds every change to the rules, and src/access.stet and src/masked.stet say who sees what. The screens are in site/src/.
 
 ## What's proved, and what's only tested
 
@@ -23,14 +23,19 @@ Start reading at src/diary.stet, which is one set's marks and bookings, and src/
 |-|-|-|
 | A set isn't lent to another orchestra while its marks are protected | No mutation sends a set to another orchestra while the marks that it's recorded as carrying are protected. No booking falls on a day when another's marks are to be kept. A booking's keep date protects its marks once it's sent | Working out the day in Prague |
 | A set isn't with two orchestras at once | No mutation sends a set that hasn't come back. No two of its bookings share a day | That the loans which people see match those bookings, which is also checked on every change |
-| Erased marks aren't shown as available | A set that's sent is recorded as carrying its borrower's marks, and no others. A set counts as having an orchestra's marks just when its record says so, and is only offered as theirs if no other orchestra is booked first. Marks that go leave a record | Getting those answers onto the screens and into mail |
-| The order of proposals | Sets are ranked own, clean, and then by when their protection ended, with those that aren't free last | Which of those a set will be on the loan's first day |
-| Orchestras can't see who else has rented or marked a set | Only five listed functions can open a private row. The one for loans and orchestras opens only the caller's own, unless they're a librarian | That no reply gives a name away. Tests compare an orchestra's replies in two worlds that differ only in who the other one is |
+| Nobody is booked in between an orchestra's marks and its next loan | For every mutation, whether the marks are in the set or are to be made in an earlier loan. A diary also refuses to clean marks that a loan is waiting for | That a librarian's cleaning meets that refusal |
+| Erased marks aren't shown as available | A set that's sent is recorded as carrying its borrower's marks, and no others. An orchestra's report only lists sets that are recorded as having its marks, and a set is only offered as theirs if no other orchestra is booked first. Marks that go leave a record | The catalog, an orchestra's outlook, and what that record says |
+| The librarian sees whose marks a loan would erase | Each free choice has the marks that the set will carry on the loan's first day if every earlier booking goes ahead, with their orchestra's name and keep date. A set is only booked if that's what the librarian saw. Sending one loan doesn't change what a later one is to find. A parcel names any other orchestra's marks that are in the set now | That a set is only sent if the librarian saw those marks, and that their orchestra is said to be asking too |
+| The order of proposals | Every set of the work that's in stock is listed: own, clean, and then by when their protection ended, with those that aren't free last. A set that the loan doesn't have yet is offered just when it's free, and if any is free for a request, the best is proposed | Ties, the offer of a set that the loan already has, and getting the proposal onto the desk |
+| An orchestra is warned when a loan is due to erase its marks | A diary finds just the marks that its bookings will erase, and sending erases no others | That each change mails the new ones |
+| Orchestras can't see who else has rented or marked a set | Only five listed functions can open a private row. The one for loans and orchestras opens only the caller's own, unless they're a librarian. The one for a set gives an orchestra the same marks, offers and refusals if any two others change places | That whole replies and mail give nothing away. Tests compare them in two worlds, through a season in which two other orchestras change places |
 | Only an orchestra shortens its marks' protection | For every mutation, while the marks are recorded as being in the set | |
 | Orchestras can't lend sets, or change the records or another's loans | For every mutation | |
-| Nobody is booked in between an orchestra's marks and its next loan | | All of it |
+| What's allowed is accepted | A diary accepts a booking, new dates, a keep date or a sending whenever the rules allow it | That the mutations and queries around it don't refuse |
 
-Nothing about the page or the mail is proved. Scenes test them, along with races, stale screens, lost replies and crashes, and src/random_days.tests plays random weeks against a model of the shelves.
+The proofs cover calls that return, and the changes that this build makes. That only a librarian sets someone else's name is checked on every change, and isn't proved. Nothing checks what a librarian types in a note or a reply, or what the timing of a reply gives away.
+
+Nothing about the page or the delivery of mail is proved. Scenes test them, along with races, stale screens, lost replies and crashes. In src/random_days.tests, three orchestras and a librarian try every change to loans and marks for some weeks, and each refusal, proposal, report and warning has to be what the plain model in src/shelves.tests says.
 
 ## Stet's parts
 The page uses the starter's look, data_table, combobox, dialog, menus, toasts, tooltips and icons. The desk's trays and a loan's choice of sets aren't data tables, since each is a short list of decisions in an order that mustn't be changed. The desk doesn't use tabs, so that nothing overdue is out of sight. There's no part for charts, so the calendar is drawn by hand.
