@@ -7,6 +7,7 @@ import ./people
 import ./reset
 import ./roles { Role }
 import ./catalog
+import ./loans
 
 // Returns someone whom the admin has invited, and their account's id.
 pub fn invited(name: Str, role: Role = :member, orchestra: Text? = none) -> (TestClient, Text) {
@@ -114,5 +115,16 @@ test "nobody can link themselves to an orchestra" with scenarios {
     (brno, (ann, ann_id)) = (add_orchestra(signed_in("admin"), "Brno"), invited("ann"))
     linking = Server.people.link(ann_id, Seen.of(none), brno)
     expect ann.send(linking) fails e and e.kind is :forbidden
+  })
+}
+
+test "a librarian can't link themselves, and so stay in an orchestra once they're demoted"
+    with scenarios {
+  play(() => {
+    (admin, (lena, id)) = (signed_in("admin"), invited("lena", :staff))
+    linking = Server.people.link(id, Seen.of(none), add_orchestra(admin, "Brno"))
+    expect lena.send(linking) fails e and e.kind is :forbidden
+    admin.send(Server.people.set_role(id, :member))
+    expect lena.send(Server.loans.list()) fails e and e.kind is :forbidden
   })
 }
