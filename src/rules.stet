@@ -38,6 +38,14 @@ pub State is saved_state.Stored {
       tx.keeps_rule("only librarians keep the records", are_records_unchanged or is_librarian)
     proved require kept_records
 
+    // A link outlasts a role, so it could be used to keep access after a demotion.
+    is_linked_from_above = memberships.all_changes(before.memberships, (id, _, _) => {
+      rank = tx.members.get(id)?.role else Role.member.rank()
+      id != tx.user_id and (rank < tx.role or tx.role >= Role.admin.rank())
+    })
+
+    tx.guard_rule("people are only linked by someone above them", is_linked_from_above)
+
     only_own_loans = loans.all_changes(before.loans, (_, was, now) => {
       (was is none or was?.owner == own_orchestra)
         and now is some(row)

@@ -54,6 +54,22 @@ test "only librarians keep the records" {
   expect broken_rule("ann", db => write_erasure(edit db, "brno")) == rule
 }
 
+test "people are only linked by someone above them" {
+  (rank, their_rank) = (each(Role.staff, Role.admin).rank(), each(0..=Role.admin.rank()))
+  var tx = saved_state.fake_tx(librarian, on("04-01").start_of_day(), rank)
+  theirs = members.add_account(edit tx, "cy@example.com", members.no_password(), database).id
+  members.set_role(edit tx, theirs, their_rank, members.allowed_by_app(), database)
+
+  id = each(theirs, librarian)
+  var linked = State {}
+  linked.memberships.put(id, "brno")
+  (before, after) = each((State {}, linked), (linked, State {}))
+  saved_state.run_rules(before, after, edit tx)
+  is_allowed = id == theirs and (their_rank == 0 or rank == Role.admin.rank())
+  expect tx.broken_rule.map(broken => "{broken.text()}")
+    == if is_allowed { none } else { some("people are only linked by someone above them") }
+}
+
 test "protected marks aren't lent to another orchestra" {
   (keep, rule) =
     each(("03-31", none), ("04-01", some("protected marks aren't lent to another orchestra")))
