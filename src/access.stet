@@ -2,6 +2,7 @@
 // test the user themselves.
 import calls
 import server/backend { Staff, Tx, User }
+import server/members { Member }
 import server/private_rows { Private }
 import ./diary { Diary }
 import ./roles { Role }
@@ -14,6 +15,11 @@ pub fn is_librarian(user: User) -> Bool { user.role >= Role.staff.rank() }
 
 pub fn is_newcomer(db: State, user: User) -> Bool {
   not is_librarian(user) and not db.memberships.has(user.id)
+}
+
+pub fn may_change(staff: Staff, member: Member) -> Bool {
+  member.role < staff.role
+    or (member.role == staff.role and staff.role >= Role.admin.rank() and member.id != staff.id)
 }
 
 pub fn viewer(db: State, user: User) -> Viewer { viewer_for(db, user.id, user.role) }

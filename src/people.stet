@@ -60,10 +60,7 @@ export query list(staff: Staff) -> List<Person> {
       introduction: db.introductions.get(member.id),
       is_invited: member.invited,
       is_disabled: member.disabled,
-      may_change: member.role < staff.role
-        or (member.role == staff.role
-          and staff.role >= Role.admin.rank()
-          and member.id != staff.id),
+      may_change: access.may_change(staff, member),
     }
   })
 }
@@ -77,7 +74,11 @@ export mutation link(
   seen: Seen<Text?>,
   orchestra: Text?,
 ) {
-  if tx.members.get(id) is none { fail calls.not_found("That account has been removed.") }
+  member = tx.members.get(id) else fail calls.not_found("That account has been removed.")
+  if not access.may_change(staff, member) {
+    fail calls.forbidden("You aren't allowed to change that account.")
+  }
+
   seen.check_unchanged(db.memberships.get(id))
   set_orchestra(edit db, staff, id, orchestra)
   tx.withhold_stored_responses(id)

@@ -52,7 +52,10 @@ test "staff can't give a role, or change their equals or an admin" with scenario
     ((ann, _), _) = (invited("ann", :staff), invited("bo", :staff))
     inviting = Server.people.invite("cy", "cy@example.com", :staff)
     expect ann.send(inviting) fails e and e.kind is :forbidden
+    brno = add_orchestra(ann, "Brno")
     for person in ann.send(Server.people.list()) {
+      linking = Server.people.link(person.id, Seen.of(none), brno)
+      expect ann.send(linking) fails e and e.kind is :forbidden
       expect ann.send(Server.people.set_disabled(person.id, true)) fails e and e.kind is :forbidden
     }
   })
