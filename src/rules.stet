@@ -79,7 +79,8 @@ pub State is saved_state.Stored {
     proved require kept_turns
 
     keeps_dates = every_diary_change(before, after, (was, now) => {
-      diary.keeps_protection(was, now, today) or was.marks?.orchestra == own_orchestra
+      diary.keeps_protection(was, now, today)
+        or (was.marks?.orchestra == own_orchestra and not is_librarian)
     })
 
     kept_dates = tx.keeps_rule("only an orchestra shortens its own protection", keeps_dates)

@@ -7,10 +7,12 @@ const librarian = "lena"
 
 // Returns the name of the rule that stops `user_id` from making this edit on 1 April. Ann works for
 // Brno and Bo for Zlín, and there's one set, whose diary starts as `start`. Plzeň once lost marks.
+// The librarian is still linked to Brno, from before she was promoted.
 fn broken_rule(user_id: Str, start: Diary = Diary {}, make_edit: fn(edit State)) -> Text? {
   var before = State {}
   before.memberships.put("ann", "brno")
   before.memberships.put("bo", "zlin")
+  before.memberships.put(librarian, "brno")
   write_diary(edit before, start)
   write_erasure(edit before, "plzen")
 
