@@ -86,7 +86,9 @@ fn World.client(self, caller: Caller) -> TestClient {
 // A run can outlast a session, so everyone signs in each morning.
 fn World.next_day(edit self) {
   wait(24h)
-  @model.today = @in_days(1)
+  known = @model.dangers()
+  @model.begin_day(@in_days(1))
+  @expect_warnings(known)
   @librarian = signed_in("admin")
   for edit customer in @customers { customer.client = signed_in(customer.person) }
   @check_screens()
@@ -260,9 +262,13 @@ fn World.attempt(edit self, action: Action) {
 
   expect reply.status() == 200
   @done.push(action.name)
-  @warnings.append(@model.dangers().filter(danger => not known.has(danger)))
+  @expect_warnings(known)
   @check_promises(action)
   @check_screens()
+}
+
+fn World.expect_warnings(edit self, known: [Warning]) {
+  @warnings.append(@model.dangers().filter(danger => not known.has(danger)))
 }
 
 // Whatever the rules are, an orchestra that's told that it will get its own marks does get them,
@@ -288,6 +294,7 @@ fn World.check_promises(edit self, action: Action) {
 
 fn World.check_screens(self) {
   wait(2s)  // for the mail
+  @check_marks_are_real()
   @check_desk()
   for hire in @open_hires().filter(hire => hire.stage is not :out) { @check_choices(hire) }
   for customer in @customers {
@@ -296,6 +303,26 @@ fn World.check_screens(self) {
     expect customer.client.send(Server.catalog.list())[0].has_own_marks
       == @model.sets.any((_, parts) => parts.pencil?.orchestra == customer.id)
     @check_mail(customer)
+  }
+}
+
+// Whatever the rules are, the marks that a loan is said to find are in the set, or are to be made
+// by a loan that can still be sent. This asks only the server.
+fn World.check_marks_are_real(self) {
+  stock = @librarian.send(Server.sets.of_work(@work))
+  for loan in @open_hires().map(hire => @librarian.send(Server.loans.one(hire.id))) {
+    for choice in @librarian.send(Server.lending.choices(loan.status.id)) {
+      owner = match choice.effect {
+        :own(_) | :own_to_come(_) => loan.orchestra_name
+        :erases(theirs) => theirs.orchestra_name
+        :clean | :unavailable(_) => continue
+      }
+
+      set = stock.first_where(it => it.id == choice.set) else panic("no such set")
+      expect set.marks?.orchestra_name == owner or set.bookings.any(it => {
+        it.loan != loan.status.id and it.orchestra_name == owner and @model.today <= it.terms.until
+      })
+    }
   }
 }
 

@@ -123,6 +123,17 @@ pub fn unprotected_after(marks: Marks) -> Date {
   [marks.made_on, marks.kept_until else marks.made_on].max() else never
 }
 
+// ## What happens overnight
+
+pub fn Shelves.begin_day(edit self, today: Date) {
+  @today = today
+  for _, edit hire in @hires {
+    if hire.stage is :booked and hire.dates.until < today {
+      hire = Hire { ..hire, stage: :requested, set: none }
+    }
+  }
+}
+
 // ## What people do
 // One that's refused may be left half done, so do it to a copy.
 
