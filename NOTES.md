@@ -9,9 +9,9 @@
 - **May an orchestra see when a set is wanted by others?** It's never told who. It is told the day
   on which its own marks are due to be erased, and why its own set isn't free, with the date. By
   trying dates it could also tell that a set is being held for a returning orchestra.
-- **Does a booking that was never collected still count?** It does until it's canceled, since its
-  dates can still be changed. So a later loan is shown as erasing that orchestra's marks, and the
-  marks that are really there are named again before the set is sent.
+- **What becomes of a booking that's never sent?** After its last day it gives up its set and its
+  keep date, and is a request again. The alternative is to hold the set until a librarian decides,
+  which would also cover a set that was posted with nobody pressing Send.
 - **What if protected marks are lost all the same?** The librarian can record an accident, or that
   the marks were entered by mistake, since otherwise erased marks would be shown as available. That
   frees the set, and the orchestra is told.
@@ -55,7 +55,9 @@ Who may see and do what:
   its dates until it's sent, within rule 6, and after that only its last day.
 - Borrowing a set again never shortens the protection that its marks already have.
 - A set can be sent early if it's free, and the loan then starts that day. Its bookings are sent in
-  order, so one that was never collected has to be canceled first.
+  order.
+- A booking that's still unsent at the end of its last day is a request again, and its orchestra
+  is mailed.
 - An overdue set can't be booked until it's back, or its loan is extended.
 - A request whose first day has passed is booked from today.
 - Only a set with no marks and no bookings can be withdrawn.

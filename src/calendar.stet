@@ -9,6 +9,9 @@ const years_ahead = 5
 
 pub fn day_at(now: Moment) -> Date { prague.to_local(now).date }
 
+// The first moment of the next day.
+pub fn end_of(day: Date) -> Moment? { prague.start_of_day(try day.plus_days(1)) }
+
 // An orchestra's own clock may be a day ahead or behind.
 export query today(_user: User, now: Now) -> Date { day_at(now) }
 

@@ -122,6 +122,14 @@ test "bookings are sent in order, once the set is back, and not after their last
   expect diary.send("04-01", on("04-10")).send("04-11", on("04-11")) fails e and e == :not_back
 }
 
+test "only a booking whose last day has passed counts as lapsed" {
+  diary = booked(booked(Diary {}, "brno", "04-01", "04-10"), "zlin", "04-11", "04-20")
+  expect only_drops_lapsed(diary, diary.cancel("04-01"), on("04-11"))
+  expect not only_drops_lapsed(diary, diary.cancel("04-01"), on("04-10"))
+  expect not only_drops_lapsed(diary, diary.cancel("04-11"), on("04-11"))
+  expect not only_drops_lapsed(diary, moved(diary, "04-01", "04-02", "04-10"), on("04-11"))
+}
+
 test "an overdue set can't be booked until its loan is extended" {
   sent = booked(Diary {}, "brno", "04-01", "04-10").send("04-01", on("04-01"))
   in_june = Booking { orchestra: "zlin", terms: terms("06-01", "06-10") }

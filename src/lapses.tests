@@ -1,12 +1,14 @@
-import server/scenarios { wait }
+import server/scenarios { checkpoint, kill, start, wait }
 import ./diary { on, terms }
+import ./dispatch { send_loan }
 import ./fixture { open_library }
 import ./lending { book_set, choice_of }
 import ./loans { Dates }
 import ./main { play }
 import ./marks { change_keep }
+import ./news { mail_to, warning }
 import ./outlook { Outlook }
-import ./requests { request }
+import ./requests { redate, request, status }
 
 with scenarios
 
@@ -27,5 +29,50 @@ test "a booking that was never sent doesn't stand between an orchestra and its m
 
     change_keep(library.ann, set, library.brno, none, "06-30")
     expect library.set(set).marks?.marks.kept_until == on("06-30")
+  })
+}
+
+test "a booking lasts until midnight in Prague, and is then a request that can be booked again" {
+  play(() => {
+    library = open_library()
+    (set, id) = (library.clean_set("A"), request(library, library.bo, "03-01", "03-01"))
+    book_set(library, id, set)
+    wait(13h + 55m)
+    expect status(library.bo, id).stage is :booked
+
+    since = checkpoint()
+    wait(5m)
+    expect status(library.bo, id).stage is :requested and library.set(set).bookings.is_empty()
+    expect mail_to("bo", since) == [
+      "We didn't send you set A of Asrael for 1 Mar 2027, so that loan no longer holds the set or keeps any marks in it. If you still need the work, change the dates of your request.",
+    ]
+
+    redate(library.bo, id, "03-02", "03-09")
+    book_set(library, id, set)
+    send_loan(library, id)
+  })
+}
+
+test "bookings that lapsed while the server was down are released, but not a loan that's out" {
+  play(() => {
+    library = open_library()
+    set = library.clean_set("A")
+    ids = [
+      ("03-01", library.ann),
+      ("03-02", library.bo),
+      ("03-03", library.bo),
+      ("06-01", library.bo),
+    ].map(((day, who)) => request(library, who, day, day))
+    for id in ids { book_set(library, id, set) }
+    send_loan(library, ids[0])
+    wait(1m)
+    kill()
+    since = checkpoint()
+    wait(96h)
+    start([])
+
+    expect mail_to("ann", since).has(warning("A", on("06-01")))
+    expect ids.map(id => status(library.librarian, id).stage)
+      == [:out, :requested, :requested, :booked]
   })
 }

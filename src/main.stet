@@ -13,6 +13,7 @@ import server/http
 import server/private_rows
 import server/saved_state
 import ./access
+import ./lapses
 import ./masked
 import ./people
 import ./reminders
@@ -22,6 +23,7 @@ import ./state { database }
 // These are the only ways to look inside a private row. This doesn't cover a copy of one.
 claim never uses private_rows.read_as except [
   access.open,
+  lapses.release,
   masked.open,
   reminders.remind,
   state.State.rules,

@@ -38,6 +38,15 @@ pub fn loan_changed(db: State, edit tx: Tx, id: Str, loan: Loan) {
   })
 }
 
+pub fn booking_lapsed(db: State, edit tx: Tx, id: Str, loan: Loan) {
+  (set, days) = (set_name(db, loan.set else ""), dates.span(loan.terms.from, loan.terms.until))
+  notices.tell(db, edit tx, loan.orchestra, Notice {
+    subject: "Your loan of {title_of(db, loan.work)}",
+    text: "We didn't send you {set} for {days}, so that loan no longer holds the set or keeps any marks in it. If you still need the work, change the dates of your request.",
+    loan: id,
+  })
+}
+
 pub fn protection_ending(db: State, edit tx: Tx, orchestra: Str, set_id: Str, last_day: Date) {
   set = set_name(db, set_id)
   notices.tell(db, edit tx, orchestra, Notice {

@@ -12,6 +12,15 @@ pub fn only_touches(orchestra: Text?, was: Diary, now: Diary) -> Bool {
     )
 }
 
+// Nothing changes, except that bookings whose last day has passed may go.
+pub fn only_drops_lapsed(was: Diary, now: Diary, today: Date) -> Bool {
+  now.out == was.out
+    and now.is_withdrawn == was.is_withdrawn
+    and now.marks == was.marks
+    and now.bookings.all((id, booking) => was.bookings.get(id) == booking)
+    and was.bookings.all((id, booking) => now.bookings.has(id) or booking.terms.until < today)
+}
+
 pub fn spares_protected_marks(was: Diary, now: Diary, today: Date) -> Bool {
   marks = was.marks else return true
   holder = now.holder() else return true

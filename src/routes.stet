@@ -7,6 +7,7 @@ import ./calendar
 import ./catalog
 import ./desk
 import ./dispatch
+import ./lapses
 import ./lending
 import ./loans
 import ./marks
@@ -46,6 +47,7 @@ pub fn add(edit router: backend.Router) {
   backend.add_sign_out(edit router, database)
   router.background(() => account_mail.send_codes(database))
   router.background(() => account_mail.send_links(database))
+  router.background(() => lapses.run())
   router.background(() => notices.deliver_all())
   router.background(() => reminders.run())
 }

@@ -24,6 +24,7 @@ pub State is saved_state.Stored {
     is_librarian = tx.role >= Role.staff.rank()
     own_orchestra = before.memberships.get(tx.user_id)
     today = calendar.day_at(tx.now)
+    is_unattended = tx.user_id == ""  // All that such a change may do is release a lapsed booking.
 
     only_own_name = names.all_changes(before.names, (member_id, _, _) => member_id == tx.user_id)
       and introductions.all_changes(before.introductions, (id, _, _) => id == tx.user_id)
@@ -47,17 +48,21 @@ pub State is saved_state.Stored {
     tx.guard_rule("people are only linked by someone above them", is_linked_from_above)
 
     only_own_loans = loans.all_changes(before.loans, (_, was, now) => {
-      (was is none or was?.owner == own_orchestra)
-        and now is some(row)
-        and row.owner == own_orchestra
+      ((was is none or was?.owner == own_orchestra)
+          and now is some(row)
+          and row.owner == own_orchestra)
+        or (is_unattended and is_release(was, now, today))
     })
 
     kept_loans =
       tx.keeps_rule("an orchestra only changes its own loans", only_own_loans or is_librarian)
     proved require kept_loans
 
-    only_own_bookings =
-      every_diary_change(before, after, (was, now) => diary.only_touches(own_orchestra, was, now))
+    only_own_bookings = every_diary_change(before, after, (was, now) => {
+      diary.only_touches(own_orchestra, was, now)
+        or (is_unattended and diary.only_drops_lapsed(was, now, today))
+    })
+
     kept_bookings = tx.keeps_rule(
       "an orchestra can't lend a set, or change another's booking or marks",
       only_own_bookings or is_librarian,
@@ -118,6 +123,11 @@ pub State is saved_state.Stored {
       loans_agree and diaries_agree,
     )
   }
+}
+
+fn is_release(was: Private<Loan>?, now: Private<Loan>?, today: Date) -> Bool {
+  loan = inside(was) else return false
+  loan.has_lapsed(today) and inside(now) == loan.unbooked() and now?.owner == loan.orchestra
 }
 
 fn every_diary_change(before: State, after: State, rule: fn(Diary, Diary) -> Bool) -> Bool {

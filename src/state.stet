@@ -68,15 +68,20 @@ pub fn Loan.booking_on(self, today: Date) -> Booking? {
   Booking { orchestra: @orchestra, terms: Terms { ..@terms, from } }
 }
 
+pub fn Loan.has_lapsed(self, today: Date) -> Bool { @stage is :booked and @terms.until < today }
+pub fn Loan.unbooked(self) -> Loan { Loan { ..self, stage: :requested, set: none } }
+
 pub fn Loan.sealed(self) -> Private<Loan> { Private(@orchestra, self) }
 
-// Any query can read an index, so neither of these says which work or set a loan is of.
-pub data LoanIndexes { orchestra: store.Index<Text>, open: store.Index<Text> }
+// Any query can read an index, so none of these says which work or set a loan is of.
+pub data LoanIndexes { orchestra: store.Index<Text>, open: store.Index<Text>, lapses: store.Due }
 
 pub LoanIndexes is store.Indexes<Text, Private<Loan>> {
   fn add_keys(edit self, _id: Text, stored: Private<Loan>) {
     @orchestra.add(stored.owner)
     if stored.read_for_index(@open).stage is :requested | :booked | :out { @open.add(stored.owner) }
+    loan = stored.read_for_index(@lapses)
+    if loan.stage is :booked { @lapses.add(calendar.end_of(loan.terms.until)) }
   }
 }
 

@@ -165,6 +165,31 @@ test "an orchestra can't lend a set, or change another's booking or marks" {
     == "an orchestra can't lend a set, or change another's booking or marks"
 }
 
+test "with nobody behind it, a change only releases a booking whose last day has passed" {
+  (own_loans, own_bookings) = (
+    "an orchestra only changes its own loans",
+    "an orchestra can't lend a set, or change another's booking or marks",
+  )
+
+  (who, today) = (each("", "bo"), on(each("04-10", "04-11")))
+  (stage, left) =
+    (each(Stage.requested, :canceled), each(marked("brno"), marked("brno", keep: "06-30")))
+  var before = State {}, tx = saved_state.fake_tx(who, today.start_of_day())
+  write_diary(edit before, booked(marked("brno"), "brno", "04-01", "04-10"))
+  write_loan(edit before, "brno", :booked)
+
+  var after = copy before
+  write_diary(edit after, left)
+  write_loan(edit after, "brno", stage)
+  saved_state.run_rules(before, after, edit tx)
+  broken = tx.broken_rule.map(rule => "{rule.text()}")
+  if who != "" or today == on("04-10") or stage is :canceled {
+    expect broken == own_loans
+  } else {
+    expect broken == if left == marked("brno") { none } else { some(own_bookings) }
+  }
+}
+
 test "a set's diary has just its booked and sent loans" {
   (for_brno, rule) =
     (booked(Diary {}, "brno", "04-01", "04-10"), "a set's diary has just its booked and sent loans")
