@@ -4,7 +4,7 @@ import ./catalog { add_work }
 import ./diary { on }
 import ./dispatch { return_loan, send_loan }
 import ./fixture { open_library }
-import ./lending { book_set }
+import ./lending { book_set, choice_of }
 import ./main { play }
 import ./requests { request }
 
@@ -39,6 +39,20 @@ test "a keep date can't have passed, or take away another orchestra's booking" {
     expect change_keep(library.ann, set, library.brno, none, "06-01") fails e
       and e.message == "The set is booked from 1 Jun 2027, so marks can't be kept that long."
     change_keep(library.ann, set, library.brno, none, "05-31")
+  })
+}
+
+test "a protection that's given up counts as ending then, and not when the marks were made" {
+  play(() => {
+    library = open_library()
+    given_up = library.marked_set("A", library.brno, keep: "12-31")
+    _ = library.marked_set("B", library.brno, keep: "02-01")
+    change_keep(library.ann, given_up, library.brno, "12-31", none)
+
+    id = request(library, library.bo, "03-01", "03-10")
+    expect library.librarian.send(Server.lending.choices(id)).map(it => it.label) == ["B", "A"]
+    expect choice_of(library, id, given_up).effect is :erases(theirs)
+      and theirs.unprotected_after == on("02-28")
   })
 }
 
