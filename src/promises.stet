@@ -39,6 +39,16 @@ pub fn keeps_protection(was: Diary, now: Diary, today: Date) -> Bool {
   not marks.is_protected(today) or now.marks is none or still_keeps(now.marks, marks)
 }
 
+// Sets are proposed by when their protection ended, so a day that was protected stays so.
+pub fn keeps_past_protection(was: Diary, now: Diary, today: Date) -> Bool {
+  marks = was.marks else return true
+  last_day = marks.kept_until else return true
+  if now.marks?.orchestra != marks.orchestra { return true }
+
+  new_day = now.marks?.kept_until else return false
+  last_day <= new_day or today.day_number() - 1 <= new_day.day_number()
+}
+
 // A loan that's to get its orchestra's marks has nobody else put between it and them. They may be
 // in the set now, or be made during an earlier loan. Either loan can still be canceled.
 pub fn nobody_cuts_in(was: Diary, now: Diary) -> Bool {
@@ -72,6 +82,7 @@ spec fn keeps_promises(was: Diary, now: Diary, today: Date) -> Bool {
   spares_protected_marks(was, now, today)
     and comes_back_first(was, now)
     and keeps_protection(was, now, today)
+    and keeps_past_protection(was, now, today)
     and nobody_cuts_in(was, now)
 }
 

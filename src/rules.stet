@@ -91,6 +91,11 @@ pub State is saved_state.Stored {
     kept_dates = tx.keeps_rule("only an orchestra shortens its own protection", keeps_dates)
     proved require kept_dates
 
+    keeps_past =
+      every_diary_change(before, after, (was, now) => diary.keeps_past_protection(was, now, today))
+    kept_past = tx.keeps_rule("the end of a protection is never backdated", keeps_past)
+    proved require kept_past
+
     is_recorded = every_diary_change(before, after, (was, now) => {
       owner = was.marks?.orchestra else return true
       now.marks?.orchestra == owner

@@ -90,11 +90,21 @@ test "a set comes back before it's sent again" {
 }
 
 test "only an orchestra shortens its own protection" {
-  (start, shorter) = (marked("brno", keep: "06-30"), marked("brno", keep: each(none, "06-29")))
+  (start, shorter) = (marked("brno", keep: "06-30"), marked("brno", keep: each("03-31", "06-29")))
   expect broken_rule("ann", start, db => write_diary(edit db, shorter)) is none
   expect broken_rule("bo", start, db => write_diary(edit db, shorter)) is not none
   expect broken_rule(librarian, start, db => write_diary(edit db, shorter))
     == "only an orchestra shortens its own protection"
+}
+
+test "the end of a protection is never backdated" {
+  (was, now) =
+    each(("06-30", none), ("06-30", some("03-30")), ("03-20", none), ("03-20", some("03-19")))
+  expect broken_rule(
+    "ann",
+    marked("brno", keep: was),
+    db => write_diary(edit db, marked("brno", keep: now)),
+  ) == "the end of a protection is never backdated"
 }
 
 test "nobody comes between an orchestra's marks and its next loan" {
