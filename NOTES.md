@@ -46,6 +46,7 @@ Who may see and do what:
 - A request holds no set. A booking does, from its first day until its keep date.
 - A set is judged by the marks that it will carry when the loan starts, after any earlier bookings.
 - Protection counts as ending on the keep date or the day that the set came back, whichever is later.
+  If it's given up, the keep date becomes the day before.
 - Of an orchestra's own sets, the one that it marked last is proposed. Other ties go to the set
   that was recorded first. The librarian may choose any other free set.
 - Marks are erased when the set is sent to another orchestra, and not when that's booked.

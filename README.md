@@ -26,7 +26,7 @@ Start reading at src/diary.stet, which is one set's marks and bookings, and src/
 | Nobody is booked in between an orchestra's marks and its next loan | For every mutation, whether the marks are in the set or are to be made in an earlier loan. A diary also refuses to clean marks that a loan is waiting for | That a librarian's cleaning meets that refusal |
 | Erased marks aren't shown as available | A set that's sent is recorded as carrying its borrower's marks, and no others. An orchestra's report only lists sets that are recorded as having its marks, and a set is only offered as theirs if no other orchestra is booked first. Marks that go leave a record | The catalog, an orchestra's outlook, and what that record says |
 | The librarian sees whose marks a loan would erase | Each free choice has the marks that the set will carry on the loan's first day if every earlier booking goes ahead, with their orchestra's name and keep date. A set is only booked if that's what the librarian saw. Sending one loan doesn't change what a later one is to find. A parcel names any other orchestra's marks that are in the set now | That a set is only sent if the librarian saw those marks, and that their orchestra is said to be asking too |
-| The order of proposals | Every set of the work that's in stock is listed: own, clean, and then by when their protection ended, with those that aren't free last. A set that the loan doesn't have yet is offered just when it's free, and if any is free for a request, the best is proposed | Ties, the offer of a set that the loan already has, and getting the proposal onto the desk |
+| The order of proposals | Every set of the work that's in stock is listed: own, clean, and then by when their protection ended, with those that aren't free last. A set that the loan doesn't have yet is offered just when it's free, and if any is free for a request, the best is proposed. No mutation backdates the end of a protection | Ties, the offer of a set that the loan already has, and getting the proposal onto the desk |
 | An orchestra is warned when a loan is due to erase its marks | A diary finds just the marks that its bookings will erase, and sending erases no others | That each change mails the new ones |
 | Orchestras can't see who else has rented or marked a set | Only six listed functions can open a private row, apart from the indexes of loans, which name no work or set. The one for loans and orchestras opens only the caller's own, unless they're a librarian. The one for a set gives an orchestra the same marks, offers and refusals if any two others change places | That whole replies and mail give nothing away. Tests compare them in two worlds, through a season in which two other orchestras change places |
 | Only an orchestra shortens its marks' protection | For every mutation, while the marks are recorded as being in the set | |

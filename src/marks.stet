@@ -93,6 +93,13 @@ export mutation keep(
     access.check_may_shorten(viewer)
   }
 
-  diary.keep_marks(edit db, edit tx, wanted.until)
-  wanted
+  until = if wanted.until is none { given_up(own.kept_until, today) } else { wanted.until }
+  diary.keep_marks(edit db, edit tx, until)
+  Keep { until }
+}
+
+// Sets are proposed by when their protection ended, so one that's given up keeps a last day.
+fn given_up(kept_until: Date?, today: Date) -> Date? {
+  last_day = try kept_until
+  if last_day < today { last_day } else { today.plus_days(-1) else never }
 }

@@ -121,6 +121,18 @@ test "an orchestra renews a protection that had ended" with test_tabs {
   })
 }
 
+test "an orchestra gives up a protection, which ends at once" with test_tabs {
+  play(() => {
+    library = open_library()
+    _ = library.marked_set("A", library.brno, keep: "12-31")
+    tab = library.ann.open_tab("/marks")
+    tab.click("Keep date for Asrael, set A")
+    tab.type("Keep until", "")
+    tab.click("Save")
+    expect badges(tab) == ["Not protected"] and tab.is_visible("Protection ended on 28 Feb 2027.")
+  })
+}
+
 test "marks that are erased while their keep date is being sent aren't brought back"
     with test_tabs {
   play(() => {

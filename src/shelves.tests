@@ -236,7 +236,8 @@ pub fn Shelves.keep(edit self, caller: Caller, orchestra: Str, set: Str, kept_un
   refuse_unless(kept_until is none or is_kept(kept, @today))
   is_shortened = marks.kept_until is some(day) and @today <= day and not is_kept(kept, day)
   refuse_unless(not is_shortened or caller is not :librarian, :forbidden)
-  @pencil_in(set, kept)
+  ended_on = [marks.kept_until, @today.plus_days(-1)].filter_map(day => day).min()
+  @pencil_in(set, if kept_until is none { Marks { ..marks, kept_until: ended_on } } else { kept })
   @check_plan(self, set)
 }
 
