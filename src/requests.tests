@@ -62,6 +62,26 @@ test "an orchestra can't see, cancel or make another's request" {
   })
 }
 
+test "an orchestra can request a whole season in a day, but can't flood the desk" {
+  set_time_limit(2m)
+  play(() => {
+    library = open_library()
+    ids = List.filled_by(200, _ => request(library, library.ann, "04-01", "04-10"))
+
+    // A canceled loan is kept too, so canceling makes no room.
+    library.ann.send(Server.requests.cancel(Seen.of(status(library.ann, ids[0]))))
+    expect request(library, library.ann, "04-01", "04-10") fails e
+      and e.message == "You've made 200 requests today. Ask the library to record any more."
+
+    _ = request(library, library.bo, "04-01", "04-10")
+    for_brno = Request { dates: Dates(terms("04-01", "04-10")), orchestra: library.brno }
+    _ = library.librarian.send(Server.requests.add(library.work, for_brno))
+    redate(library.ann, ids[1], "04-02", "04-10")
+    scenarios.wait(24h)
+    _ = request(library, library.ann, "04-01", "04-10")
+  })
+}
+
 pub fn redate(who: TestClient, id: Str, from: Str, until: Str, keep: Str? = none) {
   change = Edit.of(status(who, id).dates, Dates(terms(from, until, keep)))
   _ = who.send(Server.requests.change_dates(id, change))
