@@ -58,6 +58,13 @@ pub State is saved_state.Stored {
       tx.keeps_rule("an orchestra only changes its own loans", only_own_loans or is_librarian)
     proved require kept_loans
 
+    is_within_limit = loans.all_changes(before.loans, (_, was, now) => {
+      was is not none
+        or (now is some(row) and after.requests_on(today, row.owner) <= max_daily_requests)
+    })
+
+    tx.guard_rule("an orchestra only adds so many loans a day", is_within_limit or is_librarian)
+
     only_own_bookings = every_diary_change(before, after, (was, now) => {
       diary.only_touches(own_orchestra, was, now)
         or (is_unattended and diary.only_drops_lapsed(was, now, today))

@@ -73,13 +73,22 @@ pub fn Loan.unbooked(self) -> Loan { Loan { ..self, stage: :requested, set: none
 
 pub fn Loan.sealed(self) -> Private<Loan> { Private(@orchestra, self) }
 
+// Loans are never removed, so this is what keeps one account from burying the desk.
+pub const max_daily_requests = 200
+
 // Any query can read an index, so none of these says which work or set a loan is of.
-pub data LoanIndexes { orchestra: store.Index<Text>, open: store.Index<Text>, lapses: store.Due }
+pub data LoanIndexes {
+  orchestra: store.Index<Text>,
+  open: store.Index<Text>,
+  requested: store.Index<(Text, Date)>,
+  lapses: store.Due,
+}
 
 pub LoanIndexes is store.Indexes<Text, Private<Loan>> {
   fn add_keys(edit self, _id: Text, stored: Private<Loan>) {
     @orchestra.add(stored.owner)
     if stored.read_for_index(@open).stage is :requested | :booked | :out { @open.add(stored.owner) }
+    @requested.add((stored.owner, stored.read_for_index(@requested).requested_on))
     loan = stored.read_for_index(@lapses)
     if loan.stage is :booked { @lapses.add(calendar.end_of(loan.terms.until)) }
   }
@@ -113,6 +122,10 @@ pub fn State.sets_of(self, work_id: Str) -> List<Text> {
   claim every id: Text { result.has(id) == (@sets.row(id)?.work == work_id) }
 
   @sets.all_with_key(it => it.work, work_id).keys()
+}
+
+pub fn State.requests_on(self, day: Date, orchestra: Str) -> Int {
+  @loans.count_by(it => it.requested, (orchestra, day))
 }
 
 pub const database = saved_state.Database<State>.new()

@@ -161,6 +161,26 @@ test "an orchestra only changes its own loans" {
     == "an orchestra only changes its own loans"
 }
 
+test "an orchestra only adds so many loans a day" {
+  (who, count, broken) = each<(Str, Int, Str?)>(
+    ("ann", 200, none),
+    ("ann", 201, some("an orchestra only adds so many loans a day")),
+    (librarian, 201, none),
+  )
+
+  loan = Loan {
+    orchestra: "brno",
+    work: "asrael",
+    terms: terms("04-01", "04-10"),
+    note: "",
+    requested_on: on("04-01"),
+  }
+
+  expect broken_rule(who, db => {
+    for id in 0..count { db.loans.put("{id}", loan.sealed()) }
+  }) == broken
+}
+
 test "an orchestra can't lend a set, or change another's booking or marks" {
   for_brno = booked(Diary {}, "brno", "04-01", "04-10")
   (who, start, changed) = each(
