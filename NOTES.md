@@ -43,6 +43,7 @@ Who may see and do what:
 ## Other rules that a user would notice
 - Days are Prague's. A loan includes its first and last days, and marks are protected through the
   whole of their last day.
+- An orchestra can make 200 requests a day, counting any that it cancels. A librarian can record more.
 - A request holds no set. A booking does, from its first day until its keep date.
 - A set is judged by the marks that it will carry when the loan starts, after any earlier bookings.
 - Protection counts as ending on the keep date or the day that the set came back, whichever is later.

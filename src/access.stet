@@ -106,6 +106,13 @@ pub fn loan_ids(db: State, viewer: Viewer, named: Text?) -> List<Text> {
   db.loans.all_with_key(it => it.orchestra, acting_for(db, viewer, named)).keys()
 }
 
+pub fn check_may_add(db: State, viewer: Viewer, added: Loan) {
+  limit = state.max_daily_requests
+  if not viewer.is_librarian and db.requests_on(added.requested_on, added.orchestra) >= limit {
+    fail calls.invalid("You've made {limit} requests today. Ask the library to record any more.")
+  }
+}
+
 pub fn check_may_shorten(viewer: Viewer) {
   if viewer.is_librarian {
     fail calls.forbidden("Only the orchestra itself can shorten the protection of its marks.")

@@ -48,6 +48,7 @@ export mutation add(edit db: State, edit tx: Tx, work_id: Text, request: Request
     requested_on: today,
   }
 
+  access.check_may_add(db, viewer, loan)
   id = tx.new_id()
   db.loans.insert(id, loan.sealed())
   id
