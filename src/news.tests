@@ -1,5 +1,5 @@
 import calls { Seen }
-import server/scenarios { Checkpoint, checkpoint, wait }
+import server/scenarios { Checkpoint, checkpoint, start, wait }
 import ./diary { on }
 import ./dispatch { return_loan, send_loan }
 import ./fixture { open_library }
@@ -120,5 +120,17 @@ test "mail that's waiting isn't sent to someone who has since been unlinked" {
     scenarios.set_peer("smtp", :ok)
     wait(15m)
     expect mail_to("ann", since).size == 1 and mail_to("cy", since).is_empty()
+  })
+}
+
+test "a warning waits while a mail setting is wrong" {
+  play(() => {
+    (library, since) = (open_library(), checkpoint())
+    start(["MAIL_FROM=app.example.com"])
+    set = library.marked_set("A", library.brno)
+    book_set(library, request(library, library.bo, "06-01", "06-10"), set)
+    wait(5m)
+    start(["MAIL_FROM=app@example.com"])
+    expect mail_to("ann", since) == [warning("A", on("06-01"))]
   })
 }
