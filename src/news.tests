@@ -123,14 +123,20 @@ test "mail that's waiting isn't sent to someone who has since been unlinked" {
   })
 }
 
-test "a warning waits while a mail setting is wrong" {
+test "a warning waits while any mail setting is wrong or missing" {
   play(() => {
+    (name, right) = each(
+      ("MAIL_FROM", Text("app@example.com")),
+      ("SITE_URL", Text("https://app.example")),
+      ("SMTP", scenarios.mail_relay_address("smtp")),
+    )
+
     (library, since) = (open_library(), checkpoint())
-    start(["MAIL_FROM=app.example.com"])
+    start(["{name}={each("", "a slip")}"])
     set = library.marked_set("A", library.brno)
     book_set(library, request(library, library.bo, "06-01", "06-10"), set)
     wait(5m)
-    start(["MAIL_FROM=app@example.com"])
+    start(["{name}={right}"])
     expect mail_to("ann", since) == [warning("A", on("06-01"))]
   })
 }
