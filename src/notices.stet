@@ -1,4 +1,4 @@
-// Mail to an orchestra's people. It's queued in the change that causes it, so none is lost.
+// Mail to an orchestra's people. It's queued in the change that causes it, and tried for three days.
 import error
 import json { Json }
 import smtp
@@ -31,10 +31,12 @@ pub fn tell(db: State, edit tx: Tx, orchestra: Str, notice: Notice) {
 }
 
 // Runs until the server stops. With no mail settings the letters are dropped, so that they don't
-// all arrive, long out of date, on the day that mail is set up.
+// all arrive, long out of date, on the day that mail is set up. If a setting is only wrong, they
+// wait for a start that has it right.
 pub fn deliver_all() {
   (mailer, site_url) = (mail_settings.mailer(), mail_settings.site_url()) catch _ {
-    return Letters {}.run_calls(database, :one_peer, _ => {})
+    if mail_settings.has_no_settings() { Letters {}.run_calls(database, :one_peer, _ => {}) }
+    return
   }
 
   Letters {}.run_calls(database, :one_peer, job => deliver(mailer, site_url, job))
