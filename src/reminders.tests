@@ -1,10 +1,11 @@
+import calls { Seen }
 import server/scenarios { checkpoint, kill, start, wait }
 import ./diary { on }
 import ./fixture { open_library }
 import ./lending { book_set }
 import ./main { play }
 import ./news { mail_to }
-import ./requests { request }
+import ./requests { request, status }
 
 test "a reminder is due 30 days ahead, or as soon after that as it can be sent" {
   expect is_due(on("03-31"), on("02-28"), on("03-01"))
@@ -41,5 +42,17 @@ test "there's no reminder about marks that are held for their orchestra's next l
     since = checkpoint()
     wait(72h)
     expect mail_to("ann", since).is_empty()
+  })
+}
+
+test "an orchestra is reminded once the loan that held its marks is canceled" with scenarios {
+  play(() => {
+    (library, since) = (open_library(), checkpoint())
+    id = request(library, library.ann, "06-01", "06-10")
+    book_set(library, id, library.marked_set("A", library.brno, keep: "04-01"))
+    wait(72h)
+    library.ann.send(Server.requests.cancel(Seen.of(status(library.ann, id))))
+    wait(72h)
+    expect mail_to("ann", since).count(line => line.contains("protected until 1 Apr 2027")) == 1
   })
 }
