@@ -17,6 +17,7 @@ import ./masked { Survival }
 import ./news { warning }
 import ./orchestras { add_orchestra }
 import ./people { invited }
+import ./reminders { reminder }
 import ./requests { Request }
 import ./sets { Reason }
 import ./shelves { Caller, Hire, Parts, Refusal, Shelves, Turn, Warning }
@@ -33,9 +34,10 @@ data World {
   work: Text,
   model: Shelves,
   opening: Checkpoint,
-  warnings: List<Warning> = [],  // all that should have been mailed since the opening
-  told_own: Set<Text> = Set(),   // the booked loans that were told they'd get their own marks
-  done: List<Text> = [],         // the kind of each action that was accepted
+  warnings: List<Warning> = [],   // all that should have been mailed since the opening
+  reminders: List<Warning> = [],  // the same, each with the last day of its protection
+  told_own: Set<Text> = Set(),    // the booked loans that were told they'd get their own marks
+  done: List<Text> = [],          // the kind of each action that was accepted
 }
 
 type Action =
@@ -89,6 +91,7 @@ fn World.next_day(edit self) {
   known = @model.dangers()
   @model.begin_day(@in_days(1))
   @expect_warnings(known)
+  @expect_reminders()
   @librarian = signed_in("admin")
   for edit customer in @customers { customer.client = signed_in(customer.person) }
   @check_screens()
@@ -271,6 +274,18 @@ fn World.expect_warnings(edit self, known: [Warning]) {
   @warnings.append(@model.dangers().filter(danger => not known.has(danger)))
 }
 
+// No date here is 30 days ahead, so every protection is about to end.
+fn World.expect_reminders(edit self) {
+  for set, parts in copy @model.sets {
+    marks = parts.pencil else continue
+    day = marks.kept_until else continue
+    if day < @model.today or @survival(set).held_for is not none { continue }
+
+    due = Warning { orchestra: marks.orchestra, label: parts.label, day }
+    if @reminders.last_where(it => it.label == parts.label) != due { @reminders.push(due) }
+  }
+}
+
 // Whatever the rules are, an orchestra that's told that it will get its own marks does get them,
 // unless they're lost by mishap or it sends the set back clean.
 fn World.check_promises(edit self, action: Action) {
@@ -427,6 +442,9 @@ fn World.check_mail(self, customer: Customer) {
   mail = letters.map(letter => Text(letter.body.lines()[0]))
   due = @warnings.filter(it => it.orchestra == customer.id).map(it => warning(it.label, it.day))
   expect mail.filter(line => line.contains("another orchestra")).sorted() == due.sorted()
+  ending =
+    @reminders.filter(it => it.orchestra == customer.id).map(it => reminder(it.label, it.day))
+  expect mail.filter(line => line.starts_with("Your marks in")).sorted() == ending.sorted()
   expect mail.count(line => line.starts_with("There are no marks of yours"))
     == @model.losses.count(loss => loss.orchestra == customer.id)
   for other in @customers.filter(other => other.id != customer.id) {

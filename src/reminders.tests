@@ -7,6 +7,10 @@ import ./main { play }
 import ./news { mail_to }
 import ./requests { request, status }
 
+pub fn reminder(label: Str, day: Date) -> Text {
+  "Your marks in set {label} of Asrael are protected until {dates.day(day)}. If you'll play it again, you can ask us to keep them longer."
+}
+
 test "a reminder is due 30 days ahead, or as soon after that as it can be sent" {
   expect is_due(on("03-31"), on("02-28"), on("03-01"))
   expect is_due(on("03-31"), each(none, some(on("02-20"))), on("03-10"))
