@@ -2,36 +2,43 @@
 import time { Date }
 import server/backend { Tx }
 import server/jobs
-import server/private_rows
+import server/private_rows { Private }
 import ../share/dates { days_of_notice }
 import ./calendar
+import ./diary { Diary }
 import ./news
-import ./state { State, database }
+import ./state { Reminder, State, database }
 
 pub fn run() {
   jobs.daily(database, "reminders", calendar.prague, remind, hour: 8)
 }
 
-// This reads every diary, and all that comes of it is mail to the owners of the marks.
+// This reads every diary, and all that comes of it is mail to the owners of the marks. It goes by
+// what they were last told, so one that's put off by a loan or an outage is sent on a later day.
 pub fn remind(edit db: State, edit tx: Tx) {
   today = calendar.day_at(tx.now)
-  for row in db.diaries.all() {
-    stored = row.value()
-    diary = stored.read(private_rows.read_as(stored.owner)) else continue
-    marks = diary.marks else continue
-    last_day = marks.kept_until else continue
-    is_held = diary.next_booking()?.orchestra == marks.orchestra
-    if is_due(last_day, db.reminded_on, today) and not is_held {
-      news.protection_ending(db, edit tx, marks.orchestra, row.key(), last_day)
+  for set in db.diaries.all().keys() {
+    due = reminder_for(opened(db.diaries.get(set)) else never, today) else continue
+    if opened(db.reminders.get(set)) != due {
+      news.protection_ending(db, edit tx, due.orchestra, set, due.last_day)
+      db.reminders.put(set, Private(state.the_library, due))
     }
   }
-
-  db.reminded_on = today
 }
 
-// The notice has to have begun since the last reminders, which makes up for any days that the
-// server was down.
-fn is_due(last_day: Date, reminded_on: Date?, today: Date) -> Bool {
+fn reminder_for(diary: Diary, today: Date) -> Reminder? {
+  marks = try diary.marks
+  last_day = try marks.kept_until
+  is_held = diary.next_booking()?.orchestra == marks.orchestra
+  if is_held or not is_ending(last_day, today) { return none }
+  Reminder { orchestra: marks.orchestra, last_day }
+}
+
+fn is_ending(last_day: Date, today: Date) -> Bool {
   0 <= dates.days_between(today, last_day) <= days_of_notice
-    and (reminded_on is not some(day) or dates.days_between(day, last_day) > days_of_notice)
+}
+
+fn opened<T: Copy>(row: Private<T>?) -> T? {
+  stored = try row
+  stored.read(private_rows.read_as(stored.owner))
 }

@@ -18,7 +18,7 @@ pub State is saved_state.Stored {
       diaries: _,
       loans,
       erasures,
-      reminded_on: _,
+      reminders: _,
     } = after
 
     is_librarian = tx.role >= Role.staff.rank()

@@ -98,6 +98,9 @@ pub LoanIndexes is store.Indexes<Text, Private<Loan>> {
 pub type Cause = lent_on | returned_clean | cleaned | accident | mistake
 pub data Erasure { set: Text, erased_on: Date, cause: Cause }
 
+// The orchestra has been told that its protection ends on that day.
+pub data Reminder { orchestra: Text, last_day: Date }
+
 // The owner of the rows that are about several orchestras.
 pub const the_library = ""
 
@@ -112,10 +115,10 @@ pub type State {
   pub diaries: store.Table<Text, Private<Diary>> = store.Table(),  // by set id
   pub loans: store.Table<Text, Private<Loan>, store.InMemory, LoanIndexes> = store.Table(),
   pub erasures: store.Table<(Text, Text), Private<Erasure>> = store.Table(),  // by orchestra and id
-  pub reminded_on: Date? = none,
+  pub reminders: store.Table<Text, Private<Reminder>> = store.Table(),  // the latest, by set id
 }
 
-pub State is store.Tables
+pub State is store.Tables { removed = ["reminded_on"] }
 
 // The ids of a work's sets, in the order that they were recorded.
 pub fn State.sets_of(self, work_id: Str) -> List<Text> {
