@@ -219,3 +219,13 @@ test "a request is made once, whatever the network does" with test_tabs {
     expect library.ann.send(Server.loans.list()).size == 1 and tab.is_visible("Cancel loan")
   })
 }
+
+test "a librarian who records a loan is told that its orchestra will read the note" with test_tabs {
+  play(() => {
+    library = open_library()
+    tab = library.librarian.open_tab("/works/{library.work}")
+    tab.click("Record a loan")
+    expect not tab.is_visible("Note for the library")
+    expect tab.has_text(css("dialog"), "will read this, so don't name another orchestra.")
+  })
+}
