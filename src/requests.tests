@@ -220,12 +220,20 @@ test "a request is made once, whatever the network does" with test_tabs {
   })
 }
 
-test "a librarian who records a loan is told that its orchestra will read the note" with test_tabs {
+test "a librarian is warned wherever an orchestra will read what they type about a loan or a set"
+    with test_tabs {
   play(() => {
     library = open_library()
-    tab = library.librarian.open_tab("/works/{library.work}")
-    tab.click("Record a loan")
+    id = request(library, library.ann, "04-01", "04-10")
+    (address, button) = each(
+      ("/works/{library.work}", "Record a loan"),
+      ("/works/{library.work}", "Add a set"),
+      ("/loans/{id}", "Decline"),
+    )
+
+    tab = library.librarian.open_tab(address)
+    tab.click(button)
     expect not tab.is_visible("Note for the library")
-    expect tab.has_text(css("dialog"), "will read this, so don't name another orchestra.")
+    expect tab.has_text(css("dialog"), "will read this, so don't name")
   })
 }
