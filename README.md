@@ -33,7 +33,7 @@ Start reading at src/diary.stet, which is one set's marks and bookings, and src/
 | Orchestras can't lend sets, or change the records or another's loans | For every mutation. A job can't either, except to release a booking whose last day has passed | That such a booking is released |
 | What's allowed is accepted | A diary accepts a booking, new dates, a keep date or a sending whenever the rules allow it | That the mutations and queries around it don't refuse |
 
-The proofs cover calls that return, and the changes that this build makes. That only a librarian sets someone else's name is checked on every change, and isn't proved. Nothing checks what a librarian types in a note or a reply, or what the timing of a reply gives away.
+The proofs cover calls that return, and the changes that this build makes. That only a librarian sets someone else's name is checked on every change, and isn't proved. Nothing checks what a librarian types in a note, a reply or a set's label, though those forms warn them. Nor does anything check what the timing of a reply gives away.
 
 Nothing about the page or the delivery of mail is proved. Scenes test them, along with races, stale screens, lost replies and crashes. In src/random_days.tests, three orchestras and a librarian try every change to loans and marks for some weeks, and each refusal, proposal, report and warning has to be what the plain model in src/shelves.tests says.
 

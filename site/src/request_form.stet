@@ -26,9 +26,12 @@ pub view RequestForm(work_id: Text, is_librarian: Bool, children: view()) {
       <Preview work_id={work_id} typed={@draft.dates.value()}/>
     }
     <label>
-      "Note for the library"
+      if is_librarian { "Note" } else { "Note for the library" }
       <textarea value={edit @draft.note} placeholder="Concert, conductor, string desks"></textarea>
     </label>
+    if is_librarian {
+      <small class="muted">"The orchestra will read this, so don't name another."</small>
+    }
     children()
   </form>
 }
