@@ -1,4 +1,5 @@
-// Mail to an orchestra's people. It's queued in the change that causes it, and tried for three days.
+// Mail to an orchestra's people. It's queued in the change that causes it, and tried for three
+// days.
 import error
 import json { Json }
 import smtp
@@ -35,7 +36,10 @@ pub fn tell(db: State, edit tx: Tx, orchestra: Str, notice: Notice) {
 // wait for a start that has it right.
 pub fn deliver_all() {
   (mailer, site_url) = (mail_settings.mailer(), mail_settings.site_url()) catch _ {
-    if mail_settings.has_no_settings() { Letters {}.run_calls(database, :one_peer, _ => {}) }
+    if mail_settings.has_no_settings() {
+      Letters {}.run_calls(database, :one_peer, _ => {})
+    }
+
     return
   }
 

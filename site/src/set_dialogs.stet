@@ -42,7 +42,12 @@ pub view SetEditor(set: ShownSet, on.close) {
 }
 
 view SetFields(edit set: Draft<SetDetails>) {
-  <Field label="Label" hint="What's on the box, such as A. Orchestras will read this, so don't name one." value={edit @set.label} required/>
+  <Field
+    label="Label"
+    hint="What's on the box, such as A. Orchestras will read this, so don't name one."
+    value={edit @set.label}
+    required
+  />
   <Field label="Contents" hint="As in score, winds, strings 8.7.6.5.4" value={edit @set.contents}/>
 }
 
