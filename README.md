@@ -23,9 +23,9 @@ Start reading at src/diary.stet, which is one set's marks and bookings, and src/
 |-|-|-|
 | A set isn't lent to another orchestra while its marks are protected | No mutation sends a set to another orchestra while the marks that it's recorded as carrying are protected. No booking falls on a day when another's marks are to be kept. A booking's keep date protects its marks once it's sent | Working out the day in Prague |
 | A set isn't with two orchestras at once | No mutation sends a set that hasn't come back. No two of its bookings share a day | That the loans which people see match those bookings, which is also checked on every change |
-| Nobody is booked in between an orchestra's marks and its next loan | For every mutation, whether the marks are in the set or are to be made in an earlier loan. A diary also refuses to clean marks that a loan is waiting for | That a librarian's cleaning meets that refusal |
-| Erased marks aren't shown as available | A set that's sent is recorded as carrying its borrower's marks, and no others. An orchestra's report only lists sets that are recorded as having its marks, and a set is only offered as theirs if no other orchestra is booked first. Marks that go leave a record | The catalog, an orchestra's outlook, and what that record says |
-| The librarian sees whose marks a loan would erase | Each free choice has the marks that the set will carry on the loan's first day if every earlier booking goes ahead, with their orchestra's name and keep date. A set is only booked if that's what the librarian saw. Sending one loan doesn't change what a later one is to find. A parcel names any other orchestra's marks that are in the set now | That a set is only sent if the librarian saw those marks, and that their orchestra is said to be asking too |
+| Nobody is booked in between an orchestra's marks and its next loan | For every mutation, whether the marks are in the set or are to be made in an earlier loan. Marks are only recorded as cleaned if they aren't protected and no loan is waiting for them | |
+| Erased marks aren't shown as available | A set that's sent is recorded as carrying its borrower's marks, and no others. An orchestra's report lists just the sets that are recorded as having its marks, with their keep dates, and a set is only offered as theirs if no other orchestra is booked first. Marks that go leave a record | The catalog, an orchestra's outlook, and what that record says |
+| The librarian sees whose marks a loan would erase | Each free choice has the marks that the set will carry on the loan's first day if every earlier booking goes ahead, with their orchestra's name and keep date. A set is only booked if that's what the librarian saw. Sending one loan doesn't change what a later one is to find. A parcel names any other orchestra's marks that are in the set now, and a set is only sent if the librarian saw them | That their orchestra is said to be asking too, and that a booking stops counting once it can't be sent |
 | The order of proposals | Every set of the work that's in stock is listed: own, clean, and then by when their protection ended, with those that aren't free last. A set that the loan doesn't have yet is offered just when it's free, and if any is free for a request, the best is proposed. No mutation backdates the end of a protection | Ties, the offer of a set that the loan already has, and getting the proposal onto the desk |
 | An orchestra is warned when a loan is due to erase its marks | A diary finds just the marks that its bookings will erase, and sending erases no others | That each change mails the new ones |
 | Orchestras can't see who else has rented or marked a set | Only six listed functions can open a private row, apart from the indexes of loans, which name no work or set. The one for loans and orchestras opens only the caller's own, unless they're a librarian. The one for a set gives an orchestra the same marks, offers and refusals if any two others change places | That whole replies and mail give nothing away. Tests compare them in two worlds, through a season in which two other orchestras change places |

@@ -114,14 +114,7 @@ pub fn Diary.without_marks(self) -> Diary fails Obstacle {
 
 // For marks that the library chooses to rub out.
 pub fn Diary.cleaned(self, today: Date) -> Diary fails Obstacle {
-  claim if succeeds and @marks is some(marks) { not marks.is_protected(today) }
-
-  // Nor are they rubbed out if their orchestra is booked to get them back.
-  claim if succeeds {
-    every _, loan in @bookings {
-      loan.orchestra != @marks?.orchestra or @goes_elsewhere(loan.orchestra, none, loan.terms.from)
-    }
-  }
+  claim if succeeds { @may_be_cleaned(today) }
 
   if @marks is some(marks) and marks.is_protected(today) {
     fail Obstacle.protected(marks.kept_until else never)
@@ -132,6 +125,13 @@ pub fn Diary.cleaned(self, today: Date) -> Diary fails Obstacle {
   }
 
   @without_marks()
+}
+
+// The marks aren't protected, and their orchestra isn't booked to get them back.
+pub spec fn Diary.may_be_cleaned(self, today: Date) -> Bool {
+  (@marks is not some(marks) or not marks.is_protected(today)) and every _, loan in @bookings {
+    loan.orchestra != @marks?.orchestra or @goes_elsewhere(loan.orchestra, none, loan.terms.from)
+  }
 }
 
 // The first booking that hasn't been sent.

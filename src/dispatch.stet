@@ -55,6 +55,14 @@ export query parcel(staff: Staff, db: State, now: Now, id: Text) -> Parcel? {
 
 // This is the moment at which another orchestra's marks are erased.
 export mutation send(staff: Staff, edit db: State, edit tx: Tx, seen: Seen<Parcel>) {
+  // The librarian saw the marks that it erases.
+  claim if succeeds
+      and (old db).loan_at(seen.value.loan.id) is some(loan)
+      and loan.set is some(set)
+      and (old db).diary_at(set).marks is some(marks) {
+    marks.orchestra == loan.orchestra or seen.value.erases?.marks == marks
+  }
+
   (librarian, today, id) = (access.librarian(staff), calendar.day_at(tx.now), seen.value.loan.id)
   loan = access.loan(db, librarian, id)
   (:booked, some(set)) =

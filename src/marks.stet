@@ -34,6 +34,12 @@ export query report(user: User, db: State, now: Now, orchestra: Text? = none) ->
     every own in result.surviving { db.diary_at(own.set).marks?.orchestra == result.orchestra }
   }
 
+  claim if succeeds {
+    every set: Text {
+      db.sets.row(set) is none or is_covered(set, result.surviving, db, result.orchestra)
+    }
+  }
+
   viewer = access.viewer(db, user)
   id = access.acting_for(db, viewer, orchestra)
   MarksReport {
@@ -49,14 +55,31 @@ fn surviving(db: State, viewer: Viewer, orchestra: Str) -> List<OwnMarks> {
     every own in result { db.diary_at(own.set).marks?.orchestra == orchestra }
   }
 
+  claim if succeeds {
+    every set: Text {
+      db.sets.row(set) is none or is_covered(set, result, db, orchestra)
+    }
+  }
+
   var found = List<OwnMarks>()
-  for set in db.sets.all().keys() {
+  set_ids = db.sets.all().keys()
+  for at, set in set_ids {
+    invariant every done in set_ids[..at] { is_covered(done, found, db, orchestra) }
+
     survival = masked.open(db, viewer, orchestra, set).own_marks() else continue
     found.push(OwnMarks { set, name: SetName(db, viewer, set), survival })
   }
 
   text_order.sort_by(edit found, own => "{own.name.composer} {own.name.title}")
   found
+}
+
+// If the set has the orchestra's marks, it's listed with the keep date that they really have.
+spec fn is_covered(set: Str, listed: [OwnMarks], db: State, orchestra: Str) -> Bool {
+  marks = db.diary_at(set).marks else return true
+  marks.orchestra != orchestra or any own in listed {
+    own.set == set and own.survival.kept_until == marks.kept_until
+  }
 }
 
 fn erased(db: State, viewer: Viewer, orchestra: Str) -> List<ErasedMarks> {

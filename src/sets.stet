@@ -155,6 +155,11 @@ export mutation erase_marks(
   seen: Seen<Marks>,
   reason: Reason,
 ) {
+  // `State.rules` lets any marks be recorded as gone, so it doesn't cover this.
+  claim if succeeds and reason is :cleaned {
+    (old db).diary_at(id).may_be_cleaned(calendar.day_at(old tx.now))
+  }
+
   diary = access.diary(db, access.librarian(staff), id)
   marks = diary.marks else fail calls.invalid("Those marks have already been erased.")
   seen.check_unchanged(marks)
