@@ -1,3 +1,4 @@
+import calls { Seen }
 import server/scenarios { checkpoint, kill, start, wait }
 import ./diary { on, terms }
 import ./dispatch { send_loan }
@@ -74,5 +75,27 @@ test "bookings that lapsed while the server was down are released, but not a loa
     expect mail_to("ann", since).has(warning("A", on("06-01")))
     expect ids.map(id => status(library.librarian, id).stage)
       == [:out, :requested, :requested, :booked]
+  })
+}
+
+test "a set that's sent as midnight strikes either goes or is released, and never both" {
+  play(() => {
+    library = open_library()
+    (set, id) =
+      (library.marked_set("A", library.brno), request(library, library.bo, "03-01", "03-01"))
+    book_set(library, id, set)
+    parcel = library.librarian.send(Server.dispatch.parcel(id)) else panic("it's booked")
+    midnight = calendar.end_of(on("03-01")) else never
+    wait(midnight - Moment.from_ms(checkpoint().at) - each(0ms, 1ms, 20ms))
+    reply =
+      simulate(only: [], () => library.librarian.post_call(Server.dispatch.send(Seen.of(parcel))))
+    wait(1m)
+
+    expect (status(library.bo, id).stage, library.set(set).marks?.marks.orchestra)
+      == if reply.status() == 200 {
+        (:out, some(library.zlin))
+      } else {
+        (:requested, some(library.brno))
+      }
   })
 }
