@@ -18,6 +18,17 @@
 - **May a librarian postpone a loan past another orchestra's, if it was to get its own marks?** The
   marks would be erased first with nobody having been shown that, so the change of dates is refused.
   The librarian can move the loan to another set, or cancel it and book it again.
+- **May a librarian shorten or remove the keep date of a booking?** They can until the set is sent.
+  The orchestra is mailed the loan as it then stands, which doesn't point out that a date has gone.
+  The alternative is to leave that to the orchestra, as it is once the marks are in the set.
+- **May a set go early if that erases marks before the day that their orchestra was told?** It may,
+  as they aren't protected, even if that orchestra has a request waiting for the days between. The
+  librarian sees whose marks they are, but not the request. The alternative is to refuse.
+- **Are librarians trusted not to act as an orchestra?** They are. One could invite a second address
+  of their own into an orchestra, and give up its marks from there. The alternative is to mail an
+  orchestra whenever someone is linked to it, or its protection is shortened.
+- **How many requests may an orchestra make?** The brief sets no limit. It's 200 a day, counting any
+  that it cancels, so that one account can't bury the desk. A librarian can record more.
 
 ## Rules that always hold
 1. A set is never lent to another orchestra while its marks are protected.
@@ -37,13 +48,13 @@ Who may see and do what:
 - **An orchestra's people** see the catalog, and their orchestra's loans and marks. They request
   works, cancel loans that haven't been sent, and say how long to keep their marks.
 - **A librarian** sees everything. Only librarians keep the catalog, the sets and the orchestras,
-  link people to orchestras, and book, send and take back sets.
+  link people to orchestras, and book, send and take back sets. They can't link themselves, and only
+  a head librarian can link another librarian.
 - **A head librarian** is a librarian who also gives out roles.
 
 ## Other rules that a user would notice
 - Days are Prague's. A loan includes its first and last days, and marks are protected through the
   whole of their last day.
-- An orchestra can make 200 requests a day, counting any that it cancels. A librarian can record more.
 - A request holds no set. A booking does, from its first day until its keep date.
 - A set is judged by the marks that it will carry when the loan starts, after any earlier bookings.
 - Protection counts as ending on the keep date or the day that the set came back, whichever is later.
@@ -58,13 +69,11 @@ Who may see and do what:
 - Borrowing a set again never shortens the protection that its marks already have.
 - A set can be sent early if it's free, and the loan then starts that day. Its bookings are sent in
   order.
-- A booking that's still unsent at the end of its last day is a request again, and its orchestra
-  is mailed.
 - An overdue set can't be booked until it's back, or its loan is extended.
 - A request whose first day has passed is booked from today.
 - Only a set with no marks and no bookings can be withdrawn.
-- An orchestra's people are mailed when a librarian changes one of its loans, and when its marks
-  are gone.
+- An orchestra's people are mailed when a librarian changes one of its loans, when a booking lapses,
+  and when its marks are gone.
 - They're warned as soon as a booked loan is due to erase their marks, even ones that they have yet
   to make, and again if that loan's first day changes. There's no warning before unprotected marks
   are cleaned out, or that a set is going early, and no mail when a danger passes.

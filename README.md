@@ -29,13 +29,13 @@ Start reading at src/diary.stet, which is one set's marks and bookings, and src/
 | The order of proposals | Every set of the work that's in stock is listed: own, clean, and then by when their protection ended, with those that aren't free last. A set that the loan doesn't have yet is offered just when it's free, and if any is free for a request, the best is proposed. No mutation backdates the end of a protection | Ties, the offer of a set that the loan already has, and getting the proposal onto the desk |
 | An orchestra is warned when a loan is due to erase its marks | A diary finds just the marks that its bookings will erase, and sending erases no others | That each change mails the new ones |
 | Orchestras can't see who else has rented or marked a set | Only six listed functions can open a private row, apart from the indexes of loans, which name no work or set. The one for loans and orchestras opens only the caller's own, unless they're a librarian. The one for a set gives an orchestra the same marks, offers and refusals if any two others change places | That whole replies and mail give nothing away. Tests compare them in two worlds, through a season in which two other orchestras change places |
-| Only an orchestra shortens its marks' protection | For every mutation, while the marks are recorded as being in the set | |
+| Only an orchestra shortens its marks' protection | For every mutation, while the marks are recorded as being in the set. That leaves out a booking's keep date, and marks that a librarian records as lost or as not there | |
 | Orchestras can't lend sets, or change the records or another's loans | For every mutation. A job can't either, except to release a booking whose last day has passed | That such a booking is released |
 | What's allowed is accepted | A diary accepts a booking, new dates, a keep date or a sending whenever the rules allow it | That the mutations and queries around it don't refuse |
 
-The proofs cover calls that return, and the changes that this build makes. That only a librarian sets someone else's name is checked on every change, and isn't proved. Nothing checks what a librarian types in a note, a reply or a set's label, though those forms warn them. Nor does anything check what the timing of a reply gives away.
+The proofs cover calls that return, and the changes that this build makes. Three rules are checked on every change, and aren't proved: only a librarian sets someone else's name, people are only linked by someone above them, and an orchestra makes at most 200 requests a day. Nothing checks what a librarian types in a note, a reply or a set's label, though those forms warn them. Nor does anything check what the timing of a reply gives away.
 
-Nothing about the page or the delivery of mail is proved. Scenes test them, along with races, stale screens, lost replies and crashes. In src/random_days.tests, three orchestras and a librarian try every change to loans and marks for some weeks, and each refusal, proposal, report and warning has to be what the plain model in src/shelves.tests says.
+Nothing about the page or the delivery of mail is proved. Scenes test them, along with races, stale screens, lost replies and crashes. In src/random_days.tests, three orchestras and a librarian try every change to loans and marks for some weeks, and each refusal, proposal, report, warning and reminder has to be what the plain model in src/shelves.tests says.
 
 ## Stet's parts
 The page uses the starter's look, data_table, combobox, dialog, menus, toasts, tooltips and icons. The desk's trays and a loan's choice of sets aren't data tables, since each is a short list of decisions in an order that mustn't be changed. The desk doesn't use tabs, so that nothing overdue is out of sight. There's no part for charts, so the calendar is drawn by hand.

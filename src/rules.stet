@@ -24,7 +24,7 @@ pub State is saved_state.Stored {
     is_librarian = tx.role >= Role.staff.rank()
     own_orchestra = before.memberships.get(tx.user_id)
     today = calendar.day_at(tx.now)
-    is_unattended = tx.user_id == ""  // All that such a change may do is release a lapsed booking.
+    is_unattended = tx.user_id == ""  // as a job is, which may release a lapsed booking
 
     only_own_name = names.all_changes(before.names, (member_id, _, _) => member_id == tx.user_id)
       and introductions.all_changes(before.introductions, (id, _, _) => id == tx.user_id)
