@@ -1,23 +1,6 @@
 # Notes
 
 ## Open questions
-- **Does keeping marks need the librarian's consent?** The brief says that orchestras "can ask".
-  A date in a request is agreed when the librarian books it. A later change is granted at once,
-  unless the set is already booked for someone else. So an orchestra could renew for ever.
-- **How far ahead may marks be kept?** The brief sets no limit. No date may be more than five years
-  ahead, so that a slip of the keyboard can't lock a set away for a century.
-- **May an orchestra see when a set is wanted by others?** It's never told who. It is told the day
-  on which its own marks are due to be erased, and why its own set isn't free, with the date. By
-  trying dates it could also tell that a set is being held for a returning orchestra.
-- **What becomes of a booking that's never sent?** After its last day it gives up its set and its
-  keep date, and is a request again. The alternative is to hold the set until a librarian decides,
-  which would also cover a set that was posted with nobody pressing Send.
-- **What if protected marks are lost all the same?** The librarian can record an accident, or that
-  the marks were entered by mistake, since otherwise erased marks would be shown as available. That
-  frees the set, and the orchestra is told.
-- **May a librarian postpone a loan past another orchestra's, if it was to get its own marks?** The
-  marks would be erased first with nobody having been shown that, so the change of dates is refused.
-  The librarian can move the loan to another set, or cancel it and book it again.
 - **May a librarian shorten or remove the keep date of a booking?** They can until the set is sent.
   The orchestra is mailed the loan as it then stands, which doesn't point out that a date has gone.
   The alternative is to leave that to the orchestra, as it is once the marks are in the set.
@@ -27,8 +10,6 @@
 - **Are librarians trusted not to act as an orchestra?** They are. One could invite a second address
   of their own into an orchestra, and give up its marks from there. The alternative is to mail an
   orchestra whenever someone is linked to it, or its protection is shortened.
-- **How many requests may an orchestra make?** The brief sets no limit. It's 200 a day, counting any
-  that it cancels, so that one account can't bury the desk. A librarian can record more.
 
 ## Rules that always hold
 1. A set is never lent to another orchestra while its marks are protected.
@@ -51,27 +32,41 @@ Who may see and do what:
   link people to orchestras, and book, send and take back sets. They can't link themselves, and only
   a head librarian can link another librarian.
 - **A head librarian** is a librarian who also gives out roles.
+- **The job that releases lapsed bookings** opens each such loan and its set's diary, and changes
+  nothing else.
 
 ## Other rules that a user would notice
 - Days are Prague's. A loan includes its first and last days, and marks are protected through the
   whole of their last day.
+- No date may be more than five years ahead.
+- An orchestra may make 200 requests a day, counting any that it cancels. A librarian can record more.
 - A request holds no set. A booking does, from its first day until its keep date.
+- A booking that's still unsent after its last day gives up its set, keeps no marks, and is a request
+  again.
+- A request's keep date is agreed when it's booked. A later one needs nobody's consent, and can be
+  renewed for ever, unless the set is already booked for someone else.
 - A set is judged by the marks that it will carry when the loan starts, after any earlier bookings.
 - Protection counts as ending on the keep date or the day that the set came back, whichever is later.
   If it's given up, the keep date becomes the day before.
 - Of an orchestra's own sets, the one that it marked last is proposed. Other ties go to the set
   that was recorded first. The librarian may choose any other free set.
 - Marks are erased when the set is sent to another orchestra, and not when that's booked.
+- A librarian can record that even protected marks were lost by accident, or were entered by mistake.
+  That frees the set.
 - From the day that a set is sent, it counts as carrying its borrower's marks. If it comes back with
   none, their protection ends.
 - Once a loan is booked, its orchestra can change only its keep date. A librarian can change any of
   its dates until it's sent, within rule 6, and after that only its last day.
+- A loan that's to get its own marks can't be postponed past another orchestra's. The librarian can
+  move it to another set, or cancel it and book it again.
 - Borrowing a set again never shortens the protection that its marks already have.
 - A set can be sent early if it's free, and the loan then starts that day. Its bookings are sent in
   order.
 - An overdue set can't be booked until it's back, or its loan is extended.
 - A request whose first day has passed is booked from today.
 - Only a set with no marks and no bookings can be withdrawn.
+- An orchestra is shown dates, but never names: the day on which its own marks are due to be erased,
+  and why its own set isn't free. By trying dates it could tell that a set is being held for another.
 - An orchestra's people are mailed when a librarian changes one of its loans, when a booking lapses,
   and when its marks are gone.
 - They're warned as soon as a booked loan is due to erase their marks, even ones that they have yet
