@@ -1,12 +1,14 @@
 import tasks
 import test_tabs { css }
-import server/scenarios { kill, start, wait }
+import server/scenarios { checkpoint, kill, start, wait }
 import ./diary { on }
 import ./fixture { Library, open_library }
 import ./lending { book_set }
 import ./main { play }
 import ./marks { Keep }
+import ./news { mail_to }
 import ./requests { request, status }
+import ./outlook
 
 with scenarios
 
@@ -131,6 +133,33 @@ test "of a renewal and a sending that race, just one succeeds" {
       expect library.set(set).marks?.marks.orchestra
         == if replies[0].status() == 200 { library.brno } else { library.zlin }
     })
+  })
+}
+
+// ## Going early
+
+// Set A has Brno's unprotected marks, and is booked for Zlín. Returns Zlín's loan.
+fn booked_for_august(library: Library) -> Text {
+  id = request(library, library.bo, "08-01", "08-10")
+  book_set(library, id, library.marked_set("A", library.brno))
+  wait(1m)  // for the mail
+  id
+}
+
+test "a set doesn't go early over a request of its marks' orchestra, until that's answered" {
+  play(() => {
+    library = open_library()
+    id = booked_for_august(library)
+    (waiting, since) = (request(library, library.ann, "04-01", "04-10"), checkpoint())
+    expect send_loan(library, id) fails e and e.kind is :invalid
+    expect library.ann.send(Server.marks.report()).surviving.size == 1
+    expect library.ann.send(Server.outlook.of_loan(waiting))?.prospect == :own("A")
+    expect mail_to("ann", since).is_empty() and mail_to("bo", since).is_empty()
+
+    library.librarian.send(Server.lending.decline(Seen.of(status(library.ann, waiting)), ""))
+    send_loan(library, id)
+    expect status(library.bo, id).dates.from == on("03-01")
+    expect mail_to("ann", since).any(line => line.starts_with("There are no marks of yours"))
   })
 }
 
