@@ -354,8 +354,7 @@ fn World.choice_for(self, turn: Turn) -> Choice {
       orchestra_name: @customer(marks.orchestra).name,
       marks,
       unprotected_after: shelves.unprotected_after(marks),
-      is_asking_too: @open_hires()
-        .any(it => it.orchestra == marks.orchestra and it.stage is :requested),
+      is_asking_too: not @model.requests_of(marks.orchestra).is_empty(),
     })
   }
 

@@ -90,6 +90,14 @@ pub State is saved_state.Stored {
       tx.keeps_rule("nobody comes between an orchestra's marks and its next loan", keeps_turns)
     proved require kept_turns
 
+    spares_requests = after.diaries.all_changes(before.diaries, (set_id, was, now) => {
+      not before.overrides_request(set_id, unsealed(was), unsealed(now), today)
+    })
+
+    kept_requests =
+      tx.keeps_rule("a set doesn't go early over a request for its marks", spares_requests)
+    proved require kept_requests
+
     keeps_dates = every_diary_change(before, after, (was, now) => {
       diary.keeps_protection(was, now, today)
         or (was.marks?.orchestra == own_orchestra and not is_librarian)
@@ -140,6 +148,20 @@ pub State is saved_state.Stored {
 fn is_release(was: Private<Loan>?, now: Private<Loan>?, today: Date) -> Bool {
   loan = inside(was) else return false
   loan.has_lapsed(today) and inside(now) == loan.unbooked() and now?.owner == loan.orchestra
+}
+
+// Whether the set has gone out and erased marks whose orchestra is waiting to borrow the work, for
+// days that end between now and when it was due to go.
+fn State.overrides_request(self, set_id: Str, was: Diary, now: Diary, today: Date) -> Bool {
+  owner = was.marks?.orchestra else return false
+  sent = now.out else return false
+  due = was.bookings.get(sent)?.terms.from else return false
+  now.marks?.orchestra != owner and @loans.all_with_key(it => it.open, owner).keys().any(id => {
+    inside(@loans.get(id)) is some(loan)
+      and loan.stage is :requested
+      and loan.work == @sets.get(set_id)?.work
+      and today <= loan.terms.until < due
+  })
 }
 
 fn every_diary_change(before: State, after: State, rule: fn(Diary, Diary) -> Bool) -> Bool {

@@ -31,6 +31,10 @@ pub data Shelves {
 pub fn Shelves.parts(self, set: Str) -> Parts { @sets.get(set) else panic("no such set") }
 pub fn Shelves.hire(self, id: Str) -> Hire { @hires.get(id) else panic("no such loan") }
 
+pub fn Shelves.requests_of(self, orchestra: Str) -> List<Hire> {
+  @hires.values().filter(hire => hire.orchestra == orchestra and hire.stage is :requested)
+}
+
 fn refuse_unless(is_allowed: Bool, refusal: Refusal = :invalid) {
   if not is_allowed { fail refusal }
 }
@@ -211,7 +215,13 @@ pub fn Shelves.send(edit self, id: Str) {
   refuse_unless(
     turn.hire.id == id and @today <= hire.dates.until and not is_kept(turn.erases(), @today)
   )
-  if turn.erases() is not none { @rub_out(set, :lent_on) }
+  if turn.erases() is some(theirs) {
+    for waiting in @requests_of(theirs.orchestra) {
+      refuse_unless(waiting.dates.until < @today or hire.dates.from <= waiting.dates.until)
+    }
+
+    @rub_out(set, :lent_on)
+  }
 
   @pencil_in(set, marked_up(turn.finds, hire))
   from = [hire.dates.from, @today].min() else never

@@ -89,6 +89,41 @@ test "a set comes back before it's sent again" {
     == "a set comes back before it's sent again"
 }
 
+test "a set doesn't go early over a request for its marks" {
+  (orchestra, work) = (each("brno", "plzen"), each("asrael", "ripening"))
+  (stage, until) = (each(Stage.requested, :declined), each("03-31", "04-01", "04-04", "04-05"))
+  asked = Loan {
+    orchestra,
+    work,
+    terms: terms("03-30", until),
+    note: "",
+    requested_on: on("03-01"),
+    stage,
+  }
+
+  // Zlín's loan was to start on 5 April, and goes on the 1st.
+  var before = State {}
+  var tx = saved_state.fake_tx(librarian, on("04-01").start_of_day(), Role.staff.rank())
+  before.sets.put("a", PartSet { work: "asrael", label: "A" })
+  before.loans.put("asked", asked.sealed())
+  zlin = Booking { orchestra: "zlin", terms: terms("04-05", "04-10") }
+  write_diary(edit before, marked("brno").book("04-01", zlin, on("03-01")))
+
+  var after = copy before
+  write_diary(edit after, sent_to("zlin"))
+  write_loan(edit after, "zlin", :out)
+  write_erasure(edit after, "brno")
+  saved_state.run_rules(before, after, edit tx)
+  is_overridden =
+    (orchestra, work, stage) == ("brno", "asrael", :requested) and until is "04-01" | "04-04"
+  expect tx.broken_rule.map(broken => "{broken.text()}")
+    == if is_overridden {
+      some("a set doesn't go early over a request for its marks")
+    } else {
+      none
+    }
+}
+
 test "only an orchestra shortens its own protection" {
   (start, shorter) = (marked("brno", keep: "06-30"), marked("brno", keep: each("03-31", "06-29")))
   expect broken_rule("ann", start, db => write_diary(edit db, shorter)) is none
