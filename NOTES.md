@@ -4,9 +4,6 @@
 - **May a librarian shorten or remove the keep date of a booking?** They can until the set is sent.
   The orchestra is mailed the loan as it then stands, which doesn't point out that a date has gone.
   The alternative is to leave that to the orchestra, as it is once the marks are in the set.
-- **May a set go early if that erases marks before the day that their orchestra was told?** It may,
-  as they aren't protected, even if that orchestra has a request waiting for the days between. The
-  librarian sees whose marks they are, but not the request. The alternative is to refuse.
 - **Are librarians trusted not to act as an orchestra?** They are. One could invite a second address
   of their own into an orchestra, and give up its marks from there. The alternative is to mail an
   orchestra whenever someone is linked to it, or its protection is shortened.
@@ -22,6 +19,8 @@
    change of dates puts anyone in between either, and that goes for marks it has yet to make too.
 7. Only an orchestra's own people can shorten the protection of marks that are in a set.
 8. Marks never vanish without a record that their orchestra can read.
+9. Sending a set early never erases marks whose orchestra is waiting to borrow that work in the days
+   between. That's a request whose last day is today or later, and is before the loan's first day.
 
 Who may see and do what:
 - **A visitor** can only join or sign in.
@@ -61,7 +60,8 @@ Who may see and do what:
   move it to another set, or cancel it and book it again.
 - Borrowing a set again never shortens the protection that its marks already have.
 - A set can be sent early if it's free, and the loan then starts that day. Its bookings are sent in
-  order.
+  order. If rule 9 holds it back, the librarian reads whose request has to be answered first. That
+  rule doesn't limit a change of dates.
 - An overdue set can't be booked until it's back, or its loan is extended.
 - A request whose first day has passed is booked from today.
 - Only a set with no marks and no bookings can be withdrawn.

@@ -28,15 +28,24 @@ pub fn parcel_for(db: State, librarian: Viewer, id: Str, today: Date) -> Parcel?
     }
   }
 
+  // A set that its diary lets go is held back just when sending it would override a request.
+  claim if succeeds
+      and result is some(shown)
+      and db.loan_at(id)?.set is some(set)
+      and db.diary_at(set).send(id, today) returns _ {
+    (shown.problem is not none) == would_override(db, set, id, today)
+  }
+
   loan = access.loan(db, librarian, id)
   if loan.stage is not :booked { return none }
 
-  diary = access.diary(db, librarian, try loan.set)
+  set = try loan.set
+  diary = access.diary(db, librarian, set)
   Parcel {
     loan: Status(id, loan),
     erases: marks_of_others(diary, loan.orchestra).map(marks => sets.named(db, librarian, marks)),
     days_early: dates.days_between(today, loan.terms.from),
-    problem: problem_sending(diary, id, today),
+    problem: problem_sending(db, librarian, set, id, today),
   }
 }
 
@@ -44,8 +53,46 @@ fn marks_of_others(diary: Diary, orchestra: Str) -> Marks? {
   if diary.marks?.orchestra == orchestra { none } else { diary.marks }
 }
 
-fn problem_sending(diary: Diary, id: Str, today: Date) -> Text? {
+// Only a librarian may read this, since it can name an orchestra.
+fn problem_sending(db: State, librarian: Viewer, set: Str, id: Str, today: Date) -> Text? {
+  claim if succeeds and db.diary_at(set).send(id, today) returns _ {
+    (result is not none) == would_override(db, set, id, today)
+  }
+
+  diary = access.diary(db, librarian, set)
   _ = diary.send(id, today) catch obstacle { return ledger.explain(obstacle) }
+
+  booking = diary.bookings.get(id) else never
+  owner = try marks_of_others(diary, booking.orchestra)?.orchestra
+  work = access.set(db, librarian, set).work
+  waiting = try request_between(db, librarian, owner, work, today, booking.terms.from)
+  name = access.orchestra(db, librarian, owner).name
+  days = dates.span(waiting.terms.from, waiting.terms.until)
+  "Sending it early would erase the marks of {name}, whose request for {days} has to be answered first."
+}
+
+fn request_between(
+  db: State,
+  librarian: Viewer,
+  orchestra: Str,
+  work: Str,
+  today: Date,
+  due: Date,
+) -> Loan? {
+  claim if succeeds {
+    (result is not none) == any id: Text { asks_between(db, id, orchestra, work, today, due) }
+  }
+
+  ids = db.loans.all_with_key(it => it.open, orchestra).keys()
+  for at, id in ids {
+    invariant every done in ids[..at] { not asks_between(db, done, orchestra, work, today, due) }
+
+    loan = access.loan(db, librarian, id)
+    if loan.stage is :requested and loan.work == work and today <= loan.terms.until < due {
+      return loan
+    }
+  }
+
   none
 }
 
@@ -70,7 +117,9 @@ export mutation send(staff: Staff, edit db: State, edit tx: Tx, seen: Seen<Parce
 
   diary = access.diary(db, librarian, set)
   sent = diary.send(id, today) catch obstacle { fail ledger.refusal(obstacle) }
-  seen.check_unchanged(parcel_for(db, librarian, id, today) else never)
+  current = parcel_for(db, librarian, id, today) else never
+  if current.problem is some(problem) { fail calls.invalid(problem) }
+  seen.check_unchanged(current)
 
   holder = sent.holder() else never
   if marks_of_others(diary, holder.orchestra) is some(erased) {
@@ -106,4 +155,31 @@ export mutation take_back(
 
   ledger.save_diary(edit db, edit tx, set, diary, returned)
   ledger.save_loan(edit db, edit tx, librarian, id, Loan { ..loan, stage: :returned })
+}
+
+// ## What the claims mean
+
+// Whether sending the set for this loan would erase marks that are asked for in the meantime.
+spec fn would_override(db: State, set: Str, id: Str, today: Date) -> Bool {
+  booking = db.diary_at(set).bookings.get(id) else return false
+  owner = db.diary_at(set).marks?.orchestra else return false
+  work = db.sets.row(set)?.work else return false
+  owner != booking.orchestra and any request: Text {
+    asks_between(db, request, owner, work, today, booking.terms.from)
+  }
+}
+
+spec fn asks_between(
+  db: State,
+  id: Str,
+  orchestra: Str,
+  work: Str,
+  today: Date,
+  due: Date,
+) -> Bool {
+  db.loans.row(id)?.owner == orchestra
+    and db.loan_at(id) is some(loan)
+    and loan.stage is :requested
+    and loan.work == work
+    and today <= loan.terms.until < due
 }

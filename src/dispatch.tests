@@ -1,13 +1,14 @@
 import tasks
 import test_tabs { css }
 import server/scenarios { checkpoint, kill, start, wait }
-import ./diary { on }
+import ./diary { on, terms }
 import ./fixture { Library, open_library }
 import ./lending { book_set }
+import ./loans { Dates }
 import ./main { play }
 import ./marks { Keep }
 import ./news { mail_to }
-import ./requests { request, status }
+import ./requests { Request, request, status }
 import ./outlook
 
 with scenarios
@@ -146,12 +147,16 @@ fn booked_for_august(library: Library) -> Text {
   id
 }
 
+fn answer_first(days: Str) -> Text {
+  "Sending it early would erase the marks of Brno Philharmonic, whose request for {days} has to be answered first."
+}
+
 test "a set doesn't go early over a request of its marks' orchestra, until that's answered" {
   play(() => {
     library = open_library()
     id = booked_for_august(library)
     (waiting, since) = (request(library, library.ann, "04-01", "04-10"), checkpoint())
-    expect send_loan(library, id) fails e and e.kind is :invalid
+    expect send_loan(library, id) fails e and e.message == answer_first("1–10 Apr 2027")
     expect library.ann.send(Server.marks.report()).surviving.size == 1
     expect library.ann.send(Server.outlook.of_loan(waiting))?.prospect == :own("A")
     expect mail_to("ann", since).is_empty() and mail_to("bo", since).is_empty()
@@ -163,7 +168,84 @@ test "a set doesn't go early over a request of its marks' orchestra, until that'
   })
 }
 
+test "a request holds a set back through its last day, and no longer" {
+  play(() => {
+    library = open_library()
+    id = booked_for_august(library)
+    _ = request(library, library.ann, "03-01", "03-02")
+    wait(24h)
+    expect send_loan(library, id) fails e and e.message == answer_first("1–2 Mar 2027")
+    wait(24h)
+    send_loan(library, id)
+  })
+}
+
+test "a request that's been given another set doesn't hold the marked one back" {
+  play(() => {
+    library = open_library()
+    id = booked_for_august(library)
+    book_set(library, request(library, library.ann, "04-01", "04-10"), library.clean_set("B"))
+    send_loan(library, id)
+  })
+}
+
+test "a request that races an early sending either stops it, or comes after it" {
+  play(() => {
+    simulate(only: [], () => {
+      library = open_library()
+      call = sending(library, booked_for_august(library))
+      asking = Server.requests.add(library.work, Request { dates: Dates(terms("04-01", "04-10")) })
+      replies = tasks.map_index(2, i => if i == 0 {
+        library.ann.post_call(asking)
+      } else {
+        library.librarian.post_call(call)
+      })
+
+      // Ids sort in the order that they were made.
+      (waiting, report) = (
+        library.ann.send(Server.loans.list())[0].status.id,
+        library.ann.send(Server.marks.report()),
+      )
+      if report.erased.first() is some(erasure) {
+        expect replies[1].status() == 200 and erasure.id < waiting
+      } else {
+        expect replies[1].status() == 400 and report.surviving.size == 1
+      }
+    })
+  })
+}
+
 // ## Through the page
+
+test "the desk says whose request has to be answered before a set goes early" with test_tabs {
+  play(() => {
+    library = open_library()
+    id = booked_for_august(library)
+    (from, until, days) =
+      each(("04-01", "04-10", "1–10 Apr 2027"), ("07-20", "07-31", "20–31 Jul 2027"))
+    _ = request(library, library.ann, from, until)
+    tab = library.librarian.open_tab(each("/", "/loans/{id}"))
+    expect tab.texts(css(".parcel-note")) == ["Not yet. {answer_first(days)}"]
+    expect tab.is_disabled("Send")
+    expect send_loan(library, id) fails e and e.message == answer_first(days)
+  })
+}
+
+test "a request that's made while the librarian is confirming stops the set" with test_tabs {
+  play(() => {
+    library = open_library()
+    id = booked_for_august(library)
+    tab = library.librarian.open_tab("/")
+    tab.click("Send")
+    _ = request(library, library.ann, "04-01", "04-10")
+    wait(each(0s, 15s))  // The desk may or may not have heard of it.
+    tab.click("Erase and send")
+    wait(15s)
+    expect tab.texts(css(".parcel-note")) == ["Not yet. {answer_first("1–10 Apr 2027")}"]
+    expect status(library.bo, id).stage is :booked
+    expect library.ann.send(Server.marks.report()).surviving.size == 1
+  })
+}
 
 test "a librarian is told whose marks to rub out, sends the set early, and takes it back"
     with test_tabs {
