@@ -49,7 +49,8 @@ Who may see and do what:
   If it's given up, the keep date becomes the day before.
 - Of an orchestra's own sets, the one that it marked last is proposed. Other ties go to the set
   that was recorded first. The librarian may choose any other free set.
-- Marks are erased when the set is sent to another orchestra, and not when that's booked.
+- Marks are erased when the set is sent to another orchestra, and not when that's booked. Both times,
+  the librarian reads whose they are, and whether that orchestra has a request waiting for the work.
 - A librarian can record that even protected marks were lost by accident, or were entered by mistake.
   That frees the set.
 - From the day that a set is sent, it counts as carrying its borrower's marks. If it comes back with

@@ -36,7 +36,10 @@ test "the desk counts and lists what's waiting, with the most urgent first" with
     expect tab.texts(css("[aria-label=Requests] .loan-heading small"))
       == ["Brno Philharmonic · 5–20 Jun 2027", "Zlín Sinfonia · 1–10 Jul 2027"]
     expect tab.texts(css("[aria-label=Requests] .effect strong")) == ["Not free", "Their own marks"]
-    expect tab.texts(css(".parcel-note")) == ["Sending it erases the marks of Zlín Sinfonia."]
+    expect tab.texts(css(".parcel-note")) == [
+      "Sending it erases the marks of Zlín Sinfonia.",
+      "They have a request waiting for this work too.",
+    ]
     expect tab.texts(css(".due")) == ["2 days overdue", "Due back today", "Due back in 6 days"]
     expect tab.is_visible("1 newcomer is waiting to be linked to an orchestra.")
   })

@@ -7,12 +7,12 @@ import ./access { Viewer }
 import ./calendar
 import ./diary { Diary, Marks }
 import ./ledger
+import ./lending { Victim }
 import ./loans { Status }
-import ./sets { NamedMarks }
 import ./state { Loan, State }
 
 // What sending a loan today would do. `problem` says why it can't go yet.
-pub data Parcel { loan: Status, erases: NamedMarks?, days_early: Int, problem: Text? }
+pub data Parcel { loan: Status, erases: Victim?, days_early: Int, problem: Text? }
 
 pub fn parcel_for(db: State, librarian: Viewer, id: Str, today: Date) -> Parcel? {
   // It names the marks in the loan's set, unless there are none or they're the borrower's own.
@@ -43,7 +43,8 @@ pub fn parcel_for(db: State, librarian: Viewer, id: Str, today: Date) -> Parcel?
   diary = access.diary(db, librarian, set)
   Parcel {
     loan: Status(id, loan),
-    erases: marks_of_others(diary, loan.orchestra).map(marks => sets.named(db, librarian, marks)),
+    erases: marks_of_others(diary, loan.orchestra)
+      .map(marks => lending.victim(db, librarian, loan.work, marks)),
     days_early: dates.days_between(today, loan.terms.from),
     problem: problem_sending(db, librarian, set, id, today),
   }

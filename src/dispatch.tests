@@ -1,6 +1,7 @@
 import tasks
 import test_tabs { css }
 import server/scenarios { checkpoint, kill, start, wait }
+import ./catalog { add_work }
 import ./diary { on, terms }
 import ./fixture { Library, open_library }
 import ./lending { book_set }
@@ -8,8 +9,10 @@ import ./loans { Dates }
 import ./main { play }
 import ./marks { Keep }
 import ./news { mail_to }
+import ./orchestras { add_orchestra }
 import ./requests { Request, request, status }
 import ./outlook
+import ./sets
 
 with scenarios
 
@@ -90,6 +93,15 @@ test "marks that were recorded since the librarian looked aren't erased unseen" 
     as_clean = sending(library, id)
     library.librarian.send(Server.sets.record_marks(set, library.zlin, on("01-10"), none))
     expect library.librarian.send(as_clean) fails e and e.code == "changed_elsewhere"
+  })
+}
+
+test "marks aren't erased without the librarian seeing a request that came since they looked" {
+  play(() => {
+    library = open_library()
+    unaware = sending(library, booked_for_august(library))
+    _ = request(library, library.ann, "09-01", "09-10")
+    expect library.librarian.send(unaware) fails e and e.code == "changed_elsewhere"
   })
 }
 
@@ -228,6 +240,38 @@ test "the desk says whose request has to be answered before a set goes early" wi
     expect tab.texts(css(".parcel-note")) == ["Not yet. {answer_first(days)}"]
     expect tab.is_disabled("Send")
     expect send_loan(library, id) fails e and e.message == answer_first(days)
+  })
+}
+
+test "any other set goes early, and the librarian reads if its marks' orchestra is asking too"
+    with test_tabs {
+  play(() => {
+    library = open_library()
+    id = booked_for_august(library)
+    (brno, asrael) = (library.brno, library.work)
+    (linz, ripening) =
+      (add_orchestra(library.librarian, "Linz"), add_work(library.librarian, "Suk", "Ripening"))
+    (orchestra, work, from, until, is_said) = each(
+      (brno, asrael, "07-20", "08-01", true),
+      (brno, asrael, "09-01", "09-10", true),
+      (linz, asrael, "04-01", "04-10", false),
+      (brno, ripening, "04-01", "04-10", false),
+    )
+
+    _ = library.librarian.send(Server.requests.add(work, Request {
+      dates: Dates(terms(from, until)),
+      orchestra,
+    }))
+
+    tab = library.librarian.open_tab(each("/", "/loans/{id}"))
+    asking = "They have a request waiting for this work too."
+    notes = tab.texts(css(".parcel-note"))
+    expect notes[0] == "Sending it erases the marks of Brno Philharmonic."
+    expect notes[1..] == if is_said { [Text(asking)] } else { List<Text>() }
+    tab.click("Send")
+    expect tab.has_text(css("dialog"), asking) == is_said
+    tab.click("Erase and send")
+    expect status(library.bo, id).stage is :out
   })
 }
 

@@ -116,7 +116,7 @@ fn choice(db: State, librarian: Viewer, id: Str, set: Str, offer: Offer) -> Choi
   Choice { loan: Status(id, loan), set, label: access.set(db, librarian, set).label, effect }
 }
 
-fn victim(db: State, librarian: Viewer, work_id: Str, marks: Marks) -> Victim {
+pub fn victim(db: State, librarian: Viewer, work_id: Str, marks: Marks) -> Victim {
   claim if succeeds { shows(:erases(result), :erases(marks), db) }
 
   their_loans = db.loans.all_with_key(it => it.open, marks.orchestra).keys()

@@ -404,8 +404,9 @@ fn World.check_parcel(self, parcel: Parcel) {
     return
   }
 
-  loser = sent.losses.get(@model.losses.size).map(loss => @customer(loss.orchestra).name)
-  expect parcel.problem is none and parcel.erases?.orchestra_name == loser
+  loser = sent.losses.get(@model.losses.size).map(loss => @customer(loss.orchestra))
+  expect parcel.problem is none and parcel.erases?.orchestra_name == loser?.name
+  expect parcel.erases?.is_asking_too == loser.map(it => not @model.requests_of(it.id).is_empty())
 }
 
 // Each orchestra is shown just the marks that are really there, with the dates that it was

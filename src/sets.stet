@@ -23,7 +23,7 @@ pub data ShownSet {
   is_withdrawn: Bool,
 }
 
-pub fn named(db: State, librarian: Viewer, marks: Marks) -> NamedMarks {
+fn named(db: State, librarian: Viewer, marks: Marks) -> NamedMarks {
   claim if succeeds {
     result.marks == marks and db.orchestra_at(marks.orchestra)?.name == result.orchestra_name
   }

@@ -9,6 +9,8 @@ import ../../src/sets
 import ./layout { FormButtons, Modal }
 import ./timeline { Timeline }
 
+pub const asking_too = "They have a request waiting for this work too"
+
 pub view Choices(loan: ShownLoan) {
   live choices = Server.lending.choices(loan.status.id)
   live work_sets = Server.sets.of_work(loan.work)
@@ -96,7 +98,7 @@ pub view EffectLine(effect: Effect) {
           <strong>"Erases the marks of {victim.orchestra_name}"</strong>
           <small>"Unprotected after {dates.day(victim.unprotected_after)}"</small>
           if victim.is_asking_too {
-            <small class="danger">"They have a request waiting for this work too"</small>
+            <small class="danger">{asking_too}</small>
           }
         </div>
       }

@@ -5,6 +5,7 @@ import widgets/toasts
 import ../../share/dates
 import ../../src/dispatch { Parcel }
 import ../../src/loans { ShownLoan }
+import ./choices { asking_too }
 import ./layout { FormButtons, Modal }
 
 pub view SendPanel(loan: ShownLoan) {
@@ -27,6 +28,7 @@ pub view ParcelNote(parcel: Parcel) {
     <p class="parcel-note danger">"Not yet. {problem}"</p>
   } else if parcel.erases is some(erased) {
     <p class="parcel-note warning">"Sending it erases the marks of {erased.orchestra_name}."</p>
+    if erased.is_asking_too { <p class="parcel-note danger">"{asking_too}."</p> }
   } else {
     <p class="parcel-note">"Send it as it is. Don't rub anything out."</p>
   }
@@ -59,7 +61,10 @@ pub view SendButton(loan: ShownLoan, parcel: Parcel, ...button) {
 // be renewed.
 fn consequence(parcel: Parcel) -> Text {
   erasing = match parcel.erases {
-    some(erased) => "Once you've confirmed, rub out the marks of {erased.orchestra_name}, who will be told. This can't be undone."
+    some(erased) => {
+      asking = if erased.is_asking_too { " {asking_too}." } else { "" }
+      "Once you've confirmed, rub out the marks of {erased.orchestra_name}, who will be told.{asking} This can't be undone."
+    }
     none => "Nobody's marks are erased."
   }
 
