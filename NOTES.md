@@ -73,6 +73,8 @@ Who may see and do what:
 - They're warned as soon as a booked loan is due to erase their marks, even ones that they have yet
   to make, and again if that loan's first day changes. There's no warning before unprotected marks
   are cleaned out, or that a set is going early, and no mail when a danger passes.
+- Wherever they're told the day on which their marks are due to be erased, they're also told that the
+  set may be sent sooner unless the marks are protected.
 - They're also reminded once of each keep date, on the first morning in the 30 days before it when
   the marks are in the set and their own loan isn't its next.
 - No two orchestras have the same name, and no two sets of a work have the same label.

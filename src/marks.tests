@@ -1,11 +1,12 @@
 import test_tabs { BrowserTab, css }
-import server/scenarios { TestClient, becomes_true, wait }
+import server/scenarios { TestClient, becomes_true, checkpoint, wait }
 import ./catalog { add_work }
 import ./diary { on }
 import ./dispatch { return_loan, send_loan }
 import ./fixture { open_library }
 import ./lending { book_set, choice_of }
 import ./main { play }
+import ./news { mail_to }
 import ./requests { request }
 
 with scenarios
@@ -84,10 +85,27 @@ test "an orchestra sees how safe each of its marked sets is, and no other set" w
       "Kept until 1 Apr 2027.",
       "Kept until 31 Mar 2027.",
       "Protection ended on 28 Feb 2027.",
-      "No keep date is set. The set is booked for another orchestra from 1 Jun 2027, and will be erased when it's sent.",
+      "No keep date is set. The set is booked for another orchestra from 1 Jun 2027, and will be erased when it's sent. The set may be sent sooner, unless the marks are protected.",
       "No keep date is set. Held for the loan on 1 Jul 2027.",
     ]
     expect not tab.screen().contains("Zlín")
+  })
+}
+
+test "wherever an orchestra reads the day of an erasure, it reads that the set may go sooner"
+    with test_tabs {
+  play(() => {
+    library = open_library()
+    (id, since) = (request(library, library.bo, "08-01", "08-10"), checkpoint())
+    book_set(library, id, library.marked_set("A", library.brno))
+    tab = library.ann.open_tab(each("/", "/marks", "/works/{library.work}"))
+    tab.click("Keep date for Asrael, set A")
+    told = mail_to("ann", since) + tab.texts(css(".forecast, dialog .alert"))
+    expect told.size == 3
+    for text in told {
+      expect text.contains("from 1 Aug 2027")
+      expect text.ends_with("The set may be sent sooner, unless the marks are protected.")
+    }
   })
 }
 

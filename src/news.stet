@@ -2,6 +2,7 @@
 import time { Date }
 import server/backend { Tx }
 import ../share/dates
+import ../share/wording { may_go_sooner }
 import ./notices { Notice }
 import ./state { Cause, Loan, State }
 
@@ -59,7 +60,7 @@ pub fn marks_threatened(db: State, edit tx: Tx, orchestra: Str, set_id: Str, fro
   set = set_name(db, set_id)
   notices.tell(db, edit tx, orchestra, Notice {
     subject: "Your marks in {set} are due to be erased",
-    text: "We've booked {set} for another orchestra from {dates.day(from)}, when your marks won't be protected. They'll be erased when it's sent.",
+    text: "We've booked {set} for another orchestra from {dates.day(from)}, when your marks won't be protected. They'll be erased when it's sent. {may_go_sooner}",
   })
 }
 

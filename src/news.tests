@@ -30,14 +30,14 @@ test "the borrower hears of each step, and the owner of the marks is warned and 
       "We've sent you set A of Asrael. It's due back on 10 Apr 2027.",
     ]
     expect mail_to("ann", since) == [
-      "We've booked set A of Asrael for another orchestra from 1 Apr 2027, when your marks won't be protected. They'll be erased when it's sent.",
+      "We've booked set A of Asrael for another orchestra from 1 Apr 2027, when your marks won't be protected. They'll be erased when it's sent. The set may be sent sooner, unless the marks are protected.",
       "There are no marks of yours in set A of Asrael any more. They weren't protected, and the set has been lent again.",
     ]
   })
 }
 
 pub fn warning(label: Str, day: Date) -> Text {
-  "We've booked set {label} of Asrael for another orchestra from {dates.day(day)}, when your marks won't be protected. They'll be erased when it's sent."
+  "We've booked set {label} of Asrael for another orchestra from {dates.day(day)}, when your marks won't be protected. They'll be erased when it's sent. The set may be sent sooner, unless the marks are protected."
 }
 
 test "an orchestra is warned about marks that it has yet to make, if a later loan was booked first" {

@@ -3,6 +3,7 @@ import editing { Draft }
 import icons { Icon }
 import time { Date }
 import ../../share/dates
+import ../../share/wording { may_go_sooner }
 import ../../src/marks { Keep, MarksReport, OwnMarks }
 import ../../src/masked { Survival }
 import ./layout { Field, FormButtons, Modal }
@@ -42,7 +43,7 @@ fn forecast(survival: Survival, today: Date) -> List<Text> {
   if survival.held_for is some(day) { lines.push("Held for the loan on {dates.day(day)}.") }
   if survival.erased_on is some(day) {
     lines.push(
-      "The set is booked for another orchestra from {dates.day(day)}, and will be erased when it's sent."
+      "The set is booked for another orchestra from {dates.day(day)}, and will be erased when it's sent. {may_go_sooner}"
     )
   }
 
@@ -116,7 +117,7 @@ view KeepDialog(own: OwnMarks, orchestra: Text, on.close) {
     >
       if own.survival.erased_on is some(day) {
         <p class="alert warning">
-          "The set is booked from {dates.day(day)}, so choose an earlier day."
+          "The set is booked from {dates.day(day)}, so choose an earlier day. {may_go_sooner}"
         </p>
       }
       <Field
