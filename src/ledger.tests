@@ -1,0 +1,80 @@
+// The mail that's owed when a keep date is cut short.
+import time { Date }
+import server/scenarios { Checkpoint, TestClient, checkpoint, wait }
+import ./diary { on }
+import ./fixture { Library, open_library }
+import ./lending { book_set }
+import ./loans { Dates }
+import ./main { play }
+import ./people { invited }
+import ./requests { Request, status }
+
+with scenarios
+
+fn day(text: Str?) -> Date? { text.map(it => Date.parse(it) else panic("not a date")) }
+
+fn in_march(keep: Str?) -> Dates {
+  Dates { from: on("03-10"), until: on("03-15"), keep_until: day(keep) }
+}
+
+fn request_march(library: Library) -> Text {
+  library.ann.send(Server.requests.add(library.work, Request { dates: in_march("2028-03-01") }))
+}
+
+// Waits for any earlier mail first.
+fn from_now() -> Checkpoint {
+  wait(1m)
+  checkpoint()
+}
+
+// The subject and first line of each mail, which both of Brno's people have to get.
+fn brno_mail(since: Checkpoint) -> List<(Text, Text)> {
+  wait(1m)
+  [to_ann, to_bara, to_bo] = ["ann", "bara", "bo"].map(name => {
+    since.outgoing_calls("MAIL {name}@example.com")
+      .map(letter => (Text(letter.header("subject")), Text(letter.body.lines()[0])))
+  }) else never
+
+  expect to_ann == to_bara and to_bo.is_empty()
+  to_ann
+}
+
+// Returns the mail that Brno gets for it.
+fn change_loan(who: TestClient, id: Str, dates: Dates) -> List<(Text, Text)> {
+  since = from_now()
+  _ = who.send(Server.requests.change_dates(id, calls.Edit.of(status(who, id).dates, dates)))
+  brno_mail(since)
+}
+
+test "an orchestra is told when the library shortens or removes a loan's keep date" {
+  play(() => {
+    library = open_library()
+    _ = invited("bara", orchestra: library.brno)
+    (id, is_booked) = (request_march(library), each(true, false))
+    if is_booked { book_set(library, id, library.clean_set("A")) }
+    (loan, ordinary) = if is_booked {
+      ("your booking of set A of Asrael", "We've booked set A of Asrael for you,")
+    } else {
+      ("your request for Asrael", "Your request for Asrael is now")
+    }
+
+    expect change_loan(library.librarian, id, in_march("2027-09-01")) == [
+      (
+        "The library has shortened your keep date for Asrael, from 1 Mar 2028 to 1 Sep 2027",
+        "The library has shortened the keep date of {loan}, for 10–15 Mar 2027. It was 1 Mar 2028, and is now 1 Sep 2027. Any other keep date of yours still stands.",
+      ),
+    ]
+    expect change_loan(library.librarian, id, in_march(none)) == [
+      (
+        "The library has removed your keep date for Asrael, which was 1 Sep 2027",
+        "The library has removed the keep date of {loan}, for 10–15 Mar 2027. It was 1 Sep 2027, and now there's none. Any other keep date of yours still stands.",
+      ),
+    ]
+    expect change_loan(library.librarian, id, in_march("2028-06-01")) == [
+      (
+        "Your loan of Asrael",
+        "{ordinary} for 10–15 Mar 2027. Your marks are to be kept until 1 Jun 2028.",
+      ),
+    ]
+  })
+}
