@@ -22,7 +22,7 @@ pub fn release(edit db: State, edit tx: Tx, id: Str) {
   if diary.bookings.get(id)?.terms != loan.terms { panic("a booked loan is in its set's diary") }
 
   ledger.save_diary(edit db, edit tx, set, diary, diary.cancel(id))
-  db.loans.put(id, loan.unbooked().sealed())
+  db.put_loan(id, loan.unbooked())
   news.booking_lapsed(db, edit tx, id, loan)
 }
 

@@ -1,5 +1,6 @@
 // Saving private rows, and saying why a change to a diary was refused.
 import calls { CallError }
+import time { Date }
 import server/backend { Tx }
 import server/private_rows { Private }
 import ../share/dates
@@ -7,6 +8,7 @@ import ./access { Viewer }
 import ./calendar
 import ./diary { Diary, Marks, Obstacle, Threat }
 import ./news
+import ./notices
 import ./state { Cause, Erasure, Loan, State }
 
 // Every change to a diary is saved here, so an orchestra is warned whichever one dooms its marks.
@@ -33,7 +35,15 @@ fn warn_of_erasures(db: State, edit tx: Tx, set: Str, known: [Threat], threats: 
 
 // An orchestra is told of whatever a librarian does to its loan.
 pub fn save_loan(edit db: State, edit tx: Tx, viewer: Viewer, id: Str, loan: Loan) {
-  db.loans.put(id, loan.sealed())
+  claim if succeeds
+      and viewer.is_librarian
+      and loan.stage is :requested | :booked
+      and (old db).loan_at(id)?.terms.keep_until is some(promised)
+      and not lasts_until(loan.terms.keep_until, promised) {
+    is_told_of(loan.orchestra, promised)
+  }
+
+  db.put_loan(id, loan)
   if viewer.is_librarian { news.loan_changed(db, edit tx, id, loan) }
 }
 
@@ -58,3 +68,16 @@ pub table explain(obstacle: Obstacle) -> Text {
 }
 
 pub fn refusal(obstacle: Obstacle) -> CallError { calls.invalid(explain(obstacle)) }
+
+// ## What the claims mean
+
+spec fn lasts_until(keep_date: Date?, promised: Date) -> Bool {
+  keep_date is some(day) and promised <= day
+}
+
+// Whether the orchestra has been sent a notice that gives the keep date that it's losing.
+spec fn is_told_of(orchestra: Str, promised: Date) -> Bool {
+  any notices.tell(_, _, told, notice) returned _ {
+    told == orchestra and notice.text.contains(dates.day(promised))
+  }
+}

@@ -14,6 +14,7 @@ import server/private_rows
 import server/saved_state
 import ./access
 import ./lapses
+import ./ledger
 import ./masked
 import ./people
 import ./reminders
@@ -29,6 +30,10 @@ claim never uses private_rows.read_as except [
   state.State.rules,
   state.State.invariants,
 ]
+
+// A loan only changes where its orchestra is told of a keep date that's cut short. A release leaves
+// its dates alone, which `State.rules` sees to.
+claim never uses state.State.put_loan except [ledger.save_loan, lapses.release]
 
 fn main() {
   system.private_file_modes()  // so that this machine's other users can't read what it saves

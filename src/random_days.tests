@@ -20,11 +20,12 @@ import ./people { invited }
 import ./reminders { reminder }
 import ./requests { Request }
 import ./sets { Reason }
-import ./shelves { Caller, Hire, Parts, Refusal, Shelves, Turn, Warning }
+import ./shelves { Caller, Hire, Parts, Refusal, Shelves, Shortening, Turn, Warning }
 import ./state { Cause, Stage }
 import ./catalog
 import ./desk
 import ./outlook { Prospect }
+import ../share/dates
 
 data Customer { id: Text, name: Text, person: Text, client: TestClient }
 
@@ -36,8 +37,9 @@ data World {
   opening: Checkpoint,
   warnings: List<Warning> = [],   // all that should have been mailed since the opening
   reminders: List<Warning> = [],  // the same, each with the last day of its protection
-  told_own: Set<Text> = Set(),    // the booked loans that were told they'd get their own marks
-  done: List<Text> = [],          // the kind of each action that was accepted
+  shortenings: List<Shortening> = [],
+  told_own: Set<Text> = Set(),  // the booked loans that were told they'd get their own marks
+  done: List<Text> = [],        // the kind of each action that was accepted
 }
 
 type Action =
@@ -256,8 +258,16 @@ table status_for(refusal: Refusal) -> Int {
   :not_found => 404
 }
 
+fn caller_of(action: Action) -> Caller {
+  match action {
+    :request(caller, _, _) | :cancel(caller, _) | :redate(caller, _, _) | :keep(caller, _, _, _) =>
+      caller
+    else => :librarian
+  }
+}
+
 fn World.attempt(edit self, action: Action) {
-  (reply, known) = (@on_server(action), @model.dangers())
+  (reply, before) = (@on_server(action), copy @model)
   @model = in_model(@model, action, reply.body.replace(`"`, "")) catch refusal {
     expect reply.status() == status_for(refusal)
     return
@@ -265,7 +275,8 @@ fn World.attempt(edit self, action: Action) {
 
   expect reply.status() == 200
   @done.push(action.name)
-  @expect_warnings(known)
+  @expect_warnings(before.dangers())
+  @shortenings.append(@model.shortenings(before, caller_of(action)))
   @check_promises(action)
   @check_screens()
 }
@@ -447,8 +458,20 @@ fn World.check_mail(self, customer: Customer) {
   expect mail.filter(line => line.starts_with("Your marks in")).sorted() == ending.sorted()
   expect mail.count(line => line.starts_with("There are no marks of yours"))
     == @model.losses.count(loss => loss.orchestra == customer.id)
+  @check_shortenings(customer, mail.filter(line => line.contains("the keep date of")))
   for other in @customers.filter(other => other.id != customer.id) {
     expect not letters.any(letter => letter.contains(other.name) or letter.contains(other.id))
+  }
+}
+
+// Each has one mail, which says who did it, what the date was and what it is.
+fn World.check_shortenings(self, customer: Customer, mail: [Text]) {
+  due = @shortenings.filter(it => it.orchestra == customer.id)
+  expect mail.size == due.size
+  for i, it in due {
+    now = it.new_day.map(day => "is now {dates.day(day)}") else "now there's none"
+    expect mail[i].starts_with("The library")
+    expect mail[i].contains("It was {dates.day(it.old_day)}, and {now}.")
   }
 }
 

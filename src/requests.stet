@@ -50,7 +50,7 @@ export mutation add(edit db: State, edit tx: Tx, work_id: Text, request: Request
 
   access.check_may_add(db, viewer, loan)
   id = tx.new_id()
-  db.loans.insert(id, loan.sealed())
+  db.add_loan(id, loan)
   id
 }
 

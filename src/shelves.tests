@@ -21,6 +21,8 @@ pub data Hire {
 pub data Loss { orchestra: Text, label: Text, day: Date, cause: Cause }
 pub data Warning { orchestra: Text, label: Text, day: Date }
 
+pub data Shortening { orchestra: Text, by: Caller, old_day: Date, new_day: Date? }
+
 pub data Shelves {
   today: Date,
   sets: Map<Text, Parts>,
@@ -125,6 +127,23 @@ fn preference(turn: Turn) -> (Int, Int) {
 
 pub fn unprotected_after(marks: Marks) -> Date {
   [marks.made_on, marks.kept_until else marks.made_on].max() else never
+}
+
+// ## Looking back
+
+// The keep dates that are shorter than they were `before`, and that their orchestra has to hear of.
+pub fn Shelves.shortenings(self, before: Shelves, by: Caller) -> List<Shortening> {
+  var found = List<Shortening>()
+  for id, was in before.hires {
+    old_day = was.dates.keep_until else continue
+    new_day = @hire(id).dates.keep_until
+    if @hire(id).stage is :out or (new_day is some(day) and old_day <= day) { continue }
+    if by is :librarian {
+      found.push(Shortening { orchestra: was.orchestra, by, old_day, new_day })
+    }
+  }
+
+  found
 }
 
 // ## What happens overnight

@@ -71,7 +71,7 @@ pub fn Loan.booking_on(self, today: Date) -> Booking? {
 pub fn Loan.has_lapsed(self, today: Date) -> Bool { @stage is :booked and @terms.until < today }
 pub fn Loan.unbooked(self) -> Loan { Loan { ..self, stage: :requested, set: none } }
 
-pub fn Loan.sealed(self) -> Private<Loan> { Private(@orchestra, self) }
+fn Loan.sealed(self) -> Private<Loan> { Private(@orchestra, self) }
 
 // Loans are never removed, so this is what keeps one account from burying the desk.
 pub const max_daily_requests = 200
@@ -113,12 +113,17 @@ pub type State {
   pub works: store.Table<Text, Work> = store.Table(),
   pub sets: store.Table<Text, PartSet, store.InMemory, SetIndexes> = store.Table(),
   pub diaries: store.Table<Text, Private<Diary>> = store.Table(),  // by set id
-  pub loans: store.Table<Text, Private<Loan>, store.InMemory, LoanIndexes> = store.Table(),
+  pub readonly loans: store.Table<Text, Private<Loan>, store.InMemory, LoanIndexes> = store.Table(),
   pub erasures: store.Table<(Text, Text), Private<Erasure>> = store.Table(),  // by orchestra and id
   pub reminders: store.Table<Text, Private<Reminder>> = store.Table(),  // the latest, by set id
 }
 
 pub State is store.Tables { removed = ["reminded_on"] }
+
+pub fn State.add_loan(edit self, id: Str, loan: Loan) { @loans.insert(id, loan.sealed()) }
+
+// main.stet says who may call this, so that no change gets past the mail that it owes.
+pub fn State.put_loan(edit self, id: Str, loan: Loan) { @loans.put(id, loan.sealed()) }
 
 // The ids of a work's sets, in the order that they were recorded.
 pub fn State.sets_of(self, work_id: Str) -> List<Text> {
