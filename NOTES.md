@@ -1,9 +1,6 @@
 # Notes
 
 ## Open questions
-- **May a librarian shorten or remove the keep date of a booking?** They can until the set is sent.
-  The orchestra is mailed the loan as it then stands, which doesn't point out that a date has gone.
-  The alternative is to leave that to the orchestra, as it is once the marks are in the set.
 - **Are librarians trusted not to act as an orchestra?** They are. One could invite a second address
   of their own into an orchestra, and give up its marks from there. The alternative is to mail an
   orchestra whenever someone is linked to it, or its protection is shortened.
@@ -70,6 +67,9 @@ Who may see and do what:
   and why its own set isn't free. By trying dates it could tell that a set is being held for another.
 - An orchestra's people are mailed when a librarian changes one of its loans, when a booking lapses,
   and when its marks are gone.
+- If a librarian shortens or removes the keep date of a request or a booking, even one that has
+  passed, that mail says so in its subject and its text, with both dates. It never calls marks
+  unprotected, since another keep date may cover them.
 - They're warned as soon as a booked loan is due to erase their marks, even ones that they have yet
   to make, and again if that loan's first day changes. There's no warning before unprotected marks
   are cleaned out, or that a set is going early, and no mail when a danger passes.

@@ -7,7 +7,7 @@ import ../share/dates
 import ./access { Viewer }
 import ./calendar
 import ./diary { Diary, Marks, Obstacle, Threat }
-import ./news
+import ./news { Cut }
 import ./notices
 import ./state { Cause, Erasure, Loan, State }
 
@@ -37,14 +37,29 @@ fn warn_of_erasures(db: State, edit tx: Tx, set: Str, known: [Threat], threats: 
 pub fn save_loan(edit db: State, edit tx: Tx, viewer: Viewer, id: Str, loan: Loan) {
   claim if succeeds
       and viewer.is_librarian
-      and loan.stage is :requested | :booked
+      and loan.stage is not :out
       and (old db).loan_at(id)?.terms.keep_until is some(promised)
       and not lasts_until(loan.terms.keep_until, promised) {
     is_told_of(loan.orchestra, promised)
   }
 
+  was = access.loan(db, viewer, id)
   db.put_loan(id, loan)
-  if viewer.is_librarian { news.loan_changed(db, edit tx, id, loan) }
+  if not viewer.is_librarian { return }
+
+  // A loan that's sent hands its keep date to the marks, which isn't a cut.
+  if loan.stage is not :out
+      and cut_between(was.terms.keep_until, loan.terms.keep_until) is some(cut) {
+    news.loan_keep_cut(db, edit tx, id, loan, cut)
+  } else {
+    news.loan_changed(db, edit tx, id, loan)
+  }
+}
+
+fn cut_between(was: Date?, now: Date?) -> Cut? {
+  old_day = try was
+  if now is some(day) and old_day <= day { return none }
+  Cut { old_day, new_day: now }
 }
 
 pub fn record_erasure(edit db: State, edit tx: Tx, set_id: Str, marks: Marks, cause: Cause) {

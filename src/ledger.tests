@@ -8,6 +8,8 @@ import ./loans { Dates }
 import ./main { play }
 import ./people { invited }
 import ./requests { Request, status }
+import ./sets
+import ./marks
 
 with scenarios
 
@@ -76,5 +78,36 @@ test "an orchestra is told when the library shortens or removes a loan's keep da
         "{ordinary} for 10–15 Mar 2027. Your marks are to be kept until 1 Jun 2028.",
       ),
     ]
+  })
+}
+
+test "the mail about a booking's keep date doesn't call marks unprotected that still are" {
+  play(() => {
+    library = open_library()
+    _ = invited("bara", orchestra: library.brno)
+    (set, id) = (library.clean_set("A"), request_march(library))
+    library.librarian.send(
+      Server.sets.record_marks(set, library.brno, on("01-10"), day("2028-06-01"))
+    )
+    book_set(library, id, set)
+
+    [(subject, text)] =
+      change_loan(library.librarian, id, in_march(none)) else panic("not one mail")
+    expect text.contains("It was 1 Mar 2028") and not "{subject} {text}".contains("protect")
+    expect library.ann.send(Server.marks.report()).surviving[0].survival.kept_until
+      == day("2028-06-01")
+  })
+}
+
+test "one mail gives both a loan's new days and the keep date that went with the old ones" {
+  play(() => {
+    library = open_library()
+    _ = invited("bara", orchestra: library.brno)
+    id = request_march(library)
+    book_set(library, id, library.clean_set("A"))
+
+    moved = Dates { from: on("04-01"), until: on("04-10") }
+    [(_, text)] = change_loan(library.librarian, id, moved) else panic("not one mail")
+    expect text.contains("for 1–10 Apr 2027. It was 1 Mar 2028, and now there's none.")
   })
 }

@@ -39,6 +39,34 @@ pub fn loan_changed(db: State, edit tx: Tx, id: Str, loan: Loan) {
   })
 }
 
+// A keep date that's been brought forward, or removed if there's no `new_day`.
+pub data Cut { old_day: Date, new_day: Date? }
+
+pub fn loan_keep_cut(db: State, edit tx: Tx, id: Str, loan: Loan, cut: Cut) {
+  (title, days) = (title_of(db, loan.work), dates.span(loan.terms.from, loan.terms.until))
+  what = if loan.set is some(set) {
+    "your booking of {set_name(db, set)}, for {days}"
+  } else {
+    "your request for {title}, for {days}"
+  }
+
+  notices.tell(db, edit tx, loan.orchestra, Notice { ..cut_notice(title, what, cut), loan: id })
+}
+
+// Another keep date may still cover the marks, so this never says that they're unprotected.
+fn cut_notice(title: Str, what: Str, cut: Cut) -> Notice {
+  was = dates.day(cut.old_day)
+  (done, in_short, now) = match cut.new_day.map(day => dates.day(day)) {
+    some(day) => ("shortened", "from {was} to {day}", "is now {day}")
+    none => ("removed", "which was {was}", "now there's none")
+  }
+
+  Notice {
+    subject: "The library has {done} your keep date for {title}, {in_short}",
+    text: "The library has {done} the keep date of {what}. It was {was}, and {now}. Any other keep date of yours still stands.",
+  }
+}
+
 pub fn booking_lapsed(db: State, edit tx: Tx, id: Str, loan: Loan) {
   (set, days) = (set_name(db, loan.set else ""), dates.span(loan.terms.from, loan.terms.until))
   notices.tell(db, edit tx, loan.orchestra, Notice {
