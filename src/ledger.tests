@@ -9,7 +9,7 @@ import ./main { play }
 import ./people { invited }
 import ./requests { Request, status }
 import ./sets
-import ./marks
+import ./marks { Keep }
 
 with scenarios
 
@@ -45,6 +45,13 @@ fn brno_mail(since: Checkpoint) -> List<(Text, Text)> {
 fn change_loan(who: TestClient, id: Str, dates: Dates) -> List<(Text, Text)> {
   since = from_now()
   _ = who.send(Server.requests.change_dates(id, calls.Edit.of(status(who, id).dates, dates)))
+  brno_mail(since)
+}
+
+// The same, for the marks in a set.
+fn change_marks(who: TestClient, set: Str, from: Str?, to: Str?) -> List<(Text, Text)> {
+  (since, change) = (from_now(), calls.Edit.of(Keep { until: day(from) }, Keep { until: day(to) }))
+  _ = who.send(Server.marks.keep(set, none, change))
   brno_mail(since)
 }
 
@@ -109,5 +116,47 @@ test "one mail gives both a loan's new days and the keep date that went with the
     moved = Dates { from: on("04-01"), until: on("04-10") }
     [(_, text)] = change_loan(library.librarian, id, moved) else panic("not one mail")
     expect text.contains("for 1–10 Apr 2027. It was 1 Mar 2028, and now there's none.")
+  })
+}
+
+test "all of an orchestra's people hear who has shortened or given up its protection" {
+  play(() => {
+    library = open_library()
+    (bara, set) = (invited("bara", orchestra: library.brno).0, library.clean_set("A"))
+    library.librarian.send(
+      Server.sets.record_marks(set, library.brno, on("01-10"), day("2028-03-01"))
+    )
+
+    expect change_marks(library.ann, set, "2028-03-01", "2028-06-01").is_empty()
+    expect change_marks(library.ann, set, "2028-06-01", "2027-05-01") == [
+      (
+        "ann@example.com has shortened your keep date for Asrael, from 1 Jun 2028 to 1 May 2027",
+        "ann@example.com has shortened the keep date of your marks in set A of Asrael. It was 1 Jun 2028, and is now 1 May 2027. Any other keep date of yours still stands.",
+      ),
+    ]
+    expect change_marks(bara, set, "2027-05-01", none) == [
+      (
+        "bara@example.com has given up your keep date for Asrael, which was 1 May 2027",
+        "bara@example.com has given up the keep date of your marks in set A of Asrael. It was 1 May 2027, and now there's none. Any other keep date of yours still stands.",
+      ),
+    ]
+  })
+}
+
+test "they hear who has given up a booking's keep date, but not of a change to their request" {
+  play(() => {
+    library = open_library()
+    _ = invited("bara", orchestra: library.brno)
+    id = request_march(library)
+    expect change_loan(library.ann, id, in_march("2027-12-01")).is_empty()
+
+    book_set(library, id, library.clean_set("A"))
+    expect change_loan(library.ann, id, in_march(none)) == [
+      (
+        "ann@example.com has given up your keep date for Asrael, which was 1 Dec 2027",
+        "ann@example.com has given up the keep date of your booking of set A of Asrael, for 10–15 Mar 2027. It was 1 Dec 2027, and now there's none. Any other keep date of yours still stands.",
+      ),
+    ]
+    expect change_loan(library.ann, id, in_march("2027-06-01")).is_empty()
   })
 }
