@@ -16,8 +16,15 @@ pub fn save_diary(edit db: State, edit tx: Tx, set_id: Str, was: Diary, now: Dia
   proved require identical(was, db.diary_at(set_id))
 
   claim identical(db.diary_at(set_id), now)
+  claim if was.marks is some(marks)
+      and marks.kept_until is some(promised)
+      and calendar.day_at(old tx.now) <= promised
+      and now.marks?.orchestra == marks.orchestra
+      and not lasts_until(now.marks?.kept_until, promised) {
+    is_told_of(marks.orchestra, promised)
+  }
 
-  db.diaries.put(set_id, Private(state.the_library, now))
+  db.put_diary(set_id, now)
   warn_of_erasures(db, edit tx, set_id, was.threats(), now.threats())
 }
 
@@ -36,9 +43,10 @@ fn warn_of_erasures(db: State, edit tx: Tx, set: Str, known: [Threat], threats: 
 // An orchestra is told of whatever a librarian does to its loan.
 pub fn save_loan(edit db: State, edit tx: Tx, viewer: Viewer, id: Str, loan: Loan) {
   claim if succeeds
-      and viewer.is_librarian
+      and (old db).loan_at(id) is some(before)
+      and (viewer.is_librarian or before.stage is not :requested)
       and loan.stage is not :out
-      and (old db).loan_at(id)?.terms.keep_until is some(promised)
+      and before.terms.keep_until is some(promised)
       and not lasts_until(loan.terms.keep_until, promised) {
     is_told_of(loan.orchestra, promised)
   }

@@ -31,8 +31,9 @@ claim never uses private_rows.read_as except [
   state.State.invariants,
 ]
 
-// A loan only changes where its orchestra is told of a keep date that's cut short. A release leaves
-// its dates alone, which `State.rules` sees to.
+// Diaries and loans only change where an orchestra is told of a keep date that's cut short. A
+// release leaves a loan's dates alone, which `State.rules` sees to.
+claim never uses state.State.put_diary except [ledger.save_diary]
 claim never uses state.State.put_loan except [ledger.save_loan, lapses.release]
 
 fn main() {

@@ -470,7 +470,8 @@ fn World.check_shortenings(self, customer: Customer, mail: [Text]) {
   expect mail.size == due.size
   for i, it in due {
     now = it.new_day.map(day => "is now {dates.day(day)}") else "now there's none"
-    expect mail[i].starts_with("The library")
+    who = if it.by is :librarian { "The library" } else { "{customer.person}@example.com" }
+    expect mail[i].starts_with(who)
     expect mail[i].contains("It was {dates.day(it.old_day)}, and {now}.")
   }
 }

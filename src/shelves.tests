@@ -138,9 +138,17 @@ pub fn Shelves.shortenings(self, before: Shelves, by: Caller) -> List<Shortening
     old_day = was.dates.keep_until else continue
     new_day = @hire(id).dates.keep_until
     if @hire(id).stage is :out or (new_day is some(day) and old_day <= day) { continue }
-    if by is :librarian {
+    if by is :librarian or was.stage is :booked {
       found.push(Shortening { orchestra: was.orchestra, by, old_day, new_day })
     }
+  }
+
+  for set, parts in before.sets {
+    (was, pencil) = (parts.pencil else continue, @parts(set).pencil)
+    old_day = was.kept_until else continue
+    if old_day < @today or pencil?.orchestra != was.orchestra or is_kept(pencil, old_day) { continue }
+    new_day = if is_kept(pencil, @today) { pencil?.kept_until } else { none }
+    found.push(Shortening { orchestra: was.orchestra, by, old_day, new_day })
   }
 
   found

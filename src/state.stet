@@ -112,7 +112,7 @@ pub type State {
   pub orchestras: store.Table<Text, Private<Orchestra>> = store.Table(),
   pub works: store.Table<Text, Work> = store.Table(),
   pub sets: store.Table<Text, PartSet, store.InMemory, SetIndexes> = store.Table(),
-  pub diaries: store.Table<Text, Private<Diary>> = store.Table(),  // by set id
+  pub readonly diaries: store.Table<Text, Private<Diary>> = store.Table(),  // by set id
   pub readonly loans: store.Table<Text, Private<Loan>, store.InMemory, LoanIndexes> = store.Table(),
   pub erasures: store.Table<(Text, Text), Private<Erasure>> = store.Table(),  // by orchestra and id
   pub reminders: store.Table<Text, Private<Reminder>> = store.Table(),  // the latest, by set id
@@ -122,8 +122,12 @@ pub State is store.Tables { removed = ["reminded_on"] }
 
 pub fn State.add_loan(edit self, id: Str, loan: Loan) { @loans.insert(id, loan.sealed()) }
 
-// main.stet says who may call this, so that no change gets past the mail that it owes.
+// main.stet says who may call these two, so that no change gets past the mail that it owes.
 pub fn State.put_loan(edit self, id: Str, loan: Loan) { @loans.put(id, loan.sealed()) }
+
+pub fn State.put_diary(edit self, set_id: Str, saved: Diary) {
+  @diaries.put(set_id, Private(the_library, saved))
+}
 
 // The ids of a work's sets, in the order that they were recorded.
 pub fn State.sets_of(self, work_id: Str) -> List<Text> {
