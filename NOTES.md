@@ -1,9 +1,7 @@
 # Notes
 
 ## Open questions
-- **Are librarians trusted not to act as an orchestra?** They are. One could invite a second address
-  of their own into an orchestra, and give up its marks from there. The alternative is to mail an
-  orchestra whenever someone is linked to it, or its protection is shortened.
+None.
 
 ## Rules that always hold
 1. A set is never lent to another orchestra while its marks are protected.
@@ -18,6 +16,8 @@
 8. Marks never vanish without a record that their orchestra can read.
 9. Sending a set early never erases marks whose orchestra is waiting to borrow that work in the days
    between. That's a request whose last day is today or later, and is before the loan's first day.
+10. No keep date of marks or of a booking is shortened or removed by a change of dates without its
+    orchestra being told.
 
 Who may see and do what:
 - **A visitor** can only join or sign in.
@@ -26,7 +26,8 @@ Who may see and do what:
   works, cancel loans that haven't been sent, and say how long to keep their marks.
 - **A librarian** sees everything. Only librarians keep the catalog, the sets and the orchestras,
   link people to orchestras, and book, send and take back sets. They can't link themselves, and only
-  a head librarian can link another librarian.
+  a head librarian can link another librarian. They're trusted not to act as an orchestra from a
+  second address.
 - **A head librarian** is a librarian who also gives out roles.
 - **The job that releases lapsed bookings** opens each such loan and its set's diary, and changes
   nothing else.
@@ -70,6 +71,9 @@ Who may see and do what:
 - If a librarian shortens or removes the keep date of a request or a booking, even one that has
   passed, that mail says so in its subject and its text, with both dates. It never calls marks
   unprotected, since another keep date may cover them.
+- If one of an orchestra's people shortens or removes the keep date of its marks or of a booking, all
+  of them are mailed the work, the set, both dates and that person's address. There's no such mail
+  for a later date, one that had passed, their own change to a request, or a loan that they cancel.
 - They're warned as soon as a booked loan is due to erase their marks, even ones that they have yet
   to make, and again if that loan's first day changes. There's no warning before unprotected marks
   are cleaned out, or that a set is going early, and no mail when a danger passes.

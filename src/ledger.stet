@@ -7,11 +7,12 @@ import ../share/dates
 import ./access { Viewer }
 import ./calendar
 import ./diary { Diary, Marks, Obstacle, Threat }
-import ./news { Cut }
+import ./news { Author, Cut }
 import ./notices
 import ./state { Cause, Erasure, Loan, State }
 
-// Every change to a diary is saved here, so an orchestra is warned whichever one dooms its marks.
+// Every change to a diary is saved here, so an orchestra is told whichever one dooms its marks, or
+// cuts their protection short.
 pub fn save_diary(edit db: State, edit tx: Tx, set_id: Str, was: Diary, now: Diary) {
   proved require identical(was, db.diary_at(set_id))
 
@@ -26,6 +27,18 @@ pub fn save_diary(edit db: State, edit tx: Tx, set_id: Str, was: Diary, now: Dia
 
   db.put_diary(set_id, now)
   warn_of_erasures(db, edit tx, set_id, was.threats(), now.threats())
+  if was.marks is some(marks)
+      and cut_in_protection(marks, now.marks, calendar.day_at(tx.now)) is some(cut) {
+    // `State.rules` only lets an orchestra's own people do this.
+    news.marks_keep_cut(db, edit tx, marks.orchestra, set_id, cut, caller(tx))
+  }
+}
+
+// A protection that's given up is saved as ending the day before, but is told as having no date.
+fn cut_in_protection(was: Marks, marks: Marks?, today: Date) -> Cut? {
+  now = try marks
+  if now.orchestra != was.orchestra or not was.is_protected(today) { return none }
+  cut_between(was.kept_until, if now.is_protected(today) { now.kept_until } else { none })
 }
 
 fn warn_of_erasures(db: State, edit tx: Tx, set: Str, known: [Threat], threats: [Threat]) {
@@ -40,7 +53,8 @@ fn warn_of_erasures(db: State, edit tx: Tx, set: Str, known: [Threat], threats: 
   }
 }
 
-// An orchestra is told of whatever a librarian does to its loan.
+// An orchestra is told of whatever a librarian does to its loan, and of any cut to a booking's keep
+// date.
 pub fn save_loan(edit db: State, edit tx: Tx, viewer: Viewer, id: Str, loan: Loan) {
   claim if succeeds
       and (old db).loan_at(id) is some(before)
@@ -53,15 +67,20 @@ pub fn save_loan(edit db: State, edit tx: Tx, viewer: Viewer, id: Str, loan: Loa
 
   was = access.loan(db, viewer, id)
   db.put_loan(id, loan)
-  if not viewer.is_librarian { return }
 
   // A loan that's sent hands its keep date to the marks, which isn't a cut.
   if loan.stage is not :out
+      and (viewer.is_librarian or was.stage is not :requested)
       and cut_between(was.terms.keep_until, loan.terms.keep_until) is some(cut) {
-    news.loan_keep_cut(db, edit tx, id, loan, cut)
-  } else {
+    by: Author = if viewer.is_librarian { :library } else { caller(tx) }
+    news.loan_keep_cut(db, edit tx, id, loan, cut, by)
+  } else if viewer.is_librarian {
     news.loan_changed(db, edit tx, id, loan)
   }
+}
+
+fn caller(tx: Tx) -> Author {
+  :person(tx.members.get(tx.user_id)?.name else panic("whoever is signed in has an account"))
 }
 
 fn cut_between(was: Date?, now: Date?) -> Cut? {

@@ -160,3 +160,28 @@ test "they hear who has given up a booking's keep date, but not of a change to t
     expect change_loan(library.ann, id, in_march("2027-06-01")).is_empty()
   })
 }
+
+test "giving up a protection is mailed through its last day, and not once it has ended" {
+  play(() => {
+    library = open_library()
+    _ = invited("bara", orchestra: library.brno)
+    (last_day, count) = each(("03-01", 1), ("02-28", 0))
+    set = library.marked_set("A", library.brno, keep: last_day)
+    expect change_marks(library.ann, set, "2027-{last_day}", none).size == count
+  })
+}
+
+test "a keep date is given up with its mail or not at all, even if the server crashes" {
+  set_time_limit(3m)
+  play(() => {
+    library = open_library()
+    (set, since) = (library.marked_set("A", library.brno, keep: "12-31"), from_now())
+    change = calls.Edit.of(Keep { until: on("12-31") }, Keep { until: none })
+    _ = simulate(() => library.ann.post_call(Server.marks.keep(set, none, change)))
+
+    wait(15m)
+    is_given_up = not library.set(set).is_protected
+    expect since.outgoing_calls("MAIL ann@example.com").any(it => it.contains("31 Dec 2027"))
+      == is_given_up
+  })
+}

@@ -42,7 +42,10 @@ pub fn loan_changed(db: State, edit tx: Tx, id: Str, loan: Loan) {
 // A keep date that's been brought forward, or removed if there's no `new_day`.
 pub data Cut { old_day: Date, new_day: Date? }
 
-pub fn loan_keep_cut(db: State, edit tx: Tx, id: Str, loan: Loan, cut: Cut) {
+// Who made a cut. A person is one of the orchestra's own, and is given by their address.
+pub type Author = library | person(address: Text)
+
+pub fn loan_keep_cut(db: State, edit tx: Tx, id: Str, loan: Loan, cut: Cut, by: Author) {
   (title, days) = (title_of(db, loan.work), dates.span(loan.terms.from, loan.terms.until))
   what = if loan.set is some(set) {
     "your booking of {set_name(db, set)}, for {days}"
@@ -50,20 +53,33 @@ pub fn loan_keep_cut(db: State, edit tx: Tx, id: Str, loan: Loan, cut: Cut) {
     "your request for {title}, for {days}"
   }
 
-  notices.tell(db, edit tx, loan.orchestra, Notice { ..cut_notice(title, what, cut), loan: id })
+  notices.tell(db, edit tx, loan.orchestra, Notice { ..cut_notice(title, what, cut, by), loan: id })
+}
+
+pub fn marks_keep_cut(db: State, edit tx: Tx, orchestra: Str, set_id: Str, cut: Cut, by: Author) {
+  title = title_of(db, db.sets.get(set_id)?.work else "")
+  what = "your marks in {set_name(db, set_id)}"
+  notices.tell(db, edit tx, orchestra, cut_notice(title, what, cut, by))
 }
 
 // Another keep date may still cover the marks, so this never says that they're unprotected.
-fn cut_notice(title: Str, what: Str, cut: Cut) -> Notice {
+fn cut_notice(title: Str, what: Str, cut: Cut, by: Author) -> Notice {
+  claim result.text.contains(dates.day(cut.old_day))
+
+  (who, removed) = match by {
+    :library => ("The library", "removed")
+    :person(address) => (address, "given up")
+  }
+
   was = dates.day(cut.old_day)
   (done, in_short, now) = match cut.new_day.map(day => dates.day(day)) {
     some(day) => ("shortened", "from {was} to {day}", "is now {day}")
-    none => ("removed", "which was {was}", "now there's none")
+    none => (removed, "which was {was}", "now there's none")
   }
 
   Notice {
-    subject: "The library has {done} your keep date for {title}, {in_short}",
-    text: "The library has {done} the keep date of {what}. It was {was}, and {now}. Any other keep date of yours still stands.",
+    subject: "{who} has {done} your keep date for {title}, {in_short}",
+    text: "{who} has {done} the keep date of {what}. It was {was}, and {now}. Any other keep date of yours still stands.",
   }
 }
 

@@ -68,7 +68,7 @@ fn lose_marks(library: Library, set: Str, first: Str, their_loan: Str) {
   look_around(library)
 }
 
-// Brno has its own set B until `second` does, and is refused more time.
+// Brno has its own set B until `second` does, and is refused more time. Two of its keep dates are cut.
 fn be_refused(library: Library, set: Str, second: Str) {
   own_loan = request(library, library.ann, "03-10", "03-20")
   book_set(library, own_loan, set)
@@ -79,6 +79,9 @@ fn be_refused(library: Library, set: Str, second: Str) {
   expect change_keep(library.ann, set, library.brno, "04-01", "05-01") fails e
     and e.message.starts_with(refusal)
   expect redate(library.ann, own_loan, "03-10", "05-05") fails e and e.kind is :forbidden
+  redate(library.ann, own_loan, "03-10", "03-20", keep: "04-30")
+  redate(library.librarian, own_loan, "03-10", "03-20")
+  change_keep(library.ann, set, library.brno, "04-01", "03-31")
 
   guess = Edit.of(Dates(terms("05-01", "05-10")), Dates(terms("07-01", "07-10")))
   expect library.ann.send(Server.requests.change_dates(their_loan, guess)) fails e
@@ -123,7 +126,7 @@ test "through a season, an orchestra can't tell two others apart" with scenarios
     erase_theirs(library, first, second)
 
     letters = read_out_mail(library, since)
-    for subject in ["Your loan of", "are due to be erased", "are gone", "ends soon"] {
+    for subject in ["Your loan of", "are due to be erased", "are gone", "ends soon", "has removed", "has shortened"] {
       expect letters.any(letter => letter.lines()[0].contains(subject))
     }
   })
