@@ -2,10 +2,10 @@
 
 The portal of a music hire library in Prague. Orchestras pencil their bowings into the parts that they rent, so it tries to send each one the copies that it marked before, and shows the librarian whose marks a loan would erase.
 
-- **An orchestra** requests a work, says how long to keep its marks, and sees as it types whether it would get its own set. It sees which of its marks survive, and is mailed when a booked loan is due to erase some, and whenever any are gone.
+- **An orchestra** requests a work, says how long to keep its marks, and sees as it types whether it would get its own set. It sees which of its marks survive, and is mailed when a booked loan is due to erase some, when a keep date is cut short, and whenever any are gone.
 - **A librarian** records sets and their marks, and takes each loan from request to return. For each request the app proposes the orchestra's own set, then a clean one, then the one whose protection ended longest ago.
 
-NOTES.md has the rules and the open questions.
+NOTES.md has the rules.
 
 ## Starting it
 
@@ -15,7 +15,7 @@ NOTES.md has the rules and the open questions.
 
 It needs Node 22.15 or later, and prints the mail that it would send. Sign in as the head librarian, add an orchestra, a work and a set, and invite someone at People. Anyone can also join by themselves, and then waits to be linked to an orchestra. Any head librarian can demote or disable another.
 
-Start reading at src/diary.stet, which is one set's marks and bookings, and src/offers.stet, which ranks the sets. src/forecast.stet says what "free" and "will carry" mean in their claims, and src/proofs/ has only lemmas. src/rules.stet holds every change to the rules, and src/access.stet and src/masked.stet say who sees what. The screens are in site/src/.
+Start reading at src/diary.stet, which is one set's marks and bookings, and src/offers.stet, which ranks the sets. src/forecast.stet says what "free" and "will carry" mean in their claims, and src/proofs/ has only lemmas. src/rules.stet holds every change to the rules, src/ledger.stet saves a change with the mail that it owes, and src/access.stet and src/masked.stet say who sees what. The screens are in site/src/.
 
 ## What's proved, and what's only tested
 
@@ -24,10 +24,12 @@ Start reading at src/diary.stet, which is one set's marks and bookings, and src/
 | A set isn't lent to another orchestra while its marks are protected | No mutation sends a set to another orchestra while the marks that it's recorded as carrying are protected. No booking falls on a day when another's marks are to be kept. A booking's keep date protects its marks once it's sent | Working out the day in Prague |
 | A set isn't with two orchestras at once | No mutation sends a set that hasn't come back. No two of its bookings share a day | That the loans which people see match those bookings, which is also checked on every change |
 | Nobody is booked in between an orchestra's marks and its next loan | For every mutation, whether the marks are in the set or are to be made in an earlier loan. Marks are only recorded as cleaned if they aren't protected and no loan is waiting for them | |
+| A set doesn't go early over a request for its marks | No mutation sends a set that erases an orchestra's marks while it has a request waiting for that work, whose last day is today or later and is before the loan's first day. A parcel gives a reason whenever that stops a set, and no other set that its diary lets go is held back | That the reason names the orchestra and its request |
 | Erased marks aren't shown as available | A set that's sent is recorded as carrying its borrower's marks, and no others. An orchestra's report lists just the sets that are recorded as having its marks, with their keep dates, and a set is only offered as theirs if no other orchestra is booked first. Marks that go leave a record | The catalog, an orchestra's outlook, and what that record says |
 | The librarian sees whose marks a loan would erase | Each free choice has the marks that the set will carry on the loan's first day if every earlier booking goes ahead, with their orchestra's name and keep date. A set is only booked if that's what the librarian saw. Sending one loan doesn't change what a later one is to find. A parcel names any other orchestra's marks that are in the set now, and a set is only sent if the librarian saw them | That their orchestra is said to be asking too, and that a booking stops counting once it can't be sent |
 | The order of proposals | Every set of the work that's in stock is listed: own, clean, and then by when their protection ended, with those that aren't free last. A set that the loan doesn't have yet is offered just when it's free, and if any is free for a request, the best is proposed. No mutation backdates the end of a protection | Ties, the offer of a set that the loan already has, and getting the proposal onto the desk |
-| An orchestra is warned when a loan is due to erase its marks | A diary finds just the marks that its bookings will erase, and sending erases no others | That each change mails the new ones |
+| An orchestra is warned when a loan is due to erase its marks | A diary finds just the marks that its bookings will erase, and sending erases no others | That each change mails the new ones, and that mail and screens say that the set may go sooner |
+| A keep date isn't cut short unannounced | Whenever a diary or a loan is saved with a keep date shortened or removed, its orchestra is sent a notice that gives the old date. That leaves out a protection that had ended, an orchestra's own change to a request, and a loan that's sent, whose date passes to its marks. Outside src/state.stet there's no other way to change either, apart from releasing a lapsed booking | The rest of what the notice says, that each of the orchestra's people gets one, and that nothing else sends one. That a booking's keep date is its loan's, which is also checked on every change |
 | Orchestras can't see who else has rented or marked a set | Only six listed functions can open a private row, apart from the indexes of loans, which name no work or set. The one for loans and orchestras opens only the caller's own, unless they're a librarian. The one for a set gives an orchestra the same marks, offers and refusals if any two others change places | That whole replies and mail give nothing away. Tests compare them in two worlds, through a season in which two other orchestras change places |
 | Only an orchestra shortens its marks' protection | For every mutation, while the marks are recorded as being in the set. That leaves out a booking's keep date, and marks that a librarian records as lost or as not there | |
 | Orchestras can't lend sets, or change the records or another's loans | For every mutation. A job can't either, except to release a booking whose last day has passed | That such a booking is released |
@@ -35,7 +37,7 @@ Start reading at src/diary.stet, which is one set's marks and bookings, and src/
 
 The proofs cover calls that return, and the changes that this build makes. Three rules are checked on every change, and aren't proved: only a librarian sets someone else's name, people are only linked by someone above them, and an orchestra makes at most 200 requests a day. Nothing checks what a librarian types in a note, a reply or a set's label, though those forms warn them. Nor does anything check what the timing of a reply gives away.
 
-Nothing about the page or the delivery of mail is proved. Scenes test them, along with races, stale screens, lost replies and crashes. In src/random_days.tests, three orchestras and a librarian try every change to loans and marks for some weeks, and each refusal, proposal, report, warning and reminder has to be what the plain model in src/shelves.tests says.
+Nothing about the page or the delivery of mail is proved. Scenes test them, along with races, stale screens, lost replies and crashes. In src/random_days.tests, three orchestras and a librarian try every change to loans and marks for some weeks, and each refusal, proposal, report, warning, reminder and mail about a shortened keep date has to be what the plain model in src/shelves.tests says.
 
 ## Stet's parts
 The page uses the starter's look, data_table, combobox, dialog, menus, toasts, tooltips and icons. The desk's trays and a loan's choice of sets aren't data tables, since each is a short list of decisions in an order that mustn't be changed. The desk doesn't use tabs, so that nothing overdue is out of sight. There's no part for charts, so the calendar is drawn by hand.
