@@ -68,7 +68,8 @@ fn lose_marks(library: Library, set: Str, first: Str, their_loan: Str) {
   look_around(library)
 }
 
-// Brno has its own set B until `second` does, and is refused more time. Two of its keep dates are cut.
+// Brno has its own set B until `second` does, and is refused more time. Two of its keep dates are
+// cut.
 fn be_refused(library: Library, set: Str, second: Str) {
   own_loan = request(library, library.ann, "03-10", "03-20")
   book_set(library, own_loan, set)
@@ -126,7 +127,14 @@ test "through a season, an orchestra can't tell two others apart" with scenarios
     erase_theirs(library, first, second)
 
     letters = read_out_mail(library, since)
-    for subject in ["Your loan of", "are due to be erased", "are gone", "ends soon", "has removed", "has shortened"] {
+    for subject in [
+      "Your loan of",
+      "are due to be erased",
+      "are gone",
+      "ends soon",
+      "has removed",
+      "has shortened",
+    ] {
       expect letters.any(letter => letter.lines()[0].contains(subject))
     }
   })

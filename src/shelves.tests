@@ -146,7 +146,10 @@ pub fn Shelves.shortenings(self, before: Shelves, by: Caller) -> List<Shortening
   for set, parts in before.sets {
     (was, pencil) = (parts.pencil else continue, @parts(set).pencil)
     old_day = was.kept_until else continue
-    if old_day < @today or pencil?.orchestra != was.orchestra or is_kept(pencil, old_day) { continue }
+    if old_day < @today or pencil?.orchestra != was.orchestra or is_kept(pencil, old_day) {
+      continue
+    }
+
     new_day = if is_kept(pencil, @today) { pencil?.kept_until } else { none }
     found.push(Shortening { orchestra: was.orchestra, by, old_day, new_day })
   }
