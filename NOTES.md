@@ -1,7 +1,9 @@
 # Notes
 
 ## Open questions
-None.
+1. A keeper learns nothing of a request but its first day. Should that last after a yes? Today the
+   loan is then a booking like any other, so by trying dates in the request form the keeper can read
+   until when its set is booked, though never for whom.
 
 ## Rules that always hold
 1. A set is never lent to another orchestra while its marks are protected.
@@ -18,19 +20,25 @@ None.
    between. That's a request whose last day is today or later, and is before the loan's first day.
 10. No keep date of marks or of a booking is shortened or removed by a change of dates without its
     orchestra being told.
+11. Marks that are let go are lost only to the loan that was asked about. Against any other they keep
+    their old date, and if that loan falls through they're protected as before.
+12. Only the keeper, the orchestra whose marks are asked about, can answer a question. Its yes, and
+    the return of its old keep date, are the only ways for an orchestra to change another's loan or
+    marks.
 
 Who may see and do what:
 - **A visitor** can only join or sign in.
 - **A newcomer** sees nothing until a librarian has linked them to an orchestra.
 - **An orchestra's people** see the catalog, and their orchestra's loans and marks. They request
-  works, cancel loans that haven't been sent, and say how long to keep their marks.
+  works, cancel loans that haven't been sent, say how long to keep their marks, and answer the
+  library's questions about those.
 - **A librarian** sees everything. Only librarians keep the catalog, the sets and the orchestras,
-  link people to orchestras, and book, send and take back sets. They can't link themselves, and only
-  a head librarian can link another librarian. They're trusted not to act as an orchestra from a
-  second address.
+  link people to orchestras, ask for marks to be let go, and book, send and take back sets. They
+  can't link themselves, and only a head librarian can link another librarian. They're trusted not
+  to act as an orchestra from a second address.
 - **A head librarian** is a librarian who also gives out roles.
 - **The job that releases lapsed bookings** opens each such loan and its set's diary, and changes
-  nothing else.
+  nothing else, apart from giving back a keep date that was shortened for that loan.
 
 ## Other rules that a user would notice
 - Days are Prague's. A loan includes its first and last days, and marks are protected through the
@@ -81,4 +89,37 @@ Who may see and do what:
   set may be sent sooner unless the marks are protected.
 - They're also reminded once of each keep date, on the first morning in the 30 days before it when
   the marks are in the set and their own loan isn't its next.
+- "Marks at risk" only advises a later keep date for marks whose set isn't booked for another.
+- The desk sets apart the bookings that start more than 30 days off, and doesn't count them as "To
+  send".
 - No two orchestras have the same name, and no two sets of a work have the same label.
+
+### Asking for marks to be let go
+- If no set is free for a request whose first day hasn't passed, a librarian can ask about any set
+  that would be free but for the keep date of the marks now in it, and never about a booking's.
+- The desk proposes the soonest keep date, and then the set that was recorded first. It says whose
+  marks they are, and whether that orchestra has a request waiting for the work.
+- A request has one open question at most, and so has a set. After a no, that set can't be asked about
+  again for that request, even if its dates change.
+- The keeper's people are mailed the question and see it on their overview: the work, the set, the
+  loan's first day and the last day to answer, which is 14 days on, or that first day if it's sooner.
+- The borrower sees only that the library is trying to free a set, and by when it will know.
+- An open question holds no set and changes no protection. It ends if a librarian withdraws it, the
+  marks go, or the request is booked, declined, canceled or given other dates, even just another keep
+  date. The keeper is mailed that it has ended, but not why.
+- The first answer counts. Silence changes nothing, and the librarian can then ask again. Nobody is
+  mailed about a no or a silence.
+- Beside a waiting request, the desk shows the last question about each set, if that's open, refused
+  or unanswered.
+- A yes shortens the keep date to the day before the loan's first day, unless it's earlier already,
+  and books the set. Both orchestras get the usual mail. The old date is the one at that moment.
+- If the set wouldn't be free even so, the yes is refused and the question stays open. The reason
+  gives away no more of the request than its first day.
+- From a yes until the marks go or that loan falls through:
+  - No loan but that one and the keeper's own can be booked, moved or sent to start on or before the
+    old date. That goes for the borrower's other loans too.
+  - The marks can't be cleaned out, and the set can't be asked about.
+  - The keeper sees what it agreed to, and the old date. The keep date gets no reminder and can't be
+    changed, though a loan of the keeper's own still brings its keep date when it's sent.
+- If that booking is canceled, is moved to another set or lapses, the old date comes back at once,
+  unless the marks have gone or have a later one, and the keeper is mailed.
