@@ -85,7 +85,7 @@ test "an orchestra sees how safe each of its marked sets is, and no other set" w
       "Kept until 1 Apr 2027.",
       "Kept until 31 Mar 2027.",
       "Protection ended on 28 Feb 2027.",
-      "No keep date is set. The set is booked for another orchestra from 1 Jun 2027, and will be erased when it's sent. The set may be sent sooner, unless the marks are protected.",
+      "No keep date is set. The set is booked for another orchestra from 1 Jun 2027, and the marks will be erased when it's sent. The set may be sent sooner, unless the marks are protected.",
       "No keep date is set. Held for the loan on 1 Jul 2027.",
     ]
     expect not tab.screen().contains("Zlín")
@@ -216,6 +216,26 @@ test "marks are still protected on their last day, and at risk once they're book
       library.marked_set("B", library.brno),
     )
     expect badges(library.ann.open_tab("/")) == ["Ending soon", "Due to be erased"]
+  })
+}
+
+test "a later keep date is only advised for marks that it could save" with test_tabs {
+  play(() => {
+    library = open_library()
+    (advice, too_late) = (
+      "If you'll play one of these again, set a later keep date.",
+      "No keep date can save these, since their sets are booked for other orchestras.",
+    )
+
+    booked_over = library.marked_set("A", library.brno, keep: each(none, some("03-20")))
+    book_set(library, request(library, library.bo, "06-01", "06-10"), booked_over)
+    tab = library.ann.open_tab("/")
+    expect tab.is_visible(too_late) and not tab.is_visible(advice)
+
+    _ = library.marked_set("B", library.brno, keep: "03-20")
+    tab.reload()
+    expect tab.texts(css(".risk-group > p, .risk-group hgroup p"))
+      == [advice, "Suk · Set B · Marked Jan 2027", too_late, "Suk · Set A · Marked Jan 2027"]
   })
 }
 

@@ -43,7 +43,7 @@ fn forecast(survival: Survival, today: Date) -> List<Text> {
   if survival.held_for is some(day) { lines.push("Held for the loan on {dates.day(day)}.") }
   if survival.erased_on is some(day) {
     lines.push(
-      "The set is booked for another orchestra from {dates.day(day)}, and will be erased when it's sent. {may_go_sooner}"
+      "The set is booked for another orchestra from {dates.day(day)}, and the marks will be erased when it's sent. {may_go_sooner}"
     )
   }
 

@@ -1,6 +1,6 @@
 // An orchestra's first screen: its open loans, and the marks that it could lose.
 import ../../src/loans { ShownLoan }
-import ../../src/marks
+import ../../src/marks { MarksReport, OwnMarks }
 import ../../src/outlook
 import ./desk_screen { DueNote, LoanHeading, Tray }
 import ./loans_screen { StageBadge }
@@ -35,13 +35,28 @@ pub view OverviewScreen(orchestra: Text) {
     </Tray>
     if not at_risk.is_empty() {
       <section>
-        <hgroup>
-          <h2>"Marks at risk"</h2>
-          <p>"If you'll play one of these again, set a later keep date."</p>
-        </hgroup>
-        <MarksCards report={report} shown={at_risk}/>
+        <h2>"Marks at risk"</h2>
+        <RiskGroup
+          advice="If you'll play one of these again, set a later keep date."
+          report={report}
+          shown={at_risk.filter(own => own.survival.erased_on is none)}
+        />
+        <RiskGroup
+          advice="No keep date can save these, since their sets are booked for other orchestras."
+          report={report}
+          shown={at_risk.filter(own => own.survival.erased_on is not none)}
+        />
       </section>
     }
+  }
+}
+
+view RiskGroup(advice: Str, report: MarksReport, shown: List<OwnMarks>) {
+  if not shown.is_empty() {
+    <div class="stack risk-group">
+      <p class="muted">{advice}</p>
+      <MarksCards report={report} shown={shown}/>
+    </div>
   }
 }
 
