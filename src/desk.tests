@@ -32,7 +32,7 @@ test "the desk counts and lists what's waiting, with the most urgent first" with
     wait(48h)
 
     tab = library.librarian.open_tab("/")
-    expect figures(tab) == ["2", "1", "3", "1"]
+    expect figures(tab) == ["2", "0", "3", "1"]
     expect tab.texts(css("[aria-label=Requests] .loan-heading small"))
       == ["Brno Philharmonic · 5–20 Jun 2027", "Zlín Sinfonia · 1–10 Jul 2027"]
     expect tab.texts(css("[aria-label=Requests] .effect strong")) == ["Not free", "Their own marks"]
@@ -42,6 +42,24 @@ test "the desk counts and lists what's waiting, with the most urgent first" with
     ]
     expect tab.texts(css(".due")) == ["2 days overdue", "Due back today", "Due back in 6 days"]
     expect tab.is_visible("1 newcomer is waiting to be linked to an orchestra.")
+  })
+}
+
+test "bookings that are more than 30 days off are set apart, and aren't counted" with test_tabs {
+  play(() => {
+    library = open_library()
+    for (label, from) in [("A", "04-01"), ("B", "03-31"), ("C", "03-01")] {
+      book_set(library, request(library, library.ann, from, "04-10"), library.clean_set(label))
+    }
+
+    tab = library.librarian.open_tab("/")
+    expect figures(tab) == ["0", "2", "0", "0"]
+    expect tab.texts(css("[aria-label='To send'] strong")) == ["Set C", "Set B"]
+    expect tab.texts(css("[aria-label='Booked for later'] strong")) == ["Set A"]
+
+    wait(24h)
+    tab.reload()
+    expect figures(tab) == ["0", "3", "0", "0"] and not tab.is_visible("Booked for later")
   })
 }
 

@@ -6,6 +6,11 @@ import ../../src/loans { ShownLoan }
 import ./choices { BookButton, EffectLine }
 import ./dispatch_panels { ParcelNote, ReturnButton, SendButton }
 
+// A booking that starts more days off than this isn't due to be sent yet.
+const days_to_send = 30
+
+fn is_due(booked: BookedLoan) -> Bool { booked.parcel.days_early <= days_to_send }
+
 pub view DeskScreen() {
   live found = Server.desk.overview()
 
@@ -15,6 +20,7 @@ pub view DeskScreen() {
     <a class="button" href="/catalog">"Record a loan"</a>
   </header>
   if @found is some(work) {
+    (due, later) = (work.booked.filter(is_due), work.booked.filter(booked => not is_due(booked)))
     <Figures work={work}/>
     if work.newcomer_count > 0 {
       <p class="alert primary">
@@ -26,12 +32,17 @@ pub view DeskScreen() {
     <Tray title="Requests" empty="No requests are waiting." is_empty={work.requests.is_empty()}>
       for request in work.requests key request.loan.status.id { <RequestRow request={request}/> }
     </Tray>
-    <Tray title="To send" empty="Nothing is booked." is_empty={work.booked.is_empty()}>
-      for booked in work.booked key booked.loan.status.id { <BookedRow booked={booked}/> }
+    <Tray title="To send" empty="Nothing is due in the next {days_to_send} days." is_empty={due.is_empty()}>
+      for booked in due key booked.loan.status.id { <BookedRow booked={booked}/> }
     </Tray>
     <Tray title="On loan" empty="Every set is on the shelf." is_empty={work.out.is_empty()}>
       for loan in work.out key loan.status.id { <OutRow loan={loan}/> }
     </Tray>
+    if not later.is_empty() {
+      <Tray title="Booked for later" empty="" is_empty={false}>
+        for booked in later key booked.loan.status.id { <BookedRow booked={booked}/> }
+      </Tray>
+    }
   }
 }
 
@@ -40,7 +51,7 @@ view Figures(work: Desk) {
 
   <dl class="stats">
     <div><dt>"Requests"</dt><dd>{work.requests.size}</dd></div>
-    <div><dt>"To send"</dt><dd>{work.booked.size}</dd></div>
+    <div><dt>"To send"</dt><dd>{work.booked.count(is_due)}</dd></div>
     <div><dt>"On loan"</dt><dd>{work.out.size}</dd></div>
     <div><dt>"Overdue"</dt><dd class.danger={@overdue > 0}>{@overdue}</dd></div>
   </dl>
