@@ -25,7 +25,7 @@ pub fn Diary.send(self, id: Str, today: Date) -> Diary fails Obstacle {
     succeeds
       == (@out is none
         and today <= loan.terms.until
-        and (@marks is not some(marks)
+        and (@marks_for(id) is not some(marks)
           or marks.orchestra == loan.orchestra
           or not marks.is_protected(today))
         and every _, other in @bookings { loan.terms.from <= other.terms.from })
@@ -43,14 +43,16 @@ pub fn Diary.send(self, id: Str, today: Date) -> Diary fails Obstacle {
   if @bookings.any((_, other) => other.terms.from < booking.terms.from) { fail Obstacle.not_next }
 
   from = if today < booking.terms.from { today } else { booking.terms.from }
-  if not respects(Booking { ..booking, terms: Terms { ..booking.terms, from } }, @marks) {
-    fail Obstacle.protected(@marks?.kept_until else never)
+  found = @marks_for(id)
+  if not respects(Booking { ..booking, terms: Terms { ..booking.terms, from } }, found) {
+    fail Obstacle.protected(found?.kept_until else never)
   }
 
   // The keep date passes from the booking to the marks, so that there's only one to change.
   var bookings = copy @bookings
   bookings[id] = Booking { ..booking, terms: Terms { from, until: booking.terms.until } }
-  Diary { ..self, marks: booking.leaves(@marks), bookings, out: id }
+  waiver = if @marks?.orchestra == booking.orchestra { @waiver } else { none }
+  Diary { ..self, marks: booking.leaves(@marks), bookings, out: id, waiver }
 }
 
 // Whether `marks` are the same orchestra's as `earlier`, and are protected for at least as long.
@@ -78,7 +80,7 @@ pub fn Diary.take_back(self, is_marked: Bool, today: Date) -> Diary {
   var bookings = copy @bookings
   _ = bookings.swap_remove(@out else never)
   marks = if is_marked { @marks.map(marks => Marks { ..marks, made_on: today }) } else { none }
-  Diary { ..self, marks, bookings, out: none }
+  Diary { ..self, marks, bookings, out: none, waiver: if is_marked { @waiver } else { none } }
 }
 
 // Records marks, or changes how long they're kept. That can't take away anyone's booking.
@@ -87,12 +89,15 @@ pub fn Diary.with_marks(self, marks: Marks) -> Diary fails Obstacle {
 
   claim never panics
   claim succeeds
-    == (not @is_withdrawn and every _, booking in @bookings { respects(booking, marks) })
+    == (not @is_withdrawn
+      and @waiver is none
+      and every _, booking in @bookings { respects(booking, marks) })
   claim if succeeds {
     result.marks == marks and result.bookings == @bookings and result.out == @out
   }
 
   if @is_withdrawn { fail Obstacle.withdrawn }
+  if @waiver is not none { fail Obstacle.let_go }
   if @first_to_erase(marks) is some(first) { fail Obstacle.wanted(first.terms.from) }
   Diary { ..self, marks }
 }
@@ -109,13 +114,14 @@ pub fn Diary.without_marks(self) -> Diary fails Obstacle {
   claim never panics
 
   if @out is not none { fail Obstacle.not_back }
-  Diary { ..self, marks: none }
+  Diary { ..self, marks: none, waiver: none }
 }
 
 // For marks that the library chooses to rub out.
 pub fn Diary.cleaned(self, today: Date) -> Diary fails Obstacle {
   claim if succeeds { @may_be_cleaned(today) }
 
+  if @waiver is not none { fail Obstacle.let_go }
   if @marks is some(marks) and marks.is_protected(today) {
     fail Obstacle.protected(marks.kept_until else never)
   }
@@ -127,11 +133,14 @@ pub fn Diary.cleaned(self, today: Date) -> Diary fails Obstacle {
   @without_marks()
 }
 
-// The marks aren't protected, and their orchestra isn't booked to get them back.
+// The marks aren't protected or let go for a loan, and their orchestra isn't booked to get them
+// back.
 pub spec fn Diary.may_be_cleaned(self, today: Date) -> Bool {
-  (@marks is not some(marks) or not marks.is_protected(today)) and every _, loan in @bookings {
-    loan.orchestra != @marks?.orchestra or @goes_elsewhere(loan.orchestra, none, loan.terms.from)
-  }
+  @waiver is none
+    and (@marks is not some(marks) or not marks.is_protected(today))
+    and every _, loan in @bookings {
+      loan.orchestra != @marks?.orchestra or @goes_elsewhere(loan.orchestra, none, loan.terms.from)
+    }
 }
 
 // The first booking that hasn't been sent.

@@ -1,6 +1,6 @@
 // A set's diary says whose marks it carries, who has it now, and who has booked it. Everything here
 // is a pure function, and each change gives a new Diary or fails with the Obstacle that stops it.
-part custody, forecast, promises, proofs/diary, proofs/swaps, proofs/turns
+part custody, forecast, promises, waivers, proofs/diary, proofs/swaps, proofs/turns
 
 import time { Date }
 
@@ -29,12 +29,14 @@ pub data Diary {
   bookings: Map<Text, Booking> = Map(),
   out: Text? = none,
   is_withdrawn: Bool = false,
+  waiver: Waiver? = none,
 }
   where bookings.all((i, a) => bookings.all((j, b) => i == j or can_share(a, b))),
     bookings.all((_, booking) => respects(booking, marks)),
     out is not some(id)
       or (bookings.get(id) is some(booking) and booking.orchestra == marks?.orchestra),
-    not is_withdrawn or (marks is none and bookings.is_empty())
+    not is_withdrawn or (marks is none and bookings.is_empty()),
+    waiver is not some(agreed) or agreed.fits(marks, bookings, out)
 
 // An orchestra can borrow a set again while its own marks are being kept. Another has to wait.
 fn can_share(a: Booking, b: Booking) -> Bool {
@@ -86,6 +88,7 @@ pub type Obstacle =
   | not_back
   | not_next  // An earlier booking hasn't been sent.
   | lapsed    // The loan's last day has passed.
+  | let_go    // The marks have been let go for a loan that's still to be sent.
 
 // ## What the set will carry
 
@@ -185,7 +188,9 @@ pub fn Diary.book(self, id: Str, booking: Booking, today: Date) -> Diary fails O
 
   claim never panics
   claim if succeeds {
-    result.bookings.get(id) == booking and result.differs_only_at(self, id)
+    result.bookings.get(id) == booking
+      and result.differs_only_at(self, id)
+      and result.waiver == @waiver
   }
 
   claim if succeeds { keeps_promises(self, result, today) }
@@ -246,16 +251,17 @@ fn Diary.cutting_in(self, loan: Booking, new_day: Date) -> Booking? {
 fn earliest(bookings: [Booking]) -> Booking? { bookings.min_by(booking => booking.terms.from) }
 
 fn Diary.with_booking(self, id: Str, booking: Booking) -> Diary fails Obstacle {
-  require @out != id or @holder()?.orchestra == booking.orchestra
+  require @bookings.get(id) is not some(loan) or loan.orchestra == booking.orchestra
 
   // Refusing everything would keep the `where` lines too, so this claims just when it succeeds.
   claim succeeds
     == (not @is_withdrawn
-      and respects(booking, @marks)
+      and respects(booking, @marks_for(id))
       and every other_id, other in @bookings { other_id == id or can_share(booking, other) })
 
   if @is_withdrawn { fail Obstacle.withdrawn }
-  if not respects(booking, @marks) { fail Obstacle.protected(@marks?.kept_until else never) }
+  marks = @marks_for(id)
+  if not respects(booking, marks) { fail Obstacle.protected(marks?.kept_until else never) }
   if @first_clash(id, booking) is some(first) { fail clash(booking.terms, first.terms) }
 
   var bookings = copy @bookings
@@ -276,16 +282,29 @@ fn clash(wanted: Terms, other: Terms) -> Obstacle {
   if other.until < wanted.from { :protected(other.held_until()) } else { :booked(other.until) }
 }
 
+// Marks that were let go for this loan get their old keep date back.
 pub fn Diary.cancel(self, id: Str) -> Diary {
   require @out != id
 
   claim never panics
   claim every today: Date { keeps_promises(self, result, today) }
+  claim not result.bookings.has(id) and leaves_marks(self, result)
+  claim identical(result, Diary { ..@without(id), marks: result.marks })
+
+  rest = @without(id)
+  if @waiver?.loan == id { Diary { ..rest, marks: @full_marks() } } else { rest }
+}
+
+// The other bookings, with the marks as this loan is to find them.
+pub fn Diary.without(self, id: Str) -> Diary {
+  require @out != id
+
+  claim never panics
   claim not result.bookings.has(id) and result.differs_only_at(self, id)
 
   var bookings = copy @bookings
   _ = bookings.swap_remove(id)
-  Diary { ..self, bookings }
+  Diary { ..self, bookings, waiver: if @waiver?.loan == id { none } else { @waiver } }
 }
 
 pub spec fn Diary.differs_only_at(self, earlier: Diary, id: Str) -> Bool {

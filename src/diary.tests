@@ -156,3 +156,52 @@ test "the library can't rub out marks that are protected, or that an orchestra i
   expect booked(diary, "brno", "06-01", "06-10").cleaned(on("03-21")) fails e
     and e == :awaited(on("06-01"))
 }
+
+// ## Marks that are let go
+
+// Brno's marks were to be kept until 30 November, and Zlín's loan is "06-01".
+pub fn let_go_for_june(start: Diary = marked("brno", keep: "11-30")) -> Diary {
+  start.let_go("06-01", Booking { orchestra: "zlin", terms: terms("06-01", "06-10") }, on("03-01"))
+}
+
+test "marks that are let go are kept until the eve of their loan, or any earlier day" {
+  (old_day, new_day) = each(("11-30", "05-31"), ("06-01", "05-31"), ("04-15", "04-15"))
+  diary = let_go_for_june(marked("brno", keep: old_day))
+  expect diary.marks?.kept_until == on(new_day) and diary.bookings.has("06-01")
+  expect diary.cancel("06-01") == marked("brno", keep: old_day)
+}
+
+test "no other loan gets the benefit, even the same borrower's" {
+  (diary, who) = (let_go_for_june(), each("zlin", "linz"))
+  expect booked(diary, who, "11-30", "12-10") fails e and e == :protected(on("11-30"))
+  expect moved(booked(diary, who, "12-01", "12-10"), "12-01", "11-30", "12-10") fails e
+    and e == :protected(on("11-30"))
+  expect booked(diary, "brno", "04-01", "04-10").waiver == diary.waiver
+}
+
+test "nor is another loan sent early, if the one that was asked about is put off past it" {
+  diary = moved(booked(let_go_for_june(), "linz", "12-05", "12-10"), "06-01", "12-20", "12-30")
+  expect diary.send("12-05", on("11-30")) fails e and e == :protected(on("11-30"))
+  expect diary.send("12-05", on("12-01")).cancel("06-01").marks?.orchestra == "linz"
+}
+
+test "marks that are let go can't be cleaned, kept longer or let go again" {
+  diary = let_go_for_june()
+  in_july = Booking { orchestra: "linz", terms: terms("07-01", "07-10") }
+  expect diary.cleaned(on(each("06-02", "12-01"))) fails e and e == :let_go
+  expect diary.with_marks(diary.marks else never) fails e and e == :let_go
+  expect diary.let_go("07-01", in_july, on("03-01")) fails e and e == :let_go
+}
+
+test "the old keep date outlasts a loan of the keeper's own, but not the marks" {
+  lent = booked(let_go_for_june(), "brno", "04-01", "04-10").send("04-01", on("04-01"))
+  expect lent.take_back(is_marked: true, on("04-10")).cancel("06-01")
+    == marked("brno", keep: "11-30", made: "04-10")
+  expect lent.take_back(is_marked: false, on("04-10")).cancel("06-01") == Diary {}
+  expect let_go_for_june().without_marks().cancel("06-01") == Diary {}
+}
+
+test "the old keep date doesn't cut short a later one that the keeper's own loan has brought" {
+  diary = booked(let_go_for_june(marked("brno", keep: "04-15")), "brno", "04-01", "04-10", "05-20")
+  expect diary.send("04-01", on("04-01")).cancel("06-01").marks?.kept_until == on("05-20")
+}

@@ -69,15 +69,18 @@ pub spec fn Diary.will_erase(self, orchestra: Str, day: Date) -> Bool {
 
 // Whether a new loan may have the set. This goes day by day, and shares nothing with `Diary.book`.
 pub spec fn Diary.is_free_for(self, wanted: Booking, today: Date) -> Bool {
+  @is_free_but_for_keep_date(wanted, today)
+    and if @marks is some(marks) and marks.orchestra != wanted.orchestra {
+      (marks.kept_until is not some(last_day) or last_day < wanted.terms.from)
+        and (@waiver is not some(waiver) or waiver.old_day < wanted.terms.from)
+    }
+}
+
+pub spec fn Diary.is_free_but_for_keep_date(self, wanted: Booking, today: Date) -> Bool {
   not @is_withdrawn
     and (every id, loan in @bookings {
       if @out == id { today <= loan.terms.until }
     })
-    and (if @marks is some(marks)
-        and marks.orchestra != wanted.orchestra
-        and marks.kept_until is some(last_day) {
-          last_day < wanted.terms.from
-        })
     and (every _, loan in @bookings { never_meet(wanted, loan) })
     and not @is_awaited(wanted)
 }

@@ -107,6 +107,7 @@ pub table explain(obstacle: Obstacle) -> Text {
   :not_back         => "The set hasn't come back yet."
   :not_next         => "An earlier booking of the set has to be sent or canceled first."
   :lapsed           => "The loan's last day has passed. Change its dates, or cancel it."
+  :let_go           => "The marks have been let go for one loan, so they stay as they are until the set is sent."
 }
 
 pub fn refusal(obstacle: Obstacle) -> CallError { calls.invalid(explain(obstacle)) }

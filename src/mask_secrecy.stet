@@ -44,7 +44,7 @@ pub proof fn offers_name_nobody(
       new_b.marks_on(terms.from),
       terms.from,
     )
-    diary.same_gaps(swap, a.diary.cancel(id), b.diary.cancel(id), a.orchestra, a.orchestra)
+    diary.same_gaps(swap, a.diary.without(id), b.diary.without(id), a.orchestra, a.orchestra)
   }
 }
 

@@ -30,7 +30,7 @@ pub fn offer(set: Diary, id: Str, booking: Booking, today: Date) -> Offer {
 
   booked = set.book(id, booking, today) catch obstacle { return :unavailable(obstacle) }
   found = booked.marks_on(booking.terms.from)
-  proof diary.loan_finds_what_others_leave(set.cancel(id), booked, id, booking, found)
+  proof diary.loan_finds_what_others_leave(set.without(id), booked, id, booking, found)
   marks = found else return :clean
   if marks.orchestra != booking.orchestra { return :erases(marks) }
 
@@ -46,7 +46,7 @@ pub fn offer(set: Diary, id: Str, booking: Booking, today: Date) -> Offer {
 pub spec fn is_right(offered: Offer, set: Diary, id: Str, booking: Booking, today: Date) -> Bool {
   require set.out != id
 
-  (rest, orchestra, day) = (set.cancel(id), booking.orchestra, booking.terms.from)
+  (rest, orchestra, day) = (set.without(id), booking.orchestra, booking.terms.from)
   is_untouched =
     rest.marks?.orchestra == orchestra and not rest.goes_elsewhere(orchestra, none, day)
   (set.bookings.has(id) or (offered is not :unavailable(_)) == set.is_free_for(booking, today))

@@ -5,7 +5,8 @@ pub fn only_touches(orchestra: Text?, was: Diary, now: Diary) -> Bool {
   now.out == was.out
     and now.is_withdrawn == was.is_withdrawn
     and now.marks?.orchestra == was.marks?.orchestra
-    and (now.marks == was.marks or was.marks?.orchestra == orchestra)
+    and (leaves_marks(was, now)
+      or (was.marks?.orchestra == orchestra and was.waiver is none and now.waiver is none))
     and now.bookings.all((id, booking) => was.bookings.get(id)?.orchestra == booking.orchestra)
     and was.bookings.all(
       (id, booking) => booking.orchestra == orchestra or now.bookings.get(id) == booking
@@ -16,9 +17,49 @@ pub fn only_touches(orchestra: Text?, was: Diary, now: Diary) -> Bool {
 pub fn only_drops_lapsed(was: Diary, now: Diary, today: Date) -> Bool {
   now.out == was.out
     and now.is_withdrawn == was.is_withdrawn
-    and now.marks == was.marks
+    and leaves_marks(was, now)
     and now.bookings.all((id, booking) => was.bookings.get(id) == booking)
     and was.bookings.all((id, booking) => now.bookings.has(id) or booking.terms.until < today)
+}
+
+// The marks are as they were, unless they were let go for a loan that's no longer booked. Then they
+// have their old keep date back.
+fn leaves_marks(was: Diary, now: Diary) -> Bool {
+  if was.waiver is some(waiver) and not now.bookings.has(waiver.loan) {
+    now.waiver is none and now.marks == was.full_marks()
+  } else {
+    now.waiver == was.waiver and now.marks == was.marks
+  }
+}
+
+// Nothing changes, except that the marks are let go for one new loan, which starts on `first_day`.
+pub fn only_lets_go(was: Diary, now: Diary, first_day: Date) -> Bool {
+  (some(waiver), some(marks)) = (now.waiver, was.marks) else return false
+  new_day = now.marks?.kept_until else return false
+  was.waiver is none
+    and marks.kept_until == waiver.old_day
+    and now.marks == Marks { ..marks, kept_until: new_day }
+    and new_day.day_number() == min(waiver.old_day.day_number(), first_day.day_number() - 1)
+    and now.out == was.out
+    and now.is_withdrawn == was.is_withdrawn
+    and not was.bookings.has(waiver.loan)
+    and now.bookings.get(waiver.loan)?.terms.from == first_day
+    and now.bookings.all((id, _) => id == waiver.loan or was.bookings.has(id))
+    and was.bookings.all((id, booking) => now.bookings.get(id) == booking)
+}
+
+// Marks that are let go are lost to no other loan until their old keep date has passed. While they
+// remain, only that date's return or a loan of their own changes how long they're kept.
+pub fn honors_waiver(was: Diary, now: Diary, today: Date) -> Bool {
+  waiver = was.waiver else return true
+  marks = now.marks else return true
+  if marks.orchestra != was.marks?.orchestra {
+    return now.out == waiver.loan or waiver.old_day < today
+  }
+
+  if not now.bookings.has(waiver.loan) { return leaves_marks(was, now) }
+  is_sent = was.out is none and now.out is not none
+  now.waiver == waiver and (is_sent or marks.kept_until == was.marks?.kept_until)
 }
 
 pub fn spares_protected_marks(was: Diary, now: Diary, today: Date) -> Bool {
@@ -84,6 +125,8 @@ spec fn keeps_promises(was: Diary, now: Diary, today: Date) -> Bool {
     and keeps_protection(was, now, today)
     and keeps_past_protection(was, now, today)
     and nobody_cuts_in(was, now)
+    and honors_waiver(was, now, today)
+    and (now.waiver is none or now.waiver == was.waiver)
 }
 
 // Whether a loan to anyone else starts between the two days, or with no `after`, before the second.

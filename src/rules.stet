@@ -81,6 +81,12 @@ pub State is saved_state.Stored {
     kept_marks = tx.keeps_rule("protected marks aren't lent to another orchestra", spares_marks)
     proved require kept_marks
 
+    spares_waived =
+      every_diary_change(before, after, (was, now) => diary.honors_waiver(was, now, today))
+    kept_waivers =
+      tx.keeps_rule("marks that are let go are kept from any other loan", spares_waived)
+    proved require kept_waivers
+
     comes_back = every_diary_change(before, after, diary.comes_back_first)
     kept_one_holder = tx.keeps_rule("a set comes back before it's sent again", comes_back)
     proved require kept_one_holder

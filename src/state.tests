@@ -1,7 +1,7 @@
 // These tests break each rule in `State.rules` on purpose. The mutations never do, so nothing else
 // would notice if a rule were weakened or removed.
 
-import ./diary { booked, marked, on, terms }
+import ./diary { booked, let_go_for_june, marked, on, terms }
 
 const librarian = "lena"
 
@@ -82,6 +82,20 @@ test "protected marks aren't lent to another orchestra" {
   })
 
   expect broken == rule
+}
+
+test "marks that are let go are kept from any other loan" {
+  start = let_go_for_june(marked("brno", keep: "04-01"))
+  ended = Diary { ..start, marks: marked("brno", keep: "03-20").marks }
+  (was, now) = each(
+    (ended, sent_to("linz")),
+    (ended, ended.without("06-01")),
+    (ended, Diary { ..ended, waiver: none }),
+    (ended, start),
+  )
+
+  expect broken_rule(librarian, was, db => write_diary(edit db, now))
+    == "marks that are let go are kept from any other loan"
 }
 
 test "a set comes back before it's sent again" {

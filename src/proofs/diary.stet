@@ -116,7 +116,7 @@ proof fn free_means_room(diary: Diary, wanted: Booking, today: Date) {
   claim diary.is_free_for(wanted, today)
     == (not diary.is_withdrawn
       and not diary.is_overdue(today)
-      and respects(wanted, diary.marks)
+      and respects(wanted, diary.full_marks())
       and (every _, loan in diary.bookings { can_share(wanted, loan) })
       and not diary.is_awaited(wanted))
 }

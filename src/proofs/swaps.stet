@@ -14,6 +14,7 @@ pub spec fn Swap.spares(self, name: Str) -> Bool { name != @one and name != @oth
 pub spec fn Swap.relates(self, a: Diary, b: Diary) -> Bool {
   a.out == b.out
     and a.is_withdrawn == b.is_withdrawn
+    and a.waiver == b.waiver
     and @relates_marks(a.marks, b.marks)
     and every id: Text { @relates_bookings(a.bookings.get(id), b.bookings.get(id)) }
 }
@@ -130,7 +131,7 @@ proof fn same_room(swap: Swap, a: Diary, b: Diary, id: Str, booking: Booking) {
 
   claim a.lack_of_room(id, booking) == b.lack_of_room(id, booking)
 
-  prove respects(booking, a.marks) == respects(booking, b.marks)
+  prove respects(booking, a.marks_for(id)) == respects(booking, b.marks_for(id))
   prove every other_id, other in a.bookings {
     b.bookings.get(other_id) is some(twin)
       and twin.terms == other.terms
