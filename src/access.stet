@@ -5,6 +5,7 @@ import server/backend { Staff, Tx, User }
 import server/members { Member }
 import server/private_rows { Private }
 import ./diary { Diary }
+import ./questions { Questions }
 import ./roles { Role }
 import ./state { Loan, Orchestra, PartSet, State, Work }
 
@@ -87,6 +88,14 @@ pub fn diary(db: State, viewer: Viewer, set_id: Str) -> Diary {
 
   if db.diaries.get(set_id) is some(stored) and open(viewer, stored) is some(found) { return found }
   fail calls.not_found("That set wasn't found.")
+}
+
+// These name a set's keepers and the requests for it, so only a librarian can open them too.
+pub fn questions(db: State, viewer: Viewer, set_id: Str) -> Questions {
+  claim if succeeds { identical(result, db.questions_at(set_id)) }
+
+  stored = db.questions.get(set_id) else return Questions {}
+  open(viewer, stored) else fail calls.not_found("That set wasn't found.")
 }
 
 pub fn loan(db: State, viewer: Viewer, id: Str) -> Loan {

@@ -4,6 +4,7 @@ import server/backend { Tx }
 import ../share/dates
 import ../share/wording { may_go_sooner }
 import ./notices { Notice }
+import ./questions { Question }
 import ./state { Cause, Loan, State }
 
 fn title_of(db: State, work_id: Str) -> Text { db.works.get(work_id)?.title else "" }
@@ -105,6 +106,15 @@ pub fn marks_threatened(db: State, edit tx: Tx, orchestra: Str, set_id: Str, fro
   notices.tell(db, edit tx, orchestra, Notice {
     subject: "Your marks in {set} are due to be erased",
     text: "We've booked {set} for another orchestra from {dates.day(from)}, when your marks won't be protected. They'll be erased when it's sent. {may_go_sooner}",
+  })
+}
+
+pub fn question_asked(db: State, edit tx: Tx, set_id: Str, question: Question) {
+  set = set_name(db, set_id)
+  notices.tell(db, edit tx, question.keeper, Notice {
+    subject: "Would you let your marks in {set} go?",
+    text: "Another orchestra needs {set} from {dates.day(question.first_day)}, when your marks in it are protected. Would you let them go for that one loan? Please answer by {dates.day(question.answer_by)}. If you don't, nothing changes.",
+    is_question: true,
   })
 }
 

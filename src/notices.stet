@@ -9,8 +9,8 @@ import server/mail
 import ./mail_settings { Mailer }
 import ./state { State, database }
 
-// The link leads to `loan`, or else to the orchestra's marks.
-pub data Notice { subject: Text, text: Text, loan: Text? = none }
+// The link leads to `loan`, to the overview for a question, or else to the orchestra's marks.
+pub data Notice { subject: Text, text: Text, loan: Text? = none, is_question: Bool = false }
 pub Notice is Json { is_saved = true }
 
 data Letter { user: Text, orchestra: Text, notice: Notice }
@@ -54,7 +54,12 @@ fn deliver(mailer: Mailer, site_url: Href, job: jobs.Job<Letter>) {
 
   address =
     smtp.Address.parse_international(member.name) else fail jobs.give_up(error.other("bad address"))
-  link: Href = if notice.loan is some(id) { "{site_url}/loans/{id}" } else { "{site_url}/marks" }
+  link: Href = match notice.loan {
+    some(id) => "{site_url}/loans/{id}"
+    none if notice.is_question => "{site_url}/"
+    none => "{site_url}/marks"
+  }
+
   message = smtp.Mail {
     sender: smtp.Mailbox { name: "Keep Our Pencil Marks", address: mailer.sender },
     to: [smtp.Mailbox { name: "", address }],

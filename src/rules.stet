@@ -19,6 +19,7 @@ pub State is saved_state.Stored {
       loans,
       erasures,
       reminders: _,
+      questions: _,
     } = after
 
     is_librarian = tx.role >= Role.staff.rank()
@@ -178,6 +179,10 @@ fn every_diary_change(before: State, after: State, rule: fn(Diary, Diary) -> Boo
 fn unsealed(row: Private<Diary>?) -> Diary { inside(row) else Diary {} }
 
 pub spec fn State.diary_at(self, set_id: Str) -> Diary { unsealed(@diaries.row(set_id)) }
+
+pub spec fn State.questions_at(self, set_id: Str) -> Questions {
+  inside(@questions.row(set_id)) else Questions {}
+}
 
 pub spec fn State.loan_at(self, id: Str) -> Loan? { inside(@loans.row(id)) }
 

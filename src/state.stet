@@ -9,6 +9,7 @@ import server/saved_state
 import server/store
 import ./calendar
 import ./diary { Booking, Diary, Terms }
+import ./questions { Questions }
 import ./roles { Role }
 
 // A form shows the message that follows each `where`.
@@ -116,6 +117,7 @@ pub type State {
   pub readonly loans: store.Table<Text, Private<Loan>, store.InMemory, LoanIndexes> = store.Table(),
   pub erasures: store.Table<(Text, Text), Private<Erasure>> = store.Table(),  // by orchestra and id
   pub reminders: store.Table<Text, Private<Reminder>> = store.Table(),  // the latest, by set id
+  pub readonly questions: store.Table<Text, Private<Questions>> = store.Table(),  // by set id
 }
 
 pub State is store.Tables { removed = ["reminded_on"] }
@@ -127,6 +129,10 @@ pub fn State.put_loan(edit self, id: Str, loan: Loan) { @loans.put(id, loan.seal
 
 pub fn State.put_diary(edit self, set_id: Str, saved: Diary) {
   @diaries.put(set_id, Private(the_library, saved))
+}
+
+pub fn State.put_questions(edit self, set_id: Str, saved: Questions) {
+  @questions.put(set_id, Private(the_library, saved))
 }
 
 // The ids of a work's sets, in the order that they were recorded.

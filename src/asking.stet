@@ -1,0 +1,135 @@
+// Librarians ask an orchestra to let its protected marks go, for a request that no set is free for.
+import calls { Seen }
+import time { Date }
+import server/backend { Now, Staff, Tx }
+import ./access { Viewer }
+import ./calendar
+import ./diary { Booking, Diary }
+import ./lending { Victim }
+import ./loans { Status }
+import ./news
+import ./questions { Question, Standing }
+import ./state { State }
+
+// A set that can be asked about, and whose marks it has.
+pub data Candidate { loan: Status, key set: Text, label: Text, keeper: Victim }
+
+// The last question about one set.
+pub data Asked {
+  key id: Text,
+  set: Text,
+  label: Text,
+  orchestra_name: Text,
+  answer_by: Date,
+  standing: Standing,
+}
+
+// The first candidate is the app's proposal.
+pub data Inquiry { asked: List<Asked> = [], candidates: List<Candidate> = [] }
+
+export query of_request(staff: Staff, db: State, now: Now, id: Text) -> Inquiry {
+  (librarian, today) = (access.librarian(staff), calendar.day_at(now))
+  Inquiry {
+    asked: asked_for(db, librarian, id, today),
+    candidates: askable(db, librarian, id, today).map(set => candidate(db, librarian, id, set)),
+  }
+}
+
+pub fn proposal_for(db: State, librarian: Viewer, id: Str, today: Date) -> Candidate? {
+  candidate(db, librarian, id, try askable(db, librarian, id, today).first())
+}
+
+pub fn asked_for(db: State, librarian: Viewer, id: Str, today: Date) -> List<Asked> {
+  db.sets_of(access.loan(db, librarian, id).work).filter_map(set => {
+    question = try access.questions(db, librarian, set).by_request.get(id)
+    some(Asked {
+      id: question.id,
+      set,
+      label: access.set(db, librarian, set).label,
+      orchestra_name: access.orchestra(db, librarian, question.keeper).name,
+      answer_by: question.answer_by,
+      standing: question.standing(today),
+    })
+  })
+}
+
+// The sets that can be asked about for a request, with the soonest keep date first.
+fn askable(db: State, librarian: Viewer, id: Str, today: Date) -> List<Text> {
+  loan = access.loan(db, librarian, id)
+  if loan.stage is not :requested or loan.terms.from < today { return [] }
+
+  (wanted, sets) = (Booking { orchestra: loan.orchestra, terms: loan.terms }, db.sets_of(loan.work))
+  if sets.any(set => makes_asking_needless(db, librarian, set, id, wanted, today)) { return [] }
+
+  sets
+    .filter(set => can_ask_about(db, librarian, set, id, wanted, today))
+    .sorted_by(set => keep_day(access.diary(db, librarian, set)))
+}
+
+// Whether the set is free for the request, or is being asked about for it already.
+fn makes_asking_needless(
+  db: State,
+  librarian: Viewer,
+  set: Str,
+  id: Str,
+  wanted: Booking,
+  today: Date,
+) -> Bool {
+  diary = access.diary(db, librarian, set)
+  if diary.bookings.has(id) { panic("a waiting request is in no diary") }
+
+  diary.obstacle_to(id, wanted, today) is none
+    or access.questions(db, librarian, set).open_for(id, today) is not none
+}
+
+fn can_ask_about(
+  db: State,
+  librarian: Viewer,
+  set: Str,
+  id: Str,
+  wanted: Booking,
+  today: Date,
+) -> Bool {
+  (diary, asked) = (access.diary(db, librarian, set), access.questions(db, librarian, set))
+  marks = diary.marks else return false
+  if marks.orchestra == wanted.orchestra or not marks.is_protected(wanted.terms.from) {
+    return false
+  }
+
+  if asked.open_request(today) is not none or asked.by_request.get(id)?.is_refused == true {
+    return false
+  }
+
+  _ = diary.let_go(id, wanted, today) catch _ { return false }
+  true
+}
+
+fn keep_day(diary: Diary) -> Date {
+  diary.marks?.kept_until else panic("its marks are protected")
+}
+
+fn candidate(db: State, librarian: Viewer, id: Str, set: Str) -> Candidate {
+  loan = access.loan(db, librarian, id)
+  marks = access.diary(db, librarian, set).marks else panic("only a marked set is asked about")
+  Candidate {
+    loan: Status(id, loan),
+    set,
+    label: access.set(db, librarian, set).label,
+    keeper: lending.victim(db, librarian, loan.work, marks),
+  }
+}
+
+export mutation ask(staff: Staff, edit db: State, edit tx: Tx, seen: Seen<Candidate>) {
+  (librarian, today) = (access.librarian(staff), calendar.day_at(tx.now))
+  (id, set) = (seen.value.loan.id, seen.value.set)
+  if not askable(db, librarian, id, today).has(set) {
+    fail calls.invalid("That set can't be asked about for this request.")
+  }
+
+  current = candidate(db, librarian, id, set)
+  seen.check_unchanged(current)
+
+  question = Question(tx.new_id(), current.keeper.marks.orchestra, current.loan.dates.from, today)
+  db.put_questions(set, access.questions(db, librarian, set).with_question(id, question))
+  news.question_asked(db, edit tx, set, question)
+}

@@ -1,0 +1,160 @@
+import server/scenarios { Checkpoint, TestClient, checkpoint, wait }
+import ./diary { on }
+import ./fixture { Library, open_library }
+import ./lending { book_set }
+import ./main { play }
+import ./news { mail_to }
+import ./orchestras { add_orchestra }
+import ./people { invited }
+import ./requests { request, status }
+import ./sets
+
+with scenarios
+
+// Where the ticket's cases start. Set A has Brno's marks, which are protected until 1 March 2028,
+// and `june` is Zlín's request for 1–10 June. Bára is Ann's colleague, and Cy works for Linz.
+pub data Impasse {
+  library: Library,
+  a: Text,
+  june: Text,
+  bara: TestClient,
+  cy: TestClient,
+  linz: Text,
+}
+
+pub fn next_year(day: Str) -> Date { Date.parse("2028-{day}") else panic("not a date") }
+
+pub fn protected_set(library: Library, label: Str, orchestra: Str, kept_until: Date) -> Text {
+  id = library.clean_set(label)
+  library.librarian.send(Server.sets.record_marks(id, orchestra, on("01-10"), kept_until))
+  id
+}
+
+pub fn impasse() -> Impasse {
+  library = open_library()
+  linz = add_orchestra(library.librarian, "Linz Opera")
+  Impasse {
+    library,
+    a: protected_set(library, "A", library.brno, next_year("03-01")),
+    june: request(library, library.bo, "06-01", "06-10"),
+    bara: invited("bara", orchestra: library.brno).0,
+    cy: invited("cy", orchestra: linz).0,
+    linz,
+  }
+}
+
+pub fn inquiry(library: Library, id: Str) -> Inquiry {
+  library.librarian.send(Server.asking.of_request(id))
+}
+
+pub fn askable_labels(library: Library, id: Str) -> List<Text> {
+  inquiry(library, id).candidates.map(it => Text(it.label))
+}
+
+// Where the page would have no button, this makes up what the librarian saw.
+pub fn asking_call(library: Library, id: Str, set: Str) -> calls.ExportCall<()> {
+  seen = inquiry(library, id).candidates.first_where(it => it.set == set) else Candidate {
+    loan: status(library.librarian, id),
+    set,
+    label: "",
+    keeper: Victim {
+      orchestra_name: "",
+      marks: diary.Marks { orchestra: "", made_on: on("01-10") },
+      unprotected_after: on("01-10"),
+      is_asking_too: false,
+    },
+  }
+
+  Server.asking.ask(Seen.of(seen))
+}
+
+pub fn ask_about(library: Library, id: Str, set: Str) {
+  library.librarian.send(asking_call(library, id, set))
+}
+
+pub const cannot_ask = "That set can't be asked about for this request."
+
+// Waits for any earlier mail first.
+pub fn from_now() -> Checkpoint {
+  wait(1m)
+  checkpoint()
+}
+
+// Both of Brno's people have to get the same. One change's letters come in any order.
+pub fn brno_mail(since: Checkpoint) -> List<Text> {
+  to_ann = mail_to("ann", since).sorted()
+  expect mail_to("bara", since).sorted() == to_ann
+  to_ann
+}
+
+test "the keeper's people are mailed the question, which holds no set and changes no protection" {
+  play(() => {
+    Impasse { library, a, june, .. } = impasse()
+    (before, since) = (library.set(a), from_now())
+    ask_about(library, june, a)
+    expect brno_mail(since) == [
+      "Another orchestra needs set A of Asrael from 1 Jun 2027, when your marks in it are protected. Would you let them go for that one loan? Please answer by 15 Mar 2027. If you don't, nothing changes.",
+    ]
+    expect since.outgoing_calls("MAIL ann@example.com")[0].body.lines()[2] == "https://app.example/"
+    expect mail_to("bo", since).is_empty() and library.set(a) == before
+    expect inquiry(library, june).asked.map(it => (it.orchestra_name, it.answer_by, it.standing))
+      == [("Brno Philharmonic", on("03-15"), :open)]
+    book_set(library, request(library, library.ann, "06-01", "06-10"), a)
+  })
+}
+
+test "the soonest keep date is proposed, of the sets that only their marks' keep date holds" {
+  play(() => {
+    Impasse { library, a, june, cy, linz, .. } = impasse()
+    _ = protected_set(library, "B", linz, on("12-01"))
+    (c, d) = (protected_set(library, "C", library.brno, on("09-01")), library.clean_set("D"))
+    book_set(library, request(library, library.ann, "08-01", "08-10"), c)
+    book_set(library, request(library, cy, "04-01", "04-10", keep: "07-01"), d)
+    _ = request(library, cy, "10-01", "10-10")
+
+    expect inquiry(library, june).candidates
+        .map(it => (it.label, it.keeper.orchestra_name, it.keeper.is_asking_too))
+      == [("B", "Linz Opera", true), ("A", "Brno Philharmonic", false)]
+    for set in [c, d] {
+      expect ask_about(library, june, set) fails e and e.message == cannot_ask
+    }
+
+    if each(false, true) { return ask_about(library, june, a) }
+    as_seen = asking_call(library, june, a)
+    _ = library.clean_set("E")
+    expect askable_labels(library, june).is_empty()
+    expect library.librarian.send(as_seen) fails e and e.message == cannot_ask
+  })
+}
+
+test "of two sets with the same keep date, the one that was recorded first is proposed" {
+  play(() => {
+    Impasse { library, june, linz, .. } = impasse()
+    for label in ["C", "B"] { _ = protected_set(library, label, linz, on("12-01")) }
+    expect askable_labels(library, june) == ["C", "B", "A"]
+  })
+}
+
+test "a request has one open question at most, and so has a set" {
+  play(() => {
+    Impasse { library, a, june, cy, .. } = impasse()
+    b = protected_set(library, "B", library.brno, on("12-01"))
+    july = request(library, cy, "07-01", "07-10")
+    ask_about(library, june, a)
+    expect askable_labels(library, june).is_empty() and askable_labels(library, july) == ["B"]
+    expect ask_about(library, june, b) fails e and e.message == cannot_ask
+    expect ask_about(library, july, a) fails e and e.message == cannot_ask
+  })
+}
+
+test "a request can be asked for through its first day, which is then the last day to answer" {
+  play(() => {
+    Impasse { library, a, .. } = impasse()
+    id = request(library, library.bo, "03-01", "03-10")
+    ask_about(library, id, a)
+    expect inquiry(library, id).asked[0].answer_by == on("03-01")
+    wait(24h)
+    expect inquiry(library, id).asked[0].standing is :unanswered
+    expect askable_labels(library, id).is_empty()
+  })
+}
