@@ -5,6 +5,7 @@ import server/backend { Now, Staff, Tx }
 import ./access { Viewer }
 import ./calendar
 import ./diary { Booking, Diary }
+import ./ledger
 import ./lending { Victim }
 import ./loans { Status }
 import ./news
@@ -132,4 +133,12 @@ export mutation ask(staff: Staff, edit db: State, edit tx: Tx, seen: Seen<Candid
   question = Question(tx.new_id(), current.keeper.marks.orchestra, current.loan.dates.from, today)
   db.put_questions(set, access.questions(db, librarian, set).with_question(id, question))
   news.question_asked(db, edit tx, set, question)
+}
+
+export mutation withdraw(staff: Staff, edit db: State, edit tx: Tx, set: Text, id: Text) {
+  asked = access.questions(db, access.librarian(staff), set)
+  request = asked.open_request(calendar.day_at(tx.now)) else fail ledger.no_such_question()
+  if asked.by_request.get(request)?.id != id { fail ledger.no_such_question() }
+
+  ledger.end_question(edit db, edit tx, set, asked, request)
 }

@@ -1,12 +1,14 @@
 import server/scenarios { Checkpoint, TestClient, checkpoint, wait }
 import ./diary { on }
+import ./dispatch { return_loan, send_loan }
 import ./fixture { Library, open_library }
 import ./lending { book_set }
 import ./main { play }
 import ./news { mail_to }
 import ./orchestras { add_orchestra }
 import ./people { invited }
-import ./requests { request, status }
+import ./requests { redate, request, status }
+import ./outlook
 import ./sets
 
 with scenarios
@@ -156,5 +158,91 @@ test "a request can be asked for through its first day, which is then the last d
     wait(24h)
     expect inquiry(library, id).asked[0].standing is :unanswered
     expect askable_labels(library, id).is_empty()
+  })
+}
+
+// ## The end of a question
+
+pub const has_ended = "We asked whether you'd let your marks in set A of Asrael go. That question has ended, so there's no need to answer it."
+
+pub fn cancel_loan(who: TestClient, id: Str) {
+  who.send(Server.requests.cancel(Seen.of(status(who, id))))
+}
+
+pub fn known_by(who: TestClient, id: Str) -> Date? {
+  who.send(Server.outlook.of_loan(id))?.known_by
+}
+
+type Ending = withdrawn | lost | booked | declined | canceled | moved | kept
+
+fn Impasse.end_question(self, how: Ending) {
+  (library, librarian) = (@library, @library.librarian)
+  match how {
+    :withdrawn => librarian.send(Server.asking.withdraw(@a, inquiry(library, @june).asked[0].id))
+    :lost => {
+      marks = library.set(@a).marks?.marks else panic("it has marks")
+      librarian.send(Server.sets.erase_marks(@a, Seen.of(marks), :accident))
+    }
+    :booked => book_set(library, @june, library.clean_set("B"))
+    :declined => librarian.send(Server.lending.decline(Seen.of(status(librarian, @june)), ""))
+    :canceled => cancel_loan(library.bo, @june)
+    :moved => redate(library.bo, @june, "06-01", "06-11")
+    :kept => redate(librarian, @june, "06-01", "06-10", keep: "12-31")
+  }
+}
+
+test "however a question ends, its keeper gets the same mail" {
+  play(() => {
+    start = impasse()
+    Impasse { library, a, june, .. } = start
+    ask_about(library, june, a)
+    expect known_by(library.bo, june) == on("03-15")
+
+    since = from_now()
+    start.end_question(each(Ending.all))
+    expect brno_mail(since).filter(line => not line.contains("by accident")) == [has_ended]
+    expect inquiry(library, june).asked.is_empty() and known_by(library.bo, june) is none
+  })
+}
+
+test "a question that went unanswered isn't ended again" {
+  play(() => {
+    start = impasse()
+    Impasse { library, a, june, .. } = start
+    redate(library.bo, june, "03-01", "06-10")
+    ask_about(library, june, a)
+    wait(24h)
+
+    since = from_now()
+    expect known_by(library.bo, june) is none
+    expect start.end_question(:withdrawn) fails e and e.kind is :not_found
+    start.end_question(each(Ending.lost, :canceled))
+    expect not brno_mail(since).has(has_ended)
+  })
+}
+
+test "a question outlasts a loan of the keeper's own, unless the set comes back with no marks" {
+  play(() => {
+    Impasse { library, a, june, .. } = impasse()
+    (own, is_marked) = (request(library, library.ann, "03-01", "03-05"), each(true, false))
+    ask_about(library, june, a)
+    since = from_now()
+    book_set(library, own, a)
+    send_loan(library, own)
+    return_loan(library, own, is_marked)
+    expect brno_mail(since).has(has_ended) != is_marked
+    expect (known_by(library.bo, june) is not none) == is_marked
+  })
+}
+
+test "withdrawing an old question doesn't end the one that took its place" {
+  play(() => {
+    Impasse { library, a, june, .. } = impasse()
+    ask_about(library, june, a)
+    withdrawal = Server.asking.withdraw(a, inquiry(library, june).asked[0].id)
+    library.librarian.send(withdrawal)
+    ask_about(library, june, a)
+    expect library.librarian.send(withdrawal) fails e
+      and e.message == "That question is no longer open."
   })
 }

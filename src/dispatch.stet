@@ -124,7 +124,7 @@ export mutation send(staff: Staff, edit db: State, edit tx: Tx, seen: Seen<Parce
 
   holder = sent.holder() else never
   if marks_of_others(diary, holder.orchestra) is some(erased) {
-    ledger.record_erasure(edit db, edit tx, set, erased, :lent_on)
+    ledger.record_erasure(edit db, edit tx, librarian, set, erased, :lent_on)
   }
 
   ledger.save_diary(edit db, edit tx, set, diary, sent)
@@ -151,7 +151,7 @@ export mutation take_back(
   diary = access.diary(db, librarian, set)
   returned = diary.take_back(is_marked, calendar.day_at(tx.now))
   if not is_marked and diary.marks is some(erased) {
-    ledger.record_erasure(edit db, edit tx, set, erased, :returned_clean)
+    ledger.record_erasure(edit db, edit tx, librarian, set, erased, :returned_clean)
   }
 
   ledger.save_diary(edit db, edit tx, set, diary, returned)

@@ -7,8 +7,10 @@ import ../share/dates
 import ./access { Viewer }
 import ./calendar
 import ./diary { Diary, Marks, Obstacle, Threat }
+import ./masked
 import ./news { Author, Cut }
 import ./notices
+import ./questions { Questions }
 import ./state { Cause, Erasure, Loan, State }
 
 // Every change to a diary is saved here, so an orchestra is told whichever one dooms its marks, or
@@ -54,7 +56,7 @@ fn warn_of_erasures(db: State, edit tx: Tx, set: Str, known: [Threat], threats: 
 }
 
 // An orchestra is told of whatever a librarian does to its loan, and of any cut to a booking's keep
-// date.
+// date. Any change to a request ends the question that's open for it.
 pub fn save_loan(edit db: State, edit tx: Tx, viewer: Viewer, id: Str, loan: Loan) {
   claim if succeeds
       and (old db).loan_at(id) is some(before)
@@ -66,6 +68,10 @@ pub fn save_loan(edit db: State, edit tx: Tx, viewer: Viewer, id: Str, loan: Loa
   }
 
   was = access.loan(db, viewer, id)
+  if was.stage is :requested {
+    masked.end_question_for(edit db, edit tx, viewer, id, calendar.day_at(tx.now))
+  }
+
   db.put_loan(id, loan)
 
   // A loan that's sent hands its keep date to the marks, which isn't a cut.
@@ -89,11 +95,26 @@ fn cut_between(was: Date?, now: Date?) -> Cut? {
   Cut { old_day, new_day: now }
 }
 
-pub fn record_erasure(edit db: State, edit tx: Tx, set_id: Str, marks: Marks, cause: Cause) {
-  erasure = Erasure { set: set_id, erased_on: calendar.day_at(tx.now), cause }
+// Any question about the marks ends with them.
+pub fn record_erasure(edit db: State, edit tx: Tx, librarian: Viewer, set_id: Str, marks: Marks, cause: Cause) {
+  today = calendar.day_at(tx.now)
+  erasure = Erasure { set: set_id, erased_on: today, cause }
 
   db.erasures.insert((marks.orchestra, tx.new_id()), Private(marks.orchestra, erasure))
   news.marks_erased(db, edit tx, marks.orchestra, set_id, cause)
+
+  asked = access.questions(db, librarian, set_id)
+  if asked.open_request(today) is some(request) {
+    end_question(edit db, edit tx, set_id, asked, request)
+  }
+}
+
+pub fn end_question(edit db: State, edit tx: Tx, set_id: Str, asked: Questions, request: Str) {
+  proved require identical(asked, db.questions_at(set_id))
+
+  question = asked.open_for(request, calendar.day_at(tx.now)) else return
+  db.put_questions(set_id, asked.without(request))
+  news.question_ended(db, edit tx, question.keeper, set_id)
 }
 
 pub table explain(obstacle: Obstacle) -> Text {
@@ -111,6 +132,9 @@ pub table explain(obstacle: Obstacle) -> Text {
 }
 
 pub fn refusal(obstacle: Obstacle) -> CallError { calls.invalid(explain(obstacle)) }
+
+// A stranger is told the same, whether or not it ever was.
+pub fn no_such_question() -> CallError { calls.not_found("That question is no longer open.") }
 
 // ## What the claims mean
 

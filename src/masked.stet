@@ -1,6 +1,6 @@
 // An orchestra can't open a diary, which names everyone who has had the set. It gets this instead,
-// which only answers questions about its own marks and bookings.
-part mask_secrecy
+// which only tells it about its own marks and bookings, and the library's questions about those.
+part mask_questions, mask_secrecy
 
 import calls { CallError }
 import time { Date }
@@ -10,19 +10,27 @@ import ./access { Viewer }
 import ./diary { Booking, Diary, Marks, Swap, Terms }
 import ./ledger
 import ./offers { Offer }
+import ./questions { Questions }
 import ./state { State }
 
-pub check MaskedDiary { set: Text, pub readonly orchestra: Text, diary: Diary }
+pub check MaskedDiary { set: Text, pub readonly orchestra: Text, diary: Diary, asked: Questions }
 
 pub fn open(db: State, viewer: Viewer, orchestra: Str, set: Str) -> MaskedDiary {
   claim if succeeds { viewer.is_librarian or viewer.orchestra == result.orchestra }
   claim if succeeds { result.orchestra == orchestra and result.set == set }
   claim if succeeds { identical(result.diary, db.diary_at(result.set)) }
+  claim if succeeds { identical(result.asked, db.questions_at(result.set)) }
 
   if viewer.is_librarian or viewer.orchestra == orchestra {
     if db.diaries.get(set) is some(stored)
         and stored.read(private_rows.read_as(stored.owner)) is some(diary) {
-      return MaskedDiary { set, orchestra, diary }
+      asked = if db.questions.get(set) is some(row) {
+        copy row.read(private_rows.read_as(row.owner)) else never
+      } else {
+        Questions {}
+      }
+
+      return MaskedDiary { set, orchestra, diary, asked }
     }
   }
 

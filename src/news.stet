@@ -118,6 +118,15 @@ pub fn question_asked(db: State, edit tx: Tx, set_id: Str, question: Question) {
   })
 }
 
+// This doesn't say why, which would tell the keeper what became of the request.
+pub fn question_ended(db: State, edit tx: Tx, keeper: Str, set_id: Str) {
+  set = set_name(db, set_id)
+  notices.tell(db, edit tx, keeper, Notice {
+    subject: "We no longer need an answer about {set}",
+    text: "We asked whether you'd let your marks in {set} go. That question has ended, so there's no need to answer it.",
+  })
+}
+
 pub fn marks_erased(db: State, edit tx: Tx, orchestra: Str, set_id: Str, cause: Cause) {
   set = set_name(db, set_id)
   notices.tell(db, edit tx, orchestra, Notice {

@@ -13,8 +13,9 @@ import ./state { State }
 
 pub type Prospect = own(label: Text) | own_to_come(label: Text) | clean | used | none_free
 
-// `notes` say why they can't have something better.
-pub data Outlook { prospect: Prospect, notes: List<Text> = [] }
+// `notes` say why they can't have something better. There's a `known_by` while the library is
+// trying to free a set for them.
+pub data Outlook { prospect: Prospect, notes: List<Text> = [], known_by: Date? = none }
 
 // What one set offers. `has_own_marks` is about today, and not about the loan's first day.
 data Candidate { label: Text, offer: Offer, has_own_marks: Bool }
@@ -34,7 +35,8 @@ export query of_loan(user: User, db: State, now: Now, id: Text) -> Outlook? {
   if loan.stage is not :requested | :booked { return none }
 
   set_ids: List<Text> = if loan.set is some(set) { [set] } else { db.sets_of(loan.work) }
-  best_of(db, viewer, set_ids, id, try loan.booking_on(today), today)
+  best = best_of(db, viewer, set_ids, id, try loan.booking_on(today), today)
+  Outlook { ..best, known_by: masked.known_by(db, viewer, id, today) }
 }
 
 fn best_of(

@@ -160,7 +160,8 @@ export mutation erase_marks(
     (old db).diary_at(id).may_be_cleaned(calendar.day_at(old tx.now))
   }
 
-  diary = access.diary(db, access.librarian(staff), id)
+  librarian = access.librarian(staff)
+  diary = access.diary(db, librarian, id)
   marks = diary.marks else fail calls.invalid("Those marks have already been erased.")
   seen.check_unchanged(marks)
   erased = (if reason is :cleaned {
@@ -172,7 +173,7 @@ export mutation erase_marks(
   }
 
   ledger.save_diary(edit db, edit tx, id, diary, erased)
-  ledger.record_erasure(edit db, edit tx, id, marks, cause_of(reason))
+  ledger.record_erasure(edit db, edit tx, librarian, id, marks, cause_of(reason))
 }
 
 table cause_of(reason: Reason) -> state.Cause {
