@@ -128,6 +128,12 @@ pub fn check_may_shorten(viewer: Viewer) {
   }
 }
 
+// The orchestra whose questions the viewer may answer.
+pub fn answering(viewer: Viewer) -> Text {
+  if not viewer.is_librarian and viewer.orchestra is some(own) { return own }
+  fail calls.forbidden("Only an orchestra itself can say whether its marks may go.")
+}
+
 // An orchestra chooses its own days until they've been booked.
 pub fn check_may_move(viewer: Viewer, moved: Loan) {
   if moved.stage is not :requested and not viewer.is_librarian {

@@ -30,17 +30,19 @@ pub fn save_diary(edit db: State, edit tx: Tx, set_id: Str, was: Diary, now: Dia
   db.put_diary(set_id, now)
   warn_of_erasures(db, edit tx, set_id, was.threats(), now.threats())
   if was.marks is some(marks)
-      and cut_in_protection(marks, now.marks, calendar.day_at(tx.now)) is some(cut) {
+      and cut_in_protection(marks, now, calendar.day_at(tx.now)) is some(cut) {
     // `State.rules` only lets an orchestra's own people do this.
     news.marks_keep_cut(db, edit tx, marks.orchestra, set_id, cut, caller(tx))
   }
 }
 
 // A protection that's given up is saved as ending the day before, but is told as having no date.
-fn cut_in_protection(was: Marks, marks: Marks?, today: Date) -> Cut? {
-  now = try marks
+fn cut_in_protection(was: Marks, diary: Diary, today: Date) -> Cut? {
+  now = try diary.marks
   if now.orchestra != was.orchestra or not was.is_protected(today) { return none }
-  cut_between(was.kept_until, if now.is_protected(today) { now.kept_until } else { none })
+
+  is_given_up = not now.is_protected(today) and diary.waiver is none
+  cut_between(was.kept_until, if is_given_up { none } else { now.kept_until })
 }
 
 fn warn_of_erasures(db: State, edit tx: Tx, set: Str, known: [Threat], threats: [Threat]) {

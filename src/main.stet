@@ -25,6 +25,7 @@ import ./state { database }
 claim never uses private_rows.read_as except [
   access.open,
   lapses.release,
+  masked.MaskedDiary.agree,
   masked.open,
   reminders.remind,
   state.State.rules,
@@ -32,9 +33,9 @@ claim never uses private_rows.read_as except [
 ]
 
 // Diaries and loans only change where an orchestra is told of a keep date that's cut short. A
-// release leaves a loan's dates alone, which `State.rules` sees to.
+// release and a keeper's yes leave a loan's dates alone, which `State.rules` sees to.
 claim never uses state.State.put_diary except [ledger.save_diary]
-claim never uses state.State.put_loan except [ledger.save_loan, lapses.release]
+claim never uses state.State.put_loan except [ledger.save_loan, lapses.release, masked.MaskedDiary.agree]
 
 fn main() {
   system.private_file_modes()  // so that this machine's other users can't read what it saves

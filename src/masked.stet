@@ -7,11 +7,13 @@ import time { Date }
 import server/backend { Tx }
 import server/private_rows
 import ./access { Viewer }
+import ./calendar
 import ./diary { Booking, Diary, Marks, Swap, Terms }
 import ./ledger
+import ./news
 import ./offers { Offer }
-import ./questions { Questions }
-import ./state { State }
+import ./questions { Question, Questions }
+import ./state { Loan, State }
 
 pub check MaskedDiary { set: Text, pub readonly orchestra: Text, diary: Diary, asked: Questions }
 

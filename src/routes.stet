@@ -3,6 +3,7 @@ import server/backend
 import server/http
 import ./account
 import ./account_mail
+import ./answers
 import ./asking
 import ./calendar
 import ./catalog
@@ -32,6 +33,7 @@ pub fn config() -> http.Config {
 // A file's add_routes serves its queries and mutations.
 pub fn add(edit router: backend.Router) {
   account.add_routes(edit router)
+  answers.add_routes(edit router)
   asking.add_routes(edit router)
   calendar.add_routes(edit router)
   catalog.add_routes(edit router)

@@ -48,11 +48,12 @@ pub State is saved_state.Stored {
 
     tx.guard_rule("people are only linked by someone above them", is_linked_from_above)
 
-    only_own_loans = loans.all_changes(before.loans, (_, was, now) => {
+    only_own_loans = loans.all_changes(before.loans, (id, was, now) => {
       ((was is none or was?.owner == own_orchestra)
           and now is some(row)
           and row.owner == own_orchestra)
         or (is_unattended and is_release(was, now, today))
+        or before.is_booked_by_yes(after, id, was, now, own_orchestra, today)
     })
 
     kept_loans =
@@ -66,9 +67,11 @@ pub State is saved_state.Stored {
 
     tx.guard_rule("an orchestra only adds so many loans a day", is_within_limit or is_librarian)
 
-    only_own_bookings = every_diary_change(before, after, (was, now) => {
+    only_own_bookings = after.diaries.all_changes(before.diaries, (set_id, old_row, new_row) => {
+      (was, now) = (unsealed(old_row), unsealed(new_row))
       diary.only_touches(own_orchestra, was, now)
         or (is_unattended and diary.only_drops_lapsed(was, now, today))
+        or before.is_yes(set_id, was, now, own_orchestra, today)
     })
 
     kept_bookings = tx.keeps_rule(
@@ -81,6 +84,16 @@ pub State is saved_state.Stored {
       every_diary_change(before, after, (was, now) => diary.spares_protected_marks(was, now, today))
     kept_marks = tx.keeps_rule("protected marks aren't lent to another orchestra", spares_marks)
     proved require kept_marks
+
+    needs_yes = after.diaries.all_changes(before.diaries, (set_id, old_row, new_row) => {
+      (was, now) = (unsealed(old_row), unsealed(new_row))
+      now.waiver is none
+        or now.waiver == was.waiver
+        or (not is_librarian and before.is_yes(set_id, was, now, own_orchestra, today))
+    })
+
+    kept_consent = tx.keeps_rule("marks are only let go by their orchestra's yes", needs_yes)
+    proved require kept_consent
 
     spares_waived =
       every_diary_change(before, after, (was, now) => diary.honors_waiver(was, now, today))
@@ -155,6 +168,34 @@ pub State is saved_state.Stored {
 fn is_release(was: Private<Loan>?, now: Private<Loan>?, today: Date) -> Bool {
   loan = inside(was) else return false
   loan.has_lapsed(today) and inside(now) == loan.unbooked() and now?.owner == loan.orchestra
+}
+
+// Whether the diary's only change is that `keeper` has let its marks go, as it's being asked to.
+fn State.is_yes(self, set_id: Str, was: Diary, now: Diary, keeper: Text?, today: Date) -> Bool {
+  request = now.waiver?.loan else return false
+  question = inside(@questions.get(set_id))?.open_for(request, today) else return false
+  question.keeper == keeper
+    and was.marks?.orchestra == keeper
+    and diary.only_lets_go(was, now, question.first_day)
+}
+
+// Whether the loan's only change is that it has the set whose marks were let go for it.
+fn State.is_booked_by_yes(
+  self,
+  after: State,
+  id: Str,
+  was: Private<Loan>?,
+  now: Private<Loan>?,
+  keeper: Text?,
+  today: Date,
+) -> Bool {
+  (some(loan), some(set)) = (inside(was), inside(now)?.set) else return false
+  agreed = unsealed(after.diaries.get(set))
+  loan.stage is :requested
+    and inside(now) == Loan { ..loan, stage: :booked, set }
+    and now?.owner == was?.owner
+    and agreed.waiver?.loan == id
+    and @is_yes(set, unsealed(@diaries.get(set)), agreed, keeper, today)
 }
 
 // Whether the set has gone out and erased marks whose orchestra is waiting to borrow the work, for
