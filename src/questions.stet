@@ -61,3 +61,23 @@ pub fn Questions.without(self, request: Str) -> Questions {
   _ = by_request.swap_remove(request)
   Questions { by_request }
 }
+
+// ## How they may change, which `State.rules` holds every mutation to
+
+pub fn Questions.only_changes(self, was: Questions, is_allowed: fn(Str, Question?, Question?) -> Bool) -> Bool {
+  was.by_request.all((request, question) => {
+    @by_request.get(request) == question or is_allowed(request, question, @by_request.get(request))
+  })
+    and @by_request.all((request, question) => was.by_request.has(request) or is_allowed(request, none, question))
+}
+
+pub type Step = asked | refused | closed | forbidden
+
+pub fn step_between(was: Question?, now: Question?, today: Date) -> Step {
+  if was is some(question) and question.is_open(today) {
+    if now is none { return :closed }
+    return if now == Question { ..question, is_refused: true } { :refused } else { :forbidden }
+  }
+
+  if was?.is_refused != true and now?.is_refused == false { :asked } else { :forbidden }
+}

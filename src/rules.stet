@@ -95,6 +95,24 @@ pub State is saved_state.Stored {
     kept_consent = tx.keeps_rule("marks are only let go by their orchestra's yes", needs_yes)
     proved require kept_consent
 
+    are_in_turn = after.questions.all_changes(before.questions, (set_id, old_row, new_row) => {
+      (was, now) = (inside(old_row) else Questions {}, inside(new_row) else Questions {})
+      now.only_changes(was, (request, old_question, new_question) => {
+        match questions.step_between(old_question, new_question, today) {
+          :asked => is_librarian
+          :refused => not is_librarian and old_question?.keeper == own_orchestra
+          :closed => is_librarian
+            or (loans.get(request) is some(row) and row.owner == own_orchestra)
+            or unsealed(after.diaries.get(set_id)).waiver?.loan == request
+          :forbidden => false
+        }
+      })
+    })
+
+    kept_questions =
+      tx.keeps_rule("only librarians ask, only the keeper says no, and that's final", are_in_turn)
+    proved require kept_questions
+
     spares_waived =
       every_diary_change(before, after, (was, now) => diary.honors_waiver(was, now, today))
     kept_waivers =

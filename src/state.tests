@@ -3,19 +3,29 @@
 
 import ./diary { booked, let_go_for_june, marked, on, terms }
 
+import ./questions { Question }
+
 const librarian = "lena"
 
 // Returns the name of the rule that stops `user_id` from making this edit on 1 April. Ann works for
 // Brno and Bo for Zlín, and there's one set, whose diary starts as `start`. Plzeň once lost marks.
 // The librarian is still linked to Brno, from before she was promoted.
 fn broken_rule(user_id: Str, start: Diary = Diary {}, make_edit: fn(edit State)) -> Text? {
+  broken_after(starting_with(start), user_id, make_edit)
+}
+
+fn starting_with(start: Diary) -> State {
   var before = State {}
   before.memberships.put("ann", "brno")
   before.memberships.put("bo", "zlin")
+  before.memberships.put("cy", "linz")
   before.memberships.put(librarian, "brno")
   write_diary(edit before, start)
   write_erasure(edit before, "plzen")
+  before
+}
 
+fn broken_after(before: State, user_id: Str, make_edit: fn(edit State)) -> Text? {
   rank = if user_id == librarian { Role.staff.rank() } else { Role.member.rank() }
   var after = copy before, tx = saved_state.fake_tx(user_id, on("04-01").start_of_day(), rank)
   make_edit(edit after)
@@ -285,4 +295,106 @@ test "a set's diary has just its booked and sent loans" {
   }) == broken
 
   expect broken_rule(librarian, db => write_loan(edit db, "brno", :booked)) == rule
+}
+
+// ## Questions
+
+fn asked_of_brno(answer_by: Str = "04-01", is_refused: Bool = false) -> Question {
+  Question { id: "q", keeper: "brno", first_day: on("06-01"), answer_by: on(answer_by), is_refused }
+}
+
+fn zlin_in_june() -> Loan {
+  Loan {
+    orchestra: "zlin",
+    work: "asrael",
+    terms: terms("06-01", "06-10"),
+    note: "",
+    requested_on: on("03-01"),
+  }
+}
+
+fn write_question(edit db: State, question: Question?) {
+  db.put_questions(
+    "a",
+    question.map(it => Questions {}.with_question("06-01", it)) else Questions {},
+  )
+}
+
+// Brno's marks are in the way of Zlín's request.
+fn with_request(question: Question?) -> State {
+  var db = starting_with(marked("brno", keep: "11-30"))
+  db.put_loan("06-01", zlin_in_june())
+  write_question(edit db, question)
+  db
+}
+
+fn write_yes(edit db: State, agreed: Diary = let_go_for_june(), loan: Loan = zlin_in_june()) {
+  write_diary(edit db, agreed)
+  db.put_loan("06-01", Loan { ..loan, stage: :booked, set: "a" })
+}
+
+test "only the keeper's yes to an open question books another orchestra's request" {
+  (open, rule) = (with_request(asked_of_brno()), "an orchestra only changes its own loans")
+  expect broken_after(open, "ann", db => write_yes(edit db)) is none
+  expect broken_after(open, each("cy", ""), db => write_yes(edit db)) == rule
+  expect broken_after(open, "bo", db => write_yes(edit db))
+    == "an orchestra can't lend a set, or change another's booking or marks"
+  expect broken_after(open, librarian, db => write_yes(edit db))
+    == "marks are only let go by their orchestra's yes"
+
+  closed = each(none, some(asked_of_brno("03-31")), some(asked_of_brno(is_refused: true)))
+  expect broken_after(with_request(closed), "ann", db => write_yes(edit db)) == rule
+}
+
+test "a yes changes nothing else" {
+  (agreed, loan) = (let_go_for_june(), zlin_in_june())
+  (written, changed) = each(
+    (agreed, Loan { ..loan, note: "Changed" }),
+    (Diary { ..agreed, waiver: none }, loan),
+    (Diary { ..agreed, marks: marked("brno", keep: "05-30").marks }, loan),
+    (let_go_for_june(marked("brno", keep: "11-29")), loan),
+    (booked(agreed, "brno", "08-01", "08-10"), loan),
+  )
+
+  expect broken_after(
+    with_request(asked_of_brno()),
+    "ann",
+    db => write_yes(edit db, written, changed),
+  ) == "an orchestra only changes its own loans"
+}
+
+test "a borrower who cancels gives back just the old keep date" {
+  var before = with_request(none)
+  write_yes(edit before)
+  keep = each("05-31", "11-30", "12-01")
+  broken = broken_after(before, "bo", db => {
+    write_diary(edit db, marked("brno", keep: keep))
+    db.put_loan("06-01", Loan { ..zlin_in_june(), stage: :canceled })
+  })
+
+  expect (broken is none) == (keep == "11-30")
+}
+
+test "only librarians ask, only the keeper says no, and that's final" {
+  (open, refused) = (some(asked_of_brno()), some(asked_of_brno(is_refused: true)))
+  (was, now, allowed) = each<(Question?, Question?, List<Str>)>(
+    (none, open, [librarian]),
+    (asked_of_brno("03-31"), open, [librarian]),
+    (open, refused, ["ann"]),
+    (open, none, [librarian, "bo"]),
+    (open, asked_of_brno("04-02"), []),
+    (none, refused, []),
+    (asked_of_brno("03-31"), asked_of_brno("03-31", is_refused: true), []),
+    (refused, open, []),
+    (refused, none, []),
+  )
+
+  for who in [librarian, "ann", "bo", "cy", ""] {
+    expect broken_after(with_request(was), who, db => write_question(edit db, now))
+      == if allowed.has(who) {
+        none
+      } else {
+        some("only librarians ask, only the keeper says no, and that's final")
+      }
+  }
 }
