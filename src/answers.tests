@@ -1,19 +1,22 @@
-import calls { Seen }
+import calls { Edit, Seen }
+import tasks
+import time { Date }
 import server/scenarios { TestClient, kill, start, wait }
 import ./account { signed_in }
 import ./asking {
-  Impasse, ask_about, askable_labels, brno_mail, cannot_ask, from_now, has_ended, impasse, inquiry,
-  known_by, next_year,
+  Impasse, ask_about, askable_labels, brno_mail, cancel_loan, cannot_ask, from_now, has_ended,
+  impasse, inquiry, known_by, next_year,
 }
-import time { Date }
 import ./diary { on }
-import ./dispatch { send_loan }
+import ./dispatch { return_loan, send_loan }
 import ./fixture { Library }
 import ./lending { book_set }
 import ./main { play }
+import ./marks { Keep }
 import ./news { mail_to, warning }
-import ./requests { redate, request, status }
-import ./loans
+import ./requests { Request, redate, request, status }
+import ./loans { Dates }
+import ./sets
 
 with scenarios
 
@@ -146,15 +149,13 @@ test "the reason for refusing a yes doesn't give away the request's last day or 
   play(() => {
     Impasse { library, a, june, cy, .. } = impasse()
     (keep, is_own) = (next_year("06-30"), each(true, false))
-    wanted = loans.Dates { from: on("06-01"), until: each(on("06-10"), keep), keep_until: keep }
+    wanted = Dates { from: on("06-01"), until: each(on("06-10"), keep), keep_until: keep }
     _ = library.bo.send(
-      Server.requests.change_dates(june, calls.Edit.of(status(library.bo, june).dates, wanted))
+      Server.requests.change_dates(june, Edit.of(status(library.bo, june).dates, wanted))
     )
     ask_about(library, june, a)
 
-    in_the_way = requests.Request {
-      dates: loans.Dates { from: next_year("04-01"), until: next_year("04-10") },
-    }
+    in_the_way = Request { dates: Dates { from: next_year("04-01"), until: next_year("04-10") } }
 
     book_set(
       library,
@@ -176,13 +177,174 @@ test "a yes leaves a keep date that's earlier already" {
   play(() => {
     Impasse { library, a, june, .. } = impasse()
     ask_about(library, june, a)
-    change =
-      calls.Edit.of(marks.Keep { until: next_year("03-01") }, marks.Keep { until: on("04-15") })
+    change = Edit.of(Keep { until: next_year("03-01") }, Keep { until: on("04-15") })
     _ = library.ann.send(Server.marks.keep(a, none, change))
 
     since = from_now()
     library.ann.send(answer_call(library, true))
     expect keep_date(library, a) == on("04-15") and status(library.bo, june).set == a
     expect brno_mail(since) == [warning("A", on("06-01"))]
+  })
+}
+
+// ## Until the set is sent
+
+// Ann has said yes.
+pub fn agreed() -> Impasse {
+  found = impasse()
+  ask_about(found.library, found.june, found.a)
+  found.library.ann.send(answer_call(found.library, true))
+  found
+}
+
+const date_is_back = "The loan that you let your marks go for no longer needs set A of Asrael, so their keep date is 1 Mar 2028 again."
+
+const stays_as_it_is =
+  "The marks have been let go for one loan, so they stay as they are until the set is sent."
+
+test "other loans have to wait for the old keep date, which is back once the borrower cancels" {
+  play(() => {
+    Impasse { library, a, june, cy, .. } = agreed()
+    (september, refusal) = (
+      request(library, cy, "09-01", "09-10"),
+      "The marks in the set are protected until 1 Mar 2028.",
+    )
+    expect book_set(library, september, a) fails e and e.message == refusal
+    expect askable_labels(library, september).is_empty()
+
+    dates = Dates { from: next_year("03-02"), until: next_year("03-10") }
+    in_march = cy.send(Server.requests.add(library.work, Request { dates }))
+    book_set(library, in_march, a)
+    sooner = Edit.of(dates, Dates { ..dates, from: next_year("03-01") })
+    expect library.librarian.send(Server.requests.change_dates(in_march, sooner)) fails e
+      and e.message == refusal
+
+    since = from_now()
+    cancel_loan(library.bo, june)
+    expect keep_date(library, a) == next_year("03-01") and status(cy, in_march).set == a
+    expect brno_mail(since) == [date_is_back, warning("A", next_year("03-02"))]
+  })
+}
+
+test "once the set is sent, the old keep date holds nobody back" {
+  play(() => {
+    Impasse { library: in_march, a, june, cy, .. } = agreed()
+    september = request(in_march, cy, "09-01", "09-10")
+    library = wait_until(in_march, "06-01")
+    send_loan(library, june)
+    book_set(library, september, a)
+  })
+}
+
+test "the old keep date is back if the library cancels the booking, or moves it to another set" {
+  play(() => {
+    Impasse { library, a, june, .. } = agreed()
+    since = from_now()
+    if each(true, false) {
+      cancel_loan(library.librarian, june)
+    } else {
+      book_set(library, june, library.clean_set("B"))
+    }
+
+    expect keep_date(library, a) == next_year("03-01") and brno_mail(since) == [date_is_back]
+    expect library.ann.send(Server.marks.report()).surviving[0].survival.returns_to is none
+  })
+}
+
+test "marks that are let go stay as they are, with no reminder, until their booking lapses" {
+  play(() => {
+    Impasse { library: in_march, a, june, .. } = agreed()
+    for until in [none, some(on("05-30")), some(on("06-01"))] {
+      change = Edit.of(Keep { until: on("05-31") }, Keep { until })
+      expect in_march.ann.send(Server.marks.keep(a, none, change)) fails e
+        and e.message == stays_as_it_is
+    }
+
+    expect redate(in_march.librarian, june, "05-25", "06-10") fails e
+      and e.message == "The marks in the set are protected until 31 May 2027."
+    redate(in_march.librarian, june, "06-05", "06-14")
+    survival = copy in_march.ann.send(Server.marks.report()).surviving[0].survival
+    expect survival.kept_until == on("05-31") and survival.returns_to == next_year("03-01")
+
+    since = from_now()
+    library = wait_until(in_march, "06-02")
+    marks = library.set(a).marks?.marks else panic("it has marks")
+    expect library.librarian.send(Server.sets.erase_marks(a, Seen.of(marks), :cleaned)) fails e
+      and e.message == stays_as_it_is
+
+    expect status(wait_until(library, "06-14").bo, june).stage is :booked
+    expect brno_mail(since).is_empty()
+    lapsed = wait_until(library, "06-15")
+    expect status(lapsed.bo, june).stage is :requested
+      and keep_date(lapsed, a) == next_year("03-01")
+    expect brno_mail(since) == [date_is_back]
+  })
+}
+
+test "marks that have gone never come back, and hold nobody back" {
+  play(() => {
+    Impasse { library: at_first, a, june, cy, .. } = impasse()
+    (own, september) =
+      (request(at_first, at_first.ann, "03-01", "03-20"), request(at_first, cy, "09-01", "09-10"))
+    book_set(at_first, own, a)
+    send_loan(at_first, own)
+    ask_about(at_first, june, a)
+    at_first.ann.send(answer_call(at_first, true))
+    expect status(at_first.bo, june).set == a
+
+    library = wait_until(at_first, "03-20")
+    return_loan(library, own, is_marked: false)
+    book_set(library, september, a)
+    since = from_now()
+    cancel_loan(library.bo, june)
+    expect library.set(a).marks is none and brno_mail(since).is_empty()
+  })
+}
+
+// ## Races and crashes
+
+test "of a yes, a no, a withdrawal and new dates at once, just the first counts" {
+  set_time_limit(3m)
+  play(() => {
+    Impasse { library, a, june, bara, .. } = impasse()
+    ask_about(library, june, a)
+    (yes, no) = (answer_call(library, true), answer_call(library, false))
+    withdrawal = Server.asking.withdraw(a, inquiry(library, june).asked[0].id)
+    dates = status(library.bo, june).dates
+    longer =
+      Server.requests.change_dates(june, Edit.of(dates, Dates { ..dates, until: on("06-30") }))
+    accepted = simulate(only: [], () => tasks.map_index(4, i => {
+      reply = match i {
+        0 => library.ann.post_call(yes)
+        1 => bara.post_call(no)
+        2 => library.librarian.post_call(withdrawal)
+        else => library.bo.post_call(longer)
+      }
+
+      reply.status() == 200
+    }))
+
+    // A request that's still waiting can always be given other dates.
+    (is_yes, is_no) = (accepted[0], accepted[1])
+    expect accepted[..3].count(it => it) <= 1 and accepted[3] != is_yes
+    expect keep_date(library, a) == if is_yes { on("05-31") } else { next_year("03-01") }
+    expect (status(library.bo, june).set == a) == is_yes
+    expect inquiry(library, june).asked.any(it => it.standing is :refused) == is_no
+  })
+}
+
+test "a yes shortens, books and mails, or does none of that, even if the server crashes" {
+  set_time_limit(3m)
+  play(() => {
+    Impasse { library, a, june, .. } = impasse()
+    ask_about(library, june, a)
+    (yes, since) = (answer_call(library, true), from_now())
+    _ = simulate(() => library.ann.post_call(yes))
+
+    wait(15m)
+    is_booked = status(library.bo, june).set == a
+    expect keep_date(library, a) == if is_booked { on("05-31") } else { next_year("03-01") }
+    expect library.ann.send(Server.answers.waiting()).is_empty() == is_booked
+    for name in ["ann", "bara", "bo"] { expect mail_to(name, since).is_empty() != is_booked }
   })
 }

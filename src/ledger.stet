@@ -13,8 +13,8 @@ import ./notices
 import ./questions { Questions }
 import ./state { Cause, Erasure, Loan, State }
 
-// Every change to a diary is saved here, so an orchestra is told whichever one dooms its marks, or
-// cuts their protection short.
+// Every change to a diary is saved here, so an orchestra is told whichever one dooms its marks,
+// cuts their protection short or gives it back.
 pub fn save_diary(edit db: State, edit tx: Tx, set_id: Str, was: Diary, now: Diary) {
   proved require identical(was, db.diary_at(set_id))
 
@@ -33,6 +33,14 @@ pub fn save_diary(edit db: State, edit tx: Tx, set_id: Str, was: Diary, now: Dia
       and cut_in_protection(marks, now, calendar.day_at(tx.now)) is some(cut) {
     // `State.rules` only lets an orchestra's own people do this.
     news.marks_keep_cut(db, edit tx, marks.orchestra, set_id, cut, caller(tx))
+  }
+
+  if was.waiver is not none
+      and now.waiver is none
+      and now.marks is some(kept)
+      and kept.orchestra == was.marks?.orchestra {
+    last_day = kept.kept_until else panic("marks that were let go get a keep date back")
+    news.keep_date_returned(db, edit tx, kept.orchestra, set_id, last_day)
   }
 }
 

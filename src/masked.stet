@@ -48,6 +48,7 @@ pub data Survival {
   is_with_them: Bool,
   held_for: Date?,   // Their own loan is the next.
   erased_on: Date?,  // The first day of the next loan to anyone else.
+  returns_to: Date? = none,  // They're let go for one loan, and get this keep date back if it falls through.
 }
 
 pub fn MaskedDiary.own_marks(self) -> Survival? {
@@ -86,6 +87,7 @@ pub fn MaskedDiary.own_marks(self) -> Survival? {
     is_with_them: @diary.out is not none,
     held_for: if next?.orchestra == @orchestra { next?.terms.from } else { none },
     erased_on: others.min_by(booking => booking.terms.from)?.terms.from,
+    returns_to: @diary.date_to_return(),
   }
 }
 

@@ -127,6 +127,15 @@ pub fn question_ended(db: State, edit tx: Tx, keeper: Str, set_id: Str) {
   })
 }
 
+// That day may have passed by now, so this doesn't say that the marks are protected.
+pub fn keep_date_returned(db: State, edit tx: Tx, keeper: Str, set_id: Str, last_day: Date) {
+  (set, day) = (set_name(db, set_id), dates.day(last_day))
+  notices.tell(db, edit tx, keeper, Notice {
+    subject: "Your keep date for {set} is {day} again",
+    text: "The loan that you let your marks go for no longer needs {set}, so their keep date is {day} again.",
+  })
+}
+
 pub fn marks_erased(db: State, edit tx: Tx, orchestra: Str, set_id: Str, cause: Cause) {
   set = set_name(db, set_id)
   notices.tell(db, edit tx, orchestra, Notice {

@@ -30,7 +30,7 @@ fn reminder_for(diary: Diary, today: Date) -> Reminder? {
   marks = try diary.marks
   last_day = try marks.kept_until
   is_held = diary.next_booking()?.orchestra == marks.orchestra
-  if is_held or not is_ending(last_day, today) { return none }
+  if is_held or diary.waiver is not none or not is_ending(last_day, today) { return none }
   Reminder { orchestra: marks.orchestra, last_day }
 }
 

@@ -19,6 +19,7 @@ pub data ShownSet {
   marks: NamedMarks?,
   bookings: List<ShownBooking>,  // in order of date
   is_protected: Bool,
+  returns_to: Date?,  // The old keep date, while the marks are let go for one loan.
   is_overdue: Bool,
   is_withdrawn: Bool,
 }
@@ -46,6 +47,7 @@ pub fn shown(db: State, librarian: Viewer, id: Str, today: Date) -> ShownSet {
     marks: diary.marks.map(marks => named(db, librarian, marks)),
     bookings: bookings.sorted_by(booking => booking.terms.from),
     is_protected: diary.marks is some(marks) and marks.is_protected(today),
+    returns_to: diary.date_to_return(),
     is_overdue: diary.is_overdue(today),
     is_withdrawn: diary.is_withdrawn,
   }

@@ -42,6 +42,9 @@ pub fn Diary.full_marks(self) -> Marks? {
   Marks { ..marks, kept_until: later(marks.kept_until, @waiver?.old_day) }
 }
 
+// The keep date that comes back if the loan falls through. It's none unless the marks are let go.
+pub fn Diary.date_to_return(self) -> Date? { if @waiver is none { none } else { @full_marks()?.kept_until } }
+
 // The marks that this loan has to respect.
 fn Diary.marks_for(self, id: Str) -> Marks? {
   if @waiver?.loan == id { @marks } else { @full_marks() }
