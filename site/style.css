@@ -43,6 +43,8 @@ h1 a:hover { text-decoration: underline }
 .tray > li > :nth-child(3) { justify-self: end }
 .tray > li + li { border-top: 1px solid var(--border) }
 .tray .parcel-note, .tray .due { font-size: 0.875rem }
+.request-notes, .request-actions { display: grid; gap: 0.5rem }
+.request-notes :is(.asked-note, .keeper-note) { font-size: 0.875rem }
 .loan-heading a { justify-self: start; color: inherit; font-family: var(--font-heading); font-size: 1.1rem; font-weight: 600; text-decoration: none }
 .loan-heading a:hover { text-decoration: underline }
 @media (width < 48rem) {

@@ -1,4 +1,7 @@
+import test_tabs { css }
 import server/scenarios { Checkpoint, TestClient, checkpoint, wait }
+import ./account { signed_in }
+import ./answers { agreed, answer_call, wait_until }
 import ./diary { on }
 import ./dispatch { return_loan, send_loan }
 import ./fixture { Library, open_library }
@@ -244,5 +247,53 @@ test "withdrawing an old question doesn't end the one that took its place" {
     ask_about(library, june, a)
     expect library.librarian.send(withdrawal) fails e
       and e.message == "That question is no longer open."
+  })
+}
+
+// ## Through the page
+
+test "the desk proposes whom to ask, and shows what came of each question" with test_tabs {
+  play(() => {
+    Impasse { library, june, cy, linz, .. } = impasse()
+    _ = protected_set(library, "B", linz, on("12-01"))
+    _ = request(library, cy, "10-01", "10-10")
+    tab = library.librarian.open_tab("/")
+    expect tab.texts(css(".keeper-note > *")) == [
+      "Set B has the marks of Linz Opera",
+      "Protected until 1 Dec 2027",
+      "They have a request waiting for this work too",
+    ]
+
+    tab.click("Ask about set B")
+    expect tab.texts(css(".asked-note span, .keeper-note"))
+      == ["Asked Linz Opera about set B. Open until 15 Mar 2027."]
+    tab.click("Withdraw the question")
+    expect tab.count(css(".asked-note")) == 0
+    tab.click("Ask about set B")
+    tab.close()
+    wait(360h)
+
+    mid_march = Library { ..library, librarian: signed_in("admin"), ann: signed_in("ann") }
+    later = mid_march.librarian.open_tab("/loans/{june}")
+    expect later.texts(css(".choices .chosen button")) == ["Ask about set B"]
+    later.click("Ask about set A")
+    mid_march.ann.send(answer_call(mid_march, false))
+    later.visit("/")
+    expect later.texts(css(".asked-note")) == [
+      "Asked Brno Philharmonic about set A. They refused.",
+      "Asked Linz Opera about set B. There was no answer by 15 Mar 2027.",
+    ]
+    expect later.is_visible("Ask about set B")
+  })
+}
+
+test "a librarian sees that marks are let go, and isn't offered to clean them" with test_tabs {
+  play(() => {
+    library = wait_until(agreed().library, "06-02")
+    tab = library.librarian.open_tab("/works/{library.work}")
+    expect tab.is_visible("Let go for one loan, and kept from any other until 1 Mar 2028.")
+    tab.click("Change set A")
+    tab.click("The marks are gone")
+    expect tab.is_disabled(css("input[value=cleaned]"))
   })
 }

@@ -1,14 +1,21 @@
 // All that's waiting for a librarian, with the most urgent first.
 import server/backend { Now, Staff }
 import ./access
+import ./asking { Asked, Candidate }
 import ./calendar
 import ./dispatch { Parcel }
 import ./lending { Choice }
 import ./loans { ShownLoan }
 import ./state { State }
 
-// `proposal` is none if no set is free.
-pub data WaitingRequest { loan: ShownLoan, proposal: Choice? }
+// `proposal` is none if no set is free, and there may then be one `to_ask` about.
+pub data WaitingRequest {
+  loan: ShownLoan,
+  proposal: Choice?,
+  to_ask: Candidate?,
+  asked: List<Asked>,
+}
+
 pub data BookedLoan { loan: ShownLoan, parcel: Parcel }
 
 pub data Desk {
@@ -32,7 +39,12 @@ export query overview(staff: Staff, db: State, now: Now) -> Desk {
       desk.out.push(loan)
     } else {
       proposal = lending.proposal_for(db, librarian, id, today)
-      desk.requests.push(WaitingRequest { loan, proposal })
+      desk.requests.push(WaitingRequest {
+        loan,
+        proposal,
+        to_ask: if proposal is none { asking.proposal_for(db, librarian, id, today) } else { none },
+        asked: asking.asked_for(db, librarian, id, today),
+      })
     }
   }
 

@@ -3,9 +3,11 @@ import calls
 import icons { Icon }
 import widgets/toasts
 import ../../share/dates
+import ../../src/asking
 import ../../src/lending { Choice, Effect }
 import ../../src/loans { ShownLoan }
 import ../../src/sets
+import ./inquiries { InquirySection }
 import ./layout { FormButtons, Modal }
 import ./timeline { Timeline }
 
@@ -14,6 +16,7 @@ pub const asking_too = "They have a request waiting for this work too"
 pub view Choices(loan: ShownLoan) {
   live choices = Server.lending.choices(loan.status.id)
   live work_sets = Server.sets.of_work(loan.work)
+  live inquiry = Server.asking.of_request(loan.status.id)
 
   <section>
     <h2>
@@ -24,13 +27,22 @@ pub view Choices(loan: ShownLoan) {
         <p class="empty">"The library has no sets of this work."</p>
       } else if loan.status.set is none
           and choices.all(choice => choice.effect is :unavailable(_)) {
-        <p class="alert warning">"No set is free. Change the dates, or decline the request."</p>
+        <p class="alert warning">
+          if @inquiry is some(inquiry) and not inquiry.candidates.is_empty() {
+            "No set is free. Ask for marks to be let go, change the dates, or decline the request."
+          } else {
+            "No set is free. Change the dates, or decline the request."
+          }
+        </p>
       }
       <ul class="choices">
         for i, choice in choices { <ChoiceRow choice={choice} is_best={i == 0}/> }
       </ul>
     }
   </section>
+  if loan.status.stage is :requested and @inquiry is some(inquiry) {
+    <InquirySection inquiry={inquiry}/>
+  }
   <Timeline work_sets={@work_sets else []} wanted={loan.status.dates}/>
 }
 

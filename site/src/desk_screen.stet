@@ -5,6 +5,7 @@ import ../../src/desk { BookedLoan, Desk, WaitingRequest }
 import ../../src/loans { ShownLoan }
 import ./choices { BookButton, EffectLine }
 import ./dispatch_panels { ParcelNote, ReturnButton, SendButton }
+import ./inquiries { AskButton, AskedNote, KeeperNote }
 
 // A booking that starts more days off than this isn't due to be sent yet.
 const days_to_send = 30
@@ -77,12 +78,18 @@ view RequestRow(request: WaitingRequest) {
 
   <li>
     <LoanHeading loan={@loan} who={@loan.orchestra_name}/>
+    <div class="request-notes">
+      <EffectLine effect={request.proposal?.effect else :unavailable("No set can be had for these dates.")}/>
+      for asked in request.asked { <AskedNote asked={asked}/> }
+      if request.to_ask is some(candidate) { <KeeperNote candidate={candidate}/> }
+    </div>
     if request.proposal is some(choice) {
-      <EffectLine effect={choice.effect}/>
       <BookButton choice={choice}/>
     } else {
-      <EffectLine effect={:unavailable("No set can be had for these dates.")}/>
-      <a class="button" href="/loans/{@loan.status.id}">"See why"</a>
+      <div class="request-actions">
+        if request.to_ask is some(candidate) { <AskButton candidate={candidate}/> }
+        <a class="button" href="/loans/{@loan.status.id}">"See why"</a>
+      </div>
     }
   </li>
 }
