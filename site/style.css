@@ -25,6 +25,7 @@ input[role=combobox] { width: 100% }
 .two-lines small:not(.danger) { color: var(--muted-foreground) }
 .error-page { justify-items: center; padding: 4rem 1rem; text-align: center }
 .work-marks { margin-top: 1.5rem }
+.risk-group + .risk-group { margin-top: 2rem }
 .short-form { max-width: 28rem }
 .pair { display: grid; grid-template-columns: repeat(auto-fit, minmax(9rem, 1fr)); gap: 1rem }
 .halves { display: grid; grid-template-columns: repeat(auto-fit, minmax(min(22rem, 100%), 1fr)); gap: 2rem; align-items: start }
@@ -44,7 +45,7 @@ h1 a:hover { text-decoration: underline }
 .tray > li + li { border-top: 1px solid var(--border) }
 .tray .parcel-note, .tray .due { font-size: 0.875rem }
 .request-notes, .request-actions { display: grid; gap: 0.5rem }
-.request-notes :is(.asked-note, .keeper-note) { font-size: 0.875rem }
+.request-notes :is(.asked-note, .keeper-note) { margin: 0; font-size: 0.875rem }
 .loan-heading a { justify-self: start; color: inherit; font-family: var(--font-heading); font-size: 1.1rem; font-weight: 600; text-decoration: none }
 .loan-heading a:hover { text-decoration: underline }
 @media (width < 48rem) {

@@ -1,7 +1,8 @@
 import calls { Edit, Seen }
 import tasks
+import test_tabs { css }
 import time { Date }
-import server/scenarios { TestClient, kill, start, wait }
+import server/scenarios { TestClient, becomes_true, kill, start, wait }
 import ./account { signed_in }
 import ./asking {
   Impasse, ask_about, askable_labels, brno_mail, cancel_loan, cannot_ask, from_now, has_ended,
@@ -346,5 +347,70 @@ test "a yes shortens, books and mails, or does none of that, even if the server 
     expect keep_date(library, a) == if is_booked { on("05-31") } else { next_year("03-01") }
     expect library.ann.send(Server.answers.waiting()).is_empty() == is_booked
     for name in ["ann", "bara", "bo"] { expect mail_to(name, since).is_empty() != is_booked }
+  })
+}
+
+// ## Through the page
+
+test "the keeper answers on its overview, and neither orchestra is sent the other's name"
+    with test_tabs {
+  play(() => {
+    Impasse { library, a, june, .. } = impasse()
+    ask_about(library, june, a)
+    (keeper, borrower) =
+      (library.ann.open_tab("/"), library.bo.open_tab(each("/", "/loans/{june}")))
+    trying = "We're trying to free a set for you, and will know by 15 Mar 2027."
+    expect borrower.is_visible(trying)
+    expect keeper.texts(css(".question h3, .question p")) == [
+      "Asrael",
+      "Suk · Set A",
+      "Another orchestra needs this set from 1 Jun 2027. Please answer by 15 Mar 2027. If you don't, nothing changes.",
+    ]
+
+    keeper.click("Yes, let them go")
+    keeper.click("Let them go")
+    expect keeper.count(css(".question")) == 0
+      and keeper.texts(css(".own-marks .badge")) == ["Let go"]
+    expect keeper.texts(css(".forecast")) == [
+      "Kept until 31 May 2027. Let go for one loan, so the keep date can't be changed. If that loan falls through, it goes back to 1 Mar 2028. The set is booked for another orchestra from 1 Jun 2027, and the marks will be erased when it's sent. The set may be sent sooner, unless the marks are protected.",
+    ]
+    expect not keeper.is_visible("Keep date for Asrael, set A")
+    expect becomes_true(
+      15s,
+      () => borrower.is_visible("Booked") and not borrower.is_visible(trying),
+    )
+
+    for secret in ["Zlín", library.zlin, june, "2027-06-10"] {
+      expect not keeper.received_text().contains(secret)
+    }
+
+    for secret in ["Brno", library.brno, "2028-03-01"] {
+      expect not borrower.received_text().contains(secret)
+    }
+  })
+}
+
+test "the keeper says no on its overview" with test_tabs {
+  play(() => {
+    Impasse { library, a, june, .. } = impasse()
+    ask_about(library, june, a)
+    tab = library.ann.open_tab("/")
+    tab.click("No, keep them")
+    expect not tab.is_visible("Would you let these marks go?")
+    expect inquiry(library, june).asked.map(it => it.standing) == [:refused]
+  })
+}
+
+test "a yes that's being confirmed goes with its question, and isn't put to the next one"
+    with test_tabs {
+  play(() => {
+    Impasse { library, a, june, .. } = impasse()
+    ask_about(library, june, a)
+    tab = library.ann.open_tab("/")
+    tab.click("Yes, let them go")
+    redate(library.bo, june, "04-01", "06-10")
+    ask_about(library, june, a)
+    expect becomes_true(15s, () => tab.screen().contains("from 1 Apr 2027"))
+    expect not tab.is_visible("Let them go") and keep_date(library, a) == next_year("03-01")
   })
 }

@@ -14,12 +14,14 @@ table Safety | title: Str         | tone: Literal {
   held       | "Held"             | "success"
   ending     | "Ending soon"      | "warning"
   exposed    | "Not protected"    | "warning"
+  let_go     | "Let go"           | "danger"
   doomed     | "Due to be erased" | "danger"
 }
 
 fn safety(survival: Survival, today: Date) -> Safety {
   if survival.is_with_them { return :with_you }
   if survival.held_for is not none { return :held }
+  if survival.returns_to is not none { return :let_go }
   if survival.kept_until is some(last_day) and today <= last_day {
     is_soon = dates.days_between(today, last_day) <= dates.days_of_notice
     return if is_soon { :ending } else { :protected }
@@ -29,7 +31,7 @@ fn safety(survival: Survival, today: Date) -> Safety {
 }
 
 pub fn is_at_risk(own: OwnMarks, today: Date) -> Bool {
-  safety(own.survival, today) is :ending | :exposed | :doomed
+  safety(own.survival, today) is :ending | :exposed | :let_go | :doomed
 }
 
 fn forecast(survival: Survival, today: Date) -> List<Text> {
@@ -38,6 +40,12 @@ fn forecast(survival: Survival, today: Date) -> List<Text> {
     some(last_day) if today <= last_day => lines.push("Kept until {dates.day(last_day)}.")
     some(last_day) => lines.push("Protection ended on {dates.day(last_day)}.")
     none => lines.push("No keep date is set.")
+  }
+
+  if survival.returns_to is some(day) {
+    lines.push(
+      "Let go for one loan, so the keep date can't be changed. If that loan falls through, it goes back to {dates.day(day)}."
+    )
   }
 
   if survival.held_for is some(day) { lines.push("Held for the loan on {dates.day(day)}.") }
@@ -93,9 +101,11 @@ view MarksCard(own: OwnMarks, orchestra: Text, today: Date) {
     <p class="forecast">{forecast(own.survival, today).join(" ")}</p>
     <div class="row">
       <span class="badge {@level.tone}">{@level.title}</span>
-      <button class="small end" aria-label="Keep date for {@name}" on.click={@is_editing = true}>
-        <Icon name={icons.calendar_clock}/>"Keep date"
-      </button>
+      if own.survival.returns_to is none {
+        <button class="small end" aria-label="Keep date for {@name}" on.click={@is_editing = true}>
+          <Icon name={icons.calendar_clock}/>"Keep date"
+        </button>
+      }
     </div>
     if @is_editing {
       <KeepDialog own={own} orchestra={orchestra} on.close={@is_editing = false}/>

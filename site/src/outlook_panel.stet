@@ -1,16 +1,25 @@
 // Which set an orchestra can expect.
 import icons { Icon }
+import time { Date }
+import ../../share/dates
 import ../../src/outlook { Outlook, Prospect }
 
 pub view OutlookPanel(shown: Outlook, is_booked: Bool = false) {
   <div class="outlook {shown.prospect.name}" role="status">
     <OutlookLine prospect={shown.prospect} is_booked={is_booked}>
+      <TryingNote known_by={shown.known_by}/>
       for note in shown.notes { <p>{note}</p> }
       if not is_booked and shown.prospect is not :none_free {
         <small>"Nothing is held until the library has booked it."</small>
       }
     </OutlookLine>
   </div>
+}
+
+pub view TryingNote(known_by: Date?) {
+  if known_by is some(day) {
+    <p>"We're trying to free a set for you, and will know by {dates.day(day)}."</p>
+  }
 }
 
 pub view OutlookLine(prospect: Prospect, is_booked: Bool, children: view()) {

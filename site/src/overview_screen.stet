@@ -5,7 +5,8 @@ import ../../src/outlook
 import ./desk_screen { DueNote, LoanHeading, Tray }
 import ./loans_screen { StageBadge }
 import ./marks_cards { MarksCards, is_at_risk }
-import ./outlook_panel { OutlookLine }
+import ./outlook_panel { OutlookLine, TryingNote }
+import ./question_cards { QuestionCards }
 
 pub view OverviewScreen(orchestra: Text) {
   live all_loans = Server.loans.list()
@@ -24,6 +25,7 @@ pub view OverviewScreen(orchestra: Text) {
       <div><dt>"Sets with your marks"</dt><dd>{report.surviving.size}</dd></div>
       <div><dt>"At risk"</dt><dd class.warning={not at_risk.is_empty()}>{at_risk.size}</dd></div>
     </dl>
+    <QuestionCards/>
     <Tray
       title="Open loans"
       empty="You have no requests or loans at the moment."
@@ -77,7 +79,9 @@ view Expected(loan: ShownLoan) {
     some(some(shown)) => <OutlookLine
       prospect={shown.prospect}
       is_booked={loan.status.stage is :booked}
-    />
+    >
+      <TryingNote known_by={shown.known_by}/>
+    </OutlookLine>
     some(none) => <p class="muted">"These dates have passed."</p>
     none => {}
   }
