@@ -2,7 +2,8 @@ import calls { Edit, Seen }
 import tasks
 import test_tabs { css }
 import time { Date }
-import server/scenarios { TestClient, becomes_true, kill, start, wait }
+import server/scenarios { becomes_true, kill, start, wait }
+import ../share/dates
 import ./account { signed_in }
 import ./asking {
   Impasse, ask_about, askable_labels, brno_mail, cancel_loan, cannot_ask, from_now, has_ended,
@@ -12,11 +13,11 @@ import ./diary { on }
 import ./dispatch { return_loan, send_loan }
 import ./fixture { Library }
 import ./lending { book_set }
+import ./loans { Dates }
 import ./main { play }
 import ./marks { Keep }
 import ./news { mail_to, warning }
 import ./requests { Request, redate, request, status }
-import ./loans { Dates }
 import ./sets
 
 with scenarios
@@ -198,7 +199,11 @@ pub fn agreed() -> Impasse {
   found
 }
 
-const date_is_back = "The loan that you let your marks go for no longer needs set A of Asrael, so their keep date is 1 Mar 2028 again."
+pub fn date_returned(label: Str, day: Date) -> Text {
+  "The loan that you let your marks go for no longer needs set {label} of Asrael, so their keep date is {dates.day(day)} again."
+}
+
+const date_is_back = date_returned("A", next_year("03-01"))
 
 const stays_as_it_is =
   "The marks have been let go for one loan, so they stay as they are until the set is sent."
@@ -213,10 +218,10 @@ test "other loans have to wait for the old keep date, which is back once the bor
     expect book_set(library, september, a) fails e and e.message == refusal
     expect askable_labels(library, september).is_empty()
 
-    dates = Dates { from: next_year("03-02"), until: next_year("03-10") }
-    in_march = cy.send(Server.requests.add(library.work, Request { dates }))
+    days = Dates { from: next_year("03-02"), until: next_year("03-10") }
+    in_march = cy.send(Server.requests.add(library.work, Request { dates: days }))
     book_set(library, in_march, a)
-    sooner = Edit.of(dates, Dates { ..dates, from: next_year("03-01") })
+    sooner = Edit.of(days, Dates { ..days, from: next_year("03-01") })
     expect library.librarian.send(Server.requests.change_dates(in_march, sooner)) fails e
       and e.message == refusal
 
@@ -311,9 +316,8 @@ test "of a yes, a no, a withdrawal and new dates at once, just the first counts"
     ask_about(library, june, a)
     (yes, no) = (answer_call(library, true), answer_call(library, false))
     withdrawal = Server.asking.withdraw(a, inquiry(library, june).asked[0].id)
-    dates = status(library.bo, june).dates
-    longer =
-      Server.requests.change_dates(june, Edit.of(dates, Dates { ..dates, until: on("06-30") }))
+    days = status(library.bo, june).dates
+    longer = Server.requests.change_dates(june, Edit.of(days, Dates { ..days, until: on("06-30") }))
     accepted = simulate(only: [], () => tasks.map_index(4, i => {
       reply = match i {
         0 => library.ann.post_call(yes)

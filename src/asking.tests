@@ -57,9 +57,10 @@ pub fn askable_labels(library: Library, id: Str) -> List<Text> {
 }
 
 // Where the page would have no button, this makes up what the librarian saw.
-pub fn asking_call(library: Library, id: Str, set: Str) -> calls.ExportCall<()> {
-  seen = inquiry(library, id).candidates.first_where(it => it.set == set) else Candidate {
-    loan: status(library.librarian, id),
+pub fn asking_call(librarian: TestClient, id: Str, set: Str) -> calls.ExportCall<()> {
+  listed = librarian.send(Server.asking.of_request(id)).candidates
+  seen = listed.first_where(it => it.set == set) else Candidate {
+    loan: status(librarian, id),
     set,
     label: "",
     keeper: Victim {
@@ -74,7 +75,7 @@ pub fn asking_call(library: Library, id: Str, set: Str) -> calls.ExportCall<()> 
 }
 
 pub fn ask_about(library: Library, id: Str, set: Str) {
-  library.librarian.send(asking_call(library, id, set))
+  library.librarian.send(asking_call(library.librarian, id, set))
 }
 
 pub const cannot_ask = "That set can't be asked about for this request."
@@ -125,7 +126,7 @@ test "the soonest keep date is proposed, of the sets that only their marks' keep
     }
 
     if each(false, true) { return ask_about(library, june, a) }
-    as_seen = asking_call(library, june, a)
+    as_seen = asking_call(library.librarian, june, a)
     _ = library.clean_set("E")
     expect askable_labels(library, june).is_empty()
     expect library.librarian.send(as_seen) fails e and e.message == cannot_ask

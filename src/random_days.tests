@@ -6,6 +6,8 @@ import random { Rng }
 import time { Date }
 import server/scenarios { Checkpoint, Reply, TestClient, checkpoint, wait }
 import ./account { signed_in }
+import ./answers { date_returned }
+import ./asking { asking_call }
 import ./diary { Marks, on }
 import ./dispatch { Parcel }
 import ./fixture { open_library }
@@ -17,10 +19,11 @@ import ./masked { Survival }
 import ./news { warning }
 import ./orchestras { add_orchestra }
 import ./people { invited }
+import ./questions { Standing }
 import ./reminders { reminder }
 import ./requests { Request }
 import ./sets { Reason }
-import ./shelves { Caller, Hire, Parts, Refusal, Shelves, Shortening, Turn, Warning }
+import ./shelves { Caller, Hire, Parts, Plea, Refusal, Shelves, Shortening, Turn, Warning }
 import ./state { Cause, Stage }
 import ./catalog
 import ./desk
@@ -54,8 +57,11 @@ type Action =
   | record(set: Text, Marks)
   | erase(set: Text, Reason)
   | withdraw(set: Text, is_withdrawn: Bool)
+  | ask(Hire, set: Text)
+  | unask(Plea)
+  | answer(Caller, Plea, is_yes: Bool)
 
-fn open_world() -> World {
+fn open_world(labels: [Str]) -> World {
   library = open_library()
   plzen = add_orchestra(library.librarian, "Plzeň Opera")
   World {
@@ -73,7 +79,7 @@ fn open_world() -> World {
     work: library.work,
     model: Shelves {
       today: on("03-01"),
-      sets: Map.of(["A", "B", "C"], label => (library.clean_set(label), Parts { label })),
+      sets: Map.of(labels, label => (library.clean_set(label), Parts { label })),
     },
     opening: checkpoint(),
   }
@@ -189,6 +195,48 @@ fn World.any_action(self, edit rng: Rng) -> Action {
   @about_loan(one_of(hires, edit rng), edit rng)
 }
 
+// Marks are kept for weeks here, so that requests are held up by them, and their keepers are asked.
+fn World.crowded_action(self, edit rng: Rng) -> Action {
+  (set, pleas) = (one_of(@model.sets.keys(), edit rng), @model.open_pleas())
+  (parts, far_off) = (@model.parts(set), @in_days(6 + rng.below(18)))
+  held_up = @open_hires().filter(hire => not @model.askable(hire.id).is_empty())
+  match rng.below(12) {
+    0..=1 if parts.pencil is some(marks) => :keep(:librarian, marks.orchestra, set, far_off)
+    0..=1 => :record(set, Marks {
+      orchestra: one_of(@customers, edit rng).id,
+      made_on: @model.today,
+      kept_until: far_off,
+    })
+    2..=4 if not held_up.is_empty() => {
+      hire = one_of(held_up, edit rng)
+      :ask(hire, one_of(@model.askable(hire.id), edit rng))
+    }
+    5 if not @open_hires().is_empty() => :ask(one_of(@open_hires(), edit rng), set)
+    6..=7 if not pleas.is_empty() => @about_plea(
+      one_of(if one_in(5, edit rng) { @model.pleas } else { pleas }, edit rng),
+      edit rng,
+    )
+    8..=9 if parts.consent is some(consent) => {
+      hire = @model.hire(consent.hire)
+      if one_in(3, edit rng) {
+        :cancel(@acting_for(hire.orchestra, edit rng), hire)
+      } else {
+        @about_loan(hire, edit rng)
+      }
+    }
+    else => @any_action(edit rng)
+  }
+}
+
+fn World.about_plea(self, plea: Plea, edit rng: Rng) -> Action {
+  match rng.below(8) {
+    0 => :unask(plea)
+    1 => @about_loan(@model.hire(plea.hire.id), edit rng)
+    2..=3 => :answer(@acting_for(plea.keeper, edit rng), plea, is_yes: one_in(2, edit rng))
+    else => :answer(:orchestra(plea.keeper), plea, is_yes: not one_in(5, edit rng))
+  }
+}
+
 // ## Doing it
 
 fn status_of(hire: Hire) -> Status {
@@ -230,6 +278,10 @@ fn World.on_server(self, action: Action) -> Reply {
     }
     :withdraw(set, is_withdrawn) =>
       @librarian.post_call(Server.sets.set_withdrawn(set, is_withdrawn))
+    :ask(hire, set) => @librarian.post_call(asking_call(@librarian, hire.id, set))
+    :unask(plea) => @librarian.post_call(Server.asking.withdraw(plea.set, plea.id))
+    :answer(caller, plea, is_yes) =>
+      @client(caller).post_call(Server.answers.answer(plea.set, plea.id, is_yes))
   }
 }
 
@@ -247,8 +299,12 @@ fn in_model(take model: Shelves, action: Action, new_id: Str) -> Shelves fails R
     :record(set, marks) => model.record(set, marks)
     :erase(set, reason) => model.erase(set, Cause.from_name(reason.name) else never)
     :withdraw(set, is_withdrawn) => model.withdraw(set, is_withdrawn)
+    :ask(hire, set) => model.ask(new_id, hire.id, set)
+    :unask(plea) => model.close(plea, :ended)
+    :answer(caller, plea, is_yes) => model.answer(caller, plea, is_yes)
   }
 
+  model.settle()
   model
 }
 
@@ -262,13 +318,21 @@ fn caller_of(action: Action) -> Caller {
   match action {
     :request(caller, _, _) | :cancel(caller, _) | :redate(caller, _, _) | :keep(caller, _, _, _) =>
       caller
+    :answer(caller, _, _) => caller
     else => :librarian
   }
 }
 
+fn World.new_id(self, action: Action, reply: Reply) -> Text {
+  :ask(hire, set) = action else return reply.body.replace(`"`, "")
+  @librarian.send(Server.asking.of_request(hire.id)).asked.first_where(it => it.set == set)?.id
+    else ""
+}
+
 fn World.attempt(edit self, action: Action) {
   (reply, before) = (@on_server(action), copy @model)
-  @model = in_model(@model, action, reply.body.replace(`"`, "")) catch refusal {
+  id = @new_id(action, reply)
+  @model = in_model(@model, action, id) catch refusal {
     expect reply.status() == status_for(refusal)
     return
   }
@@ -290,6 +354,7 @@ fn World.expect_reminders(edit self) {
   for set, parts in copy @model.sets {
     marks = parts.pencil else continue
     day = marks.kept_until else continue
+    if parts.consent is not none { continue }
     if day < @model.today or @survival(set).held_for is not none { continue }
 
     due = Warning { orchestra: marks.orchestra, label: parts.label, day }
@@ -302,6 +367,7 @@ fn World.expect_reminders(edit self) {
 fn World.check_promises(edit self, action: Action) {
   match action {
     :book(hire, _) => _ = @told_own.swap_remove(hire.id)
+    :answer(_, plea, true) => _ = @told_own.swap_remove(plea.hire.id)
     :take_back(hire, false) => @told_own.retain(id => @model.hire(id).set != hire.set)
     :erase(set, :accident | :mistake) => @told_own.retain(id => @model.hire(id).set != set)
     else => {}
@@ -329,6 +395,7 @@ fn World.check_screens(self) {
     expect customer.client.send(Server.catalog.list())[0].has_own_marks
       == @model.sets.any((_, parts) => parts.pencil?.orchestra == customer.id)
     @check_mail(customer)
+    @check_questions(customer)
   }
 }
 
@@ -385,6 +452,7 @@ fn World.check_choices(self, hire: Hire) {
   theirs = free.first_where(choice => hire.set is none or choice.set == hire.set)
   expect outlook?.prospect
     == if hire.dates.until < @model.today { none } else { some(prospect_of(theirs)) }
+  expect outlook?.known_by == @model.open_pleas().first_where(it => it.hire.id == hire.id)?.last_day
 }
 
 fn prospect_of(best: Choice?) -> Prospect {
@@ -404,9 +472,38 @@ fn World.check_desk(self) {
   for waiting in shown.requests {
     best = copy @model.free_sets(waiting.loan.status.id).first()
     expect waiting.proposal == best.map(turn => @choice_for(turn))
+    @check_inquiry(waiting)
   }
 
   for booked in shown.booked { @check_parcel(booked.parcel) }
+}
+
+fn World.check_inquiry(self, waiting: desk.WaitingRequest) {
+  id = waiting.loan.status.id
+  candidates = @librarian.send(Server.asking.of_request(id)).candidates
+  expect waiting.to_ask == candidates.first()
+  expect candidates.map(it => (it.set, some(it.keeper.marks)))
+    == @model.askable(id).map(set => (set, @model.parts(set).pencil))
+
+  asked = @model.sets.keys().filter_map(set => {
+    plea = try @model.pleas.last_where(it => it.hire.id == id and it.set == set)
+    standing: Standing = match plea.fate {
+      :agreed | :ended => return none
+      :refused => :refused
+      :waiting => if plea.last_day < @model.today { :unanswered } else { :open }
+    }
+
+    some((set, @customer(plea.keeper).name, standing))
+  })
+
+  expect waiting.asked.map(it => (it.set, it.orchestra_name, it.standing)) == asked
+}
+
+fn World.check_questions(self, customer: Customer) {
+  shown = customer.client.send(Server.answers.waiting())
+  due = @model.open_pleas().filter(plea => plea.keeper == customer.id)
+  expect shown.map(it => (it.set, it.question.first_day, it.question.answer_by)).sorted()
+    == due.map(it => (it.set, it.hire.dates.from, it.last_day)).sorted()
 }
 
 fn World.check_parcel(self, parcel: Parcel) {
@@ -444,6 +541,7 @@ fn World.survival(self, set: Str) -> Survival {
     is_with_them: line.any(hire => hire.stage is :out),
     held_for: if next?.orchestra == marks.orchestra { next?.dates.from } else { none },
     erased_on: line.first_where(hire => hire.orchestra != marks.orchestra)?.dates.from,
+    returns_to: @model.parts(set).date_to_return(),
   }
 }
 
@@ -459,6 +557,15 @@ fn World.check_mail(self, customer: Customer) {
   expect mail.count(line => line.starts_with("There are no marks of yours"))
     == @model.losses.count(loss => loss.orchestra == customer.id)
   @check_shortenings(customer, mail.filter(line => line.contains("the keep date of")))
+  pleas = @model.pleas.filter(plea => plea.keeper == customer.id)
+  expect mail.count(line => line.contains("Would you let them go")) == pleas.size
+  expect mail.count(line => line.contains("That question has ended"))
+    == pleas.count(plea => plea.fate is :ended)
+  expect mail.filter(line => line.starts_with("The loan that you let")).sorted()
+    == @model.returns
+      .filter(it => it.orchestra == customer.id)
+      .map(it => date_returned(it.label, it.day))
+      .sorted()
   for other in @customers.filter(other => other.id != customer.id) {
     expect not letters.any(letter => letter.contains(other.name) or letter.contains(other.id))
   }
@@ -480,7 +587,7 @@ test "whatever people do, the server agrees with a plain model of the shelves" w
   set_time_limit(5m)
   var rng = random.new(each(0..8))
   play(() => {
-    var world = open_world()
+    var world = open_world(["A", "B", "C"])
     for _ in 0..400 {
       if one_in(14, edit rng) {
         world.next_day()
@@ -495,5 +602,27 @@ test "whatever people do, the server agrees with a plain model of the shelves" w
     for kind in ["redate", "cancel", "take_back", "keep", "record", "erase"] {
       expect world.done.has(kind)
     }
+  })
+}
+
+test "the server agrees with the model in a crowded library too, where keepers are asked"
+    with scenarios {
+  set_time_limit(5m)
+  var rng = random.new(each(0..8))
+  play(() => {
+    var world = open_world(["A", "B"])
+    for _ in 0..500 {
+      if one_in(18, edit rng) {
+        world.next_day()
+      } else {
+        world.attempt(world.crowded_action(edit rng))
+      }
+
+      world.check_reports()
+    }
+
+    expect world.model.pleas.any(plea => plea.fate is :agreed)
+    expect world.model.pleas.any(plea => plea.fate is :ended | :refused)
+    expect not world.model.returns.is_empty()
   })
 }

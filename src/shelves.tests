@@ -8,7 +8,15 @@ import ./state { Cause, Stage }
 pub type Caller = librarian | orchestra(Text)
 pub type Refusal = invalid | forbidden | not_found
 
-pub data Parts { label: Text, pencil: Marks? = none, is_withdrawn: Bool = false }
+// An orchestra's yes to one loan, and the keep date that it had.
+pub data Consent { keeper: Text, hire: Text, old_day: Date }
+
+pub data Parts {
+  label: Text,
+  pencil: Marks? = none,
+  is_withdrawn: Bool = false,
+  consent: Consent? = none,
+}
 
 pub data Hire {
   id: Text,
@@ -23,11 +31,17 @@ pub data Warning { orchestra: Text, label: Text, day: Date }
 
 pub data Shortening { orchestra: Text, by: Caller, old_day: Date, new_day: Date? }
 
+// Every question that was ever asked is kept.
+pub type Fate = waiting | refused | agreed | ended
+pub data Plea { id: Text, hire: Hire, set: Text, keeper: Text, last_day: Date, fate: Fate = :waiting }
+
 pub data Shelves {
   today: Date,
   sets: Map<Text, Parts>,
   hires: Map<Text, Hire> = Map(),
   losses: List<Loss> = [],
+  pleas: List<Plea> = [],
+  returns: List<Warning> = [],  // each old keep date that has come back
 }
 
 pub fn Shelves.parts(self, set: Str) -> Parts { @sets.get(set) else panic("no such set") }
@@ -88,6 +102,7 @@ fn Shelves.check_plan(self, before: Shelves, set: Str) {
   for i, turn in turns {
     refuse_unless(i == 0 or turns[i - 1].hire.dates.until < turn.hire.dates.from)
     refuse_unless(not is_kept(turn.erases(), turn.hire.dates.from))
+    refuse_unless(not @is_barred(set, turn.hire, turn.hire.dates.from))
     planned = before.turns(set).first_where(it => it.hire.id == turn.hire.id) else continue
     if planned.finds?.orchestra != turn.hire.orchestra { continue }
 
@@ -96,6 +111,11 @@ fn Shelves.check_plan(self, before: Shelves, set: Str) {
       refuse_unless(not is_first or turn.made_by.has(maker))
     }
   }
+}
+
+fn Shelves.is_barred(self, set: Str, hire: Hire, first_day: Date) -> Bool {
+  consent = @parts(set).consent else return false
+  hire.id != consent.hire and hire.orchestra != consent.keeper and first_day <= consent.old_day
 }
 
 pub fn Shelves.dangers(self) -> List<Warning> {
@@ -150,7 +170,8 @@ pub fn Shelves.shortenings(self, before: Shelves, by: Caller) -> List<Shortening
       continue
     }
 
-    new_day = if is_kept(pencil, @today) { pencil?.kept_until } else { none }
+    is_yes = @parts(set).consent is not none
+    new_day = if is_kept(pencil, @today) or is_yes { pencil?.kept_until } else { none }
     found.push(Shortening { orchestra: was.orchestra, by, old_day, new_day })
   }
 
@@ -166,6 +187,8 @@ pub fn Shelves.begin_day(edit self, today: Date) {
       hire = Hire { ..hire, stage: :requested, set: none }
     }
   }
+
+  @settle()
 }
 
 // ## What people do
@@ -245,6 +268,7 @@ pub fn Shelves.send(edit self, id: Str) {
   refuse_unless(
     turn.hire.id == id and @today <= hire.dates.until and not is_kept(turn.erases(), @today)
   )
+  refuse_unless(not @is_barred(set, hire, @today))
   if turn.erases() is some(theirs) {
     for waiting in @requests_of(theirs.orchestra) {
       refuse_unless(waiting.dates.until < @today or hire.dates.from <= waiting.dates.until)
@@ -276,6 +300,7 @@ pub fn Shelves.keep(edit self, caller: Caller, orchestra: Str, set: Str, kept_un
   refuse_unless(kept_until is none or is_kept(kept, @today))
   is_shortened = marks.kept_until is some(day) and @today <= day and not is_kept(kept, day)
   refuse_unless(not is_shortened or caller is not :librarian, :forbidden)
+  refuse_unless(@parts(set).consent is none)
   ended_on = [marks.kept_until, @today.plus_days(-1)].filter_map(day => day).min()
   @pencil_in(set, if kept_until is none { Marks { ..marks, kept_until: ended_on } } else { kept })
   @check_plan(self, set)
@@ -293,6 +318,7 @@ pub fn Shelves.erase(edit self, set: Str, cause: Cause) {
   (pencil, next) = (@parts(set).pencil, copy @turns(set).first()?.hire)
   refuse_unless(next?.stage is not some(:out))
   if cause is :cleaned {
+    refuse_unless(@parts(set).consent is none)
     refuse_unless(not is_kept(pencil, @today) and next?.orchestra != pencil?.orchestra)
   }
 
@@ -302,4 +328,84 @@ pub fn Shelves.erase(edit self, set: Str, cause: Cause) {
 pub fn Shelves.withdraw(edit self, set: Str, is_withdrawn: Bool) {
   refuse_unless(@turns(set).is_empty() and @parts(set).pencil is none)
   @sets[set] = Parts { ..@parts(set), is_withdrawn }
+}
+
+// ## Asking for marks to be let go
+
+pub fn Shelves.open_pleas(self) -> List<Plea> {
+  @pleas.filter(plea => plea.fate is :waiting and @today <= plea.last_day)
+}
+
+// The sets that can be asked about, with the one to propose first.
+pub fn Shelves.askable(self, id: Str) -> List<Text> {
+  hire = @hire(id)
+  if hire.stage is not :requested or hire.dates.from < @today { return [] }
+  if not @free_sets(id).is_empty() or @open_pleas().any(it => it.hire.id == id) { return [] }
+
+  found = @sets.keys().filter(set => {
+    var trial = copy self
+    trial.pencil_in(set, @parts(set).pencil.map(marks => Marks { ..marks, kept_until: none }))
+    trial.trying(id, set) is not none
+      and @parts(set).consent is none
+      and not @open_pleas().any(it => it.set == set)
+      and not @pleas.any(it => it.set == set and it.hire.id == id and it.fate is :refused)
+  })
+
+  found.sorted_by(set => @parts(set).pencil?.kept_until else never)
+}
+
+pub fn Shelves.ask(edit self, plea_id: Str, id: Str, set: Str) {
+  refuse_unless(@askable(id).has(set))
+  (hire, keeper) = (copy @hire(id), copy @parts(set).pencil?.orchestra else never)
+  last_day = [hire.dates.from, @today.plus_days(14) else never].min() else never
+  @pleas.push(Plea { id: plea_id, hire, set, keeper, last_day })
+}
+
+pub fn Shelves.close(edit self, plea: Plea, fate: Fate) {
+  refuse_unless(@open_pleas().has(plea), :not_found)
+  @pleas[@pleas.find(plea) else never].fate = fate
+}
+
+pub fn Shelves.answer(edit self, caller: Caller, plea: Plea, is_yes: Bool) {
+  refuse_unless(caller is not :librarian, :forbidden)
+  check_speaks_for(caller, plea.keeper)
+  @close(plea, if is_yes { :agreed } else { :refused })
+  if not is_yes { return }
+
+  marks = copy @parts(plea.set).pencil else never
+  old_day = marks.kept_until else never
+  kept_until = [old_day, plea.hire.dates.from.plus_days(-1) else never].min()
+  @sets[plea.set] = Parts {
+    ..@parts(plea.set),
+    pencil: Marks { ..marks, kept_until },
+    consent: Consent { keeper: plea.keeper, hire: plea.hire.id, old_day },
+  }
+
+  @place(plea.hire.id, plea.set)
+}
+
+pub fn Parts.date_to_return(self) -> Date? {
+  [try @consent?.old_day, try @pencil?.kept_until].max()
+}
+
+// After anything at all has happened, this ends the questions and consents that it has overtaken.
+pub fn Shelves.settle(edit self) {
+  for plea in @open_pleas() {
+    if @hire(plea.hire.id) != plea.hire or @parts(plea.set).pencil?.orchestra != plea.keeper {
+      @close(plea, :ended) catch _ { never }
+    }
+  }
+
+  for set, parts in copy @sets {
+    consent = parts.consent else continue
+    if parts.pencil is some(marks) and marks.orchestra == consent.keeper {
+      if @hire(consent.hire).set == set { continue }
+
+      day = parts.date_to_return() else never
+      @pencil_in(set, Marks { ..marks, kept_until: day })
+      @returns.push(Warning { orchestra: consent.keeper, label: parts.label, day })
+    }
+
+    @sets[set] = Parts { ..@parts(set), consent: none }
+  }
 }
