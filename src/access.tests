@@ -3,6 +3,8 @@ import server/access_test { Customer }
 import server/scenarios { TestClient, anonymous }
 import server/two_worlds
 import ./account { joined, signed_in }
+import ./answers
+import ./asking { asking_call }
 import ./main { play }
 import ./orchestras { add_orchestra }
 import ./people { invited }
@@ -149,5 +151,18 @@ fn borrower(admin: TestClient, name: Str) -> TestClient {
   _ = user.send(Server.outlook.preview(work, dates))
   _ = user.send(Server.requests.add(work, Request { dates, note: "For {name}" }))
   change_keep(user, set, orchestra, none, "06-30")
+  be_asked(admin, user, name, work, set)
   user
+}
+
+// They say no for one request of a rival's, and have yet to answer for another.
+fn be_asked(admin: TestClient, user: TestClient, name: Str, work: Str, set: Str) {
+  wanted = Request {
+    dates: Dates(terms("05-01", "05-10")),
+    orchestra: add_orchestra(admin, "{name} Opera"),
+  }
+
+  admin.send(asking_call(admin, admin.send(Server.requests.add(work, wanted)), set))
+  user.send(Server.answers.answer(set, user.send(Server.answers.waiting())[0].question.id, false))
+  admin.send(asking_call(admin, admin.send(Server.requests.add(work, wanted)), set))
 }

@@ -3,6 +3,8 @@
 import calls { Edit, Seen }
 import server/scenarios { Checkpoint, anonymous, checkpoint, wait }
 import server/two_worlds
+import ./answers { answer_call }
+import ./asking { ask_about, cancel_loan }
 import ./diary { on, terms }
 import ./dispatch { return_loan, send_loan }
 import ./fixture { Library, open_library }
@@ -11,16 +13,18 @@ import ./loans { Dates }
 import ./main { play }
 import ./marks { change_keep }
 import ./orchestras { add_orchestra }
+import ./people { invited }
 import ./requests { Request, redate, request, status }
 import ./catalog
 import ./outlook
+import ./sets
 
-fn asking(library: Library, orchestra: Str, dates: Dates) -> calls.ExportCall<Text> {
+fn requesting(library: Library, orchestra: Str, dates: Dates) -> calls.ExportCall<Text> {
   Server.requests.add(library.work, Request { dates, orchestra })
 }
 
 fn lend(library: Library, orchestra: Str, set: Str, from: Str, until: Str) -> Text {
-  id = library.librarian.send(asking(library, orchestra, Dates(terms(from, until))))
+  id = library.librarian.send(requesting(library, orchestra, Dates(terms(from, until))))
   book_set(library, id, set)
   id
 }
@@ -29,6 +33,7 @@ fn lend(library: Library, orchestra: Str, set: Str, from: Str, until: Str) -> Te
 fn look_around(library: Library) {
   ann = library.ann
   (_, _) = (ann.send(Server.marks.report()), ann.send(Server.catalog.list()))
+  _ = ann.send(Server.answers.waiting())
   for loan in ann.send(Server.loans.list()) { _ = ann.send(Server.outlook.of_loan(loan.status.id)) }
   for day in ["03-04", "03-15", "04-05", "05-05", "06-05", "07-05"] {
     for keep in [none, some("12-31")] {
@@ -115,8 +120,8 @@ test "through a season, an orchestra can't tell two others apart" with scenarios
     _ = worlds.secretly_either(
       owner: admin,
       outsiders: [library.ann, anonymous()],
-      () => admin.post_call(asking(library, library.zlin, dates)),
-      () => admin.post_call(asking(library, plzen, dates)),
+      () => admin.post_call(requesting(library, library.zlin, dates)),
+      () => admin.post_call(requesting(library, plzen, dates)),
     )
 
     theirs = copy admin.send(Server.loans.list())[0]
@@ -137,5 +142,65 @@ test "through a season, an orchestra can't tell two others apart" with scenarios
     ] {
       expect letters.any(letter => letter.lines()[0].contains(subject))
     }
+  })
+}
+
+// Brno is asked, and its yes is refused. It then says no, or else yes to a loan that falls through.
+test "a keeper can't tell who is asking, and before a yes nothing but the first day"
+    with scenarios {
+  set_time_limit(10m)
+  is_yes = each(false, true)
+  two_worlds.run(play, worlds => {
+    library = open_library()
+    (admin, plzen) = (library.librarian, add_orchestra(library.librarian, "Plzeň Opera"))
+    (set, since) = (library.marked_set("A", library.brno, keep: "12-31"), checkpoint())
+    other_terms = if is_yes {
+      terms("06-01", "06-10")
+    } else {
+      terms("06-01", "08-05", keep: "11-30")
+    }
+
+    _ = worlds.secretly_either(
+      owner: admin,
+      outsiders: [library.ann, anonymous()],
+      () => admin.post_call(requesting(library, library.zlin, Dates(terms("06-01", "06-10")))),
+      () => admin.post_call(requesting(library, plzen, Dates(other_terms))),
+    )
+
+    theirs = copy admin.send(Server.loans.list())[0].status.id
+    ask_about(library, theirs, set)
+    own_loan = lend(library, library.brno, set, "08-01", "08-10")
+    look_around(library)
+    expect library.ann.send(answer_call(library, true)) fails e and e.kind is :invalid
+
+    cancel_loan(library.ann, own_loan)
+    library.ann.send(answer_call(library, is_yes))
+    look_around(library)
+    cancel_loan(admin, theirs)
+    expect read_out_mail(library, since).any(letter => letter.starts_with("Would you let"))
+  })
+}
+
+test "a borrower can't tell who is being asked" with scenarios {
+  set_time_limit(10m)
+  two_worlds.run(play, worlds => {
+    library = open_library()
+    (admin, plzen) = (library.librarian, add_orchestra(library.librarian, "Plzeň Opera"))
+    (cy, set) = (invited("cy", orchestra: plzen).0, library.clean_set("A"))
+    _ = worlds.secretly_either(
+      owner: admin,
+      outsiders: [library.ann, anonymous()],
+      () => admin.post_call(Server.sets.record_marks(set, library.zlin, on("01-10"), on("12-31"))),
+      () => admin.post_call(Server.sets.record_marks(set, plzen, on("01-10"), on("12-31"))),
+    )
+
+    (id, since) = (request(library, library.ann, "06-01", "06-10"), checkpoint())
+    ask_about(library, id, set)
+    look_around(library)
+
+    keeper = if library.set(set).marks?.marks.orchestra == plzen { cy } else { library.bo }
+    keeper.send(answer_call(Library { ..library, ann: keeper }, true))
+    look_around(library)
+    expect read_out_mail(library, since).size == 1
   })
 }
