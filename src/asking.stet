@@ -4,16 +4,25 @@ import time { Date }
 import server/backend { Now, Staff, Tx }
 import ./access { Viewer }
 import ./calendar
-import ./diary { Booking, Diary }
+import ./diary { Booking, Diary, Marks }
 import ./ledger
-import ./lending { Victim }
 import ./loans { Status }
 import ./news
 import ./questions { Question, Standing }
 import ./state { State }
 
-// A set that can be asked about, and whose marks it has.
-pub data Candidate { loan: Status, key set: Text, label: Text, keeper: Victim }
+// A set that can be asked about, whose marks it has, and whether they're requesting the work too.
+pub data Candidate {
+  loan: Status,
+  key set: Text,
+  label: Text,
+  orchestra_name: Text,
+  marks: Marks,
+  is_asking_too: Bool,
+}
+
+// Each orchestra and work that a request is waiting for. The desk needs this for every row.
+pub type Demand = Set<(Text, Text)>
 
 // The last question about one set.
 pub data Asked {
@@ -30,14 +39,27 @@ pub data Inquiry { asked: List<Asked> = [], candidates: List<Candidate> = [] }
 
 export query of_request(staff: Staff, db: State, now: Now, id: Text) -> Inquiry {
   (librarian, today) = (access.librarian(staff), calendar.day_at(now))
+  waiting = demand(db, librarian)
   Inquiry {
     asked: asked_for(db, librarian, id, today),
-    candidates: askable(db, librarian, id, today).map(set => candidate(db, librarian, id, set)),
+    candidates: askable(db, librarian, id, today)
+      .map(set => candidate(db, librarian, waiting, id, set)),
   }
 }
 
-pub fn proposal_for(db: State, librarian: Viewer, id: Str, today: Date) -> Candidate? {
-  candidate(db, librarian, id, try askable(db, librarian, id, today).first())
+pub fn demand(db: State, librarian: Viewer) -> Demand {
+  open = db.loans.all_by(it => it.open).keys().map(id => access.loan(db, librarian, id))
+  Set.of(open.filter(loan => loan.stage is :requested).map(loan => (loan.orchestra, loan.work)))
+}
+
+pub fn proposal_for(
+  db: State,
+  librarian: Viewer,
+  waiting: Demand,
+  id: Str,
+  today: Date,
+) -> Candidate? {
+  candidate(db, librarian, waiting, id, try askable(db, librarian, id, today).first())
 }
 
 pub fn asked_for(db: State, librarian: Viewer, id: Str, today: Date) -> List<Asked> {
@@ -109,14 +131,16 @@ fn keep_day(diary: Diary) -> Date {
   diary.marks?.kept_until else panic("its marks are protected")
 }
 
-fn candidate(db: State, librarian: Viewer, id: Str, set: Str) -> Candidate {
+fn candidate(db: State, librarian: Viewer, waiting: Demand, id: Str, set: Str) -> Candidate {
   loan = access.loan(db, librarian, id)
   marks = access.diary(db, librarian, set).marks else panic("only a marked set is asked about")
   Candidate {
     loan: Status(id, loan),
     set,
     label: access.set(db, librarian, set).label,
-    keeper: lending.victim(db, librarian, loan.work, marks),
+    orchestra_name: access.orchestra(db, librarian, marks.orchestra).name,
+    marks,
+    is_asking_too: waiting.has((marks.orchestra, loan.work)),
   }
 }
 
@@ -127,10 +151,10 @@ export mutation ask(staff: Staff, edit db: State, edit tx: Tx, seen: Seen<Candid
     fail calls.invalid("That set can't be asked about for this request.")
   }
 
-  current = candidate(db, librarian, id, set)
+  current = candidate(db, librarian, demand(db, librarian), id, set)
   seen.check_unchanged(current)
 
-  question = Question(tx.new_id(), current.keeper.marks.orchestra, current.loan.dates.from, today)
+  question = Question(tx.new_id(), current.marks.orchestra, current.loan.dates.from, today)
   db.put_questions(set, access.questions(db, librarian, set).with_question(id, question))
   news.question_asked(db, edit tx, set, question)
 }

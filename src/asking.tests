@@ -63,12 +63,9 @@ pub fn asking_call(librarian: TestClient, id: Str, set: Str) -> calls.ExportCall
     loan: status(librarian, id),
     set,
     label: "",
-    keeper: Victim {
-      orchestra_name: "",
-      marks: diary.Marks { orchestra: "", made_on: on("01-10") },
-      unprotected_after: on("01-10"),
-      is_asking_too: false,
-    },
+    orchestra_name: "",
+    marks: Marks { orchestra: "", made_on: on("01-10") },
+    is_asking_too: false,
   }
 
   Server.asking.ask(Seen.of(seen))
@@ -119,7 +116,7 @@ test "the soonest keep date is proposed, of the sets that only their marks' keep
     _ = request(library, cy, "10-01", "10-10")
 
     expect inquiry(library, june).candidates
-        .map(it => (it.label, it.keeper.orchestra_name, it.keeper.is_asking_too))
+        .map(it => (it.label, it.orchestra_name, it.is_asking_too))
       == [("B", "Linz Opera", true), ("A", "Brno Philharmonic", false)]
     for set in [c, d] {
       expect ask_about(library, june, set) fails e and e.message == cannot_ask

@@ -28,6 +28,7 @@ pub data Desk {
 export query overview(staff: Staff, db: State, now: Now) -> Desk {
   (librarian, today) = (access.librarian(staff), calendar.day_at(now))
   open = db.loans.all_by(it => it.open).keys().map(id => loans.shown(db, librarian, id, today))
+  demand = asking.demand(db, librarian)
   var desk = Desk { newcomer_count: db.introductions.size() }
 
   // Of two that start on the same day, the older request comes first.
@@ -42,7 +43,7 @@ export query overview(staff: Staff, db: State, now: Now) -> Desk {
       desk.requests.push(WaitingRequest {
         loan,
         proposal,
-        to_ask: if proposal is none { asking.proposal_for(db, librarian, id, today) } else { none },
+        to_ask: if proposal is none { asking.proposal_for(db, librarian, demand, id, today) } else { none },
         asked: asking.asked_for(db, librarian, id, today),
       })
     }

@@ -482,8 +482,11 @@ fn World.check_inquiry(self, waiting: desk.WaitingRequest) {
   id = waiting.loan.status.id
   candidates = @librarian.send(Server.asking.of_request(id)).candidates
   expect waiting.to_ask == candidates.first()
-  expect candidates.map(it => (it.set, some(it.keeper.marks)))
+  expect candidates.map(it => (it.set, some(it.marks)))
     == @model.askable(id).map(set => (set, @model.parts(set).pencil))
+  for it in candidates {
+    expect it.is_asking_too != @model.requests_of(it.marks.orchestra).is_empty()
+  }
 
   asked = @model.sets.keys().filter_map(set => {
     plea = try @model.pleas.last_where(it => it.hire.id == id and it.set == set)

@@ -26,12 +26,10 @@ pub view InquirySection(inquiry: Inquiry) {
 }
 
 pub view KeeperNote(candidate: Candidate) {
-  live keeper = candidate.keeper
-
   <div class="two-lines keeper-note">
-    <span>"Set {candidate.label} has the marks of {@keeper.orchestra_name}"</span>
-    if @keeper.marks.kept_until is some(day) { <small>"Protected until {dates.day(day)}"</small> }
-    if @keeper.is_asking_too { <small class="danger">{asking_too}</small> }
+    <span>"Set {candidate.label} has the marks of {candidate.orchestra_name}"</span>
+    if candidate.marks.kept_until is some(day) { <small>"Protected until {dates.day(day)}"</small> }
+    if candidate.is_asking_too { <small class="danger">{asking_too}</small> }
   </div>
 }
 
@@ -40,7 +38,7 @@ pub view AskButton(candidate: Candidate, ...button) {
 
   <button
     on.click={
-      name = copy candidate.keeper.orchestra_name
+      name = copy candidate.orchestra_name
       await Server.asking.ask(@decision.seen)
       toasts.show("{name} has been asked.", kind: :success)
     }
