@@ -130,6 +130,8 @@ pub fn check_may_shorten(viewer: Viewer) {
 
 // The orchestra whose questions the viewer may answer.
 pub fn answering(viewer: Viewer) -> Text {
+  claim if succeeds { not viewer.is_librarian and viewer.orchestra == result }
+
   if not viewer.is_librarian and viewer.orchestra is some(own) { return own }
   fail calls.forbidden("Only an orchestra itself can say whether its marks may go.")
 }

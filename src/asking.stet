@@ -78,15 +78,43 @@ pub fn asked_for(db: State, librarian: Viewer, id: Str, today: Date) -> List<Ask
 
 // The sets that can be asked about for a request, with the soonest keep date first.
 fn askable(db: State, librarian: Viewer, id: Str, today: Date) -> List<Text> {
+  claim if succeeds {
+    every set: Text { result.has(set) == may_ask(db, id, set, today) }
+  }
+
+  claim if succeeds {
+    every i in 0..result.size {
+      every j in i..result.size {
+        is_kept_no_longer(db.diary_at(result[i]), db.diary_at(result[j]))
+      }
+    }
+  }
+
   loan = access.loan(db, librarian, id)
   if loan.stage is not :requested or loan.terms.from < today { return [] }
 
   (wanted, sets) = (Booking { orchestra: loan.orchestra, terms: loan.terms }, db.sets_of(loan.work))
   if sets.any(set => makes_asking_needless(db, librarian, set, id, wanted, today)) { return [] }
 
-  sets
-    .filter(set => can_ask_about(db, librarian, set, id, wanted, today))
-    .sorted_by(set => keep_day(access.diary(db, librarian, set)))
+  found = sets.filter(set => can_ask_about(db, librarian, set, id, wanted, today))
+  prove every set in sets { not is_free_or_asked(db, set, id, wanted, today) }
+  prove every set in found {
+    sets.has(set) and is_worth_asking(db, set, id, wanted, today)
+  }
+
+  prove every set in sets {
+    found.has(set) or not is_worth_asking(db, set, id, wanted, today)
+  }
+
+  prove every set: Text { found.has(set) == may_ask(db, id, set, today) }
+  days = found.map(set => keep_day(db, librarian, set))
+  order = List.filled_by(found.size, i => Int(i)).sorted_by(i => days[i])
+  ranked = order.map(i => found[i])
+  prove every at in 0..order.size { ranked[at] == found[order[at]] }
+  prove every i in 0..found.size { order.has(i) }
+  prove every set in found { ranked.has(set) }
+  prove every set in ranked { found.has(set) }
+  ranked
 }
 
 // Whether the set is free for the request, or is being asked about for it already.
@@ -98,6 +126,8 @@ fn makes_asking_needless(
   wanted: Booking,
   today: Date,
 ) -> Bool {
+  claim if succeeds { result == is_free_or_asked(db, set, id, wanted, today) }
+
   diary = access.diary(db, librarian, set)
   if diary.bookings.has(id) { panic("a waiting request is in no diary") }
 
@@ -113,6 +143,8 @@ fn can_ask_about(
   wanted: Booking,
   today: Date,
 ) -> Bool {
+  claim if succeeds { result == is_worth_asking(db, set, id, wanted, today) }
+
   (diary, asked) = (access.diary(db, librarian, set), access.questions(db, librarian, set))
   marks = diary.marks else return false
   if marks.orchestra == wanted.orchestra or not marks.is_protected(wanted.terms.from) {
@@ -127,8 +159,10 @@ fn can_ask_about(
   true
 }
 
-fn keep_day(diary: Diary) -> Date {
-  diary.marks?.kept_until else panic("its marks are protected")
+fn keep_day(db: State, librarian: Viewer, set: Str) -> Date {
+  claim if succeeds { db.diary_at(set).marks?.kept_until == result }
+
+  access.diary(db, librarian, set).marks?.kept_until else panic("its marks are protected")
 }
 
 fn candidate(db: State, librarian: Viewer, waiting: Demand, id: Str, set: Str) -> Candidate {
@@ -145,6 +179,21 @@ fn candidate(db: State, librarian: Viewer, waiting: Demand, id: Str, set: Str) -
 }
 
 export mutation ask(staff: Staff, edit db: State, edit tx: Tx, seen: Seen<Candidate>) {
+  claim if succeeds {
+    may_ask(old db, seen.value.loan.id, seen.value.set, calendar.day_at(old tx.now))
+  }
+
+  // An open question holds no set and changes no protection.
+  claim db.differs_only_in_questions(old db)
+  claim every other: Text {
+    identical(db.questions.row(other), (old db).questions.row(other))
+      or questions.only_asks(
+        (old db).questions_at(other),
+        db.questions_at(other),
+        calendar.day_at(old tx.now),
+      )
+  }
+
   (librarian, today) = (access.librarian(staff), calendar.day_at(tx.now))
   (id, set) = (seen.value.loan.id, seen.value.set)
   if not askable(db, librarian, id, today).has(set) {
@@ -155,7 +204,14 @@ export mutation ask(staff: Staff, edit db: State, edit tx: Tx, seen: Seen<Candid
   seen.check_unchanged(current)
 
   question = Question(tx.new_id(), current.marks.orchestra, current.loan.dates.from, today)
-  db.put_questions(set, access.questions(db, librarian, set).with_question(id, question))
+  asked = access.questions(db, librarian, set)
+  prove asked.by_request.get(id) is not some(last) or last.standing(today) is :unanswered by {
+    unfold is_worth_asking
+  }
+
+  updated = asked.with_question(id, question)
+  prove questions.only_asks(asked, updated, today)
+  db.put_questions(set, updated)
   news.question_asked(db, edit tx, set, question)
 }
 
@@ -165,4 +221,43 @@ export mutation withdraw(staff: Staff, edit db: State, edit tx: Tx, set: Text, i
   if asked.by_request.get(request)?.id != id { fail ledger.no_such_question() }
 
   ledger.end_question(edit db, edit tx, set, asked, request)
+}
+
+// ## What the claims mean
+
+spec fn may_ask(db: State, id: Str, set: Str, today: Date) -> Bool {
+  loan = db.loan_at(id) else return false
+  wanted = Booking { orchestra: loan.orchestra, terms: loan.terms }
+  loan.stage is :requested
+    and today <= loan.terms.from
+    and db.sets.row(set)?.work == loan.work
+    and is_worth_asking(db, set, id, wanted, today)
+    and every other: Text {
+      db.sets.row(other)?.work != loan.work or not is_free_or_asked(db, other, id, wanted, today)
+    }
+}
+
+spec fn is_free_or_asked(db: State, set: Str, id: Str, wanted: Booking, today: Date) -> Bool {
+  opaque
+
+  db.diary_at(set).is_free_for(wanted, today)
+    or (db.questions_at(set).by_request.get(id) is some(question) and question.is_open(today))
+}
+
+spec fn is_worth_asking(db: State, set: Str, id: Str, wanted: Booking, today: Date) -> Bool {
+  opaque
+
+  diary = db.diary_at(set)
+  diary.is_free_but_for_keep_date(wanted, today)
+    and not diary.is_free_for(wanted, today)
+    and diary.waiver is none
+    and every request, question in db.questions_at(set).by_request {
+      not question.is_open(today) and not (request == id and question.is_refused)
+    }
+}
+
+spec fn is_kept_no_longer(first: Diary, second: Diary) -> Bool {
+  first.marks?.kept_until is some(sooner)
+    and second.marks?.kept_until is some(later)
+    and sooner <= later
 }

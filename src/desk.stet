@@ -43,7 +43,11 @@ export query overview(staff: Staff, db: State, now: Now) -> Desk {
       desk.requests.push(WaitingRequest {
         loan,
         proposal,
-        to_ask: if proposal is none { asking.proposal_for(db, librarian, demand, id, today) } else { none },
+        to_ask: if proposal is none {
+          asking.proposal_for(db, librarian, demand, id, today)
+        } else {
+          none
+        },
         asked: asking.asked_for(db, librarian, id, today),
       })
     }

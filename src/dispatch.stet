@@ -121,6 +121,7 @@ export mutation send(staff: Staff, edit db: State, edit tx: Tx, seen: Seen<Parce
   current = parcel_for(db, librarian, id, today) else never
   if current.problem is some(problem) { fail calls.invalid(problem) }
   seen.check_unchanged(current)
+  prove not would_override(db, set, id, today)
 
   holder = sent.holder() else never
   if marks_of_others(diary, holder.orchestra) is some(erased) {

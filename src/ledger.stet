@@ -18,13 +18,21 @@ import ./state { Cause, Erasure, Loan, State }
 pub fn save_diary(edit db: State, edit tx: Tx, set_id: Str, was: Diary, now: Diary) {
   proved require identical(was, db.diary_at(set_id))
 
-  claim identical(db.diary_at(set_id), now)
+  claim identical(db.diary_at(set_id), now) and db.diaries.differs_only_at((old db).diaries, set_id)
+  claim identical(db.loans, (old db).loans) and identical(db.questions, (old db).questions)
   claim if was.marks is some(marks)
       and marks.kept_until is some(promised)
       and calendar.day_at(old tx.now) <= promised
       and now.marks?.orchestra == marks.orchestra
       and not lasts_until(now.marks?.kept_until, promised) {
     is_told_of(marks.orchestra, promised)
+  }
+
+  claim if was.waiver is not none
+      and now.waiver is none
+      and now.marks is some(marks)
+      and marks.orchestra == was.marks?.orchestra {
+    marks.kept_until is some(returned) and is_told_of(marks.orchestra, returned)
   }
 
   db.put_diary(set_id, now)
@@ -77,6 +85,8 @@ pub fn save_loan(edit db: State, edit tx: Tx, viewer: Viewer, id: Str, loan: Loa
     is_told_of(loan.orchestra, promised)
   }
 
+  claim identical(db.diaries, (old db).diaries) and identical(db.erasures, (old db).erasures)
+
   was = access.loan(db, viewer, id)
   if was.stage is :requested {
     masked.end_question_for(edit db, edit tx, viewer, id, calendar.day_at(tx.now))
@@ -106,21 +116,38 @@ fn cut_between(was: Date?, now: Date?) -> Cut? {
 }
 
 // Any question about the marks ends with them.
-pub fn record_erasure(edit db: State, edit tx: Tx, librarian: Viewer, set_id: Str, marks: Marks, cause: Cause) {
-  today = calendar.day_at(tx.now)
-  erasure = Erasure { set: set_id, erased_on: today, cause }
+pub fn record_erasure(
+  edit db: State,
+  edit tx: Tx,
+  librarian: Viewer,
+  set_id: Str,
+  marks: Marks,
+  cause: Cause,
+) {
+  claim identical(db.diaries, (old db).diaries)
+  claim db.erasures.count_under(marks.orchestra) > (old db).erasures.count_under(marks.orchestra)
+
+  erasure = Erasure { set: set_id, erased_on: calendar.day_at(tx.now), cause }
 
   db.erasures.insert((marks.orchestra, tx.new_id()), Private(marks.orchestra, erasure))
   news.marks_erased(db, edit tx, marks.orchestra, set_id, cause)
+  end_question_about(edit db, edit tx, librarian, set_id)
+}
+
+fn end_question_about(edit db: State, edit tx: Tx, librarian: Viewer, set_id: Str) {
+  claim db.differs_only_in_questions(old db)
 
   asked = access.questions(db, librarian, set_id)
-  if asked.open_request(today) is some(request) {
+  if asked.open_request(calendar.day_at(tx.now)) is some(request) {
     end_question(edit db, edit tx, set_id, asked, request)
   }
 }
 
 pub fn end_question(edit db: State, edit tx: Tx, set_id: Str, asked: Questions, request: Str) {
   proved require identical(asked, db.questions_at(set_id))
+
+  claim db.differs_only_in_questions(old db)
+  claim db.only_ends_question(old db, request, calendar.day_at(old tx.now))
 
   question = asked.open_for(request, calendar.day_at(tx.now)) else return
   db.put_questions(set_id, asked.without(request))
@@ -152,7 +179,8 @@ spec fn lasts_until(keep_date: Date?, promised: Date) -> Bool {
   keep_date is some(day) and promised <= day
 }
 
-// Whether the orchestra has been sent a notice that gives the keep date that it's losing.
+// Whether the orchestra has been sent a notice that gives the keep date that it's losing, or
+// getting back.
 spec fn is_told_of(orchestra: Str, promised: Date) -> Bool {
   any notices.tell(_, _, told, notice) returned _ {
     told == orchestra and notice.text.contains(dates.day(promised))

@@ -35,7 +35,12 @@ claim never uses private_rows.read_as except [
 // Diaries and loans only change where an orchestra is told of a keep date that's cut short. A
 // release and a keeper's yes leave a loan's dates alone, which `State.rules` sees to.
 claim never uses state.State.put_diary except [ledger.save_diary]
-claim never uses state.State.put_loan except [ledger.save_loan, lapses.release, masked.MaskedDiary.agree]
+
+claim never uses state.State.put_loan except [
+  ledger.save_loan,
+  lapses.release,
+  masked.MaskedDiary.agree,
+]
 
 fn main() {
   system.private_file_modes()  // so that this machine's other users can't read what it saves

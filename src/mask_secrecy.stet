@@ -8,6 +8,16 @@ pub spec fn are_twins(a: MaskedDiary, b: MaskedDiary, swap: Swap) -> Bool {
     and a.orchestra == b.orchestra
     and swap.spares(a.orchestra)
     and swap.relates(a.diary, b.diary)
+    and every request: Text {
+      are_twin_questions(a.asked.by_request.get(request), b.asked.by_request.get(request), swap)
+    }
+}
+
+spec fn are_twin_questions(a: Question?, b: Question?, swap: Swap) -> Bool {
+  first = a else return b is none
+  b is some(second)
+    and swap.turns(first.keeper, second.keeper)
+    and second == Question { ..first, keeper: second.keeper }
 }
 
 pub proof fn marks_name_nobody(a: MaskedDiary, b: MaskedDiary, swap: Swap) {
@@ -96,4 +106,43 @@ pub proof fn warnings_name_nobody(a: MaskedDiary, b: MaskedDiary, swap: Swap, da
   claim a.diary.will_erase(a.orchestra, day) == b.diary.will_erase(a.orchestra, day)
 
   diary.same_gaps(swap, a.diary, b.diary, a.orchestra, a.orchestra)
+}
+
+// A keeper's own question needs no lemma, since `own_question` claims all that's in it.
+pub proof fn deadlines_name_nobody(
+  a: MaskedDiary,
+  b: MaskedDiary,
+  swap: Swap,
+  request: Str,
+  today: Date,
+) {
+  require are_twins(a, b, swap)
+
+  claim a.deadline_for(request, today) == b.deadline_for(request, today)
+}
+
+// The reason takes nothing of the request but its first day.
+pub proof fn refused_yeses_name_nobody(
+  a: MaskedDiary,
+  b: MaskedDiary,
+  swap: Swap,
+  first_day: Date,
+  today: Date,
+) {
+  require are_twins(a, b, swap) and swap.spares("") and not a.diary.bookings.has("")
+
+  claim if a.why_not_free(first_day, today) returns first
+      and b.why_not_free(first_day, today) returns second {
+    first == second
+  }
+
+  one_day = Booking { orchestra: "", terms: Terms { from: first_day, until: first_day } }
+  diary.same_obstacle(
+    swap,
+    a.diary.shortened_for(first_day),
+    b.diary.shortened_for(first_day),
+    "",
+    one_day,
+    today,
+  )
 }

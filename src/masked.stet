@@ -48,7 +48,8 @@ pub data Survival {
   is_with_them: Bool,
   held_for: Date?,   // Their own loan is the next.
   erased_on: Date?,  // The first day of the next loan to anyone else.
-  returns_to: Date? = none,  // They're let go for one loan, and get this keep date back if it falls through.
+  // They're let go for one loan, and get this keep date back if it falls through.
+  returns_to: Date? = none,
 }
 
 pub fn MaskedDiary.own_marks(self) -> Survival? {

@@ -51,33 +51,58 @@ pub fn Questions.open_for(self, request: Str, today: Date) -> Question? {
 }
 
 pub fn Questions.with_question(self, request: Str, question: Question) -> Questions {
+  claim result.by_request.get(request) == question and result.differs_only_at(self, request)
+  claim every today: Date {
+    if not question.is_refused
+        and (@by_request.get(request) is not some(last) or last.standing(today) is :unanswered) {
+      only_asks(self, result, today)
+    }
+  }
+
   var by_request = copy @by_request
   by_request[request] = question
   Questions { by_request }
 }
 
 pub fn Questions.without(self, request: Str) -> Questions {
+  claim not result.by_request.has(request) and result.differs_only_at(self, request)
+  claim every today: Date {
+    @open_for(request, today) is none or only_ends(self, result, today)
+  }
+
   var by_request = copy @by_request
   _ = by_request.swap_remove(request)
   Questions { by_request }
 }
 
-// ## How they may change, which `State.rules` holds every mutation to
-
-pub fn Questions.only_changes(self, was: Questions, is_allowed: fn(Str, Question?, Question?) -> Bool) -> Bool {
-  was.by_request.all((request, question) => {
-    @by_request.get(request) == question or is_allowed(request, question, @by_request.get(request))
-  })
-    and @by_request.all((request, question) => was.by_request.has(request) or is_allowed(request, none, question))
+pub spec fn Questions.differs_only_at(self, earlier: Questions, request: Str) -> Bool {
+  every other: Text {
+    other == request or @by_request.get(other) == earlier.by_request.get(other)
+  }
 }
 
-pub type Step = asked | refused | closed | forbidden
+// ## How they may change, which `State.rules` holds every mutation to
 
-pub fn step_between(was: Question?, now: Question?, today: Date) -> Step {
-  if was is some(question) and question.is_open(today) {
-    if now is none { return :closed }
-    return if now == Question { ..question, is_refused: true } { :refused } else { :forbidden }
-  }
+// A new question can only take the place of one that went unanswered.
+pub fn only_asks(was: Questions, now: Questions, today: Date) -> Bool {
+  now.by_request.all((request, it) => was.by_request.get(request) == it or not it.is_refused)
+    and was.by_request.all((request, it) => {
+      now.by_request.get(request) == it
+        or (now.by_request.has(request) and it.standing(today) is :unanswered)
+    })
+}
 
-  if was?.is_refused != true and now?.is_refused == false { :asked } else { :forbidden }
+pub fn only_ends(was: Questions, now: Questions, today: Date) -> Bool {
+  now.by_request.all((request, it) => was.by_request.get(request) == it)
+    and was.by_request.all((request, it) => now.by_request.has(request) or it.is_open(today))
+}
+
+pub fn only_refuses(keeper: Text?, was: Questions, now: Questions, today: Date) -> Bool {
+  now.by_request.all((request, _) => was.by_request.has(request))
+    and was.by_request.all((request, it) => {
+      now.by_request.get(request) == it
+        or (it.keeper == keeper
+          and it.is_open(today)
+          and now.by_request.get(request) == Question { ..it, is_refused: true })
+    })
 }

@@ -96,17 +96,18 @@ pub State is saved_state.Stored {
     proved require kept_consent
 
     are_in_turn = after.questions.all_changes(before.questions, (set_id, old_row, new_row) => {
-      (was, now) = (inside(old_row) else Questions {}, inside(new_row) else Questions {})
-      now.only_changes(was, (request, old_question, new_question) => {
-        match questions.step_between(old_question, new_question, today) {
-          :asked => is_librarian
-          :refused => not is_librarian and old_question?.keeper == own_orchestra
-          :closed => is_librarian
+      (was, now) = (unsealed_questions(old_row), unsealed_questions(new_row))
+      if is_librarian {
+        return questions.only_asks(was, now, today) or questions.only_ends(was, now, today)
+      }
+
+      // An orchestra ends a question by changing its own request, or by saying yes.
+      questions.only_refuses(own_orchestra, was, now, today)
+        or (questions.only_ends(was, now, today) and was.by_request.all((request, _) => {
+          now.by_request.has(request)
             or (loans.get(request) is some(row) and row.owner == own_orchestra)
             or unsealed(after.diaries.get(set_id)).waiver?.loan == request
-          :forbidden => false
-        }
-      })
+        }))
     })
 
     kept_questions =
@@ -191,7 +192,7 @@ fn is_release(was: Private<Loan>?, now: Private<Loan>?, today: Date) -> Bool {
 // Whether the diary's only change is that `keeper` has let its marks go, as it's being asked to.
 fn State.is_yes(self, set_id: Str, was: Diary, now: Diary, keeper: Text?, today: Date) -> Bool {
   request = now.waiver?.loan else return false
-  question = inside(@questions.get(set_id))?.open_for(request, today) else return false
+  question = unsealed_questions(@questions.get(set_id)).open_for(request, today) else return false
   question.keeper == keeper
     and was.marks?.orchestra == keeper
     and diary.only_lets_go(was, now, question.first_day)
@@ -219,6 +220,20 @@ fn State.is_booked_by_yes(
 // Whether the set has gone out and erased marks whose orchestra is waiting to borrow the work, for
 // days that end between now and when it was due to go.
 fn State.overrides_request(self, set_id: Str, was: Diary, now: Diary, today: Date) -> Bool {
+  claim if result {
+    was.marks?.orchestra is some(keeper)
+      and now.marks?.orchestra != keeper
+      and now.out is some(sent_id)
+      and was.bookings.get(sent_id) is some(booking)
+      and any id: Text {
+        @loans.row(id)?.owner == keeper
+          and @loan_at(id) is some(loan)
+          and loan.stage is :requested
+          and loan.work == @sets.row(set_id)?.work
+          and today <= loan.terms.until < booking.terms.from
+      }
+  }
+
   owner = was.marks?.orchestra else return false
   sent = now.out else return false
   due = was.bookings.get(sent)?.terms.from else return false
@@ -237,10 +252,59 @@ fn every_diary_change(before: State, after: State, rule: fn(Diary, Diary) -> Boo
 // A diary that has yet to be added, or has been removed, counts as an empty one.
 fn unsealed(row: Private<Diary>?) -> Diary { inside(row) else Diary {} }
 
+fn unsealed_questions(row: Private<Questions>?) -> Questions { inside(row) else Questions {} }
+
 pub spec fn State.diary_at(self, set_id: Str) -> Diary { unsealed(@diaries.row(set_id)) }
 
 pub spec fn State.questions_at(self, set_id: Str) -> Questions {
-  inside(@questions.row(set_id)) else Questions {}
+  unsealed_questions(@questions.row(set_id))
+}
+
+pub spec fn State.differs_only_in_questions(self, earlier: State) -> Bool {
+  identical(self, State { ..earlier, questions: @questions })
+}
+
+// Any set whose questions have changed has lost just its open one for that request.
+pub spec fn State.only_ends_question(self, earlier: State, request: Str, today: Date) -> Bool {
+  every set_id: Text {
+    (was, now) = (earlier.questions_at(set_id), @questions_at(set_id))
+    identical(@questions.row(set_id), earlier.questions.row(set_id))
+      or (questions.only_ends(was, now, today) and now.differs_only_at(was, request))
+  }
+}
+
+// Whether `keeper` has said yes about this set, and `request` is booked by it.
+pub spec fn State.follows_yes(
+  self,
+  earlier: State,
+  keeper: Str,
+  set_id: Str,
+  request: Str,
+  today: Date,
+) -> Bool {
+  @diary_at(set_id).waiver?.loan == request
+    and @loan_at(request)?.set == set_id
+    and earlier.is_yes(set_id, earlier.diary_at(set_id), @diary_at(set_id), keeper, today)
+    and earlier.is_booked_by_yes(
+      self,
+      request,
+      earlier.loans.row(request),
+      @loans.row(request),
+      keeper,
+      today,
+    )
+}
+
+pub spec fn State.differs_only_for(self, earlier: State, set_id: Str, request: Str) -> Bool {
+  @loans.differs_only_at(earlier.loans, request)
+    and @diaries.differs_only_at(earlier.diaries, set_id)
+    and @questions.differs_only_at(earlier.questions, set_id)
+    and identical(self, State {
+      ..earlier,
+      loans: @loans,
+      diaries: @diaries,
+      questions: @questions,
+    })
 }
 
 pub spec fn State.loan_at(self, id: Str) -> Loan? { inside(@loans.row(id)) }

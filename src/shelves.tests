@@ -33,7 +33,15 @@ pub data Shortening { orchestra: Text, by: Caller, old_day: Date, new_day: Date?
 
 // Every question that was ever asked is kept.
 pub type Fate = waiting | refused | agreed | ended
-pub data Plea { id: Text, hire: Hire, set: Text, keeper: Text, last_day: Date, fate: Fate = :waiting }
+
+pub data Plea {
+  id: Text,
+  hire: Hire,
+  set: Text,
+  keeper: Text,
+  last_day: Date,
+  fate: Fate = :waiting,
+}
 
 pub data Shelves {
   today: Date,

@@ -125,13 +125,23 @@ pub State is store.Tables { removed = ["reminded_on"] }
 pub fn State.add_loan(edit self, id: Str, loan: Loan) { @loans.insert(id, loan.sealed()) }
 
 // main.stet says who may call these two, so that no change gets past the mail that it owes.
-pub fn State.put_loan(edit self, id: Str, loan: Loan) { @loans.put(id, loan.sealed()) }
+pub fn State.put_loan(edit self, id: Str, loan: Loan) {
+  claim @loan_at(id) == loan and @loans.row(id)?.owner == loan.orchestra
+  claim @loans.differs_only_at(old @loans, id)
+    and identical(self, State { ..old self, loans: @loans })
+
+  @loans.put(id, loan.sealed())
+}
 
 pub fn State.put_diary(edit self, set_id: Str, saved: Diary) {
   @diaries.put(set_id, Private(the_library, saved))
 }
 
 pub fn State.put_questions(edit self, set_id: Str, saved: Questions) {
+  claim identical(@questions_at(set_id), saved)
+    and @questions.differs_only_at(old @questions, set_id)
+  claim @differs_only_in_questions(old self)
+
   @questions.put(set_id, Private(the_library, saved))
 }
 

@@ -17,6 +17,7 @@ pub fn Diary.let_go(self, id: Str, booking: Booking, today: Date) -> Diary fails
   }
 
   claim if succeeds { only_lets_go(self, result, booking.terms.from) }
+  claim if succeeds { nobody_cuts_in(self, result) }
 
   // It's accepted just when the set would be free but for the keep date of the marks now in it.
   claim succeeds == (@waiver is none and @is_free_but_for_keep_date(booking, today))
@@ -43,7 +44,9 @@ pub fn Diary.full_marks(self) -> Marks? {
 }
 
 // The keep date that comes back if the loan falls through. It's none unless the marks are let go.
-pub fn Diary.date_to_return(self) -> Date? { if @waiver is none { none } else { @full_marks()?.kept_until } }
+pub fn Diary.date_to_return(self) -> Date? {
+  if @waiver is none { none } else { @full_marks()?.kept_until }
+}
 
 // The marks that this loan has to respect.
 fn Diary.marks_for(self, id: Str) -> Marks? {

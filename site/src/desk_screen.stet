@@ -33,7 +33,11 @@ pub view DeskScreen() {
     <Tray title="Requests" empty="No requests are waiting." is_empty={work.requests.is_empty()}>
       for request in work.requests key request.loan.status.id { <RequestRow request={request}/> }
     </Tray>
-    <Tray title="To send" empty="Nothing is due in the next {days_to_send} days." is_empty={due.is_empty()}>
+    <Tray
+      title="To send"
+      empty="Nothing is due in the next {days_to_send} days."
+      is_empty={due.is_empty()}
+    >
       for booked in due key booked.loan.status.id { <BookedRow booked={booked}/> }
     </Tray>
     <Tray title="On loan" empty="Every set is on the shelf." is_empty={work.out.is_empty()}>
@@ -79,7 +83,9 @@ view RequestRow(request: WaitingRequest) {
   <li>
     <LoanHeading loan={@loan} who={@loan.orchestra_name}/>
     <div class="request-notes">
-      <EffectLine effect={request.proposal?.effect else :unavailable("No set can be had for these dates.")}/>
+      <EffectLine
+        effect={request.proposal?.effect else :unavailable("No set can be had for these dates.")}
+      />
       for asked in request.asked { <AskedNote asked={asked}/> }
       if request.to_ask is some(candidate) { <KeeperNote candidate={candidate}/> }
     </div>

@@ -41,7 +41,9 @@ view SetCard(set: ShownSet) {
     if set.marks is some(marks) {
       <MarksLine named={marks} is_protected={set.is_protected}/>
       if set.returns_to is some(day) {
-        <p class="warning">"Let go for one loan, and kept from any other until {dates.day(day)}."</p>
+        <p class="warning">
+          "Let go for one loan, and kept from any other until {dates.day(day)}."
+        </p>
       }
     } else if not set.is_withdrawn {
       <p class="marks-line clean"><Icon name={icons.sparkles}/>"Clean parts"</p>

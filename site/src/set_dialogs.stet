@@ -87,7 +87,13 @@ pub view EraseDialog(set: ShownSet, named: NamedMarks, on.close) {
       </p>
       <fieldset aria-label="Reason">
         <label>
-          <input type="radio" name="reason" value="cleaned" disabled={set.is_protected or set.returns_to is not none} required/>
+          <input
+            type="radio"
+            name="reason"
+            value="cleaned"
+            disabled={set.is_protected or set.returns_to is not none}
+            required
+          />
           "We rubbed them out, as they weren't protected"
         </label>
         <label>
