@@ -166,6 +166,8 @@ fn keep_day(db: State, librarian: Viewer, set: Str) -> Date {
 }
 
 fn candidate(db: State, librarian: Viewer, waiting: Demand, id: Str, set: Str) -> Candidate {
+  claim if succeeds { db.diary_at(set).marks == result.marks }
+
   loan = access.loan(db, librarian, id)
   marks = access.diary(db, librarian, set).marks else panic("only a marked set is asked about")
   Candidate {
@@ -181,6 +183,16 @@ fn candidate(db: State, librarian: Viewer, waiting: Demand, id: Str, set: Str) -
 export mutation ask(staff: Staff, edit db: State, edit tx: Tx, seen: Seen<Candidate>) {
   claim if succeeds {
     may_ask(old db, seen.value.loan.id, seen.value.set, calendar.day_at(old tx.now))
+  }
+
+  // It's saved for that set and request alone, and is put to the orchestra whose marks they are.
+  spec asked_set = seen.value.set
+  spec request = seen.value.loan.id
+  claim db.questions.differs_only_at((old db).questions, asked_set)
+  claim db.questions_at(asked_set).differs_only_at((old db).questions_at(asked_set), request)
+  claim if succeeds {
+    db.questions_at(asked_set).by_request.get(request)?.keeper
+      == (old db).diary_at(asked_set).marks?.orchestra
   }
 
   // An open question holds no set and changes no protection.
