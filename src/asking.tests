@@ -275,6 +275,7 @@ test "the desk proposes whom to ask, and shows what came of each question" with 
     later = mid_march.librarian.open_tab("/loans/{june}")
     expect later.texts(css(".choices .chosen button")) == ["Ask about set B"]
     later.click("Ask about set A")
+    expect later.is_visible("No set is free. Change the dates, or decline the request.")
     mid_march.ann.send(answer_call(mid_march, false))
     later.visit("/")
     expect later.texts(css(".asked-note")) == [

@@ -160,7 +160,9 @@ test "a librarian moves a request's dates past a protection, and can then book i
     library = open_library()
     _ = library.marked_set("A", library.zlin, keep: "04-02")
     tab = library.librarian.open_tab("/loans/{request(library, library.ann, "04-01", "04-10")}")
-    expect tab.is_visible("No set is free. Change the dates, or decline the request.")
+    expect tab.is_visible(
+      "No set is free. Ask for marks to be let go, change the dates, or decline the request."
+    )
     tab.click("Change the dates")
     tab.type("First day", "2027-04-03")
     tab.click("Save")
