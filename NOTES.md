@@ -1,15 +1,17 @@
 # Notes
 
 ## Open questions
-1. A keeper learns nothing of a request but its first day. Should that last after a yes? Today the
-   loan is then a booking like any other, so by trying dates in the request form the keeper can read
-   until when its set is booked, though never for whom.
+1. The ticket has a packing slip say whose marks the parts had. But the slip goes to the borrower, and
+   rule 4 says that it can't see who else has marked a set. So for marks that aren't its own, the slip
+   says "another orchestra's", with their month, and gives no name. Is that right? And should the
+   month go too, since someone who knows who played the work then could guess?
 
 ## Rules that always hold
 1. A set is never lent to another orchestra while its marks are protected.
 2. A set is never with two orchestras at once, or booked twice for the same day.
 3. Erased marks are never shown as available.
-4. An orchestra can't see who else has rented or marked a set.
+4. An orchestra can't see who else has rented or marked a set, on a screen, in mail or on a packing
+   slip.
 5. The app proposes an orchestra's own marked set first, then a clean one, and then the one whose
    protection ended longest ago.
 6. Once an orchestra is booked to get its own marks back, nobody else is booked in before it. No
@@ -25,6 +27,8 @@
 12. Only the keeper, the orchestra whose marks are asked about, can answer a question. Its yes, and
     the return of its old keep date, are the only ways for an orchestra to change another's loan or
     marks.
+13. Opening or printing a packing slip changes nothing and mails nobody.
+14. A slip's dates are the ones on record when it's opened.
 
 Who may see and do what:
 - **A visitor** can only join or sign in.
@@ -33,9 +37,9 @@ Who may see and do what:
   works, cancel loans that haven't been sent, say how long to keep their marks, and answer the
   library's questions about those.
 - **A librarian** sees everything. Only librarians keep the catalog, the sets and the orchestras,
-  link people to orchestras, ask for marks to be let go, and book, send and take back sets. They
-  can't link themselves, and only a head librarian can link another librarian. They're trusted not
-  to act as an orchestra from a second address.
+  link people to orchestras, ask for marks to be let go, open packing slips, and book, send and take
+  back sets. They can't link themselves, and only a head librarian can link another librarian.
+  They're trusted not to act as an orchestra from a second address.
 - **A head librarian** is a librarian who also gives out roles.
 - **The job that releases lapsed bookings** opens each such loan and its set's diary, and changes
   nothing else, apart from giving back a keep date that was shortened for that loan.
@@ -73,7 +77,8 @@ Who may see and do what:
 - A request whose first day has passed is booked from today.
 - Only a set with no marks and no bookings can be withdrawn.
 - An orchestra is shown dates, but never names: the day on which its own marks are due to be erased,
-  and why its own set isn't free. By trying dates it could tell that a set is being held for another.
+  why its own set isn't free, and on a slip the month of the marks that were rubbed out. By trying
+  dates it could tell that a set is being held for another.
 - An orchestra's people are mailed when a librarian changes one of its loans, when a booking lapses,
   and when its marks are gone.
 - If a librarian shortens or removes the keep date of a request or a booking, even one that has
@@ -89,7 +94,9 @@ Who may see and do what:
   set may be sent sooner unless the marks are protected.
 - They're also reminded once of each keep date, on the first morning in the 30 days before it when
   the marks are in the set and their own loan isn't its next.
-- "Marks at risk" only advises a later keep date for marks whose set isn't booked for another.
+- "Marks at risk" and the reminder only advise a later keep date for marks whose set isn't booked for
+  another. If that booking goes, the reminder isn't sent again.
+- A request or a booking without a keep date says "No keep date".
 - The desk sets apart the bookings that start more than 30 days off, and doesn't count them as "To
   send".
 - No two orchestras have the same name, and no two sets of a work have the same label.
@@ -113,13 +120,29 @@ Who may see and do what:
   or unanswered.
 - A yes shortens the keep date to the day before the loan's first day, unless it's earlier already,
   and books the set. Both orchestras get the usual mail. The old date is the one at that moment.
+- After a yes, the loan is a booking like any other, so by trying dates the keeper can read until when
+  its set is booked, though never for whom.
 - If the set wouldn't be free even so, the yes is refused and the question stays open. The reason
   gives away no more of the request than its first day.
 - From a yes until the marks go or that loan falls through:
   - No loan but that one and the keeper's own can be booked, moved or sent to start on or before the
     old date. That goes for the borrower's other loans too.
+  - The calendar shows the set as held through the old date, on the days that no loan or protection
+    covers.
   - The marks can't be cleaned out, and the set can't be asked about.
   - The keeper sees what it agreed to, and the old date. The keep date gets no reminder and can't be
     changed, though a loan of the keeper's own still brings its keep date when it's sent.
 - If that booking is canceled, is moved to another set or lapses, the old date comes back at once,
   unless the marks have gone or have a later one, and the keeper is mailed.
+
+### Packing slips
+- A loan has a slip while its set could be sent today, and while it's out, even overdue. A set that
+  rule 9 holds back has none.
+- It prints on one A4 page, with no menus or buttons. It gives the orchestra's name and address, the
+  work's composer, title and edition, the set's label and contents, and the day that it's due back. A
+  blank address, edition or contents is left out, with its heading.
+- It gives the keep date that the orchestra's marks have once the set is sent. If there's none, or it
+  has passed, it says that they aren't protected. For marks that are let go, that's the shortened date.
+- Until the set is sent, it says that the parts are clean, that they have the orchestra's own marks,
+  left in, or that they had another orchestra's, rubbed out. It gives the month of any marks.
+- A slip that's left open follows any change to the records.
