@@ -195,6 +195,17 @@ test "an orchestra requests a work, finds it among its loans, and cancels it" wi
   })
 }
 
+test "a loan whose keep date was removed says that it has none, as one that never had it does"
+    with test_tabs {
+  play(() => {
+    library = open_library()
+    id = request(library, library.ann, "04-01", "04-10", keep: each(none, some("12-31")))
+    redate(library.librarian, id, "04-01", "04-10")
+    tab = library.ann.open_tab("/loans/{id}")
+    expect tab.texts(css(".facts dd")) == ["1–10 Apr 2027", "No keep date", "1 Mar 2027"]
+  })
+}
+
 test "a librarian records a loan for an orchestra, which sees it too" with test_tabs {
   play(() => {
     library = open_library()

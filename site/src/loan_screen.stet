@@ -64,7 +64,7 @@ view LoanFacts(loan: ShownLoan) {
     if loan.status.stage is :requested | :booked {
       <div>
         <dt>"Keep marks until"</dt>
-        <dd>{@wanted.keep_until.map(day => dates.day(day)) else "Not asked"}</dd>
+        <dd>{@wanted.keep_until.map(day => dates.day(day)) else "No keep date"}</dd>
       </div>
     }
     if loan.set_label is some(label) { <div><dt>"Set"</dt><dd>{label}</dd></div> }
