@@ -93,11 +93,24 @@ pub fn booking_lapsed(db: State, edit tx: Tx, id: Str, loan: Loan) {
   })
 }
 
-pub fn protection_ending(db: State, edit tx: Tx, orchestra: Str, set_id: Str, last_day: Date) {
+pub fn protection_ending(
+  db: State,
+  edit tx: Tx,
+  orchestra: Str,
+  set_id: Str,
+  last_day: Date,
+  can_be_saved: Bool,
+) {
   set = set_name(db, set_id)
+  advice = if can_be_saved {
+    " If you'll play it again, you can ask us to keep them longer."
+  } else {
+    ""
+  }
+
   notices.tell(db, edit tx, orchestra, Notice {
     subject: "The protection of your marks in {set} ends soon",
-    text: "Your marks in {set} are protected until {dates.day(last_day)}. If you'll play it again, you can ask us to keep them longer.",
+    text: "Your marks in {set} are protected until {dates.day(last_day)}.{advice}",
   })
 }
 

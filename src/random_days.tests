@@ -20,7 +20,7 @@ import ./news { warning }
 import ./orchestras { add_orchestra }
 import ./people { invited }
 import ./questions { Standing }
-import ./reminders { reminder }
+import ./reminders { reminder, reminder_without_advice }
 import ./requests { Request }
 import ./sets { Reason }
 import ./shelves { Caller, Hire, Parts, Plea, Refusal, Shelves, Shortening, Turn, Warning }
@@ -32,14 +32,17 @@ import ../share/dates
 
 data Customer { id: Text, name: Text, person: Text, client: TestClient }
 
+// `due` has the last day of the protection.
+data Reminded { due: Warning, text: Text }
+
 data World {
   librarian: TestClient,
   customers: List<Customer>,
   work: Text,
   model: Shelves,
   opening: Checkpoint,
-  warnings: List<Warning> = [],   // all that should have been mailed since the opening
-  reminders: List<Warning> = [],  // the same, each with the last day of its protection
+  warnings: List<Warning> = [],  // all that should have been mailed since the opening
+  reminders: List<Reminded> = [],
   shortenings: List<Shortening> = [],
   told_own: Set<Text> = Set(),  // the booked loans that were told they'd get their own marks
   done: List<Text> = [],        // the kind of each action that was accepted
@@ -358,7 +361,15 @@ fn World.expect_reminders(edit self) {
     if day < @model.today or @survival(set).held_for is not none { continue }
 
     due = Warning { orchestra: marks.orchestra, label: parts.label, day }
-    if @reminders.last_where(it => it.label == parts.label) != due { @reminders.push(due) }
+    if @reminders.last_where(it => it.due.label == parts.label)?.due == due { continue }
+
+    text = if @model.could_save_marks(set) {
+      reminder(parts.label, day)
+    } else {
+      reminder_without_advice(parts.label, day)
+    }
+
+    @reminders.push(Reminded { due, text })
   }
 }
 
@@ -554,8 +565,7 @@ fn World.check_mail(self, customer: Customer) {
   mail = letters.map(letter => Text(letter.body.lines()[0]))
   due = @warnings.filter(it => it.orchestra == customer.id).map(it => warning(it.label, it.day))
   expect mail.filter(line => line.contains("another orchestra")).sorted() == due.sorted()
-  ending =
-    @reminders.filter(it => it.orchestra == customer.id).map(it => reminder(it.label, it.day))
+  ending = @reminders.filter(it => it.due.orchestra == customer.id).map(it => it.text)
   expect mail.filter(line => line.starts_with("Your marks in")).sorted() == ending.sorted()
   expect mail.count(line => line.starts_with("There are no marks of yours"))
     == @model.losses.count(loss => loss.orchestra == customer.id)

@@ -18,9 +18,12 @@ pub fn run() {
 pub fn remind(edit db: State, edit tx: Tx) {
   today = calendar.day_at(tx.now)
   for set in db.diaries.all().keys() {
-    due = reminder_for(opened(db.diaries.get(set)) else never, today) else continue
+    diary = opened(db.diaries.get(set)) else never
+    due = reminder_for(diary, today) else continue
     if opened(db.reminders.get(set)) != due {
-      news.protection_ending(db, edit tx, due.orchestra, set, due.last_day)
+      // No keep date can run into another orchestra's booking.
+      can_be_saved = diary.bookings.all((_, booking) => booking.orchestra == due.orchestra)
+      news.protection_ending(db, edit tx, due.orchestra, set, due.last_day, can_be_saved)
       db.reminders.put(set, Private(state.the_library, due))
     }
   }

@@ -1,6 +1,8 @@
 import calls { Seen }
 import server/scenarios { checkpoint, kill, start, wait }
+import ./asking { cancel_loan, from_now }
 import ./diary { on }
+import ./dispatch { send_loan }
 import ./fixture { open_library }
 import ./lending { book_set }
 import ./main { play }
@@ -9,6 +11,10 @@ import ./requests { request, status }
 
 pub fn reminder(label: Str, day: Date) -> Text {
   "Your marks in set {label} of Asrael are protected until {dates.day(day)}. If you'll play it again, you can ask us to keep them longer."
+}
+
+pub fn reminder_without_advice(label: Str, day: Date) -> Text {
+  "Your marks in set {label} of Asrael are protected until {dates.day(day)}."
 }
 
 test "a reminder is due 30 days ahead, or as soon after that as it can be sent" {
@@ -55,5 +61,52 @@ test "an orchestra is reminded once the loan that held its marks is canceled" wi
     library.ann.send(Server.requests.cancel(Seen.of(status(library.ann, id))))
     wait(72h)
     expect mail_to("ann", since).count(line => line == reminder("A", on("04-01"))) == 1
+  })
+}
+
+test "a reminder only advises a later keep date if the set isn't booked for another orchestra"
+    with scenarios {
+  play(() => {
+    library = open_library()
+    set = library.marked_set("A", library.brno, keep: "04-15")
+    is_booked = each(true, false)
+    if is_booked {
+      book_set(library, request(library, library.bo, "06-01", "06-10"), set)
+    }
+
+    since = from_now()
+    wait(24h * 16)
+    expect mail_to("ann", since)
+      == if is_booked {
+        ["Your marks in set A of Asrael are protected until 15 Apr 2027."]
+      } else {
+        [reminder("A", on("04-15"))]
+      }
+  })
+}
+
+test "an orchestra that has the set itself is still advised to keep its marks longer"
+    with scenarios {
+  play(() => {
+    library = open_library()
+    id = request(library, library.ann, "03-01", "03-10", keep: "03-20")
+    book_set(library, id, library.clean_set("A"))
+    send_loan(library, id)
+    since = from_now()
+    wait(24h)
+    expect mail_to("ann", since) == [reminder("A", on("03-20"))]
+  })
+}
+
+test "a reminder that gave no advice isn't repeated once the other booking goes" with scenarios {
+  play(() => {
+    library = open_library()
+    id = request(library, library.bo, "06-01", "06-10")
+    book_set(library, id, library.marked_set("A", library.brno, keep: "03-20"))
+    since = from_now()
+    wait(24h)
+    cancel_loan(library.bo, id)
+    wait(48h)
+    expect mail_to("ann", since) == [reminder_without_advice("A", on("03-20"))]
   })
 }

@@ -136,6 +136,14 @@ pub fn Shelves.dangers(self) -> List<Warning> {
   }))
 }
 
+// Whether the marks' orchestra could have them kept until after every loan in these tests.
+pub fn Shelves.could_save_marks(self, set: Str) -> Bool {
+  (owner, far_off) = (copy @parts(set).pencil?.orchestra else never, @today.plus_days(365))
+  var trial = copy self
+  trial.keep(:orchestra(owner), owner, set, far_off) catch _ { return false }
+  true
+}
+
 // The sets that are free for a loan, with the best first.
 pub fn Shelves.free_sets(self, id: Str) -> List<Turn> {
   @sets.keys().filter_map(set => @trying(id, set)).sorted_by(turn => preference(turn))
