@@ -1,11 +1,13 @@
-import test_tabs { css }
+import test_tabs { BrowserTab, css }
 import server/scenarios
+import ./answers { agreed, wait_until }
+import ./asking { Impasse, cancel_loan }
 import ./diary { on }
 import ./dispatch { send_loan }
 import ./fixture { Library, open_library }
 import ./lending { book_set }
 import ./main { play }
-import ./requests { request }
+import ./requests { redate, request }
 
 with scenarios
 
@@ -127,6 +129,54 @@ test "the calendar draws each loan and protection over its own days" with test_t
 
     tab.click("Later")
     expect tab.texts(css(".months small")).first() == "Sep 2027" and tab.count(css(".bar")) == 1
+  })
+}
+
+fn bar_labels(tab: BrowserTab) -> List<Text> {
+  List.filled_by(tab.count(css(".bar")), i => {
+    tab.attribute(css(".bar:nth-child({i + 1})"), "aria-label") else ""
+  })
+}
+
+test "the calendar shows a set as held through the old keep date of marks that are let go"
+    with test_tabs {
+  play(() => {
+    Impasse { library, june, .. } = agreed()
+    tab = library.librarian.open_tab("/works/{library.work}")
+    expect bar_labels(tab) == [
+      "Marks protected: Brno Philharmonic, 1 Mar – 31 May 2027",
+      "Loan: Zlín Sinfonia, 1–10 Jun 2027",
+      "Held by old keep date: Brno Philharmonic, 11 Jun 2027 – 1 Mar 2028",
+    ]
+
+    // The year from 1 September 2027 has 366 days, and 2 March 2028 begins its second half.
+    tab.click("Later")
+    style = tab.attribute(css(".bar"), "style") else ""
+    expect style.contains("left: 0%") and style.contains("width: 50%")
+
+    tab.visit("/loans/{june}")
+    expect tab.is_visible("No keep date") and tab.count(css(".bar.held")) == 1
+  })
+}
+
+test "days before a postponed loan are held too, and none are once it's sent or canceled"
+    with test_tabs {
+  play(() => {
+    Impasse { library, june, .. } = agreed()
+    redate(library.librarian, june, "07-01", "07-10", keep: "09-30")
+    in_march = library.librarian.open_tab("/works/{library.work}")
+    expect bar_labels(in_march)[3..] == [
+      "Held by old keep date: Brno Philharmonic, 1–30 Jun 2027",
+      "Held by old keep date: Brno Philharmonic, 1 Oct 2027 – 1 Mar 2028",
+    ]
+
+    in_march.close()  // or it would follow changes for three months
+    in_june = wait_until(library, "06-05")
+    tab = in_june.librarian.open_tab("/works/{library.work}")
+    expect bar_labels(tab)[2] == "Held by old keep date: Brno Philharmonic, 5–30 Jun 2027"
+    if each(true, false) { send_loan(in_june, june) } else { cancel_loan(in_june.bo, june) }
+    tab.reload()
+    expect tab.count(css(".bar")) > 0 and tab.count(css(".bar.held")) == 0
   })
 }
 

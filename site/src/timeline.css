@@ -11,6 +11,7 @@
 .loan { --fill: var(--primary) }
 .late { --fill: var(--destructive) }
 .kept { --fill: repeating-linear-gradient(120deg, color-mix(in oklab, var(--primary) 24%, var(--card)) 0 2px, color-mix(in oklab, var(--primary) 9%, var(--card)) 2px 6px) }
+.held { --fill: repeating-linear-gradient(60deg, color-mix(in oklab, var(--muted-foreground) 28%, var(--card)) 0 2px, color-mix(in oklab, var(--muted-foreground) 10%, var(--card)) 2px 6px) }
 .bar, .legend::before { background: var(--fill) }
 .legend { display: inline-flex; gap: 0.35rem; align-items: center; color: var(--muted-foreground) }
 .legend::before { content: ""; width: 1rem; height: 0.7rem; border-radius: 0.15rem }

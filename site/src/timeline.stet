@@ -9,6 +9,7 @@ import ../../src/sets { ShownSet }
 table Kind | legend: Str {
   loan     | "Loan"
   kept     | "Marks protected"
+  held     | "Held by old keep date"
   late     | "Overdue"
 }
 
@@ -40,7 +41,26 @@ fn bars_of(set: ShownSet, today: Date) -> List<Bar> {
     }
   }
 
+  if set.marks is some(named) and set.returns_to is some(old_day) {
+    for (from, until) in gaps_in(bars, today, old_day) {
+      bars.push(Bar { kind: :held, who: named.orchestra_name, from, until })
+    }
+  }
+
   bars
+}
+
+// The runs of days from `first` through `last` that none of the bars covers.
+fn gaps_in(bars: [Bar], first: Date, last: Date) -> List<(Date, Date)> {
+  var gaps = List<(Date, Date)>(), from = first
+  for bar in bars.sorted_by(bar => bar.from) {
+    if last < bar.from { break }
+    if from < bar.from { gaps.push((from, bar.from.plus_days(-1) else never)) }
+    if from <= bar.until { from = bar.until.plus_days(1) else never }
+  }
+
+  if from <= last { gaps.push((from, last)) }
+  gaps
 }
 
 // The twelve months that are in view. `end` is the day after them.
@@ -120,7 +140,7 @@ view Lane(set: ShownSet, year: Year, today: Date, wanted: Dates?) {
         aria-label={label}
         data-tip={label}
       >
-        if bar.kind is :kept { {bar.who} }
+        if bar.kind is :kept | :held { {bar.who} }
       </Stretch>
     }
     if wanted is some(days) {
