@@ -132,7 +132,7 @@ fn set_up_users(name: Str) -> Customer {
     staff_only: [
       "/_calls/people/*", "/_calls/orchestras/*", "/_calls/sets/*", "/_calls/lending/*",
       "/_calls/dispatch/*", "/_calls/desk/*", "/_calls/catalog/add", "/_calls/catalog/update",
-      "/_calls/asking/*",
+      "/_calls/asking/*", "/_calls/slips/*",
     ],
     refused: [(signed_out, "/_calls/account/me"), (clerk, only_for_admins)],
     leavers: [(leaver, admin.new_call(Server.people.set_disabled(leaver_id, true)))],

@@ -55,7 +55,7 @@ fn marks_of_others(diary: Diary, orchestra: Str) -> Marks? {
 }
 
 // Only a librarian may read this, since it can name an orchestra.
-fn problem_sending(db: State, librarian: Viewer, set: Str, id: Str, today: Date) -> Text? {
+pub fn problem_sending(db: State, librarian: Viewer, set: Str, id: Str, today: Date) -> Text? {
   claim if succeeds and db.diary_at(set).send(id, today) returns _ {
     (result is not none) == would_override(db, set, id, today)
   }

@@ -24,6 +24,7 @@ import ./reminders { reminder, reminder_without_advice }
 import ./requests { Request }
 import ./sets { Reason }
 import ./shelves { Caller, Hire, Parts, Plea, Refusal, Shelves, Shortening, Turn, Warning }
+import ./slips { Pencil }
 import ./state { Cause, Stage }
 import ./catalog
 import ./desk
@@ -400,6 +401,7 @@ fn World.check_screens(self) {
   @check_marks_are_real()
   @check_desk()
   for hire in @open_hires().filter(hire => hire.stage is not :out) { @check_choices(hire) }
+  for hire in @open_hires() { @check_slip(hire) }
   for customer in @customers {
     own = @model.hires.values().filter(hire => hire.orchestra == customer.id)
     expect customer.client.send(Server.loans.list()).map(loan => loan.status) == own.map(status_of)
@@ -529,6 +531,34 @@ fn World.check_parcel(self, parcel: Parcel) {
   loser = sent.losses.get(@model.losses.size).map(loss => @customer(loss.orchestra))
   expect parcel.problem is none and parcel.erases?.orchestra_name == loser?.name
   expect parcel.erases?.is_asking_too == loser.map(it => not @model.requests_of(it.id).is_empty())
+}
+
+// A slip says what the model finds when it sends the set.
+fn World.check_slip(self, hire: Hire) {
+  found = @librarian.send(Server.slips.of_loan(hire.id))
+  sent = if hire.stage is :out {
+    copy @model
+  } else {
+    in_model(@model, :send(hire), "") catch _ {
+      expect found is none
+      return
+    }
+  }
+
+  (slip, set) = (found else panic("it has no slip"), hire.set else never)
+  pencil: Pencil? = match @model.parts(set).pencil {
+    _ if hire.stage is :out => none
+    none => :clean
+    some(marks) if sent.losses == @model.losses => :left_in(marks.made_on)
+    some(marks) => :rubbed_out(marks.made_on)
+  }
+
+  keep_date = sent.parts(set).pencil?.kept_until
+  expect slip.orchestra_name == @customer(hire.orchestra).name
+    and slip.set_label == @model.parts(set).label
+  expect slip.due_back == sent.hire(hire.id).dates.until and slip.pencil == pencil
+  expect slip.protected_until
+    == if keep_date is some(day) and @model.today <= day { keep_date } else { none }
 }
 
 // Each orchestra is shown just the marks that are really there, with the dates that it was
