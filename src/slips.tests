@@ -1,17 +1,19 @@
 import calls { Seen }
+import test_tabs { BrowserTab, css }
 import server/scenarios { wait }
 import ./answers { agreed, wait_until }
 import ./asking { Impasse, cancel_loan, from_now, next_year }
 import ./catalog { WorkDetails }
-import ./diary { on }
+import ./diary { on, terms }
 import ./dispatch { return_loan, send_loan }
 import ./fixture { Library, open_library }
 import ./lending { book_set }
+import ./loans { Dates }
 import ./main { play }
 import ./marks { Keep }
 import ./news { mail_to }
 import ./orchestras { OrchestraDetails }
-import ./requests { redate, request, status }
+import ./requests { Request, redate, request, status }
 import ./sets { SetDetails }
 
 with scenarios
@@ -193,5 +195,170 @@ test "marks that are let go have their shortened date on their own slip, and non
 
     slip = slip_of(wait_until(library, "06-01"), june) else never
     expect slip.pencil == :rubbed_out(on("01-10")) and slip.protected_until is none
+  })
+}
+
+// ## Through the page
+
+fn open_slip(library: Library, id: Str) -> BrowserTab {
+  tab = library.librarian.open_tab("/loans/{id}")
+  tab.click("Packing slip")
+  tab
+}
+
+fn entries(tab: BrowserTab) -> List<Text> { tab.texts(css(".slip dt, .slip dd")) }
+
+test "a librarian opens the slip from the loan's page and prints it, and the set stays booked"
+    with test_tabs {
+  play(() => {
+    (library, set) = stocked()
+    (id, since) = (booked_for_march(library, set), from_now())
+    tab = open_slip(library, id)
+    expect entries(tab) == [
+      "Orchestra",
+      "Brno Philharmonic",
+      "Address",
+      brno_address,
+      "Composer",
+      "Suk",
+      "Title",
+      "Asrael",
+      "Edition",
+      "Supraphon 1987",
+      "Set",
+      "A",
+      "Contents",
+      full_set,
+      "Due back",
+      "20 Mar 2027",
+      "Keep date",
+      "Your marks are protected until 31 Dec 2027.",
+      "Pencil marks",
+      "The parts are clean.",
+    ]
+
+    tab.click("Print")
+    expect status(library.ann, id).stage is :booked and mail_to("ann", since).is_empty()
+
+    theirs = library.ann.open_tab("/loans/{id}")
+    expect theirs.is_visible("Cancel loan") and not theirs.is_visible("Packing slip")
+    theirs.visit("/loans/{id}/slip")
+    expect theirs.is_visible("Go to the first page") and entries(theirs).is_empty()
+  })
+}
+
+test "the slip says what was done about the borrower's own marks, and whether they're protected"
+    with test_tabs {
+  play(() => {
+    (library, set) = stocked()
+    (of_marks, of_loan, said) = each<(Date, Str?, Str)>(
+      (next_year("03-01"), "12-31", "Your marks are protected until 1 Mar 2028."),
+      (on("01-31"), none, "Your marks aren't protected."),
+    )
+
+    mark(library, set, library.brno, of_marks)
+    tab = open_slip(library, booked_for_march(library, set, keep: of_loan))
+    expect entries(tab)[16..] == [
+      "Keep date",
+      said,
+      "Pencil marks",
+      "The parts have your own marks from May 2025. We've left them in.",
+    ]
+  })
+}
+
+test "nothing on the slip's page names the orchestra whose marks are rubbed out" with test_tabs {
+  play(() => {
+    (library, set) = stocked()
+    mark(library, set, library.zlin, none)
+    tab = library.librarian.open_tab("/loans/{booked_for_march(library, set)}/slip")
+    expect entries(tab).last()
+      == "The parts had another orchestra's marks from May 2025. We've rubbed them out."
+    received = tab.received_text()
+    expect received.contains("Brno Philharmonic")
+    expect not received.contains("Zlín") and not received.contains(library.zlin)
+  })
+}
+
+test "a slip has the dates on record, whether it's opened again or left open" with test_tabs {
+  play(() => {
+    (library, set) = stocked()
+    id = booked_for_march(library, set)
+    (tab, is_left_open) = (open_slip(library, id), each(true, false))
+    if not is_left_open { tab.click("Back to the loan") }
+    send_loan(library, id)
+    redate(library.librarian, id, "03-01", "03-27")
+    change = calls.Edit.of(Keep { until: on("12-31") }, Keep { until: next_year("06-30") })
+    _ = library.ann.send(Server.marks.keep(set, none, change))
+    wait(15s)
+    if not is_left_open { tab.click("Packing slip") }
+    expect entries(tab)[14..]
+      == ["Due back", "27 Mar 2027", "Keep date", "Your marks are protected until 30 Jun 2028."]
+
+    return_loan(library, id)
+    wait(15s)
+    expect entries(tab).is_empty() and not tab.is_visible("Print")
+    tab.click("Back to the loan")
+    expect tab.is_visible("Returned") and not tab.is_visible("Packing slip")
+  })
+}
+
+test "a loan's page offers no slip for a request, or for a set that can't go yet" with test_tabs {
+  play(() => {
+    (library, set) = stocked()
+    send_loan(library, booked_for_march(library, set))
+    june = request(library, library.ann, "06-01", "06-10")
+    if each(true, false) { book_set(library, june, set) }
+    tab = library.librarian.open_tab("/loans/{june}")
+    expect tab.is_visible("Cancel loan") and not tab.is_visible("Packing slip")
+  })
+}
+
+test "a blank address, edition or contents is left out, with its heading" with test_tabs {
+  play(() => {
+    blank = each("", "  ")
+    (library, set) = stocked(address: blank, edition: blank, contents: blank)
+    tab = open_slip(library, booked_for_march(library, set))
+    expect tab.texts(css(".slip dt"))
+      == ["Orchestra", "Composer", "Title", "Set", "Due back", "Keep date", "Pencil marks"]
+  })
+}
+
+// Capitals are wider than most words.
+fn words(length: Int) -> Text {
+  "SCORE, WOODWINDS AND MANY MORE ".repeat(20).first_bytes(length)
+}
+
+test "the longest slip prints on one A4 page, with no menus or buttons" with test_tabs {
+  play(() => {
+    base = open_library()
+    (name, note) = (words(120), words(500))
+    orchestra = base.librarian.send(Server.orchestras.add(OrchestraDetails { name, address: note }))
+    work = base.librarian.send(Server.catalog.add(WorkDetails {
+      composer: name,
+      title: name,
+      edition: note,
+    }))
+
+    (library, set) = (
+      Library { ..base, work },
+      base.librarian.send(Server.sets.add(work, SetDetails { label: words(20), contents: note })),
+    )
+    mark(library, set, library.zlin, none)
+    id = library.librarian.send(Server.requests.add(work, Request {
+      dates: Dates(terms("03-08", "03-20", keep: "12-31")),
+      orchestra,
+    }))
+
+    book_set(library, id, set)
+    tab = open_slip(library, id)
+
+    // Inside its margins of 15 mm, an A4 page is 680 pixels by 1009.
+    tab.resize(680, 1009)
+    tab.set_printing(true)
+    sheet = tab.bounding_box(css(".slip"))
+    expect entries(tab).size == 20 and sheet.y + sheet.height <= 1009.0
+    expect not tab.overflows_horizontally(css("html"))
+    expect tab.texts(css("a, button, nav")).is_empty()
   })
 }

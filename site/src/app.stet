@@ -13,6 +13,7 @@ import ./orchestra_screen
 import ./orchestras_screen
 import ./people_screen
 import ./reset_screens
+import ./slip_screen
 import ./welcome { Welcome }
 import ./work_screen
 

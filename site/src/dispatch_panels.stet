@@ -18,9 +18,16 @@ pub view SendPanel(loan: ShownLoan) {
         if not loan.address.is_blank() { <small>"To {loan.address}"</small> }
         <ParcelNote parcel={parcel}/>
       </div>
-      <SendButton loan={loan} parcel={parcel} class="primary"/>
+      <div class="row">
+        if parcel.problem is none { <SlipLink loan={loan}/> }
+        <SendButton loan={loan} parcel={parcel} class="primary"/>
+      </div>
     </div>
   }
+}
+
+view SlipLink(loan: ShownLoan) {
+  <a class="button" href="/loans/{loan.status.id}/slip">"Packing slip"</a>
 }
 
 pub view ParcelNote(parcel: Parcel) {
@@ -78,7 +85,7 @@ pub view ReturnPanel(loan: ShownLoan) {
       if loan.is_overdue { "Was due back " } else { "Due back " }
       "{dates.day(loan.status.dates.until)}"
     </h2>
-    <ReturnButton loan={loan} class="primary"/>
+    <div class="row"><SlipLink loan={loan}/><ReturnButton loan={loan} class="primary"/></div>
   </div>
 }
 
