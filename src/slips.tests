@@ -362,3 +362,12 @@ test "the longest slip prints on one A4 page, with no menus or buttons" with tes
     expect tab.texts(css("a, button, nav")).is_empty()
   })
 }
+
+test "a librarian is warned that a set's contents go on its slip" with test_tabs {
+  play(() => {
+    library = open_library()
+    tab = library.librarian.open_tab("/works/{library.work}")
+    tab.click("Add a set")
+    expect tab.has_text(css("dialog"), "will read this on the packing slip, so don't name one")
+  })
+}

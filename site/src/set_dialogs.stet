@@ -48,7 +48,11 @@ view SetFields(edit set: Draft<SetDetails>) {
     value={edit @set.label}
     required
   />
-  <Field label="Contents" hint="As in score, winds, strings 8.7.6.5.4" value={edit @set.contents}/>
+  <Field
+    label="Contents"
+    hint="As in score, winds, strings 8.7.6.5.4. Orchestras will read this on the packing slip, so don't name one."
+    value={edit @set.contents}
+  />
 }
 
 pub view RecordMarksDialog(set: ShownSet, on.close) {
