@@ -162,7 +162,7 @@ export mutation take_back(
 // ## What the claims mean
 
 // Whether sending the set for this loan would erase marks that are asked for in the meantime.
-spec fn would_override(db: State, set: Str, id: Str, today: Date) -> Bool {
+pub spec fn would_override(db: State, set: Str, id: Str, today: Date) -> Bool {
   booking = db.diary_at(set).bookings.get(id) else return false
   owner = db.diary_at(set).marks?.orchestra else return false
   work = db.sets.row(set)?.work else return false
@@ -171,7 +171,7 @@ spec fn would_override(db: State, set: Str, id: Str, today: Date) -> Bool {
   }
 }
 
-spec fn asks_between(
+pub spec fn asks_between(
   db: State,
   id: Str,
   orchestra: Str,

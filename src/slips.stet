@@ -6,7 +6,7 @@ import ./access { Viewer }
 import ./calendar
 import ./diary { Marks }
 import ./dispatch
-import ./state { State }
+import ./state { Loan, State }
 
 // What was in the parts on our shelf. The borrower's own marks are left in, and any other
 // orchestra's are rubbed out.
@@ -31,6 +31,41 @@ export query of_loan(staff: Staff, db: State, now: Now, id: Text) -> Slip? {
 }
 
 fn slip_for(db: State, librarian: Viewer, id: Str, today: Date) -> Slip? {
+  claim if succeeds and db.loan_at(id) is some(loan) {
+    (result is not none) == (loan.stage is :out or can_go(db, id, loan, today))
+  }
+
+  // Its only words are the borrower's, the work's and the set's, so it names nobody else.
+  claim if succeeds and result is some(slip) {
+    db.loan_at(id) is some(loan) and is_about(slip, db, loan)
+  }
+
+  // It never promises a protection that the marks don't have once they're sent, or hides one.
+  claim if succeeds
+      and result is some(slip)
+      and db.loan_at(id) is some(loan)
+      and loan.set is some(set) {
+    if loan.stage is :out {
+      gives_keep_date(slip, db.diary_at(set).marks, today)
+    } else {
+      db.diary_at(set).send(id, today) returns sent and gives_keep_date(slip, sent.marks, today)
+    }
+  }
+
+  // Marks are only said to be left in if they're in the set now, and are the borrower's.
+  claim if succeeds
+      and result is some(slip)
+      and db.loan_at(id) is some(loan)
+      and loan.set is some(set) {
+    marks = db.diary_at(set).marks
+    (slip.pencil is none) == (loan.stage is :out) and match slip.pencil {
+      none => true
+      some(:clean) => marks is none
+      some(:left_in(day)) => marks?.made_on == day and marks?.orchestra == loan.orchestra
+      some(:rubbed_out(day)) => marks?.made_on == day and marks?.orchestra != loan.orchestra
+    }
+  }
+
   loan = access.loan(db, librarian, id)
   (:booked | :out, some(set_id)) = (loan.stage, loan.set) else return none
   is_out = loan.stage is :out
@@ -65,4 +100,49 @@ fn slip_for(db: State, librarian: Viewer, id: Str, today: Date) -> Slip? {
 fn pencil_for(borrower: Str, on_shelf: Marks?) -> Pencil {
   marks = on_shelf else return :clean
   if marks.orchestra == borrower { :left_in(marks.made_on) } else { :rubbed_out(marks.made_on) }
+}
+
+// ## What the claims mean
+
+spec fn can_go(db: State, id: Str, loan: Loan, today: Date) -> Bool {
+  loan.stage is :booked
+    and loan.set is some(set)
+    and db.diary_at(set).send(id, today) returns _
+    and not dispatch.would_override(db, set, id, today)
+}
+
+spec fn is_about(slip: Slip, db: State, loan: Loan) -> Bool {
+  orchestra = db.orchestra_at(loan.orchestra) else return false
+  work = db.works.row(loan.work) else return false
+  set_id = loan.set else return false
+  set = db.sets.row(set_id) else return false
+
+  // A new field won't compile until it's listed here.
+  Slip {
+    orchestra_name,
+    address,
+    composer,
+    title,
+    edition,
+    set_label,
+    contents,
+    due_back,
+    protected_until: _,
+    pencil: _,
+  } = slip
+
+  orchestra_name == orchestra.name
+    and address == orchestra.address
+    and composer == work.composer
+    and title == work.title
+    and edition == work.edition
+    and set_label == set.label
+    and contents == set.contents
+    and due_back == loan.terms.until
+}
+
+spec fn gives_keep_date(slip: Slip, marks: Marks?, today: Date) -> Bool {
+  every day: Date {
+    (slip.protected_until == day) == (marks?.kept_until == day and today <= day)
+  }
 }
