@@ -3,7 +3,7 @@
 The portal of a music hire library in Prague. Orchestras pencil their bowings into the parts that they rent, so it tries to send each one the copies that it marked before, and shows the librarian whose marks a loan would erase.
 
 - **An orchestra** requests a work, says how long to keep its marks, and sees as it types whether it would get its own set. It sees which of its marks survive, and is mailed when a booked loan is due to erase some, when a keep date is cut short, and whenever any are gone. If the library asks, it can let protected marks go for one loan.
-- **A librarian** records sets and their marks, and takes each loan from request to return. For each request the app proposes the orchestra's own set, then a clean one, then the one whose protection ended longest ago. If no set is free, it proposes an orchestra to ask.
+- **A librarian** records sets and their marks, and takes each loan from request to return. For each request the app proposes the orchestra's own set, then a clean one, then the one whose protection ended longest ago. If no set is free, it proposes an orchestra to ask. A loan's page has a packing slip to print for its parcel. Print that before pressing Send, since the slip of a set that's out has no line on what was in the parts.
 
 NOTES.md has the rules.
 
@@ -15,7 +15,7 @@ NOTES.md has the rules.
 
 It needs Node 22.15 or later, and prints the mail that it would send. Sign in as the head librarian, add an orchestra, a work and a set, and invite someone at People. Anyone can also join by themselves, and then waits to be linked to an orchestra. Any head librarian can demote or disable another.
 
-Start reading at src/diary.stet, which is one set's marks and bookings, and src/offers.stet, which ranks the sets. src/asking.stet and src/answers.stet put a question and answer it, and src/waivers.stet is what a yes does to a diary. src/forecast.stet says what "free" and "will carry" mean in their claims, and src/proofs/ has only lemmas. src/rules.stet holds every change to the rules, src/ledger.stet saves a change with the mail that it owes, and src/access.stet and src/masked.stet say who sees what. The screens are in site/src/.
+Start reading at src/diary.stet, which is one set's marks and bookings, and src/offers.stet, which ranks the sets. src/asking.stet and src/answers.stet put a question and answer it, and src/waivers.stet is what a yes does to a diary. src/slips.stet is the packing slip. src/forecast.stet says what "free" and "will carry" mean in their claims, and src/proofs/ has only lemmas. src/rules.stet holds every change to the rules, src/ledger.stet saves a change with the mail that it owes, and src/access.stet and src/masked.stet say who sees what. The screens are in site/src/.
 
 ## What's proved, and what's only tested
 
@@ -33,17 +33,18 @@ Start reading at src/diary.stet, which is one set's marks and bookings, and src/
 | Marks that are let go are lost only to that loan | No other loan, apart from their orchestra's own, is booked to start on or before the old keep date, and no mutation sends the set to one until that has passed. They aren't recorded as cleaned. Their keep date changes only when their orchestra's own loan is sent, or when the booking goes. Then the old date is back, unless they have a later one, and their orchestra is sent a notice that gives it. That leaves out marks that a librarian records as lost or as not there | That they get no reminder, and what their orchestra is shown |
 | Only the keeper's yes lets marks go | For every mutation, and only while its question is open. A yes shortens the keep date to the eve of the loan unless it's earlier, books that request and ends the question, and changes no other loan, set or question. Only librarians ask, only the keeper says no, and a no is never undone | The mail about the booking, and that a question ends, with mail, when its request changes or its marks go |
 | Which sets can be asked about | A waiting request's list has just the sets that would be free but for the keep date of their marks, with the soonest date first. It's empty if a set is free, the first day has passed or the request has an open question. It leaves out a set that has an open question, a no for this request, or marks that are let go already. Only a listed set is asked about, and asking changes no loan or diary | Ties, the mail that asks, and what the desk and each orchestra are shown |
+| A packing slip is true, and names no other orchestra | A loan has one just while it's out, or while its diary lets it go today and no request holds it back. The server takes its words only from the records of the borrower, the work and the set, and its due date from the loan. It gives the keep date that the marks have once they're sent, unless there's none or it has passed. Until the set is out, it says truly whether the parts are clean, have the borrower's marks or have another's, and when those were made | That only librarians open it, that opening it changes nothing, its wording, and that it fits A4. That test measures its height in Chromium, and doesn't print it |
 | Orchestras can't see who else has rented or marked a set | Only seven listed functions can open a private row, apart from the indexes of loans, which name no work or set. The one for loans and orchestras opens only the caller's own, unless they're a librarian. The one for a set gives an orchestra the same marks, offers and refusals if any two others change places, and the same day by which a set may be freed. The questions that it shows are the keeper's own, and hold nothing of a request but its first day | That whole replies and mail give nothing away, and that the function which books a request on a yes gives none of it to the keeper. Tests compare them in two worlds, through a season in which two other orchestras change places, and through a question from either side |
 | Only an orchestra shortens its marks' protection | For every mutation, while the marks are recorded as being in the set. That leaves out a booking's keep date, and marks that a librarian records as lost or as not there | |
 | Orchestras can't lend sets, or change the records or another's loans | For every mutation, except that a keeper's yes books the request that it was asked about, and that a borrower who cancels gives back a keep date that was shortened for it. A job can't either, except to release a booking whose last day has passed, which gives such a date back too | That such a booking is released |
 | What's allowed is accepted | A diary accepts a booking, new dates, a keep date, a yes or a sending whenever the rules allow it | That the mutations and queries around it don't refuse |
 
-The proofs cover calls that return, and the changes that this build makes. Three rules are checked on every change, and aren't proved: only a librarian sets someone else's name, people are only linked by someone above them, and an orchestra makes at most 200 requests a day. Nothing checks what a librarian types in a note, a reply or a set's label, though those forms warn them. Nor does anything check what the timing of a reply gives away.
+The proofs cover calls that return, and the changes that this build makes. Three rules are checked on every change, and aren't proved: only a librarian sets someone else's name, people are only linked by someone above them, and an orchestra makes at most 200 requests a day. Nothing checks what a librarian types in a note, a reply, or a set's label or contents, though those forms warn them. Nor does anything check what the timing of a reply gives away.
 
-Nothing about the page or the delivery of mail is proved. Scenes test them, along with races, stale screens, lost replies and crashes. In src/random_days.tests, three orchestras and a librarian try every change to loans, marks and questions for some weeks, and each refusal, proposal, report, warning, reminder and mail about a question or a keep date has to be what the plain model in src/shelves.tests says.
+Nothing about the page or the delivery of mail is proved. Scenes test them, along with races, stale screens, lost replies and crashes. In src/random_days.tests, three orchestras and a librarian try every change to loans, marks and questions for some weeks, and each refusal, proposal, report, packing slip, warning, reminder and mail about a question or a keep date has to be what the plain model in src/shelves.tests says.
 
 ## Stet's parts
-The page uses the starter's look, data_table, combobox, dialog, menus, toasts, tooltips and icons. The desk's trays, a loan's choice of sets and a keeper's questions aren't data tables, since each is a short list of decisions in an order that mustn't be changed. The desk doesn't use tabs, so that nothing overdue is out of sight. There's no part for charts, so the calendar is drawn by hand.
+The page uses the starter's look, data_table, combobox, dialog, menus, toasts, tooltips and icons. The desk's trays, a loan's choice of sets and a keeper's questions aren't data tables, since each is a short list of decisions in an order that mustn't be changed. A packing slip is a list of headings on paper, with no rows to sort. The desk doesn't use tabs, so that nothing overdue is out of sight. There's no part for charts, so the calendar is drawn by hand.
 
 ## Putting it online
 Stet's pages are experimental. Run `stet accept` after changing a saved type.
