@@ -19,29 +19,47 @@ Start reading at src/diary.stet, which is one set's marks and bookings, and src/
 
 ## What's proved, and what's only tested
 
+The proofs are about what the server saves and answers, in calls that succeed on this build. These gaps are common to the rules below:
+- **The screens, the wording of mail and its delivery are only tested.** So is working out the day in Prague.
+- **The reasons and advice that come with "not free" are only tested,** and some are wrong (see REVIEWS.md). What's proved is whether a set is free.
+- **The proofs trust the records.** A librarian can record even protected marks as lost, as entered by mistake, or as not there when the set came back. That ends their protection.
+- **Nothing checks what a librarian types.** A note, a reply, a work's details, or a set's label or contents could name another orchestra.
+- **Four rules are checked on every change, and aren't proved.** The loans that people see have the same dates and keep dates as their sets' bookings. Only a librarian sets someone else's name. People are only linked by someone above them. An orchestra makes at most 200 requests a day.
+
+### Lending
 | Rule | Proved | Only tested |
 |-|-|-|
-| A set isn't lent to another orchestra while its marks are protected | No mutation sends a set to another orchestra while the marks that it's recorded as carrying are protected. No booking falls on a day when another's marks are to be kept. A booking's keep date protects its marks once it's sent | Working out the day in Prague |
-| A set isn't with two orchestras at once | No mutation sends a set that hasn't come back. No two of its bookings share a day | That the loans which people see match those bookings, which is also checked on every change |
-| Nobody is booked in between an orchestra's marks and its next loan | For every mutation, whether the marks are in the set or are to be made in an earlier loan. Marks are only recorded as cleaned if they aren't protected and no loan is waiting for them | |
-| A set doesn't go early over a request for its marks | No mutation sends a set that erases an orchestra's marks while it has a request waiting for that work, whose last day is today or later and is before the loan's first day. A parcel gives a reason whenever that stops a set, and no other set that its diary lets go is held back | That the reason names the orchestra and its request |
-| Erased marks aren't shown as available | A set that's sent is recorded as carrying its borrower's marks, and no others. An orchestra's report lists just the sets that are recorded as having its marks, with their keep dates, and a set is only offered as theirs if no other orchestra is booked first. Marks that go leave a record | The catalog, an orchestra's outlook, and what that record says |
-| The librarian sees whose marks a loan would erase | Each free choice has the marks that the set will carry on the loan's first day if every earlier booking goes ahead, with their orchestra's name and keep date. A set is only booked if that's what the librarian saw. Sending one loan doesn't change what a later one is to find. A parcel names any other orchestra's marks that are in the set now, and a set is only sent if the librarian saw them | That their orchestra is said to be asking too, and that a booking stops counting once it can't be sent |
-| The order of proposals | Every set of the work that's in stock is listed: own, clean, and then by when their protection ended, with those that aren't free last. A set that the loan doesn't have yet is offered just when it's free, and if any is free for a request, the best is proposed. No mutation backdates the end of a protection | Ties, the offer of a set that the loan already has, and getting the proposal onto the desk |
-| An orchestra is warned when a loan is due to erase its marks | A diary finds just the marks that its bookings will erase, and sending erases no others | That each change mails the new ones, and that mail and screens say that the set may go sooner |
-| A keep date isn't cut short unannounced | Whenever a diary or a loan is saved with a keep date shortened or removed, its orchestra is sent a notice that gives the old date. That leaves out a protection that had ended, an orchestra's own change to a request, and a loan that's sent, whose date passes to its marks. Outside src/state.stet there's no other way to change either, apart from releasing a lapsed booking and booking a request on a yes, which leave a loan's dates alone | The rest of what the notice says, that each of the orchestra's people gets one, and that nothing else sends one. That a booking's keep date is its loan's, which is also checked on every change |
-| Marks that are let go are lost only to that loan | No other loan, apart from their orchestra's own, is booked to start on or before the old keep date, and no mutation sends the set to one until that has passed. They aren't recorded as cleaned. Their keep date changes only when their orchestra's own loan is sent, or when the booking goes. Then the old date is back, unless they have a later one, and their orchestra is sent a notice that gives it. That leaves out marks that a librarian records as lost or as not there | That they get no reminder, and what their orchestra is shown |
-| Only the keeper's yes lets marks go | For every mutation, and only while its question is open. A yes shortens the keep date to the eve of the loan unless it's earlier, books that request and ends the question, and changes no other loan, set or question. Only librarians ask, only the keeper says no, and a no is never undone | The mail about the booking, and that a question ends, with mail, when its request changes or its marks go |
-| Which sets can be asked about | A waiting request's list has just the sets that would be free but for the keep date of their marks, with the soonest date first. It's empty if a set is free, the first day has passed or the request has an open question. It leaves out a set that has an open question, a no for this request, or marks that are let go already. Only a listed set is asked about, and asking changes no loan or diary | Ties, the mail that asks, and what the desk and each orchestra are shown |
-| A packing slip is true, and names no other orchestra | A loan has one just while it's out, or while its diary lets it go today and no request holds it back. The server takes its words only from the records of the borrower, the work and the set, and its due date from the loan. It gives the keep date that the marks have once they're sent, unless there's none or it has passed. Until the set is out, it says truly whether the parts are clean, have the borrower's marks or have another's, and when those were made | That only librarians open it, that opening it changes nothing, its wording, and that it fits A4. That test measures its height in Chromium, and doesn't print it |
-| Orchestras can't see who else has rented or marked a set | Only seven listed functions can open a private row, apart from the indexes of loans, which name no work or set. The one for loans and orchestras opens only the caller's own, unless they're a librarian. The one for a set gives an orchestra the same marks, offers and refusals if any two others change places, and the same day by which a set may be freed. The questions that it shows are the keeper's own, and hold nothing of a request but its first day | That whole replies and mail give nothing away, and that the function which books a request on a yes gives none of it to the keeper. Tests compare them in two worlds, through a season in which two other orchestras change places, and through a question from either side |
-| Only an orchestra shortens its marks' protection | For every mutation, while the marks are recorded as being in the set. That leaves out a booking's keep date, and marks that a librarian records as lost or as not there | |
-| Orchestras can't lend sets, or change the records or another's loans | For every mutation, except that a keeper's yes books the request that it was asked about, and that a borrower who cancels gives back a keep date that was shortened for it. A job can't either, except to release a booking whose last day has passed, which gives such a date back too | That such a booking is released |
-| What's allowed is accepted | A diary accepts a booking, new dates, a keep date, a yes or a sending whenever the rules allow it | That the mutations and queries around it don't refuse |
+| A set isn't lent to another orchestra while its marks are protected | It's never sent to another orchestra then, or booked for a day on which another's marks are to be kept | That Send saves the marks' new keep date. That this date covers the booking's is proved |
+| A set isn't with two orchestras at once | It's never sent before it has come back, and no two of its bookings share a day | |
+| Nobody is booked in between an orchestra's marks and its next loan | No change does that, even for marks that it has yet to make. Marks are only recorded as cleaned if they aren't protected and no such loan is waiting | |
+| A set doesn't go early over a request for its marks | It's never sent early if that would erase the marks of an orchestra that has a request waiting for the work, ending in the days between. The librarian is then given a reason, and this rule holds no other set back. Moving the loan's first day gets round this rule | That the reason names the orchestra and its request |
+| The librarian sees whose marks a loan would erase | Each free set is listed with the marks that it will have on the loan's first day, if earlier bookings go ahead, and whose they are. A librarian's booking or sending is refused unless those are the marks that they saw. There's no such check on a change of dates, or on a booking that a yes makes | The warning that their orchestra is asking for the work too, and that a booking stops counting once it can't be sent |
+| Own marks are proposed first, then a clean set, then the longest unprotected | Every set in stock is listed in that order, and if any is free for a request, the best is proposed. The end of a protection is never backdated. Marks that are let go are ranked by their shortened date, even for another loan, which is a bug (see REVIEWS.md) | Ties, the offer of a set that the loan already has, and getting the proposal onto the desk |
+| What's allowed is accepted | The rules for one set accept every booking, change of dates, keep date, yes and sending that they should | That the rest of the server doesn't refuse one |
 
-The proofs cover calls that return, and the changes that this build makes. Three rules are checked on every change, and aren't proved: only a librarian sets someone else's name, people are only linked by someone above them, and an orchestra makes at most 200 requests a day. Nothing checks what a librarian types in a note, a reply, or a set's label or contents, though those forms warn them. Nor does anything check what the timing of a reply gives away.
+### Marks
+| Rule | Proved | Only tested |
+|-|-|-|
+| Erased marks aren't shown as available | A set that's sent has its borrower's marks on record, and no others. An orchestra's list of its marks has just the sets that carry them, with their keep dates. A set is only offered as its own if nobody else will have had it since. Marks that go leave a record | The catalog's "Your marks", what an orchestra is told that it would get, and what the record says |
+| An orchestra is warned when a loan is due to erase its marks | The server finds just the marks that a set's bookings will erase, and sending erases no others | That each change mails the new warnings, and that they say that the set may go sooner |
+| Only an orchestra shortens its marks' protection | Nobody else can, once the marks are in the set. A librarian can shorten a booking's keep date | |
+| A keep date isn't cut short unannounced | If one is shortened or removed, a notice with the old date goes to its orchestra. That leaves out a protection that had ended, and an orchestra's own change to a request | That each of its people gets the notice, and that nothing else sends one |
 
-Nothing about the page or the delivery of mail is proved. Scenes test them, along with races, stale screens, lost replies and crashes. In src/random_days.tests, three orchestras and a librarian try every change to loans, marks and questions for some weeks, and each refusal, proposal, report, packing slip, warning, reminder and mail about a question or a keep date has to be what the plain model in src/shelves.tests says.
+### Letting marks go
+| Rule | Proved | Only tested |
+|-|-|-|
+| A librarian only asks about a set that a yes would free | The list has just the sets that would be free but for the keep date of their marks, with the soonest first. It leaves out a set with an open question, a no for this request, or marks that are let go already. It's empty if a set is free, the first day has passed or the request has an open question. Asking changes no loan or marks | Ties, and who is mailed and shown the question |
+| Only an orchestra's own yes lets its marks go | Only librarians ask, and only that orchestra answers, while the question is open. A no is never undone. A yes ends the protection by the eve of the loan, books that request and ends the question. It changes no other loan, set or question | That a question ends when its request changes or its marks go |
+| Marks that are let go are lost only to that loan | While they're in the set and the old keep date hasn't passed, it goes only to that loan or to their own orchestra. They aren't recorded as cleaned. If the loan falls through, the old date comes back unless they have a later one, and a notice goes to their orchestra | That they get no reminder |
+
+### Who sees and changes what
+| Rule | Proved | Only tested |
+|-|-|-|
+| Orchestras can't see who else has rented or marked a set | Only seven functions, listed in src/main.stet, can open a private record. The one for loans and orchestras opens only the caller's own, unless they're a librarian. The marks, offers and refusals that an orchestra gets for a set would be the same if any two others changed places. They do include dates. A question tells it nothing of the request but its first day | That whole replies and mail give nothing away, including the reply to a yes. Nothing checks what a reply's timing gives away |
+| Orchestras can't lend sets, or change the records or another's loans | There are just two exceptions. A yes books the request that it was asked about, and canceling that loan gives the old keep date back. The server's own jobs can only release a booking whose last day has passed, which does that too | That such a booking is released |
+| A packing slip matches the records | A loan has one just while its set is out or could be sent today. Its names, details and due date are those of the borrower, the work, the set and the loan. It gives the keep date that the marks have once they're sent, unless there's none or it has passed. Until the set is sent, it says whether the marks on record are the borrower's, another's or none, and when they were made | That only librarians open it, that opening it changes nothing, and that it fits A4. That test measures its height in Chromium, and doesn't print it |
+
+The tests run the real page against the real server, with races, stale screens, lost replies and crashes. In src/random_days.tests, three orchestras and a librarian try every change to loans, marks and questions for some weeks. Each refusal, proposal, report, packing slip, warning, reminder and mail about a question or a keep date has to be what the plain model in src/shelves.tests says.
 
 ## Stet's parts
 The page uses the starter's look, data_table, combobox, dialog, menus, toasts, tooltips and icons. The desk's trays, a loan's choice of sets and a keeper's questions aren't data tables, since each is a short list of decisions in an order that mustn't be changed. A packing slip is a list of headings on paper, with no rows to sort. The desk doesn't use tabs, so that nothing overdue is out of sight. There's no part for charts, so the calendar is drawn by hand.
