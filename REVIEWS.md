@@ -63,3 +63,68 @@ hurt someone.
    Zlín the same day, and Brno was only told afterwards. Should that take a head librarian?
 7. **The calendar doesn't show the days that rule 6 holds.** A has Brno's unprotected marks, and is
    booked for Brno in December. It looks free until then, but no other orchestra can have it.
+
+## 9 January 2027, a second review, at cd42934
+The code hasn't changed since the review above, so its three bugs are still open. I read it all, and
+then tried what that review didn't: a mail relay that fails, saved data, accounts that change, and the
+same thing entered twice. I used a built server with Chromium and a relay on this machine, and two
+scenes. That found two bugs, both in mail. I saw no new fault in which set is lent, or when.
+
+These went well: opening data that deab42f saved, and then a question, a yes and a slip; a log cut
+short, and a second server on the same folder, which both refuse to start; one full mailbox among good
+ones; unlinking or disabling someone whose page is open; two orchestras sharing a browser; a double
+click on Book or on No; a two-digit year; an orchestra's name that's typed but not picked; and searching
+the loans. An overview with 300 open loans still showed a new question at once. With 15,000 works and
+30,000 closed loans, the catalog, the loans and an orchestra's marks each opened in under a second.
+
+### Bugs, worst first
+Ann works for Brno, and the work has one set, A.
+
+**1. After a short mail outage, an orchestra's newest mail promises a keep date that's been removed.**
+- Input: A is clean, and Ann requests 1–10 June 2027 with a keep date of 1 March 2028. The relay goes
+  down, and the librarian books A. Ninety seconds later the relay is back, and the librarian removes the
+  keep date.
+- Right: The last that Ann reads is that there's no keep date, or she can tell which mail is out of
+  date. Rule 10 in NOTES.md is there so that she doesn't count on a protection that she's lost.
+- Seen: She gets "The library has removed your keep date" at once. Half a minute later she gets "We've
+  booked set A of Asrael for you, for 1–10 Jun 2027. Your marks are to be kept until 1 Mar 2028." That
+  one has the later Date header too, so it reads as if the date had been put back.
+- Also: The relay defers the booking's mail once, with 451, and the librarian cancels a minute later.
+  Ann gets "We've canceled your loan", and four minutes after that, "We've booked set A".
+
+**2. With a wrong relay, a warning that marks will be erased can be dropped at the first try.**
+- Input: SMTP names a relay that won't send for this server, and answers each recipient with "550 relay
+  not permitted". A has Brno's unprotected marks, and is booked for Zlín. Four seconds later the server
+  is restarted, with a relay that takes mail.
+- Right: Ann gets her warning, and Zlín the mail about its booking. README.md says that notices wait if
+  a mail setting is wrong, and are given up after three days.
+- Seen: The log says "gave up … after 1 tries" of both, and neither had come eight minutes later. No
+  screen tells the librarian. If the relay's words are "554 5.7.1 Relay access denied", both do arrive.
+
+### For the owner to decide
+I tried each of these. None breaks a written rule, but each could hurt someone.
+1. **The desk and the mail name a work by its title alone.** Brno has protected marks in set A of
+   Beethoven's Symphony No. 5, and unprotected ones in set A of Mahler's. For a loan of the Mahler, the
+   desk says "Symphony No. 5", "Set A" and "rub out the marks of Brno Philharmonic", which fits either
+   box. Brno is then mailed that it has no marks "in set A of Symphony No. 5". Should both give the
+   composer, as the loan's page does?
+2. **A yes gives marks up even once there's no need.** While Brno was being asked about A, the librarian
+   recorded set B, with Zlín's own marks. The desk proposed B, but the question stayed open. Ann's yes
+   booked A, so Brno is to lose its marks and Zlín won't get its own. Should a free set end the question?
+3. **An orchestra with two loans can be given two clean sets.** Brno was booked on clean set B for
+   September, and then requested April. The desk proposed clean set A, so its April marks won't be in
+   the September parcel. The desk says nothing of that. Should the set that it's already booked on win?
+4. **Marks can be cleaned out while their orchestra is requesting them.** Brno's request said that it
+   would get its own set. Recording those unprotected marks as cleaned was accepted, and that dialog
+   doesn't mention a request, as booking and sending do. Should it?
+5. **An invitation that's never accepted still gets the orchestra's mail.** A mistyped address was
+   warned about Brno's marks 20 days later, when its link had expired. Should mail wait for acceptance?
+6. **An orchestra with nobody in the portal can be asked.** No mail went out, and the desk said "Asked
+   Linz Opera about set A. Open until 23 Jan 2027." Zlín waits for an answer that can't come. Should the
+   desk say that there's nobody to ask?
+7. **A request that's made twice looks like two loans.** Once the first had the clean set, the desk
+   proposed erasing Brno's marks for the second, with the same orchestra, work and days. Should it point
+   that out? A work can be entered twice too, and can't be removed or merged.
+8. **Someone who becomes a librarian goes on getting their orchestra's mail.** Ann was mailed a question
+   that a librarian can't answer, and the link in mail about marks opens an error for her. People no longer
+   shows her orchestra, or offers to unlink her. Should a new role end the link?
