@@ -1,0 +1,107 @@
+// Two works can share a title, so whatever names one gives its composer too.
+import calls { Seen }
+import test_tabs { BrowserTab, css }
+import server/scenarios { Checkpoint, checkpoint, wait }
+import ./answers { answer_call }
+import ./asking { ask_about, cancel_loan, inquiry }
+import ./catalog { WorkDetails, add_work }
+import ./fixture { Library, open_library }
+import ./lending { book_set }
+import ./main { play }
+import ./requests { request, status }
+import ./marks
+
+with scenarios
+
+// The subject and text of each mail that they've been sent.
+fn letters_to(name: Str, since: Checkpoint) -> List<(Text, Text)> {
+  wait(1m)
+  since.outgoing_calls("MAIL {name}@example.com").map(it => (Text(it.header("subject")), it.body))
+}
+
+fn check_row_says_mahler(tabs: [BrowserTab]) {
+  for tab in tabs {
+    tab.reload()
+    [row] = tab.texts(css(".tray > li")) else panic("not one row")
+    expect row.contains("Symphony No. 5") and row.contains("Mahler")
+  }
+}
+
+test "the desk, Send's confirmation and the mail tell two works of one title apart" with test_tabs {
+  play(() => {
+    library = open_library()
+    (librarian, title) = (library.librarian, "Symphony No. 5")
+    details = WorkDetails { composer: "Mahler", title, edition: "Peters 2002" }
+    mahler = Library { ..library, work: librarian.send(Server.catalog.add(details)) }
+    beethoven = Library { ..library, work: add_work(librarian, "Beethoven", title) }
+    _ = beethoven.marked_set("A", library.brno, keep: "12-31")
+    _ = mahler.marked_set("A", library.brno)
+    (_, since) = (request(mahler, library.bo, "03-08", "03-20"), checkpoint())
+
+    (desk, overview) = (librarian.open_tab("/"), library.bo.open_tab("/"))
+    check_row_says_mahler([desk, overview])
+    desk.click("Book set A")
+    check_row_says_mahler([desk, overview])
+    desk.click("Send")
+    expect desk.has_text(css("dialog"), "Send Symphony No. 5 (Mahler) to Zlín Sinfonia?")
+    expect desk.has_text(css("dialog"), "The edition is Peters 2002.")
+    desk.click("Erase and send")
+    check_row_says_mahler([desk, overview])
+
+    letters = letters_to("ann", since) + letters_to("bo", since)
+    expect letters.size == 4
+    for (subject, text) in letters {
+      expect subject.contains("Mahler") and text.contains("Mahler")
+      expect not subject.contains("Beethoven") and not text.contains("Beethoven")
+    }
+
+    expect library.ann.send(Server.marks.report()).surviving.map(it => it.name.composer)
+      == ["Beethoven"]
+  })
+}
+
+test "Send's confirmation says nothing of an edition that's blank" with test_tabs {
+  play(() => {
+    library = open_library()
+    details = WorkDetails { composer: "Suk", title: "Ripening", edition: each("", " ") }
+    ripening = Library { ..library, work: library.librarian.send(Server.catalog.add(details)) }
+    book_set(ripening, request(ripening, library.bo, "03-01", "03-20"), ripening.clean_set("A"))
+    desk = library.librarian.open_tab("/")
+    desk.click("Send")
+    expect desk.has_text(css("dialog"), "Nobody's marks are erased.")
+    expect not desk.has_text(css("dialog"), "edition")
+  })
+}
+
+test "each kind of mail gives the composer and the title, in its subject and its text" {
+  play(() => {
+    (library, since) = (open_library(), checkpoint())
+    (librarian, set) = (library.librarian, library.marked_set("A", library.brno, keep: "03-20"))
+    id = request(library, library.bo, "03-02", "03-02")
+    ask_about(library, id, set)
+    librarian.send(Server.asking.withdraw(set, inquiry(library, id).asked[0].id))
+    ask_about(library, id, set)
+    library.ann.send(answer_call(library, true))
+    wait(48h)
+    librarian.send(Server.lending.decline(Seen.of(status(librarian, id)), ""))
+    cancel_loan(librarian, request(library, library.bo, "06-01", "06-10"))
+
+    letters = letters_to("ann", since) + letters_to("bo", since)
+    for kind in [
+      "Would you let them go",
+      "That question has ended",
+      "has shortened the keep date",
+      "is 20 Mar 2027 again",
+      "are protected until",
+      "We didn't send you",
+      "we can't lend you",
+      "We've canceled",
+    ] {
+      expect letters.any(((_, text)) => text.contains(kind))
+    }
+
+    for (subject, text) in letters {
+      expect ["Suk", "Asrael"].all(word => subject.contains(word) and text.contains(word))
+    }
+  })
+}
