@@ -5,6 +5,7 @@ import server/scenarios { Checkpoint, checkpoint, wait }
 import ./answers { answer_call }
 import ./asking { ask_about, cancel_loan, inquiry }
 import ./catalog { WorkDetails, add_work }
+import ./dispatch { send_loan }
 import ./fixture { Library, open_library }
 import ./lending { book_set }
 import ./main { play }
@@ -102,6 +103,63 @@ test "each kind of mail gives the composer and the title, in its subject and its
 
     for (subject, text) in letters {
       expect ["Suk", "Asrael"].all(word => subject.contains(word) and text.contains(word))
+    }
+  })
+}
+
+// ## Every screen and dialog
+
+// The composer has to be on the title's own line, or on one next to it.
+fn check_names_composer(lines: [Text]) {
+  for at, line in lines {
+    if line.contains("Asrael") {
+      expect lines[max(at - 1, 0)..min(at + 2, lines.size)].join(" ").contains("Suk")
+    }
+  }
+}
+
+// These buttons change the records at once, and open no dialog.
+const acts_at_once: [Str] = ["Ask about", "Book set", "Move to set", "No, keep them", "Withdraw"]
+
+fn check_screen(tab: BrowserTab, address: Str) {
+  tab.visit(address)
+  check_names_composer([tab.title()])
+  check_names_composer(tab.screen().lines().map(line => Text(line)))
+  expect tab.count(css("[aria-label*=Asrael]:not([aria-label*=Suk])")) == 0
+
+  for label in tab.texts(css("main button:not([disabled])")) {
+    button = css("main button", text: label)
+    if label == "" or acts_at_once.any(it => label.starts_with(it)) { continue }
+
+    tab.click(button)
+    check_names_composer(tab.texts(css("dialog")))
+    tab.visit(address)
+  }
+}
+
+test "no screen, window title, label or dialog names a work without its composer" with test_tabs {
+  set_time_limit(3m)
+  play(() => {
+    library = open_library()
+    (kept, lost) =
+      (library.marked_set("A", library.brno, keep: "12-31"), library.marked_set("B", library.brno))
+    out = request(library, library.bo, "03-01", "03-10", keep: "12-31")
+    book_set(library, out, lost)
+    send_loan(library, out)
+    booked = request(library, library.bo, "06-01", "06-10", keep: "12-31")
+    book_set(library, booked, library.clean_set("C"))
+    waiting = request(library, library.bo, "03-05", "06-05")
+    ask_about(library, waiting, kept)
+
+    shared: List<Text> = ["/", "/loans", "/catalog", "/works/{library.work}"]
+    of_loans = [waiting, booked, out].map(id => "/loans/{id}")
+    for (who, addresses) in [
+      (library.librarian, shared + of_loans + ["/loans/{out}/slip", "/orchestras/{library.brno}"]),
+      (library.ann, shared + ["/marks"]),
+      (library.bo, shared + of_loans),
+    ] {
+      tab = who.open_tab("/")
+      for address in addresses { check_screen(tab, address) }
     }
   })
 }

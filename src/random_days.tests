@@ -593,6 +593,10 @@ fn World.survival(self, set: Str) -> Survival {
 fn World.check_mail(self, customer: Customer) {
   letters = @opening.outgoing_calls("MAIL {customer.person}@example.com")
   mail = letters.map(letter => Text(letter.body.lines()[0]))
+  for line in mail + letters.map(letter => letter.header("subject")) {
+    expect line.contains("Asrael") and line.contains("Suk")
+  }
+
   due = @warnings.filter(it => it.orchestra == customer.id).map(it => warning(it.label, it.day))
   expect mail.filter(line => line.contains("another orchestra")).sorted() == due.sorted()
   ending = @reminders.filter(it => it.due.orchestra == customer.id).map(it => it.text)
