@@ -1,10 +1,7 @@
 # Notes
 
 ## Open questions
-1. The ticket has a packing slip say whose marks the parts had. But the slip goes to the borrower, and
-   rule 4 says that it can't see who else has marked a set. So for marks that aren't its own, the slip
-   says "another orchestra's", with their month, and gives no name. Is that right? And should the
-   month go too, since someone who knows who played the work then could guess?
+None.
 
 ## Rules that always hold
 1. A set is never lent to another orchestra while its marks are protected.
@@ -99,6 +96,8 @@ Who may see and do what:
 - A request or a booking without a keep date says "No keep date".
 - The desk sets apart the bookings that start more than 30 days off, and doesn't count them as "To
   send".
+- Every screen and dialog that names a work gives its composer too, and so do the subject and the text
+  of every notice, as in "Asrael (Suk)". Send's confirmation also gives the edition, unless it's blank.
 - No two orchestras have the same name, and no two sets of a work have the same label.
 
 ### Asking for marks to be let go
@@ -144,5 +143,6 @@ Who may see and do what:
 - It gives the keep date that the orchestra's marks have once the set is sent. If there's none, or it
   has passed, it says that they aren't protected. For marks that are let go, that's the shortened date.
 - Until the set is sent, it says that the parts are clean, that they have the orchestra's own marks,
-  left in, or that they had another orchestra's, rubbed out. It gives the month of any marks.
+  left in, or that they had another orchestra's, rubbed out. It gives the month of any marks, and never
+  another orchestra's name.
 - A slip that's left open follows any change to the records.

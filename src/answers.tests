@@ -51,10 +51,11 @@ test "a yes shortens the keep date and books the set, and both orchestras get th
     start([])
     library.ann.send(answer_call(library, true))
     expect keep_date(library, a) == on("05-31") and status(library.bo, june).set == a
-    expect mail_to("bo", since) == ["We've booked set A of Asrael for you, for 1–10 Jun 2027."]
+    expect mail_to("bo", since)
+      == ["We've booked set A of Asrael (Suk) for you, for 1–10 Jun 2027."]
     expect brno_mail(since) == [
       warning("A", on("06-01")),
-      "ann@example.com has shortened the keep date of your marks in set A of Asrael. It was 1 Mar 2028, and is now 31 May 2027. Any other keep date of yours still stands.",
+      "ann@example.com has shortened the keep date of your marks in set A of Asrael (Suk). It was 1 Mar 2028, and is now 31 May 2027. Any other keep date of yours still stands.",
     ]
     expect bara.send(no) fails e and e.message == not_open
 
@@ -200,7 +201,7 @@ pub fn agreed() -> Impasse {
 }
 
 pub fn date_returned(label: Str, day: Date) -> Text {
-  "The loan that you let your marks go for no longer needs set {label} of Asrael, so their keep date is {dates.day(day)} again."
+  "The loan that you let your marks go for no longer needs set {label} of Asrael (Suk), so their keep date is {dates.day(day)} again."
 }
 
 const date_is_back = date_returned("A", next_year("03-01"))
@@ -378,7 +379,7 @@ test "the keeper answers on its overview, and neither orchestra is sent the othe
     expect keeper.texts(css(".forecast")) == [
       "Kept until 31 May 2027. Let go for one loan, so the keep date can't be changed. If that loan falls through, it goes back to 1 Mar 2028. The set is booked for another orchestra from 1 Jun 2027, and the marks will be erased when it's sent. The set may be sent sooner, unless the marks are protected.",
     ]
-    expect not keeper.is_visible("Keep date for Asrael, set A")
+    expect not keeper.is_visible("Keep date for Asrael (Suk), set A")
     expect becomes_true(
       15s,
       () => borrower.is_visible("Booked") and not borrower.is_visible(trying),

@@ -96,7 +96,7 @@ test "the keeper's people are mailed the question, which holds no set and change
     (before, since) = (library.set(a), from_now())
     ask_about(library, june, a)
     expect brno_mail(since) == [
-      "Another orchestra needs set A of Asrael from 1 Jun 2027, when your marks in it are protected. Would you let them go for that one loan? Please answer by 15 Mar 2027. If you don't, nothing changes.",
+      "Another orchestra needs set A of Asrael (Suk) from 1 Jun 2027, when your marks in it are protected. Would you let them go for that one loan? Please answer by 15 Mar 2027. If you don't, nothing changes.",
     ]
     expect since.outgoing_calls("MAIL ann@example.com")[0].body.lines()[2] == "https://app.example/"
     expect mail_to("bo", since).is_empty() and library.set(a) == before
@@ -164,7 +164,7 @@ test "a request can be asked for through its first day, which is then the last d
 
 // ## The end of a question
 
-pub const has_ended = "We asked whether you'd let your marks in set A of Asrael go. That question has ended, so there's no need to answer it."
+pub const has_ended = "We asked whether you'd let your marks in set A of Asrael (Suk) go. That question has ended, so there's no need to answer it."
 
 pub fn cancel_loan(who: TestClient, id: Str) {
   who.send(Server.requests.cancel(Seen.of(status(who, id))))

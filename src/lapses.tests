@@ -45,7 +45,7 @@ test "a booking lasts until midnight in Prague, and is then a request that can b
     wait(5m)
     expect status(library.bo, id).stage is :requested and library.set(set).bookings.is_empty()
     expect mail_to("bo", since) == [
-      "We didn't send you set A of Asrael for 1 Mar 2027, so that loan no longer holds the set or keeps any marks in it. If you still need the work, change the dates of your request.",
+      "We didn't send you set A of Asrael (Suk) for 1 Mar 2027, so that loan no longer holds the set or keeps any marks in it. If you still need the work, change the dates of your request.",
     ]
 
     redate(library.bo, id, "03-02", "03-09")

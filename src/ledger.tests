@@ -62,26 +62,26 @@ test "an orchestra is told when the library shortens or removes a loan's keep da
     (id, is_booked) = (request_march(library), each(true, false))
     if is_booked { book_set(library, id, library.clean_set("A")) }
     (loan, ordinary) = if is_booked {
-      ("your booking of set A of Asrael", "We've booked set A of Asrael for you,")
+      ("your booking of set A of Asrael (Suk)", "We've booked set A of Asrael (Suk) for you,")
     } else {
-      ("your request for Asrael", "Your request for Asrael is now")
+      ("your request for Asrael (Suk)", "Your request for Asrael (Suk) is now")
     }
 
     expect change_loan(library.librarian, id, in_march("2027-09-01")) == [
       (
-        "The library has shortened your keep date for Asrael, from 1 Mar 2028 to 1 Sep 2027",
+        "The library has shortened your keep date for Asrael (Suk), from 1 Mar 2028 to 1 Sep 2027",
         "The library has shortened the keep date of {loan}, for 10–15 Mar 2027. It was 1 Mar 2028, and is now 1 Sep 2027. Any other keep date of yours still stands.",
       ),
     ]
     expect change_loan(library.librarian, id, in_march(none)) == [
       (
-        "The library has removed your keep date for Asrael, which was 1 Sep 2027",
+        "The library has removed your keep date for Asrael (Suk), which was 1 Sep 2027",
         "The library has removed the keep date of {loan}, for 10–15 Mar 2027. It was 1 Sep 2027, and now there's none. Any other keep date of yours still stands.",
       ),
     ]
     expect change_loan(library.librarian, id, in_march("2028-06-01")) == [
       (
-        "Your loan of Asrael",
+        "Your loan of Asrael (Suk)",
         "{ordinary} for 10–15 Mar 2027. Your marks are to be kept until 1 Jun 2028.",
       ),
     ]
@@ -130,14 +130,14 @@ test "all of an orchestra's people hear who has shortened or given up its protec
     expect change_marks(library.ann, set, "2028-03-01", "2028-06-01").is_empty()
     expect change_marks(library.ann, set, "2028-06-01", "2027-05-01") == [
       (
-        "ann@example.com has shortened your keep date for Asrael, from 1 Jun 2028 to 1 May 2027",
-        "ann@example.com has shortened the keep date of your marks in set A of Asrael. It was 1 Jun 2028, and is now 1 May 2027. Any other keep date of yours still stands.",
+        "ann@example.com has shortened your keep date for Asrael (Suk), from 1 Jun 2028 to 1 May 2027",
+        "ann@example.com has shortened the keep date of your marks in set A of Asrael (Suk). It was 1 Jun 2028, and is now 1 May 2027. Any other keep date of yours still stands.",
       ),
     ]
     expect change_marks(bara, set, "2027-05-01", none) == [
       (
-        "bara@example.com has given up your keep date for Asrael, which was 1 May 2027",
-        "bara@example.com has given up the keep date of your marks in set A of Asrael. It was 1 May 2027, and now there's none. Any other keep date of yours still stands.",
+        "bara@example.com has given up your keep date for Asrael (Suk), which was 1 May 2027",
+        "bara@example.com has given up the keep date of your marks in set A of Asrael (Suk). It was 1 May 2027, and now there's none. Any other keep date of yours still stands.",
       ),
     ]
   })
@@ -153,8 +153,8 @@ test "they hear who has given up a booking's keep date, but not of a change to t
     book_set(library, id, library.clean_set("A"))
     expect change_loan(library.ann, id, in_march(none)) == [
       (
-        "ann@example.com has given up your keep date for Asrael, which was 1 Dec 2027",
-        "ann@example.com has given up the keep date of your booking of set A of Asrael, for 10–15 Mar 2027. It was 1 Dec 2027, and now there's none. Any other keep date of yours still stands.",
+        "ann@example.com has given up your keep date for Asrael (Suk), which was 1 Dec 2027",
+        "ann@example.com has given up the keep date of your booking of set A of Asrael (Suk), for 10–15 Mar 2027. It was 1 Dec 2027, and now there's none. Any other keep date of yours still stands.",
       ),
     ]
     expect change_loan(library.ann, id, in_march("2027-06-01")).is_empty()

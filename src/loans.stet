@@ -29,6 +29,7 @@ pub data ShownLoan {
   work: Text,
   composer: Text,
   title: Text,
+  edition: Text,
   set_label: Text?,
   note: Text,
   reply: Text,
@@ -50,6 +51,7 @@ pub fn shown(db: State, viewer: Viewer, id: Str, today: Date) -> ShownLoan {
     work: loan.work,
     composer: work.composer,
     title: work.title,
+    edition: work.edition,
     set_label: loan.set.map(set => Text(access.set(db, viewer, set).label)),
     note: loan.note,
     reply: loan.reply,

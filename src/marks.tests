@@ -99,7 +99,7 @@ test "wherever an orchestra reads the day of an erasure, it reads that the set m
     (id, since) = (request(library, library.bo, "08-01", "08-10"), checkpoint())
     book_set(library, id, library.marked_set("A", library.brno))
     tab = library.ann.open_tab(each("/", "/marks", "/works/{library.work}"))
-    tab.click("Keep date for Asrael, set A")
+    tab.click("Keep date for Asrael (Suk), set A")
     told = mail_to("ann", since) + tab.texts(css(".forecast, dialog .alert"))
     expect told.size == 3
     for text in told {
@@ -132,7 +132,7 @@ test "an orchestra renews a protection that had ended" with test_tabs {
     library = open_library()
     _ = library.marked_set("A", library.brno, keep: "02-01")
     tab = library.ann.open_tab("/marks")
-    tab.click("Keep date for Asrael, set A")
+    tab.click("Keep date for Asrael (Suk), set A")
     tab.type("Keep until", "2028-06-30")
     tab.click("Save")
     expect badges(tab) == ["Protected"] and tab.is_visible("Kept until 30 Jun 2028.")
@@ -144,7 +144,7 @@ test "an orchestra gives up a protection, which ends at once" with test_tabs {
     library = open_library()
     _ = library.marked_set("A", library.brno, keep: "12-31")
     tab = library.ann.open_tab("/marks")
-    tab.click("Keep date for Asrael, set A")
+    tab.click("Keep date for Asrael (Suk), set A")
     tab.type("Keep until", "")
     tab.click("Save")
     expect badges(tab) == ["Not protected"] and tab.is_visible("Protection ended on 28 Feb 2027.")
@@ -159,7 +159,7 @@ test "marks that are erased while their keep date is being sent aren't brought b
       (library.marked_set("A", library.brno), request(library, library.bo, "04-01", "04-10"))
     book_set(library, id, set)
     tab = library.ann.open_tab("/marks")
-    tab.click("Keep date for Asrael, set A")
+    tab.click("Keep date for Asrael (Suk), set A")
     tab.type("Keep until", "2027-03-20")
     tab.set_network(:late_request(2s))
     tab.click("Save")

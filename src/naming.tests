@@ -118,6 +118,9 @@ fn check_names_composer(lines: [Text]) {
   }
 }
 
+// A table's headings only sort it.
+const buttons = "main button:not([disabled], th button)"
+
 // These buttons change the records at once, and open no dialog.
 const acts_at_once: [Str] = ["Ask about", "Book set", "Move to set", "No, keep them", "Withdraw"]
 
@@ -127,8 +130,8 @@ fn check_screen(tab: BrowserTab, address: Str) {
   check_names_composer(tab.screen().lines().map(line => Text(line)))
   expect tab.count(css("[aria-label*=Asrael]:not([aria-label*=Suk])")) == 0
 
-  for label in tab.texts(css("main button:not([disabled])")) {
-    button = css("main button", text: label)
+  for label in tab.texts(css(buttons)) {
+    button = css(buttons, text: label)
     if label == "" or acts_at_once.any(it => label.starts_with(it)) { continue }
 
     tab.click(button)

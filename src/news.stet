@@ -2,21 +2,24 @@
 import time { Date }
 import server/backend { Tx }
 import ../share/dates
-import ../share/wording { may_go_sooner }
+import ../share/wording { may_go_sooner, work_name }
 import ./notices { Notice }
 import ./questions { Question }
 import ./state { Cause, Loan, State }
 
-fn title_of(db: State, work_id: Str) -> Text { db.works.get(work_id)?.title else "" }
+fn name_of(db: State, work_id: Str) -> Text {
+  work = db.works.get(work_id) else return ""
+  work_name(work.title, work.composer)
+}
 
 fn set_name(db: State, set_id: Str) -> Text {
   set = db.sets.get(set_id) else return ""
-  "set {set.label} of {title_of(db, set.work)}"
+  "set {set.label} of {name_of(db, set.work)}"
 }
 
 // Says where a loan stands after a librarian has changed it.
 pub fn loan_changed(db: State, edit tx: Tx, id: Str, loan: Loan) {
-  (title, days) = (title_of(db, loan.work), dates.span(loan.terms.from, loan.terms.until))
+  (work, days) = (name_of(db, loan.work), dates.span(loan.terms.from, loan.terms.until))
   set = set_name(db, loan.set else "")
   keeping = if loan.terms.keep_until is some(day) {
     " Your marks are to be kept until {dates.day(day)}."
@@ -25,16 +28,16 @@ pub fn loan_changed(db: State, edit tx: Tx, id: Str, loan: Loan) {
   }
 
   text = match loan.stage {
-    :requested => "Your request for {title} is now for {days}.{keeping}"
+    :requested => "Your request for {work} is now for {days}.{keeping}"
     :booked => "We've booked {set} for you, for {days}.{keeping}"
     :out => "We've sent you {set}. It's due back on {dates.day(loan.terms.until)}."
     :returned => "We have {set} back. Thank you."
-    :declined => "We're sorry that we can't lend you {title} for {days}. {loan.reply}"
-    :canceled => "We've canceled your loan of {title} for {days}."
+    :declined => "We're sorry that we can't lend you {work} for {days}. {loan.reply}"
+    :canceled => "We've canceled your loan of {work} for {days}."
   }
 
   notices.tell(db, edit tx, loan.orchestra, Notice {
-    subject: "Your loan of {title}",
+    subject: "Your loan of {work}",
     text,
     loan: id,
   })
@@ -47,24 +50,24 @@ pub data Cut { old_day: Date, new_day: Date? }
 pub type Author = library | person(address: Text)
 
 pub fn loan_keep_cut(db: State, edit tx: Tx, id: Str, loan: Loan, cut: Cut, by: Author) {
-  (title, days) = (title_of(db, loan.work), dates.span(loan.terms.from, loan.terms.until))
+  (work, days) = (name_of(db, loan.work), dates.span(loan.terms.from, loan.terms.until))
   what = if loan.set is some(set) {
     "your booking of {set_name(db, set)}, for {days}"
   } else {
-    "your request for {title}, for {days}"
+    "your request for {work}, for {days}"
   }
 
-  notices.tell(db, edit tx, loan.orchestra, Notice { ..cut_notice(title, what, cut, by), loan: id })
+  notices.tell(db, edit tx, loan.orchestra, Notice { ..cut_notice(work, what, cut, by), loan: id })
 }
 
 pub fn marks_keep_cut(db: State, edit tx: Tx, orchestra: Str, set_id: Str, cut: Cut, by: Author) {
-  title = title_of(db, db.sets.get(set_id)?.work else "")
+  work = name_of(db, db.sets.get(set_id)?.work else "")
   what = "your marks in {set_name(db, set_id)}"
-  notices.tell(db, edit tx, orchestra, cut_notice(title, what, cut, by))
+  notices.tell(db, edit tx, orchestra, cut_notice(work, what, cut, by))
 }
 
 // Another keep date may still cover the marks, so this never says that they're unprotected.
-fn cut_notice(title: Str, what: Str, cut: Cut, by: Author) -> Notice {
+fn cut_notice(work: Str, what: Str, cut: Cut, by: Author) -> Notice {
   claim result.text.contains(dates.day(cut.old_day))
 
   (who, removed) = match by {
@@ -79,7 +82,7 @@ fn cut_notice(title: Str, what: Str, cut: Cut, by: Author) -> Notice {
   }
 
   Notice {
-    subject: "{who} has {done} your keep date for {title}, {in_short}",
+    subject: "{who} has {done} your keep date for {work}, {in_short}",
     text: "{who} has {done} the keep date of {what}. It was {was}, and {now}. Any other keep date of yours still stands.",
   }
 }
@@ -87,7 +90,7 @@ fn cut_notice(title: Str, what: Str, cut: Cut, by: Author) -> Notice {
 pub fn booking_lapsed(db: State, edit tx: Tx, id: Str, loan: Loan) {
   (set, days) = (set_name(db, loan.set else ""), dates.span(loan.terms.from, loan.terms.until))
   notices.tell(db, edit tx, loan.orchestra, Notice {
-    subject: "Your loan of {title_of(db, loan.work)}",
+    subject: "Your loan of {name_of(db, loan.work)}",
     text: "We didn't send you {set} for {days}, so that loan no longer holds the set or keeps any marks in it. If you still need the work, change the dates of your request.",
     loan: id,
   })

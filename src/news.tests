@@ -26,18 +26,18 @@ test "the borrower hears of each step, and the owner of the marks is warned and 
     wait(1m)
     send_loan(library, id)
     expect mail_to("bo", since) == [
-      "We've booked set A of Asrael for you, for 1–10 Apr 2027. Your marks are to be kept until 31 Dec 2027.",
-      "We've sent you set A of Asrael. It's due back on 10 Apr 2027.",
+      "We've booked set A of Asrael (Suk) for you, for 1–10 Apr 2027. Your marks are to be kept until 31 Dec 2027.",
+      "We've sent you set A of Asrael (Suk). It's due back on 10 Apr 2027.",
     ]
     expect mail_to("ann", since) == [
-      "We've booked set A of Asrael for another orchestra from 1 Apr 2027, when your marks won't be protected. They'll be erased when it's sent. The set may be sent sooner, unless the marks are protected.",
-      "There are no marks of yours in set A of Asrael any more. They weren't protected, and the set has been lent again.",
+      "We've booked set A of Asrael (Suk) for another orchestra from 1 Apr 2027, when your marks won't be protected. They'll be erased when it's sent. The set may be sent sooner, unless the marks are protected.",
+      "There are no marks of yours in set A of Asrael (Suk) any more. They weren't protected, and the set has been lent again.",
     ]
   })
 }
 
 pub fn warning(label: Str, day: Date) -> Text {
-  "We've booked set {label} of Asrael for another orchestra from {dates.day(day)}, when your marks won't be protected. They'll be erased when it's sent. The set may be sent sooner, unless the marks are protected."
+  "We've booked set {label} of Asrael (Suk) for another orchestra from {dates.day(day)}, when your marks won't be protected. They'll be erased when it's sent. The set may be sent sooner, unless the marks are protected."
 }
 
 test "an orchestra is warned about marks that it has yet to make, if a later loan was booked first" {
@@ -52,15 +52,17 @@ test "an orchestra is warned about marks that it has yet to make, if a later loa
     book_set(library, first, set)
 
     // One change's letters are sent side by side, so they come in either order.
-    expect mail_to("ann", since).sorted()
-      == [warning("A", on("06-01")), "We've booked set A of Asrael for you, for 1–10 Apr 2027."]
+    expect mail_to("ann", since).sorted() == [
+      warning("A", on("06-01")),
+      "We've booked set A of Asrael (Suk) for you, for 1–10 Apr 2027.",
+    ]
 
     send_loan(library, first)
     return_loan(library, first)
     send_loan(library, second)
     expect mail_to("ann", since).filter(line => line.contains("marks")) == [
       warning("A", on("06-01")),
-      "There are no marks of yours in set A of Asrael any more. They weren't protected, and the set has been lent again.",
+      "There are no marks of yours in set A of Asrael (Suk) any more. They weren't protected, and the set has been lent again.",
     ]
   })
 }
@@ -103,7 +105,7 @@ test "an orchestra is told when the library cancels, but not when it does so its
       who.send(Server.requests.cancel(Seen.of(status(who, id))))
     }
 
-    expect mail_to("ann", since) == ["We've canceled your loan of Asrael for 1–10 Apr 2027."]
+    expect mail_to("ann", since) == ["We've canceled your loan of Asrael (Suk) for 1–10 Apr 2027."]
   })
 }
 

@@ -10,11 +10,11 @@ import ./news { mail_to }
 import ./requests { request, status }
 
 pub fn reminder(label: Str, day: Date) -> Text {
-  "Your marks in set {label} of Asrael are protected until {dates.day(day)}. If you'll play it again, you can ask us to keep them longer."
+  "Your marks in set {label} of Asrael (Suk) are protected until {dates.day(day)}. If you'll play it again, you can ask us to keep them longer."
 }
 
 pub fn reminder_without_advice(label: Str, day: Date) -> Text {
-  "Your marks in set {label} of Asrael are protected until {dates.day(day)}."
+  "Your marks in set {label} of Asrael (Suk) are protected until {dates.day(day)}."
 }
 
 test "a reminder is due 30 days ahead, or as soon after that as it can be sent" {
@@ -33,7 +33,7 @@ test "an orchestra is reminded once, even if the server was down on the day" wit
     start([])
     wait(72h)
     expect mail_to("ann", since) == [
-      "Your marks in set A of Asrael are protected until 3 Apr 2027. If you'll play it again, you can ask us to keep them longer.",
+      "Your marks in set A of Asrael (Suk) are protected until 3 Apr 2027. If you'll play it again, you can ask us to keep them longer.",
     ]
     expect mail_to("bo", since).is_empty()
   })
@@ -78,7 +78,7 @@ test "a reminder only advises a later keep date if the set isn't booked for anot
     wait(24h * 16)
     expect mail_to("ann", since)
       == if is_booked {
-        ["Your marks in set A of Asrael are protected until 15 Apr 2027."]
+        ["Your marks in set A of Asrael (Suk) are protected until 15 Apr 2027."]
       } else {
         [reminder("A", on("04-15"))]
       }

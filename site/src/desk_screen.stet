@@ -69,11 +69,18 @@ pub view Tray(title: Str, empty: Str, is_empty: Bool, children: view()) {
   </section>
 }
 
-// A loan's title, with `who` and the dates under it.
-pub view LoanHeading(loan: ShownLoan, who: Str) {
+// A loan's work, with its dates under it.
+pub view LoanHeading(loan: ShownLoan, shows_orchestra: Bool) {
+  live days = dates.span(loan.status.dates.from, loan.status.dates.until)
+
   <div class="two-lines loan-heading">
     <a href="/loans/{loan.status.id}">{loan.title}</a>
-    <small>"{who} · {dates.span(loan.status.dates.from, loan.status.dates.until)}"</small>
+    if shows_orchestra {
+      <span>{loan.composer}</span>
+      <small>"{loan.orchestra_name} · {@days}"</small>
+    } else {
+      <small>"{loan.composer} · {@days}"</small>
+    }
   </div>
 }
 
@@ -81,7 +88,7 @@ view RequestRow(request: WaitingRequest) {
   live loan = request.loan
 
   <li>
-    <LoanHeading loan={@loan} who={@loan.orchestra_name}/>
+    <LoanHeading loan={@loan} shows_orchestra={true}/>
     <div class="request-notes">
       <EffectLine
         effect={request.proposal?.effect else :unavailable("No set can be had for these dates.")}
@@ -102,7 +109,7 @@ view RequestRow(request: WaitingRequest) {
 
 view BookedRow(booked: BookedLoan) {
   <li>
-    <LoanHeading loan={booked.loan} who={booked.loan.orchestra_name}/>
+    <LoanHeading loan={booked.loan} shows_orchestra={true}/>
     <div class="two-lines">
       <strong>"Set {booked.loan.set_label else ""}"</strong>
       <ParcelNote parcel={booked.parcel}/>
@@ -113,7 +120,7 @@ view BookedRow(booked: BookedLoan) {
 
 view OutRow(loan: ShownLoan) {
   <li>
-    <LoanHeading loan={loan} who={loan.orchestra_name}/>
+    <LoanHeading loan={loan} shows_orchestra={true}/>
     <div class="two-lines">
       <strong>"Set {loan.set_label else ""}"</strong>
       <DueNote loan={loan}/>

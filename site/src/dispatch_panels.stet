@@ -3,6 +3,7 @@ import calls
 import widgets/dialog
 import widgets/toasts
 import ../../share/dates
+import ../../share/wording { work_name }
 import ../../src/dispatch { Parcel }
 import ../../src/loans { ShownLoan }
 import ./choices { asking_too }
@@ -47,9 +48,10 @@ pub view SendButton(loan: ShownLoan, parcel: Parcel, ...button) {
   <button
     disabled={parcel.problem is not none}
     on.click={
+      edition = if loan.edition.is_blank() { "" } else { "The edition is {loan.edition}. " }
       is_sure = await dialog.confirm(
-        "Send {loan.title} to {loan.orchestra_name}?",
-        detail: consequence(parcel),
+        "Send {work_name(loan.title, loan.composer)} to {loan.orchestra_name}?",
+        detail: "{edition}{consequence(parcel)}",
         accept: if parcel.erases is none { "Send it" } else { "Erase and send" },
         is_destructive: parcel.erases is not none,
       )

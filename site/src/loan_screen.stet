@@ -2,6 +2,7 @@
 import calls
 import widgets/dialog
 import ../../share/dates
+import ../../share/wording { work_name }
 import ../../src/account
 import ../../src/loans { ShownLoan }
 import ../../src/outlook
@@ -19,7 +20,7 @@ view LoanScreen(id: Text) at "/loans/{id}" in Shell {
   live loan = await Server.loans.one(id)
   live stage = @loan.status.stage
 
-  <title>"{@loan.title}, for {@loan.orchestra_name}"</title>
+  <title>"{work_name(@loan.title, @loan.composer)}, for {@loan.orchestra_name}"</title>
   <header>
     <hgroup>
       <p class="eyebrow">{@loan.composer}</p>
@@ -85,7 +86,7 @@ view CancelButton(loan: ShownLoan) {
     class="ghost"
     on.click={
       is_sure = await dialog.confirm(
-        "Cancel the loan of {loan.title}?",
+        "Cancel the loan of {work_name(loan.title, loan.composer)}?",
         accept: "Yes, cancel it",
         decline: "Keep it",
         is_destructive: true,

@@ -3,7 +3,7 @@ import editing { Draft }
 import icons { Icon }
 import time { Date }
 import ../../share/dates
-import ../../share/wording { may_go_sooner }
+import ../../share/wording { may_go_sooner, work_name }
 import ../../src/marks { Keep, MarksReport, OwnMarks }
 import ../../src/masked { Survival }
 import ./layout { Field, FormButtons, Modal }
@@ -85,7 +85,7 @@ pub view MarksCards(report: MarksReport, shown: List<OwnMarks>) {
 
 view MarksCard(own: OwnMarks, orchestra: Text, today: Date) {
   live level = safety(own.survival, today)
-  live name = "{own.name.title}, set {own.name.label}"
+  live name = "{work_name(own.name.title, own.name.composer)}, set {own.name.label}"
   var is_editing = false
 
   <article class="card own-marks {@level.tone}-edge" aria-label={@name}>
@@ -116,7 +116,7 @@ view MarksCard(own: OwnMarks, orchestra: Text, today: Date) {
 view KeepDialog(own: OwnMarks, orchestra: Text, on.close) {
   var draft = Draft.of(Keep { until: own.survival.kept_until })
 
-  <Modal title="Keep the marks in {own.name.title}" on.close={on.close()}>
+  <Modal title="Keep the marks in {work_name(own.name.title, own.name.composer)}" on.close={on.close()}>
     <form
       edits={edit @draft}
       key={own.set}

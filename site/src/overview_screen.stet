@@ -64,7 +64,7 @@ view RiskGroup(advice: Str, report: MarksReport, shown: List<OwnMarks>) {
 
 view LoanRow(loan: ShownLoan) {
   <li>
-    <LoanHeading loan={loan} who={loan.composer}/>
+    <LoanHeading loan={loan} shows_orchestra={false}/>
     <div>
       if loan.status.stage is :out { <DueNote loan={loan}/> } else { <Expected loan={loan}/> }
     </div>

@@ -2,6 +2,7 @@
 import widgets/dialog
 import widgets/toasts
 import ../../share/dates
+import ../../share/wording { work_name }
 import ../../src/answers { ShownQuestion }
 
 pub view QuestionCards() {
@@ -19,7 +20,7 @@ pub view QuestionCards() {
 }
 
 view QuestionCard(shown: ShownQuestion) {
-  live name = "{shown.name.title}, set {shown.name.label}"
+  live name = "{work_name(shown.name.title, shown.name.composer)}, set {shown.name.label}"
   live first_day = dates.day(shown.question.first_day)
 
   <article class="card own-marks question warning-edge" aria-label="Question about {@name}">

@@ -1,5 +1,6 @@
 // One work in the catalog.
 import editing { Draft }
+import ../../share/wording { work_name }
 import ../../src/account
 import ../../src/catalog { WorkDetails }
 import ../../src/sets
@@ -13,11 +14,12 @@ import ./timeline { Timeline }
 view WorkScreen(id: Text) at "/works/{id}" in Shell {
   live is_librarian = await Server.account.is_staff()
   live work = await Server.catalog.one(id)
+  live name = work_name(@work.title, @work.composer)
   live small_print = [@work.edition, @work.scoring].filter(text => not text.is_blank())
   var is_editing = false
   var is_lending = false
 
-  <title>{@work.title}</title>
+  <title>{@name}</title>
   <header>
     <hgroup>
       <p class="eyebrow">{@work.composer}</p>
@@ -33,7 +35,7 @@ view WorkScreen(id: Text) at "/works/{id}" in Shell {
   </header>
   if @is_librarian { <Stock work_id={id}/> } else { <Borrowing work_id={id}/> }
   if @is_lending {
-    <Modal title="New loan of {@work.title}" on.close={@is_lending = false}>
+    <Modal title="New loan of {@name}" on.close={@is_lending = false}>
       <RequestForm work_id={id} is_librarian={true}>
         <FormButtons accept="Find a set" on.cancel={@is_lending = false}/>
       </RequestForm>
