@@ -2,7 +2,7 @@ import test_tabs { BrowserTab, css }
 import server/scenarios { becomes_true }
 import ./diary { terms }
 import ./fixture { Library, open_library }
-import ./lending { book_set }
+import ./lending { book_set, choice_of }
 import ./main { play }
 import ./requests { request }
 
@@ -77,5 +77,40 @@ test "the outlook shows as the dates are typed, and then for the set that's book
 
     book_set(library, library.ann.send(Server.loans.list())[0].status.id, clean)
     expect becomes_true(15s, () => headline(tab) == ["You'll get a clean set."])
+  })
+}
+
+fn notes(tab: BrowserTab) -> List<Text> { tab.texts(css(".outlook p")) }
+
+fn type_days(tab: BrowserTab, from: Str, until: Str) {
+  tab.type("First day", "2027-{from}")
+  tab.type("Last day", "2027-{until}")
+}
+
+test "marks that will be gone by the first day are only said to be due for erasing" with test_tabs {
+  play(() => {
+    library = open_library()
+    a = library.marked_set("A", library.brno)
+    book_set(library, request(library, library.bo, "04-01", "04-10", keep: "12-31"), a)
+    doomed = "Your marks in set A are due to be erased before then."
+    booked = "Your marks are in set A. The set is booked until 10 Apr 2027."
+    tab = library.ann.open_tab("/works/{library.work}")
+    for (from, until, note) in [
+      ("05-01", "05-10", doomed),
+      ("04-05", "04-15", doomed),
+      ("04-02", "04-15", doomed),
+      ("04-01", "04-15", booked),
+      ("03-25", "04-05", booked),
+    ] {
+      type_days(tab, from, until)
+      expect headline(tab) == ["No set is free for these dates."] and notes(tab) == [note]
+    }
+
+    _ = library.clean_set("B")
+    id = request(library, library.ann, "05-01", "05-10")
+    tab.visit("/loans/{id}")
+    expect headline(tab) == ["We'd propose a clean set."] and notes(tab) == [doomed]
+    expect choice_of(library, id, a).effect
+      == :unavailable("The marks in the set are protected until 31 Dec 2027.")
   })
 }
