@@ -28,7 +28,7 @@ import ./slips { Pencil }
 import ./state { Cause, Stage }
 import ./catalog
 import ./desk
-import ./outlook { Prospect }
+import ./outlook { Outlook, Prospect }
 import ../share/dates
 
 data Customer { id: Text, name: Text, person: Text, client: TestClient }
@@ -466,6 +466,24 @@ fn World.check_choices(self, hire: Hire) {
   expect outlook?.prospect
     == if hire.dates.until < @model.today { none } else { some(prospect_of(theirs)) }
   expect outlook?.known_by == @model.open_pleas().first_where(it => it.hire.id == hire.id)?.last_day
+  if outlook is some(shown) { @check_notes(hire, shown) }
+}
+
+// An orchestra that isn't to get its own marks reads what's to become of them.
+fn World.check_notes(self, hire: Hire, shown: Outlook) {
+  for set, parts in @model.sets {
+    notes = shown.notes.filter(note => note.contains("et {parts.label}"))
+    doomed = "Your marks in set {parts.label} are due to be erased before then."
+    if shown.prospect is :own(_) or (hire.set is not none and hire.set != set) {
+      expect notes.is_empty()
+    } else if @model.loses_marks_first(hire, set) {
+      expect notes == [doomed]
+    } else {
+      expect not notes.has(doomed)
+      expect notes.any(note => note.starts_with("Your marks are in"))
+        == (parts.pencil?.orchestra == hire.orchestra)
+    }
+  }
 }
 
 fn prospect_of(best: Choice?) -> Prospect {

@@ -136,6 +136,14 @@ pub fn Shelves.dangers(self) -> List<Warning> {
   }))
 }
 
+// Whether the set has marks of this loan's orchestra, which won't last until it could start.
+pub fn Shelves.loses_marks_first(self, hire: Hire, set: Str) -> Bool {
+  first_day = [hire.dates.from, @today].max() else never
+  @parts(set).pencil?.orchestra == hire.orchestra and @turns(set).any(turn => {
+    turn.erases()?.orchestra == hire.orchestra and turn.hire.dates.from < first_day
+  })
+}
+
 // Whether the marks' orchestra could have them kept until after every loan in these tests.
 pub fn Shelves.could_save_marks(self, set: Str) -> Bool {
   (owner, far_off) = (copy @parts(set).pencil?.orchestra else never, @today.plus_days(365))
