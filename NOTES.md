@@ -76,6 +76,8 @@ Who may see and do what:
 - An orchestra is shown dates, but never names: the day on which its own marks are due to be erased,
   why its own set isn't free, and on a slip the month of the marks that were rubbed out. By trying
   dates it could tell that a set is being held for another.
+- If a booking that starts before the first day that an orchestra asks for is due to erase its marks,
+  that's all that the form and the request's page say about getting that set, whether or not it's free.
 - An orchestra's people are mailed when a librarian changes one of its loans, when a booking lapses,
   and when its marks are gone.
 - If a librarian shortens or removes the keep date of a request or a booking, even one that has

@@ -6,7 +6,7 @@ import ./calendar
 import ./diary { Booking }
 import ./ledger
 import ./loans { Dates }
-import ./masked
+import ./masked { Survival }
 import ./offers { Offer }
 import ./requests
 import ./state { State }
@@ -17,8 +17,8 @@ pub type Prospect = own(label: Text) | own_to_come(label: Text) | clean | used |
 // trying to free a set for them.
 pub data Outlook { prospect: Prospect, notes: List<Text> = [], known_by: Date? = none }
 
-// What one set offers. `has_own_marks` is about today, and not about the loan's first day.
-data Candidate { label: Text, offer: Offer, has_own_marks: Bool }
+// What one set offers. `own_marks` is about today, and not about the loan's first day.
+data Candidate { label: Text, offer: Offer, own_marks: Survival? }
 
 // For a request that's still being typed. It's none until the dates make sense.
 export query preview(user: User, db: State, now: Now, work_id: Text, dates: Dates?) -> Outlook? {
@@ -52,7 +52,7 @@ fn best_of(
     Candidate {
       label: access.set(db, viewer, set).label,
       offer: diary.offer(id, booking.terms, today),
-      has_own_marks: diary.own_marks() is not none,
+      own_marks: diary.own_marks(),
     }
   })
 
@@ -61,7 +61,8 @@ fn best_of(
 
   prospect = prospect_of(candidates[best])
   if prospect is :own(_) { return Outlook { prospect } }
-  Outlook { prospect, notes: candidates.filter_map(candidate => why_not(candidate, prospect)) }
+  notes = candidates.filter_map(candidate => why_not(candidate, prospect, booking.terms.from))
+  Outlook { prospect, notes }
 }
 
 fn prospect_of(best: Candidate) -> Prospect {
@@ -74,15 +75,19 @@ fn prospect_of(best: Candidate) -> Prospect {
   }
 }
 
-fn why_not(candidate: Candidate, prospect: Prospect) -> Text? {
-  Candidate { label, offer, has_own_marks } = candidate
+fn why_not(candidate: Candidate, prospect: Prospect, first_day: Date) -> Text? {
+  Candidate { label, offer, own_marks } = candidate
+
+  // Any protection that the set has by then isn't for these marks.
+  if own_marks?.erased_on is some(day) and day < first_day {
+    return "Your marks in set {label} are due to be erased before then."
+  }
+
   match offer {
-    :unavailable(obstacle) if has_own_marks =>
+    :unavailable(obstacle) if own_marks is not none =>
       "Your marks are in set {label}. {ledger.explain(obstacle)}"
     :unavailable(:wanted(_)) if prospect is :none_free =>
       "Set {label} is free with an earlier keep date, or none."
-    :erases(_) | :own_to_come(_) if has_own_marks =>
-      "Your marks in set {label} are due to be erased before then."
     else => none
   }
 }
