@@ -74,6 +74,13 @@ test "nor is a loan moved away from the one that's to get its marks" {
   expect moved(twice, "05-01", "07-01", "07-10").bookings.size == 3
 }
 
+test "new dates that part a loan from its marks aren't blamed on its keep date" {
+  diary = booked(booked(marked("brno"), "brno", "04-01", "04-10"), "zlin", "05-01", "05-10")
+  crowded = booked(diary, "linz", "09-01", "09-10")
+  in_june = Booking { orchestra: "brno", terms: terms("06-01", "06-10", keep: each(none, "12-31")) }
+  expect crowded.book("04-01", in_june, on("03-01")) fails e and e == :passed(on("05-01"))
+}
+
 test "a booking that was there first can still be moved" {
   diary = booked(booked(marked("brno"), "zlin", "04-01", "04-10"), "brno", "06-01", "06-10")
   expect moved(diary, "04-01", "04-05", "04-15").bookings.get("04-01")

@@ -4,7 +4,7 @@ import ./diary { terms }
 import ./fixture { Library, open_library }
 import ./lending { book_set, choice_of }
 import ./main { play }
-import ./requests { request }
+import ./requests { redate, request }
 
 with scenarios
 
@@ -112,5 +112,39 @@ test "marks that will be gone by the first day are only said to be due for erasi
     expect headline(tab) == ["We'd propose a clean set."] and notes(tab) == [doomed]
     expect choice_of(library, id, a).effect
       == :unavailable("The marks in the set are protected until 31 Dec 2027.")
+  })
+}
+
+test "nobody is told to drop a keep date unless that would free the set" with test_tabs {
+  play(() => {
+    library = open_library()
+    is_clean = each(false, true)
+    a = if is_clean { library.clean_set("A") } else { library.marked_set("A", library.zlin) }
+    book_set(library, request(library, library.bo, "09-01", "09-10"), a)
+    advice: List<Text> = if is_clean {
+      ["Set A is free with an earlier keep date, or none."]
+    } else {
+      []
+    }
+
+    tab = library.ann.open_tab("/works/{library.work}")
+    type_days(tab, "05-01", "05-10")
+    tab.type("Keep the marks until", "2027-12-31")
+    expect headline(tab) == ["No set is free for these dates."] and notes(tab) == advice
+    tab.click("Send the request")
+    expect headline(tab) == ["No set is free for these dates."] and notes(tab) == advice
+
+    id = copy library.ann.send(Server.loans.list())[0].status.id
+    if is_clean {
+      redate(library.ann, id, "05-01", "05-10", keep: "08-31")
+      expect choice_of(library, id, a).effect is :clean
+      return
+    }
+
+    awaited = "The marks in the set are being kept for a loan on 1 Sep 2027."
+    expect choice_of(library, id, a).effect == :unavailable(awaited)
+    expect book_set(library, id, a) fails e and e.message == awaited
+    redate(library.ann, id, "05-01", "05-10")
+    expect choice_of(library, id, a).effect == :unavailable(awaited)
   })
 }
