@@ -460,6 +460,10 @@ fn World.check_choices(self, hire: Hire) {
   expect listed.size == @model.sets.count((_, parts) => not parts.is_withdrawn)
   expect listed[..free.size] == free
   expect listed[free.size..].all(choice => choice.effect is :unavailable(_))
+  for choice in listed {
+    expect (choice.effect is :unavailable(reason) and reason.contains("can't be kept that long"))
+      == @model.needs_earlier_keep_date(hire.id, choice.set)
+  }
 
   outlook = @customer(hire.orchestra).client.send(Server.outlook.of_loan(hire.id))
   theirs = free.first_where(choice => hire.set is none or choice.set == hire.set)
@@ -469,7 +473,8 @@ fn World.check_choices(self, hire: Hire) {
   if outlook is some(shown) { @check_notes(hire, shown) }
 }
 
-// An orchestra that isn't to get its own marks reads what's to become of them.
+// An orchestra that isn't to get its own marks reads what's to become of them, and is only advised
+// to change a keep date that's in the way.
 fn World.check_notes(self, hire: Hire, shown: Outlook) {
   for set, parts in @model.sets {
     notes = shown.notes.filter(note => note.contains("et {parts.label}"))
@@ -478,10 +483,14 @@ fn World.check_notes(self, hire: Hire, shown: Outlook) {
       expect notes.is_empty()
     } else if @model.loses_marks_first(hire, set) {
       expect notes == [doomed]
+    } else if parts.pencil?.orchestra == hire.orchestra {
+      expect notes.size == 1 and notes[0].starts_with("Your marks are in")
+      expect notes[0].contains("can't be kept that long")
+        == @model.needs_earlier_keep_date(hire.id, set)
+    } else if shown.prospect is :none_free and @model.needs_earlier_keep_date(hire.id, set) {
+      expect notes == ["Set {parts.label} is free with an earlier keep date, or none."]
     } else {
-      expect not notes.has(doomed)
-      expect notes.any(note => note.starts_with("Your marks are in"))
-        == (parts.pencil?.orchestra == hire.orchestra)
+      expect notes.is_empty()
     }
   }
 }

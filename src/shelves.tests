@@ -163,6 +163,13 @@ fn Shelves.trying(self, id: Str, set: Str) -> Turn? {
   trial.turns(set).first_where(turn => turn.hire.id == id)
 }
 
+// Whether the loan's keep date is all that keeps it from the set.
+pub fn Shelves.needs_earlier_keep_date(self, id: Str, set: Str) -> Bool {
+  var trial = copy self
+  trial.hires[id] = Hire { ..@hire(id), dates: Dates { ..@hire(id).dates, keep_until: none } }
+  @trying(id, set) is none and trial.trying(id, set) is not none
+}
+
 fn preference(turn: Turn) -> (Int, Int) {
   marks = turn.finds else return (2, 0)
   if turn.erases() is not none { return (3, unprotected_after(marks).day_number()) }
