@@ -26,6 +26,7 @@ None.
     marks.
 13. Opening or printing a packing slip changes nothing and mails nobody.
 14. A slip's dates are the ones on record when it's opened.
+15. What anyone reads about why a set isn't free is true, and following its advice frees the set.
 
 Who may see and do what:
 - **A visitor** can only join or sign in.
@@ -76,6 +77,8 @@ Who may see and do what:
 - An orchestra is shown dates, but never names: the day on which its own marks are due to be erased,
   why its own set isn't free, and on a slip the month of the marks that were rubbed out. By trying
   dates it could tell that a set is being held for another.
+- A loan's keep date is only blamed where the set would be free without it. Otherwise an orchestra and
+  a librarian both read what they would if the loan had none. That goes for a change of dates too.
 - If a booking that starts before the first day that an orchestra asks for is due to erase its marks,
   that's all that the form and the request's page say about getting that set, whether or not it's free.
 - An orchestra's people are mailed when a librarian changes one of its loans, when a booking lapses,

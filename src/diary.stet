@@ -82,7 +82,7 @@ pub type Obstacle =
   | overdue
   | booked(until: Date)
   | protected(until: Date)
-  | wanted(from: Date)   // The loan would fit, but its keep date runs into another's.
+  | wanted(from: Date)   // The loan could have the set, but its keep date runs into another's.
   | awaited(from: Date)  // The orchestra whose marks it would erase is coming back for them.
   | passed(from: Date)   // New dates would put another's loan between it and its orchestra's marks.
   | not_back
@@ -206,6 +206,21 @@ pub fn Diary.book(self, id: Str, booking: Booking, today: Date) -> Diary fails O
 
   proof free_means_room(self, booking, today)
   if @is_overdue(today) and not @bookings.has(id) { fail Obstacle.overdue }
+  @with_booking_in_turn(id, booking) catch obstacle {
+    // The keep date is only to blame if nothing else would be in the way.
+    if obstacle is :wanted(_) { _ = @with_booking_in_turn(id, booking.without_keep_date()) }
+    fail obstacle
+  }
+}
+
+fn Booking.without_keep_date(self) -> Booking {
+  Booking { ..self, terms: Terms { from: @terms.from, until: @terms.until } }
+}
+
+// As `with_booking`, but nobody may be put between an orchestra's marks and its next loan.
+fn Diary.with_booking_in_turn(self, id: Str, booking: Booking) -> Diary fails Obstacle {
+  require @bookings.get(id) is not some(loan) or loan.orchestra == booking.orchestra
+
   booked = @with_booking(id, booking)
   proof ways_to_cut_in(self, booked, id, booking)
   proof awaited_means_cut_off(self, booked, id, booking)
