@@ -11,12 +11,14 @@ import ./asking {
 }
 import ./diary { on }
 import ./dispatch { return_loan, send_loan }
-import ./fixture { Library }
+import ./fixture { Library, open_library }
 import ./lending { book_set }
 import ./loans { Dates }
 import ./main { play }
 import ./marks { Keep }
 import ./news { mail_to, warning }
+import ./orchestras { add_orchestra }
+import ./people { invited }
 import ./requests { Request, redate, request, status }
 import ./sets
 
@@ -305,6 +307,38 @@ test "marks that have gone never come back, and hold nobody back" {
     since = from_now()
     cancel_loan(library.bo, june)
     expect library.set(a).marks is none and brno_mail(since).is_empty()
+  })
+}
+
+test "for any other loan, marks that are let go are ranked and shown by their old date"
+    with test_tabs {
+  play(() => {
+    library = open_library()
+    [linz, graz] =
+      ["Linz Opera", "Graz Opera"].map(name => add_orchestra(library.librarian, name)) else never
+
+    (linz_day, proposed, days) =
+      each(("06-15", "B", ["15 Jun", "31 Jul"]), ("08-15", "A", ["31 Jul", "15 Aug"]))
+    a = library.marked_set("A", library.brno, keep: "07-31")
+    _ = library.marked_set("B", linz, keep: linz_day)
+    june = request(library, library.bo, "06-01", "06-10")
+    ask_about(library, june, a)
+    library.ann.send(answer_call(library, true))
+    redate(library.librarian, june, "12-01", "12-10")
+    september = request(library, invited("cy", orchestra: graz).0, "09-01", "09-10")
+
+    tab = library.librarian.open_tab("/")
+    expect tab.is_visible("Book set {proposed}")
+      and tab.texts(css(".effect small")) == ["Unprotected after {days[0]} 2027"]
+    tab.visit("/loans/{september}")
+    expect tab.texts(css(".choices h3"))[0] == "Set {proposed}"
+    expect tab.texts(css(".choices small")) == days.map(day => "Unprotected after {day} 2027")
+    tab.visit("/loans/{june}")
+    expect tab.texts(css(".choices .chosen small")) == ["Unprotected after 31 May 2027"]
+
+    book_set(library, september, a)
+    expect library.librarian.send(Server.dispatch.parcel(september))?.erases?.unprotected_after
+      == on("07-31")
   })
 }
 
