@@ -51,6 +51,22 @@ pub spec fn Diary.promises(
     and not @goes_elsewhere(orchestra, loan.terms.from, day)
 }
 
+// As `will_carry`, for a loan that the marks weren't let go for. Their old keep date counts too.
+pub spec fn Diary.will_carry_in_full(self, marks: Marks, day: Date) -> Bool {
+  @are_last_made(marks, day)
+    and (marks.kept_until is not some(last_day) or @is_owed(marks.orchestra, last_day, day))
+    and every owed: Date {
+      if @is_owed(marks.orchestra, owed, day) { marks.is_protected(owed) }
+    }
+}
+
+pub spec fn Diary.is_owed(self, orchestra: Str, keep_date: Date, day: Date) -> Bool {
+  @is_promised(orchestra, keep_date, day)
+    or (@marks?.orchestra == orchestra
+      and @waiver?.old_day == keep_date
+      and not @goes_elsewhere(orchestra, none, day))
+}
+
 // Whether the set is the orchestra's own on `day`: it has marked it, or will, and nobody has it
 // since.
 pub spec fn Diary.follows_own_marks(self, orchestra: Str, day: Date) -> Bool {

@@ -19,6 +19,15 @@ pub fn offer(set: Diary, id: Str, booking: Booking, today: Date) -> Offer {
   // No loan is offered marks to erase that will still be protected when it starts.
   claim if result is :erases(theirs) { not theirs.is_protected(booking.terms.from) }
 
+  // An orchestra that has let its marks go for one loan doesn't move them up the list for another.
+  claim if result is :erases(theirs)
+      and set.waiver is some(waiver)
+      and waiver.loan != id
+      and theirs.orchestra == set.marks?.orchestra
+      and not set.without(id).goes_elsewhere(theirs.orchestra, none, booking.terms.from) {
+    waiver.old_day <= protection_end(theirs)
+  }
+
   // Marks are only promised if they're in the set now, and nobody else will have it first.
   claim if result is :own(_) {
     set.marks?.orchestra == booking.orchestra and every other_id, other in set.bookings {
@@ -43,6 +52,7 @@ pub fn offer(set: Diary, id: Str, booking: Booking, today: Date) -> Offer {
 }
 
 // A set is offered just when it's free, with the marks that its other bookings will leave in it.
+// `rest` only has a waiver if that's for another loan.
 pub spec fn is_right(offered: Offer, set: Diary, id: Str, booking: Booking, today: Date) -> Bool {
   require set.out != id
 
@@ -55,7 +65,7 @@ pub spec fn is_right(offered: Offer, set: Diary, id: Str, booking: Booking, toda
       :own_to_come(marks) =>
         rest.will_carry(marks, day) and marks.orchestra == orchestra and not is_untouched
       :clean => rest.will_carry(none, day)
-      :erases(marks) => rest.will_carry(marks, day) and marks.orchestra != orchestra
+      :erases(marks) => rest.will_carry_in_full(marks, day) and marks.orchestra != orchestra
       :unavailable(_) => true
     }
 }

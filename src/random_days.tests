@@ -434,7 +434,7 @@ fn World.check_marks_are_real(self) {
 
 fn World.choice_for(self, turn: Turn) -> Choice {
   set = turn.hire.set else never
-  effect: Effect = match turn.finds {
+  effect: Effect = match turn.erases() else turn.finds {
     none => :clean
     some(marks) if turn.erases() is none => if turn.made_by.has("") {
       :own(marks.made_on)
@@ -557,6 +557,9 @@ fn World.check_parcel(self, parcel: Parcel) {
 
   loser = sent.losses.get(@model.losses.size).map(loss => @customer(loss.orchestra))
   expect parcel.problem is none and parcel.erases?.orchestra_name == loser?.name
+  hire = @model.hire(parcel.loan.id)
+  expect parcel.erases?.unprotected_after
+    == @model.turns(hire.set else never)[0].erases().map(marks => shelves.unprotected_after(marks))
   expect parcel.erases?.is_asking_too == loser.map(it => not @model.requests_of(it.id).is_empty())
 }
 

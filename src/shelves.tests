@@ -70,17 +70,22 @@ fn check_speaks_for(caller: Caller, orchestra: Str) {
 // ## Looking ahead
 
 // A loan, the marks that it will find, and the loans that will have made them. "" is the past.
-pub data Turn { hire: Hire, finds: Marks?, made_by: List<Text> }
+// There's an `old_day` if those marks were let go for another loan.
+pub data Turn { hire: Hire, finds: Marks?, made_by: List<Text>, old_day: Date? }
 
 pub fn Turn.erases(self) -> Marks? {
-  if @finds?.orchestra == @hire.orchestra { none } else { @finds }
+  marks = try @finds
+  if marks.orchestra == @hire.orchestra { return none }
+  Marks { ..marks, kept_until: [marks.kept_until, @old_day].filter_map(day => day).max() }
 }
 
 pub fn Shelves.turns(self, set: Str) -> List<Turn> {
   waiting = @hires.values().filter(hire => hire.set == set and hire.stage is :booked | :out)
   var turns = List<Turn>(), pencil = @parts(set).pencil, made_by: List<Text> = [""]
   for hire in waiting.sorted_by(hire => hire.dates.from) {
-    turns.push(Turn { hire, finds: pencil, made_by })
+    consent = @parts(set).consent
+    old_day = if made_by.has("") and consent?.hire != hire.id { consent?.old_day } else { none }
+    turns.push(Turn { hire, finds: pencil, made_by, old_day })
     if pencil?.orchestra != hire.orchestra { made_by.clear() }
     made_by.push(hire.id)
     pencil = marked_up(pencil, hire)
@@ -172,7 +177,7 @@ pub fn Shelves.needs_earlier_keep_date(self, id: Str, set: Str) -> Bool {
 
 fn preference(turn: Turn) -> (Int, Int) {
   marks = turn.finds else return (2, 0)
-  if turn.erases() is not none { return (3, unprotected_after(marks).day_number()) }
+  if turn.erases() is some(theirs) { return (3, unprotected_after(theirs).day_number()) }
   (if turn.made_by.has("") { 0 } else { 1 }, -marks.made_on.day_number())
 }
 
