@@ -19,8 +19,8 @@ None.
    between. That's a request whose last day is today or later, and is before the loan's first day.
 10. No keep date of marks or of a booking is shortened or removed by a change of dates without its
     orchestra being told.
-11. Marks that are let go are lost only to the loan that was asked about. Against any other they keep
-    their old date, and if that loan falls through they're protected as before.
+11. Marks that are let go are lost only to the loan that was asked about. Against any other they count
+    by their old date, and if that loan falls through they're protected as before.
 12. Only the keeper, the orchestra whose marks are asked about, can answer a question. Its yes, and
     the return of its old keep date, are the only ways for an orchestra to change another's loan or
     marks.
@@ -131,6 +131,7 @@ Who may see and do what:
 - From a yes until the marks go or that loan falls through:
   - No loan but that one and the keeper's own can be booked, moved or sent to start on or before the
     old date. That goes for the borrower's other loans too.
+  - For any other loan that would erase them, the marks are ranked and shown by the old date.
   - The calendar shows the set as held through the old date, on the days that no loan or protection
     covers.
   - The marks can't be cleaned out, and the set can't be asked about.

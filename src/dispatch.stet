@@ -5,7 +5,7 @@ import server/backend { Now, Staff, Tx }
 import ../share/dates
 import ./access { Viewer }
 import ./calendar
-import ./diary { Diary, Marks }
+import ./diary { Marks }
 import ./ledger
 import ./lending { Victim }
 import ./loans { Status }
@@ -20,7 +20,7 @@ pub fn parcel_for(db: State, librarian: Viewer, id: Str, today: Date) -> Parcel?
       and result is some(shown)
       and db.loan_at(id) is some(loan)
       and loan.set is some(set) {
-    if db.diary_at(set).marks is some(marks) and marks.orchestra != loan.orchestra {
+    if db.diary_at(set).marks_for(id) is some(marks) and marks.orchestra != loan.orchestra {
       shown.erases?.marks == marks
         and shown.erases?.orchestra_name == db.orchestra_at(marks.orchestra)?.name
     } else {
@@ -43,15 +43,15 @@ pub fn parcel_for(db: State, librarian: Viewer, id: Str, today: Date) -> Parcel?
   diary = access.diary(db, librarian, set)
   Parcel {
     loan: Status(id, loan),
-    erases: marks_of_others(diary, loan.orchestra)
+    erases: marks_of_others(diary.marks_for(id), loan.orchestra)
       .map(marks => lending.victim(db, librarian, loan.work, marks)),
     days_early: dates.days_between(today, loan.terms.from),
     problem: problem_sending(db, librarian, set, id, today),
   }
 }
 
-fn marks_of_others(diary: Diary, orchestra: Str) -> Marks? {
-  if diary.marks?.orchestra == orchestra { none } else { diary.marks }
+fn marks_of_others(marks: Marks?, orchestra: Str) -> Marks? {
+  if marks?.orchestra == orchestra { none } else { marks }
 }
 
 // Only a librarian may read this, since it can name an orchestra.
@@ -64,7 +64,7 @@ pub fn problem_sending(db: State, librarian: Viewer, set: Str, id: Str, today: D
   _ = diary.send(id, today) catch obstacle { return ledger.explain(obstacle) }
 
   booking = diary.bookings.get(id) else never
-  owner = try marks_of_others(diary, booking.orchestra)?.orchestra
+  owner = try marks_of_others(diary.marks, booking.orchestra)?.orchestra
   work = access.set(db, librarian, set).work
   waiting = try request_between(db, librarian, owner, work, today, booking.terms.from)
   name = access.orchestra(db, librarian, owner).name
@@ -107,7 +107,7 @@ export mutation send(staff: Staff, edit db: State, edit tx: Tx, seen: Seen<Parce
   claim if succeeds
       and (old db).loan_at(seen.value.loan.id) is some(loan)
       and loan.set is some(set)
-      and (old db).diary_at(set).marks is some(marks) {
+      and (old db).diary_at(set).marks_for(seen.value.loan.id) is some(marks) {
     marks.orchestra == loan.orchestra or seen.value.erases?.marks == marks
   }
 
@@ -124,7 +124,7 @@ export mutation send(staff: Staff, edit db: State, edit tx: Tx, seen: Seen<Parce
   prove not would_override(db, set, id, today)
 
   holder = sent.holder() else never
-  if marks_of_others(diary, holder.orchestra) is some(erased) {
+  if marks_of_others(diary.marks, holder.orchestra) is some(erased) {
     ledger.record_erasure(edit db, edit tx, librarian, set, erased, :lent_on)
   }
 

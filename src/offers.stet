@@ -41,7 +41,9 @@ pub fn offer(set: Diary, id: Str, booking: Booking, today: Date) -> Offer {
   found = booked.marks_on(booking.terms.from)
   proof diary.loan_finds_what_others_leave(set.without(id), booked, id, booking, found)
   marks = found else return :clean
-  if marks.orchestra != booking.orchestra { return :erases(marks) }
+  if marks.orchestra != booking.orchestra {
+    return :erases(booked.counted_for(id, marks, booking.terms.from))
+  }
 
   is_lent_first = booked.bookings.any((_, other) => {
     other.orchestra != booking.orchestra and other.terms.from < booking.terms.from

@@ -1,4 +1,4 @@
-import ./diary { booked, marked, on, terms }
+import ./diary { booked, let_go_for_june, marked, on, terms }
 
 // Brno asks for 1 to 10 May.
 fn offer_of(set: Diary) -> Offer {
@@ -42,4 +42,18 @@ test "marks that an earlier loan will erase aren't offered" {
 test "a set that's clean now isn't offered as clean after someone else's loan" {
   expect offer_of(booked(Diary {}, "zlin", "04-01", "04-10")) is :erases(_)
   expect offer_of(booked(Diary {}, "zlin", "06-01", "06-10")) is :clean
+}
+
+test "marks that are let go keep their old date through their own loans, but not another's" {
+  december = Booking { orchestra: "zlin", terms: terms("12-01", "12-10") }
+  put_off = let_go_for_june(marked("brno", keep: "07-31")).book("06-01", december, on("03-01"))
+  (orchestra, keep, kept_until) = each<(Str, Str?, Date?)>(
+    ("brno", none, some(on("07-31"))),
+    ("brno", some("08-20"), some(on("08-20"))),
+    ("linz", none, none),
+  )
+  (from, until) = if orchestra == "brno" { ("04-01", "04-10") } else { ("08-01", "08-10") }
+  september = Booking { orchestra: "graz", terms: terms("09-01", "09-10") }
+  expect offer(booked(put_off, orchestra, from, until, keep), "new", september, on("03-01"))
+    == :erases(Marks { orchestra, made_on: on(until), kept_until })
 }

@@ -49,8 +49,15 @@ pub fn Diary.date_to_return(self) -> Date? {
 }
 
 // The marks that this loan has to respect.
-fn Diary.marks_for(self, id: Str) -> Marks? {
+pub fn Diary.marks_for(self, id: Str) -> Marks? {
   if @waiver?.loan == id { @marks } else { @full_marks() }
+}
+
+// The same for the marks that it's to find on `day`, which may be another orchestra's by then.
+pub fn Diary.counted_for(self, id: Str, found: Marks, day: Date) -> Marks {
+  (some(waiver), some(marks)) = (@waiver, @marks) else return found
+  if waiver.loan == id or @goes_elsewhere(marks.orchestra, none, day) { return found }
+  Marks { ..found, kept_until: later(found.kept_until, waiver.old_day) }
 }
 
 // Whether the marks are still there, their loan is still to be sent, and no other is in the way of
