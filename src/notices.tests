@@ -1,6 +1,8 @@
 import calls { Edit }
 import server/scenarios { checkpoint, kill, set_peer, start, wait }
+import ./account { signed_in }
 import ./asking { cancel_loan, from_now, next_year }
+import ./catalog { add_work }
 import ./diary { on }
 import ./fixture { Library, open_library }
 import ./lending { book_set }
@@ -8,7 +10,7 @@ import ./loans { Dates }
 import ./main { play, play_beside }
 import ./news { mail_to }
 import ./people { invited }
-import ./relay { Relay }
+import ./relay { Relay, Treatment }
 import ./requests { Request, redate, request }
 
 with scenarios, Relay = relay.mailboxes()
@@ -88,5 +90,99 @@ test "a notice that's refused for good doesn't hold up the next" {
     cancel_loan(library.librarian, id)
     wait(2s)
     expect news_of("ann") == ["canceled"] and since.was_logged("gave up")
+  })
+}
+
+// ## Whatever the relay does
+
+// Has the orchestra sent a notice with this number in its subject.
+fn notify(orchestra: Str, number: Int) {
+  librarian = signed_in("admin")
+  work = add_work(librarian, "Suk", "Opus {number}.")
+  dates = Dates { from: on("06-01"), until: on("06-10") }
+  cancel_loan(librarian, librarian.send(Server.requests.add(work, Request { dates, orchestra })))
+}
+
+fn numbers_of(name: Str) -> List<Int> {
+  Relay.mail_of(name).map(mail => {
+    mail.cut_text("Opus ").1?.cut('.').0.to_int() else panic("it has no number")
+  })
+}
+
+type Person = ann | bara
+type Step = notice | two_notices | treat(Person, Treatment) | pause(u8) | restart | crash
+type Steps = List<Step> where it.size <= 12
+
+test "nobody's notice overtakes an earlier one, or waits for another person's" (steps: Steps) {
+  set_time_limit(3m)
+  play_beside(relay.serve, () => {
+    library = library_with_bara()
+    relay.switch_over()
+    Relay.treat("ann", :defer)
+    var count = 0, refused = Set<Person>()
+    for step in [Step.notice, :treat(:ann, :accept)] + steps + [Step.notice] {
+      match step {
+        :notice | :two_notices => for _ in 0..if step is :notice { 1 } else { 2 } {
+          notify(library.brno, count)
+          notify(library.zlin, count)
+          count += 1
+        }
+        :treat(person, how) => {
+          Relay.treat(person.name, how)
+          if how is :refuse { refused.add(person) }
+        }
+        :pause(length) => wait(5s * Int(length))
+        :restart => start([])
+        :crash => {
+          kill()
+          start([])
+        }
+      }
+
+      wait(2s)
+      expect numbers_of("bo") == List.filled_by(count, i => Int(i))
+    }
+
+    for person in Person.all { Relay.treat(person.name, :accept) }
+    notify(library.brno, count)
+    wait(20m)
+    for person in Person.all {
+      numbers = numbers_of(person.name)
+      expect numbers.last() == count and every i in 1..numbers.size { numbers[i - 1] < numbers[i] }
+      expect refused.has(person) or numbers.size == count + 1
+    }
+  })
+}
+
+test "each notice is given up after three days of its own, even if it waited behind another" {
+  set_time_limit(3m)
+  play_beside(relay.serve, () => {
+    library = open_library()
+    relay.switch_over()
+    Relay.treat("ann", each(Treatment.defer, :ignore))
+    for (number, pause) in [(0, 1h), (1, 1h), (2, 22h), (3, 1h), (4, 55h)] {
+      notify(library.brno, number)
+      wait(pause)
+      start([])
+    }
+
+    Relay.treat("ann", :accept)
+    wait(20m)
+    expect numbers_of("ann") == [3, 4]
+  })
+}
+
+test "the three days don't run while a mail setting is wrong" {
+  play_beside(relay.serve, () => {
+    library = open_library()
+    start(["SMTP=a slip"])
+    for number in 0..3 { notify(library.brno, number) }
+    wait(96h)
+    Relay.treat("ann", :defer)
+    relay.switch_over()
+    wait(1h)
+    Relay.treat("ann", :accept)
+    wait(20m)
+    expect numbers_of("ann") == [0, 1, 2]
   })
 }
