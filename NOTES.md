@@ -27,6 +27,7 @@ None.
 13. Opening or printing a packing slip changes nothing and mails nobody.
 14. A slip's dates are the ones on record when it's opened.
 15. What anyone reads about why a set isn't free is true, and following its advice frees the set.
+16. Nobody's notice overtakes an earlier one to them.
 
 Who may see and do what:
 - **A visitor** can only join or sign in.
@@ -41,6 +42,8 @@ Who may see and do what:
 - **A head librarian** is a librarian who also gives out roles.
 - **The job that releases lapsed bookings** opens each such loan and its set's diary, and changes
   nothing else, apart from giving back a keep date that was shortened for that loan.
+- **The job that sends notices** opens each one that's waiting in a person's line, and only mails it to
+  them.
 
 ## Other rules that a user would notice
 - Days are Prague's. A loan includes its first and last days, and marks are protected through the
@@ -83,6 +86,11 @@ Who may see and do what:
   that's all that the form and the request's page say about getting that set, whether or not it's free.
 - An orchestra's people are mailed when a librarian changes one of its loans, when a booking lapses,
   and when its marks are gone.
+- Each person's notices reach the relay in the order in which things happened, through outages,
+  deferrals and restarts. One that's waiting holds up nobody else's, and one that's given up holds up
+  none. Mail for joining and passwords doesn't wait for them.
+- A notice's three days include any time behind an earlier one, but it's always tried at least once.
+  They don't start while a mail setting is wrong.
 - If a librarian shortens or removes the keep date of a request or a booking, even one that has
   passed, that mail says so in its subject and its text, with both dates. It never calls marks
   unprotected, since another keep date may cover them.

@@ -55,7 +55,7 @@ The proofs are about what the server saves and answers, in calls that succeed on
 ### Who sees and changes what
 | Rule | Proved | Only tested |
 |-|-|-|
-| Orchestras can't see who else has rented or marked a set | Only seven functions, listed in src/main.stet, can open a private record. The one for loans and orchestras opens only the caller's own, unless they're a librarian. The marks, offers and refusals that an orchestra gets for a set would be the same if any two others changed places. They do include dates. A question tells it nothing of the request but its first day | That whole replies and mail give nothing away, including the reply to a yes. Nothing checks what a reply's timing gives away |
+| Orchestras can't see who else has rented or marked a set | Only eight functions, listed in src/main.stet, can open a private record. The one for loans and orchestras opens only the caller's own, unless they're a librarian. The marks, offers and refusals that an orchestra gets for a set would be the same if any two others changed places. They do include dates. A question tells it nothing of the request but its first day | That whole replies and mail give nothing away, including the reply to a yes. Nothing checks what a reply's timing gives away |
 | Orchestras can't lend sets, or change the records or another's loans | There are just two exceptions. A yes books the request that it was asked about, and canceling that loan gives the old keep date back. The server's own jobs can only release a booking whose last day has passed, which does that too | That such a booking is released |
 | A packing slip matches the records | A loan has one just while its set is out or could be sent today. Its names, details and due date are those of the borrower, the work, the set and the loan. It gives the keep date that the marks have once they're sent, unless there's none or it has passed. Until the set is sent, it says whether the marks on record are the borrower's, another's or none, and when they were made | That only librarians open it, that opening it changes nothing, and that it fits A4. That test measures its height in Chromium, and doesn't print it |
 
@@ -72,4 +72,4 @@ For a hosting service, run `stet release --verify --target x86_64-linux-gnu` and
 - STET_BEHIND_PROXY=https says that a proxy in front of it handles TLS. With no proxy, as on a local network, set it to `none`. Passwords and cookies then travel unencrypted.
 - DATA is the folder that it saves in, which has to be on a disk that lasts. After the first start, set DATA_THERE=1, so that it won't start empty if that disk is missing. Back it up with `out/backup --from FOLDER --to NEW_FOLDER`, and never with cp.
 - ADMIN_EMAIL and ADMIN_PASSWORD add a head librarian. Use an address that's yours, since its mail can reset the password. If none can sign in, a new address adds another.
-- SMTP is the mail relay's HOST:PORT, and SMTP_LOGIN is user:password@HOST if it needs a login. MAIL_FROM is the sender's address, and SITE_URL is where a mail's links lead. Without them nobody can join or be invited. Notices to orchestras are dropped if none is set, and wait if one is wrong. A notice that the relay hasn't taken after three days is given up, and that's logged.
+- SMTP is the mail relay's HOST:PORT, and SMTP_LOGIN is user:password@HOST if it needs a login. MAIL_FROM is the sender's address, and SITE_URL is where a mail's links lead. Without them nobody can join or be invited. Notices to orchestras are dropped if none is set, and wait if one is missing or can't be read. A notice is given up if the relay hasn't taken it after three days, or at once if the relay refuses its address or its text for good. A relay that won't send for this server may answer in that way too. Only the log says that one was given up.

@@ -83,11 +83,11 @@ pub fn from_now() -> Checkpoint {
   checkpoint()
 }
 
-// Both of Brno's people have to get the same. One change's letters come in any order.
+// Both of Brno's people have to get the same, in the same order. It's returned sorted.
 pub fn brno_mail(since: Checkpoint) -> List<Text> {
-  to_ann = mail_to("ann", since).sorted()
-  expect mail_to("bara", since).sorted() == to_ann
-  to_ann
+  to_ann = mail_to("ann", since)
+  expect mail_to("bara", since) == to_ann
+  to_ann.sorted()
 }
 
 test "the keeper's people are mailed the question, which holds no set and changes no protection" {

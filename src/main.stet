@@ -16,6 +16,7 @@ import ./access
 import ./lapses
 import ./ledger
 import ./masked
+import ./notices
 import ./people
 import ./reminders
 import ./routes
@@ -27,6 +28,7 @@ claim never uses private_rows.read_as except [
   lapses.release,
   masked.MaskedDiary.agree,
   masked.open,
+  notices.start_next,
   reminders.remind,
   state.State.rules,
   state.State.invariants,

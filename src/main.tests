@@ -5,7 +5,11 @@ import ./season { busy_season }  // so that stet eval has it
 // Starts the server and runs a scene. Put any settings that the server needs here, as in "LIMIT=5".
 pub fn play(scene: fn()) { play_beside(scenarios.no_service, scene) }
 
-pub fn play_beside(service: concurrent fn(), scene: fn()) {
+pub fn play_beside(
+  service: concurrent fn(),
+  other_programs: concurrent fn(Str) -> u8 = scenarios.no_other_programs,
+  scene: fn(),
+) {
   settings: [Str] = [
     "ADMIN_EMAIL=admin@example.com",
     "ADMIN_PASSWORD=a-password",
@@ -14,5 +18,5 @@ pub fn play_beside(service: concurrent fn(), scene: fn()) {
     "SITE_URL=https://app.example",
   ]
 
-  scenarios.run(main, settings: settings, beside: service, scene)
+  scenarios.run(main, settings: settings, other_programs: other_programs, beside: service, scene)
 }

@@ -50,11 +50,9 @@ test "an orchestra is warned about marks that it has yet to make, if a later loa
     )
     book_set(library, second, set)
     book_set(library, first, set)
-
-    // One change's letters are sent side by side, so they come in either order.
-    expect mail_to("ann", since).sorted() == [
-      warning("A", on("06-01")),
+    expect mail_to("ann", since) == [
       "We've booked set A of Asrael (Suk) for you, for 1–10 Apr 2027.",
+      warning("A", on("06-01")),
     ]
 
     send_loan(library, first)

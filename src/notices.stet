@@ -1,11 +1,15 @@
 // Mail to an orchestra's people. It's queued in the change that causes it, and tried for three
-// days.
+// days. Each person's goes out in order, and waits for nobody else's.
 import error
 import json { Json }
+import logging
 import smtp
+import tasks
 import server/backend { Tx }
 import server/jobs
 import server/mail
+import server/private_rows { Private }
+import server/rules
 import ./mail_settings { Mailer }
 import ./state { State, database }
 
@@ -13,14 +17,30 @@ import ./state { State, database }
 pub data Notice { subject: Text, text: Text, loan: Text? = none, is_question: Bool = false }
 pub Notice is Json { is_saved = true }
 
-data Letter { user: Text, orchestra: Text, notice: Notice }
-Letter is Json { is_saved = true }
+pub data Letter { user: Text, orchestra: Text, notice: Notice }
+pub Letter is Json { is_saved = true }
 
+// Letters wait here under their orchestra, until a server that can send mail lines them up.
 data Letters {}
 
 Letters is jobs.Queue {
   name = "letters"
   Value = Letter
+}
+
+// `key` is the same at every try. The letter's three days run from `since`, even while it's waiting
+// for its turn.
+pub data LinedUp { letter: Letter, key: Text, since: Moment }
+pub LinedUp is Json { is_saved = true }
+
+const time_to_try = 72h
+
+// Jobs run in any order, so a person has one at most. Their later letters are in `State.lines`.
+data Deliveries {}
+
+Deliveries is jobs.Queue {
+  name = "deliveries"
+  Value = LinedUp
 }
 
 pub fn tell(db: State, edit tx: Tx, orchestra: Str, notice: Notice) {
@@ -37,23 +57,61 @@ pub fn tell(db: State, edit tx: Tx, orchestra: Str, notice: Notice) {
 pub fn deliver_all() {
   (mailer, site_url) = (mail_settings.mailer(), mail_settings.site_url()) catch _ {
     if mail_settings.has_no_settings() {
-      Letters {}.run_calls(database, :one_peer, _ => {})
+      run_queues(_ => {})
     }
 
     return
   }
 
-  Letters {}.run_calls(database, :one_peer, job => deliver(mailer, site_url, job))
+  run_queues(job => deliver(mailer, site_url, job))
+}
+
+fn run_queues(send: concurrent fn(jobs.Job<LinedUp>) fails error.Error) {
+  _ = tasks.all(
+    () => Letters {}.run_calls(database, :exact, job => {
+      database.change(rules.no_caller(), (db, tx) => line_up(edit db, edit tx, job.value.orchestra))
+    }),
+    // allow(mass-assignment): Only `start_next` adds these jobs, so no caller sets any field.
+    () => Deliveries {}.run(database, :one_peer, send, (db, tx, done, _) => {
+      start_next(edit db, edit tx, done.letter.user)
+    }),
+  )
+}
+
+// Whichever of an orchestra's jobs runs first moves all of its letters, with the oldest first.
+fn line_up(edit db: State, edit tx: Tx, orchestra: Str) {
+  var found = List<jobs.Job<Letter>>()
+  while Letters {}.first_for(tx, orchestra) is some(job) {
+    Letters {}.cancel(edit tx, job)
+    found.push(job)
+  }
+
+  for job in found.sorted_by(job => job.added_at) {
+    // An older build sent letters straight from that queue, and may have been trying for days.
+    since = if job.earlier_tries > 0 { job.added_at } else { tx.now }
+    (user, waiting) =
+      (job.value.user, LinedUp { letter: job.value, key: job.idempotency_key, since })
+    db.lines.insert((user, tx.new_id()), Private(orchestra, waiting))
+    if Deliveries {}.count_for(tx, user) == 0 { start_next(edit db, edit tx, user) }
+  }
+}
+
+// This opens the first letter in a person's line, and all that comes of it is mail to them.
+pub fn start_next(edit db: State, edit tx: Tx, user: Str) {
+  key = db.lines.all().under(user).limit(1).keys().first() else return
+  stored = db.lines.get(key) else never
+  Deliveries {}.add(edit tx, user, stored.read(private_rows.read_as(stored.owner)) else never)
+  db.lines.remove(key)
 }
 
 // The reader may have left the orchestra since this was queued.
-fn deliver(mailer: Mailer, site_url: Href, job: jobs.Job<Letter>) {
-  Letter { user, orchestra, notice } = job.value
+fn deliver(mailer: Mailer, site_url: Href, job: jobs.Job<LinedUp>) {
+  Letter { user, orchestra, notice } = job.value.letter
   member = database.members().get(user) else return
   if member.disabled or database.state().memberships.get(user) != orchestra { return }
 
-  address =
-    smtp.Address.parse_international(member.name) else fail jobs.give_up(error.other("bad address"))
+  address = smtp.Address.parse_international(member.name)
+    else return give_up(user, error.other("bad address"))
   link: Href = match notice.loan {
     some(id) => "{site_url}/loans/{id}"
     none if notice.is_question => "{site_url}/"
@@ -68,6 +126,16 @@ fn deliver(mailer: Mailer, site_url: Href, job: jobs.Job<Letter>) {
   }
 
   with mail.Transport = mailer.relay {
-    jobs.require_sent(mail.try_send(job.idempotency_key, message))
+    verdict = mail.try_send(job.value.key, message)
+    if verdict is :give_up(refusal, _) { return give_up(user, refusal) }
+    jobs.require_sent(verdict) catch failure {
+      if not job.is_last_try and Clock.now() - job.value.since < time_to_try { fail failure }
+      give_up(user, failure)
+    }
   }
+}
+
+// The job then ends like any other. If the queue gave it up, nothing would start the next.
+fn give_up(user: Str, reason: error.Error) {
+  logging.error("gave up a notice to member {user}: {reason}")
 }

@@ -1,5 +1,6 @@
 import calls { Edit }
-import server/scenarios { checkpoint, kill, set_peer, start, wait }
+import server/saved_state
+import server/scenarios { checkpoint, kill, run_command, set_peer, start, wait }
 import ./account { signed_in }
 import ./asking { cancel_loan, from_now, next_year }
 import ./catalog { add_work }
@@ -154,12 +155,33 @@ test "nobody's notice overtakes an earlier one, or waits for another person's" (
   })
 }
 
+test "a crash while a line is being sent can repeat a notice, but doesn't lose or reorder one" {
+  set_time_limit(3m)
+  play_beside(relay.serve, () => {
+    library = open_library()
+    start(["SMTP=a slip"])
+    for number in 0..3 { notify(library.brno, number) }
+    simulate(() => {
+      relay.switch_over()
+      wait(2s)
+    })
+
+    wait(20m)
+    numbers = numbers_of("ann")
+    expect numbers == numbers.sorted() and Set.of(numbers).size == 3
+  })
+}
+
 test "each notice is given up after three days of its own, even if it waited behind another" {
   set_time_limit(3m)
   play_beside(relay.serve, () => {
     library = open_library()
     relay.switch_over()
-    Relay.treat("ann", each(Treatment.defer, :ignore))
+    match each<Treatment?>(:defer, :ignore, none) {
+      some(how) => Relay.treat("ann", how)
+      none => start(["SMTP=127.0.0.1:2526"])  // Nothing is listening there.
+    }
+
     for (number, pause) in [(0, 1h), (1, 1h), (2, 22h), (3, 1h), (4, 55h)] {
       notify(library.brno, number)
       wait(pause)
@@ -167,6 +189,7 @@ test "each notice is given up after three days of its own, even if it waited beh
     }
 
     Relay.treat("ann", :accept)
+    relay.switch_over()
     wait(20m)
     expect numbers_of("ann") == [3, 4]
   })
@@ -184,5 +207,39 @@ test "the three days don't run while a mail setting is wrong" {
     Relay.treat("ann", :accept)
     wait(20m)
     expect numbers_of("ann") == [0, 1, 2]
+  })
+}
+
+// ## Letters that an older build left
+
+// That build tried each letter straight from `Letters`. This does so for a while, and only the
+// first fails, so that it's no longer the first to be due.
+fn older_build(_name: Str) -> u8 {
+  {
+    with saved_state.Store = database.open(state.store_options) {
+      _ = tasks.within(200s, () => Letters {}.run_calls(database, :exact, job => {
+        if job.value.notice.subject.contains("Opus 0.") { fail error.other("the relay is down") }
+        fail jobs.again_in(1s)
+      }))
+    }
+  } catch e {
+    panic("the store didn't open: {e}")
+  }
+
+  0
+}
+
+test "notices that an older build left waiting are delivered, ahead of any new one" {
+  play_beside(relay.serve, other_programs: older_build, () => {
+    library = library_with_bara()
+    start(["SMTP=a slip"])
+    for number in 0..3 { notify(library.brno, number) }
+    scenarios.send_sigterm()
+    expect run_command("", program: "older").exit_code == 0
+
+    relay.switch_over()
+    notify(library.brno, 3)
+    wait(5s)
+    expect numbers_of("ann") == [0, 1, 2, 3] and numbers_of("bara") == [0, 1, 2, 3]
   })
 }

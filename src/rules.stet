@@ -20,6 +20,7 @@ pub State is saved_state.Stored {
       erasures,
       reminders: _,
       questions: _,
+      lines: _,
     } = after
 
     is_librarian = tx.role >= Role.staff.rank()

@@ -9,6 +9,7 @@ import server/saved_state
 import server/store
 import ./calendar
 import ./diary { Booking, Diary, Terms }
+import ./notices { LinedUp }
 import ./questions { Questions }
 import ./roles { Role }
 
@@ -118,6 +119,7 @@ pub type State {
   pub erasures: store.Table<(Text, Text), Private<Erasure>> = store.Table(),  // by orchestra and id
   pub reminders: store.Table<Text, Private<Reminder>> = store.Table(),  // the latest, by set id
   pub readonly questions: store.Table<Text, Private<Questions>> = store.Table(),  // by set id
+  pub lines: store.Table<(Text, Text), Private<LinedUp>> = store.Table(),  // mail, by user and id
 }
 
 pub State is store.Tables { removed = ["reminded_on"] }
