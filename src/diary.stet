@@ -1,6 +1,14 @@
 // A set's diary says whose marks it carries, who has it now, and who has booked it. Everything here
 // is a pure function, and each change gives a new Diary or fails with the Obstacle that stops it.
-part custody, forecast, promises, reasons, waivers, proofs/diary, proofs/swaps, proofs/turns
+part custody
+part forecast
+part promises
+part reasons
+part waivers
+part proofs/diary
+part proofs/reasons
+part proofs/swaps
+part proofs/turns
 
 import time { Date }
 

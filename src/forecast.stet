@@ -53,7 +53,8 @@ pub spec fn Diary.promises(
 
 // As `will_carry`, for a loan that the marks weren't let go for. Their old keep date counts too.
 pub spec fn Diary.will_carry_in_full(self, marks: Marks, day: Date) -> Bool {
-  @are_last_made(marks, day)
+  but_for_date = Marks { ..marks, kept_until: @marks?.kept_until }
+  @are_last_made(but_for_date, day)
     and (marks.kept_until is not some(last_day) or @is_owed(marks.orchestra, last_day, day))
     and every owed: Date {
       if @is_owed(marks.orchestra, owed, day) { marks.is_protected(owed) }

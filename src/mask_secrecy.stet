@@ -46,6 +46,7 @@ pub proof fn offers_name_nobody(
   diary.same_obstacle(swap, a.diary, b.diary, id, booking, today)
   if a.diary.book(id, booking, today) returns new_a
       and b.diary.book(id, booking, today) returns new_b {
+    prove swap.relates(new_a, new_b)
     diary.same_marks(
       swap,
       new_a,
@@ -54,7 +55,19 @@ pub proof fn offers_name_nobody(
       new_b.marks_on(terms.from),
       terms.from,
     )
-    diary.same_gaps(swap, a.diary.without(id), b.diary.without(id), a.orchestra, a.orchestra)
+    diary.same_gaps(swap, new_a, new_b, a.orchestra, a.orchestra)
+    if new_a.marks_on(terms.from) is some(in_a) and new_b.marks_on(terms.from) is some(in_b) {
+      diary.same_count(swap, new_a, new_b, id, in_a, in_b, terms.from)
+      (first, second) =
+        (offers.offer(a.diary, id, booking, today), offers.offer(b.diary, id, booking, today))
+      if in_a.orchestra == a.orchestra {
+        prove in_a == in_b
+        prove first == second
+      } else {
+        prove first == :erases(new_a.counted_for(id, in_a, terms.from))
+        prove second == :erases(new_b.counted_for(id, in_b, terms.from))
+      }
+    }
   }
 }
 

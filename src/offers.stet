@@ -41,14 +41,12 @@ pub fn offer(set: Diary, id: Str, booking: Booking, today: Date) -> Offer {
   found = booked.marks_on(booking.terms.from)
   proof diary.loan_finds_what_others_leave(set.without(id), booked, id, booking, found)
   marks = found else return :clean
+  proof diary.loan_counts_old_date(set.without(id), booked, id, booking, marks)
   if marks.orchestra != booking.orchestra {
     return :erases(booked.counted_for(id, marks, booking.terms.from))
   }
 
-  is_lent_first = booked.bookings.any((_, other) => {
-    other.orchestra != booking.orchestra and other.terms.from < booking.terms.from
-  })
-
+  is_lent_first = booked.goes_elsewhere(booking.orchestra, none, booking.terms.from)
   is_there_now = set.marks?.orchestra == booking.orchestra
   if is_there_now and not is_lent_first { :own(marks) } else { :own_to_come(marks) }
 }

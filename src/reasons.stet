@@ -8,6 +8,14 @@ pub proof fn gives_true_reasons(diary: Diary, id: Str, wanted: Booking, today: D
   claim if diary.obstacle_to(id, wanted, today) is some(obstacle) {
     diary.bears_out(obstacle, wanted, today)
   }
+
+  blames_keep_date_fairly(diary, id, wanted, today)
+  bare = wanted.without_keep_date()
+  if diary.with_booking(id, wanted) returns booked {
+    cuts_off_later_loans(diary, booked, id, wanted)
+  }
+
+  if diary.with_booking(id, bare) returns booked { cuts_off_later_loans(diary, booked, id, bare) }
 }
 
 // A loan's keep date is only blamed if the set is free without it. Any other answer is the one that
@@ -19,6 +27,12 @@ pub proof fn blames_keep_date_fairly(diary: Diary, id: Str, wanted: Booking, tod
     answer = diary.obstacle_to(id, wanted, today)
     bare = Booking { ..wanted, terms: Terms { ..wanted.terms, keep_until: none } }
     diary.obstacle_to(id, bare, today) == if answer is some(:wanted(_)) { none } else { answer }
+  }
+
+  shorn = wanted.without_keep_date()
+  room_without_keep_date(diary, id, wanted)
+  if diary.with_booking(id, wanted) returns a and diary.with_booking(id, shorn) returns b {
+    same_loans_cut_off(diary, a, b, id, wanted, shorn)
   }
 }
 
@@ -35,6 +49,21 @@ pub proof fn earlier_keep_date_frees(
   claim if diary.obstacle_to(id, wanted, today) is some(:wanted(from))
       and wanted.terms.until <= day < from {
     diary.is_free_for(Booking { ..wanted, terms: Terms { ..wanted.terms, keep_until: day } }, today)
+  }
+
+  if diary.obstacle_to(id, wanted, today) is some(:wanted(from))
+      and wanted.terms.until <= day < from {
+    (bare, sooner) = (
+      wanted.without_keep_date(),
+      Booking { ..wanted, terms: Terms { ..wanted.terms, keep_until: day } },
+    )
+    blames_keep_date_fairly(diary, id, wanted, today)
+    prove diary.is_free_for(bare, today)
+    free_means_room(diary, bare, today)
+    free_means_room(diary, sooner, today)
+    prove diary.first_clash(id, wanted)?.terms.from == from
+    prove every _, loan in diary.bookings { can_share(sooner, loan) }
+    prove not diary.is_awaited(sooner)
   }
 }
 

@@ -116,7 +116,10 @@ view MarksCard(own: OwnMarks, orchestra: Text, today: Date) {
 view KeepDialog(own: OwnMarks, orchestra: Text, on.close) {
   var draft = Draft.of(Keep { until: own.survival.kept_until })
 
-  <Modal title="Keep the marks in {work_name(own.name.title, own.name.composer)}" on.close={on.close()}>
+  <Modal
+    title="Keep the marks in {work_name(own.name.title, own.name.composer)}"
+    on.close={on.close()}
+  >
     <form
       edits={edit @draft}
       key={own.set}

@@ -152,3 +152,27 @@ pub proof fn loan_finds_what_others_leave(
     }
   }
 }
+
+// The old keep date of marks that were let go counts for any loan but theirs.
+pub proof fn loan_counts_old_date(
+  rest: Diary,
+  booked: Diary,
+  id: Str,
+  loan: Booking,
+  found: Marks,
+) {
+  require booked.bookings.get(id) == loan
+    and not rest.bookings.has(id)
+    and booked.differs_only_at(rest, id)
+  require rest.waiver == if booked.waiver?.loan == id { none } else { booked.waiver }
+  require rest.will_carry(found, loan.terms.from)
+
+  claim rest.will_carry_in_full(booked.counted_for(id, found, loan.terms.from), loan.terms.from)
+
+  day = loan.terms.from
+  if rest.marks is some(marks) {
+    prove rest.goes_elsewhere(marks.orchestra, none, day)
+      == booked.goes_elsewhere(marks.orchestra, none, day)
+    prove rest.goes_elsewhere(marks.orchestra, none, day) or found.orchestra == marks.orchestra
+  }
+}

@@ -85,6 +85,24 @@ pub proof fn same_marks(swap: Swap, a: Diary, b: Diary, in_a: Marks?, in_b: Mark
   }
 }
 
+pub proof fn same_count(
+  swap: Swap,
+  a: Diary,
+  b: Diary,
+  id: Str,
+  in_a: Marks,
+  in_b: Marks,
+  day: Date,
+) {
+  require swap.relates(a, b) and swap.relates_marks(in_a, in_b)
+
+  claim swap.relates_marks(a.counted_for(id, in_a, day), b.counted_for(id, in_b, day))
+
+  if a.marks is some(first) and b.marks is some(second) {
+    same_gaps(swap, a, b, first.orchestra, second.orchestra)
+  }
+}
+
 proof fn same_spoiled(
   swap: Swap,
   a: Diary,
@@ -155,18 +173,36 @@ pub fn Diary.obstacle_to(self, id: Str, booking: Booking, today: Date) -> Obstac
   none
 }
 
+fn Diary.lack_of_turn(self, id: Str, booking: Booking) -> Obstacle? {
+  require @bookings.get(id) is not some(loan) or loan.orchestra == booking.orchestra
+
+  _ = @with_booking_in_turn(id, booking) catch obstacle { return obstacle }
+  none
+}
+
+proof fn same_turn(swap: Swap, a: Diary, b: Diary, id: Str, booking: Booking) {
+  require swap.relates(a, b) and swap.spares(booking.orchestra)
+  require a.bookings.get(id) is not some(loan) or loan.orchestra == booking.orchestra
+
+  claim a.lack_of_turn(id, booking) == b.lack_of_turn(id, booking)
+
+  same_room(swap, a, b, id, booking)
+  prove a.bookings.get(id) == b.bookings.get(id)
+  if a.with_booking(id, booking) returns new_a and b.with_booking(id, booking) returns new_b {
+    same_spoiled(swap, a, b, new_a, new_b, booking)
+    if a.bookings.get(id) is some(loan) { same_cutting_in(swap, a, b, loan, booking.terms.from) }
+  }
+}
+
 pub proof fn same_obstacle(swap: Swap, a: Diary, b: Diary, id: Str, booking: Booking, today: Date) {
   require swap.relates(a, b) and swap.spares(booking.orchestra)
   require a.bookings.get(id) is not some(loan) or loan.orchestra == booking.orchestra
 
   claim a.obstacle_to(id, booking, today) == b.obstacle_to(id, booking, today)
 
-  same_room(swap, a, b, id, booking)
+  same_turn(swap, a, b, id, booking)
+  same_turn(swap, a, b, id, booking.without_keep_date())
   prove a.is_overdue(today) == b.is_overdue(today) and a.bookings.get(id) == b.bookings.get(id)
-  if a.with_booking(id, booking) returns new_a and b.with_booking(id, booking) returns new_b {
-    same_spoiled(swap, a, b, new_a, new_b, booking)
-    if a.bookings.get(id) is some(loan) { same_cutting_in(swap, a, b, loan, booking.terms.from) }
-  }
 }
 
 pub fn Diary.obstacle_to_keeping(self, marks: Marks) -> Obstacle? {
