@@ -15,13 +15,12 @@ NOTES.md has the rules.
 
 It needs Node 22.15 or later, and prints the mail that it would send. Sign in as the head librarian, add an orchestra, a work and a set, and invite someone at People. Anyone can also join by themselves, and then waits to be linked to an orchestra. Any head librarian can demote or disable another.
 
-Start reading at src/diary.stet, which is one set's marks and bookings, and src/offers.stet, which ranks the sets. src/asking.stet and src/answers.stet put a question and answer it, and src/waivers.stet is what a yes does to a diary. src/slips.stet is the packing slip. src/forecast.stet says what "free" and "will carry" mean in their claims, and src/proofs/ has only lemmas. src/rules.stet holds every change to the rules, src/ledger.stet saves a change with the mail that it owes, and src/access.stet and src/masked.stet say who sees what. The screens are in site/src/.
+Start reading at src/diary.stet, which is one set's marks and bookings, and src/offers.stet, which ranks the sets. src/asking.stet and src/answers.stet put a question and answer it, and src/waivers.stet is what a yes does to a diary. src/slips.stet is the packing slip. src/forecast.stet says what "free" and "will carry" mean in their claims, src/reasons.stet claims that a refusal's reason is true, and src/proofs/ has only lemmas. src/rules.stet holds every change to the rules, src/ledger.stet saves a change with the mail that it owes, src/notices.stet sends that in order, and src/access.stet and src/masked.stet say who sees what. The screens are in site/src/.
 
 ## What's proved, and what's only tested
 
 The proofs are about what the server saves and answers, in calls that succeed on this build. These gaps are common to the rules below:
-- **The screens, the wording of mail and its delivery are only tested.** So is working out the day in Prague.
-- **The reasons and advice that come with "not free" are only tested,** and some are wrong (see REVIEWS.md). What's proved is whether a set is free.
+- **The screens, the wording of mail and its delivery are only tested.** That includes giving a work's composer wherever it's named, and the order of each person's notices. Working out the day in Prague is only tested too.
 - **The proofs trust the records.** A librarian can record even protected marks as lost, as entered by mistake, or as not there when the set came back. That ends their protection.
 - **Nothing checks what a librarian types.** A note, a reply, a work's details, or a set's label or contents could name another orchestra.
 - **Four rules are checked on every change, and aren't proved.** The loans that people see have the same dates and keep dates as their sets' bookings. Only a librarian sets someone else's name. People are only linked by someone above them. An orchestra makes at most 200 requests a day.
@@ -34,7 +33,8 @@ The proofs are about what the server saves and answers, in calls that succeed on
 | Nobody is booked in between an orchestra's marks and its next loan | No change does that, even for marks that it has yet to make. Marks are only recorded as cleaned if they aren't protected and no such loan is waiting | |
 | A set doesn't go early over a request for its marks | It's never sent early if that would erase the marks of an orchestra that has a request waiting for the work, ending in the days between. The librarian is then given a reason, and this rule holds no other set back. Moving the loan's first day gets round this rule | That the reason names the orchestra and its request |
 | The librarian sees whose marks a loan would erase | Each free set is listed with the marks that it will have on the loan's first day, if earlier bookings go ahead, and whose they are. A librarian's booking or sending is refused unless those are the marks that they saw. There's no such check on a change of dates, or on a booking that a yes makes | The warning that their orchestra is asking for the work too, and that a booking stops counting once it can't be sent |
-| Own marks are proposed first, then a clean set, then the longest unprotected | Every set in stock is listed in that order, and if any is free for a request, the best is proposed. The end of a protection is never backdated. Marks that are let go are ranked by their shortened date, even for another loan, which is a bug (see REVIEWS.md) | Ties, the offer of a set that the loan already has, and getting the proposal onto the desk |
+| Own marks are proposed first, then a clean set, then the longest unprotected | Every set in stock is listed in that order, and if any is free for a request, the best is proposed. The end of a protection is never backdated. For any loan but the one that they were let go for, marks are ranked and listed by their old date, or by a later one that their own orchestra's loans bring | Ties, the offer of a set that the loan already has, and getting the proposal onto the desk |
+| The reason why a set isn't free is true, and its advice frees the set | Each reason for refusing a booking or new dates matches a booking, a keep date or the state of that set. A loan's keep date is only blamed if the set is free without it, and any other reason is the one that the loan would get with none. A request that's told of a later booking is free to have the set with any keep date before it | Putting a reason into words, and which sets an orchestra reads about. That includes telling it only that its marks are due to be erased, if they'll be gone by its first day. The reasons for refusing a yes, a sending or a keep date for marks |
 | What's allowed is accepted | The rules for one set accept every booking, change of dates, keep date, yes and sending that they should | That the rest of the server doesn't refuse one |
 
 ### Marks
@@ -59,7 +59,7 @@ The proofs are about what the server saves and answers, in calls that succeed on
 | Orchestras can't lend sets, or change the records or another's loans | There are just two exceptions. A yes books the request that it was asked about, and canceling that loan gives the old keep date back. The server's own jobs can only release a booking whose last day has passed, which does that too | That such a booking is released |
 | A packing slip matches the records | A loan has one just while its set is out or could be sent today. Its names, details and due date are those of the borrower, the work, the set and the loan. It gives the keep date that the marks have once they're sent, unless there's none or it has passed. Until the set is sent, it says whether the marks on record are the borrower's, another's or none, and when they were made | That only librarians open it, that opening it changes nothing, and that it fits A4. That test measures its height in Chromium, and doesn't print it |
 
-The tests run the real page against the real server, with races, stale screens, lost replies and crashes. In src/random_days.tests, three orchestras and a librarian try every change to loans, marks and questions for some weeks. Each refusal, proposal, report, packing slip, warning, reminder and mail about a question or a keep date has to be what the plain model in src/shelves.tests says.
+The tests run the real page against the real server, with races, stale screens, lost replies and crashes. In src/random_days.tests, three orchestras and a librarian try every change to loans, marks and questions for some weeks. Each refusal, proposal, report, packing slip, warning, reminder and mail about a question or a keep date has to be what the plain model in src/shelves.tests says. In src/notices.tests, a relay defers, refuses or ignores one person's mail while the server restarts and crashes.
 
 ## Stet's parts
 The page uses the starter's look, data_table, combobox, dialog, menus, toasts, tooltips and icons. The desk's trays, a loan's choice of sets and a keeper's questions aren't data tables, since each is a short list of decisions in an order that mustn't be changed. A packing slip is a list of headings on paper, with no rows to sort. The desk doesn't use tabs, so that nothing overdue is out of sight. There's no part for charts, so the calendar is drawn by hand.
