@@ -45,7 +45,7 @@ test "the desk, Send's confirmation and the mail tell two works of one title apa
     check_row_says_mahler([desk, overview])
     desk.click("Send")
     expect desk.has_text(css("dialog"), "Send Symphony No. 5 (Mahler) to Zlín Sinfonia?")
-    expect desk.has_text(css("dialog"), "The edition is Peters 2002.")
+    expect desk.has_text(css("dialog"), "Edition: Peters 2002.")
     desk.click("Erase and send")
     check_row_says_mahler([desk, overview])
 
@@ -70,7 +70,7 @@ test "Send's confirmation says nothing of an edition that's blank" with test_tab
     desk = library.librarian.open_tab("/")
     desk.click("Send")
     expect desk.has_text(css("dialog"), "Nobody's marks are erased.")
-    expect not desk.has_text(css("dialog"), "edition")
+    expect not desk.has_text(css("dialog"), "Edition")
   })
 }
 

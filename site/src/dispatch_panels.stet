@@ -48,7 +48,7 @@ pub view SendButton(loan: ShownLoan, parcel: Parcel, ...button) {
   <button
     disabled={parcel.problem is not none}
     on.click={
-      edition = if loan.edition.is_blank() { "" } else { "The edition is {loan.edition}. " }
+      edition = if loan.edition.is_blank() { "" } else { "Edition: {loan.edition}. " }
       is_sure = await dialog.confirm(
         "Send {work_name(loan.title, loan.composer)} to {loan.orchestra_name}?",
         detail: "{edition}{consequence(parcel)}",
