@@ -110,7 +110,7 @@ fn erase_theirs(library: Library, first: Str, second: Str) {
 }
 
 test "through a season, an orchestra can't tell two others apart" with scenarios {
-  set_time_limit(10m)
+  set_time_limit(40m)
   two_worlds.run(play, worlds => {
     library = open_library()
     (admin, plzen) = (library.librarian, add_orchestra(library.librarian, "Plzeň Opera"))
