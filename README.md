@@ -34,7 +34,7 @@ The proofs are about what the server saves and answers, in calls that succeed on
 | A set doesn't go early over a request for its marks | It's never sent early if that would erase the marks of an orchestra that has a request waiting for the work, ending in the days between. The librarian is then given a reason, and this rule holds no other set back. Moving the loan's first day gets round this rule | That the reason names the orchestra and its request |
 | The librarian sees whose marks a loan would erase | Each free set is listed with the marks that it will have on the loan's first day, if earlier bookings go ahead, and whose they are. A librarian's booking or sending is refused unless those are the marks that they saw. There's no such check on a change of dates, or on a booking that a yes makes | The warning that their orchestra is asking for the work too, and that a booking stops counting once it can't be sent |
 | Own marks are proposed first, then a clean set, then the longest unprotected | Every set in stock is listed in that order, and if any is free for a request, the best is proposed. The end of a protection is never backdated. For any loan but the one that they were let go for, marks are ranked and listed by their old date, or by a later one that their own orchestra's loans bring | Ties, the offer of a set that the loan already has, and getting the proposal onto the desk |
-| The reason why a set isn't free is true, and its advice frees the set | Each reason for refusing a booking or new dates matches a booking, a keep date or the state of that set. A loan's keep date is only blamed if the set is free without it, and any other reason is the one that the loan would get with none. A request that's told of a later booking is free to have the set with any keep date before it | Putting a reason into words, and which sets an orchestra reads about. That includes telling it only that its marks are due to be erased, if they'll be gone by its first day. The reasons for refusing a yes, a sending or a keep date for marks |
+| The reason why a set isn't free is true, and its advice frees the set | Each reason for refusing a booking or new dates matches a booking, a keep date or the state of that set. A loan's keep date is only blamed if the set is free without it, and any other reason is the one that the loan would get with none. If a request's keep date is blamed, the set is free with any that's before the booking that it ran into | Putting a reason into words, and which sets an orchestra reads about. That includes telling it only that its marks are due to be erased, if they'll be gone by its first day. The reasons for refusing a yes, a sending or a keep date for marks |
 | What's allowed is accepted | The rules for one set accept every booking, change of dates, keep date, yes and sending that they should | That the rest of the server doesn't refuse one |
 
 ### Marks
