@@ -4,20 +4,21 @@ import server/scenarios { TestClient, anonymous }
 import server/two_worlds
 import ./account { joined, signed_in }
 import ./answers
-import ./asking { asking_call }
-import ./main { play }
-import ./orchestras { add_orchestra }
-import ./people { invited }
-import ./catalog { add_work }
-import ./diary { Marks, on, terms }
-import ./dispatch { send_loan }
-import ./fixture { Library, open_library }
-import ./lending { Choice, book_set }
+import ./diary { Marks }
+import ./dispatch
+import ./lending { Choice }
 import ./loans { Dates }
-import ./marks { Keep, change_keep }
-import ./requests { Request, request, status }
-import ./sets { SetDetails }
+import ./main { play }
+import ./marks { Keep }
 import ./outlook
+import ./people { invited }
+import ./requests { Request }
+import ./sets { SetDetails }
+import ./testing/days { on, terms }
+import ./testing/fixture { Library, open_library }
+import ./testing/steps {
+  add_orchestra, add_work, asking_call, book_set, change_keep, request, send_loan, status,
+}
 
 // This fails if an orchestra can see or change what's another's, or use what's only for librarians.
 // It finds each export by itself. The list has what's meant to be shared.

@@ -3,40 +3,25 @@ import tasks
 import test_tabs { css }
 import time { Date }
 import server/scenarios { becomes_true, kill, start, wait }
-import ../share/dates
-import ./account { signed_in }
-import ./asking {
-  Impasse, ask_about, askable_labels, brno_mail, cancel_loan, cannot_ask, from_now, has_ended,
-  impasse, inquiry, known_by, next_year,
-}
-import ./diary { on }
-import ./dispatch { return_loan, send_loan }
-import ./fixture { Library, open_library }
-import ./lending { book_set }
+import ./asking
+import ./dispatch
 import ./loans { Dates }
 import ./main { play }
 import ./marks { Keep }
-import ./news { mail_to, warning }
-import ./orchestras { add_orchestra }
 import ./people { invited }
-import ./requests { Request, redate, request, status }
+import ./requests { Request }
 import ./sets
+import ./testing/days { next_year, on }
+import ./testing/fixture { Impasse, Library, agreed, impasse, open_library }
+import ./testing/inbox { brno_mail, date_returned, from_now, has_ended, mail_to, warning }
+import ./testing/steps {
+  add_orchestra, answer_call, ask_about, askable_labels, book_set, cancel_loan, cannot_ask, inquiry,
+  known_by, redate, request, return_loan, send_loan, status, wait_until,
+}
 
 with scenarios
 
-// The call that Ann's screen would make now.
-pub fn answer_call(library: Library, is_yes: Bool) -> calls.ExportCall<()> {
-  shown = copy library.ann.send(Server.answers.waiting())[0]
-  Server.answers.answer(shown.set, shown.question.id, is_yes)
-}
-
-pub fn keep_date(library: Library, set: Str) -> Date? { library.set(set).marks?.marks.kept_until }
-
-// Everyone signs in again, since their sessions don't last so long.
-pub fn wait_until(library: Library, day: Str) -> Library {
-  wait(on(day).start_of_day() + 10h - Moment.from_ms(scenarios.checkpoint().at))
-  Library { ..library, librarian: signed_in("admin"), ann: signed_in("ann"), bo: signed_in("bo") }
-}
+fn keep_date(library: Library, set: Str) -> Date? { library.set(set).marks?.marks.kept_until }
 
 const not_open = "That question is no longer open."
 
@@ -193,18 +178,6 @@ test "a yes leaves a keep date that's earlier already" {
 }
 
 // ## Until the set is sent
-
-// Ann has said yes.
-pub fn agreed() -> Impasse {
-  found = impasse()
-  ask_about(found.library, found.june, found.a)
-  found.library.ann.send(answer_call(found.library, true))
-  found
-}
-
-pub fn date_returned(label: Str, day: Date) -> Text {
-  "The loan that you let your marks go for no longer needs set {label} of Asrael (Suk), so their keep date is {dates.day(day)} again."
-}
 
 const date_is_back = date_returned("A", next_year("03-01"))
 

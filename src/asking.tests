@@ -1,94 +1,18 @@
 import test_tabs { css }
 import server/scenarios { Checkpoint, TestClient, checkpoint, wait }
 import ./account { signed_in }
-import ./answers { agreed, answer_call, wait_until }
-import ./diary { on }
-import ./dispatch { return_loan, send_loan }
-import ./fixture { Library, open_library }
-import ./lending { book_set }
+import ./lending
 import ./main { play }
-import ./news { mail_to }
-import ./orchestras { add_orchestra }
-import ./people { invited }
-import ./requests { redate, request, status }
-import ./outlook
 import ./sets
+import ./testing/days { on }
+import ./testing/fixture { Impasse, Library, agreed, impasse, protected_set }
+import ./testing/inbox { brno_mail, from_now, has_ended, mail_to }
+import ./testing/steps {
+  answer_call, ask_about, askable_labels, asking_call, book_set, cancel_loan, cannot_ask, inquiry,
+  known_by, redate, request, return_loan, send_loan, status, wait_until,
+}
 
 with scenarios
-
-// Where the ticket's cases start. Set A has Brno's marks, which are protected until 1 March 2028,
-// and `june` is Zlín's request for 1–10 June. Bára is Ann's colleague, and Cy works for Linz.
-pub data Impasse {
-  library: Library,
-  a: Text,
-  june: Text,
-  bara: TestClient,
-  cy: TestClient,
-  linz: Text,
-}
-
-pub fn next_year(day: Str) -> Date { Date.parse("2028-{day}") else panic("not a date") }
-
-pub fn protected_set(library: Library, label: Str, orchestra: Str, kept_until: Date) -> Text {
-  id = library.clean_set(label)
-  library.librarian.send(Server.sets.record_marks(id, orchestra, on("01-10"), kept_until))
-  id
-}
-
-pub fn impasse() -> Impasse {
-  library = open_library()
-  linz = add_orchestra(library.librarian, "Linz Opera")
-  Impasse {
-    library,
-    a: protected_set(library, "A", library.brno, next_year("03-01")),
-    june: request(library, library.bo, "06-01", "06-10"),
-    bara: invited("bara", orchestra: library.brno).0,
-    cy: invited("cy", orchestra: linz).0,
-    linz,
-  }
-}
-
-pub fn inquiry(library: Library, id: Str) -> Inquiry {
-  library.librarian.send(Server.asking.of_request(id))
-}
-
-pub fn askable_labels(library: Library, id: Str) -> List<Text> {
-  inquiry(library, id).candidates.map(it => Text(it.label))
-}
-
-// Where the page would have no button, this makes up what the librarian saw.
-pub fn asking_call(librarian: TestClient, id: Str, set: Str) -> calls.ExportCall<()> {
-  listed = librarian.send(Server.asking.of_request(id)).candidates
-  seen = listed.first_where(it => it.set == set) else Candidate {
-    loan: status(librarian, id),
-    set,
-    label: "",
-    orchestra_name: "",
-    marks: Marks { orchestra: "", made_on: on("01-10") },
-    is_asking_too: false,
-  }
-
-  Server.asking.ask(Seen.of(seen))
-}
-
-pub fn ask_about(library: Library, id: Str, set: Str) {
-  library.librarian.send(asking_call(library.librarian, id, set))
-}
-
-pub const cannot_ask = "That set can't be asked about for this request."
-
-// Waits for any earlier mail first.
-pub fn from_now() -> Checkpoint {
-  wait(1m)
-  checkpoint()
-}
-
-// Both of Brno's people have to get the same, in the same order. It's returned sorted.
-pub fn brno_mail(since: Checkpoint) -> List<Text> {
-  to_ann = mail_to("ann", since)
-  expect mail_to("bara", since) == to_ann
-  to_ann.sorted()
-}
 
 test "the keeper's people are mailed the question, which holds no set and changes no protection" {
   play(() => {
@@ -163,16 +87,6 @@ test "a request can be asked for through its first day, which is then the last d
 }
 
 // ## The end of a question
-
-pub const has_ended = "We asked whether you'd let your marks in set A of Asrael (Suk) go. That question has ended, so there's no need to answer it."
-
-pub fn cancel_loan(who: TestClient, id: Str) {
-  who.send(Server.requests.cancel(Seen.of(status(who, id))))
-}
-
-pub fn known_by(who: TestClient, id: Str) -> Date? {
-  who.send(Server.outlook.of_loan(id))?.known_by
-}
 
 type Ending = withdrawn | lost | booked | declined | canceled | moved | kept
 

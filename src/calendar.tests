@@ -1,4 +1,4 @@
-import ./diary { on }
+import ./testing/days { on }
 
 test "the day changes at midnight in Prague, in winter and in summer" {
   expect day_at(time.parse("2027-03-01T22:59:59Z") else never) == on("03-01")

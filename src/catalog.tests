@@ -1,13 +1,10 @@
 import test_tabs { css }
 import server/scenarios { TestClient, anonymous }
 import ./account { joined, signed_in }
-import ./fixture { open_library }
 import ./main { play }
-import ./sets { erase }
-
-pub fn add_work(librarian: TestClient, composer: Str, title: Str) -> Text {
-  librarian.send(Server.catalog.add(WorkDetails { composer, title }))
-}
+import ./sets
+import ./testing/fixture { open_library }
+import ./testing/steps { add_work, erase }
 
 test "a librarian adds a work and corrects it" with scenarios, test_tabs {
   play(() => {

@@ -1,12 +1,10 @@
 import test_tabs { BrowserTab, css, in_row }
 import server/scenarios { wait }
 import ./account { joined }
-import ./dispatch { send_loan }
-import ./fixture { open_library }
-import ./lending { book_set }
 import ./main { play }
 import ./people { invited }
-import ./requests { request }
+import ./testing/fixture { open_library }
+import ./testing/steps { book_set, request, send_loan }
 
 with scenarios
 

@@ -1,18 +1,5 @@
-// Dates are written as "03-15" for 15 March 2027.
-pub fn on(day: Str) -> Date { Date.parse("2027-{day}") else panic("not a date") }
-
-pub fn terms(from: Str, until: Str, keep: Str? = none) -> Terms {
-  Terms { from: on(from), until: on(until), keep_until: keep.map(day => on(day)) }
-}
-
-pub fn marked(orchestra: Str, keep: Str? = none, made: Str = "01-10") -> Diary {
-  Diary { marks: Marks { orchestra, made_on: on(made), kept_until: keep.map(day => on(day)) } }
-}
-
-// The loan's id is its first day.
-pub fn booked(diary: Diary, orchestra: Str, from: Str, until: Str, keep: Str? = none) -> Diary {
-  diary.book(from, Booking { orchestra, terms: terms(from, until, keep) }, on("03-01"))
-}
+import ./testing/days { on, terms }
+import ./testing/diaries { booked, let_go_for_june, marked }
 
 fn moved(diary: Diary, id: Str, from: Str, until: Str) -> Diary {
   loan = diary.bookings.get(id) else panic("no such booking")
@@ -165,11 +152,6 @@ test "the library can't rub out marks that are protected, or that an orchestra i
 }
 
 // ## Marks that are let go
-
-// Brno's marks were to be kept until 30 November, and Zlín's loan is "06-01".
-pub fn let_go_for_june(start: Diary = marked("brno", keep: "11-30")) -> Diary {
-  start.let_go("06-01", Booking { orchestra: "zlin", terms: terms("06-01", "06-10") }, on("03-01"))
-}
 
 test "marks that are let go are kept until the eve of their loan, or any earlier day" {
   (old_day, new_day) = each(("11-30", "05-31"), ("06-01", "05-31"), ("04-15", "04-15"))

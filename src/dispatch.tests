@@ -1,32 +1,21 @@
 import tasks
 import test_tabs { css }
 import server/scenarios { checkpoint, kill, start, wait }
-import ./catalog { add_work }
-import ./diary { on, terms }
-import ./fixture { Library, open_library }
-import ./lending { book_set }
+import ./lending
 import ./loans { Dates }
 import ./main { play }
 import ./marks { Keep }
-import ./news { mail_to }
-import ./orchestras { add_orchestra }
-import ./requests { Request, request, status }
 import ./outlook
+import ./requests { Request }
 import ./sets
+import ./testing/days { on, terms }
+import ./testing/fixture { Library, open_library }
+import ./testing/inbox { mail_to }
+import ./testing/steps {
+  add_orchestra, add_work, book_set, request, return_loan, send_loan, sending, status,
+}
 
 with scenarios
-
-fn sending(library: Library, id: Str) -> calls.ExportCall<()> {
-  parcel = library.librarian.send(Server.dispatch.parcel(id)) else panic("it isn't booked")
-  Server.dispatch.send(Seen.of(parcel))
-}
-
-pub fn send_loan(library: Library, id: Str) { library.librarian.send(sending(library, id)) }
-
-pub fn return_loan(library: Library, id: Str, is_marked: Bool = true) {
-  seen = Seen.of(status(library.librarian, id))
-  library.librarian.send(Server.dispatch.take_back(seen, is_marked))
-}
 
 test "a set isn't sent until another orchestra's protection has ended" {
   play(() => {

@@ -1,15 +1,13 @@
 import calls { Seen }
 import server/scenarios { checkpoint, kill, start, wait }
-import ./diary { on, terms }
-import ./dispatch { send_loan }
-import ./fixture { open_library }
-import ./lending { book_set, choice_of }
+import ./dispatch
 import ./loans { Dates }
 import ./main { play }
-import ./marks { change_keep }
-import ./news { mail_to, warning }
 import ./outlook { Outlook }
-import ./requests { redate, request, status }
+import ./testing/days { on, terms }
+import ./testing/fixture { open_library }
+import ./testing/inbox { mail_to, warning }
+import ./testing/steps { book_set, change_keep, choice_of, redate, request, send_loan, status }
 
 with scenarios
 

@@ -1,15 +1,15 @@
 // The mail that's owed when a keep date is cut short.
 import time { Date }
 import server/scenarios { Checkpoint, TestClient, checkpoint, wait }
-import ./diary { on }
-import ./fixture { Library, open_library }
-import ./lending { book_set }
 import ./loans { Dates }
 import ./main { play }
-import ./people { invited }
-import ./requests { Request, status }
-import ./sets
 import ./marks { Keep }
+import ./people { invited }
+import ./requests { Request }
+import ./sets
+import ./testing/days { on }
+import ./testing/fixture { Library, open_library }
+import ./testing/steps { book_set, status }
 
 with scenarios
 

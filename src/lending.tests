@@ -1,23 +1,12 @@
 import tasks
 import test_tabs { css }
 import server/scenarios { becomes_true }
-import ./catalog { add_work }
-import ./fixture { Library, open_library }
 import ./main { play }
-import ./orchestras { add_orchestra }
-import ./requests { request, status }
 import ./sets
+import ./testing/fixture { Library, open_library }
+import ./testing/steps { add_orchestra, add_work, book_set, choice_of, request, status }
 
 with scenarios
-
-pub fn choice_of(library: Library, id: Str, set: Str) -> Choice {
-  listed = library.librarian.send(Server.lending.choices(id))
-  listed.first_where(it => it.set == set) else panic("that set isn't listed")
-}
-
-pub fn book_set(library: Library, id: Str, set: Str) {
-  library.librarian.send(Server.lending.book(Seen.of(choice_of(library, id, set))))
-}
 
 test "protected marks aren't booked over, even by calling the server directly" {
   play(() => {

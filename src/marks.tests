@@ -1,20 +1,15 @@
 import test_tabs { BrowserTab, css }
 import server/scenarios { TestClient, becomes_true, checkpoint, wait }
-import ./catalog { add_work }
-import ./diary { on }
-import ./dispatch { return_loan, send_loan }
-import ./fixture { open_library }
-import ./lending { book_set, choice_of }
+import ./lending
 import ./main { play }
-import ./news { mail_to }
-import ./requests { request }
+import ./testing/days { on }
+import ./testing/fixture { open_library }
+import ./testing/inbox { mail_to }
+import ./testing/steps {
+  add_work, book_set, change_keep, choice_of, request, return_loan, send_loan,
+}
 
 with scenarios
-
-pub fn change_keep(who: TestClient, set: Str, orchestra: Str, from: Str?, to: Str?) {
-  change = Edit.of(Keep { until: from.map(day => on(day)) }, Keep { until: to.map(day => on(day)) })
-  _ = who.send(Server.marks.keep(set, orchestra, change))
-}
 
 test "a librarian can lengthen a protection, but only the orchestra can shorten it" {
   play(() => {

@@ -2,15 +2,15 @@
 import calls { Seen }
 import test_tabs { BrowserTab, css }
 import server/scenarios { Checkpoint, checkpoint, wait }
-import ./answers { answer_call }
-import ./asking { ask_about, cancel_loan, inquiry }
-import ./catalog { WorkDetails, add_work }
-import ./dispatch { send_loan }
-import ./fixture { Library, open_library }
-import ./lending { book_set }
+import ./asking
+import ./catalog { WorkDetails }
+import ./lending
 import ./main { play }
-import ./requests { request, status }
 import ./marks
+import ./testing/fixture { Library, open_library }
+import ./testing/steps {
+  add_work, answer_call, ask_about, book_set, cancel_loan, inquiry, request, send_loan, status,
+}
 
 with scenarios
 

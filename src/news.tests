@@ -1,21 +1,15 @@
 import calls { Seen }
 import server/scenarios { Checkpoint, checkpoint, start, wait }
-import ./diary { on }
-import ./dispatch { return_loan, send_loan }
-import ./fixture { open_library }
-import ./lending { book_set }
 import ./main { play }
 import ./people { invited }
-import ./requests { redate, request, status }
+import ./requests
 import ./sets
+import ./testing/days { on }
+import ./testing/fixture { open_library }
+import ./testing/inbox { mail_to, warning }
+import ./testing/steps { book_set, redate, request, return_loan, send_loan, status }
 
 with scenarios
-
-// The first line of each mail that they've been sent.
-pub fn mail_to(name: Str, since: Checkpoint) -> List<Text> {
-  wait(1m)
-  since.outgoing_calls("MAIL {name}@example.com").map(call => Text(call.body.lines()[0]))
-}
 
 test "the borrower hears of each step, and the owner of the marks is warned and then told" {
   play(() => {
@@ -34,10 +28,6 @@ test "the borrower hears of each step, and the owner of the marks is warned and 
       "There are no marks of yours in set A of Asrael (Suk) any more. They weren't protected, and the set has been lent again.",
     ]
   })
-}
-
-pub fn warning(label: Str, day: Date) -> Text {
-  "We've booked set {label} of Asrael (Suk) for another orchestra from {dates.day(day)}, when your marks won't be protected. They'll be erased when it's sent. The set may be sent sooner, unless the marks are protected."
 }
 
 test "an orchestra is warned about marks that it has yet to make, if a later loan was booked first" {

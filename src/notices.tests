@@ -2,17 +2,15 @@ import calls { Edit }
 import server/saved_state
 import server/scenarios { checkpoint, kill, run_command, set_peer, start, wait }
 import ./account { signed_in }
-import ./asking { cancel_loan, from_now, next_year }
-import ./catalog { add_work }
-import ./diary { on }
-import ./fixture { Library, open_library }
-import ./lending { book_set }
 import ./loans { Dates }
 import ./main { play, play_beside }
-import ./news { mail_to }
 import ./people { invited }
-import ./relay { Relay, Treatment }
-import ./requests { Request, redate, request }
+import ./requests { Request }
+import ./testing/days { next_year, on }
+import ./testing/fixture { Library, open_library }
+import ./testing/inbox { from_now, mail_to }
+import ./testing/relay { Relay, Treatment }
+import ./testing/steps { add_work, book_set, cancel_loan, redate, request }
 
 with scenarios, Relay = relay.mailboxes()
 

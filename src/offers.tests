@@ -1,4 +1,5 @@
-import ./diary { booked, let_go_for_june, marked, on, terms }
+import ./testing/days { on, terms }
+import ./testing/diaries { booked, let_go_for_june, marked }
 
 // Brno asks for 1 to 10 May.
 fn offer_of(set: Diary) -> Offer {

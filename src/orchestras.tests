@@ -2,10 +2,7 @@ import test_tabs { css }
 import server/scenarios { TestClient }
 import ./account { signed_in }
 import ./main { play }
-
-pub fn add_orchestra(librarian: TestClient, name: Str) -> Text {
-  librarian.send(Server.orchestras.add(OrchestraDetails { name }))
-}
+import ./testing/steps { add_orchestra }
 
 test "a librarian adds orchestras and corrects them, but can't enter one twice"
     with scenarios, test_tabs {

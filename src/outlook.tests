@@ -1,10 +1,10 @@
 import test_tabs { BrowserTab, css }
 import server/scenarios { becomes_true }
-import ./diary { terms }
-import ./fixture { Library, open_library }
-import ./lending { book_set, choice_of }
+import ./loans
 import ./main { play }
-import ./requests { redate, request }
+import ./testing/days { terms }
+import ./testing/fixture { Library, open_library }
+import ./testing/steps { book_set, choice_of, redate, request }
 
 with scenarios
 

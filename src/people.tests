@@ -1,13 +1,13 @@
 import test_tabs { css }
 import server/scenarios { TestClient, anonymous, becomes_true, checkpoint }
 import ./account { joined, mailed_code, signed_in }
+import ./catalog
+import ./loans
 import ./main { play }
-import ./orchestras { add_orchestra }
 import ./people
 import ./reset
 import ./roles { Role }
-import ./catalog
-import ./loans
+import ./testing/steps { add_orchestra }
 
 // Returns someone whom the admin has invited, and their account's id.
 pub fn invited(name: Str, role: Role = :member, orchestra: Text? = none) -> (TestClient, Text) {

@@ -5,31 +5,31 @@ import calls { Edit, Seen }
 import random { Rng }
 import time { Date }
 import server/scenarios { Checkpoint, Reply, TestClient, checkpoint, wait }
+import ../share/dates
 import ./account { signed_in }
-import ./answers { date_returned }
-import ./asking { asking_call }
-import ./diary { Marks, on }
+import ./answers
+import ./asking
+import ./catalog
+import ./desk
+import ./diary { Marks }
 import ./dispatch { Parcel }
-import ./fixture { open_library }
 import ./lending { Choice, Effect, Victim }
 import ./loans { Dates, Status }
 import ./main { play }
 import ./marks { Keep }
 import ./masked { Survival }
-import ./news { warning }
-import ./orchestras { add_orchestra }
+import ./outlook { Outlook, Prospect }
 import ./people { invited }
 import ./questions { Standing }
-import ./reminders { reminder, reminder_without_advice }
 import ./requests { Request }
 import ./sets { Reason }
 import ./shelves { Caller, Hire, Parts, Plea, Refusal, Shelves, Shortening, Turn, Warning }
 import ./slips { Pencil }
 import ./state { Cause, Stage }
-import ./catalog
-import ./desk
-import ./outlook { Outlook, Prospect }
-import ../share/dates
+import ./testing/days { on }
+import ./testing/fixture { open_library }
+import ./testing/inbox { date_returned, reminder, reminder_without_advice, warning }
+import ./testing/steps { add_orchestra, asking_call, erase, redate, request }
 
 data Customer { id: Text, name: Text, person: Text, client: TestClient }
 

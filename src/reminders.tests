@@ -1,21 +1,11 @@
 import calls { Seen }
 import server/scenarios { checkpoint, kill, start, wait }
-import ./asking { cancel_loan, from_now }
-import ./diary { on }
-import ./dispatch { send_loan }
-import ./fixture { open_library }
-import ./lending { book_set }
 import ./main { play }
-import ./news { mail_to }
-import ./requests { request, status }
-
-pub fn reminder(label: Str, day: Date) -> Text {
-  "Your marks in set {label} of Asrael (Suk) are protected until {dates.day(day)}. If you'll play it again, you can ask us to keep them longer."
-}
-
-pub fn reminder_without_advice(label: Str, day: Date) -> Text {
-  "Your marks in set {label} of Asrael (Suk) are protected until {dates.day(day)}."
-}
+import ./requests
+import ./testing/days { on }
+import ./testing/fixture { open_library }
+import ./testing/inbox { from_now, mail_to, reminder, reminder_without_advice }
+import ./testing/steps { book_set, cancel_loan, request, send_loan, status }
 
 test "a reminder is due 30 days ahead, or as soon after that as it can be sent" {
   expect is_ending(on("03-31"), on(each("03-01", "03-10", "03-31")))

@@ -1,25 +1,12 @@
 import test_tabs { css }
 import server/scenarios { TestClient }
-import ./diary { on, terms }
-import ./dispatch { return_loan, send_loan }
-import ./fixture { Library, open_library }
-import ./lending { book_set }
+import ./loans
 import ./main { play }
+import ./testing/days { on, terms }
+import ./testing/fixture { open_library }
+import ./testing/steps { book_set, redate, request, return_loan, send_loan, status }
 
 with scenarios
-
-// Returns the new loan's id.
-pub fn request(
-  library: Library,
-  who: TestClient,
-  from: Str,
-  until: Str,
-  keep: Str? = none,
-) -> Text {
-  who.send(Server.requests.add(library.work, Request { dates: Dates(terms(from, until, keep)) }))
-}
-
-pub fn status(who: TestClient, id: Str) -> Status { who.send(Server.loans.one(id)).status }
 
 test "dates that make no sense are refused, each in its own words" {
   play(() => {
@@ -80,11 +67,6 @@ test "an orchestra can request a whole season in a day, but can't flood the desk
     scenarios.wait(24h)
     _ = request(library, library.ann, "04-01", "04-10")
   })
-}
-
-pub fn redate(who: TestClient, id: Str, from: Str, until: Str, keep: Str? = none) {
-  change = Edit.of(status(who, id).dates, Dates(terms(from, until, keep)))
-  _ = who.send(Server.requests.change_dates(id, change))
 }
 
 test "once a set is booked, an orchestra can change only its keep date, and only if that fits" {

@@ -4,16 +4,15 @@ import time { Date }
 import server/scenarios { TestClient, wait }
 import ./account { joined, signed_in }
 import ./catalog { WorkDetails }
-import ./diary { on, terms }
-import ./dispatch { send_loan }
-import ./fixture { Library }
-import ./lending { book_set }
 import ./loans { Dates }
 import ./main { play }
 import ./orchestras { OrchestraDetails }
 import ./people { invited }
 import ./requests { Request }
 import ./sets { SetDetails }
+import ./testing/days { terms }
+import ./testing/fixture { Library }
+import ./testing/steps { book_set, send_loan }
 
 // `library.work` is Má vlast, and `waiting` is Brno's request for it.
 pub data Season { library: Library, waiting: Text, booked: Text, overdue: Text }

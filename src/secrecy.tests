@@ -3,21 +3,21 @@
 import calls { Edit, Seen }
 import server/scenarios { Checkpoint, anonymous, checkpoint, wait }
 import server/two_worlds
-import ./answers { answer_call }
-import ./asking { ask_about, cancel_loan }
-import ./diary { on, terms }
-import ./dispatch { return_loan, send_loan }
-import ./fixture { Library, open_library }
-import ./lending { book_set }
+import ./answers
+import ./catalog
 import ./loans { Dates }
 import ./main { play }
-import ./marks { change_keep }
-import ./orchestras { add_orchestra }
-import ./people { invited }
-import ./requests { Request, redate, request, status }
-import ./catalog
+import ./marks
 import ./outlook
+import ./people { invited }
+import ./requests { Request }
 import ./sets
+import ./testing/days { on, terms }
+import ./testing/fixture { Library, open_library }
+import ./testing/steps {
+  add_orchestra, answer_call, ask_about, book_set, cancel_loan, change_keep, redate, request,
+  return_loan, send_loan, status,
+}
 
 fn requesting(library: Library, orchestra: Str, dates: Dates) -> calls.ExportCall<Text> {
   Server.requests.add(library.work, Request { dates, orchestra })

@@ -1,20 +1,11 @@
 import test_tabs { BrowserTab, css }
 import server/scenarios
-import ./answers { agreed, wait_until }
-import ./asking { Impasse, cancel_loan }
-import ./diary { on }
-import ./dispatch { send_loan }
-import ./fixture { Library, open_library }
-import ./lending { book_set }
 import ./main { play }
-import ./requests { redate, request }
+import ./testing/days { on }
+import ./testing/fixture { Impasse, agreed, open_library }
+import ./testing/steps { book_set, cancel_loan, erase, redate, request, send_loan, wait_until }
 
 with scenarios
-
-pub fn erase(library: Library, id: Str, reason: Reason) {
-  marks = library.set(id).marks?.marks else panic("it has no marks")
-  library.librarian.send(Server.sets.erase_marks(id, Seen.of(marks), reason))
-}
 
 test "protected marks can't be rubbed out or written over, but an accident can be recorded" {
   play(() => {

@@ -1,20 +1,20 @@
 import calls { Seen }
 import test_tabs { BrowserTab, css }
 import server/scenarios { wait }
-import ./answers { agreed, wait_until }
-import ./asking { Impasse, cancel_loan, from_now, next_year }
 import ./catalog { WorkDetails }
-import ./diary { on, terms }
-import ./dispatch { return_loan, send_loan }
-import ./fixture { Library, open_library }
-import ./lending { book_set }
+import ./lending
 import ./loans { Dates }
 import ./main { play }
 import ./marks { Keep }
-import ./news { mail_to }
 import ./orchestras { OrchestraDetails }
-import ./requests { Request, redate, request, status }
+import ./requests { Request }
 import ./sets { SetDetails }
+import ./testing/days { next_year, on, terms }
+import ./testing/fixture { Impasse, Library, agreed, open_library }
+import ./testing/inbox { from_now, mail_to }
+import ./testing/steps {
+  book_set, cancel_loan, redate, request, return_loan, send_loan, status, wait_until,
+}
 
 with scenarios
 

@@ -1,9 +1,9 @@
 // These tests break each rule in `State.rules` on purpose. The mutations never do, so nothing else
 // would notice if a rule were weakened or removed.
 
-import ./diary { booked, let_go_for_june, marked, on, terms }
-
 import ./questions { Question }
+import ./testing/days { on, terms }
+import ./testing/diaries { booked, let_go_for_june, marked }
 
 const librarian = "lena"
 
