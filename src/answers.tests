@@ -11,7 +11,7 @@ import ./marks { Keep }
 import ./people { invited }
 import ./requests { Request }
 import ./sets
-import ./testing/days { next_year, on }
+import ./testing/days { on }
 import ./testing/fixture { Impasse, Library, agreed, impasse, open_library }
 import ./testing/inbox { brno_mail, date_returned, from_now, has_ended, mail_to, warning }
 import ./testing/steps {
@@ -72,7 +72,7 @@ test "only the keeper can answer, and its no is final for that request alone" {
 
     bara.send(answer_call(library, false))
     expect library.ann.send(answer) fails e and e.message == not_open
-    expect keep_date(library, a) == next_year("03-01")
+    expect keep_date(library, a) == on("2028-03-01")
       and status(library.bo, june).stage is :requested
     expect inquiry(library, june).asked.map(it => (it.orchestra_name, it.standing))
       == [("Brno Philharmonic", :refused)]
@@ -131,27 +131,19 @@ test "a yes is refused from a stale screen, or if the set wouldn't be free even 
     expect library.ann.send(answer_call(library, true)) fails e
       and e.message
         == "The set wouldn't be free even so. The marks in the set are being kept for a loan on 1 Aug 2027."
-    expect keep_date(library, a) == next_year("03-01") and known_by(library.bo, june) == on("03-15")
+    expect keep_date(library, a) == on("2028-03-01") and known_by(library.bo, june) == on("03-15")
   })
 }
 
 test "the reason for refusing a yes doesn't give away the request's last day or its keep date" {
   play(() => {
     Impasse { library, a, june, cy, .. } = impasse()
-    (keep, is_own) = (next_year("06-30"), each(true, false))
-    wanted = Dates { from: on("06-01"), until: each(on("06-10"), keep), keep_until: keep }
-    _ = library.bo.send(
-      Server.requests.change_dates(june, Edit.of(status(library.bo, june).dates, wanted))
-    )
+    (keep, is_own) = ("2028-06-30", each(true, false))
+    redate(library.bo, june, "06-01", each("06-10", keep), keep)
     ask_about(library, june, a)
 
-    in_the_way = Request { dates: Dates { from: next_year("04-01"), until: next_year("04-10") } }
-
-    book_set(
-      library,
-      (if is_own { library.ann } else { cy }).send(Server.requests.add(library.work, in_the_way)),
-      a,
-    )
+    in_the_way = if is_own { library.ann } else { cy }
+    book_set(library, request(library, in_the_way, "2028-04-01", "2028-04-10"), a)
     reason = if is_own {
       "The marks in the set are being kept for a loan on 1 Apr 2028."
     } else {
@@ -167,7 +159,7 @@ test "a yes leaves a keep date that's earlier already" {
   play(() => {
     Impasse { library, a, june, .. } = impasse()
     ask_about(library, june, a)
-    change = Edit.of(Keep { until: next_year("03-01") }, Keep { until: on("04-15") })
+    change = Edit.of(Keep { until: on("2028-03-01") }, Keep { until: on("04-15") })
     _ = library.ann.send(Server.marks.keep(a, none, change))
 
     since = from_now()
@@ -179,7 +171,7 @@ test "a yes leaves a keep date that's earlier already" {
 
 // ## Until the set is sent
 
-const date_is_back = date_returned("A", next_year("03-01"))
+const date_is_back = date_returned("A", on("2028-03-01"))
 
 const stays_as_it_is =
   "The marks have been let go for one loan, so they stay as they are until the set is sent."
@@ -194,17 +186,15 @@ test "other loans have to wait for the old keep date, which is back once the bor
     expect book_set(library, september, a) fails e and e.message == refusal
     expect askable_labels(library, september).is_empty()
 
-    days = Dates { from: next_year("03-02"), until: next_year("03-10") }
-    in_march = cy.send(Server.requests.add(library.work, Request { dates: days }))
+    in_march = request(library, cy, "2028-03-02", "2028-03-10")
     book_set(library, in_march, a)
-    sooner = Edit.of(days, Dates { ..days, from: next_year("03-01") })
-    expect library.librarian.send(Server.requests.change_dates(in_march, sooner)) fails e
+    expect redate(library.librarian, in_march, "2028-03-01", "2028-03-10") fails e
       and e.message == refusal
 
     since = from_now()
     cancel_loan(library.bo, june)
-    expect keep_date(library, a) == next_year("03-01") and status(cy, in_march).set == a
-    expect brno_mail(since) == [date_is_back, warning("A", next_year("03-02"))]
+    expect keep_date(library, a) == on("2028-03-01") and status(cy, in_march).set == a
+    expect brno_mail(since) == [date_is_back, warning("A", on("2028-03-02"))]
   })
 }
 
@@ -228,7 +218,7 @@ test "the old keep date is back if the library cancels the booking, or moves it 
       book_set(library, june, library.clean_set("B"))
     }
 
-    expect keep_date(library, a) == next_year("03-01") and brno_mail(since) == [date_is_back]
+    expect keep_date(library, a) == on("2028-03-01") and brno_mail(since) == [date_is_back]
     expect library.ann.send(Server.marks.report()).surviving[0].survival.returns_to is none
   })
 }
@@ -246,7 +236,7 @@ test "marks that are let go stay as they are, with no reminder, until their book
       and e.message == "The marks in the set are protected until 31 May 2027."
     redate(in_march.librarian, june, "06-05", "06-14")
     survival = copy in_march.ann.send(Server.marks.report()).surviving[0].survival
-    expect survival.kept_until == on("05-31") and survival.returns_to == next_year("03-01")
+    expect survival.kept_until == on("05-31") and survival.returns_to == on("2028-03-01")
 
     since = from_now()
     library = wait_until(in_march, "06-02")
@@ -257,8 +247,7 @@ test "marks that are let go stay as they are, with no reminder, until their book
     expect status(wait_until(library, "06-14").bo, june).stage is :booked
     expect brno_mail(since).is_empty()
     lapsed = wait_until(library, "06-15")
-    expect status(lapsed.bo, june).stage is :requested
-      and keep_date(lapsed, a) == next_year("03-01")
+    expect status(lapsed.bo, june).stage is :requested and keep_date(lapsed, a) == on("2028-03-01")
     expect brno_mail(since) == [date_is_back]
   })
 }
@@ -340,7 +329,7 @@ test "of a yes, a no, a withdrawal and new dates at once, just the first counts"
     // A request that's still waiting can always be given other dates.
     (is_yes, is_no) = (accepted[0], accepted[1])
     expect accepted[..3].count(it => it) <= 1 and accepted[3] != is_yes
-    expect keep_date(library, a) == if is_yes { on("05-31") } else { next_year("03-01") }
+    expect keep_date(library, a) == if is_yes { on("05-31") } else { on("2028-03-01") }
     expect (status(library.bo, june).set == a) == is_yes
     expect inquiry(library, june).asked.any(it => it.standing is :refused) == is_no
   })
@@ -356,7 +345,7 @@ test "a yes shortens, books and mails, or does none of that, even if the server 
 
     wait(15m)
     is_booked = status(library.bo, june).set == a
-    expect keep_date(library, a) == if is_booked { on("05-31") } else { next_year("03-01") }
+    expect keep_date(library, a) == if is_booked { on("05-31") } else { on("2028-03-01") }
     expect library.ann.send(Server.answers.waiting()).is_empty() == is_booked
     for name in ["ann", "bara", "bo"] { expect mail_to(name, since).is_empty() != is_booked }
   })
@@ -423,6 +412,6 @@ test "a yes that's being confirmed goes with its question, and isn't put to the 
     redate(library.bo, june, "04-01", "06-10")
     ask_about(library, june, a)
     expect becomes_true(15s, () => tab.screen().contains("from 1 Apr 2027"))
-    expect not tab.is_visible("Let them go") and keep_date(library, a) == next_year("03-01")
+    expect not tab.is_visible("Let them go") and keep_date(library, a) == on("2028-03-01")
   })
 }

@@ -5,7 +5,7 @@ import ./lending
 import ./main { play }
 import ./sets
 import ./testing/days { on }
-import ./testing/fixture { Impasse, Library, agreed, impasse, protected_set }
+import ./testing/fixture { Impasse, Library, agreed, impasse }
 import ./testing/inbox { brno_mail, from_now, has_ended, mail_to }
 import ./testing/steps {
   answer_call, ask_about, askable_labels, asking_call, book_set, cancel_loan, cannot_ask, inquiry,
@@ -33,8 +33,8 @@ test "the keeper's people are mailed the question, which holds no set and change
 test "the soonest keep date is proposed, of the sets that only their marks' keep date holds" {
   play(() => {
     Impasse { library, a, june, cy, linz, .. } = impasse()
-    _ = protected_set(library, "B", linz, on("12-01"))
-    (c, d) = (protected_set(library, "C", library.brno, on("09-01")), library.clean_set("D"))
+    _ = library.marked_set("B", linz, keep: "12-01")
+    (c, d) = (library.marked_set("C", library.brno, keep: "09-01"), library.clean_set("D"))
     book_set(library, request(library, library.ann, "08-01", "08-10"), c)
     book_set(library, request(library, cy, "04-01", "04-10", keep: "07-01"), d)
     _ = request(library, cy, "10-01", "10-10")
@@ -57,7 +57,7 @@ test "the soonest keep date is proposed, of the sets that only their marks' keep
 test "of two sets with the same keep date, the one that was recorded first is proposed" {
   play(() => {
     Impasse { library, june, linz, .. } = impasse()
-    for label in ["C", "B"] { _ = protected_set(library, label, linz, on("12-01")) }
+    for label in ["C", "B"] { _ = library.marked_set(label, linz, keep: "12-01") }
     expect askable_labels(library, june) == ["C", "B", "A"]
   })
 }
@@ -65,7 +65,7 @@ test "of two sets with the same keep date, the one that was recorded first is pr
 test "a request has one open question at most, and so has a set" {
   play(() => {
     Impasse { library, a, june, cy, .. } = impasse()
-    b = protected_set(library, "B", library.brno, on("12-01"))
+    b = library.marked_set("B", library.brno, keep: "12-01")
     july = request(library, cy, "07-01", "07-10")
     ask_about(library, june, a)
     expect askable_labels(library, june).is_empty() and askable_labels(library, july) == ["B"]
@@ -167,7 +167,7 @@ test "withdrawing an old question doesn't end the one that took its place" {
 test "the desk proposes whom to ask, and shows what came of each question" with test_tabs {
   play(() => {
     Impasse { library, june, cy, linz, .. } = impasse()
-    _ = protected_set(library, "B", linz, on("12-01"))
+    _ = library.marked_set("B", linz, keep: "12-01")
     _ = request(library, cy, "10-01", "10-10")
     tab = library.librarian.open_tab("/")
     expect tab.texts(css(".keeper-note > *")) == [

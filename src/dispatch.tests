@@ -7,12 +7,11 @@ import ./main { play }
 import ./marks { Keep }
 import ./outlook
 import ./requests { Request }
-import ./sets
 import ./testing/days { on, terms }
 import ./testing/fixture { Library, open_library }
 import ./testing/inbox { mail_to }
 import ./testing/steps {
-  add_orchestra, add_work, book_set, request, return_loan, send_loan, sending, status,
+  add_orchestra, add_work, book_set, record_marks, request, return_loan, send_loan, sending, status,
 }
 
 with scenarios
@@ -80,7 +79,7 @@ test "marks that were recorded since the librarian looked aren't erased unseen" 
     (set, id) = (library.clean_set("A"), request(library, library.ann, "03-01", "03-10"))
     book_set(library, id, set)
     as_clean = sending(library, id)
-    library.librarian.send(Server.sets.record_marks(set, library.zlin, on("01-10"), none))
+    record_marks(library, set, library.zlin)
     expect library.librarian.send(as_clean) fails e and e.code == "changed_elsewhere"
   })
 }

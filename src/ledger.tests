@@ -1,26 +1,20 @@
 // The mail that's owed when a keep date is cut short.
-import time { Date }
 import server/scenarios { Checkpoint, TestClient, checkpoint, wait }
 import ./loans { Dates }
 import ./main { play }
 import ./marks { Keep }
 import ./people { invited }
 import ./requests { Request }
-import ./sets
-import ./testing/days { on }
+import ./testing/days { on, terms }
 import ./testing/fixture { Library, open_library }
-import ./testing/steps { book_set, status }
+import ./testing/steps { book_set, request, status }
 
 with scenarios
 
-fn day(text: Str?) -> Date? { text.map(it => Date.parse(it) else panic("not a date")) }
-
-fn in_march(keep: Str?) -> Dates {
-  Dates { from: on("03-10"), until: on("03-15"), keep_until: day(keep) }
-}
+fn in_march(keep: Str?) -> Dates { Dates(terms("03-10", "03-15", keep)) }
 
 fn request_march(library: Library) -> Text {
-  library.ann.send(Server.requests.add(library.work, Request { dates: in_march("2028-03-01") }))
+  request(library, library.ann, "03-10", "03-15", keep: "2028-03-01")
 }
 
 // Waits for any earlier mail first.
@@ -50,7 +44,10 @@ fn change_loan(who: TestClient, id: Str, dates: Dates) -> List<(Text, Text)> {
 
 // The same, for the marks in a set.
 fn change_marks(who: TestClient, set: Str, from: Str?, to: Str?) -> List<(Text, Text)> {
-  (since, change) = (from_now(), calls.Edit.of(Keep { until: day(from) }, Keep { until: day(to) }))
+  (since, change) = (
+    from_now(),
+    calls.Edit.of(Keep { until: from.map(day => on(day)) }, Keep { until: to.map(day => on(day)) }),
+  )
   _ = who.send(Server.marks.keep(set, none, change))
   brno_mail(since)
 }
@@ -67,7 +64,7 @@ test "an orchestra is told when the library shortens or removes a loan's keep da
       ("your request for Asrael (Suk)", "Your request for Asrael (Suk) is now")
     }
 
-    expect change_loan(library.librarian, id, in_march("2027-09-01")) == [
+    expect change_loan(library.librarian, id, in_march("09-01")) == [
       (
         "The library has shortened your keep date for Asrael (Suk), from 1 Mar 2028 to 1 Sep 2027",
         "The library has shortened the keep date of {loan}, for 10–15 Mar 2027. It was 1 Mar 2028, and is now 1 Sep 2027. Any other keep date of yours still stands.",
@@ -92,17 +89,14 @@ test "the mail about a booking's keep date doesn't call marks unprotected that s
   play(() => {
     library = open_library()
     _ = invited("bara", orchestra: library.brno)
-    (set, id) = (library.clean_set("A"), request_march(library))
-    library.librarian.send(
-      Server.sets.record_marks(set, library.brno, on("01-10"), day("2028-06-01"))
-    )
+    (set, id) = (library.marked_set("A", library.brno, keep: "2028-06-01"), request_march(library))
     book_set(library, id, set)
 
     [(subject, text)] =
       change_loan(library.librarian, id, in_march(none)) else panic("not one mail")
     expect text.contains("It was 1 Mar 2028") and not "{subject} {text}".contains("protect")
     expect library.ann.send(Server.marks.report()).surviving[0].survival.kept_until
-      == day("2028-06-01")
+      == on("2028-06-01")
   })
 }
 
@@ -122,19 +116,17 @@ test "one mail gives both a loan's new days and the keep date that went with the
 test "all of an orchestra's people hear who has shortened or given up its protection" {
   play(() => {
     library = open_library()
-    (bara, set) = (invited("bara", orchestra: library.brno).0, library.clean_set("A"))
-    library.librarian.send(
-      Server.sets.record_marks(set, library.brno, on("01-10"), day("2028-03-01"))
-    )
+    bara = invited("bara", orchestra: library.brno).0
+    set = library.marked_set("A", library.brno, keep: "2028-03-01")
 
     expect change_marks(library.ann, set, "2028-03-01", "2028-06-01").is_empty()
-    expect change_marks(library.ann, set, "2028-06-01", "2027-05-01") == [
+    expect change_marks(library.ann, set, "2028-06-01", "05-01") == [
       (
         "ann@example.com has shortened your keep date for Asrael (Suk), from 1 Jun 2028 to 1 May 2027",
         "ann@example.com has shortened the keep date of your marks in set A of Asrael (Suk). It was 1 Jun 2028, and is now 1 May 2027. Any other keep date of yours still stands.",
       ),
     ]
-    expect change_marks(bara, set, "2027-05-01", none) == [
+    expect change_marks(bara, set, "05-01", none) == [
       (
         "bara@example.com has given up your keep date for Asrael (Suk), which was 1 May 2027",
         "bara@example.com has given up the keep date of your marks in set A of Asrael (Suk). It was 1 May 2027, and now there's none. Any other keep date of yours still stands.",
@@ -148,7 +140,7 @@ test "they hear who has given up a booking's keep date, but not of a change to t
     library = open_library()
     _ = invited("bara", orchestra: library.brno)
     id = request_march(library)
-    expect change_loan(library.ann, id, in_march("2027-12-01")).is_empty()
+    expect change_loan(library.ann, id, in_march("12-01")).is_empty()
 
     book_set(library, id, library.clean_set("A"))
     expect change_loan(library.ann, id, in_march(none)) == [
@@ -157,7 +149,7 @@ test "they hear who has given up a booking's keep date, but not of a change to t
         "ann@example.com has given up the keep date of your booking of set A of Asrael (Suk), for 10–15 Mar 2027. It was 1 Dec 2027, and now there's none. Any other keep date of yours still stands.",
       ),
     ]
-    expect change_loan(library.ann, id, in_march("2027-06-01")).is_empty()
+    expect change_loan(library.ann, id, in_march("06-01")).is_empty()
   })
 }
 
@@ -167,7 +159,7 @@ test "giving up a protection is mailed through its last day, and not once it has
     _ = invited("bara", orchestra: library.brno)
     (last_day, count) = each(("03-01", 1), ("02-28", 0))
     set = library.marked_set("A", library.brno, keep: last_day)
-    expect change_marks(library.ann, set, "2027-{last_day}", none).size == count
+    expect change_marks(library.ann, set, last_day, none).size == count
   })
 }
 

@@ -3,11 +3,10 @@ import server/scenarios { Checkpoint, checkpoint, start, wait }
 import ./main { play }
 import ./people { invited }
 import ./requests
-import ./sets
 import ./testing/days { on }
 import ./testing/fixture { open_library }
 import ./testing/inbox { mail_to, warning }
-import ./testing/steps { book_set, redate, request, return_loan, send_loan, status }
+import ./testing/steps { book_set, record_marks, redate, request, return_loan, send_loan, status }
 
 with scenarios
 
@@ -60,7 +59,7 @@ test "an orchestra is warned if its marks are recorded in a set that's already b
     library = open_library()
     (set, since) = (library.clean_set("A"), checkpoint())
     book_set(library, request(library, library.bo, "06-01", "06-10"), set)
-    library.librarian.send(Server.sets.record_marks(set, library.brno, on("01-10"), none))
+    record_marks(library, set, library.brno)
     expect mail_to("ann", since) == [warning("A", on("06-01"))]
   })
 }

@@ -6,7 +6,7 @@ import ./loans { Dates }
 import ./main { play, play_beside }
 import ./people { invited }
 import ./requests { Request }
-import ./testing/days { next_year, on }
+import ./testing/days { on }
 import ./testing/fixture { Library, open_library }
 import ./testing/inbox { from_now, mail_to }
 import ./testing/relay { Relay, Treatment }
@@ -24,8 +24,7 @@ fn library_with_bara() -> Library {
 test "news that waited out an outage comes before what happened after it" {
   play(() => {
     library = library_with_bara()
-    dates = Dates { from: on("06-01"), until: on("06-10"), keep_until: next_year("03-01") }
-    id = library.ann.send(Server.requests.add(library.work, Request { dates }))
+    id = request(library, library.ann, "06-01", "06-10", keep: "2028-03-01")
     (set, since) = (library.clean_set("A"), from_now())
     set_peer("smtp", :down)
     book_set(library, id, set)

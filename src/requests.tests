@@ -11,7 +11,7 @@ with scenarios
 test "dates that make no sense are refused, each in its own words" {
   play(() => {
     library = open_library()
-    far_off = Date.of(2207, 6, 1) else never
+    far_off = on("2207-06-01")
     for (dates, message) in [
       (Dates { from: on("02-28"), until: on("03-05") }, "The first day has already passed."),
       (Dates { from: on("04-02"), until: on("04-01") }, "The last day can't be before the first."),

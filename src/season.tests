@@ -1,6 +1,5 @@
 // A library in the middle of a busy season, for tests of whole screens and for taking pictures.
 import test_tabs
-import time { Date }
 import server/scenarios { TestClient, wait }
 import ./account { joined, signed_in }
 import ./catalog { WorkDetails }
@@ -9,7 +8,6 @@ import ./main { play }
 import ./orchestras { OrchestraDetails }
 import ./people { invited }
 import ./requests { Request }
-import ./sets { SetDetails }
 import ./testing/days { terms }
 import ./testing/fixture { Library }
 import ./testing/steps { book_set, send_loan }
@@ -31,23 +29,25 @@ pub fn busy_season() -> Season {
   (ann, bo) = (invited("Anna", orchestra: brno).0, invited("Bohdan", orchestra: zlin).0)
   joined("Clara").send(Server.account.introduce("Dresdner Philharmonie"))
   base = Library { librarian, ann, bo, brno, zlin, work: "" }
+  (made, contents) = ("2025-05-20", "Score, winds, strings 8.7.6.5.4")
 
   vlast = with_work(base, "Smetana, Bedřich", "Má vlast")
-  _ = stock(vlast, "A", brno, "2028-06-30")
-  _ = stock(vlast, "B", linz, "2027-08-31")
-  _ = stock(vlast, "C", zlin, "2026-09-30")
+  _ = vlast.marked_set("A", brno, "2028-06-30", made, contents)
+  _ = vlast.marked_set("B", linz, "08-31", made, contents)
+  _ = vlast.marked_set("C", zlin, "2026-09-30", made, contents)
   book_set(vlast, ask(vlast, linz, "09-06", "10-01", "12-31"), vlast.clean_set("D"))
 
   ninth = with_work(base, "Dvořák, Antonín", "Symphony No. 9 “From the New World”")
   booked = ask(ninth, zlin, "03-22", "04-16", "12-31")
-  book_set(ninth, booked, stock(ninth, "A", brno, "2026-12-31"))
+  book_set(ninth, booked, ninth.marked_set("A", brno, "2026-12-31", made, contents))
 
   taras = with_work(base, "Janáček, Leoš", "Taras Bulba")
-  _ = stock(taras, "A", brno, "2027-03-31")
+  _ = taras.marked_set("A", brno, "03-31", made, contents)
   _ = ask(taras, linz, "04-12", "05-03", none)
 
   asrael = with_work(base, "Suk, Josef", "Asrael Symphony")
-  overdue = lend(asrael, linz, stock(asrael, "A", brno, "2025-06-30"), until: "03-05")
+  overdue =
+    lend(asrael, linz, asrael.marked_set("A", brno, "2025-06-30", made, contents), until: "03-05")
   frescoes = with_work(base, "Martinů, Bohuslav", "The Frescoes of Piero della Francesca")
   _ = lend(frescoes, brno, frescoes.clean_set("A"), until: "03-26")
 
@@ -60,14 +60,6 @@ fn with_work(library: Library, composer: Str, title: Str) -> Library {
   scoring = "3.2.2.2 - 4.2.3.1 - timp, perc, hp - strings"
   details = WorkDetails { composer, title, edition: "Critical edition", scoring }
   Library { ..library, work: library.librarian.send(Server.catalog.add(details)) }
-}
-
-fn stock(library: Library, label: Str, orchestra: Str, kept_until: Str) -> Text {
-  details = SetDetails { label, contents: "Score, winds, strings 8.7.6.5.4" }
-  id = library.librarian.send(Server.sets.add(library.work, details))
-  made_on = Date.of(2025, 5, 20) else never
-  library.librarian.send(Server.sets.record_marks(id, orchestra, made_on, Date.parse(kept_until)))
-  id
 }
 
 fn ask(library: Library, orchestra: Str, from: Str, until: Str, keep: Str?) -> Text {

@@ -1,9 +1,10 @@
 import test_tabs { BrowserTab, css }
 import server/scenarios
 import ./main { play }
-import ./testing/days { on }
 import ./testing/fixture { Impasse, agreed, open_library }
-import ./testing/steps { book_set, cancel_loan, erase, redate, request, send_loan, wait_until }
+import ./testing/steps {
+  book_set, cancel_loan, erase, record_marks, redate, request, send_loan, wait_until,
+}
 
 with scenarios
 
@@ -14,8 +15,7 @@ test "protected marks can't be rubbed out or written over, but an accident can b
     expect erase(library, id, :cleaned) fails e
       and e.message == "The marks in the set are protected until 1 Mar 2027."
 
-    overwriting = Server.sets.record_marks(id, library.zlin, on("02-01"), none)
-    expect library.librarian.send(overwriting) fails e
+    expect record_marks(library, id, library.zlin, made: "02-01") fails e
       and e.message == "The set already carries marks."
     erase(library, id, :accident)
     expect library.set(id).marks is none
@@ -39,8 +39,8 @@ test "a set is only withdrawn without marks, and then takes none" {
       and e.message.contains("marks are gone first")
     erase(library, id, :cleaned)
     library.librarian.send(withdrawing)
-    marking = Server.sets.record_marks(id, library.zlin, on("02-01"), none)
-    expect library.librarian.send(marking) fails e and e.message == "The set has been withdrawn."
+    expect record_marks(library, id, library.zlin, made: "02-01") fails e
+      and e.message == "The set has been withdrawn."
   })
 }
 
@@ -48,9 +48,8 @@ test "marks can't be recorded for a day to come, or for an orchestra that doesn'
   play(() => {
     library = open_library()
     id = library.clean_set("A")
-    expect library.librarian.send(
-      Server.sets.record_marks(id, library.brno, on("03-02"), none)
-    ) fails e and e.message == "That day hasn't come yet."
+    expect record_marks(library, id, library.brno, made: "03-02") fails e
+      and e.message == "That day hasn't come yet."
     expect library.marked_set("B", "nobody") fails e and e.kind is :not_found
   })
 }

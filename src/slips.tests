@@ -8,19 +8,18 @@ import ./main { play }
 import ./marks { Keep }
 import ./orchestras { OrchestraDetails }
 import ./requests { Request }
-import ./sets { SetDetails }
-import ./testing/days { next_year, on, terms }
+import ./testing/days { on, terms }
 import ./testing/fixture { Impasse, Library, agreed, open_library }
 import ./testing/inbox { from_now, mail_to }
 import ./testing/steps {
-  book_set, cancel_loan, redate, request, return_loan, send_loan, status, wait_until,
+  book_set, cancel_loan, record_marks, redate, request, return_loan, send_loan, status, wait_until,
 }
 
 with scenarios
 
 const brno_address = "Komenského náměstí 8, 602 00 Brno"
 const full_set = "Score, winds, strings 8.7.6.5.4"
-const in_may_2025 = Date.of(2025, 5, 20) else never
+const in_may_2025 = "2025-05-20"
 
 // The library with Brno's address, an edition of Asrael, and its clean set A.
 fn stocked(
@@ -42,14 +41,9 @@ fn stocked(
     edition,
   }))
 
-  (
-    Library { ..base, work },
-    base.librarian.send(Server.sets.add(work, SetDetails { label: "A", contents })),
-  )
-}
-
-fn mark(library: Library, set: Str, orchestra: Str, kept_until: Date?) {
-  library.librarian.send(Server.sets.record_marks(set, orchestra, in_may_2025, kept_until))
+  library = Library { ..base, work }
+  set = library.clean_set("A", contents)
+  (library, set)
 }
 
 // Returns Brno's loan for 8–20 March.
@@ -88,18 +82,18 @@ test "a librarian can open the slip of a clean set, which changes nothing and ma
 test "own marks are left in, with the later of their keep date and the loan's, unless it has passed" {
   play(() => {
     (library, set) = stocked()
-    (of_marks, of_loan, expected) = each<(Date?, Str?, Date?)>(
-      (some(next_year("03-01")), some("12-31"), some(next_year("03-01"))),
-      (some(on("06-30")), some("12-31"), some(on("12-31"))),
-      (some(on("03-01")), none, some(on("03-01"))),
-      (some(on("02-28")), none, none),
-      (some(on("01-31")), none, none),
+    (of_marks, of_loan, expected) = each<(Str?, Str?, Date?)>(
+      (some("2028-03-01"), some("12-31"), some(on("2028-03-01"))),
+      (some("06-30"), some("12-31"), some(on("12-31"))),
+      (some("03-01"), none, some(on("03-01"))),
+      (some("02-28"), none, none),
+      (some("01-31"), none, none),
       (none, none, none),
     )
 
-    mark(library, set, library.brno, of_marks)
+    record_marks(library, set, library.brno, keep: of_marks, made: in_may_2025)
     slip = slip_of(library, booked_for_march(library, set, keep: of_loan)) else never
-    expect slip.pencil == :left_in(in_may_2025) and slip.protected_until == expected
+    expect slip.pencil == :left_in(on(in_may_2025)) and slip.protected_until == expected
   })
 }
 
@@ -108,8 +102,8 @@ test "another orchestra's marks are rubbed out, and the slip doesn't say whose t
     (library, set) = stocked()
     id = booked_for_march(library, set)
     clean = slip_of(library, id) else never
-    mark(library, set, library.zlin, on("01-31"))
-    expect slip_of(library, id) == Slip { ..clean, pencil: :rubbed_out(in_may_2025) }
+    record_marks(library, set, library.zlin, keep: "01-31", made: in_may_2025)
+    expect slip_of(library, id) == Slip { ..clean, pencil: :rubbed_out(on(in_may_2025)) }
   })
 }
 
@@ -122,10 +116,10 @@ test "the slip of a set that's out has the dates on record, and there's none onc
     expect slip_of(library, id) == Slip { ..before, pencil: none }
 
     redate(library.librarian, id, "03-01", "03-27")
-    change = calls.Edit.of(Keep { until: on("12-31") }, Keep { until: next_year("06-30") })
+    change = calls.Edit.of(Keep { until: on("12-31") }, Keep { until: on("2028-06-30") })
     _ = library.ann.send(Server.marks.keep(set, none, change))
     expect slip_of(library, id)
-      == Slip { ..before, due_back: on("03-27"), protected_until: next_year("06-30"), pencil: none }
+      == Slip { ..before, due_back: on("03-27"), protected_until: on("2028-06-30"), pencil: none }
     return_loan(library, id)
     expect slip_of(library, id) is none
   })
@@ -176,7 +170,7 @@ test "a request has no slip, and nor has a loan that's declined or canceled" {
 test "there's no slip while protected marks, or a request for them, hold the set back" {
   play(() => {
     (library, set) = stocked()
-    mark(library, set, library.zlin, on("03-01"))
+    record_marks(library, set, library.zlin, keep: "03-01", made: in_may_2025)
     id = booked_for_march(library, set)
     expect slip_of(library, id) is none
     wait(24h)
@@ -251,12 +245,12 @@ test "the slip says what was done about the borrower's own marks, and whether th
     with test_tabs {
   play(() => {
     (library, set) = stocked()
-    (of_marks, of_loan, said) = each<(Date, Str?, Str)>(
-      (next_year("03-01"), "12-31", "Your marks are protected until 1 Mar 2028."),
-      (on("01-31"), none, "Your marks aren't protected."),
+    (of_marks, of_loan, said) = each<(Str, Str?, Str)>(
+      ("2028-03-01", "12-31", "Your marks are protected until 1 Mar 2028."),
+      ("01-31", none, "Your marks aren't protected."),
     )
 
-    mark(library, set, library.brno, of_marks)
+    record_marks(library, set, library.brno, keep: of_marks, made: in_may_2025)
     tab = open_slip(library, booked_for_march(library, set, keep: of_loan))
     expect entries(tab)[16..] == [
       "Keep date",
@@ -270,7 +264,7 @@ test "the slip says what was done about the borrower's own marks, and whether th
 test "nothing on the slip's page names the orchestra whose marks are rubbed out" with test_tabs {
   play(() => {
     (library, set) = stocked()
-    mark(library, set, library.zlin, none)
+    record_marks(library, set, library.zlin, made: in_may_2025)
     tab = library.librarian.open_tab("/loans/{booked_for_march(library, set)}/slip")
     expect entries(tab).last()
       == "The parts had another orchestra's marks from May 2025. We've rubbed them out."
@@ -288,7 +282,7 @@ test "a slip has the dates on record, whether it's opened again or left open" wi
     if not is_left_open { tab.click("Back to the loan") }
     send_loan(library, id)
     redate(library.librarian, id, "03-01", "03-27")
-    change = calls.Edit.of(Keep { until: on("12-31") }, Keep { until: next_year("06-30") })
+    change = calls.Edit.of(Keep { until: on("12-31") }, Keep { until: on("2028-06-30") })
     _ = library.ann.send(Server.marks.keep(set, none, change))
     wait(15s)
     if not is_left_open { tab.click("Packing slip") }
@@ -340,11 +334,9 @@ test "the longest slip prints on one A4 page, with no menus or buttons" with tes
       edition: note,
     }))
 
-    (library, set) = (
-      Library { ..base, work },
-      base.librarian.send(Server.sets.add(work, SetDetails { label: words(20), contents: note })),
-    )
-    mark(library, set, library.zlin, none)
+    library = Library { ..base, work }
+    set = library.clean_set(words(20), contents: note)
+    record_marks(library, set, library.zlin, made: in_may_2025)
     id = library.librarian.send(Server.requests.add(work, Request {
       dates: Dates(terms("03-08", "03-20", keep: "12-31")),
       orchestra,

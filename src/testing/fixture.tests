@@ -1,11 +1,9 @@
 // The library that most scenes start from. A scene's first day is 1 March 2027.
-import time { Date }
 import server/scenarios { TestClient }
 import ../account { signed_in }
 import ../people { invited }
 import ../sets { SetDetails, ShownSet }
-import ./days { next_year, on }
-import ./steps { add_orchestra, add_work, answer_call, ask_about, request }
+import ./steps { add_orchestra, add_work, answer_call, ask_about, record_marks, request }
 
 // Ann works for the Brno Philharmonic, and Bo for the Zlín Sinfonia. The one work has no sets yet.
 pub data Library {
@@ -31,25 +29,26 @@ pub fn open_library() -> Library {
   }
 }
 
-pub fn Library.clean_set(self, label: Str) -> Text {
-  @librarian.send(Server.sets.add(@work, SetDetails { label }))
+pub fn Library.clean_set(self, label: Str, contents: Str = "") -> Text {
+  @librarian.send(Server.sets.add(@work, SetDetails { label, contents }))
 }
 
-pub fn Library.marked_set(self, label: Str, orchestra: Str, keep: Str? = none) -> Text {
-  id = @clean_set(label)
-  @librarian.send(Server.sets.record_marks(id, orchestra, on("01-10"), keep.map(day => on(day))))
+pub fn Library.marked_set(
+  self,
+  label: Str,
+  orchestra: Str,
+  keep: Str? = none,
+  made: Str = "01-10",
+  contents: Str = "",
+) -> Text {
+  id = @clean_set(label, contents)
+  record_marks(self, id, orchestra, keep, made)
   id
 }
 
 pub fn Library.set(self, id: Str) -> ShownSet {
   all = @librarian.send(Server.sets.of_work(@work))
   all.first_where(set => set.id == id) else panic("no such set")
-}
-
-pub fn protected_set(library: Library, label: Str, orchestra: Str, kept_until: Date) -> Text {
-  id = library.clean_set(label)
-  library.librarian.send(Server.sets.record_marks(id, orchestra, on("01-10"), kept_until))
-  id
 }
 
 // ## A request that no set is free for
@@ -70,7 +69,7 @@ pub fn impasse() -> Impasse {
   linz = add_orchestra(library.librarian, "Linz Opera")
   Impasse {
     library,
-    a: protected_set(library, "A", library.brno, next_year("03-01")),
+    a: library.marked_set("A", library.brno, keep: "2028-03-01"),
     june: request(library, library.bo, "06-01", "06-10"),
     bara: invited("bara", orchestra: library.brno).0,
     cy: invited("cy", orchestra: linz).0,

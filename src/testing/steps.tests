@@ -81,6 +81,18 @@ pub fn return_loan(library: Library, id: Str, is_marked: Bool = true) {
 
 // ## Marks
 
+pub fn record_marks(
+  library: Library,
+  set: Str,
+  orchestra: Str,
+  keep: Str? = none,
+  made: Str = "01-10",
+) {
+  library.librarian.send(
+    Server.sets.record_marks(set, orchestra, on(made), keep.map(day => on(day)))
+  )
+}
+
 pub fn change_keep(who: TestClient, set: Str, orchestra: Str, from: Str?, to: Str?) {
   change = Edit.of(Keep { until: from.map(day => on(day)) }, Keep { until: to.map(day => on(day)) })
   _ = who.send(Server.marks.keep(set, orchestra, change))
