@@ -9,7 +9,6 @@ import ./dispatch
 import ./lending { Choice }
 import ./loans { Dates }
 import ./main { play }
-import ./marks { Keep }
 import ./outlook
 import ./people { invited }
 import ./requests { Request }
@@ -17,7 +16,8 @@ import ./sets { SetDetails }
 import ./testing/days { on, terms }
 import ./testing/fixture { Library, open_library }
 import ./testing/steps {
-  add_orchestra, add_work, asking_call, book_set, change_keep, request, send_loan, status,
+  add_orchestra, add_work, asking_call, book_set, change_keep, keep_call, request, send_loan,
+  status,
 }
 
 // This fails if an orchestra can see or change what's another's, or use what's only for librarians.
@@ -108,8 +108,7 @@ fn ask_about(library: Library, set: Str) {
 
   guess = Marks { orchestra: library.zlin, made_on: on("01-10") }
   _ = ann.post_call(Server.sets.erase_marks(set, Seen.of(guess), :mistake))
-  renewal = Edit.of(Keep { until: none }, Keep { until: on("06-30") })
-  _ = ann.post_call(Server.marks.keep(set, none, renewal))
+  _ = ann.post_call(keep_call(set, none, "06-30"))
 }
 
 // List what a lower role may use after `except`, so that a route that's added later is refused too.
@@ -151,7 +150,7 @@ fn borrower(admin: TestClient, name: Str) -> TestClient {
   dates = Dates { from: on("04-01"), until: on("04-10") }
   _ = user.send(Server.outlook.preview(work, dates))
   _ = user.send(Server.requests.add(work, Request { dates, note: "For {name}" }))
-  change_keep(user, set, orchestra, none, "06-30")
+  change_keep(user, set, none, "06-30", orchestra)
   be_asked(admin, user, name, work, set)
   user
 }

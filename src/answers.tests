@@ -3,20 +3,19 @@ import tasks
 import test_tabs { css }
 import time { Date }
 import server/scenarios { becomes_true, kill, start, wait }
-import ./asking
 import ./dispatch
 import ./loans { Dates }
 import ./main { play }
 import ./marks { Keep }
 import ./people { invited }
 import ./requests { Request }
-import ./sets
 import ./testing/days { on }
 import ./testing/fixture { Impasse, Library, agreed, impasse, open_library }
 import ./testing/inbox { brno_mail, date_returned, from_now, has_ended, mail_to, warning }
 import ./testing/steps {
-  add_orchestra, answer_call, ask_about, askable_labels, book_set, cancel_loan, cannot_ask, inquiry,
-  known_by, redate, request, return_loan, send_loan, status, wait_until,
+  add_orchestra, answer_call, ask_about, askable_labels, book_set, cancel_loan, cannot_ask,
+  change_keep, erase, inquiry, known_by, redate, request, return_loan, send_loan, status,
+  wait_until, withdrawal_call,
 }
 
 with scenarios
@@ -159,8 +158,7 @@ test "a yes leaves a keep date that's earlier already" {
   play(() => {
     Impasse { library, a, june, .. } = impasse()
     ask_about(library, june, a)
-    change = Edit.of(Keep { until: on("2028-03-01") }, Keep { until: on("04-15") })
-    _ = library.ann.send(Server.marks.keep(a, none, change))
+    change_keep(library.ann, a, "2028-03-01", "04-15")
 
     since = from_now()
     library.ann.send(answer_call(library, true))
@@ -226,10 +224,8 @@ test "the old keep date is back if the library cancels the booking, or moves it 
 test "marks that are let go stay as they are, with no reminder, until their booking lapses" {
   play(() => {
     Impasse { library: in_march, a, june, .. } = agreed()
-    for until in [none, some(on("05-30")), some(on("06-01"))] {
-      change = Edit.of(Keep { until: on("05-31") }, Keep { until })
-      expect in_march.ann.send(Server.marks.keep(a, none, change)) fails e
-        and e.message == stays_as_it_is
+    for until in [none, some("05-30"), some("06-01")] {
+      expect change_keep(in_march.ann, a, "05-31", until) fails e and e.message == stays_as_it_is
     }
 
     expect redate(in_march.librarian, june, "05-25", "06-10") fails e
@@ -240,9 +236,7 @@ test "marks that are let go stay as they are, with no reminder, until their book
 
     since = from_now()
     library = wait_until(in_march, "06-02")
-    marks = library.set(a).marks?.marks else panic("it has marks")
-    expect library.librarian.send(Server.sets.erase_marks(a, Seen.of(marks), :cleaned)) fails e
-      and e.message == stays_as_it_is
+    expect erase(library, a, :cleaned) fails e and e.message == stays_as_it_is
 
     expect status(wait_until(library, "06-14").bo, june).stage is :booked
     expect brno_mail(since).is_empty()
@@ -312,7 +306,7 @@ test "of a yes, a no, a withdrawal and new dates at once, just the first counts"
     Impasse { library, a, june, bara, .. } = impasse()
     ask_about(library, june, a)
     (yes, no) = (answer_call(library, true), answer_call(library, false))
-    withdrawal = Server.asking.withdraw(a, inquiry(library, june).asked[0].id)
+    withdrawal = withdrawal_call(library, june, a)
     days = status(library.bo, june).dates
     longer = Server.requests.change_dates(june, Edit.of(days, Dates { ..days, until: on("06-30") }))
     accepted = simulate(only: [], () => tasks.map_index(4, i => {

@@ -1,15 +1,13 @@
 import test_tabs { css }
 import server/scenarios { Checkpoint, TestClient, checkpoint, wait }
 import ./account { signed_in }
-import ./lending
 import ./main { play }
-import ./sets
 import ./testing/days { on }
 import ./testing/fixture { Impasse, Library, agreed, impasse }
-import ./testing/inbox { brno_mail, from_now, has_ended, mail_to }
+import ./testing/inbox { brno_mail, from_now, has_ended, letters_to, mail_to }
 import ./testing/steps {
-  answer_call, ask_about, askable_labels, asking_call, book_set, cancel_loan, cannot_ask, inquiry,
-  known_by, redate, request, return_loan, send_loan, status, wait_until,
+  answer_call, ask_about, askable_labels, asking_call, book_set, cancel_loan, cannot_ask, decline,
+  erase, inquiry, known_by, redate, request, return_loan, send_loan, wait_until, withdrawal_call,
 }
 
 with scenarios
@@ -22,7 +20,7 @@ test "the keeper's people are mailed the question, which holds no set and change
     expect brno_mail(since) == [
       "Another orchestra needs set A of Asrael (Suk) from 1 Jun 2027, when your marks in it are protected. Would you let them go for that one loan? Please answer by 15 Mar 2027. If you don't, nothing changes.",
     ]
-    expect since.outgoing_calls("MAIL ann@example.com")[0].body.lines()[2] == "https://app.example/"
+    expect letters_to("ann", since)[0].link() == "https://app.example/"
     expect mail_to("bo", since).is_empty() and library.set(a) == before
     expect inquiry(library, june).asked.map(it => (it.orchestra_name, it.answer_by, it.standing))
       == [("Brno Philharmonic", on("03-15"), :open)]
@@ -93,13 +91,10 @@ type Ending = withdrawn | lost | booked | declined | canceled | moved | kept
 fn Impasse.end_question(self, how: Ending) {
   (library, librarian) = (@library, @library.librarian)
   match how {
-    :withdrawn => librarian.send(Server.asking.withdraw(@a, inquiry(library, @june).asked[0].id))
-    :lost => {
-      marks = library.set(@a).marks?.marks else panic("it has marks")
-      librarian.send(Server.sets.erase_marks(@a, Seen.of(marks), :accident))
-    }
+    :withdrawn => librarian.send(withdrawal_call(library, @june, @a))
+    :lost => erase(library, @a, :accident)
     :booked => book_set(library, @june, library.clean_set("B"))
-    :declined => librarian.send(Server.lending.decline(Seen.of(status(librarian, @june)), ""))
+    :declined => decline(library, @june)
     :canceled => cancel_loan(library.bo, @june)
     :moved => redate(library.bo, @june, "06-01", "06-11")
     :kept => redate(librarian, @june, "06-01", "06-10", keep: "12-31")
@@ -154,7 +149,7 @@ test "withdrawing an old question doesn't end the one that took its place" {
   play(() => {
     Impasse { library, a, june, .. } = impasse()
     ask_about(library, june, a)
-    withdrawal = Server.asking.withdraw(a, inquiry(library, june).asked[0].id)
+    withdrawal = withdrawal_call(library, june, a)
     library.librarian.send(withdrawal)
     ask_about(library, june, a)
     expect library.librarian.send(withdrawal) fails e

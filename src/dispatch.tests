@@ -1,7 +1,6 @@
 import tasks
 import test_tabs { css }
 import server/scenarios { checkpoint, kill, start, wait }
-import ./lending
 import ./loans { Dates }
 import ./main { play }
 import ./marks { Keep }
@@ -11,7 +10,8 @@ import ./testing/days { on, terms }
 import ./testing/fixture { Library, open_library }
 import ./testing/inbox { mail_to }
 import ./testing/steps {
-  add_orchestra, add_work, book_set, record_marks, request, return_loan, send_loan, sending, status,
+  add_orchestra, add_work, book_set, decline, keep_call, record_marks, request, return_loan,
+  send_loan, sending_call, status,
 }
 
 with scenarios
@@ -59,7 +59,7 @@ test "a set is sent and taken back once each, and only by a librarian" {
     library = open_library()
     id = request(library, library.ann, "03-01", "03-10")
     book_set(library, id, library.clean_set("A"))
-    call = sending(library, id)
+    call = sending_call(library, id)
     expect library.ann.send(call) fails e and e.kind is :forbidden
     library.librarian.send(call)
     expect library.librarian.send(call) fails e
@@ -78,7 +78,7 @@ test "marks that were recorded since the librarian looked aren't erased unseen" 
     library = open_library()
     (set, id) = (library.clean_set("A"), request(library, library.ann, "03-01", "03-10"))
     book_set(library, id, set)
-    as_clean = sending(library, id)
+    as_clean = sending_call(library, id)
     record_marks(library, set, library.zlin)
     expect library.librarian.send(as_clean) fails e and e.code == "changed_elsewhere"
   })
@@ -87,7 +87,7 @@ test "marks that were recorded since the librarian looked aren't erased unseen" 
 test "marks aren't erased without the librarian seeing a request that came since they looked" {
   play(() => {
     library = open_library()
-    unaware = sending(library, booked_for_august(library))
+    unaware = sending_call(library, booked_for_august(library))
     _ = request(library, library.ann, "09-01", "09-10")
     expect library.librarian.send(unaware) fails e and e.code == "changed_elsewhere"
   })
@@ -100,7 +100,7 @@ test "a set is sent, and its marks erased, just once, even if the server crashes
     id = request(library, library.bo, "03-01", "03-10")
     book_set(library, id, library.marked_set("A", library.brno))
     (call, same_key) =
-      (sending(library, id), library.librarian.with_header("idempotency-key", "k1"))
+      (sending_call(library, id), library.librarian.with_header("idempotency-key", "k1"))
     _ = simulate(() => same_key.post_call(call))
 
     report = library.ann.send(Server.marks.report())
@@ -118,12 +118,8 @@ test "of a renewal and a sending that race, just one succeeds" {
       (set, id) =
         (library.marked_set("A", library.brno), request(library, library.bo, "04-01", "04-10"))
       book_set(library, id, set)
-      renewal = Server.marks.keep(
-        set,
-        none,
-        calls.Edit.of(Keep { until: none }, Keep { until: on("03-20") }),
-      )
-      call = sending(library, id)
+      renewal = keep_call(set, none, "03-20")
+      call = sending_call(library, id)
       replies = tasks.map_index(2, i => if i == 0 {
         library.ann.post_call(renewal)
       } else {
@@ -161,7 +157,7 @@ test "a set doesn't go early over a request of its marks' orchestra, until that'
     expect library.ann.send(Server.outlook.of_loan(waiting))?.prospect == :own("A")
     expect mail_to("ann", since).is_empty() and mail_to("bo", since).is_empty()
 
-    library.librarian.send(Server.lending.decline(Seen.of(status(library.ann, waiting)), ""))
+    decline(library, waiting)
     send_loan(library, id)
     expect status(library.bo, id).dates.from == on("03-01")
     expect mail_to("ann", since).any(line => line.starts_with("There are no marks of yours"))
@@ -193,7 +189,7 @@ test "a request that races an early sending either stops it, or comes after it" 
   play(() => {
     simulate(only: [], () => {
       library = open_library()
-      call = sending(library, booked_for_august(library))
+      call = sending_call(library, booked_for_august(library))
       asking = Server.requests.add(library.work, Request { dates: Dates(terms("04-01", "04-10")) })
       replies = tasks.map_index(2, i => if i == 0 {
         library.ann.post_call(asking)

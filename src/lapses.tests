@@ -1,13 +1,14 @@
 import calls { Seen }
 import server/scenarios { checkpoint, kill, start, wait }
-import ./dispatch
 import ./loans { Dates }
 import ./main { play }
 import ./outlook { Outlook }
 import ./testing/days { on, terms }
 import ./testing/fixture { open_library }
 import ./testing/inbox { mail_to, warning }
-import ./testing/steps { book_set, change_keep, choice_of, redate, request, send_loan, status }
+import ./testing/steps {
+  book_set, change_keep, choice_of, redate, request, send_loan, sending_call, status,
+}
 
 with scenarios
 
@@ -26,7 +27,7 @@ test "a booking that was never sent doesn't stand between an orchestra and its m
     effect = choice_of(library, request(library, library.bo, "05-01", "05-10"), set).effect
     expect effect is :erases(theirs) and theirs.orchestra_name == "Brno Philharmonic"
 
-    change_keep(library.ann, set, library.brno, none, "06-30")
+    change_keep(library.ann, set, none, "06-30", library.brno)
     expect library.set(set).marks?.marks.kept_until == on("06-30")
   })
 }
@@ -82,11 +83,10 @@ test "a set that's sent as midnight strikes either goes or is released, and neve
     (set, id) =
       (library.marked_set("A", library.brno), request(library, library.bo, "03-01", "03-01"))
     book_set(library, id, set)
-    parcel = library.librarian.send(Server.dispatch.parcel(id)) else panic("it's booked")
+    sending = sending_call(library, id)
     midnight = calendar.end_of(on("03-01")) else never
     wait(midnight - Moment.from_ms(checkpoint().at) - each(0ms, 1ms, 20ms))
-    reply =
-      simulate(only: [], () => library.librarian.post_call(Server.dispatch.send(Seen.of(parcel))))
+    reply = simulate(only: [], () => library.librarian.post_call(sending))
     wait(1m)
 
     expect (status(library.bo, id).stage, library.set(set).marks?.marks.orchestra)

@@ -15,13 +15,13 @@ test "a librarian can lengthen a protection, but only the orchestra can shorten 
   play(() => {
     library = open_library()
     set = library.marked_set("A", library.brno, keep: "06-01")
-    change_keep(library.librarian, set, library.brno, "06-01", "06-30")
+    change_keep(library.librarian, set, "06-01", "06-30", library.brno)
     shorter = each(none, some("06-29"))
-    expect change_keep(library.librarian, set, library.brno, "06-30", shorter) fails e
+    expect change_keep(library.librarian, set, "06-30", shorter, library.brno) fails e
       and e.message == "Only the orchestra itself can shorten the protection of its marks."
-    expect change_keep(library.bo, set, each(library.brno, library.zlin), "06-30", shorter) fails e
+    expect change_keep(library.bo, set, "06-30", shorter, each(library.brno, library.zlin)) fails e
       and e.kind is :not_found
-    change_keep(library.ann, set, library.brno, "06-30", shorter)
+    change_keep(library.ann, set, "06-30", shorter, library.brno)
   })
 }
 
@@ -30,11 +30,11 @@ test "a keep date can't have passed, or take away another orchestra's booking" {
     library = open_library()
     set = library.marked_set("A", library.brno)
     book_set(library, request(library, library.bo, "06-01", "06-10"), set)
-    expect change_keep(library.ann, set, library.brno, none, "02-28") fails e
+    expect change_keep(library.ann, set, none, "02-28", library.brno) fails e
       and e.message == "The keep date has already passed."
-    expect change_keep(library.ann, set, library.brno, none, "06-01") fails e
+    expect change_keep(library.ann, set, none, "06-01", library.brno) fails e
       and e.message == "The set is booked from 1 Jun 2027, so marks can't be kept that long."
-    change_keep(library.ann, set, library.brno, none, "05-31")
+    change_keep(library.ann, set, none, "05-31", library.brno)
   })
 }
 
@@ -43,7 +43,7 @@ test "a protection that's given up counts as ending then, and not when the marks
     library = open_library()
     given_up = library.marked_set("A", library.brno, keep: "12-31")
     _ = library.marked_set("B", library.brno, keep: "02-01")
-    change_keep(library.ann, given_up, library.brno, "12-31", none)
+    change_keep(library.ann, given_up, "12-31", none, library.brno)
 
     id = request(library, library.bo, "03-01", "03-10")
     expect library.librarian.send(Server.lending.choices(id)).map(it => it.label) == ["B", "A"]

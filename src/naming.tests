@@ -2,23 +2,17 @@
 import calls { Seen }
 import test_tabs { BrowserTab, css }
 import server/scenarios { Checkpoint, checkpoint, wait }
-import ./asking
 import ./catalog { WorkDetails }
-import ./lending
 import ./main { play }
 import ./marks
 import ./testing/fixture { Library, open_library }
+import ./testing/inbox { Received, letters_to }
 import ./testing/steps {
-  add_work, answer_call, ask_about, book_set, cancel_loan, inquiry, request, send_loan, status,
+  add_work, answer_call, ask_about, book_set, cancel_loan, decline, request, send_loan,
+  withdrawal_call,
 }
 
 with scenarios
-
-// The subject and text of each mail that they've been sent.
-fn letters_to(name: Str, since: Checkpoint) -> List<(Text, Text)> {
-  wait(1m)
-  since.outgoing_calls("MAIL {name}@example.com").map(it => (Text(it.header("subject")), it.body))
-}
 
 fn check_row_says_mahler(tabs: [BrowserTab]) {
   for tab in tabs {
@@ -51,9 +45,9 @@ test "the desk, Send's confirmation and the mail tell two works of one title apa
 
     letters = letters_to("ann", since) + letters_to("bo", since)
     expect letters.size == 4
-    for (subject, text) in letters {
-      expect subject.contains("Mahler") and text.contains("Mahler")
-      expect not subject.contains("Beethoven") and not text.contains("Beethoven")
+    for Received { subject, body } in letters {
+      expect subject.contains("Mahler") and body.contains("Mahler")
+      expect not subject.contains("Beethoven") and not body.contains("Beethoven")
     }
 
     expect library.ann.send(Server.marks.report()).surviving.map(it => it.name.composer)
@@ -80,11 +74,11 @@ test "each kind of mail gives the composer and the title, in its subject and its
     (librarian, set) = (library.librarian, library.marked_set("A", library.brno, keep: "03-20"))
     id = request(library, library.bo, "03-02", "03-02")
     ask_about(library, id, set)
-    librarian.send(Server.asking.withdraw(set, inquiry(library, id).asked[0].id))
+    librarian.send(withdrawal_call(library, id, set))
     ask_about(library, id, set)
     library.ann.send(answer_call(library, true))
     wait(48h)
-    librarian.send(Server.lending.decline(Seen.of(status(librarian, id)), ""))
+    decline(library, id)
     cancel_loan(librarian, request(library, library.bo, "06-01", "06-10"))
 
     letters = letters_to("ann", since) + letters_to("bo", since)
@@ -98,11 +92,11 @@ test "each kind of mail gives the composer and the title, in its subject and its
       "we can't lend you",
       "We've canceled",
     ] {
-      expect letters.any(((_, text)) => text.contains(kind))
+      expect letters.any(letter => letter.body.contains(kind))
     }
 
-    for (subject, text) in letters {
-      expect ["Suk", "Asrael"].all(word => subject.contains(word) and text.contains(word))
+    for Received { subject, body } in letters {
+      expect ["Suk", "Asrael"].all(word => subject.contains(word) and body.contains(word))
     }
   })
 }

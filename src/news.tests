@@ -2,11 +2,12 @@ import calls { Seen }
 import server/scenarios { Checkpoint, checkpoint, start, wait }
 import ./main { play }
 import ./people { invited }
-import ./requests
 import ./testing/days { on }
 import ./testing/fixture { open_library }
 import ./testing/inbox { mail_to, warning }
-import ./testing/steps { book_set, record_marks, redate, request, return_loan, send_loan, status }
+import ./testing/steps {
+  book_set, cancel_loan, record_marks, redate, request, return_loan, send_loan,
+}
 
 with scenarios
 
@@ -78,7 +79,7 @@ test "an orchestra is warned again just when the day changes" {
     expect mail_to("ann", since) == [warning("A", on("05-01"))]
     redate(library.librarian, first, "04-01", "04-10")
     wait(1m)
-    library.bo.send(Server.requests.cancel(Seen.of(status(library.bo, first))))
+    cancel_loan(library.bo, first)
     expect mail_to("ann", since)
       == [warning("A", on("05-01")), warning("A", on("04-01")), warning("A", on("06-01"))]
   })
@@ -89,7 +90,7 @@ test "an orchestra is told when the library cancels, but not when it does so its
     (library, since) = (open_library(), checkpoint())
     for who in [library.ann, library.librarian] {
       id = request(library, library.ann, "04-01", "04-10")
-      who.send(Server.requests.cancel(Seen.of(status(who, id))))
+      cancel_loan(who, id)
     }
 
     expect mail_to("ann", since) == ["We've canceled your loan of Asrael (Suk) for 1–10 Apr 2027."]

@@ -4,22 +4,14 @@ import server/scenarios { checkpoint, kill, run_command, set_peer, start, wait }
 import ./account { signed_in }
 import ./loans { Dates }
 import ./main { play, play_beside }
-import ./people { invited }
 import ./requests { Request }
 import ./testing/days { on }
-import ./testing/fixture { Library, open_library }
+import ./testing/fixture { Library, library_with_bara, open_library }
 import ./testing/inbox { from_now, mail_to }
 import ./testing/relay { Relay, Treatment }
 import ./testing/steps { add_work, book_set, cancel_loan, redate, request }
 
 with scenarios, Relay = relay.mailboxes()
-
-// Bára works for Brno too.
-fn library_with_bara() -> Library {
-  library = open_library()
-  _ = invited("bara", orchestra: library.brno)
-  library
-}
 
 test "news that waited out an outage comes before what happened after it" {
   play(() => {

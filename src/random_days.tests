@@ -29,7 +29,7 @@ import ./state { Cause, Stage }
 import ./testing/days { on }
 import ./testing/fixture { open_library }
 import ./testing/inbox { date_returned, reminder, reminder_without_advice, warning }
-import ./testing/steps { add_orchestra, asking_call, erase, redate, request }
+import ./testing/steps { add_orchestra, asking_call, decline, erase, redate, request }
 
 data Customer { id: Text, name: Text, person: Text, client: TestClient }
 

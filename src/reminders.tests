@@ -1,11 +1,9 @@
-import calls { Seen }
 import server/scenarios { checkpoint, kill, start, wait }
 import ./main { play }
-import ./requests
 import ./testing/days { on }
 import ./testing/fixture { open_library }
 import ./testing/inbox { from_now, mail_to, reminder, reminder_without_advice }
-import ./testing/steps { book_set, cancel_loan, request, send_loan, status }
+import ./testing/steps { book_set, cancel_loan, request, send_loan }
 
 test "a reminder is due 30 days ahead, or as soon after that as it can be sent" {
   expect is_ending(on("03-31"), on(each("03-01", "03-10", "03-31")))
@@ -48,7 +46,7 @@ test "an orchestra is reminded once the loan that held its marks is canceled" wi
     id = request(library, library.ann, "06-01", "06-10")
     book_set(library, id, library.marked_set("A", library.brno, keep: "04-01"))
     wait(72h)
-    library.ann.send(Server.requests.cancel(Seen.of(status(library.ann, id))))
+    cancel_loan(library.ann, id)
     wait(72h)
     expect mail_to("ann", since).count(line => line == reminder("A", on("04-01"))) == 1
   })

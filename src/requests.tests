@@ -4,7 +4,7 @@ import ./loans
 import ./main { play }
 import ./testing/days { on, terms }
 import ./testing/fixture { open_library }
-import ./testing/steps { book_set, redate, request, return_loan, send_loan, status }
+import ./testing/steps { book_set, cancel_loan, redate, request, return_loan, send_loan, status }
 
 with scenarios
 
@@ -56,7 +56,7 @@ test "an orchestra can request a whole season in a day, but can't flood the desk
     ids = List.filled_by(200, _ => request(library, library.ann, "04-01", "04-10"))
 
     // A canceled loan is kept too, so canceling makes no room.
-    library.ann.send(Server.requests.cancel(Seen.of(status(library.ann, ids[0]))))
+    cancel_loan(library.ann, ids[0])
     expect request(library, library.ann, "04-01", "04-10") fails e
       and e.message == "You've made 200 requests today. Ask the library to record any more."
 
@@ -93,7 +93,7 @@ test "a loan that's out can be extended up to the next booking, but not canceled
     book_set(library, request(library, library.bo, "04-01", "04-10"), set)
     send_loan(library, id)
 
-    expect library.ann.send(Server.requests.cancel(Seen.of(status(library.ann, id)))) fails e
+    expect cancel_loan(library.ann, id) fails e
       and e.message == "It's too late to cancel this loan."
     expect redate(library.ann, id, "03-01", "03-20") fails e and e.kind is :forbidden
     expect redate(library.librarian, id, "03-02", "03-10") fails e
@@ -130,7 +130,7 @@ test "canceling a booking frees its set, but not from a page that still shows a 
     book_set(library, id, set)
     expect library.ann.send(Server.requests.cancel(Seen.of(as_a_request))) fails e
       and e.code == "changed_elsewhere"
-    library.ann.send(Server.requests.cancel(Seen.of(status(library.ann, id))))
+    cancel_loan(library.ann, id)
     book_set(library, request(library, library.bo, "04-01", "04-10"), set)
   })
 }

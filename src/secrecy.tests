@@ -14,9 +14,10 @@ import ./requests { Request }
 import ./sets
 import ./testing/days { on, terms }
 import ./testing/fixture { Library, open_library }
+import ./testing/inbox { letters_to }
 import ./testing/steps {
   add_orchestra, answer_call, ask_about, book_set, cancel_loan, change_keep, redate, request,
-  return_loan, send_loan, status,
+  return_loan, send_loan,
 }
 
 fn requesting(library: Library, orchestra: Str, dates: Dates) -> calls.ExportCall<Text> {
@@ -44,9 +45,7 @@ fn look_around(library: Library) {
 
 // Only replies are compared, so Ann pastes her mail into requests, and reads those back.
 fn read_out_mail(library: Library, since: Checkpoint) -> List<Text> {
-  wait(1m)
-  letters = since.outgoing_calls("MAIL ann@example.com")
-    .map(letter => "{letter.header("subject")}\n{letter.body}")
+  letters = letters_to("ann", since).map(letter => "{letter.subject}\n{letter.body}")
   for note in letters {
     id = library.ann.send(Server.requests.add(library.work, Request {
       dates: Dates(terms("12-01", "12-01")),
@@ -82,12 +81,12 @@ fn be_refused(library: Library, set: Str, second: Str) {
   refusal = "The set is booked from 1 May 2027, so marks can't be kept that long."
   expect redate(library.ann, own_loan, "03-10", "03-20", keep: "05-01") fails e
     and e.message.starts_with(refusal)
-  expect change_keep(library.ann, set, library.brno, "04-01", "05-01") fails e
+  expect change_keep(library.ann, set, "04-01", "05-01", library.brno) fails e
     and e.message.starts_with(refusal)
   expect redate(library.ann, own_loan, "03-10", "05-05") fails e and e.kind is :forbidden
   redate(library.ann, own_loan, "03-10", "03-20", keep: "04-30")
   redate(library.librarian, own_loan, "03-10", "03-20")
-  change_keep(library.ann, set, library.brno, "04-01", "03-31")
+  change_keep(library.ann, set, "04-01", "03-31", library.brno)
 
   guess = Edit.of(Dates(terms("05-01", "05-10")), Dates(terms("07-01", "07-10")))
   expect library.ann.send(Server.requests.change_dates(their_loan, guess)) fails e
@@ -105,7 +104,7 @@ fn erase_theirs(library: Library, first: Str, second: Str) {
   look_around(library)
   send_loan(library, own_loan)
   return_loan(library, own_loan)
-  library.librarian.send(Server.requests.cancel(Seen.of(status(library.librarian, their_loan))))
+  cancel_loan(library.librarian, their_loan)
   look_around(library)
 }
 

@@ -2,17 +2,16 @@ import calls { Seen }
 import test_tabs { BrowserTab, css }
 import server/scenarios { wait }
 import ./catalog { WorkDetails }
-import ./lending
 import ./loans { Dates }
 import ./main { play }
-import ./marks { Keep }
 import ./orchestras { OrchestraDetails }
 import ./requests { Request }
 import ./testing/days { on, terms }
 import ./testing/fixture { Impasse, Library, agreed, open_library }
 import ./testing/inbox { from_now, mail_to }
 import ./testing/steps {
-  book_set, cancel_loan, record_marks, redate, request, return_loan, send_loan, status, wait_until,
+  book_set, cancel_loan, change_keep, decline, record_marks, redate, request, return_loan,
+  send_loan, status, wait_until,
 }
 
 with scenarios
@@ -116,8 +115,7 @@ test "the slip of a set that's out has the dates on record, and there's none onc
     expect slip_of(library, id) == Slip { ..before, pencil: none }
 
     redate(library.librarian, id, "03-01", "03-27")
-    change = calls.Edit.of(Keep { until: on("12-31") }, Keep { until: on("2028-06-30") })
-    _ = library.ann.send(Server.marks.keep(set, none, change))
+    change_keep(library.ann, set, "12-31", "2028-06-30")
     expect slip_of(library, id)
       == Slip { ..before, due_back: on("03-27"), protected_until: on("2028-06-30"), pencil: none }
     return_loan(library, id)
@@ -158,7 +156,7 @@ test "a request has no slip, and nor has a loan that's declined or canceled" {
     (library, set) = stocked()
     waiting = request(library, library.ann, "04-01", "04-10")
     expect slip_of(library, waiting) is none
-    library.librarian.send(Server.lending.decline(Seen.of(status(library.ann, waiting)), ""))
+    decline(library, waiting)
     expect slip_of(library, waiting) is none
 
     booked = booked_for_march(library, set)
@@ -282,8 +280,7 @@ test "a slip has the dates on record, whether it's opened again or left open" wi
     if not is_left_open { tab.click("Back to the loan") }
     send_loan(library, id)
     redate(library.librarian, id, "03-01", "03-27")
-    change = calls.Edit.of(Keep { until: on("12-31") }, Keep { until: on("2028-06-30") })
-    _ = library.ann.send(Server.marks.keep(set, none, change))
+    change_keep(library.ann, set, "12-31", "2028-06-30")
     wait(15s)
     if not is_left_open { tab.click("Packing slip") }
     expect entries(tab)[14..]

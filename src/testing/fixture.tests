@@ -29,6 +29,13 @@ pub fn open_library() -> Library {
   }
 }
 
+// Bára works for Brno too.
+pub fn library_with_bara() -> Library {
+  library = open_library()
+  _ = invited("bara", orchestra: library.brno)
+  library
+}
+
 pub fn Library.clean_set(self, label: Str, contents: Str = "") -> Text {
   @librarian.send(Server.sets.add(@work, SetDetails { label, contents }))
 }

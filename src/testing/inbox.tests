@@ -9,17 +9,33 @@ pub fn from_now() -> Checkpoint {
   checkpoint()
 }
 
-// The first line of each mail that they've been sent.
-pub fn mail_to(name: Str, since: Checkpoint) -> List<Text> {
+pub data Received { subject: Text, body: Text }
+
+pub fn Received.text(self) -> Text { @body.lines()[0] }
+pub fn Received.link(self) -> Text { @body.lines()[2] }
+
+// Waits for any mail that's on its way. The others here are built on this.
+pub fn letters_to(name: Str, since: Checkpoint) -> List<Received> {
   wait(1m)
-  since.outgoing_calls("MAIL {name}@example.com").map(call => Text(call.body.lines()[0]))
+  since.outgoing_calls("MAIL {name}@example.com")
+    .map(call => Received { subject: call.header("subject"), body: call.body })
 }
 
-// Both of Brno's people have to get the same, in the same order. It's returned sorted.
+// Just the text of each.
+pub fn mail_to(name: Str, since: Checkpoint) -> List<Text> {
+  letters_to(name, since).map(letter => letter.text())
+}
+
+// Both of Brno's people have to get the same, in the same order.
+pub fn letters_to_brno(since: Checkpoint) -> List<Received> {
+  to_ann = letters_to("ann", since)
+  expect letters_to("bara", since) == to_ann
+  to_ann
+}
+
+// Just the text of each, sorted.
 pub fn brno_mail(since: Checkpoint) -> List<Text> {
-  to_ann = mail_to("ann", since)
-  expect mail_to("bara", since) == to_ann
-  to_ann.sorted()
+  letters_to_brno(since).map(letter => letter.text()).sorted()
 }
 
 // ## Notices

@@ -1,4 +1,5 @@
-// What people do in a scene, each by the calls that their page would make.
+// What people do in a scene, each by the calls that their page would make. A helper whose name
+// ends in `_call` only builds its call, for a test that sends it late, twice or as someone else.
 import calls { Edit, Seen }
 import time { Date }
 import server/scenarios { TestClient, wait }
@@ -58,6 +59,10 @@ pub fn cancel_loan(who: TestClient, id: Str) {
   who.send(Server.requests.cancel(Seen.of(status(who, id))))
 }
 
+pub fn decline(library: Library, id: Str) {
+  library.librarian.send(Server.lending.decline(Seen.of(status(library.librarian, id)), ""))
+}
+
 pub fn choice_of(library: Library, id: Str, set: Str) -> Choice {
   listed = library.librarian.send(Server.lending.choices(id))
   listed.first_where(it => it.set == set) else panic("that set isn't listed")
@@ -67,12 +72,12 @@ pub fn book_set(library: Library, id: Str, set: Str) {
   library.librarian.send(Server.lending.book(Seen.of(choice_of(library, id, set))))
 }
 
-pub fn sending(library: Library, id: Str) -> calls.ExportCall<()> {
+pub fn sending_call(library: Library, id: Str) -> calls.ExportCall<()> {
   parcel = library.librarian.send(Server.dispatch.parcel(id)) else panic("it isn't booked")
   Server.dispatch.send(Seen.of(parcel))
 }
 
-pub fn send_loan(library: Library, id: Str) { library.librarian.send(sending(library, id)) }
+pub fn send_loan(library: Library, id: Str) { library.librarian.send(sending_call(library, id)) }
 
 pub fn return_loan(library: Library, id: Str, is_marked: Bool = true) {
   seen = Seen.of(status(library.librarian, id))
@@ -93,9 +98,20 @@ pub fn record_marks(
   )
 }
 
-pub fn change_keep(who: TestClient, set: Str, orchestra: Str, from: Str?, to: Str?) {
+// The keep date of a set's marks goes from one day to another. A librarian has to say whose they
+// are.
+pub fn keep_call(
+  set: Str,
+  from: Str?,
+  to: Str?,
+  orchestra: Text? = none,
+) -> calls.ExportCall<Keep> {
   change = Edit.of(Keep { until: from.map(day => on(day)) }, Keep { until: to.map(day => on(day)) })
-  _ = who.send(Server.marks.keep(set, orchestra, change))
+  Server.marks.keep(set, orchestra, change)
+}
+
+pub fn change_keep(who: TestClient, set: Str, from: Str?, to: Str?, orchestra: Text? = none) {
+  _ = who.send(keep_call(set, from, to, orchestra))
 }
 
 pub fn erase(library: Library, id: Str, reason: Reason) {
@@ -133,6 +149,10 @@ pub fn ask_about(library: Library, id: Str, set: Str) {
 }
 
 pub const cannot_ask = "That set can't be asked about for this request."
+
+pub fn withdrawal_call(library: Library, id: Str, set: Str) -> calls.ExportCall<()> {
+  Server.asking.withdraw(set, inquiry(library, id).asked[0].id)
+}
 
 pub fn known_by(who: TestClient, id: Str) -> Date? {
   who.send(Server.outlook.of_loan(id))?.known_by
