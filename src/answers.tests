@@ -100,6 +100,18 @@ test "a question can be answered through its last day, and can then be asked aga
   })
 }
 
+test "an orchestra's questions are in order of their last day to answer" {
+  play(() => {
+    Impasse { library, a, june, cy, .. } = impasse()
+    b = library.marked_set("B", library.brno, keep: "2028-03-01")
+    ask_about(library, june, a)
+    ask_about(library, request(library, cy, "03-05", "03-10"), b)
+    expect library.ann.send(Server.answers.waiting())
+        .map(it => (it.name.label, it.question.answer_by))
+      == [("B", on("03-05")), ("A", on("03-15"))]
+  })
+}
+
 test "a yes on the loan's first day ends the protection the day before, and the mail says so" {
   play(() => {
     Impasse { library: at_first, a, june, .. } = impasse()

@@ -3,8 +3,8 @@ import server/scenarios { Checkpoint, checkpoint, start, wait }
 import ./main { play }
 import ./people { invited }
 import ./testing/days { on }
-import ./testing/fixture { open_library }
-import ./testing/inbox { mail_to, warning }
+import ./testing/fixture { library_with_bara, open_library }
+import ./testing/inbox { from_now, letters_to_brno, mail_to, warning }
 import ./testing/steps {
   book_set, cancel_loan, record_marks, redate, request, return_loan, send_loan,
 }
@@ -26,6 +26,24 @@ test "the borrower hears of each step, and the owner of the marks is warned and 
     expect mail_to("ann", since) == [
       "We've booked set A of Asrael (Suk) for another orchestra from 1 Apr 2027, when your marks won't be protected. They'll be erased when it's sent. The set may be sent sooner, unless the marks are protected.",
       "There are no marks of yours in set A of Asrael (Suk) any more. They weren't protected, and the set has been lent again.",
+    ]
+  })
+}
+
+test "if a set comes back with no marks, its borrower hears of that and then of the return" {
+  play(() => {
+    library = library_with_bara()
+    id = request(library, library.ann, "03-01", "03-10")
+    book_set(library, id, library.clean_set("A"))
+    send_loan(library, id)
+    since = from_now()
+    return_loan(library, id, is_marked: false)
+    expect letters_to_brno(since).map(letter => (letter.text(), letter.link())) == [
+      (
+        "There are no marks of yours in set A of Asrael (Suk) any more. We found none when it came back.",
+        "https://app.example/marks",
+      ),
+      ("We have set A of Asrael (Suk) back. Thank you.", "https://app.example/loans/{id}"),
     ]
   })
 }

@@ -4,14 +4,21 @@ import server/scenarios { checkpoint, kill, run_command, set_peer, start, wait }
 import ./account { signed_in }
 import ./loans { Dates }
 import ./main { play, play_beside }
+import ./people { invited }
 import ./requests { Request }
 import ./testing/days { on }
 import ./testing/fixture { Library, library_with_bara, open_library }
-import ./testing/inbox { from_now, mail_to }
+import ./testing/inbox { brno_mail, from_now, letters_to, mail_to }
 import ./testing/relay { Relay, Treatment }
 import ./testing/steps { add_work, book_set, cancel_loan, redate, request }
 
 with scenarios, Relay = relay.mailboxes()
+
+fn book_june(library: Library) -> Text {
+  id = request(library, library.ann, "06-01", "06-10")
+  book_set(library, id, library.clean_set("A"))
+  id
+}
 
 test "news that waited out an outage comes before what happened after it" {
   play(() => {
@@ -33,17 +40,59 @@ test "news that waited out an outage comes before what happened after it" {
   })
 }
 
+test "a subject is on one line, even if the work's title isn't" {
+  play(() => {
+    base = open_library()
+    library = Library { ..base, work: add_work(base.librarian, "Suk", "Asrael\nSymphony") }
+    since = from_now()
+    _ = book_june(library)
+    expect letters_to("ann", since).map(letter => letter.subject)
+      == ["Your loan of Asrael Symphony (Suk)"]
+  })
+}
+
+const booked_for_june = "We've booked set A of Asrael (Suk) for you, for 1–10 Jun 2027."
+
+test "a notice that waited for a mail setting never goes to someone who was disabled meanwhile" {
+  play(() => {
+    library = open_library()
+    ((_, bara), since) = (invited("bara", orchestra: library.brno), from_now())
+    start(["MAIL_FROM=unreadable"])
+    _ = book_june(library)
+    library.librarian.send(Server.people.set_disabled(bara, true))
+    start(["MAIL_FROM=app@example.com"])
+    expect mail_to("ann", since) == [booked_for_june]
+
+    library.librarian.send(Server.people.set_disabled(bara, false))
+    wait(20m)
+    expect mail_to("bara", since).is_empty()
+  })
+}
+
+test "a server with no mail settings drops its notices, and doesn't send them once it has some" {
+  play(() => {
+    (library, since) = (library_with_bara(), from_now())
+    start(["SMTP=", "MAIL_FROM=", "SITE_URL="])
+    id = book_june(library)
+    wait(1m)
+    start([
+      "SMTP={scenarios.mail_relay_address("smtp")}",
+      "MAIL_FROM=app@example.com",
+      "SITE_URL=https://app.example",
+    ])
+    wait(20m)
+    expect brno_mail(since).is_empty()
+
+    cancel_loan(library.librarian, id)
+    expect brno_mail(since) == ["We've canceled your loan of Asrael (Suk) for 1–10 Jun 2027."]
+  })
+}
+
 // What each mail that the relay has taken for them says that the library did.
 fn news_of(name: Str) -> List<Text> {
   Relay.mail_of(name).map(mail => {
     Text(["booked", "canceled"].first_where(it => mail.contains("We've {it}")) else "")
   })
-}
-
-fn book_june(library: Library) -> Text {
-  id = request(library, library.ann, "06-01", "06-10")
-  book_set(library, id, library.clean_set("A"))
-  id
 }
 
 test "deferred mail keeps its order through a restart, and holds up nobody else's" {

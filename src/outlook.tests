@@ -1,5 +1,5 @@
 import test_tabs { BrowserTab, css }
-import server/scenarios { becomes_true }
+import server/scenarios { becomes_true, wait }
 import ./loans
 import ./main { play }
 import ./testing/days { terms }
@@ -146,5 +146,40 @@ test "nobody is told to drop a keep date unless that would free the set" with te
     expect book_set(library, id, a) fails e and e.message == awaited
     redate(library.ann, id, "05-01", "05-10")
     expect choice_of(library, id, a).effect == :unavailable(awaited)
+  })
+}
+
+test "a set that's booked for an orchestra is its own for a later loan, and used for another's"
+    with test_tabs {
+  play(() => {
+    library = open_library()
+    book_set(library, request(library, library.ann, "04-01", "04-10"), library.clean_set("A"))
+    june = request(library, library.ann, "06-01", "06-10")
+    expect headline(library.ann.open_tab("/loans/{june}"))
+      == ["We'd propose set A, as you leave it after your earlier loan."]
+    expect library.librarian.open_tab("/").texts(css(".effect strong, .effect small"))
+      == ["Their own set", "With whatever they mark by 10 Apr 2027"]
+
+    july = request(library, library.bo, "07-01", "07-10")
+    expect headline(library.bo.open_tab("/loans/{july}"))
+      == ["We'd propose a used set, with its old marks rubbed out."]
+  })
+}
+
+test "a request that nobody answers has an outlook through its last day, and no set after that"
+    with test_tabs {
+  play(() => {
+    library = open_library()
+    (_, id) = (library.clean_set("A"), request(library, library.ann, "03-01", "03-02"))
+    wait(24h)
+    tab = library.ann.open_tab("/")
+    expect tab.texts(css(".tray strong")) == ["We'd propose a clean set."]
+
+    wait(24h)
+    tab.reload()
+    expect tab.is_visible("These dates have passed.") and tab.count(css(".tray strong")) == 0
+    office = library.librarian.open_tab("/loans/{id}")
+    expect office.texts(css(".choices h3, .choices strong, .choices small"))
+      == ["Set A", "Not free", "The loan's last day has passed. Change its dates, or cancel it."]
   })
 }

@@ -1,5 +1,7 @@
 import test_tabs { BrowserTab, css }
 import server/scenarios
+import ./desk
+import ./lending
 import ./main { play }
 import ./testing/fixture { Impasse, agreed, open_library }
 import ./testing/steps {
@@ -27,6 +29,39 @@ test "a work's sets have different labels" {
     library = open_library()
     _ = library.clean_set("A")
     expect library.clean_set(" a") fails e and e.message.contains("already has a set")
+  })
+}
+
+test "a set can't be given another's label, but can keep its own" {
+  play(() => {
+    library = open_library()
+    (_, b) = (library.clean_set("A"), library.clean_set("B"))
+    saved = SetDetails { label: "B" }
+    relabeling = Server.sets.update(b, Edit.of(saved, SetDetails { label: "a" }))
+    expect library.librarian.send(relabeling) fails e
+      and e.message == "This work already has a set with that label."
+
+    filled_in = SetDetails { ..saved, contents: "Score, winds" }
+    _ = library.librarian.send(Server.sets.update(b, Edit.of(saved, filled_in)))
+    expect library.set(b).details == filled_in
+  })
+}
+
+test "a booked set isn't withdrawn, and a withdrawn one is proposed again once it's back in stock" {
+  play(() => {
+    library = open_library()
+    (librarian, a, b) = (library.librarian, library.clean_set("A"), library.clean_set("B"))
+    book_set(library, request(library, library.bo, "06-01", "06-10"), a)
+    expect librarian.send(Server.sets.set_withdrawn(a, true)) fails e
+      and e.message == "The set is booked, so it can't be withdrawn."
+
+    librarian.send(Server.sets.set_withdrawn(b, true))
+    id = request(library, library.ann, "06-01", "06-10")
+    expect librarian.send(Server.lending.choices(id)).map(it => it.label) == ["A"]
+
+    librarian.send(Server.sets.set_withdrawn(b, false))
+    proposal = librarian.send(Server.desk.overview()).requests[0].proposal
+    expect proposal?.set == b and proposal?.effect == :clean
   })
 }
 
