@@ -1,11 +1,16 @@
 // What the server saves. Rows are held in memory, and each change is synced to a log on disk before
 // the reply is sent.
 part rules
+part rules/loans
+part rules/marks
+part rules/people
+part rules/questions
+part state_specs
 
 import time { Date }
 import server/members
 import server/private_rows { Private }
-import server/saved_state
+import server/saved_state { Tx }
 import server/store
 import ./calendar
 import ./diary { Booking, Diary, Terms }
