@@ -25,7 +25,7 @@ pub fn Diary.send(self, id: Str, today: Date) -> Diary fails Obstacle {
     succeeds
       == (@out is none
         and today <= loan.terms.until
-        and (@marks_for(id) is not some(marks)
+        and (@present_marks_for(id) is not some(marks)
           or marks.orchestra == loan.orchestra
           or not marks.is_protected(today))
         and every _, other in @bookings { loan.terms.from <= other.terms.from })
@@ -43,7 +43,7 @@ pub fn Diary.send(self, id: Str, today: Date) -> Diary fails Obstacle {
   if @bookings.any((_, other) => other.terms.from < booking.terms.from) { fail Obstacle.not_next }
 
   from = if today < booking.terms.from { today } else { booking.terms.from }
-  found = @marks_for(id)
+  found = @present_marks_for(id)
   if not respects(Booking { ..booking, terms: Terms { ..booking.terms, from } }, found) {
     fail Obstacle.protected(found?.kept_until else never)
   }

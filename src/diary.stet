@@ -279,11 +279,11 @@ fn Diary.with_booking(self, id: Str, booking: Booking) -> Diary fails Obstacle {
   // Refusing everything would keep the `where` lines too, so this claims just when it succeeds.
   claim succeeds
     == (not @is_withdrawn
-      and respects(booking, @marks_for(id))
+      and respects(booking, @present_marks_for(id))
       and every other_id, other in @bookings { other_id == id or can_share(booking, other) })
 
   if @is_withdrawn { fail Obstacle.withdrawn }
-  marks = @marks_for(id)
+  marks = @present_marks_for(id)
   if not respects(booking, marks) { fail Obstacle.protected(marks?.kept_until else never) }
   if @first_clash(id, booking) is some(first) { fail clash(booking.terms, first.terms) }
 
@@ -315,7 +315,7 @@ pub fn Diary.cancel(self, id: Str) -> Diary {
   claim identical(result, Diary { ..@without(id), marks: result.marks })
 
   rest = @without(id)
-  if @waiver?.loan == id { Diary { ..rest, marks: @full_marks() } } else { rest }
+  if @waiver?.loan == id { Diary { ..rest, marks: @marks_if_loan_falls_through() } } else { rest }
 }
 
 // The other bookings, with the marks as this loan is to find them.

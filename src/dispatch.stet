@@ -20,7 +20,7 @@ pub fn parcel_for(db: State, librarian: Viewer, id: Str, today: Date) -> Parcel?
       and result is some(shown)
       and db.loan_at(id) is some(loan)
       and loan.set is some(set) {
-    if db.diary_at(set).marks_for(id) is some(marks) and marks.orchestra != loan.orchestra {
+    if db.diary_at(set).present_marks_for(id) is some(marks) and marks.orchestra != loan.orchestra {
       shown.erases?.marks == marks
         and shown.erases?.orchestra_name == db.orchestra_at(marks.orchestra)?.name
     } else {
@@ -43,7 +43,7 @@ pub fn parcel_for(db: State, librarian: Viewer, id: Str, today: Date) -> Parcel?
   diary = access.diary(db, librarian, set)
   Parcel {
     loan: Status(id, loan),
-    erases: marks_of_others(diary.marks_for(id), loan.orchestra)
+    erases: marks_of_others(diary.present_marks_for(id), loan.orchestra)
       .map(marks => lending.victim(db, librarian, loan.work, marks)),
     days_early: dates.days_between(today, loan.terms.from),
     problem: problem_sending(db, librarian, set, id, today),
@@ -107,7 +107,7 @@ export mutation send(staff: Staff, edit db: State, edit tx: Tx, seen: Seen<Parce
   claim if succeeds
       and (old db).loan_at(seen.value.loan.id) is some(loan)
       and loan.set is some(set)
-      and (old db).diary_at(set).marks_for(seen.value.loan.id) is some(marks) {
+      and (old db).diary_at(set).present_marks_for(seen.value.loan.id) is some(marks) {
     marks.orchestra == loan.orchestra or seen.value.erases?.marks == marks
   }
 

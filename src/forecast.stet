@@ -52,9 +52,12 @@ pub spec fn Diary.promises(
 }
 
 // As `will_carry`, for a loan that the marks weren't let go for. Their old keep date counts too.
-pub spec fn Diary.will_carry_in_full(self, marks: Marks, day: Date) -> Bool {
-  but_for_date = Marks { ..marks, kept_until: @marks?.kept_until }
-  @are_last_made(but_for_date, day)
+pub spec fn Diary.will_carry_with_old_date(self, marks: Marks, day: Date) -> Bool {
+  // If no loan comes first, `are_last_made` asks for the very marks on record, shortened date and
+  // all. Giving it that date leaves it to say whose they are and when they were made. The date
+  // itself is judged by the lines after it.
+  with_date_on_record = Marks { ..marks, kept_until: @marks?.kept_until }
+  @are_last_made(with_date_on_record, day)
     and (marks.kept_until is not some(last_day) or @is_owed(marks.orchestra, last_day, day))
     and every owed: Date {
       if @is_owed(marks.orchestra, owed, day) { marks.is_protected(owed) }

@@ -64,8 +64,8 @@ pub proof fn offers_name_nobody(
         prove in_a == in_b
         prove first == second
       } else {
-        prove first == :erases(new_a.counted_for(id, in_a, terms.from))
-        prove second == :erases(new_b.counted_for(id, in_b, terms.from))
+        prove first == :erases(new_a.forecast_marks_for(id, in_a, terms.from))
+        prove second == :erases(new_b.forecast_marks_for(id, in_b, terms.from))
       }
     }
   }

@@ -88,7 +88,7 @@ pub fn MaskedDiary.own_marks(self) -> Survival? {
     is_with_them: @diary.out is not none,
     held_for: if next?.orchestra == @orchestra { next?.terms.from } else { none },
     erased_on: others.min_by(booking => booking.terms.from)?.terms.from,
-    returns_to: @diary.date_to_return(),
+    returns_to: @diary.date_if_loan_falls_through(),
   }
 }
 

@@ -43,7 +43,7 @@ pub fn offer(set: Diary, id: Str, booking: Booking, today: Date) -> Offer {
   marks = found else return :clean
   proof diary.loan_counts_old_date(set.without(id), booked, id, booking, marks)
   if marks.orchestra != booking.orchestra {
-    return :erases(booked.counted_for(id, marks, booking.terms.from))
+    return :erases(booked.forecast_marks_for(id, marks, booking.terms.from))
   }
 
   is_lent_first = booked.goes_elsewhere(booking.orchestra, none, booking.terms.from)
@@ -65,7 +65,7 @@ pub spec fn is_right(offered: Offer, set: Diary, id: Str, booking: Booking, toda
       :own_to_come(marks) =>
         rest.will_carry(marks, day) and marks.orchestra == orchestra and not is_untouched
       :clean => rest.will_carry(none, day)
-      :erases(marks) => rest.will_carry_in_full(marks, day) and marks.orchestra != orchestra
+      :erases(marks) => rest.will_carry_with_old_date(marks, day) and marks.orchestra != orchestra
       :unavailable(_) => true
     }
 }

@@ -26,7 +26,7 @@ pub fn only_drops_lapsed(was: Diary, now: Diary, today: Date) -> Bool {
 // have their old keep date back.
 fn leaves_marks(was: Diary, now: Diary) -> Bool {
   if was.waiver is some(waiver) and not now.bookings.has(waiver.loan) {
-    now.waiver is none and now.marks == was.full_marks()
+    now.waiver is none and now.marks == was.marks_if_loan_falls_through()
   } else {
     now.waiver == was.waiver and now.marks == was.marks
   }

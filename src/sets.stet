@@ -47,7 +47,7 @@ pub fn shown(db: State, librarian: Viewer, id: Str, today: Date) -> ShownSet {
     marks: diary.marks.map(marks => named(db, librarian, marks)),
     bookings: bookings.sorted_by(booking => booking.terms.from),
     is_protected: diary.marks is some(marks) and marks.is_protected(today),
-    returns_to: diary.date_to_return(),
+    returns_to: diary.date_if_loan_falls_through(),
     is_overdue: diary.is_overdue(today),
     is_withdrawn: diary.is_withdrawn,
   }

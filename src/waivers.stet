@@ -5,6 +5,18 @@ part of diary
 // `old_day` is the keep date that the marks had until then.
 pub data Waiver { loan: Text, old_day: Date }
 
+// Whether the marks are still there, their loan is still to be sent, and no other is in the way of
+// their old keep date.
+fn Waiver.fits(self, marks: Marks?, bookings: Map<Text, Booking>, out: Text?) -> Bool {
+  keeper = marks?.orchestra else return false
+  out != @loan
+    and bookings.get(@loan) is some(loan)
+    and loan.orchestra != keeper
+    and bookings.all(
+      (id, other) => id == @loan or other.orchestra == keeper or @old_day < other.terms.from
+    )
+}
+
 // Shortens the keep date of the marks for this loan alone, and books it.
 pub fn Diary.let_go(self, id: Str, booking: Booking, today: Date) -> Diary fails Obstacle {
   require not @bookings.has(id)
@@ -36,41 +48,41 @@ pub fn Diary.shortened_for(self, first_day: Date) -> Diary {
   Diary { ..self, marks: Marks { ..marks, kept_until: eve } }
 }
 
-// The marks as they would be if they hadn't been let go. A loan of their own orchestra's may since
-// have brought a later keep date.
-pub fn Diary.full_marks(self) -> Marks? {
-  marks = try @marks
-  Marks { ..marks, kept_until: later(marks.kept_until, @waiver?.old_day) }
+// ## Which keep date counts
+// `Diary.marks` has the shortened date, which is right for saying how long the marks are safe. To
+// judge a loan, use one of the first two below, and for what the keeper would get back, the others.
+
+// The marks that are in the set now, with the keep date that this loan has to respect.
+pub fn Diary.present_marks_for(self, id: Str) -> Marks? {
+  if @waiver?.loan == id { @marks } else { @marks_if_loan_falls_through() }
 }
 
-// The keep date that comes back if the loan falls through. It's none unless the marks are let go.
-pub fn Diary.date_to_return(self) -> Date? {
-  if @waiver is none { none } else { @full_marks()?.kept_until }
-}
-
-// The marks that this loan has to respect.
-pub fn Diary.marks_for(self, id: Str) -> Marks? {
-  if @waiver?.loan == id { @marks } else { @full_marks() }
-}
-
-// The same for the marks that it's to find on `day`, which may be another orchestra's by then.
-pub fn Diary.counted_for(self, id: Str, found: Marks, day: Date) -> Marks {
+// The same for the marks that `marks_on` has found for the loan's first day. If another orchestra
+// is to have the set before then, they aren't the ones that were let go.
+pub fn Diary.forecast_marks_for(self, id: Str, found: Marks, day: Date) -> Marks {
   (some(waiver), some(marks)) = (@waiver, @marks) else return found
   if waiver.loan == id or @goes_elsewhere(marks.orchestra, none, day) { return found }
-  Marks { ..found, kept_until: later(found.kept_until, waiver.old_day) }
+  waiver.put_date_back(found)
 }
 
-// Whether the marks are still there, their loan is still to be sent, and no other is in the way of
-// their old keep date.
-fn Waiver.fits(self, marks: Marks?, bookings: Map<Text, Booking>, out: Text?) -> Bool {
-  keeper = marks?.orchestra else return false
-  out != @loan
-    and bookings.get(@loan) is some(loan)
-    and loan.orchestra != keeper
-    and bookings.all(
-      (id, other) => id == @loan or other.orchestra == keeper or @old_day < other.terms.from
-    )
+// The marks as they'll be if the loan that they were let go for is canceled, moved to another set
+// or lapses. Any others stay as they are.
+pub fn Diary.marks_if_loan_falls_through(self) -> Marks? {
+  marks = try @marks
+  if @waiver is some(waiver) { waiver.put_date_back(marks) } else { marks }
 }
+
+// Just their keep date, for a screen. It's none unless the marks are let go.
+pub fn Diary.date_if_loan_falls_through(self) -> Date? {
+  (try @waiver).put_date_back(try @marks).kept_until
+}
+
+// A loan of the keeper's own may since have brought a later date, which stands.
+fn Waiver.put_date_back(self, marks: Marks) -> Marks {
+  Marks { ..marks, kept_until: later(marks.kept_until, @old_day) }
+}
+
+// ## What's proved of it
 
 // If the loan falls through, it's as if nobody had been asked.
 pub proof fn falling_through_undoes_it(diary: Diary, id: Str, booking: Booking, today: Date) {

@@ -116,7 +116,7 @@ proof fn free_means_room(diary: Diary, wanted: Booking, today: Date) {
   claim diary.is_free_for(wanted, today)
     == (not diary.is_withdrawn
       and not diary.is_overdue(today)
-      and respects(wanted, diary.full_marks())
+      and respects(wanted, diary.marks_if_loan_falls_through())
       and (every _, loan in diary.bookings { can_share(wanted, loan) })
       and not diary.is_awaited(wanted))
 }
@@ -167,7 +167,10 @@ pub proof fn loan_counts_old_date(
   require rest.waiver == if booked.waiver?.loan == id { none } else { booked.waiver }
   require rest.will_carry(found, loan.terms.from)
 
-  claim rest.will_carry_in_full(booked.counted_for(id, found, loan.terms.from), loan.terms.from)
+  claim rest.will_carry_with_old_date(
+    booked.forecast_marks_for(id, found, loan.terms.from),
+    loan.terms.from,
+  )
 
   day = loan.terms.from
   if rest.marks is some(marks) {

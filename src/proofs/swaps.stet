@@ -96,7 +96,7 @@ pub proof fn same_count(
 ) {
   require swap.relates(a, b) and swap.relates_marks(in_a, in_b)
 
-  claim swap.relates_marks(a.counted_for(id, in_a, day), b.counted_for(id, in_b, day))
+  claim swap.relates_marks(a.forecast_marks_for(id, in_a, day), b.forecast_marks_for(id, in_b, day))
 
   if a.marks is some(first) and b.marks is some(second) {
     same_gaps(swap, a, b, first.orchestra, second.orchestra)
@@ -149,7 +149,7 @@ proof fn same_room(swap: Swap, a: Diary, b: Diary, id: Str, booking: Booking) {
 
   claim a.lack_of_room(id, booking) == b.lack_of_room(id, booking)
 
-  prove respects(booking, a.marks_for(id)) == respects(booking, b.marks_for(id))
+  prove respects(booking, a.present_marks_for(id)) == respects(booking, b.present_marks_for(id))
   prove every other_id, other in a.bookings {
     b.bookings.get(other_id) is some(twin)
       and twin.terms == other.terms
