@@ -98,7 +98,7 @@ pub fn Diary.with_marks(self, marks: Marks) -> Diary fails Obstacle {
 
   if @is_withdrawn { fail Obstacle.withdrawn }
   if @waiver is not none { fail Obstacle.let_go }
-  if @first_to_erase(marks) is some(first) { fail Obstacle.wanted(first.terms.from) }
+  if @first_to_erase(marks) is some(first) { fail Obstacle.keep_date_too_late(first.terms.from) }
   Diary { ..self, marks }
 }
 

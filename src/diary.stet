@@ -90,9 +90,9 @@ pub type Obstacle =
   | overdue
   | booked(until: Date)
   | protected(until: Date)
-  | wanted(from: Date)   // The loan could have the set, but its keep date runs into another's.
+  | keep_date_too_late(from: Date)  // All else fits, but it runs into another's booking.
   | awaited(from: Date)  // The orchestra whose marks it would erase is coming back for them.
-  | passed(from: Date)   // New dates would put another's loan between it and its orchestra's marks.
+  | passed(from: Date)  // New dates would put another's loan between it and its orchestra's marks.
   | not_back
   | not_next  // An earlier booking hasn't been sent.
   | lapsed    // The loan's last day has passed.
@@ -216,9 +216,21 @@ pub fn Diary.book(self, id: Str, booking: Booking, today: Date) -> Diary fails O
   if @is_overdue(today) and not @bookings.has(id) { fail Obstacle.overdue }
   @with_booking_in_turn(id, booking) catch obstacle {
     // The keep date is only to blame if nothing else would be in the way.
-    if obstacle is :wanted(_) { _ = @with_booking_in_turn(id, booking.without_keep_date()) }
+    if obstacle is :keep_date_too_late(_)
+        and @obstacle_in_turn(id, booking.without_keep_date()) is some(other) {
+      fail other
+    }
+
     fail obstacle
   }
+}
+
+// Why `book` would refuse, or none if it wouldn't.
+pub fn Diary.obstacle_to(self, id: Str, booking: Booking, today: Date) -> Obstacle? {
+  require @bookings.get(id) is not some(loan) or loan.orchestra == booking.orchestra
+
+  _ = @book(id, booking, today) catch obstacle { return obstacle }
+  none
 }
 
 fn Booking.without_keep_date(self) -> Booking {
@@ -238,6 +250,14 @@ fn Diary.with_booking_in_turn(self, id: Str, booking: Booking) -> Diary fails Ob
   }
 
   booked
+}
+
+// Why `with_booking_in_turn` would refuse, or none if it wouldn't.
+fn Diary.obstacle_in_turn(self, id: Str, booking: Booking) -> Obstacle? {
+  require @bookings.get(id) is not some(loan) or loan.orchestra == booking.orchestra
+
+  _ = @with_booking_in_turn(id, booking) catch obstacle { return obstacle }
+  none
 }
 
 // Another orchestra's loan that was to get its own marks, and won't once the set is `booked`.
@@ -301,7 +321,7 @@ fn Diary.first_clash(self, id: Str, booking: Booking) -> Booking? {
 }
 
 fn clash(wanted: Terms, other: Terms) -> Obstacle {
-  if wanted.until < other.from { return :wanted(other.from) }
+  if wanted.until < other.from { return :keep_date_too_late(other.from) }
   if other.until < wanted.from { :protected(other.held_until()) } else { :booked(other.until) }
 }
 

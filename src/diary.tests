@@ -28,7 +28,7 @@ test "marks that haven't been made yet are protected too, whichever loan is book
 
   zlin_first = booked(Diary {}, "zlin", "06-30", "07-10")
   expect booked(zlin_first, "brno", "04-01", "04-10", keep: "06-30") fails e
-    and e == :wanted(on("06-30"))
+    and e == :keep_date_too_late(on("06-30"))
   expect booked(zlin_first, "brno", "04-01", "04-10", keep: "06-29").bookings.size == 2
 }
 
@@ -140,7 +140,7 @@ test "marks can be kept up to the day before another orchestra's booking" {
   kept = Marks { orchestra: "brno", made_on: on("01-10"), kept_until: on("05-31") }
   expect diary.with_marks(kept).marks == kept
   expect diary.with_marks(Marks { ..kept, kept_until: on("06-01") }) fails e
-    and e == :wanted(on("06-01"))
+    and e == :keep_date_too_late(on("06-01"))
 }
 
 test "the library can't rub out marks that are protected, or that an orchestra is coming back for" {

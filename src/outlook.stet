@@ -86,7 +86,7 @@ fn why_not(candidate: Candidate, prospect: Prospect, first_day: Date) -> Text? {
   match offer {
     :unavailable(obstacle) if own_marks is not none =>
       "Your marks are in set {label}. {ledger.explain(obstacle)}"
-    :unavailable(:wanted(_)) if prospect is :none_free =>
+    :unavailable(:keep_date_too_late(_)) if prospect is :none_free =>
       "Set {label} is free with an earlier keep date, or none."
     else => none
   }

@@ -26,7 +26,8 @@ pub proof fn blames_keep_date_fairly(diary: Diary, id: Str, wanted: Booking, tod
   claim {
     answer = diary.obstacle_to(id, wanted, today)
     bare = Booking { ..wanted, terms: Terms { ..wanted.terms, keep_until: none } }
-    diary.obstacle_to(id, bare, today) == if answer is some(:wanted(_)) { none } else { answer }
+    diary.obstacle_to(id, bare, today)
+      == if answer is some(:keep_date_too_late(_)) { none } else { answer }
   }
 
   shorn = wanted.without_keep_date()
@@ -46,12 +47,12 @@ pub proof fn earlier_keep_date_frees(
 ) {
   require not diary.bookings.has(id)
 
-  claim if diary.obstacle_to(id, wanted, today) is some(:wanted(from))
+  claim if diary.obstacle_to(id, wanted, today) is some(:keep_date_too_late(from))
       and wanted.terms.until <= day < from {
     diary.is_free_for(Booking { ..wanted, terms: Terms { ..wanted.terms, keep_until: day } }, today)
   }
 
-  if diary.obstacle_to(id, wanted, today) is some(:wanted(from))
+  if diary.obstacle_to(id, wanted, today) is some(:keep_date_too_late(from))
       and wanted.terms.until <= day < from {
     (bare, sooner) = (
       wanted.without_keep_date(),
@@ -76,7 +77,7 @@ spec fn Diary.bears_out(self, obstacle: Obstacle, wanted: Booking, today: Date) 
       loan.terms.until == until and loan.terms.from <= last_day and first_day <= until
     }
     :protected(until) => first_day <= until and @keeps_others_marks(wanted, until)
-    :wanted(from) => any _, loan in @bookings {
+    :keep_date_too_late(from) => any _, loan in @bookings {
       loan.orchestra != wanted.orchestra
         and loan.terms.from == from
         and last_day < from <= (wanted.terms.keep_until else last_day)

@@ -28,7 +28,7 @@ proof fn room_without_keep_date(diary: Diary, id: Str, wanted: Booking) {
   claim {
     answer = diary.lack_of_room(id, wanted)
     diary.lack_of_room(id, wanted.without_keep_date())
-      == if answer is some(:wanted(_)) { none } else { answer }
+      == if answer is some(:keep_date_too_late(_)) { none } else { answer }
   }
 
   bare = wanted.without_keep_date()

@@ -136,6 +136,7 @@ proof fn same_cutting_in(swap: Swap, a: Diary, b: Diary, loan: Booking, day: Dat
   prove a.is_parted_by_move(loan, day) == b.is_parted_by_move(loan, day)
 }
 
+// Only lemmas call this. As a `spec fn`, they'd also have to prove that `with_booking` returns.
 fn Diary.lack_of_room(self, id: Str, booking: Booking) -> Obstacle? {
   require @bookings.get(id) is not some(loan) or loan.orchestra == booking.orchestra
 
@@ -166,25 +167,11 @@ proof fn same_room(swap: Swap, a: Diary, b: Diary, id: Str, booking: Booking) {
   prove a.first_clash(id, booking)?.terms == b.first_clash(id, booking)?.terms
 }
 
-pub fn Diary.obstacle_to(self, id: Str, booking: Booking, today: Date) -> Obstacle? {
-  require @bookings.get(id) is not some(loan) or loan.orchestra == booking.orchestra
-
-  _ = @book(id, booking, today) catch obstacle { return obstacle }
-  none
-}
-
-fn Diary.lack_of_turn(self, id: Str, booking: Booking) -> Obstacle? {
-  require @bookings.get(id) is not some(loan) or loan.orchestra == booking.orchestra
-
-  _ = @with_booking_in_turn(id, booking) catch obstacle { return obstacle }
-  none
-}
-
 proof fn same_turn(swap: Swap, a: Diary, b: Diary, id: Str, booking: Booking) {
   require swap.relates(a, b) and swap.spares(booking.orchestra)
   require a.bookings.get(id) is not some(loan) or loan.orchestra == booking.orchestra
 
-  claim a.lack_of_turn(id, booking) == b.lack_of_turn(id, booking)
+  claim a.obstacle_in_turn(id, booking) == b.obstacle_in_turn(id, booking)
 
   same_room(swap, a, b, id, booking)
   prove a.bookings.get(id) == b.bookings.get(id)
@@ -205,6 +192,7 @@ pub proof fn same_obstacle(swap: Swap, a: Diary, b: Diary, id: Str, booking: Boo
   prove a.is_overdue(today) == b.is_overdue(today) and a.bookings.get(id) == b.bookings.get(id)
 }
 
+// Only lemmas call this too.
 pub fn Diary.obstacle_to_keeping(self, marks: Marks) -> Obstacle? {
   require @marks?.orchestra == marks.orchestra
 
