@@ -1,5 +1,6 @@
 // Librarians ask an orchestra to let its protected marks go, for a request that no set is free for.
 import calls { Seen }
+import format { Flat }
 import time { Date }
 import server/backend { Now, Staff, Tx }
 import ./access { Viewer }
@@ -8,21 +9,12 @@ import ./diary { Booking, Diary, Marks }
 import ./ledger
 import ./loans { Status }
 import ./news
+import ./owners { Demand, Owner }
 import ./questions { Question, Standing }
 import ./state { State }
 
-// A set that can be asked about, whose marks it has, and whether they're requesting the work too.
-pub data Candidate {
-  loan: Status,
-  key set: Text,
-  label: Text,
-  orchestra_name: Text,
-  marks: Marks,
-  is_asking_too: Bool,
-}
-
-// Each orchestra and work that a request is waiting for. The desk needs this for every row.
-pub type Demand = Set<(Text, Text)>
+// A set that can be asked about, and whose marks it has.
+pub data Candidate { loan: Status, key set: Text, label: Text, owner: Flat<Owner> }
 
 // The last question about one set.
 pub data Asked {
@@ -39,27 +31,22 @@ pub data Inquiry { asked: List<Asked> = [], candidates: List<Candidate> = [] }
 
 export query of_request(staff: Staff, db: State, now: Now, id: Text) -> Inquiry {
   (librarian, today) = (access.librarian(staff), calendar.day_at(now))
-  waiting = demand(db, librarian)
+  var demand = Demand.for_loan(db, librarian, id)
   Inquiry {
     asked: asked_for(db, librarian, id, today),
     candidates: askable(db, librarian, id, today)
-      .map(set => candidate(db, librarian, waiting, id, set)),
+      .map(set => candidate(db, librarian, edit demand, id, set)),
   }
-}
-
-pub fn demand(db: State, librarian: Viewer) -> Demand {
-  open = db.loans.all_by(it => it.open).keys().map(id => access.loan(db, librarian, id))
-  Set.of(open.filter(loan => loan.stage is :requested).map(loan => (loan.orchestra, loan.work)))
 }
 
 pub fn proposal_for(
   db: State,
   librarian: Viewer,
-  waiting: Demand,
+  edit demand: Demand,
   id: Str,
   today: Date,
 ) -> Candidate? {
-  candidate(db, librarian, waiting, id, try askable(db, librarian, id, today).first())
+  candidate(db, librarian, edit demand, id, try askable(db, librarian, id, today).first())
 }
 
 pub fn asked_for(db: State, librarian: Viewer, id: Str, today: Date) -> List<Asked> {
@@ -165,8 +152,8 @@ fn keep_day(db: State, librarian: Viewer, set: Str) -> Date {
   access.diary(db, librarian, set).marks?.kept_until else panic("its marks are protected")
 }
 
-fn candidate(db: State, librarian: Viewer, waiting: Demand, id: Str, set: Str) -> Candidate {
-  claim if succeeds { db.diary_at(set).marks == result.marks }
+fn candidate(db: State, librarian: Viewer, edit demand: Demand, id: Str, set: Str) -> Candidate {
+  claim if succeeds { db.diary_at(set).marks == result.owner.value.marks }
 
   loan = access.loan(db, librarian, id)
   marks = access.diary(db, librarian, set).marks else panic("only a marked set is asked about")
@@ -174,9 +161,7 @@ fn candidate(db: State, librarian: Viewer, waiting: Demand, id: Str, set: Str) -
     loan: Status(id, loan),
     set,
     label: access.set(db, librarian, set).label,
-    orchestra_name: access.orchestra(db, librarian, marks.orchestra).name,
-    marks,
-    is_asking_too: waiting.has((marks.orchestra, loan.work)),
+    owner: Flat(owners.owner_of(db, librarian, edit demand, loan.work, marks)),
   }
 }
 
@@ -212,10 +197,12 @@ export mutation ask(staff: Staff, edit db: State, edit tx: Tx, seen: Seen<Candid
     fail calls.invalid("That set can't be asked about for this request.")
   }
 
-  current = candidate(db, librarian, demand(db, librarian), id, set)
+  var demand = Demand.for_loan(db, librarian, id)
+  current = candidate(db, librarian, edit demand, id, set)
   seen.check_unchanged(current)
 
-  question = Question(tx.new_id(), current.marks.orchestra, current.loan.dates.from, today)
+  keeper = current.owner.value.marks.orchestra
+  question = Question(tx.new_id(), keeper, current.loan.dates.from, today)
   asked = access.questions(db, librarian, set)
   prove asked.by_request.get(id) is not some(last) or last.standing(today) is :unanswered by {
     unfold is_worth_asking

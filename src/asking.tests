@@ -38,7 +38,7 @@ test "the soonest keep date is proposed, of the sets that only their marks' keep
     _ = request(library, cy, "10-01", "10-10")
 
     expect inquiry(library, june).candidates
-        .map(it => (it.label, it.orchestra_name, it.is_asking_too))
+        .map(it => (it.label, it.owner.value.orchestra_name, it.owner.value.is_asking_too))
       == [("B", "Linz Opera", true), ("A", "Brno Philharmonic", false)]
     for set in [c, d] {
       expect ask_about(library, june, set) fails e and e.message == cannot_ask

@@ -9,20 +9,27 @@ import ./diary { Marks }
 import ./ledger
 import ./lending { Victim }
 import ./loans { Status }
+import ./owners { Demand }
 import ./state { Loan, State }
 
 // What sending a loan today would do. `problem` says why it can't go yet.
 pub data Parcel { loan: Status, erases: Victim?, days_early: Int, problem: Text? }
 
-pub fn parcel_for(db: State, librarian: Viewer, id: Str, today: Date) -> Parcel? {
+pub fn parcel_for(
+  db: State,
+  librarian: Viewer,
+  edit demand: Demand,
+  id: Str,
+  today: Date,
+) -> Parcel? {
   // It names the marks in the loan's set, unless there are none or they're the borrower's own.
   claim if succeeds
       and result is some(shown)
       and db.loan_at(id) is some(loan)
       and loan.set is some(set) {
     if db.diary_at(set).present_marks_for(id) is some(marks) and marks.orchestra != loan.orchestra {
-      shown.erases?.marks == marks
-        and shown.erases?.orchestra_name == db.orchestra_at(marks.orchestra)?.name
+      shown.erases?.owner.value.marks == marks
+        and shown.erases?.owner.value.orchestra_name == db.orchestra_at(marks.orchestra)?.name
     } else {
       shown.erases is none
     }
@@ -44,7 +51,7 @@ pub fn parcel_for(db: State, librarian: Viewer, id: Str, today: Date) -> Parcel?
   Parcel {
     loan: Status(id, loan),
     erases: marks_of_others(diary.present_marks_for(id), loan.orchestra)
-      .map(marks => lending.victim(db, librarian, loan.work, marks)),
+      .map(marks => lending.victim(db, librarian, edit demand, loan.work, marks)),
     days_early: dates.days_between(today, loan.terms.from),
     problem: problem_sending(db, librarian, set, id, today),
   }
@@ -98,7 +105,9 @@ fn request_between(
 }
 
 export query parcel(staff: Staff, db: State, now: Now, id: Text) -> Parcel? {
-  parcel_for(db, access.librarian(staff), id, calendar.day_at(now))
+  librarian = access.librarian(staff)
+  var demand = Demand.for_loan(db, librarian, id)
+  parcel_for(db, librarian, edit demand, id, calendar.day_at(now))
 }
 
 // This is the moment at which another orchestra's marks are erased.
@@ -108,7 +117,7 @@ export mutation send(staff: Staff, edit db: State, edit tx: Tx, seen: Seen<Parce
       and (old db).loan_at(seen.value.loan.id) is some(loan)
       and loan.set is some(set)
       and (old db).diary_at(set).present_marks_for(seen.value.loan.id) is some(marks) {
-    marks.orchestra == loan.orchestra or seen.value.erases?.marks == marks
+    marks.orchestra == loan.orchestra or seen.value.erases?.owner.value.marks == marks
   }
 
   (librarian, today, id) = (access.librarian(staff), calendar.day_at(tx.now), seen.value.loan.id)
@@ -118,7 +127,8 @@ export mutation send(staff: Staff, edit db: State, edit tx: Tx, seen: Seen<Parce
 
   diary = access.diary(db, librarian, set)
   sent = diary.send(id, today) catch obstacle { fail ledger.refusal(obstacle) }
-  current = parcel_for(db, librarian, id, today) else never
+  var demand = Demand.for_loan(db, librarian, id)
+  current = parcel_for(db, librarian, edit demand, id, today) else never
   if current.problem is some(problem) { fail calls.invalid(problem) }
   seen.check_unchanged(current)
   prove not would_override(db, set, id, today)

@@ -25,7 +25,7 @@ test "a booking that was never sent doesn't stand between an orchestra and its m
     expect library.bo.send(in_may) == Outlook { prospect: :clean }
 
     effect = choice_of(library, request(library, library.bo, "05-01", "05-10"), set).effect
-    expect effect is :erases(theirs) and theirs.orchestra_name == "Brno Philharmonic"
+    expect effect is :erases(theirs) and theirs.owner.value.orchestra_name == "Brno Philharmonic"
 
     change_keep(library.ann, set, none, "06-30", library.brno)
     expect library.set(set).marks?.marks.kept_until == on("06-30")

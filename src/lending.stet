@@ -1,5 +1,6 @@
 // What librarians decide about a loan: which set it gets, or that it gets none.
 import calls { Seen }
+import format { Flat }
 import time { Date }
 import server/backend { Now, Staff, Tx }
 import ./access { Viewer }
@@ -9,6 +10,7 @@ import ./ledger
 import ./loans { Status }
 import ./news
 import ./offers { Offer }
+import ./owners { Demand, Owner }
 import ./state { Loan, Note, State }
 
 // An Offer, in words that a librarian may read.
@@ -20,17 +22,18 @@ pub type Effect =
   | unavailable(reason: Text)
 
 // An orchestra whose marks a loan would erase.
-pub data Victim {
-  orchestra_name: Text,
-  marks: Marks,
-  unprotected_after: Date,
-  is_asking_too: Bool,  // It has a request waiting for the same work.
-}
+pub data Victim { owner: Flat<Owner>, unprotected_after: Date }
 
 pub data Choice { loan: Status, key set: Text, label: Text, effect: Effect }
 
 // The best comes first, and is the app's proposal unless no set is free.
-pub fn choices_for(db: State, librarian: Viewer, id: Str, today: Date) -> List<Choice> {
+pub fn choices_for(
+  db: State,
+  librarian: Viewer,
+  edit demand: Demand,
+  id: Str,
+  today: Date,
+) -> List<Choice> {
   // Every set that's in stock is listed, each with what booking it would do, in the brief's order.
   claim if succeeds and db.loan_at(id) is some(loan) and loan.stage is :requested | :booked {
     every set: Text {
@@ -45,7 +48,7 @@ pub fn choices_for(db: State, librarian: Viewer, id: Str, today: Date) -> List<C
 
   claim if succeeds {
     every i in 0..result.size {
-      every j in i..result.size { standing(result[i].effect) <= standing(result[j].effect) }
+      every j in i..result.size { rank_of(result[i].effect) <= rank_of(result[j].effect) }
     }
   }
 
@@ -59,8 +62,9 @@ pub fn choices_for(db: State, librarian: Viewer, id: Str, today: Date) -> List<C
 
   offered = set_ids.map(set => offer_of(db, librarian, id, set, today))
   order = offers.best_first(offered)
-  ranked = order.map(i => choice(db, librarian, id, set_ids[i], offered[i]))
+  ranked = order.map(i => choice(db, librarian, edit demand, id, set_ids[i], offered[i]))
   prove every at in 0..order.size { ranked[at].set == set_ids[order[at]] }
+  prove every at in 0..order.size { shows(ranked[at].effect, offered[order[at]], db) }
   prove every i in 0..set_ids.size { order.has(i) }
   prove every set in set_ids {
     any listed in ranked { listed.set == set }
@@ -70,7 +74,13 @@ pub fn choices_for(db: State, librarian: Viewer, id: Str, today: Date) -> List<C
 }
 
 // The app's proposal for a request.
-pub fn proposal_for(db: State, librarian: Viewer, id: Str, today: Date) -> Choice? {
+pub fn proposal_for(
+  db: State,
+  librarian: Viewer,
+  edit demand: Demand,
+  id: Str,
+  today: Date,
+) -> Choice? {
   claim if succeeds and result is some(proposed) {
     proposed.effect is not :unavailable(_) and is_true(proposed.effect, db, id, proposed.set, today)
   }
@@ -85,13 +95,14 @@ pub fn proposal_for(db: State, librarian: Viewer, id: Str, today: Date) -> Choic
           and not db.diary_at(set).bookings.has(id)
           and db.diary_at(set).is_free_for(booking, today) {
         result is some(proposed) and any effect: Effect {
-          is_true(effect, db, id, set, today) and standing(proposed.effect) <= standing(effect)
+          is_true(effect, db, id, set, today) and rank_of(proposed.effect) <= rank_of(effect)
         }
       }
     }
   }
 
-  choices_for(db, librarian, id, today).first_where(listed => listed.effect is not :unavailable(_))
+  choices_for(db, librarian, edit demand, id, today)
+    .first_where(listed => listed.effect is not :unavailable(_))
 }
 
 fn offer_of(db: State, librarian: Viewer, id: Str, set: Str, today: Date) -> Offer {
@@ -101,7 +112,14 @@ fn offer_of(db: State, librarian: Viewer, id: Str, set: Str, today: Date) -> Off
   offers.offer(access.diary(db, librarian, set), id, booking, today)
 }
 
-fn choice(db: State, librarian: Viewer, id: Str, set: Str, offer: Offer) -> Choice {
+fn choice(
+  db: State,
+  librarian: Viewer,
+  edit demand: Demand,
+  id: Str,
+  set: Str,
+  offer: Offer,
+) -> Choice {
   claim if succeeds { result.set == set and shows(result.effect, offer, db) }
 
   loan = access.loan(db, librarian, id)
@@ -109,30 +127,32 @@ fn choice(db: State, librarian: Viewer, id: Str, set: Str, offer: Offer) -> Choi
     :own(marks) => :own(marks.made_on)
     :own_to_come(marks) => :own_to_come(marks.made_on)
     :clean => :clean
-    :erases(marks) => :erases(victim(db, librarian, loan.work, marks))
+    :erases(marks) => :erases(victim(db, librarian, edit demand, loan.work, marks))
     :unavailable(obstacle) => :unavailable(ledger.explain(obstacle))
   }
 
   Choice { loan: Status(id, loan), set, label: access.set(db, librarian, set).label, effect }
 }
 
-pub fn victim(db: State, librarian: Viewer, work_id: Str, marks: Marks) -> Victim {
+pub fn victim(
+  db: State,
+  librarian: Viewer,
+  edit demand: Demand,
+  work_id: Str,
+  marks: Marks,
+) -> Victim {
   claim if succeeds { shows(:erases(result), :erases(marks), db) }
 
-  their_loans = db.loans.all_with_key(it => it.open, marks.orchestra).keys()
   Victim {
-    orchestra_name: access.orchestra(db, librarian, marks.orchestra).name,
-    marks,
+    owner: Flat(owners.owner_of(db, librarian, edit demand, work_id, marks)),
     unprotected_after: offers.protection_end(marks),
-    is_asking_too: their_loans.any(id => {
-      loan = access.loan(db, librarian, id)
-      loan.stage is :requested and loan.work == work_id
-    }),
   }
 }
 
 export query choices(staff: Staff, db: State, now: Now, id: Text) -> List<Choice> {
-  choices_for(db, access.librarian(staff), id, calendar.day_at(now))
+  librarian = access.librarian(staff)
+  var demand = Demand.for_loan(db, librarian, id)
+  choices_for(db, librarian, edit demand, id, calendar.day_at(now))
 }
 
 // Books a set for a request, or moves a booking to another. The librarian has to have seen whose
@@ -166,7 +186,9 @@ export mutation book(staff: Staff, edit db: State, edit tx: Tx, seen: Seen<Choic
   booking = loan.booking_on(today) else fail ledger.refusal(:lapsed)
   diary = access.diary(db, librarian, set)
   booked = diary.book(id, booking, today) catch obstacle { fail ledger.refusal(obstacle) }
-  seen.check_unchanged(choice(db, librarian, id, set, offer_of(db, librarian, id, set, today)))
+  var demand = Demand.for_loan(db, librarian, id)
+  offer = offer_of(db, librarian, id, set, today)
+  seen.check_unchanged(choice(db, librarian, edit demand, id, set, offer))
 
   ledger.save_loan(edit db, edit tx, librarian, id, Loan {
     ..loan,
@@ -222,15 +244,15 @@ pub spec fn shows(effect: Effect, offer: Offer, db: State) -> Bool {
     :own_to_come(marks) => effect == :own_to_come(marks.made_on)
     :clean => effect is :clean
     :erases(marks) => effect is :erases(theirs)
-      and theirs.marks == marks
-      and db.orchestra_at(marks.orchestra)?.name == theirs.orchestra_name
+      and theirs.owner.value.marks == marks
+      and db.orchestra_at(marks.orchestra)?.name == theirs.owner.value.orchestra_name
       and theirs.unprotected_after == offers.protection_end(marks)
     :unavailable(_) => effect is :unavailable(_)
   }
 }
 
 // The brief's order, by what the librarian reads. The lowest is the best.
-pub spec fn standing(effect: Effect) -> (Int, Int) {
+pub spec fn rank_of(effect: Effect) -> (Int, Int) {
   match effect {
     :own(_) => (0, 0)
     :own_to_come(_) => (1, 0)

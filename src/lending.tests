@@ -97,7 +97,7 @@ test "an orchestra whose own request has been booked isn't said to be waiting" {
     marked = library.marked_set("A", library.zlin)
     book_set(library, request(library, library.bo, "09-01", "09-10"), library.clean_set("B"))
     effect = choice_of(library, request(library, library.ann, "04-01", "04-10"), marked).effect
-    expect effect is :erases(theirs) and not theirs.is_asking_too
+    expect effect is :erases(theirs) and not theirs.owner.value.is_asking_too
   })
 }
 

@@ -18,7 +18,7 @@ pub type Prospect = own(label: Text) | own_to_come(label: Text) | clean | used |
 pub data Outlook { prospect: Prospect, notes: List<Text> = [], known_by: Date? = none }
 
 // What one set offers. `own_marks` is about today, and not about the loan's first day.
-data Candidate { label: Text, offer: Offer, own_marks: Survival? }
+data SetOffer { label: Text, offer: Offer, own_marks: Survival? }
 
 // For a request that's still being typed. It's none until the dates make sense.
 export query preview(user: User, db: State, now: Now, work_id: Text, dates: Dates?) -> Outlook? {
@@ -47,25 +47,25 @@ fn best_of(
   booking: Booking,
   today: Date,
 ) -> Outlook {
-  candidates = set_ids.map(set => {
+  offered = set_ids.map(set => {
     diary = masked.open(db, viewer, booking.orchestra, set)
-    Candidate {
+    SetOffer {
       label: access.set(db, viewer, set).label,
       offer: diary.offer(id, booking.terms, today),
       own_marks: diary.own_marks(),
     }
   })
 
-  best = offers.best_first(candidates.map(candidate => candidate.offer)).first()
+  best = offers.best_first(offered.map(it => it.offer)).first()
     else return Outlook { prospect: :none_free }
 
-  prospect = prospect_of(candidates[best])
+  prospect = prospect_of(offered[best])
   if prospect is :own(_) { return Outlook { prospect } }
-  notes = candidates.filter_map(candidate => why_not(candidate, prospect, booking.terms.from))
+  notes = offered.filter_map(it => why_not(it, prospect, booking.terms.from))
   Outlook { prospect, notes }
 }
 
-fn prospect_of(best: Candidate) -> Prospect {
+fn prospect_of(best: SetOffer) -> Prospect {
   match best.offer {
     :own(_) => :own(best.label)
     :own_to_come(_) => :own_to_come(best.label)
@@ -75,8 +75,8 @@ fn prospect_of(best: Candidate) -> Prospect {
   }
 }
 
-fn why_not(candidate: Candidate, prospect: Prospect, first_day: Date) -> Text? {
-  Candidate { label, offer, own_marks } = candidate
+fn why_not(set: SetOffer, prospect: Prospect, first_day: Date) -> Text? {
+  SetOffer { label, offer, own_marks } = set
 
   // Any protection that the set has by then isn't for these marks.
   if own_marks?.erased_on is some(day) and day < first_day {

@@ -2,6 +2,7 @@
 // to accept just what the model does, refuse the rest in the same way, and show and mail each
 // person what the model says.
 import calls { Edit, Seen }
+import format { Flat }
 import random { Rng }
 import time { Date }
 import server/scenarios { Checkpoint, Reply, TestClient, checkpoint, wait }
@@ -19,6 +20,7 @@ import ./main { play }
 import ./marks { Keep }
 import ./masked { Survival }
 import ./outlook { Outlook, Prospect }
+import ./owners { Owner }
 import ./people { invited }
 import ./questions { Standing }
 import ./requests { Request }
@@ -420,7 +422,7 @@ fn World.check_marks_are_real(self) {
     for choice in @librarian.send(Server.lending.choices(loan.status.id)) {
       owner = match choice.effect {
         :own(_) | :own_to_come(_) => loan.orchestra_name
-        :erases(theirs) => theirs.orchestra_name
+        :erases(theirs) => theirs.owner.value.orchestra_name
         :clean | :unavailable(_) => continue
       }
 
@@ -442,10 +444,12 @@ fn World.choice_for(self, turn: Turn) -> Choice {
       :own_to_come(marks.made_on)
     }
     some(marks) => :erases(Victim {
-      orchestra_name: @customer(marks.orchestra).name,
-      marks,
+      owner: Flat(Owner {
+        orchestra_name: @customer(marks.orchestra).name,
+        marks,
+        is_asking_too: not @model.requests_of(marks.orchestra).is_empty(),
+      }),
       unprotected_after: shelves.unprotected_after(marks),
-      is_asking_too: not @model.requests_of(marks.orchestra).is_empty(),
     })
   }
 
@@ -522,10 +526,10 @@ fn World.check_inquiry(self, waiting: desk.WaitingRequest) {
   id = waiting.loan.status.id
   candidates = @librarian.send(Server.asking.of_request(id)).candidates
   expect waiting.to_ask == candidates.first()
-  expect candidates.map(it => (it.set, some(it.marks)))
+  expect candidates.map(it => (it.set, some(it.owner.value.marks)))
     == @model.askable(id).map(set => (set, @model.parts(set).pencil))
-  for it in candidates {
-    expect it.is_asking_too != @model.requests_of(it.marks.orchestra).is_empty()
+  for owner in candidates.map(it => it.owner.value) {
+    expect owner.is_asking_too != @model.requests_of(owner.marks.orchestra).is_empty()
   }
 
   asked = @model.sets.keys().filter_map(set => {
@@ -556,11 +560,12 @@ fn World.check_parcel(self, parcel: Parcel) {
   }
 
   loser = sent.losses.get(@model.losses.size).map(loss => @customer(loss.orchestra))
-  expect parcel.problem is none and parcel.erases?.orchestra_name == loser?.name
+  expect parcel.problem is none and parcel.erases?.owner.value.orchestra_name == loser?.name
   hire = @model.hire(parcel.loan.id)
   expect parcel.erases?.unprotected_after
     == @model.turns(hire.set else never)[0].erases().map(marks => shelves.unprotected_after(marks))
-  expect parcel.erases?.is_asking_too == loser.map(it => not @model.requests_of(it.id).is_empty())
+  expect parcel.erases?.owner.value.is_asking_too
+    == loser.map(it => not @model.requests_of(it.id).is_empty())
 }
 
 // A slip says what the model finds when it sends the set.

@@ -105,11 +105,12 @@ pub view EffectLine(effect: Effect) {
         </div>
       }
       :erases(victim) => {
+        owner = victim.owner.value
         <Icon name={icons.eraser}/>
         <div class="two-lines">
-          <strong>"Erases the marks of {victim.orchestra_name}"</strong>
+          <strong>"Erases the marks of {owner.orchestra_name}"</strong>
           <small>"Unprotected after {dates.day(victim.unprotected_after)}"</small>
-          if victim.is_asking_too {
+          if owner.is_asking_too {
             <small class="danger">{asking_too}</small>
           }
         </div>

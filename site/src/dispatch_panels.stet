@@ -34,9 +34,9 @@ view SlipLink(loan: ShownLoan) {
 pub view ParcelNote(parcel: Parcel) {
   if parcel.problem is some(problem) {
     <p class="parcel-note danger">"Not yet. {problem}"</p>
-  } else if parcel.erases is some(erased) {
-    <p class="parcel-note warning">"Sending it erases the marks of {erased.orchestra_name}."</p>
-    if erased.is_asking_too { <p class="parcel-note danger">"{asking_too}."</p> }
+  } else if parcel.erases?.owner.value is some(owner) {
+    <p class="parcel-note warning">"Sending it erases the marks of {owner.orchestra_name}."</p>
+    if owner.is_asking_too { <p class="parcel-note danger">"{asking_too}."</p> }
   } else {
     <p class="parcel-note">"Send it as it is. Don't rub anything out."</p>
   }
@@ -69,10 +69,10 @@ pub view SendButton(loan: ShownLoan, parcel: Parcel, ...button) {
 // The parts are rubbed out only after this is recorded, since until then their protection can still
 // be renewed.
 fn consequence(parcel: Parcel) -> Text {
-  erasing = match parcel.erases {
-    some(erased) => {
-      asking = if erased.is_asking_too { " {asking_too}." } else { "" }
-      "Once you've confirmed, rub out the marks of {erased.orchestra_name}, who will be told.{asking} This can't be undone."
+  erasing = match parcel.erases?.owner.value {
+    some(owner) => {
+      asking = if owner.is_asking_too { " {asking_too}." } else { "" }
+      "Once you've confirmed, rub out the marks of {owner.orchestra_name}, who will be told.{asking} This can't be undone."
     }
     none => "Nobody's marks are erased."
   }

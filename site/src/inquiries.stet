@@ -26,10 +26,12 @@ pub view InquirySection(inquiry: Inquiry) {
 }
 
 pub view KeeperNote(candidate: Candidate) {
+  live owner = candidate.owner.value
+
   <div class="two-lines keeper-note">
-    <span>"Set {candidate.label} has the marks of {candidate.orchestra_name}"</span>
-    if candidate.marks.kept_until is some(day) { <small>"Protected until {dates.day(day)}"</small> }
-    if candidate.is_asking_too { <small class="danger">{asking_too}</small> }
+    <span>"Set {candidate.label} has the marks of {@owner.orchestra_name}"</span>
+    if @owner.marks.kept_until is some(day) { <small>"Protected until {dates.day(day)}"</small> }
+    if @owner.is_asking_too { <small class="danger">{asking_too}</small> }
   </div>
 }
 
@@ -38,7 +40,7 @@ pub view AskButton(candidate: Candidate, ...button) {
 
   <button
     on.click={
-      name = copy candidate.orchestra_name
+      name = copy candidate.owner.value.orchestra_name
       await Server.asking.ask(@decision.seen)
       toasts.show("{name} has been asked.", kind: :success)
     }

@@ -1,6 +1,7 @@
 // What people do in a scene, each by the calls that their page would make. A helper whose name
 // ends in `_call` only builds its call, for a test that sends it late, twice or as someone else.
 import calls { Edit, Seen }
+import format { Flat }
 import time { Date }
 import server/scenarios { TestClient, wait }
 import ../account { signed_in }
@@ -14,6 +15,7 @@ import ../loans { Dates, Status }
 import ../marks { Keep }
 import ../orchestras { OrchestraDetails }
 import ../outlook
+import ../owners { Owner }
 import ../requests { Request }
 import ../sets { Reason }
 import ./days { on, terms }
@@ -136,9 +138,11 @@ pub fn asking_call(librarian: TestClient, id: Str, set: Str) -> calls.ExportCall
     loan: status(librarian, id),
     set,
     label: "",
-    orchestra_name: "",
-    marks: Marks { orchestra: "", made_on: on("01-10") },
-    is_asking_too: false,
+    owner: Flat(Owner {
+      orchestra_name: "",
+      marks: Marks { orchestra: "", made_on: on("01-10") },
+      is_asking_too: false,
+    }),
   }
 
   Server.asking.ask(Seen.of(seen))
