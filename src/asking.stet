@@ -10,7 +10,9 @@ import ./ledger
 import ./loans { Status }
 import ./news
 import ./owners { Demand, Owner }
+import ./question_endings
 import ./questions { Question, Standing }
+import ./refusals
 import ./state { State }
 
 // A set that can be asked about, and whose marks it has.
@@ -216,10 +218,10 @@ export mutation ask(staff: Staff, edit db: State, edit tx: Tx, seen: Seen<Candid
 
 export mutation withdraw(staff: Staff, edit db: State, edit tx: Tx, set: Text, id: Text) {
   asked = access.questions(db, access.librarian(staff), set)
-  request = asked.open_request(calendar.day_at(tx.now)) else fail ledger.no_such_question()
-  if asked.by_request.get(request)?.id != id { fail ledger.no_such_question() }
+  request = asked.open_request(calendar.day_at(tx.now)) else fail refusals.no_such_question()
+  if asked.by_request.get(request)?.id != id { fail refusals.no_such_question() }
 
-  ledger.end_question(edit db, edit tx, set, asked, request)
+  question_endings.end(edit db, edit tx, set, asked, request)
 }
 
 // ## What the claims mean

@@ -10,6 +10,7 @@ import ./ledger
 import ./lending { Victim }
 import ./loans { Status }
 import ./owners { Demand }
+import ./refusals
 import ./state { Loan, State }
 
 // What sending a loan today would do. `problem` says why it can't go yet.
@@ -68,7 +69,7 @@ pub fn problem_sending(db: State, librarian: Viewer, set: Str, id: Str, today: D
   }
 
   diary = access.diary(db, librarian, set)
-  _ = diary.send(id, today) catch obstacle { return ledger.explain(obstacle) }
+  _ = diary.send(id, today) catch obstacle { return refusals.explain(obstacle) }
 
   booking = diary.bookings.get(id) else never
   owner = try marks_of_others(diary.marks, booking.orchestra)?.orchestra
@@ -126,7 +127,7 @@ export mutation send(staff: Staff, edit db: State, edit tx: Tx, seen: Seen<Parce
     (loan.stage, loan.set) else fail calls.invalid("This loan isn't waiting to be sent.")
 
   diary = access.diary(db, librarian, set)
-  sent = diary.send(id, today) catch obstacle { fail ledger.refusal(obstacle) }
+  sent = diary.send(id, today) catch obstacle { fail refusals.refusal(obstacle) }
   var demand = Demand.for_loan(db, librarian, id)
   current = parcel_for(db, librarian, edit demand, id, today) else never
   if current.problem is some(problem) { fail calls.invalid(problem) }

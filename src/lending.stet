@@ -11,6 +11,7 @@ import ./loans { Status }
 import ./news
 import ./offers { Offer }
 import ./owners { Demand, Owner }
+import ./refusals
 import ./state { Loan, Note, State }
 
 // An Offer, in words that a librarian may read.
@@ -128,7 +129,7 @@ fn choice(
     :own_to_come(marks) => :own_to_come(marks.made_on)
     :clean => :clean
     :erases(marks) => :erases(victim(db, librarian, edit demand, loan.work, marks))
-    :unavailable(obstacle) => :unavailable(ledger.explain(obstacle))
+    :unavailable(obstacle) => :unavailable(refusals.explain(obstacle))
   }
 
   Choice { loan: Status(id, loan), set, label: access.set(db, librarian, set).label, effect }
@@ -183,9 +184,9 @@ export mutation book(staff: Staff, edit db: State, edit tx: Tx, seen: Seen<Choic
     fail calls.invalid("That set is already booked for this loan.")
   }
 
-  booking = loan.booking_on(today) else fail ledger.refusal(:lapsed)
+  booking = loan.booking_on(today) else fail refusals.refusal(:lapsed)
   diary = access.diary(db, librarian, set)
-  booked = diary.book(id, booking, today) catch obstacle { fail ledger.refusal(obstacle) }
+  booked = diary.book(id, booking, today) catch obstacle { fail refusals.refusal(obstacle) }
   var demand = Demand.for_loan(db, librarian, id)
   offer = offer_of(db, librarian, id, set, today)
   seen.check_unchanged(choice(db, librarian, edit demand, id, set, offer))

@@ -13,7 +13,7 @@ pub fn end_question_for(edit db: State, edit tx: Tx, viewer: Viewer, request: St
   claim db.only_ends_question(old db, request, calendar.day_at(old tx.now))
 
   found = asked_about(db, viewer, request, today) else return
-  ledger.end_question(edit db, edit tx, found.set, found.asked, request)
+  question_endings.end(edit db, edit tx, found.set, found.asked, request)
 }
 
 fn asked_about(db: State, viewer: Viewer, request: Str, today: Date) -> MaskedDiary? {
@@ -60,7 +60,7 @@ fn MaskedDiary.to_answer(self, id: Str, today: Date) -> (Text, Question) {
       and result.1.id == id
   }
 
-  if @own_question(today)?.id != id { fail ledger.no_such_question() }
+  if @own_question(today)?.id != id { fail refusals.no_such_question() }
 
   request = @asked.open_request(today) else never
   (request, @asked.open_for(request, today) else never)
@@ -128,5 +128,5 @@ fn MaskedDiary.why_not_free(self, first_day: Date, today: Date) -> Text {
   obstacle = @diary.shortened_for(first_day).obstacle_to("", one_day, today)
     else return "It has since been booked for another loan."
 
-  ledger.explain(obstacle)
+  refusals.explain(obstacle)
 }

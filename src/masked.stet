@@ -12,7 +12,9 @@ import ./diary { Booking, Diary, Marks, Swap, Terms }
 import ./ledger
 import ./news
 import ./offers { Offer }
+import ./question_endings
 import ./questions { Question, Questions }
+import ./refusals
 import ./state { Loan, State }
 
 pub check MaskedDiary { set: Text, pub readonly orchestra: Text, diary: Diary, asked: Questions }
@@ -117,7 +119,9 @@ fn MaskedDiary.with_keep_date(self, kept_until: Date?) -> Diary {
   marks = @diary.marks else never
   if marks.orchestra != @orchestra { panic("the caller has checked whose marks they are") }
 
-  @diary.with_marks(Marks { ..marks, kept_until }) catch obstacle { fail ledger.refusal(obstacle) }
+  @diary.with_marks(Marks { ..marks, kept_until }) catch obstacle {
+    fail refusals.refusal(obstacle)
+  }
 }
 
 pub fn MaskedDiary.cancel(self, edit db: State, edit tx: Tx, id: Str) {
@@ -138,7 +142,7 @@ fn MaskedDiary.with_terms(self, id: Str, terms: Terms, today: Date) -> Diary {
   require @diary.bookings.get(id)?.orchestra == @orchestra
 
   @diary.book(id, Booking { orchestra: @orchestra, terms }, today) catch obstacle {
-    fail ledger.refusal(obstacle)
+    fail refusals.refusal(obstacle)
   }
 }
 

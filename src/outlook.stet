@@ -8,6 +8,7 @@ import ./ledger
 import ./loans { Dates }
 import ./masked { Survival }
 import ./offers { Offer }
+import ./refusals
 import ./requests
 import ./state { State }
 
@@ -85,7 +86,7 @@ fn why_not(set: SetOffer, prospect: Prospect, first_day: Date) -> Text? {
 
   match offer {
     :unavailable(obstacle) if own_marks is not none =>
-      "Your marks are in set {label}. {ledger.explain(obstacle)}"
+      "Your marks are in set {label}. {refusals.explain(obstacle)}"
     :unavailable(:keep_date_too_late(_)) if prospect is :none_free =>
       "Set {label} is free with an earlier keep date, or none."
     else => none

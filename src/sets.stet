@@ -7,6 +7,7 @@ import ./access { Viewer }
 import ./calendar
 import ./diary { Diary, Marks, Terms }
 import ./ledger
+import ./refusals
 import ./state { Label, Note, PartSet, State }
 
 pub data SetDetails { label: Label, contents: Note = "" }
@@ -66,9 +67,8 @@ export mutation add(
 ) -> Text {
   _ = access.work(db, access.librarian(staff), work_id)
   id = tx.new_id()
-  if db.diaries.has(id) { panic("a new id isn't in use") }
   save_details(edit db, id, work_id, details)
-  ledger.save_diary(edit db, edit tx, id, Diary {}, Diary {})
+  db.add_diary(id)
   id
 }
 
@@ -140,7 +140,7 @@ export mutation record_marks(
   }
 
   marked = diary.with_marks(Marks { orchestra, made_on, kept_until }) catch obstacle {
-    fail ledger.refusal(obstacle)
+    fail refusals.refusal(obstacle)
   }
 
   ledger.save_diary(edit db, edit tx, id, diary, marked)
@@ -171,7 +171,7 @@ export mutation erase_marks(
   } else {
     diary.without_marks()
   }) catch obstacle {
-    fail ledger.refusal(obstacle)
+    fail refusals.refusal(obstacle)
   }
 
   ledger.save_diary(edit db, edit tx, id, diary, erased)

@@ -131,6 +131,11 @@ pub State is store.Tables { removed = ["reminded_on"] }
 
 pub fn State.add_loan(edit self, id: Str, loan: Loan) { @loans.insert(id, loan.sealed()) }
 
+// A new set has no marks and no bookings, so this owes no mail. It panics if the set has a diary.
+pub fn State.add_diary(edit self, set_id: Str) {
+  @diaries.insert(set_id, Private(the_library, Diary {}))
+}
+
 // main.stet says who may call these two, so that no change gets past the mail that it owes.
 pub fn State.put_loan(edit self, id: Str, loan: Loan) {
   claim @loan_at(id) == loan and @loans.row(id)?.owner == loan.orchestra
