@@ -3,6 +3,7 @@ import calls { Edit }
 import fields
 import server/backend { Staff, Tx, User }
 import ./access { Viewer }
+import ./ids
 import ./masked
 import ./state { Name, Note, State }
 
@@ -27,7 +28,8 @@ export query list(user: User, db: State) -> List<ListedWork> {
 }
 
 fn listed(db: State, viewer: Viewer, id: Str) -> ListedWork {
-  diaries = db.sets_of(id).map(set => masked.open(db, viewer, viewer.orchestra else "", set))
+  orchestra = viewer.orchestra else ids.no_orchestra
+  diaries = db.sets_of(id).map(set => masked.open(db, viewer, orchestra, set))
   ListedWork {
     id,
     details: WorkDetails(access.work(db, viewer, id)),

@@ -124,8 +124,8 @@ pub fn MaskedDiary.agree(self, edit db: State, edit tx: Tx, id: Str) {
 // The request's own obstacle would say how long it's for, or that it has a keep date. So this tries
 // a stranger's loan of one day in its place.
 fn MaskedDiary.why_not_free(self, first_day: Date, today: Date) -> Text {
-  one_day = Booking { orchestra: "", terms: Terms { from: first_day, until: first_day } }
-  obstacle = @diary.shortened_for(first_day).obstacle_to("", one_day, today)
+  one_day = Booking { orchestra: ids.stranger, terms: Terms { from: first_day, until: first_day } }
+  obstacle = @diary.shortened_for(first_day).obstacle_to(ids.made_up_loan, one_day, today)
     else return "It has since been booked for another loan."
 
   refusals.explain(obstacle)

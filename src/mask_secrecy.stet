@@ -142,19 +142,21 @@ pub proof fn refused_yeses_name_nobody(
   first_day: Date,
   today: Date,
 ) {
-  require are_twins(a, b, swap) and swap.spares("") and not a.diary.bookings.has("")
+  require are_twins(a, b, swap)
+    and swap.spares(ids.stranger)
+    and not a.diary.bookings.has(ids.made_up_loan)
 
   claim if a.why_not_free(first_day, today) returns first
       and b.why_not_free(first_day, today) returns second {
     first == second
   }
 
-  one_day = Booking { orchestra: "", terms: Terms { from: first_day, until: first_day } }
+  one_day = Booking { orchestra: ids.stranger, terms: Terms { from: first_day, until: first_day } }
   diary.same_obstacle(
     swap,
     a.diary.shortened_for(first_day),
     b.diary.shortened_for(first_day),
-    "",
+    ids.made_up_loan,
     one_day,
     today,
   )

@@ -9,6 +9,7 @@ import server/private_rows
 import ./access { Viewer }
 import ./calendar
 import ./diary { Booking, Diary, Marks, Swap, Terms }
+import ./ids
 import ./ledger
 import ./news
 import ./offers { Offer }
@@ -101,12 +102,16 @@ pub fn MaskedDiary.offer(self, id: Str, terms: Terms, today: Date) -> Offer {
 
   claim match result {
     :own(marks) | :own_to_come(marks) => marks.orchestra == @orchestra
-    :erases(marks) => marks.orchestra == ""
+    :erases(marks) => marks.orchestra == ids.hidden_orchestra
     :clean | :unavailable(_) => true
   }
 
   offer = offers.offer(@diary, id, Booking { orchestra: @orchestra, terms }, today)
-  if offer is :erases(marks) { :erases(Marks { ..marks, orchestra: "" }) } else { offer }
+  if offer is :erases(marks) {
+    :erases(Marks { ..marks, orchestra: ids.hidden_orchestra })
+  } else {
+    offer
+  }
 }
 
 pub fn MaskedDiary.keep_marks(self, edit db: State, edit tx: Tx, kept_until: Date?) {

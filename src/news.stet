@@ -5,22 +5,29 @@ import ../share/dates
 import ../share/wording { may_go_sooner, work_name }
 import ./notices { Notice }
 import ./questions { Question }
-import ./state { Cause, Loan, State }
+import ./state { Cause, Loan, PartSet, State }
 
 fn name_of(db: State, work_id: Str) -> Text {
-  work = db.works.get(work_id) else return ""
+  work = db.works.get(work_id) else panic("works are never removed")
   work_name(work.title, work.composer)
 }
 
+fn set_at(db: State, set_id: Str) -> PartSet {
+  db.sets.get(set_id) else panic("sets are never removed")
+}
+
 fn set_name(db: State, set_id: Str) -> Text {
-  set = db.sets.get(set_id) else return ""
+  set = set_at(db, set_id)
   "set {set.label} of {name_of(db, set.work)}"
+}
+
+fn set_of(db: State, loan: Loan) -> Text {
+  set_name(db, loan.set else panic("a loan that's booked, out or returned has a set"))
 }
 
 // Says where a loan stands after a librarian has changed it.
 pub fn loan_changed(db: State, edit tx: Tx, id: Str, loan: Loan) {
   (work, days) = (name_of(db, loan.work), dates.span(loan.terms.from, loan.terms.until))
-  set = set_name(db, loan.set else "")
   keeping = if loan.terms.keep_until is some(day) {
     " Your marks are to be kept until {dates.day(day)}."
   } else {
@@ -29,9 +36,9 @@ pub fn loan_changed(db: State, edit tx: Tx, id: Str, loan: Loan) {
 
   text = match loan.stage {
     :requested => "Your request for {work} is now for {days}.{keeping}"
-    :booked => "We've booked {set} for you, for {days}.{keeping}"
-    :out => "We've sent you {set}. It's due back on {dates.day(loan.terms.until)}."
-    :returned => "We have {set} back. Thank you."
+    :booked => "We've booked {set_of(db, loan)} for you, for {days}.{keeping}"
+    :out => "We've sent you {set_of(db, loan)}. It's due back on {dates.day(loan.terms.until)}."
+    :returned => "We have {set_of(db, loan)} back. Thank you."
     :declined => "We're sorry that we can't lend you {work} for {days}. {loan.reply}"
     :canceled => "We've canceled your loan of {work} for {days}."
   }
@@ -61,7 +68,7 @@ pub fn loan_keep_cut(db: State, edit tx: Tx, id: Str, loan: Loan, cut: Cut, by: 
 }
 
 pub fn marks_keep_cut(db: State, edit tx: Tx, orchestra: Str, set_id: Str, cut: Cut, by: Author) {
-  work = name_of(db, db.sets.get(set_id)?.work else "")
+  work = name_of(db, set_at(db, set_id).work)
   what = "your marks in {set_name(db, set_id)}"
   notices.tell(db, edit tx, orchestra, cut_notice(work, what, cut, by))
 }
@@ -88,7 +95,7 @@ fn cut_notice(work: Str, what: Str, cut: Cut, by: Author) -> Notice {
 }
 
 pub fn booking_lapsed(db: State, edit tx: Tx, id: Str, loan: Loan) {
-  (set, days) = (set_name(db, loan.set else ""), dates.span(loan.terms.from, loan.terms.until))
+  (set, days) = (set_of(db, loan), dates.span(loan.terms.from, loan.terms.until))
   notices.tell(db, edit tx, loan.orchestra, Notice {
     subject: "Your loan of {name_of(db, loan.work)}",
     text: "We didn't send you {set} for {days}, so that loan no longer holds the set or keeps any marks in it. If you still need the work, change the dates of your request.",

@@ -4,6 +4,7 @@ import server/backend { Now, User }
 import ./access { Viewer }
 import ./calendar
 import ./diary { Booking }
+import ./ids
 import ./ledger
 import ./loans { Dates }
 import ./masked { Survival }
@@ -26,7 +27,7 @@ export query preview(user: User, db: State, now: Now, work_id: Text, dates: Date
   (viewer, today) = (access.viewer(db, user), calendar.day_at(now))
   terms = requests.checked_terms(try dates, today) catch _ { return none }
   booking = Booking { orchestra: access.acting_for(db, viewer, none), terms }
-  best_of(db, viewer, db.sets_of(work_id), "", booking, today)
+  best_of(db, viewer, db.sets_of(work_id), ids.unsaved_request, booking, today)
 }
 
 // It's none once the loan has been sent or closed, or its last day has passed.

@@ -6,6 +6,7 @@ import server/private_rows { Private }
 import ../share/dates { days_of_notice }
 import ./calendar
 import ./diary { Diary }
+import ./ids
 import ./news
 import ./state { Reminder, State, database }
 
@@ -24,7 +25,7 @@ pub fn remind(edit db: State, edit tx: Tx) {
       // No keep date can run into another orchestra's booking.
       can_be_saved = diary.bookings.all((_, booking) => booking.orchestra == due.orchestra)
       news.protection_ending(db, edit tx, due.orchestra, set, due.last_day, can_be_saved)
-      db.reminders.put(set, Private(state.the_library, due))
+      db.reminders.put(set, Private(ids.the_library, due))
     }
   }
 }

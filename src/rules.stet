@@ -51,7 +51,7 @@ pub State is saved_state.Stored {
       today: calendar.day_at(tx.now),
       is_librarian: tx.role >= Role.staff.rank(),
       own_orchestra: before.memberships.get(tx.user_id),
-      is_unattended: tx.user_id == "",
+      is_unattended: tx.user_id == "",  // The store gives a job's change no user.
     }
 
     // Leave this one here. Stet only has each route prove the `proved require` lines of the checks

@@ -14,6 +14,7 @@ import server/saved_state { Tx }
 import server/store
 import ./calendar
 import ./diary { Booking, Diary, Terms }
+import ./ids
 import ./notices { LinedUp }
 import ./questions { Questions }
 import ./roles { Role }
@@ -108,9 +109,6 @@ pub data Erasure { set: Text, erased_on: Date, cause: Cause }
 // The orchestra has been told that its protection ends on that day.
 pub data Reminder { orchestra: Text, last_day: Date }
 
-// The owner of the rows that are about several orchestras.
-pub const the_library = ""
-
 // A private row's owner is the orchestra that it's about. access.stet says who can look inside.
 pub type State {
   pub names: store.Table<Text, UserName> = store.Table(),      // by user id
@@ -133,7 +131,7 @@ pub fn State.add_loan(edit self, id: Str, loan: Loan) { @loans.insert(id, loan.s
 
 // A new set has no marks and no bookings, so this owes no mail. It panics if the set has a diary.
 pub fn State.add_diary(edit self, set_id: Str) {
-  @diaries.insert(set_id, Private(the_library, Diary {}))
+  @diaries.insert(set_id, Private(ids.the_library, Diary {}))
 }
 
 // main.stet says who may call these two, so that no change gets past the mail that it owes.
@@ -146,7 +144,7 @@ pub fn State.put_loan(edit self, id: Str, loan: Loan) {
 }
 
 pub fn State.put_diary(edit self, set_id: Str, saved: Diary) {
-  @diaries.put(set_id, Private(the_library, saved))
+  @diaries.put(set_id, Private(ids.the_library, saved))
 }
 
 pub fn State.put_questions(edit self, set_id: Str, saved: Questions) {
@@ -154,7 +152,7 @@ pub fn State.put_questions(edit self, set_id: Str, saved: Questions) {
     and @questions.differs_only_at(old @questions, set_id)
   claim @differs_only_in_questions(old self)
 
-  @questions.put(set_id, Private(the_library, saved))
+  @questions.put(set_id, Private(ids.the_library, saved))
 }
 
 // The ids of a work's sets, in the order that they were recorded.

@@ -34,7 +34,7 @@ fn broken_after(before: State, user_id: Str, make_edit: fn(edit State)) -> Text?
 }
 
 fn write_diary(edit db: State, written: Diary) {
-  db.diaries.put("a", Private(the_library, written))
+  db.diaries.put("a", Private(ids.the_library, written))
 }
 
 fn write_erasure(edit db: State, orchestra: Str) {
