@@ -4,7 +4,7 @@ import ./main { play }
 import ./people { invited }
 import ./testing/days { on }
 import ./testing/fixture { library_with_bara, open_library }
-import ./testing/inbox { from_now, letters_to_brno, mail_to, warning }
+import ./testing/inbox { from_now, letters_to_brno, mail_to, unreadable_setting, warning }
 import ./testing/steps {
   book_set, cancel_loan, record_marks, redate, request, return_loan, send_loan,
 }
@@ -140,7 +140,7 @@ test "a warning waits while any mail setting is wrong or missing" {
     )
 
     (library, since) = (open_library(), checkpoint())
-    start(["{name}={each("", "a slip")}"])
+    start(["{name}={each("", unreadable_setting)}"])
     set = library.marked_set("A", library.brno)
     book_set(library, request(library, library.bo, "06-01", "06-10"), set)
     wait(5m)

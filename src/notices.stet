@@ -1,5 +1,17 @@
 // Mail to an orchestra's people. It's queued in the change that causes it, and tried for three
 // days. Each person's goes out in order, and waits for nobody else's.
+//
+// A Notice is what an orchestra is told. It makes three stops on its way to the relay:
+// 1. `tell` makes a Letter of it for each of the orchestra's people, and adds those to the queue
+//    `Letters`. That edits no table, so a change can send mail and still claim to have left the
+//    rest of the State alone. Letters stay there while a mail setting is wrong, with no clock
+//    running.
+// 2. `line_up` makes each Letter a LinedUp, which starts its three days, and puts it at the end of
+//    its person's line in `State.lines`. It takes a table to keep an order, since a queue's jobs
+//    run in any order.
+// 3. `start_next` moves the first in a line to the queue `Deliveries`, since it takes a queue to
+//    try again. A person has one job there at most. Once `deliver` has sent it or given it up,
+//    their next one starts.
 import error
 import json { Json }
 import logging
@@ -20,7 +32,7 @@ pub Notice is Json { is_saved = true }
 pub data Letter { user: Text, orchestra: Text, notice: Notice }
 pub Letter is Json { is_saved = true }
 
-// Letters wait here under their orchestra, until a server that can send mail lines them up.
+// A job's owner is its orchestra.
 data Letters {}
 
 Letters is jobs.Queue {
@@ -35,7 +47,7 @@ pub LinedUp is Json { is_saved = true }
 
 const time_to_try = 72h
 
-// Jobs run in any order, so a person has one at most. Their later letters are in `State.lines`.
+// A job's owner is its person.
 data Deliveries {}
 
 Deliveries is jobs.Queue {
@@ -87,13 +99,22 @@ fn line_up(edit db: State, edit tx: Tx, orchestra: Str) {
   }
 
   for job in found.sorted_by(job => job.added_at) {
-    // An older build sent letters straight from that queue, and may have been trying for days.
-    since = if job.earlier_tries > 0 { job.added_at } else { tx.now }
-    (user, waiting) =
-      (job.value.user, LinedUp { letter: job.value, key: job.idempotency_key, since })
+    user = job.value.user
+    waiting = LinedUp {
+      letter: job.value,
+      key: job.idempotency_key,
+      since: start_of_tries(job, tx.now),
+    }
+
     db.lines.insert((user, tx.new_id()), Private(orchestra, waiting))
     if Deliveries {}.count_for(tx, user) == 0 { start_next(edit db, edit tx, user) }
   }
+}
+
+// A letter's three days start now, unless it was left by an older build. That one sent letters
+// straight from `Letters`, and may have been trying this one ever since it was added.
+fn start_of_tries(job: jobs.Job<Letter>, now: Moment) -> Moment {
+  if job.earlier_tries > 0 { job.added_at } else { now }
 }
 
 // This opens the first letter in a person's line, and all that comes of it is mail to them.

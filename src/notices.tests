@@ -8,7 +8,7 @@ import ./people { invited }
 import ./requests { Request }
 import ./testing/days { on }
 import ./testing/fixture { Library, library_with_bara, open_library }
-import ./testing/inbox { brno_mail, from_now, letters_to, mail_to }
+import ./testing/inbox { brno_mail, from_now, letters_to, mail_to, unreadable_setting }
 import ./testing/relay { Relay, Treatment }
 import ./testing/steps { add_work, book_set, cancel_loan, redate, request }
 
@@ -57,7 +57,7 @@ test "a notice that waited for a mail setting never goes to someone who was disa
   play(() => {
     library = open_library()
     ((_, bara), since) = (invited("bara", orchestra: library.brno), from_now())
-    start(["MAIL_FROM=unreadable"])
+    start(["MAIL_FROM={unreadable_setting}"])
     _ = book_june(library)
     library.librarian.send(Server.people.set_disabled(bara, true))
     start(["MAIL_FROM=app@example.com"])
@@ -197,7 +197,7 @@ test "a crash while a line is being sent can repeat a notice, but doesn't lose o
   set_time_limit(3m)
   play_beside(relay.serve, () => {
     library = open_library()
-    start(["SMTP=a slip"])
+    start(["SMTP={unreadable_setting}"])
     for number in 0..3 { notify(library.brno, number) }
     simulate(() => {
       relay.switch_over()
@@ -236,7 +236,7 @@ test "each notice is given up after three days of its own, even if it waited beh
 test "the three days don't run while a mail setting is wrong" {
   play_beside(relay.serve, () => {
     library = open_library()
-    start(["SMTP=a slip"])
+    start(["SMTP={unreadable_setting}"])
     for number in 0..3 { notify(library.brno, number) }
     wait(96h)
     Relay.treat("ann", :defer)
@@ -270,7 +270,7 @@ fn older_build(_name: Str) -> u8 {
 test "notices that an older build left waiting are delivered, ahead of any new one" {
   play_beside(relay.serve, other_programs: older_build, () => {
     library = library_with_bara()
-    start(["SMTP=a slip"])
+    start(["SMTP={unreadable_setting}"])
     for number in 0..3 { notify(library.brno, number) }
     scenarios.send_sigterm()
     expect run_command("", program: "older").exit_code == 0

@@ -3,6 +3,9 @@ import time { Date }
 import server/scenarios { Checkpoint, checkpoint, wait }
 import ../../share/dates
 
+// No mail setting can be read from this.
+pub const unreadable_setting = "not a setting"
+
 // Waits for any earlier mail first.
 pub fn from_now() -> Checkpoint {
   wait(1m)
