@@ -30,7 +30,7 @@ Open http://127.0.0.1:8080, and sign in with that address and password. You're n
 
 ## What a librarian has to know
 
-**Print the packing slip before you press Send, and rub marks out only afterwards.** The slip goes in the parcel, and once the set is out it no longer says what was in the parts. It says "We've rubbed them out" in advance, so don't pack by it. Until you've confirmed Send, the marks' orchestra can still protect them again, and the set then can't go.
+**Print the packing slip before you press Send, and rub marks out only afterwards.** The slip goes in the parcel, and once the set is out it no longer says what was in the parts. It says "We've rubbed them out" in advance, so don't pack by it. Until you've confirmed Send, the marks' orchestra can protect them again for the days before the loan, and the set then can't go early.
 
 ### Marks
 - You can record even protected marks as lost by accident, as entered by mistake, or as not there when the set came back. That ends their protection at once. Nobody else has to agree, and the orchestra is only told afterwards.
